@@ -1,0 +1,107 @@
+// Draws a circle round an area. This is the page's first rule: the circle encloses all of it.
+import ./area { Area, Circle, Point, Radius, squared_distance }
+import ./cell { Cell }
+import ./middle { middle_of }
+
+// These limit the work. Stopping early leaves the circle a little large, and never too small.
+const most_rounds = 160
+const most_cells = 1200
+
+// A cell on the rim is small enough when this many of it would fit along the radius.
+const cells_per_radius = 1500
+
+// Returns a circle that holds the whole area, or none if the area is sure to be empty.
+pub fn enclose(area: Area) -> Circle? {
+  claim every point: Point {
+    if area.allows(point) { result is some(circle) and circle.has(point) }
+  }
+
+  claim if result is some(circle) { circle.radius <= area.bound.radius }
+
+  var cells: List<Cell> = [Cell.around(area.bound)]
+  var circle = area.bound
+  for _ in 0..most_rounds {
+    invariant covers(cells, area)
+    invariant every point: Point {
+      if area.allows(point) { circle.has(point) }
+    }
+
+    if cells.size > most_cells or not cells.any(cell => is_coarse(cell, circle)) { break }
+    cells = refine(cells, area, circle)
+    if cells.is_empty() { return none }
+    circle = circle_round(cells, middle_of(cells, circle.center))
+  }
+
+  if circle.radius < area.bound.radius { circle } else { area.bound }
+}
+
+spec fn covers(cells: [Cell], area: Area) -> Bool {
+  every point: Point {
+    if area.allows(point) {
+      any cell in cells { cell.has(point) }
+    }
+  }
+}
+
+// Only the cells near the rim can change the circle, so the others are left as large as they are.
+fn is_coarse(cell: Cell, circle: Circle) -> Bool {
+  claim if result { cell.longest_side() > 0 }
+
+  side = cell.longest_side()
+  reach = F64(squared_distance(cell.farthest_from(circle.center), circle.center)).sqrt()
+  side > circle.radius / cells_per_radius and reach + F64(2 * side) >= F64(circle.radius)
+}
+
+// Halves each coarse cell, and drops the halves that miss the area.
+fn refine(cells: [Cell], area: Area, circle: Circle) -> List<Cell> {
+  proved require covers(cells, area)
+  claim covers(result, area)
+
+  var kept = List<Cell>()
+  for at, cell in cells {
+    invariant every point: Point {
+      if area.allows(point) and (any done in cells[..at] { done.has(point) }) {
+        any part in kept { part.has(point) }
+      }
+    }
+
+    if not is_coarse(cell, circle) {
+      kept.push(cell)
+      continue
+    }
+
+    (first, second) = cell.halves()
+    if first.may_touch(area) { kept.push(first) }
+    if second.may_touch(area) { kept.push(second) }
+  }
+
+  kept
+}
+
+fn circle_round(cells: [Cell], center: Point) -> Circle {
+  claim every cell in cells {
+    every point: Point {
+      if cell.has(point) { result.has(point) }
+    }
+  }
+
+  var most = 0
+  for at, cell in cells {
+    invariant every done in cells[..at] {
+      squared_distance(done.farthest_from(center), center) <= most
+    }
+
+    most = max(most, squared_distance(cell.farthest_from(center), center))
+  }
+
+  Circle { center, radius: root_above(most) }
+}
+
+// The square root, rounded up.
+fn root_above(square: Int) -> Radius {
+  claim result * result >= square
+
+  var root = F64(square).sqrt().to_int_clamped(0, 3 * area.sheet_reach)
+  while root * root < square { root += 1 }
+  root
+}
