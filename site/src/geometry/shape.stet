@@ -31,6 +31,7 @@ pub fn Shape.walk(start: Disc, near: F64, far: F64, heading: F64, spread: F64) -
     ends = [near, far].map(length => {
       Disc { ..start, center: start.center.plus(Vector.toward(edge, length)) }
     })
+
     figures.push(:polygon(outline_of(ends)))
   }
 
@@ -50,6 +51,7 @@ pub fn Shape.reach_from(self, point: Vector) -> F64 {
     :fan(fan) => [fan.center.distance_to(point) + fan.far].list()
     :polygon(corners) => corners.map(corner => corner.distance_to(point))
   })
+
   reaches.max() else 0.0
 }
 
@@ -68,7 +70,8 @@ fn outline_of(discs: [Disc]) -> List<Vector> {
   half_hull(corners) + half_hull(corners.reversed())
 }
 
-// Keeps the corners at which the way turns left, and leaves off the last, which starts the other half.
+// Keeps the corners at which the way turns left, and leaves off the last, which starts the other
+// half.
 fn half_hull(corners: [Vector]) -> List<Vector> {
   var chain = List<Vector>()
   for corner in corners {
