@@ -79,6 +79,7 @@ fn read_mark(mark: Char, before: Str, after: Str, previous: read Token?) -> (Kin
     '&' => (:word, "and")
     '~' | '±' => (:word, "about")
     '.' => (:pause, if ends_sentence(previous, after) { "," } else { "" })
+    '-' | '–' if starts_with_digit(after) => (:sign, "-")
     '-' | '–' if previous?.kind == :number and starts_with_digit(after.trim_start()) => (:sign, "-")
     '-' | '–' => (:pause, if before.ends_with(" ") or after.starts_with(" ") { "," } else { "" })
     '\'' | '’' if previous?.kind == :number and not after.starts_with("s") => (:sign, "'")

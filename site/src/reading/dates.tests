@@ -1,0 +1,35 @@
+fn read(date: Str) -> Text { years_of(date)?.in_words() else "no year" }
+
+test "a single day gives its year" {
+  date = each(
+    "1887",
+    "12 June 1887",
+    "June 12th, 1887",
+    "12.vi.1887",
+    "12/6/1887",
+    "1887-06-12",
+    "1887-06",
+  )
+  expect read(date) == "1887"
+}
+
+expect read("1885-1890") == "1885–1890"
+expect read("1887–89") == "1887–1889"
+expect read("1887/8") == "1887–1888"
+expect read("1899-01") == "1899–1901"
+expect read("1880s") == "1880–1889"
+expect read("1870s-80s") == "1870–1889"
+expect read("the 1800's") == "1800–1899"
+expect read("c. 1890") == "1880–1900"
+expect read("before 1900") == "until 1900"
+expect read("after 1900") == "from 1900"
+
+test "a date that's doubtful, or has no century, gives no year" {
+  expect read(each("", "12/6/87", "1887?", "June", "not before 1900", "No. 1887", "9999"))
+    == "no year"
+}
+
+test "any words can be tried as a date" (date: Text, year: u16, end: u8) {
+  _ = years_of(date)
+  _ = years_of("c. {year}-{end}s")
+}

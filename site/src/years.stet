@@ -1,0 +1,42 @@
+// A run of years, in which a name was used or a specimen may have been collected.
+
+pub const dawn = 0
+pub const doomsday = 9999
+
+pub type Year = Int where dawn <= it <= doomsday
+
+// Both ends are included. An end that isn't known is left at its default.
+pub data Years { first: Year = dawn, last: Year = doomsday } where first <= last
+
+pub fn Years.has(self, year: Int) -> Bool { @first <= year <= @last }
+
+pub fn Years.overlaps(self, other: Years) -> Bool {
+  claim result == any year: Year { @has(year) and other.has(year) }
+
+  prove if max(@first, other.first) <= min(@last, other.last) {
+    @has(max(@first, other.first)) and other.has(max(@first, other.first))
+  }
+
+  @first <= other.last and other.first <= @last
+}
+
+pub fn Years.joined_with(self, other: Years) -> Years {
+  Years { first: min(@first, other.first), last: max(@last, other.last) }
+}
+
+pub fn Years.lasting_longer(self, extra: Size) -> Years {
+  Years { ..self, last: min(@last + extra, doomsday) }
+}
+
+pub fn Years.in_words(self) -> Text {
+  match (@first == dawn, @last == doomsday) {
+    (true, true) => "always"
+    (true, false) => "until {@last}"
+    (false, true) => "from {@first}"
+    (false, false) => if @first == @last { "{@first}" } else { "{@first}–{@last}" }
+  }
+}
+
+expect Years { first: 1800, last: 1850 }.overlaps(Years { first: 1850 })
+expect not Years { first: 1800, last: 1850 }.overlaps(Years { first: 1851 })
+expect Years { last: 1850 }.lasting_longer(10).in_words() == "until 1860"
