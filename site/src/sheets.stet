@@ -1,0 +1,108 @@
+// Reads a pasted or opened table, without changing a character of any cell.
+import csv
+import text_search
+
+// `line` is where the row starts in the text, counting from 1.
+pub data Row { line: Int, cells: List<Text> }
+
+pub data Sheet { headings: List<Text>, rows: List<Row> }
+
+// Says what's wrong with some pasted text, in a sentence.
+pub data Problem { message: Text }
+
+// Returns none unless the first row has one of these headings, which have a bar between them.
+pub fn read_sheet(text: Str, needed: Str) -> Sheet? {
+  body = text.trim_prefix("\u{feff}")
+  first_line = try body.split_in(ascii_set("\r\n")).first_where(line => not line.is_blank())
+  separator = csv.guess_separator(first_line)
+  headings = first_line.split(separator).map(heading_key)
+  if not needed.split('|').any(heading => headings.has(heading)) { return none }
+
+  // A spreadsheet that copies cells leaves most quotes bare, unlike one that saves a file.
+  is_copied = (separator == '\t' or headings.size == 1) and not first_line.has('"')
+  rows = (if is_copied { copied_rows(body) } else { csv_rows(body, separator) }).filter(
+    row => row.cells.any(cell => not cell.is_blank())
+  )
+
+  for row in rows {
+    if row.cells.size > headings.size
+        and row.cells[headings.size..].any(cell => not cell.is_blank()) {
+      fail Problem {
+        message: "Line {row.line} has more cells than there are headings. Put quotes round a cell that has a separator in it.",
+      }
+    }
+  }
+
+  Sheet { headings, rows: rows[min(1, rows.size)..] }
+}
+
+// Headings are compared by their letters and digits, so "Radius (m)" is "radiusm".
+fn heading_key(heading: Str) -> Text {
+  text_search.fold(heading).split_in(ascii_set_where(c => c is not 'a'..='z' | '0'..='9')).join("")
+}
+
+// The row's cell under the first of these headings that the sheet has. It's empty if there's none.
+pub fn Sheet.cell(self, row: Row, choices: Str) -> Text {
+  column = @column(choices) else return ""
+  row.cells.get(column) else ""
+}
+
+pub fn Sheet.column(self, choices: Str) -> Int? {
+  for choice in choices.split('|') {
+    if @headings.find(choice) is some(column) { return column }
+  }
+
+  none
+}
+
+fn csv_rows(text: Str, separator: csv.Separator) -> List<Row> {
+  repaired = csv.repair(text, separator, csv.Leniency { quotes: :allow_bare })
+  var reader = csv.reader(repaired, separator), rows = List<Row>()
+  while (reader.next() catch error {
+    fail Problem { message: "That table can't be read: {error}." }
+  }) {
+    rows.push(Row { line: reader.line, cells: reader.row })
+  }
+
+  rows
+}
+
+fn copied_rows(text: Str) -> List<Row> {
+  var rows: List<Row> = [Row { line: 1, cells: [] }], rest = text, line = 1
+  loop {
+    (cell, after) = quoted_cell(rest) else plain_cell(rest)
+    rows[rows.size - 1].cells.push(cell)
+    line += cell.count("\n")
+    if after.is_empty() { return rows }
+
+    rest = after.strip_prefix("\r\n") else after[1..]
+    if not after.starts_with("\t") {
+      line += 1
+      rows.push(Row { line, cells: [] })
+    }
+  }
+}
+
+const cell_ends = ascii_set("\t\r\n")
+
+fn plain_cell(text: Str) -> (Text, Str) {
+  size = text.bytes.find_in(cell_ends) else text.size
+  (text[..size], text[size..])
+}
+
+// Quotes round a copied cell are the spreadsheet's only if the cell needed them. Otherwise they're
+// the label's own, as in "The Gap".
+fn quoted_cell(text: Str) -> (Text, Str)? {
+  var rest = try text.strip_prefix("\""), cell = ""
+  loop {
+    (inside, some(after)) = rest.cut('"') else return none
+    cell.add(inside)
+    rest = after.strip_prefix("\"") else {
+      needs_quotes = cell.has('"') or cell.bytes.find_in(cell_ends) is not none
+      ends_here = after.is_empty() or cell_ends.has(after[0])
+      return if needs_quotes and ends_here { (cell, after) } else { none }
+    }
+
+    cell.push('"')
+  }
+}

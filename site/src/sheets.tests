@@ -1,0 +1,44 @@
+fn cells(text: Str) -> List<List<Text>> {
+  sheet = read_sheet(text, "name|locality") else panic("it has a heading")
+  sheet.rows.map(row => row.cells)
+}
+
+expect read_sheet("3 mi N of the mill, Ashby\nnear Newton", "locality") is none
+expect read_sheet("", "locality") is none
+
+test "cells are found by their headings, in any order or spelling" {
+  sheet = read_sheet("\u{feff}Radius (m);NAME\r\n\r\n5;Ashby\r\n", "name") else panic("it has one")
+  expect sheet.rows == [Row { line: 3, cells: ["5", "Ashby"] }]
+  expect sheet.cell(sheet.rows[0], "radius|radiusm") == "5"
+  expect sheet.cell(sheet.rows[0], "kind") == ""
+}
+
+expect cells("id,locality\n1,\" a, \"\"b\"\" \"\n2,the \"Gap\"")
+  == [["1", " a, \"b\" "], ["2", "the \"Gap\""]]
+
+expect cells("locality\nAshby, 3 mi N") == [["Ashby, 3 mi N"]]
+expect cells("\"id\"\t\"locality\"\n\"1\"\t\"Ashby\"") == [["1", "Ashby"]]
+
+test "copied cells keep their own quotes, and lose a spreadsheet's" {
+  text =
+    "id\tlocality\n1\t\"The Gap\"\n2\t\"The Gap\", 2 mi N\n3\t\"two\nlines\"\n4\t\"a \"\"b\"\"\""
+  expect cells(text).map(row => row[1])
+    == ["\"The Gap\"", "\"The Gap\", 2 mi N", "two\nlines", "a \"b\""]
+}
+
+test "a label that a comma has cut in two is refused, and not shortened" {
+  expect cells("id,locality\n1,Ashby, 3 mi N") fails Problem { .. }
+  expect cells("id,locality\n1,\"Ashby") fails Problem { .. }
+}
+
+test "any cell comes back exactly from a CSV file" (cell: Text) {
+  var writer = csv.Writer.for_programs(',')
+  writer.write_row(["id", "locality"])
+  writer.write_row(["1", cell])
+  expect cells(writer.take_text()) == [["1", cell]]
+}
+
+test "no text makes the reader panic" (text: Text) {
+  _ = read_sheet("name\tkind\n{text}", "name") catch _ { none }
+  _ = read_sheet("{text}\nname,kind\n{text}", "name") catch _ { none }
+}
