@@ -1,0 +1,33 @@
+import ./helpers { equator_table, gazetteer_of }
+
+fn names_for(words: Str) -> List<Text> {
+  found = gazetteer_of(equator_table).match_start(tokens_of(words)) else return []
+  found.candidates.map(candidate => candidate.name)
+}
+
+expect names_for("ASHBY, 1887") == ["Ashby"]
+expect names_for("Ashby Mill") == ["Ashby Mill"]
+expect names_for("Tucks mill") == ["Ashby Mill"]
+expect names_for("Newton") == ["Newton", "Newton"]
+expect names_for("N. Adams") == ["North Adams"]
+expect names_for("Saint Marys") == ["St. Mary's (ruin)"]
+expect names_for("Ashbey") == []
+
+test "a name doesn't run on past a comma" { expect names_for("Ashby, Mill Pond") == ["Ashby"] }
+
+test "a kind of landmark matches every one of that kind" {
+  expect names_for("mill") == ["Ashby Mill", "Far Mill"]
+  expect names_for("church") == ["St. Mary's (ruin)"]
+}
+
+test "a landmark that's called The Mill doesn't hide the other mills" {
+  gazetteer = gazetteer_of("name,lat,lon,size\nThe Mill,1,1,10\nFar Mill,2,2,10")
+  expect gazetteer.match_start(tokens_of("mill"))?.candidates.size == 2
+}
+
+test "a place that was renamed is one candidate, with both periods" {
+  gazetteer =
+    gazetteer_of("name,lat,lon,size,from,to\nOld Mill,1,1,10,,1850\nNew Mill,1,1,10,1870,")
+  found = gazetteer.match_start(tokens_of("mill")) else panic("both rows are mills")
+  expect found.candidates.map(it => it.periods) == [[Years { last: 1850 }, Years { first: 1870 }]]
+}
