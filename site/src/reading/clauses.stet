@@ -1,0 +1,192 @@
+// Reads one clause of a label, such as "3 miles north of the mill" or "between Ashby and Newton".
+import ../gazetteer { Candidate, Gazetteer }
+import ./compass { Direction, read_direction }
+import ./cursor { Cursor }
+import ./distances { Distance, read_distance }
+
+pub data Leg { distance: Distance, direction: Direction }
+
+// How the collecting place lies from the clause's landmark. The last three take two landmarks.
+pub type Relation =
+  | at
+  | near
+  | within(Distance)
+  | away(Distance)
+  | heading(Direction)
+  | just(Direction)
+  | offset(Leg)
+  | square(Leg, Leg)
+  | toward(Distance)
+  | between
+  | midway
+
+// How a distance was measured. A winding route is a road, a track, a river or a shore.
+pub type Route = unsaid | straight | winding
+
+// `start` and `end` are where the name is in the wording.
+pub data Name { start: Size, end: Size, candidates: List<Candidate> }
+
+pub data Clause { relation: Relation, names: List<Name>, route: Route = :unsaid }
+
+const at_words = "at|in|on|inside|within|centre of|center of|middle of|summit of|top of"
+
+const near_words = "near to|near|nr|close to|close by|by|beside|around|off|just outside|outside of|"
+  + "outside|vicinity of|vic of|vic|environs of|outskirts of|neighbourhood of|neighborhood of|"
+  + "edge of|foot of|shore of"
+
+const winding_ways =
+  "road|rd|highway|lane|track|trail|path|railway|railroad|rail|river|stream|" + "canal|shore|coast"
+
+const middle_words = "halfway between|half way between|midway between|mid way between"
+
+pub fn read_clause(edit cursor: Cursor, gazetteer: Gazetteer) -> Clause? {
+  read_between(edit cursor, gazetteer)
+    else read_measured(edit cursor, gazetteer)
+    else read_heading(edit cursor, gazetteer)
+    else read_close(edit cursor, gazetteer)
+}
+
+// "Near pond" may be any pond, so there a kind of landmark only counts after "the".
+pub fn read_name(edit cursor: Cursor, gazetteer: Gazetteer, may_lack_the: Bool = false) -> Name? {
+  var ahead = copy cursor
+  has_the = ahead.accept("the")
+  found = try gazetteer.match_start(ahead.rest())
+  if not (found.is_proper or has_the or may_lack_the) { return none }
+
+  words = ahead.rest()[..found.size]
+  start = cursor.rest()[0].start
+  cursor.at = ahead.at + found.size
+  Name { start, end: words[found.size - 1].end, candidates: found.candidates }
+}
+
+fn read_between(edit cursor: Cursor, gazetteer: Gazetteer) -> Clause? {
+  var ahead = cursor
+  ahead.accept("about")
+  is_midway = ahead.accept_any(middle_words)
+  if not is_midway and not ahead.accept_any("in between|between|betw|btw|btwn") { return none }
+
+  first = try read_name(edit ahead, gazetteer, may_lack_the: true)
+  if not ahead.accept("and") { return none }
+  second = try read_name(edit ahead, gazetteer, may_lack_the: true)
+  cursor = ahead
+  Clause { relation: if is_midway { :midway } else { :between }, names: [first, second] }
+}
+
+fn read_measured(edit cursor: Cursor, gazetteer: Gazetteer) -> Clause? {
+  var ahead = cursor
+  (relation, route) = try read_measure(edit ahead)
+  if not ahead.accept_any("of|from|out of") {
+    if relation is :away(_) | :within(_) { return none }
+
+    // "3 mi N Ashby" is common, but "3 mi North Adams" could be 3 miles from North Adams.
+    for at in cursor.at..ahead.at {
+      found = gazetteer.match_start(cursor.tokens[at..]) else continue
+      if at + found.size > ahead.at { return none }
+    }
+  }
+
+  name = try read_name(edit ahead, gazetteer, may_lack_the: true)
+  cursor = ahead
+  if relation is :away(distance) and read_destination(edit cursor, gazetteer) is some(other) {
+    return Clause { relation: :toward(distance), names: [name, other], route }
+  }
+
+  Clause { relation, names: [name], route }
+}
+
+// Reads a distance, with any direction, up to where its landmark is named.
+pub fn read_measure(edit cursor: Cursor) -> (Relation, Route)? {
+  var ahead = cursor
+  is_limit = ahead.accept_any("within|up to|less than")
+  distance = try read_distance(edit ahead)
+  early_route = read_inner_route(edit ahead)
+  direction = if is_limit { none } else { read_direction(edit ahead) }
+  relation: Relation = match direction {
+    none => if is_limit { :within(distance) } else { :away(distance) }
+    some(known) => with_second_leg(edit ahead, Leg { distance, direction: known })
+  }
+
+  route = early_route else read_inner_route(edit ahead) else :unsaid
+  cursor = ahead
+  (relation, route)
+}
+
+// "2 mi N and 1 mi E" has two legs at a right angle, as on a map's grid.
+fn with_second_leg(edit cursor: Cursor, first: Leg) -> Relation {
+  var ahead = cursor
+  ahead.accept(",")
+  ahead.accept("and")
+  distance = read_distance(edit ahead) else return :offset(first)
+  direction = read_direction(edit ahead) else return :offset(first)
+  if direction.choices() != 4 or (direction.point - first.direction.point).floor_mod(8) != 4 {
+    return :offset(first)
+  }
+
+  cursor = ahead
+  :square(first, Leg { distance, direction })
+}
+
+fn read_destination(edit cursor: Cursor, gazetteer: Gazetteer) -> Name? {
+  var ahead = cursor
+  ahead.accept(",")
+  if not ahead.accept_any("toward|towards|in the direction of") { return none }
+  name = try read_name(edit ahead, gazetteer, may_lack_the: true)
+  cursor = ahead
+  name
+}
+
+fn read_heading(edit cursor: Cursor, gazetteer: Gazetteer) -> Clause? {
+  var ahead = cursor
+  is_close = ahead.accept_any("just|immediately|a little")
+  direction = try read_direction(edit ahead)
+  relation: Relation = if ahead.accept("of") {
+    if is_close { :just(direction) } else { :heading(direction) }
+  } else if ahead.accept_any("end of|part of|corner of") {
+    :at
+  } else if ahead.accept_any("side of|edge of|shore of|slope of|outskirts of") {
+    :near
+  } else {
+    return none
+  }
+
+  name = try read_name(edit ahead, gazetteer, may_lack_the: true)
+  cursor = ahead
+  Clause { relation, names: [name] }
+}
+
+fn read_close(edit cursor: Cursor, gazetteer: Gazetteer) -> Clause? {
+  var ahead = cursor
+  ahead.accept_any("in the|at the|on the|in|at|on")
+  is_near = ahead.accept_any(near_words)
+  if not is_near and not ahead.accept_any(at_words) {
+    ahead = cursor
+    if not ahead.accept_any(at_words) { return none }
+  }
+
+  name = try read_name(edit ahead, gazetteer)
+  cursor = ahead
+  Clause { relation: if is_near { :near } else { :at }, names: [name] }
+}
+
+pub fn read_route(edit cursor: Cursor) -> Route? {
+  if cursor.accept_any("by air|air line|airline|air|in a straight line|as the crow flies") {
+    return :straight
+  }
+
+  var ahead = cursor
+  if not ahead.accept_any("by|along|on|via|up|down") { return none }
+  ahead.accept("the")
+  if not ahead.accept_any(winding_ways) { return none }
+  cursor = ahead
+  :winding
+}
+
+// A route in the middle of a clause may be in brackets, as in "3 mi N (by road) of Ashby".
+fn read_inner_route(edit cursor: Cursor) -> Route? {
+  var ahead = cursor
+  is_in_brackets = ahead.accept(",")
+  route = try read_route(edit ahead)
+  if is_in_brackets { ahead.accept(",") }
+  cursor = ahead
+  route
+}
