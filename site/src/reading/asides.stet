@@ -1,0 +1,69 @@
+// Reads the parts of a label that are known not to move the place: habitat, height and collector.
+// Only listed words count, because an unknown one, such as "upstream", may change everything.
+import unicode
+import ./cursor { Cursor }
+import ./distances { read_distance }
+
+const habitat_words = Set.of(
+  """
+    alder ash bank banks bark beech birch bog boggy calcareous chalk clay common damp dead deep
+    ditch ditches dry dunes elm fen field fields flowers forest grass grassland grassy gravel ground
+    heath hedge hedgerow hedges hillside leaf leaves light limestone litter log logs marsh marshy
+    meadow meadows moist moss mossy mud oak old open pasture pastures peat pine places rare rich
+    roadside roadsides rock rocks rocky rotten sand sandy scrub shade shaded shady slope slopes soil
+    stone stones stony swamp thicket thickets wall walls waste wet willow wood woodland woods
+    """.words()
+    .map(word => Text(word))
+)
+
+const habitat_openers = "in|on|at|under|among|amongst|beneath"
+
+// A height under this many feet or metres could as well be a distance, as "3 m." often is.
+const least_bare_height = 50.0
+
+pub fn read_aside(edit cursor: Cursor, wording: Str, follows_name: Bool) -> Bool {
+  read_height(edit cursor)
+    or read_collector(edit cursor, wording)
+    or read_habitat(edit cursor, follows_name)
+}
+
+// Straight after a name it takes a word like "in", since Ashby Woods isn't Ashby.
+fn read_habitat(edit cursor: Cursor, follows_name: Bool) -> Bool {
+  var ahead = cursor
+  if not ahead.accept_any(habitat_openers) and follows_name { return false }
+  ahead.accept_any("a|an|the")
+  if not habitat_words.has(ahead.word()) { return false }
+
+  while habitat_words.has(ahead.word()) { ahead.at += 1 }
+  cursor = ahead
+  true
+}
+
+fn read_height(edit cursor: Cursor) -> Bool {
+  var ahead = cursor
+  ahead.accept("at")
+  is_marked = ahead.accept_any("altitude|alt|elevation|elev|el")
+  height = read_distance(edit ahead) else return false
+  is_sure = ahead.accept_any("above sea level|asl|a s l|altitude|alt|elevation|elev") or is_marked
+  is_likely = height.unit is :foot | :bare_m and height.least.value >= least_bare_height
+  if not (is_sure or (is_likely and ahead.is_at_phrase_end())) { return false }
+
+  cursor = ahead
+  true
+}
+
+// "Coll. J. Smith" runs to the end of its phrase, as long as each word has a capital.
+fn read_collector(edit cursor: Cursor, wording: Str) -> Bool {
+  var ahead = cursor
+  if not ahead.accept_any("collected by|collector|coll|legit|leg") { return false }
+  name = ahead.phrase()
+  is_a_name = name.all(token => {
+    token.text == "and" or wording[token.start..].first_chars(1).char_list().all(unicode.is_upper)
+  })
+
+  if name.is_empty() or not is_a_name { return false }
+
+  ahead.at += name.size
+  cursor = ahead
+  true
+}

@@ -1,0 +1,210 @@
+// Reads a whole label, a phrase at a time. A phrase is understood in full, or else left unread.
+import ../gazetteer { Gazetteer }
+import ../years { Years }
+import ./asides { read_aside }
+import ./clauses { Clause, Relation, Route, read_clause, read_measure, read_name, read_route }
+import ./cursor { Cursor }
+import ./dates { is_day_of_year, years_in }
+import ./tokens { Token, tokens_of }
+
+pub type Role = clause(Size) | date | aside | unread
+
+// A stretch of the wording, in bytes, and what it was read as.
+pub data Part { start: Size, end: Size, role: Role }
+
+// What a curator has said that an unread phrase means. A blank meaning sets the phrase aside.
+pub data Correction { phrase: Text, meaning: Text }
+
+// `run_ons` has the clauses that follow another with no pause, as the second does in "1 mi E of the
+// mill 2 mi N of Ashby".
+pub data Parsed {
+  clauses: List<Clause> = [],
+  run_ons: List<Size> = [],
+  years: Years? = none,
+  parts: List<Part> = [],
+  corrected: List<Correction> = [],
+}
+
+pub fn parse(wording: Str, corrections: [Correction], gazetteer: Gazetteer) -> Parsed {
+  var tokens = tokens_of(wording), done = List<(Part, Correction)>()
+  loop {
+    var parsed = parse_tokens(tokens, wording, gazetteer)
+    waiting = parsed.parts.filter_map(part => {
+      if part.role != :unread or done.any(it => it.0.start == part.start) { return none }
+      (part, try corrections.first_where(it => it.phrase == wording[part.start..part.end]))
+    })
+
+    (part, correction) = waiting.first() else {
+      parsed.record(done)
+      return parsed
+    }
+
+    tokens = reworded(tokens, part, correction.meaning)
+    done.push((part, correction))
+  }
+}
+
+// The new tokens all stand where the old phrase does, so the wording itself is never touched.
+fn reworded(tokens: [Token], part: Part, meaning: Str) -> List<Token> {
+  tokens.filter(token => token.end <= part.start)
+    + tokens_of(meaning).map(token => Token { ..token, start: part.start, end: part.end })
+    + tokens.filter(token => token.start >= part.end)
+}
+
+fn Parsed.record(edit self, done: [(Part, Correction)]) {
+  for (part, correction) in done {
+    @corrected.push(correction)
+    if not @parts.any(other => other.start == part.start) {
+      @parts.push(Part { ..part, role: :aside })
+    }
+  }
+
+  @parts.sort_by(part => part.start)
+}
+
+// `bare_names` has the clauses since the last colon that are only a name.
+data Parser { parsed: Parsed = Parsed {}, bare_names: List<Size> = [], is_winding: Bool = false }
+
+fn parse_tokens(tokens: [Token], wording: Str, gazetteer: Gazetteer) -> Parsed {
+  var parser = Parser {}, cursor = Cursor { tokens }
+  while cursor.rest().first() is some(first) {
+    if first.kind == :pause {
+      if first.text == ":" and not parser.could_trail(cursor) { parser.bare_names.clear() }
+      cursor.at += 1
+      continue
+    }
+
+    var attempt = copy parser, ahead = cursor
+    if attempt.read_phrase(edit ahead, wording, gazetteer) {
+      (parser, cursor) = (attempt, ahead)
+    } else {
+      parser.mark(cursor.phrase(), :unread)
+      cursor.at += cursor.phrase().size
+    }
+  }
+
+  // "By road" may be meant of any distance on the label, so it's taken to be.
+  for edit clause in parser.parsed.clauses {
+    if parser.is_winding and clause.route == :unsaid { clause.route = :winding }
+  }
+
+  parser.parsed
+}
+
+fn Parser.read_phrase(edit self, edit cursor: Cursor, wording: Str, gazetteer: Gazetteer) -> Bool {
+  var previous: Role? = none
+  while not cursor.is_at_phrase_end() {
+    start = cursor.at
+    role = @read_item(edit cursor, previous, wording, gazetteer) else return false
+    @mark(cursor.tokens[start..cursor.at], role)
+    previous = role
+  }
+
+  true
+}
+
+// `previous` is what came before in the same phrase.
+fn Parser.read_item(
+  edit self,
+  edit cursor: Cursor,
+  previous: Role?,
+  wording: Str,
+  gazetteer: Gazetteer,
+) -> Role? {
+  follows_clause = previous is some(:clause(_))
+  if @read_closing_route(edit cursor) { return :aside }
+  if read_clause(edit cursor, gazetteer) is some(clause) {
+    return @add(clause, is_run_on: follows_clause)
+  }
+
+  if previous is none and read_name(edit cursor, gazetteer) is some(name) {
+    @bare_names.push(@parsed.clauses.size)
+    return @add(Clause { relation: :at, names: [name] })
+  }
+
+  if @read_trailer(edit cursor) is some(role) { return role }
+  if @read_date(edit cursor) { return :date }
+  if @read_any_route(edit cursor, gazetteer) or read_aside(edit cursor, wording, follows_clause) {
+    return :aside
+  }
+
+  none
+}
+
+fn Parser.add(edit self, take clause: Clause, is_run_on: Bool = false) -> Role {
+  index = @parsed.clauses.size
+  if is_run_on { @parsed.run_ons.push(index) }
+  @parsed.clauses.push(clause)
+  :clause(index)
+}
+
+fn Parser.mark(edit self, tokens: [Token], role: Role) {
+  @parsed.parts.push(Part { start: tokens[0].start, end: tokens[tokens.size - 1].end, role })
+}
+
+// Reads the end of "Ashby, 3 mi N". After two names, nobody could say which it's measured from.
+fn Parser.read_trailer(edit self, edit cursor: Cursor) -> Role? {
+  [index] = @bare_names else return none
+  if index + 1 != @parsed.clauses.size { return none }
+
+  (relation, route) = try read_trailing_relation(edit cursor)
+  @parsed.clauses[index].relation = relation
+  @parsed.clauses[index].route = route
+  @bare_names.clear()
+  :clause(index)
+}
+
+// In "Ashby: 3 mi N", the name before the colon isn't a heading.
+fn Parser.could_trail(self, colon: Cursor) -> Bool {
+  var ahead = Cursor { ..colon, at: colon.at + 1 }
+  read_trailing_relation(edit ahead) is not none
+}
+
+fn read_trailing_relation(edit cursor: Cursor) -> (Relation, Route)? {
+  var ahead = cursor
+  is_near = ahead.accept_any("and vicinity|vicinity|environs|outskirts|area|district")
+  found: (Relation, Route) = if is_near { (:near, :unsaid) } else { try read_measure(edit ahead) }
+  if not ahead.is_at_phrase_end() or found.0 is :away(_) { return none }
+
+  cursor = ahead
+  found
+}
+
+fn Parser.read_date(edit self, edit cursor: Cursor) -> Bool {
+  tokens = cursor.phrase()
+  if years_in(tokens) is some(years) {
+    @parsed.years = @parsed.years?.joined_with(years) else years
+  } else if not is_day_of_year(tokens) {
+    return false
+  }
+
+  cursor.at += tokens.size
+  true
+}
+
+// At the end of a phrase, "on the river" says how a distance was measured, and names no river.
+fn Parser.read_closing_route(edit self, edit cursor: Cursor) -> Bool {
+  var ahead = cursor
+  route = read_route(edit ahead) else return false
+  if not ahead.is_at_phrase_end() { return false }
+
+  @follow(route)
+  cursor = ahead
+  true
+}
+
+// The road to Newton may wind any way, so where it leads is passed over.
+fn Parser.read_any_route(edit self, edit cursor: Cursor, gazetteer: Gazetteer) -> Bool {
+  @follow(read_route(edit cursor) else return false)
+  var ahead = cursor
+  if ahead.accept("to") and read_name(edit ahead, gazetteer) is not none { cursor = ahead }
+  true
+}
+
+fn Parser.follow(edit self, route: Route) {
+  if route == :winding {
+    @is_winding = true
+  } else if edit @parsed.clauses.last() is some(clause) {
+    clause.route = route
+  }
+}

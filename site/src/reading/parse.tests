@@ -1,0 +1,111 @@
+import ../helpers { equator_table, gazetteer_of }
+
+const equator = gazetteer_of(equator_table)
+
+// Shows each part of the wording with what it was read as.
+fn marked(wording: Str, corrections: [Correction] = []) -> List<Text> {
+  parse(wording, corrections, equator).parts.map(part => {
+    role = match part.role {
+      :clause(index) => "clause {index}"
+      :date => "date"
+      :aside => "aside"
+      :unread => "unread"
+    }
+
+    "{role}: {wording[part.start..part.end]}"
+  })
+}
+
+fn has_unread(wording: Str) -> Bool { marked(wording).any(part => part.starts_with("unread")) }
+
+test "a full label is sorted into its parts" {
+  wording = "Wessex: damp woods 3 mi. N of the mill, alt. 300 ft. June 12, 1887. Coll. J. Smith"
+  expect marked(wording) == [
+    "clause 0: Wessex", "aside: damp woods", "clause 1: 3 mi. N of the mill", "aside: alt. 300 ft",
+    "date: June 12", "date: 1887", "aside: Coll. J. Smith",
+  ]
+}
+
+test "an offset may come after its name" {
+  parsed = parse(
+    each("Ashby, 3 mi N", "Ashby 3 mi N", "Ashby: 3 mi N", "Wessex: Ashby (3 mi N)"),
+    [],
+    equator,
+  )
+  expect parsed.parts.all(part => part.role is :clause(_))
+  expect parsed.clauses.last() is some(Clause { relation: :offset(_), .. })
+}
+
+test "a name that sounds like a direction or a distance is still a name" {
+  parsed = parse(each("North Adams", "Three Mile Cross"), [], equator)
+  expect parsed.clauses.map(clause => clause.relation) == [:at]
+}
+
+test "a route applies to the distance, wherever it's written" {
+  (wording, route) = each(
+    ("3 mi N of Ashby", Route.unsaid),
+    ("3 mi N of Ashby (by air)", Route.straight),
+    ("3 mi N of Ashby along the river", Route.winding),
+    ("on the road to Newton, 3 mi from Ashby", Route.winding),
+  )
+  expect parse(wording, [], equator).clauses.map(clause => clause.route) == [route]
+}
+
+test "two dates on a label give all the years between them" {
+  expect parse("Ashby, 1887; May 1892", [], equator).years == Years { first: 1887, last: 1892 }
+}
+
+test "words that might move the place are never passed over" {
+  expect has_unread(
+    each(
+      "Ashby, upstream",
+      "Ashby?",
+      "Ashby woods",
+      "not near Ashby",
+      "Ashby, 3 m.",
+      "Ashby, 3 versts N",
+      "Ashby, Wessex, 3 mi N",
+      "3 mi N of Ashby, then 2 mi W",
+      "Ashby, coll. farther on",
+      "Ashby Newton",
+      "Ashby, 300 m along the road",
+    )
+  )
+}
+
+test "a correction rewords an unread phrase, or sets it aside" {
+  corrections = [
+    Correction { phrase: "Ashbey", meaning: "Ashby" },
+    Correction { phrase: "England", meaning: "" },
+  ]
+  expect marked("Ashbey, 3 mi N, England")
+    == ["unread: Ashbey", "unread: 3 mi N", "unread: England"]
+  expect marked("Ashbey, 3 mi N, England", corrections)
+    == ["clause 0: Ashbey", "clause 0: 3 mi N", "aside: England"]
+}
+
+test "a correction that can't be read leaves its phrase unread" {
+  expect marked("Ashbey", [Correction { phrase: "Ashbey", meaning: "Ashbey" }])
+    == ["unread: Ashbey"]
+}
+
+test "a correction can't choose among the landmarks of a name that was read" {
+  parsed =
+    parse("near the mill", [Correction { phrase: "near the mill", meaning: "Far Mill" }], equator)
+  expect parsed.corrected.is_empty() and parsed.clauses[0].names[0].candidates.size == 2
+}
+
+const vocabulary = [
+  "Ashby", "the", "mill", "3", "1/2", "mi", "m", "N", "E", "of", "and", "between", "near", "by",
+  "road", "to", "in", "woods", "1887", "June", ",", ":", "-", "alt", "coll", "toward", "Ashbey",
+  "é",
+]
+
+test "every word of any label is accounted for" (picks: List<u8>) {
+  wording = picks.map(pick => vocabulary[Int(pick) % vocabulary.size]).join(" ")
+  parsed = parse(wording, [Correction { phrase: "Ashbey", meaning: "Ashby, 2 mi N" }], equator)
+  for token in tokens_of(wording) {
+    is_in_a_part = parsed.parts.any(part => part.start <= token.start and token.end <= part.end)
+    expect token.kind == :pause or is_in_a_part
+  }
+}
