@@ -52,6 +52,21 @@ pub fn Position.moved_by(self, offset: Vector) -> Position {
   }
 }
 
+// No sheet is true away from its origin. This is how far out of place a shape can be that reaches
+// `reach` metres from a point that's `distance` from the origin. It's an estimate with room to
+// spare.
+pub fn warp(distance: F64, reach: F64) -> F64 {
+  distance * reach * (distance + reach) / (2.0 * polar_radius * polar_radius)
+}
+
+// Someone who follows a compass from near this position doesn't quite walk a straight line on its
+// sheet. This is how far they can drift from one, while staying within `reach` metres.
+pub fn Position.compass_drift(self, reach: F64) -> F64 {
+  arc = reach / polar_radius
+  nearest_pole = min(@latitude.abs().to_radians() + arc, 89.999.to_radians())
+  reach * min(arc * nearest_pole.tan(), 2.0)
+}
+
 // The shortest way from one position to another, with its heading at each end.
 data Path { metres: F64, heading: F64, last_heading: F64 }
 

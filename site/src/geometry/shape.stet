@@ -45,6 +45,20 @@ pub fn Shape.either(shapes: [Shape]) -> Shape {
   Shape { figures: shapes.flat_map(shape => shape.figures) }
 }
 
+// The shape turned clockwise about the origin by some degrees, and then moved.
+pub fn Shape.placed(self, turn: F64, shift: Vector) -> Shape {
+  figures = @figures.map(figure => match figure {
+    :fan(fan) => Figure.fan(Fan {
+      ..fan,
+      center: fan.center.turned(turn).plus(shift),
+      heading: fan.heading + turn,
+    })
+    :polygon(corners) => Figure.polygon(corners.map(corner => corner.turned(turn).plus(shift)))
+  })
+
+  Shape { figures }
+}
+
 // How far the shape reaches from a point, at most.
 pub fn Shape.reach_from(self, point: Vector) -> F64 {
   reaches = @figures.flat_map(figure => match figure {

@@ -16,6 +16,10 @@ pub fn Vector.minus(self, other: Vector) -> Vector { Vector { x: @x - other.x, y
 
 pub fn Vector.times(self, factor: F64) -> Vector { Vector { x: @x * factor, y: @y * factor } }
 
+pub fn Vector.turned(self, degrees: F64) -> Vector {
+  Vector.toward(@heading() + degrees, @length())
+}
+
 pub fn Vector.distance_to(self, other: Vector) -> F64 { @minus(other).length() }
 
 pub fn Vector.halfway_to(self, other: Vector) -> Vector { @plus(other).times(0.5) }
