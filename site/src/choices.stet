@@ -1,0 +1,36 @@
+// A choice picks one landmark for each name on a label, by its position among that name's
+// candidates.
+
+// Every way to take one item from each list.
+pub fn all_choices(options: [List<Size>]) -> List<List<Size>> {
+  claim every choice: List<Size> { result.has(choice) == is_drawn_from(choice, options) }
+
+  var choices: List<List<Size>> = [[]]
+  for at, picks in options {
+    invariant every choice: List<Size> {
+      choices.has(choice) == is_drawn_from(choice, options[..at])
+    }
+
+    choices = extended(choices, picks)
+  }
+
+  choices
+}
+
+pub spec fn is_drawn_from(choice: [Size], options: [List<Size>]) -> Bool {
+  choice.size == options.size and every i in 0..options.size { options[i].has(choice[i]) }
+}
+
+fn extended(choices: [List<Size>], picks: [Size]) -> List<List<Size>> {
+  claim every choice: List<Size> {
+    result.has(choice)
+      == (choice.size > 0
+        and choices.has(choice[..choice.size - 1])
+        and picks.has(choice[choice.size - 1]))
+  }
+
+  choices.flat_map(start => picks.map(pick => start + [pick]))
+}
+
+expect all_choices([[0, 2], [1], [0, 1]]) == [[0, 1, 0], [0, 1, 1], [2, 1, 0], [2, 1, 1]]
+expect all_choices([[0, 1], []]) == []

@@ -1,0 +1,182 @@
+// Decides which landmark each name means. This is the page's second rule: a name that matches
+// several stays unresolved, unless the date or another clause rules out all but one.
+import ./assumptions { Assumptions }
+import ./choices { all_choices, is_drawn_from }
+import ./gazetteer { Candidate }
+import ./geometry/area { Area, Circle, Point }
+import ./geometry/enclose { enclose }
+import ./landmarks { Site }
+import ./layout { Layout, lay_out }
+import ./reading/clauses { Name }
+import ./reading/parse { Parsed }
+import ./years { Year, Years }
+
+// Past this many choices, a label is left unresolved without trying them.
+const most_choices = 1000
+
+// `names` has those of all the clauses, in order. With no date, `collected` is all years.
+pub data Question { parsed: Parsed, names: List<Name>, collected: Years, assumed: Assumptions }
+
+// A choice that nothing rules out. It has no circle if it's too wide to draw one.
+pub data Fit { choice: List<Size>, circle: Circle? }
+
+pub type Verdict =
+  | placed(choice: List<Size>, circle: Circle)
+  | several(List<Fit>)
+  | too_many
+  | too_wide(choice: List<Size>)
+  | nothing_fits
+
+pub fn Question.new(take parsed: Parsed, collected: Years, assumed: Assumptions) -> Question {
+  Question { names: parsed.clauses.flat_map(clause => clause.names), parsed, collected, assumed }
+}
+
+pub fn settle(question: Question) -> Verdict {
+  // A label is only placed if every other choice of landmarks is ruled out.
+  claim if result is :placed(chosen, _) {
+    is_in_date(question, chosen) and every other: List<Size> {
+      if is_possible(question, other) { other == chosen }
+    }
+  }
+
+  // Its circle then holds every point that its clauses allow.
+  claim if result is :placed(chosen, circle) {
+    question.area_for(chosen) is some(area) and every point: Point {
+      if area.allows(point) { circle.has(point) }
+    }
+  }
+
+  // It's only said to fit nowhere if that's so.
+  claim if result is :nothing_fits {
+    every choice: List<Size> { not is_possible(question, choice) }
+  }
+
+  options = question.options()
+  if options.any(picks => picks.is_empty()) { return :nothing_fits }
+  if count_choices(options) > most_choices { return :too_many }
+
+  fits = fits_among(all_choices(options), question)
+  if fits.size > 1 { return :several(fits) }
+  only = fits.first() else return :nothing_fits
+  :placed(only.choice, only.circle else return :too_wide(only.choice))
+}
+
+// A choice is possible if each of its landmarks could have had its name in a year when the specimen
+// could have been collected, and its clauses have a point in common.
+spec fn is_possible(question: Question, choice: List<Size>) -> Bool {
+  is_in_date(question, choice) and match question.area_for(choice) {
+    some(area) => any point: Point { area.allows(point) }
+    none => true
+  }
+}
+
+spec fn is_in_date(question: Question, choice: List<Size>) -> Bool {
+  choice.size == question.names.size and every i, name in question.names {
+    choice[i] < name.candidates.size and had_name(name.candidates[choice[i]], question)
+  }
+}
+
+spec fn had_name(candidate: Candidate, question: Question) -> Bool {
+  any period in candidate.periods {
+    period.first <= question.collected.last
+      and question.collected.first <= period.last + question.assumed.lingering_years
+  }
+}
+
+pub fn Question.is_current(self, candidate: Candidate) -> Bool {
+  claim result == had_name(candidate, self)
+
+  candidate.periods.any(
+    period => period.lasting_longer(@assumed.lingering_years).overlaps(@collected)
+  )
+}
+
+// For each name, the candidates that the date leaves.
+pub fn Question.options(self) -> List<List<Size>> {
+  claim every choice: List<Size> { is_drawn_from(choice, result) == is_in_date(self, choice) }
+
+  @names.map(name => @current_among(name.candidates))
+}
+
+fn Question.current_among(self, candidates: [Candidate]) -> List<Size> {
+  claim every pick: Size {
+    result.has(pick) == (pick < candidates.size and had_name(candidates[pick], self))
+  }
+
+  var picks = List<Size>()
+  for at, candidate in candidates {
+    invariant every pick: Size {
+      picks.has(pick) == (pick < at and had_name(candidates[pick], self))
+    }
+
+    if @is_current(candidate) { picks.push(at) }
+  }
+
+  picks
+}
+
+// Counts no higher than it takes to pass the limit.
+fn count_choices(options: [List<Size>]) -> Int {
+  var count = 1
+  for picks in options {
+    count = min(count * min(picks.size, most_choices + 1), most_choices + 1)
+  }
+
+  count
+}
+
+fn fits_among(choices: [List<Size>], question: Question) -> List<Fit> {
+  claim every choice in choices {
+    if is_possible(question, choice) {
+      any fit in result { fit.choice == choice }
+    }
+  }
+
+  claim every fit in result { choices.has(fit.choice) and is_enclosed(question, fit) }
+
+  var fits = List<Fit>()
+  for at, choice in choices {
+    invariant every done in choices[..at] {
+      if is_possible(question, done) {
+        any fit in fits { fit.choice == done }
+      }
+    }
+
+    invariant every fit in fits { choices.has(fit.choice) and is_enclosed(question, fit) }
+
+    if question.area_for(choice) is some(area) {
+      if enclose(area) is some(circle) { fits.push(Fit { choice, circle }) }
+    } else {
+      fits.push(Fit { choice, circle: none })
+    }
+  }
+
+  fits
+}
+
+spec fn is_enclosed(question: Question, fit: Fit) -> Bool {
+  if fit.circle is some(circle) {
+    question.area_for(fit.choice) is some(area) and every point: Point {
+      if area.allows(point) { circle.has(point) }
+    }
+  }
+}
+
+fn Question.area_for(self, choice: [Size]) -> Area? { @layout_for(choice).area }
+
+pub fn Question.layout_for(self, choice: [Size]) -> Layout {
+  lay_out(@parsed, @sites_for(choice), @assumed)
+}
+
+// The chosen landmarks, in a list for each clause.
+pub fn Question.sites_for(self, choice: [Size]) -> List<List<Site>> {
+  var sites = List<List<Site>>(), next = 0
+  for clause in @parsed.clauses {
+    sites.push(
+      List.filled_by(clause.names.size, i => clause.names[i].candidates[choice[next + i]].site)
+    )
+    next += clause.names.size
+  }
+
+  sites
+}

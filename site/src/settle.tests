@@ -1,0 +1,55 @@
+import ./helpers { equator_table, gazetteer_of }
+import ./reading/parse { parse }
+
+const equator = gazetteer_of(equator_table)
+
+fn verdict(wording: Str, assumed: Assumptions = Assumptions {}) -> Text {
+  parsed = parse(wording, [], equator)
+  match settle(Question(parsed, parsed.years else Years {}, assumed)) {
+    :placed(choice, _) => "placed {choice.map(pick => "{pick}").join(" ")}"
+    :several(fits) => "{fits.size} fit"
+    :too_many => "too many"
+    :too_wide(_) => "too wide"
+    :nothing_fits => "nothing fits"
+  }
+}
+
+// The first mill had its name from 1800 to 1890, and the second from 1880.
+test "the date settles a name only if it leaves one landmark" {
+  expect verdict("3 mi N of the mill") == "2 fit"
+  expect verdict("3 mi N of the mill, 1879") == "placed 0"
+  expect verdict("3 mi N of the mill, 1880") == "2 fit"
+  expect verdict("3 mi N of the mill, 1890") == "2 fit"
+  expect verdict("3 mi N of the mill, 1891") == "placed 1"
+  expect verdict("3 mi N of the mill, 1875-1895") == "2 fit"
+  expect verdict("3 mi N of the mill, 1799") == "nothing fits"
+}
+
+test "a name may linger after its last year, but isn't used before its first" {
+  lingering = Assumptions { lingering_years: 10 }
+  expect verdict("the mill, 1900", lingering) == "2 fit"
+  expect verdict("the mill, 1901", lingering) == "placed 1"
+  expect verdict("the mill, 1879", lingering) == "placed 0"
+}
+
+test "another clause settles a name only if it rules the others out" {
+  expect verdict("near Newton") == "2 fit"
+  expect verdict("near Newton, 7 mi E of Ashby") == "placed 0 0"
+  expect verdict("near Newton, 50 mi NE of Ashby") == "placed 1 0"
+  expect verdict("near Newton, within 50 mi of Ashby") == "2 fit"
+  expect verdict("near Newton, 7 mi W of Ashby") == "nothing fits"
+  expect verdict("3 mi N of the mill at Ashby") == "placed 0 0"
+}
+
+test "the nearer of two landmarks isn't preferred" {
+  expect verdict("between Ashby and Newton") == "2 fit"
+}
+
+test "a lone landmark is no answer in a year when it didn't have the name" {
+  expect verdict("near St Mary's, 1900") == "nothing fits"
+}
+
+test "a label that's too much to work out stays unresolved" {
+  expect verdict("3000 mi N of Ashby") == "too wide"
+  expect verdict("near Newton, ".repeat(10)) == "too many"
+}
