@@ -8,7 +8,7 @@ const most_rounds = 160
 const most_cells = 1200
 
 // A cell on the rim is small enough when this many of it would fit along the radius.
-const cells_per_radius = 1500
+const cells_per_radius = 1000
 
 // Returns a circle that holds the whole area, or none if the area is sure to be empty.
 pub fn enclose(area: Area) -> Circle? {
@@ -44,12 +44,13 @@ spec fn covers(cells: [Cell], area: Area) -> Bool {
 }
 
 // Only the cells near the rim can change the circle, so the others are left as large as they are.
+// The center and the radius were rounded, so a cell on the rim may fall three steps short of it.
 fn is_coarse(cell: Cell, circle: Circle) -> Bool {
   claim if result { cell.longest_side() > 0 }
 
   side = cell.longest_side()
   reach = F64(squared_distance(cell.farthest_from(circle.center), circle.center)).sqrt()
-  side > circle.radius / cells_per_radius and reach + F64(2 * side) >= F64(circle.radius)
+  side > circle.radius / cells_per_radius and reach + F64(side) / 2.0 >= F64(circle.radius - 3)
 }
 
 // Halves each coarse cell, and drops the halves that miss the area.

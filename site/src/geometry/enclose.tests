@@ -63,3 +63,13 @@ test "the circle is nearly as small as one found by trying every center" (
   expect allowed.all(point => circle.has(point))
   expect F64(circle.radius) <= F64(best else 0).sqrt() + 2.0
 }
+
+type Gap = Int where 100 <= it <= 9000
+
+test "a ring and a disc that are a fiftieth of their size apart leave nothing" (
+  gap: Gap,
+  x: Small,
+) {
+  ring: List<Limit> = [:inside(circle_at(0, 0, 20_000)), :outside(circle_at(0, 0, 5000 + gap + 12))]
+  expect enclose(area_of([ring, [:inside(circle_at(x, 0, 5000))]])) is none
+}

@@ -12,7 +12,7 @@ pub fn middle_of(cells: [Cell], guess: Point) -> Point {
   while corners.size < most_corners {
     worst = farthest_corner(cells, center) else break
     corner = Vector { x: F64(worst.x), y: F64(worst.y) }
-    if corner.distance_to(disc.center) <= disc.radius + 0.5 { break }
+    if holds(disc, corner) { break }
 
     disc = smallest_disc_through(corner, corners)
     corners.push(corner)

@@ -1,4 +1,5 @@
 // Reads a whole label, a phrase at a time. A phrase is understood in full, or else left unread.
+import json { Json }
 import ../gazetteer { Gazetteer }
 import ../years { Years }
 import ./asides { read_aside }
@@ -13,7 +14,7 @@ pub type Role = clause(Size) | date | aside | unread
 pub data Part { start: Size, end: Size, role: Role }
 
 // What a curator has said that an unread phrase means. A blank meaning sets the phrase aside.
-pub data Correction { phrase: Text, meaning: Text }
+pub data Correction is Json { phrase: Text, meaning: Text }
 
 // `run_ons` has the clauses that follow another with no pause, as the second does in "1 mi E of the
 // mill 2 mi N of Ashby".

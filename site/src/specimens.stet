@@ -1,0 +1,34 @@
+// A specimen and its label. This is the page's third rule: the wording is kept exactly. No other
+// file can write it, and whatever a curator adds is kept beside it.
+import json { Json }
+import ./reading/parse { Correction }
+
+// `added` is a further clause from the curator, such as one from the collector's notebook.
+pub type Specimen {
+  pub readonly id: Int,
+  pub readonly number: Text,
+  pub readonly wording: Text,
+  pub readonly date: Text,
+  pub added: Text = "",
+  pub corrections: List<Correction> = [],
+}
+
+pub Specimen is Json
+
+// A label as it was pasted. Its catalogue number and its date may be blank.
+pub data Label { number: Text = "", wording: Text, date: Text = "" }
+
+pub fn Specimen.new(id: Int, label: Label) -> Specimen {
+  claim result.id == id and result.label() == label
+
+  Specimen { id, number: label.number, wording: label.wording, date: label.date }
+}
+
+pub fn Specimen.label(self) -> Label { Label { number: @number, wording: @wording, date: @date } }
+
+pub fn Specimen.title(self) -> Text {
+  if @number.is_blank() { "Label {@id}" } else { @number }
+}
+
+// What's read: the wording, and then any added clause as a phrase of its own.
+pub fn Specimen.full_text(self) -> Text { "{@wording}\n{@added}" }
