@@ -56,6 +56,28 @@ pub fn Finding.status(self) -> Status {
   }
 }
 
+// The one choice of landmarks that's left, if there is just one.
+pub fn Finding.chosen(self) -> List<Size>? {
+  match @verdict {
+    some(:placed(choice, _) | :too_wide(choice)) => choice
+    else => none
+  }
+}
+
+// The candidates for one of the label's names that haven't been ruled out.
+pub fn Finding.remaining(self, name: Size) -> List<Size> {
+  if @chosen() is some(choice) { return [choice[name]] }
+  current = @question.options()[name]
+  some(:several(fits)) = @verdict else return current
+  current.filter(pick => fits.any(fit => fit.choice[name] == pick))
+}
+
+// The center of a ring, or of two separate patches, isn't itself a possible place.
+pub fn Finding.has_possible_center(self) -> Bool {
+  some(:placed(choice, circle)) = @verdict else return false
+  @question.layout_for(choice).area is some(area) and area.allows(circle.center)
+}
+
 pub fn Finding.georeference(self) -> Georeference? {
   claim (result is not none) == (@verdict is some(:placed(_, _)))
 

@@ -1,0 +1,190 @@
+// Tells how a finding was reached, in steps that someone else could check.
+import ./clause_words { clause_in_words }
+import ./gazetteer { Candidate }
+import ./georeference { Finding }
+import ./layout { Layout, Region, widest_reach }
+import ./reading/parse { Role }
+import ./settle { Question }
+import ./specimens { Specimen }
+import ./vagueness { size_of }
+import ./words { length_in_words, list_in_words, position_in_words }
+import ./years { Years }
+
+// A step about a clause has that clause's position on the label.
+pub data Step { title: Text, sentences: List<Text>, clause: Size? = none }
+
+pub fn reasoning(specimen: Specimen, finding: Finding) -> List<Step> {
+  text = specimen.full_text()
+  steps = [curator_step(specimen, finding), date_step(specimen, finding.question)]
+    + clause_steps(text, finding)
+    + [aside_step(text, finding), Step { title: "Result", sentences: conclusion(text, finding) }]
+  steps.filter(step => not step.sentences.is_empty())
+}
+
+fn curator_step(specimen: Specimen, finding: Finding) -> Step {
+  var sentences = finding.question.parsed.corrected.map(it => {
+    if it.meaning.is_blank() {
+      "“{it.phrase}” is set aside."
+    } else {
+      "“{it.phrase}” is read as “{it.meaning}”."
+    }
+  })
+
+  if not specimen.added.is_blank() {
+    sentences.push("“{specimen.added}” is added, and isn't on the label.")
+  }
+
+  Step { title: "From the curator", sentences }
+}
+
+fn date_step(specimen: Specimen, question: Question) -> Step {
+  sentence = if question.collected != Years {} {
+    "Collected: {question.collected.in_words()}."
+  } else if specimen.date.is_blank() {
+    "There's no year, so a name may be from any time."
+  } else {
+    "No year can be read from “{specimen.date}”, so a name may be from any time."
+  }
+
+  Step { title: "Date", sentences: [sentence] }
+}
+
+fn clause_steps(text: Str, finding: Finding) -> List<Step> {
+  question = finding.question
+  layout = finding.chosen().map(choice => question.layout_for(choice))
+  var steps = List<Step>(), next_name: Size = 0
+  for index, clause in question.parsed.clauses {
+    var sentences = List<Text>()
+    for _ in clause.names {
+      sentences += name_in_words(text, finding, next_name)
+      next_name += 1
+    }
+
+    sentences += if layout is some(known) {
+      region_in_words(text, finding, known, index)
+    } else {
+      clause_in_words(clause, question.assumed)
+    }
+
+    steps.push(Step { title: quote(text, finding, :clause(index)), sentences, clause: index })
+  }
+
+  steps
+}
+
+fn region_in_words(text: Str, finding: Finding, layout: Layout, index: Size) -> List<Text> {
+  region = layout.regions[index]
+  match region.effect {
+    :limits => clause_in_words(finding.question.parsed.clauses[index], finding.question.assumed)
+      + margin_in_words(region)
+    :describes(other) => [
+      "This may only say where the landmark of {quote(text, finding, :clause(other))} is, so it doesn't narrow the area.",
+    ]
+    :too_wide => ["This reaches over {length_in_words(widest_reach)}, which is too far to use."]
+  }
+}
+
+fn margin_in_words(region: Region) -> List<Text> {
+  if region.margin < 1.0 { return [] }
+  ["Another {length_in_words(region.margin)} allows for the curve of the Earth."]
+}
+
+// Says what a name matches, what ruled any of those out, and what's left.
+fn name_in_words(text: Str, finding: Finding, index: Size) -> List<Text> {
+  question = finding.question
+  name = question.names[index]
+  all = name.candidates
+  var sentences: List<Text> = [
+    "“{text[name.start..name.end]}” matches {all.size.with_noun("landmark", "landmarks")}.",
+  ]
+
+  outdated = all.filter(it => not question.is_current(it))
+  if not outdated.is_empty() {
+    dated = outdated.map(
+      it => "{it.name} (named so {it.periods.map(years => years.in_words()).join(", ")})"
+    )
+    sentences.push("The date rules out {list_in_words(dated)}.")
+  }
+
+  current = question.options()[index]
+  left = finding.remaining(index)
+  unfit = current.filter(pick => not left.has(pick))
+  if not unfit.is_empty() {
+    sentences.push("The other clauses rule out {picks_in_words(unfit, all)}.")
+  }
+
+  match left {
+    [] => {}
+    [only] => sentences.push(size_in_words(told_apart(all[only], all), all[only], question))
+    else => sentences.push("It could be any of {picks_in_words(left, all)}.")
+  }
+
+  sentences
+}
+
+fn size_in_words(name: Str, candidate: Candidate, question: Question) -> Text {
+  size = size_of(candidate.site, question.assumed)
+  rounding = size - candidate.site.radius
+  why = if rounding < 1.0 {
+    ""
+  } else {
+    ", counting {length_in_words(rounding)} for rounded coordinates"
+  }
+
+  "It's {name}, which reaches {length_in_words(size)} from its listed position{why}."
+}
+
+fn picks_in_words(picks: [Size], all: [Candidate]) -> Text {
+  list_in_words(picks.map(pick => told_apart(all[pick], all)))
+}
+
+fn told_apart(candidate: Candidate, all: [Candidate]) -> Text {
+  if all.count(other => other.name == candidate.name) == 1 { return candidate.name }
+  position = candidate.site.position
+  "{candidate.name} ({position.latitude.to_fixed(3)}, {position.longitude.to_fixed(3)})"
+}
+
+fn aside_step(text: Str, finding: Finding) -> Step {
+  has_asides = finding.question.parsed.parts.any(part => part.role == :aside)
+  sentences: List<Text> = if has_asides {
+    ["No limit on the place is taken from {quote(text, finding, :aside)}."]
+  } else {
+    []
+  }
+
+  Step { title: "Other words", sentences }
+}
+
+fn conclusion(text: Str, finding: Finding) -> List<Text> {
+  found = finding.georeference() else return [why_unresolved(text, finding)]
+  var sentences: List<Text> = [
+    "A circle of radius {found.radius.with_commas()} m round {position_in_words(found.center)} holds all of the possible area.",
+  ]
+  if not finding.has_possible_center() {
+    sentences.push("The center itself is outside that area, so the specimen isn't from there.")
+  }
+
+  sentences
+}
+
+pub fn why_unresolved(text: Str, finding: Finding) -> Text {
+  match finding.verdict {
+    some(:placed(_, _)) => ""
+    some(:several(fits)) => "The label fits {fits.size} choices of landmark, and neither its date nor another clause settles which."
+    some(:too_many) => "The names match too many landmarks to try every choice."
+    some(:too_wide(_)) => "The place could be anywhere for over {length_in_words(widest_reach)}."
+    some(:nothing_fits) if finding.question.options().any(picks => picks.is_empty()) =>
+      "No landmark in the table had that name at that date."
+    some(:nothing_fits) => "No place fits all of the clauses at once, under these assumptions."
+    none if finding.status() == :unread =>
+      "{quote(text, finding, :unread)} couldn't be read, and might change the place."
+    none => "The label names no landmark."
+  }
+}
+
+// The words that have this role, in quotes.
+fn quote(text: Str, finding: Finding, role: Role) -> Text {
+  parts = finding.question.parsed.parts.filter(part => part.role == role)
+  if role is :clause(_) { return "“{text[parts[0].start..parts[parts.size - 1].end]}”" }
+  list_in_words(parts.map(part => "“{text[part.start..part.end]}”"))
+}

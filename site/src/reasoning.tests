@@ -1,0 +1,79 @@
+import ./assumptions { Assumptions }
+import ./georeference { examine }
+import ./helpers { equator_table, gazetteer_of }
+import ./reading/parse { Correction }
+import ./specimens { Label }
+
+const equator = gazetteer_of(equator_table)
+
+fn told_of(specimen: Specimen) -> List<Text> {
+  steps = reasoning(specimen, examine(specimen, equator, Assumptions {}))
+  steps.map(step => "{step.title}: {step.sentences.join(" ")}")
+}
+
+fn told(wording: Str, date: Str = "") -> List<Text> {
+  told_of(Specimen(1, Label { wording, date }))
+}
+
+test "an offset is explained from its name to its numbers" {
+  steps = told("three miles north of the mill, in damp woods", date: "1850")
+  expect steps[..3] == [
+    "Date: Collected: 1850.",
+    "“three miles north of the mill”: “the mill” matches 2 landmarks. "
+      + "The date rules out Far Mill (named so from 1880). "
+      + "It's Ashby Mill, which reaches 50 m from its listed position. "
+      + "The distance, before it was rounded, was 2.5 to 3.5 miles. "
+      + "Allowing 10% for misjudging, that's 3.62 km to 6.2 km in a straight line. "
+      + "N reaches 45° to each side.",
+    "Other words: No limit on the place is taken from “in damp woods”.",
+  ]
+  expect steps[3].starts_with("Result: A circle of radius 4,43")
+}
+
+test "it says which clause settled a name, or that none did" {
+  expect told("near Newton, 7 mi E of Ashby")[1]
+    .contains("The other clauses rule out Newton (0.500, 0.500). It's Newton (0.000, 0.100),")
+  expect told("near the mill")[1].contains("It could be any of Ashby Mill and Far Mill.")
+}
+
+test "it says why a label is unresolved" {
+  (wording, why) = each(
+    (
+      "near the mill",
+      "The label fits 2 choices of landmark, and neither its date nor another clause settles which.",
+    ),
+    ("the mill, 1700", "No landmark in the table had that name at that date."),
+    (
+      "near Ashby, near Adams",
+      "No place fits all of the clauses at once, under these assumptions.",
+    ),
+    ("Ashby, upstream", "“upstream” couldn't be read, and might change the place."),
+    ("damp woods", "The label names no landmark."),
+    ("3000 mi N of Ashby", "The place could be anywhere for over 2,000 km."),
+  )
+  expect told(wording).last() == "Result: {why}"
+}
+
+test "it points out what a reader might not expect" {
+  (wording, remark) = each(
+    ("3 mi from Ashby", "The center itself is outside that area"),
+    ("3 m. N of Ashby", "2.5 to 3.5 metres or miles"),
+    ("a league N of Ashby", "One of those was 3.25 km to 6.69 km"),
+    ("3 mi N of Ashby by road", "the straight line may be 40% shorter"),
+    ("Wessex: 3 mi N of Ashby", "may only say where the landmark of “3 mi N of Ashby” is"),
+  )
+  expect told(wording).any(step => step.contains(remark))
+  expect not told("3 mi N of Ashby").any(step => step.contains(remark))
+}
+
+test "what the curator changed is on record" {
+  var specimen = Specimen(1, Label { wording: "Ashbey, England" })
+  specimen.corrections = [
+    Correction { phrase: "Ashbey", meaning: "Ashby" },
+    Correction { phrase: "England", meaning: "" },
+  ]
+  specimen.added = "near Mill Pond"
+  expect told_of(specimen)[0]
+    == "From the curator: “Ashbey” is read as “Ashby”. “England” is set aside. "
+      + "“near Mill Pond” is added, and isn't on the label."
+}
