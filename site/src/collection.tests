@@ -1,0 +1,38 @@
+test "a label comes back exactly from being saved" (label: Label, clause: Text) {
+  var collection = Collection()
+  collection.add_labels([label])
+  collection.add_clause(1, clause)
+  collection.correct([1], label.wording, clause)
+  saved = json.decode<Collection>(json.encode(collection))
+  expect saved == collection and saved.specimens[0].label() == label
+}
+
+test "a removed label's id isn't used again" {
+  var collection = Collection()
+  collection.add_labels([Label { wording: "a" }, Label { wording: "b" }])
+  collection.remove_label(2)
+  collection.add_labels([Label { wording: "c" }])
+  expect collection.specimens.map(it => (it.id, it.wording)) == [(1, "a"), (3, "c")]
+}
+
+test "a correction goes only on the chosen specimens, and replaces an earlier one" {
+  var collection = Collection()
+  collection.add_labels([Label { wording: "a" }, Label { wording: "a" }, Label { wording: "a" }])
+  collection.correct([1, 2], "a", "first")
+  collection.correct([1], "a", "second")
+  expect collection.specimens.map(it => it.corrections.map(c => c.meaning).join("+"))
+    == ["second", "first", ""]
+  collection.correct([1], "a", none)
+  expect collection.specimens[0].corrections == []
+}
+
+test "a landmark is added, changed in its place and removed" {
+  (a, b, c) = (Entry { name: "a" }, Entry { name: "b" }, Entry { name: "c" })
+  var collection = Collection()
+  collection.replace_landmark(none, a)
+  collection.replace_landmark(none, b)
+  collection.replace_landmark(a, c)
+  expect collection.landmarks == [c, b]
+  collection.replace_landmark(c, none)
+  expect collection.landmarks == [b]
+}
