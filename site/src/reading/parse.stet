@@ -118,6 +118,10 @@ fn Parser.read_item(
     return @add(clause, is_run_on: follows_clause)
   }
 
+  if follows_clause and read_joined_clause(edit cursor, gazetteer) is some(clause) {
+    return @add(clause)
+  }
+
   if previous is none and read_name(edit cursor, gazetteer) is some(name) {
     @bare_names.push(@parsed.clauses.size)
     return @add(Clause { relation: :at, names: [name] })
@@ -130,6 +134,17 @@ fn Parser.read_item(
   }
 
   none
+}
+
+// "N of Ashby and E of Newton" is one place, but "near Ashby and near Newton" may be two.
+fn read_joined_clause(edit cursor: Cursor, gazetteer: Gazetteer) -> Clause? {
+  var ahead = cursor
+  if not ahead.accept("and") { return none }
+  clause = try read_clause(edit ahead, gazetteer)
+  if clause.relation is :at | :near { return none }
+
+  cursor = ahead
+  clause
 }
 
 fn Parser.add(edit self, take clause: Clause, is_run_on: Bool = false) -> Role {

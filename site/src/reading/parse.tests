@@ -36,6 +36,12 @@ test "an offset may come after its name" {
   expect parsed.clauses.last() is some(Clause { relation: :offset(_), .. })
 }
 
+test "two measured clauses may be joined by and" {
+  expect marked("2 mi from Ashby and 5 mi W of Newton")
+    == ["clause 0: 2 mi from Ashby", "clause 1: and 5 mi W of Newton"]
+  expect has_unread("near Ashby and near Newton")
+}
+
 test "a name that sounds like a direction or a distance is still a name" {
   parsed = parse(each("North Adams", "Three Mile Cross"), [], equator)
   expect parsed.clauses.map(clause => clause.relation) == [:at]
