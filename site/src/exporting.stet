@@ -1,0 +1,95 @@
+// Writes the results out, with the field names of Darwin Core, which collection databases share.
+import csv
+import json { Json }
+import ./georeference { Finding }
+import ./reasoning { reasoning }
+import ./specimens { Specimen }
+
+// The four fields of the circle are none for a specimen that's unresolved.
+pub data Record {
+  catalog_number: Text,
+  verbatim_locality: Text,
+  verbatim_event_date: Text,
+  decimal_latitude: F64?,
+  decimal_longitude: F64?,
+  geodetic_datum: Text?,
+  coordinate_uncertainty_in_meters: Int?,
+  status: Text,
+  georeference_remarks: Text,
+  georeference_protocol: Text,
+}
+
+Record is Json {
+  casing = :camel
+  writes_null = true
+}
+
+Record is csv.Csv { casing = :camel }
+
+pub fn record_of(specimen: Specimen, finding: Finding) -> Record {
+  claim result.verbatim_locality == specimen.wording and result.verbatim_event_date == specimen.date
+
+  // No guess leaves the page, and no center leaves without its radius.
+  spec is_placed = finding.verdict is some(:placed(_, _))
+  claim (result.decimal_latitude is not none) == is_placed
+  claim (result.decimal_longitude is not none) == is_placed
+  claim (result.coordinate_uncertainty_in_meters is not none) == is_placed
+
+  found = finding.georeference()
+  steps = reasoning(specimen, finding).map(step => "{step.title}: {step.sentences.join(" ")}")
+  Record {
+    catalog_number: specimen.number,
+    verbatim_locality: specimen.wording,
+    verbatim_event_date: specimen.date,
+    decimal_latitude: found?.center.latitude,
+    decimal_longitude: found?.center.longitude,
+    geodetic_datum: if found is none { none } else { "WGS84" },
+    coordinate_uncertainty_in_meters: found?.radius,
+    status: finding.status().label,
+    georeference_remarks: steps.join(" | "),
+    georeference_protocol: "Point-radius, assuming {json.encode(finding.question.assumed)}",
+  }
+}
+
+// A writer for people would put a mark before a label that looks like a formula, and so change it.
+pub fn as_csv(records: [Record]) -> Text {
+  var writer = csv.Writer.for_programs(',')
+  writer.write_header<Record>()
+  for record in records {
+    writer.write_record(record) catch error { panic("every field is plain: {error}") }
+  }
+
+  // The mark at the start tells a spreadsheet that the file is UTF-8.
+  "\u{feff}{writer.take_text()}"
+}
+
+// Whether a spreadsheet that opened the CSV file might take one of this record's cells for a
+// formula.
+pub fn Record.looks_like_formula(self) -> Bool {
+  [@catalog_number, @verbatim_locality, @verbatim_event_date].any(
+    cell => cell.trim_start().get(0) is some('=' | '+' | '-' | '@')
+  )
+}
+
+data Geometry is Json { type: Text, coordinates: List<F64> }
+data Feature { type: Text, geometry: Geometry?, properties: Record }
+Feature is Json { writes_null = true }
+data FeatureCollection is Json { type: Text, features: List<Feature> }
+
+pub fn as_geojson(records: [Record]) -> Text {
+  features = records.map(record => Feature {
+    type: "Feature",
+    geometry: point_of(record),
+    properties: record,
+  })
+
+  json.encode(FeatureCollection { type: "FeatureCollection", features })
+}
+
+// GeoJSON puts the longitude first.
+fn point_of(record: Record) -> Geometry? {
+  Geometry {
+    type: "Point",
+    coordinates: [try record.decimal_longitude, try record.decimal_latitude],
+  }
+}

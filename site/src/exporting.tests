@@ -1,0 +1,58 @@
+import ./assumptions { Assumptions }
+import ./georeference { examine }
+import ./helpers { equator_table, gazetteer_of }
+import ./label_sheet { read_labels }
+import ./specimens { Label }
+
+const equator = gazetteer_of(equator_table)
+
+fn record_for(label: Label) -> Record {
+  specimen = Specimen(1, label)
+  record_of(specimen, examine(specimen, equator, Assumptions {}))
+}
+
+fn two_records() -> List<Record> {
+  [
+    record_for(Label { number: "H-1", wording: "St Mary's", date: "1840" }),
+    record_for(Label { number: "H-2", wording: "near the mill" }),
+  ]
+}
+
+test "the CSV file has a circle and its reasoning, or else blanks and the reason" {
+  rows = csv.rows(as_csv(two_records()), ',')
+  expect rows[0] == [
+    "catalogNumber", "verbatimLocality", "verbatimEventDate", "decimalLatitude", "decimalLongitude",
+    "geodeticDatum", "coordinateUncertaintyInMeters", "status", "georeferenceRemarks",
+    "georeferenceProtocol",
+  ]
+  expect rows[1][..8] == ["H-1", "St Mary's", "1840", "-0.03", "0", "WGS84", "21", "Placed"]
+  expect rows[1][8].contains("It's St. Mary's (ruin), which reaches 20 m")
+  expect rows[1][9].contains(`"compass_degrees":45`)
+  expect rows[2][..8] == ["H-2", "near the mill", "", "", "", "", "", "Ambiguous"]
+  expect rows[2][8].contains("It could be any of Ashby Mill and Far Mill.")
+}
+
+test "GeoJSON has the longitude first, and no geometry for what's unresolved" {
+  text = as_geojson(two_records())
+  expect text.starts_with(`{"type":"FeatureCollection","features":[{"type":"Feature",`)
+  expect text.contains(`"geometry":{"type":"Point","coordinates":[0,-0.03]}`)
+  expect text.contains(`"geometry":null,"properties":{"catalogNumber":"H-2"`)
+}
+
+fn expect_kept(label: Label) {
+  records = [record_for(label)]
+  expect read_labels(as_csv(records)).labels == [label]
+  expect json.decode<FeatureCollection>(
+    as_geojson(records)
+  ).features[0].properties.verbatim_locality == label.wording
+}
+
+test "any label comes back exactly from either file" (label: Label) { expect_kept(label) }
+
+test "an awkward label comes back exactly too" {
+  wording = each("=1+1", "  Ashby,\r\n\"3 mi\"\tN ", "'tis near Ashby", "Bronte\u{308}", "a\rb", "")
+  expect_kept(Label { number: "007", wording })
+}
+
+expect record_for(Label { wording: "=1+1" }).looks_like_formula()
+expect not record_for(Label { wording: "Ashby" }).looks_like_formula()
