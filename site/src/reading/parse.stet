@@ -67,7 +67,7 @@ fn Parsed.record(edit self, done: [(Part, Correction)]) {
 data Parser { parsed: Parsed = Parsed {}, bare_names: List<Size> = [], is_winding: Bool = false }
 
 fn parse_tokens(tokens: [Token], wording: Str, gazetteer: Gazetteer) -> Parsed {
-  var parser = Parser {}, cursor = Cursor { tokens }
+  var parser = Parser {}, cursor = Cursor { tokens }, parts = List<Part>()
   while cursor.rest().first() is some(first) {
     if first.kind == :pause {
       if first.text == ":" and not parser.could_trail(cursor) { parser.bare_names.clear() }
@@ -76,10 +76,11 @@ fn parse_tokens(tokens: [Token], wording: Str, gazetteer: Gazetteer) -> Parsed {
     }
 
     var attempt = copy parser, ahead = cursor
-    if attempt.read_phrase(edit ahead, wording, gazetteer) {
+    if attempt.read_phrase(edit ahead, wording, gazetteer) is some(found) {
+      parts += found
       (parser, cursor) = (attempt, ahead)
     } else {
-      parser.mark(cursor.phrase(), :unread)
+      parts.push(part_of(cursor.phrase(), :unread))
       cursor.at += cursor.phrase().size
     }
   }
@@ -89,19 +90,23 @@ fn parse_tokens(tokens: [Token], wording: Str, gazetteer: Gazetteer) -> Parsed {
     if parser.is_winding and clause.route == :unsaid { clause.route = :winding }
   }
 
-  parser.parsed
+  Parsed { ..parser.parsed, parts }
 }
 
-fn Parser.read_phrase(edit self, edit cursor: Cursor, wording: Str, gazetteer: Gazetteer) -> Bool {
-  var previous: Role? = none
+fn Parser.read_phrase(
+  edit self,
+  edit cursor: Cursor,
+  wording: Str,
+  gazetteer: Gazetteer,
+) -> List<Part>? {
+  var parts = List<Part>()
   while not cursor.is_at_phrase_end() {
     start = cursor.at
-    role = @read_item(edit cursor, previous, wording, gazetteer) else return false
-    @mark(cursor.tokens[start..cursor.at], role)
-    previous = role
+    role = try @read_item(edit cursor, parts.last()?.role, wording, gazetteer)
+    parts.push(part_of(cursor.tokens[start..cursor.at], role))
   }
 
-  true
+  parts
 }
 
 // `previous` is what came before in the same phrase.
@@ -154,8 +159,8 @@ fn Parser.add(edit self, take clause: Clause, is_run_on: Bool = false) -> Role {
   :clause(index)
 }
 
-fn Parser.mark(edit self, tokens: [Token], role: Role) {
-  @parsed.parts.push(Part { start: tokens[0].start, end: tokens[tokens.size - 1].end, role })
+fn part_of(tokens: [Token], role: Role) -> Part {
+  Part { start: tokens[0].start, end: tokens[tokens.size - 1].end, role }
 }
 
 // Reads the end of "Ashby, 3 mi N". After two names, nobody could say which it's measured from.
