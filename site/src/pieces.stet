@@ -1,0 +1,24 @@
+// Cuts a label's wording into the pieces that the page marks, without losing a character.
+import ./reading/parse { Part, Role }
+
+// A piece has no role if it's only the space or punctuation between two parts.
+pub data Piece { text: Text, role: Role? }
+
+pub fn pieces_of(wording: Str, parts: [Part]) -> List<Piece> {
+  claim result.flat_map(piece => piece.text.bytes) == wording.bytes
+
+  var pieces = List<Piece>(), done: Size = 0
+  for part in parts {
+    invariant done <= wording.size
+      and pieces.flat_map(piece => piece.text.bytes) == wording.bytes[..done]
+
+    // The parts of a correction share one phrase, and those of an added clause come after the end.
+    if part.start < done or part.end > wording.size { continue }
+    pieces.push(Piece { text: wording[done..part.start], role: none })
+    pieces.push(Piece { text: wording[part.start..part.end], role: part.role })
+    done = part.end
+  }
+
+  pieces.push(Piece { text: wording[done..], role: none })
+  pieces
+}

@@ -1,0 +1,59 @@
+// What the page knows: the saved collection, and what follows from it.
+import storage
+import ./collection { gazetteer_from }
+import ./georeference { Status, examine }
+import ./sample { sample }
+import ./assumptions { Assumptions }
+import ./landmarks { Entry }
+import ./specimens { Specimen }
+
+// This many labels are worked out at a time, so that a large collection doesn't freeze the page.
+const batch_size = 20
+
+live saved = storage.slot("collection", sample)
+
+pub live specimens = @saved.value.specimens
+pub live entries = @saved.value.landmarks
+pub live assumed = @saved.value.assumed
+pub live places = gazetteer_from(@entries)
+
+var selected_id = 0
+
+pub live selected = @specimens.first_where(it => it.id == @selected_id) else @specimens.first()
+
+pub fn select(id: Int) { @selected_id = id }
+
+// The radius is none unless the specimen is placed.
+pub data Summary { specimen: Specimen, status: Status, radius: Int? }
+
+// The summaries that have been worked out so far, and what they were worked out from.
+var summaries = Map<Int, Summary>()
+var basis: (List<Entry>, Assumptions)? = none
+
+live is_basis_current = @basis == (@entries, @assumed)
+
+// This is none until it has been worked out, so that an outdated result is never shown.
+pub fn summary_of(specimen: Specimen) -> Summary? {
+  summary = try @summaries.get(specimen.id)
+  if @is_basis_current and summary.specimen == specimen { summary } else { none }
+}
+
+task summarize {
+  restart on @specimens, @entries, @assumed
+
+  if not @is_basis_current { @summaries.clear() }
+  @basis = (@entries, @assumed)
+  waiting = @specimens.filter(specimen => summary_of(specimen) is none)
+  for batch in waiting.chunks(batch_size) {
+    for specimen in batch {
+      finding = examine(specimen, @places, @assumed)
+      @summaries[specimen.id] = Summary {
+        specimen,
+        status: finding.status(),
+        radius: finding.georeference()?.radius,
+      }
+    }
+
+    await sleep(1ms)
+  }
+}

@@ -1,0 +1,75 @@
+// One specimen: its label, the result, and the reasoning that led there.
+import ../georeference { Finding, examine }
+import ../pieces { Piece, pieces_of }
+import ../reasoning { Step, reasoning, why_unresolved }
+import ../specimens { Specimen }
+import ../state
+import ../words { position_in_words }
+import ./badges { StatusBadge, ink_of }
+
+pub view Detail(specimen: Specimen) {
+  live finding = examine(specimen, state.places, state.assumed)
+
+  <article class="detail" id="detail" aria-label={specimen.title()}>
+    <div class="evidence">
+      <LabelCard specimen={specimen} finding={@finding}/>
+    </div>
+    <div class="account">
+      <Result specimen={specimen} finding={@finding}/>
+      <Reasoning steps={reasoning(specimen, @finding)}/>
+    </div>
+  </article>
+}
+
+view LabelCard(specimen: Specimen, finding: Finding) {
+  <section class="label-card" aria-label="The label as written">
+    <header>
+      <h2>{specimen.title()}</h2>
+      <span class="collected">{specimen.date}</span>
+    </header>
+    <blockquote class="wording">
+      for i, piece in pieces_of(specimen.wording, finding.question.parsed.parts) key i {
+        <Marked piece={piece}/>
+      }
+    </blockquote>
+  </section>
+}
+
+view Marked(piece: Piece) {
+  match piece.role {
+    some(:clause(index)) => <mark class="ink-{ink_of(index)}">{piece.text}</mark>
+    some(:unread) => <mark class="unread" title="Unread">{piece.text}</mark>
+    some(:date | :aside) => <span class="aside">{piece.text}</span>
+    none => "{piece.text}"
+  }
+}
+
+view Result(specimen: Specimen, finding: Finding) {
+  <section class="outcome" aria-label="Result">
+    <StatusBadge status={finding.status()}/>
+    if finding.georeference() is some(found) {
+      <dl>
+        <div><dt>"Radius"</dt><dd class="radius">"{found.radius.with_commas()} m"</dd></div>
+        <div>
+          <dt>"Center (WGS 84)"</dt><dd class="center">{position_in_words(found.center)}</dd>
+        </div>
+      </dl>
+    } else {
+      <p class="why">{why_unresolved(specimen.full_text(), finding)}</p>
+    }
+  </section>
+}
+
+view Reasoning(steps: List<Step>) {
+  <section class="reasoning">
+    <h3>"Reasoning"</h3>
+    <ol>
+      for i, step in steps key i {
+        <li class={if step.clause is some(index) { "ink-{ink_of(index)}" } else { "plain-step" }}>
+          <h4>{step.title}</h4>
+          for j, sentence in step.sentences key j { <p>{sentence}</p> }
+        </li>
+      }
+    </ol>
+  </section>
+}
