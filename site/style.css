@@ -41,6 +41,8 @@ body { background: var(--desk) }
 .desk { display: grid; flex: 1; grid-template-columns: 24rem 1fr; min-height: 0 }
 
 .drawer {
+  --background: var(--paper);
+
   display: flex;
   flex-direction: column;
   gap: 0.75rem;
@@ -112,7 +114,7 @@ body { background: var(--desk) }
   p { margin: 0; overflow-wrap: anywhere }
 }
 
-.account h3 { margin: 0 0 0.5rem; font-size: 1.05rem }
+.account h3 { margin: 0 0 0.5rem; font: 600 1.1rem var(--serif) }
 
 .reasoning {
   ol { display: grid; gap: 0.75rem; margin: 0; padding: 0; list-style: none }

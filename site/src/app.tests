@@ -1,4 +1,5 @@
-import test_tabs { css, open_tab }
+import test_tabs { BrowserTab, css, open_tab }
+import ./geometry/vector { Vector }
 
 with test_tabs
 
@@ -21,4 +22,73 @@ test "the list can be searched, and filtered by result" {
   tab.click("Filter by Result")
   tab.click("Ambiguous")
   expect tab.texts(css(".labels .wording")) == ["Half a mile S. of Newton"]
+}
+
+fn number_in(tab: BrowserTab, selector: Str, attribute: Str) -> F64 {
+  tab.attribute(css(selector), attribute)?.to_float() else panic("{selector} has no {attribute}")
+}
+
+fn point_of(tab: BrowserTab, selector: Str) -> Vector {
+  Vector { x: number_in(tab, selector, "cx"), y: number_in(tab, selector, "cy") }
+}
+
+// By hand: 3.5 miles and a tenth more is 6,196 m, so the fan's far corners are 4,381 m north of the
+// mill and as far to each side. The mill adds 67 m, and the curve of the Earth 8 m.
+test "the plot draws the reported circle to scale, round all of the area" {
+  tab = open_tab("/")
+  expect tab.texts(css(".outcome dd")) == ["4,459 m", "52.315965, -2.920499"]
+
+  (center, mill) = (point_of(tab, ".reported circle"), point_of(tab, ".chosen .dot"))
+  radius = number_in(tab, ".reported circle", "r")
+  metres = 4459.0 / radius
+  expect ((mill.y - center.y) * metres).is_near(4381.0, 8.0)
+    and ((mill.x - center.x) * metres).is_near(0.0, 8.0)
+  expect (number_in(tab, ".chosen .extent", "r") * metres).is_near(60.0, 0.1)
+
+  outline = tab.attribute(css(".region .wash"), "d") else panic("the fan is drawn")
+  corners = outline.words().filter_map(word => {
+    (x, some(y)) = word.cut(',') else return none
+    Vector { x: try x.to_float(), y: try y.to_float() }
+  })
+
+  expect corners.map(corner => corner.distance_to(center)).max()?.is_near(radius, 0.3) == true
+  expect corners.all(corner => corner.y < mill.y)
+
+  grid = (tab.attribute(css(".grid"), "d") else "").split_text("M ")
+  gap = (grid[3].cut(',').0.to_float() else 0.0) - (grid[1].cut(',').0.to_float() else 0.0)
+  expect tab.is_visible("Squares of 2 km") and (gap * metres).is_near(2000.0, 5.0)
+}
+
+test "the area of two clauses is clipped to both" {
+  tab = open_tab("/")
+  tab.click("Show H-107")
+  both = `[clip-path="url(#inside-0-1)"] > [clip-path="url(#inside-0-0)"] > .possible-area`
+  expect tab.count(css(both)) == 1 and tab.count(css(".possible-area")) == 1
+}
+
+test "an ambiguous label's plot has both areas, and no circle" {
+  tab = open_tab("/")
+  expect tab.count(css(".reported")) == 1 and tab.texts(css(".ruled_out text")) == ["Harrow Mill"]
+  tab.click("Show H-103")
+  expect tab.count(css(".reported")) == 0 and tab.count(css(".possible-area")) == 2
+  expect tab.texts(css(".possible text")).sorted() == ["Harrow Mill?", "Tucker's Mill?"]
+}
+
+test "the plot zooms, is dragged, and goes back" {
+  tab = open_tab("/")
+  radius = number_in(tab, ".reported circle", "r")
+  tab.click("Zoom in")
+  expect number_in(tab, ".reported circle", "r").is_near(2.0 * radius, 0.01)
+
+  before = point_of(tab, ".reported circle")
+  tab.point_at(css(".plot .frame"), 100, 100)
+  tab.pointer_down()
+  tab.point_at(css(".plot .frame"), 150, 150)
+  tab.pointer_up()
+  tab.point_at(css(".plot .frame"), 10, 200)
+  moved = point_of(tab, ".reported circle").minus(before)
+  expect moved.x > 20.0 and moved.y.is_near(moved.x, 0.01)
+
+  tab.click("Show all")
+  expect number_in(tab, ".reported circle", "r") == radius
 }

@@ -1,8 +1,7 @@
 // Everything that the curator has entered, which is what the page saves.
 import json { Json }
 import ./assumptions { Assumptions }
-import ./gazetteer { Gazetteer }
-import ./landmarks { Entry }
+import ./landmarks { Entry, Landmark }
 import ./reading/parse { Correction }
 import ./specimens { Label, Specimen }
 
@@ -65,6 +64,6 @@ pub fn Collection.replace_landmark(edit self, before: Entry?, after: Entry?) {
 }
 
 // The page takes no entry that has a fault, so only saved data that was changed by hand has one.
-pub fn gazetteer_from(entries: [Entry]) -> Gazetteer {
-  Gazetteer(entries.filter_map(entry => entry.landmark() catch _ { none }))
+pub fn landmarks_in(entries: [Entry]) -> List<Landmark> {
+  entries.filter_map(entry => entry.landmark() catch _ { none })
 }

@@ -1,6 +1,7 @@
 // What the page knows: the saved collection, and what follows from it.
 import storage
-import ./collection { gazetteer_from }
+import ./collection { landmarks_in }
+import ./gazetteer { Gazetteer }
 import ./georeference { Status, examine }
 import ./sample { sample }
 import ./assumptions { Assumptions }
@@ -15,7 +16,8 @@ live saved = storage.slot("collection", sample)
 pub live specimens = @saved.value.specimens
 pub live entries = @saved.value.landmarks
 pub live assumed = @saved.value.assumed
-pub live places = gazetteer_from(@entries)
+pub live known_landmarks = landmarks_in(@entries)
+pub live places = Gazetteer(@known_landmarks)
 
 var selected_id = 0
 

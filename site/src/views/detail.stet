@@ -1,18 +1,22 @@
 // One specimen: its label, the result, and the reasoning that led there.
 import ../georeference { Finding, examine }
 import ../pieces { Piece, pieces_of }
+import ../plot/scene { scene_of }
 import ../reasoning { Step, reasoning, why_unresolved }
 import ../specimens { Specimen }
 import ../state
 import ../words { position_in_words }
 import ./badges { StatusBadge, ink_of }
+import ./plot { Plot }
 
 pub view Detail(specimen: Specimen) {
   live finding = examine(specimen, state.places, state.assumed)
+  live scene = scene_of(@finding, state.known_landmarks)
 
   <article class="detail" id="detail" aria-label={specimen.title()}>
     <div class="evidence">
       <LabelCard specimen={specimen} finding={@finding}/>
+      if @scene is some(drawn) { <Plot scene={drawn}/> }
     </div>
     <div class="account">
       <Result specimen={specimen} finding={@finding}/>
