@@ -122,3 +122,17 @@ body { background: var(--desk) }
   h4 { margin: 0; font: 600 0.95rem/1.4 var(--serif) }
   p { margin: 0.2rem 0 0; font-size: 0.875rem; line-height: 1.4 }
 }
+
+.no-labels { height: 100%; align-content: center; justify-content: center }
+
+/* Pasting */
+
+dialog.paste {
+  width: min(44rem, 100vw - 2rem);
+  max-width: none;
+
+  form { max-width: none }
+  h2 { margin: 0 }
+  textarea { height: 11rem; field-sizing: fixed; font: 0.85rem/1.5 ui-monospace, monospace }
+  .open-file { margin-right: auto }
+}

@@ -1,17 +1,79 @@
 import icons { Icon }
+import widgets/shortcuts
+import widgets/tooltips
 import ./state
 import ./views/detail { Detail }
 import ./views/label_list { LabelList }
+import ./views/paste_labels { open_labels_dialog }
+
+type Action = undo | redo
+
+const commands = [
+  shortcuts.Command { id: Action.undo, label: "Undo", keys: "mod+z" },
+  shortcuts.Command { id: Action.redo, label: "Redo", keys: "mod+shift+z" },
+]
 
 view Page() {
-  <div class="app">
-    <header class="top">
-      <h1><Icon name={icons.locate_fixed}/>"Specimen Localities"</h1>
-      <p class="wide-only">"From the words on an old label to an honest circle."</p>
-    </header>
+  var listener = shortcuts.Listener()
+
+  <div
+    class="app"
+    on.keydown={
+      if event.in_text_field { return }
+      match @listener.press(event, commands) {
+        some(:undo) => state.step_back()
+        some(:redo) => state.step_forward()
+        none => {}
+      }
+    }
+  >
+    <TopBar/>
     <main class="desk">
       <section class="drawer"><LabelList/></section>
-      if state.selected is some(specimen) { <Detail specimen={specimen} key={specimen.id}/> }
+      if state.selected is some(specimen) {
+        <Detail specimen={specimen} key={specimen.id}/>
+      } else {
+        <NoLabels/>
+      }
     </main>
+    <tooltips.Tooltips/>
+  </div>
+}
+
+view TopBar() {
+  <header class="top">
+    <h1><Icon name={icons.locate_fixed}/>"Specimen Localities"</h1>
+    <p>"From the words on an old label to an honest circle."</p>
+    <div class="row end">
+      <button
+        class="ghost icon"
+        aria-label="Undo"
+        data-tip="Undo"
+        disabled={not state.can_undo}
+        on.click={state.step_back()}
+      >
+        <Icon name={icons.undo_2}/>
+      </button>
+      <button
+        class="ghost icon"
+        aria-label="Redo"
+        data-tip="Redo"
+        disabled={not state.can_redo}
+        on.click={state.step_forward()}
+      >
+        <Icon name={icons.redo_2}/>
+      </button>
+    </div>
+  </header>
+}
+
+view NoLabels() {
+  <div class="empty no-labels">
+    <Icon name={icons.tags}/>
+    <h2>"Start with your labels"</h2>
+    <p>
+      "Paste their wording just as it's written. Then list the places that they mention under Landmarks."
+    </p>
+    <button on.click={open_labels_dialog()}>"Paste labels"</button>
   </div>
 }

@@ -1,17 +1,24 @@
 // What the page knows: the saved collection, and what follows from it.
 import storage
-import ./collection { landmarks_in }
+import extra/undo
+import ./collection { Collection, landmarks_in }
 import ./gazetteer { Gazetteer }
 import ./georeference { Status, examine }
 import ./sample { sample }
 import ./assumptions { Assumptions }
 import ./landmarks { Entry }
-import ./specimens { Specimen }
+import ./specimens { Label, Specimen }
 
 // This many labels are worked out at a time, so that a large collection doesn't freeze the page.
 const batch_size = 20
 
-live saved = storage.slot("collection", sample)
+// Undo would erase what another tab has saved, so its history ends there.
+live saved = storage.slot("collection", sample, on.outside_change: @history.clear())
+
+var history = undo.History<Collection>.new(max_steps: 50)
+
+pub live can_undo = @history.can_undo()
+pub live can_redo = @history.can_redo()
 
 pub live specimens = @saved.value.specimens
 pub live entries = @saved.value.landmarks
@@ -24,6 +31,40 @@ var selected_id = 0
 pub live selected = @specimens.first_where(it => it.id == @selected_id) else @specimens.first()
 
 pub fn select(id: Int) { @selected_id = id }
+
+// Makes a change, saves it, and lets Undo take it back.
+pub fn change(make_change: pure fn(edit Collection)) {
+  before = copy @saved.value
+  @saved.change(make_change)
+  if @saved.value != before { @history.record(before) }
+}
+
+pub fn step_back() {
+  var collection = copy @saved.value
+  if @history.undo(edit collection) { @saved.set(collection) }
+}
+
+pub fn step_forward() {
+  var collection = copy @saved.value
+  if @history.redo(edit collection) { @saved.set(collection) }
+}
+
+// Shows the first of the new labels.
+pub fn add_labels(labels: [Label], replaces: Bool) {
+  change(it => {
+    if replaces { it.clear_labels() }
+    it.add_labels(labels)
+  })
+
+  if not labels.is_empty() { select(@specimens[@specimens.size - labels.size].id) }
+}
+
+// Shows the label that takes its place.
+pub fn remove_label(id: Int) {
+  at = @specimens.find_where(it => it.id == id) else return
+  change(it => it.remove_label(id))
+  select((@specimens.get(at) else @specimens.last() else return).id)
+}
 
 // The radius is none unless the specimen is placed.
 pub data Summary { specimen: Specimen, status: Status, radius: Int? }

@@ -1,4 +1,5 @@
 // One specimen: its label, the result, and the reasoning that led there.
+import icons { Icon }
 import ../georeference { Finding, examine }
 import ../pieces { Piece, pieces_of }
 import ../plot/scene { scene_of }
@@ -30,6 +31,14 @@ view LabelCard(specimen: Specimen, finding: Finding) {
     <header>
       <h2>{specimen.title()}</h2>
       <span class="collected">{specimen.date}</span>
+      <button
+        class="ghost icon small"
+        aria-label="Remove this label"
+        data-tip="Remove this label"
+        on.click={state.remove_label(specimen.id)}
+      >
+        <Icon name={icons.trash_2}/>
+      </button>
     </header>
     <blockquote class="wording">
       for i, piece in pieces_of(specimen.wording, finding.question.parsed.parts) key i {

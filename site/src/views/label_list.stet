@@ -5,6 +5,7 @@ import ../georeference { Status }
 import ../specimens { Specimen }
 import ../state
 import ./badges { StatusBadge }
+import ./paste_labels { PasteLabels }
 
 // `result` is the status in words, which is what the table filters by.
 data Row {
@@ -57,6 +58,7 @@ pub view LabelList() {
   <div class="row list-tools">
     <data_table.Search table={@table}/>
     <data_table.Filter table={@table} field="result"/>
+    <PasteLabels/>
   </div>
   <data_table.Table
     table={@table}

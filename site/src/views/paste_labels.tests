@@ -1,0 +1,75 @@
+import test_tabs { css, open_tab, wait }
+import ../page_helpers { add_labels, result_shown }
+
+with test_tabs
+
+test "a pasted label is shown, worked out and kept after a reload" {
+  tab = open_tab("/")
+  add_labels(tab, "near Cold Ford")
+
+  // The ford's 30 m, 6.5 m for its four decimals, and 1,500 m for "near".
+  expect result_shown(tab) == "1,537 m" and tab.is_visible("9 of 14 placed")
+  tab.reload()
+  expect tab.texts(css(".labels .result")).last() == "1,537 m"
+}
+
+test "a table is previewed, and can replace the labels that are there" {
+  tab = open_tab("/")
+  tab.click("Add labels")
+  expect tab.is_disabled("Add 0 labels")
+  tab.type("Paste them here", "number\tlocality\tdate\nB-1\tthe mill\t1950\nB-2\tthe mill\t1880")
+  expect tab.texts(css(".preview small")) == ["B-1 · 1950", "B-2 · 1880"]
+  tab.click("Replace the 13 labels already here")
+  tab.click("Add 2 labels")
+  expect tab.texts(css(".labels .result")) == ["57 m", "Ambiguous"]
+
+  tab.click("Undo")
+  expect tab.is_visible("8 of 13 placed") and tab.is_disabled("Undo")
+  tab.click("Redo")
+  expect tab.is_visible("1 of 2 placed")
+}
+
+test "a broken table is refused, and what was typed outlasts the dialog" {
+  tab = open_tab("/")
+  tab.click("Add labels")
+  tab.type("Paste them here", "id,locality\n1,Ashcombe, 3 mi N")
+  expect tab.has_text(css("dialog [role=alert]"), "Line 2 has more cells")
+    and tab.is_disabled("Add 0 labels")
+  tab.press("escape")
+  tab.click("Add labels")
+  expect tab.value("Paste them here") == "id,locality\n1,Ashcombe, 3 mi N"
+}
+
+test "a file that isn't UTF-8 is refused, and not guessed at" {
+  tab = open_tab("/")
+  tab.click("Add labels")
+  tab.add_file("old.csv", "text/csv", [0x42, 0xe9, 0x7a])
+  tab.drop_files(css("dialog form"), ["old.csv"])
+  expect tab.has_text(css("dialog [role=alert]"), "isn't UTF-8")
+}
+
+test "removing a label shows the next, and the last leaves an invitation" {
+  tab = open_tab("/")
+  tab.click("Show H-102")
+  tab.click("Remove this label")
+  expect tab.texts(css(".label-card h2")) == ["H-103"]
+  for _ in 0..12 { tab.click("Remove this label") }
+  expect tab.is_visible("Start with your labels")
+  tab.press("ctrl+z")
+  expect tab.texts(css(".label-card h2")) == ["H-101"]
+}
+
+test "a long list is worked out a batch at a time" {
+  tab = open_tab("/")
+  add_labels(tab, "Cold Ford\n".repeat(100))
+  wait(1s)
+  expect tab.is_visible("108 of 113 placed")
+}
+
+test "two tabs add to one collection, and Undo can't erase the other's work" {
+  (first, second) = (open_tab("/"), open_tab("/"))
+  add_labels(first, "Cold Ford")
+  expect not first.is_disabled("Undo")
+  add_labels(second, "Blackmere")
+  expect first.is_visible("10 of 15 placed") and first.is_disabled("Undo")
+}
