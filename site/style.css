@@ -45,24 +45,39 @@ body { background: var(--desk) }
 
   display: flex;
   flex-direction: column;
-  gap: 0.75rem;
   height: 100%;
-  padding: 0.75rem 1rem 1rem;
-  overflow: auto;
+  min-height: 0;
   background: var(--paper);
+
+  [role=tablist] { flex: none; padding: 0.25rem 1rem 0 }
+}
+
+.drawer-panel { display: flex; flex: 1; flex-direction: column; gap: 0.75rem; margin: 0; padding: 0.9rem 1rem 1rem; overflow: auto }
+
+.sample-note {
+  display: flex;
+  align-items: center;
+  justify-content: space-between;
+  gap: 0.5rem;
+  margin: 0;
+  padding: 0.5rem 1rem;
+  border-top: 1px solid var(--rule);
+  color: var(--faint);
+  font-size: 0.85rem;
 }
 
 .wording { font-family: var(--serif); overflow-wrap: anywhere; white-space: pre-wrap }
 
-/* The list of labels */
+/* The lists of labels and landmarks */
 
 .tally { display: flex; align-items: center; gap: 0.75rem; margin: 0; color: var(--faint); white-space: nowrap }
 .tally progress { flex: 1; min-width: 0 }
 .list-tools { flex-wrap: nowrap }
-.labels { flex: none }
-.labels .row-link { display: grid; padding: 0.15rem 0; text-align: start }
-.labels .wording { font-size: 1rem; line-height: 1.3 }
-.labels small { color: var(--faint) }
+.list-tools > :first-child { flex: 1; min-width: 0 }
+.listing { flex: none }
+.listing .row-link { display: grid; padding: 0.15rem 0; text-align: start }
+.listing .wording { font-size: 1rem; line-height: 1.3 }
+.listing small { color: var(--faint) }
 
 /* One specimen */
 
@@ -125,7 +140,7 @@ body { background: var(--desk) }
 
 .no-labels { height: 100%; align-content: center; justify-content: center }
 
-/* Pasting */
+/* Dialogs */
 
 dialog.paste {
   width: min(44rem, 100vw - 2rem);
@@ -135,4 +150,14 @@ dialog.paste {
   h2 { margin: 0 }
   textarea { height: 11rem; field-sizing: fixed; font: 0.85rem/1.5 ui-monospace, monospace }
   .open-file { margin-right: auto }
+}
+
+dialog.landmark {
+  width: min(34rem, 100vw - 2rem);
+  max-width: none;
+
+  h2 { margin: 0 }
+  .fields { display: grid; grid-template-columns: 1fr 1fr; gap: 0.75rem 1rem }
+  input { width: 100%; min-width: 0 }
+  .remove { margin-right: auto }
 }

@@ -3,8 +3,8 @@ import widgets/shortcuts
 import widgets/tooltips
 import ./state
 import ./views/detail { Detail }
-import ./views/label_list { LabelList }
-import ./views/paste_labels { open_labels_dialog }
+import ./views/drawer { Drawer }
+import ./views/paste_labels { LabelsDialog, open_labels_dialog }
 
 type Action = undo | redo
 
@@ -29,13 +29,14 @@ view Page() {
   >
     <TopBar/>
     <main class="desk">
-      <section class="drawer"><LabelList/></section>
+      <Drawer/>
       if state.selected is some(specimen) {
         <Detail specimen={specimen} key={specimen.id}/>
       } else {
         <NoLabels/>
       }
     </main>
+    <LabelsDialog/>
     <tooltips.Tooltips/>
   </div>
 }

@@ -9,7 +9,6 @@ pub type Collection {
   pub readonly specimens: List<Specimen> = [],
   pub landmarks: List<Entry> = [],
   pub assumed: Assumptions = Assumptions {},
-  pub has_sample_landmarks: Bool = false,
   next_id: Int = 1,
 }
 
@@ -54,6 +53,24 @@ pub fn Collection.add_clause(edit self, id: Int, clause: Str) {
   for edit specimen in @specimens {
     if specimen.id == id { specimen.added = clause }
   }
+}
+
+// A row that's already there isn't added again.
+pub fn Collection.add_landmarks(edit self, entries: [Entry], replaces: Bool) {
+  if replaces { @landmarks.clear() }
+  var present = Set.of(@landmarks)
+  for entry in entries {
+    if not present.has(entry) { @landmarks.push(entry) }
+    present.add(entry)
+  }
+}
+
+// Removes the labels and landmarks that came from another collection, and keeps the rest.
+pub fn Collection.remove_all_of(edit self, other: Collection) {
+  @specimens.retain(
+    mine => not other.specimens.any(it => it.id == mine.id and it.label() == mine.label())
+  )
+  @landmarks.retain(entry => not other.landmarks.has(entry))
 }
 
 // Puts a landmark in place of another, or at the end if that isn't there. None removes it.

@@ -44,6 +44,5 @@ fn sample_collection() -> Collection {
   var valley = Collection()
   valley.add_labels(read_labels(label_table).labels)
   valley.landmarks = read_landmarks(landmark_table).entries
-  valley.has_sample_landmarks = true
   valley
 }

@@ -23,6 +23,12 @@ pub live can_redo = @history.can_redo()
 pub live specimens = @saved.value.specimens
 pub live entries = @saved.value.landmarks
 pub live assumed = @saved.value.assumed
+pub live has_sample_landmarks = @entries.any(entry => sample.landmarks.has(entry))
+
+pub live has_sample_labels = @specimens.any(
+  mine => sample.specimens.any(it => it.label() == mine.label() and it.id == mine.id)
+)
+
 pub live known_landmarks = landmarks_in(@entries)
 pub live places = Gazetteer(@known_landmarks)
 
@@ -48,6 +54,8 @@ pub fn step_forward() {
   var collection = copy @saved.value
   if @history.redo(edit collection) { @saved.set(collection) }
 }
+
+pub fn clear_sample() { change(it => it.remove_all_of(sample)) }
 
 // Shows the first of the new labels.
 pub fn add_labels(labels: [Label], replaces: Bool) {

@@ -1,11 +1,12 @@
 // The table of all the labels, with how each turned out.
 import fields
+import icons { Icon }
 import extra/data_table
 import ../georeference { Status }
 import ../specimens { Specimen }
 import ../state
 import ./badges { StatusBadge }
-import ./paste_labels { PasteLabels }
+import ./paste_labels { open_labels_dialog }
 
 // `result` is the status in words, which is what the table filters by.
 data Row {
@@ -58,14 +59,16 @@ pub view LabelList() {
   <div class="row list-tools">
     <data_table.Search table={@table}/>
     <data_table.Filter table={@table} field="result"/>
-    <PasteLabels/>
+    <button class="primary" aria-label="Add labels" on.click={open_labels_dialog()}>
+      <Icon name={icons.plus}/>"Add"
+    </button>
   </div>
   <data_table.Table
     table={@table}
     label="Labels"
     empty="There are no labels yet."
     cards={false}
-    class="labels"
+    class="listing labels"
   >
     view cell(row, field) {
       if field == "wording" { <LabelCell row={row}/> } else { <ResultCell row={row}/> }

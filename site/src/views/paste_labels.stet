@@ -1,5 +1,4 @@
-// The button that adds labels, and its dialog.
-import icons { Icon }
+// The dialog that adds labels.
 import ../label_sheet { Pasted, read_labels }
 import ../state
 import ./paste_dialog { PasteDialog }
@@ -32,10 +31,7 @@ fn add(replaces: Bool) {
   (@text, @is_open) = ("", false)
 }
 
-pub view PasteLabels() {
-  <button class="primary" aria-label="Add labels" on.click={open_labels_dialog()}>
-    <Icon name={icons.plus}/>"Add"
-  </button>
+pub view LabelsDialog() {
   if @is_open {
     <PasteDialog
       noun="label"

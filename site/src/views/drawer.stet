@@ -1,0 +1,38 @@
+// The side of the page where things are entered: labels, landmarks and assumptions.
+import widgets/tabs
+import ../state
+import ./label_list { LabelList }
+import ./landmark_list { LandmarkList }
+
+table Tab   | label: Str {
+  labels    | "Labels"
+  landmarks | "Landmarks"
+}
+
+pub view Drawer() {
+  var shown = Tab.labels
+
+  <section class="drawer">
+    <tabs.Tabs
+      id="drawer"
+      aria-label="What to work on"
+      items={Tab.all}
+      selected={@shown}
+      on.select={@shown = value}
+    >
+      view label(tab) { "{tab.label}" }
+    </tabs.Tabs>
+    <tabs.Panel id="drawer" class="drawer-panel" key={@shown}>
+      match @shown {
+        :labels => <LabelList/>
+        :landmarks => <LandmarkList/>
+      }
+    </tabs.Panel>
+    if state.has_sample_landmarks or state.has_sample_labels {
+      <p class="sample-note">
+        <span>"The sample valley is invented."</span>
+        <button class="small" on.click={state.clear_sample()}>"Clear the sample"</button>
+      </p>
+    }
+  </section>
+}

@@ -1,0 +1,89 @@
+import test_tabs { BrowserTab, css, open_tab }
+import ../page_helpers { add_labels, result_shown }
+
+with test_tabs
+
+fn open_landmarks() -> BrowserTab {
+  tab = open_tab("/")
+  tab.click("Landmarks")
+  tab
+}
+
+test "the table shows each landmark's years and size" {
+  tab = open_landmarks()
+  expect tab.texts(css(".landmarks .wording"))[..3] == ["Ashcombe", "Tucker's Mill", "Harrow Mill"]
+  expect tab.texts(css(".landmarks .years"))[..3] == ["always", "1790–1902", "from 1868"]
+  expect tab.texts(css(".landmarks .size"))[..3] == ["600 m", "60 m", "50 m"]
+}
+
+test "an earlier first year for the other mill makes a placed label ambiguous" {
+  tab = open_landmarks()
+  tab.click("Change Harrow Mill")
+  tab.type("Named from", "1854")
+  tab.click("Save")
+  expect result_shown(tab) == "Ambiguous"
+  tab.click("Labels")
+  expect tab.is_visible("7 of 13 placed")
+  tab.click("Undo")
+  expect result_shown(tab) == "4,459 m" and tab.is_visible("8 of 13 placed")
+}
+
+test "a half-filled form says what's missing, and saves nothing" {
+  tab = open_landmarks()
+  tab.click("New landmark")
+  tab.type("Name", "Stone Mill")
+  tab.click("Save")
+  expect tab.has_text(css("dialog [role=alert]"), "Give its latitude")
+  tab.click("Cancel")
+  expect tab.is_disabled("Undo")
+  tab.click("New landmark")
+  expect tab.value("Name") == ""
+}
+
+test "a new landmark is used at once, and can be removed" {
+  tab = open_landmarks()
+  tab.click("New landmark")
+  for (field, text) in [
+    ("Name", "Stone Mill"), ("Latitude", "52.4"), ("Longitude", "-2.8"), ("Radius", "40"),
+  ] {
+    tab.type(field, text)
+  }
+
+  tab.click("Save")
+  expect result_shown(tab) == "Ambiguous"
+  tab.click("Change Stone Mill")
+  tab.click("Remove")
+  expect result_shown(tab) == "4,459 m"
+}
+
+test "a pasted table takes the place of the sample's, and pasting it twice adds nothing" {
+  tab = open_landmarks()
+  for _ in 0..2 {
+    tab.click("Paste landmarks")
+    tab.type("Paste them here", "name,lat,lon,radius,notes\nOld Mill,10.000000,20.000000,100,x")
+    expect tab.is_visible("These columns won't be used: notes.")
+    tab.click("Add 1 landmark")
+    expect tab.texts(css(".landmarks .wording")) == ["Old Mill"]
+  }
+
+  expect tab.texts(css(".outcome .center"))[0].starts_with("10.0396")
+}
+
+test "a table with a bad row can't be added" {
+  tab = open_landmarks()
+  tab.click("Paste landmarks")
+  tab.type("Paste them here", "name,lat,lon,radius\nA,1,1,5\nB,100,1,5")
+  expect tab.has_text(css("dialog [role=alert]"), "Line 3: Give its latitude")
+  expect tab.is_disabled("Add 0 landmarks")
+}
+
+test "clearing the sample keeps the curator's own labels" {
+  tab = open_tab("/")
+  add_labels(tab, "near Cold Ford")
+  tab.click("Clear the sample")
+  expect tab.texts(css(".labels .wording")) == ["near Cold Ford"]
+    and result_shown(tab) == "Unread words"
+  expect not tab.is_visible("Clear the sample")
+  tab.click("Landmarks")
+  expect tab.is_visible("There are no landmarks yet. Paste a table of them.")
+}

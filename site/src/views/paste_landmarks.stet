@@ -1,0 +1,69 @@
+// The button that adds a table of landmarks, and its dialog.
+import icons { Icon }
+import ../landmark_sheet { Pasted, read_landmarks }
+import ../state
+import ../words { list_in_words }
+import ./paste_dialog { PasteDialog }
+
+const example = """
+  name,latitude,longitude,radius,from,to
+  Stone Mill,52.3410,-2.8120,60 m,1790,1902
+  """
+
+// These outlast the dialog, so that closing it by accident loses nothing.
+var text = ""
+var is_open = false
+
+live attempt = try_reading(@text)
+
+fn try_reading(pasted: Str) -> (Pasted, Text?) {
+  nothing = Pasted { entries: [], unused: [] }
+  if pasted.is_blank() { return (nothing, none) }
+  found = read_landmarks(pasted) catch problem { return (nothing, problem.message) }
+  (found, none)
+}
+
+fn add(replaces: Bool) {
+  entries = copy @attempt.0.entries
+  state.change(it => it.add_landmarks(entries, replaces))
+  (@text, @is_open) = ("", false)
+}
+
+pub view PasteLandmarks() {
+  <button class="primary" aria-label="Paste landmarks" on.click={@is_open = true}>
+    <Icon name={icons.clipboard_paste}/>"Paste"
+  </button>
+  if @is_open {
+    // The invented landmarks would make a curator's own names ambiguous, so they go unless kept.
+    <PasteDialog
+      noun="landmark"
+      example={example}
+      text={edit @text}
+      found={@attempt.0.entries.size}
+      existing={state.entries.size}
+      problem={@attempt.1}
+      starts_replacing={state.has_sample_landmarks}
+      on.submit={add(value)}
+      on.close={@is_open = false}
+    >
+      if not @attempt.0.unused.is_empty() {
+        <p class="alert warning" role="status">
+          "These columns won't be used: {list_in_words(@attempt.0.unused)}."
+        </p>
+      }
+
+      <p class="muted">
+        "Start with headings. It needs "
+        <b>"name"</b> ", "
+        <b>"latitude"</b> ", "
+        <b>"longitude"</b>
+        " and "
+        <b>"radius"</b>
+        ", which reaches to the landmark's farthest edge. Add "
+        <b>"from"</b>
+        " and " <b>"to"</b> " for the years when the name applied, and " <b>"kind"</b> " or "
+        <b>"other names"</b> " if you like."
+      </p>
+    </PasteDialog>
+  }
+}
