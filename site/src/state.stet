@@ -13,16 +13,19 @@ import ./specimens { Label, Specimen }
 const batch_size = 20
 
 // Undo would erase what another tab has saved, so its history ends there.
-live saved = storage.slot("collection", sample, on.outside_change: @history.clear())
+live saved = storage.slot("collection", sample, on.outside_change: forget_history())
 
 var history = undo.History<Collection>.new(max_steps: 50)
+
+// The assumptions while a slider is being dragged. They're saved, as one step, when it's let go.
+var trial: Assumptions? = none
 
 pub live can_undo = @history.can_undo()
 pub live can_redo = @history.can_redo()
 
 pub live specimens = @saved.value.specimens
 pub live entries = @saved.value.landmarks
-pub live assumed = @saved.value.assumed
+pub live assumed = @trial else @saved.value.assumed
 pub live has_sample_landmarks = @entries.any(entry => sample.landmarks.has(entry))
 
 pub live has_sample_labels = @specimens.any(
@@ -38,21 +41,36 @@ pub live selected = @specimens.first_where(it => it.id == @selected_id) else @sp
 
 pub fn select(id: Int) { @selected_id = id }
 
+fn forget_history() {
+  @history.clear()
+  @trial = none
+}
+
 // Makes a change, saves it, and lets Undo take it back.
 pub fn change(make_change: pure fn(edit Collection)) {
+  @trial = none
   before = copy @saved.value
   @saved.change(make_change)
   if @saved.value != before { @history.record(before) }
 }
 
 pub fn step_back() {
+  @trial = none
   var collection = copy @saved.value
   if @history.undo(edit collection) { @saved.set(collection) }
 }
 
 pub fn step_forward() {
+  @trial = none
   var collection = copy @saved.value
   if @history.redo(edit collection) { @saved.set(collection) }
+}
+
+pub fn try_out(chosen: Assumptions) { @trial = chosen }
+
+pub fn assume(chosen: Assumptions) {
+  kept = copy chosen
+  change(it => it.assumed = kept)
 }
 
 pub fn clear_sample() { change(it => it.remove_all_of(sample)) }

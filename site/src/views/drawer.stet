@@ -1,12 +1,14 @@
 // The side of the page where things are entered: labels, landmarks and assumptions.
 import widgets/tabs
 import ../state
+import ./assumption_form { AssumptionForm }
 import ./label_list { LabelList }
 import ./landmark_list { LandmarkList }
 
-table Tab   | label: Str {
-  labels    | "Labels"
-  landmarks | "Landmarks"
+table Tab     | label: Str {
+  labels      | "Labels"
+  landmarks   | "Landmarks"
+  assumptions | "Assumptions"
 }
 
 pub view Drawer() {
@@ -26,6 +28,7 @@ pub view Drawer() {
       match @shown {
         :labels => <LabelList/>
         :landmarks => <LandmarkList/>
+        :assumptions => <AssumptionForm/>
       }
     </tabs.Panel>
     if state.has_sample_landmarks or state.has_sample_labels {
