@@ -68,10 +68,13 @@ pub fn step_forward() {
 
 pub fn try_out(chosen: Assumptions) { @trial = chosen }
 
-pub fn assume(chosen: Assumptions) {
-  kept = copy chosen
-  change(it => it.assumed = kept)
+pub fn assume(take chosen: Assumptions) { change(it => it.assumed = chosen) }
+
+pub fn correct(take ids: List<Int>, take phrase: Text, take meaning: Text?) {
+  change(it => it.correct(ids, phrase, meaning))
 }
+
+pub fn add_clause(id: Int, take clause: Text) { change(it => it.add_clause(id, clause)) }
 
 pub fn clear_sample() { change(it => it.remove_all_of(sample)) }
 

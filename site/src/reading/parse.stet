@@ -45,6 +45,12 @@ pub fn parse(wording: Str, corrections: [Correction], gazetteer: Gazetteer) -> P
   }
 }
 
+// Each phrase is listed once, however often it's in the wording.
+pub fn Parsed.unread_phrases(self, wording: Str) -> List<Text> {
+  unread = @parts.filter(part => part.role == :unread)
+  Set.of(unread.map(part => Text(wording[part.start..part.end]))).keys()
+}
+
 // The new tokens all stand where the old phrase does, so the wording itself is never touched.
 fn reworded(tokens: [Token], part: Part, meaning: Str) -> List<Token> {
   tokens.filter(token => token.end <= part.start)

@@ -7,6 +7,7 @@ import ../reasoning { Step, reasoning, why_unresolved }
 import ../specimens { Specimen }
 import ../state
 import ../words { position_in_words }
+import ./amendments { Amendments }
 import ./badges { StatusBadge, ink_of }
 import ./plot { Plot }
 
@@ -70,6 +71,8 @@ view Result(specimen: Specimen, finding: Finding) {
     } else {
       <p class="why">{why_unresolved(specimen.full_text(), finding)}</p>
     }
+
+    <Amendments specimen={specimen} finding={finding}/>
   </section>
 }
 

@@ -1,0 +1,97 @@
+// What a curator can add beside a label: a meaning for unread words, and a further clause. There's
+// no way to just pick one of a name's landmarks, since that takes evidence.
+import ../georeference { Finding }
+import ../reading/parse { parse }
+import ../specimens { Specimen }
+import ../state
+
+pub view Amendments(specimen: Specimen, finding: Finding) {
+  for phrase in finding.question.parsed.unread_phrases(specimen.full_text()) {
+    <UnreadPhrase specimen={specimen} phrase={phrase}/>
+  }
+
+  for i, correction in finding.question.parsed.corrected key i {
+    <p class="corrected">
+      <span>
+        if correction.meaning.is_blank() {
+          "“{correction.phrase}” is set aside."
+        } else {
+          "“{correction.phrase}” is read as “{correction.meaning}”."
+        }
+      </span>
+      <button
+        class="link"
+        aria-label="Take back {correction.phrase}"
+        on.click={state.correct([specimen.id], correction.phrase, none)}
+      >
+        "Take back"
+      </button>
+    </p>
+  }
+
+  <AddedClause
+    specimen={specimen}
+    is_needed={finding.status() is :ambiguous | :too_vague}
+    key={specimen.added}
+  />
+}
+
+view UnreadPhrase(specimen: Specimen, phrase: Text) {
+  var meaning = ""
+  var is_for_all = false
+  live others =
+    state.specimens.filter(it => it.id != specimen.id and has_unread(it, phrase)).map(it => it.id)
+
+  fn save(words: Str) {
+    state.correct(
+      if @is_for_all { @others + [specimen.id] } else { [specimen.id] },
+      phrase,
+      words.trim(),
+    )
+  }
+
+  <form class="amendment" on.submit={save(@meaning)}>
+    <label>
+      "Read “{phrase}” as" <input placeholder="a landmark, or a clause" value={edit @meaning}/>
+    </label>
+    if not @others.is_empty() {
+      <label>
+        <input type="checkbox" checked={edit @is_for_all}/>
+        "Also on {@others.size.with_noun("other label", "other labels")}"
+      </label>
+    }
+
+    <div class="row">
+      <button class="small" aria-label="Reword {phrase}" disabled={@meaning.is_blank()}>
+        "Reword"
+      </button>
+      <button type="button" class="ghost small" aria-label="Set aside {phrase}" on.click={save("")}>
+        "Set aside, as no matter"
+      </button>
+    </div>
+  </form>
+}
+
+fn has_unread(specimen: Specimen, phrase: Str) -> Bool {
+  text = specimen.full_text()
+  text.contains(phrase)
+    and parse(text, specimen.corrections, state.places).unread_phrases(text).has(phrase)
+}
+
+view AddedClause(specimen: Specimen, is_needed: Bool) {
+  var clause = specimen.added
+
+  <details class="added" open={is_needed or not specimen.added.is_empty()}>
+    <summary>"Add evidence from other records"</summary>
+    <form class="amendment" on.submit={state.add_clause(specimen.id, @clause.trim())}>
+      <label>
+        "A clause or a date"
+        <input placeholder="such as “within 3 miles of …”" value={edit @clause}/>
+      </label>
+      <div class="row">
+        <button class="small" disabled={@clause.trim() == specimen.added}>"Save evidence"</button>
+        <small class="muted">"The label stays as it is."</small>
+      </div>
+    </form>
+  </details>
+}
