@@ -1,9 +1,11 @@
 import icons { Icon }
 import widgets/shortcuts
+import widgets/toasts
 import widgets/tooltips
 import ./state
 import ./views/detail { Detail }
 import ./views/drawer { Drawer }
+import ./views/export_menu { ExportMenu }
 import ./views/paste_labels { LabelsDialog, open_labels_dialog }
 
 type Action = undo | redo
@@ -37,6 +39,7 @@ view Page() {
       }
     </main>
     <LabelsDialog/>
+    <toasts.ToastList/>
     <tooltips.Tooltips/>
   </div>
 }
@@ -64,6 +67,7 @@ view TopBar() {
       >
         <Icon name={icons.redo_2}/>
       </button>
+      <ExportMenu/>
     </div>
   </header>
 }

@@ -10,7 +10,7 @@ import ./landmarks { Entry }
 import ./specimens { Label, Specimen }
 
 // This many labels are worked out at a time, so that a large collection doesn't freeze the page.
-const batch_size = 20
+pub const batch_size = 20
 
 // Undo would erase what another tab has saved, so its history ends there.
 live saved = storage.slot("collection", sample, on.outside_change: forget_history())

@@ -1,0 +1,63 @@
+// The menu that downloads the results.
+import browser
+import icons { Icon }
+import widgets/menus
+import widgets/toasts
+import ../exporting { Record, as_csv, as_geojson, record_of }
+import ../georeference { examine }
+import ../landmark_sheet { write_landmarks }
+import ../state
+
+type Format = csv | geojson
+
+// Works from copies, so that a change made meanwhile can't mix two sets of assumptions in one file.
+action export_results(format: Format) {
+  skip if running
+
+  (specimens, places, assumed) = (copy state.specimens, copy state.places, copy state.assumed)
+  var records = List<Record>()
+  for i, specimen in specimens {
+    records.push(record_of(specimen, examine(specimen, places, assumed)))
+    if (i + 1) % state.batch_size == 0 { await sleep(1ms) }
+  }
+
+  match format {
+    :csv => Files.download(File([as_csv(records)], "localities.csv"))
+    :geojson => Files.download(File([as_geojson(records)], "localities.geojson"))
+  }
+
+  placed = records.count(record => record.decimal_latitude is not none)
+  toasts.show(
+    "Exported {records.size.with_noun("label", "labels")}, {placed} with coordinates.",
+    kind: :success,
+  )
+  if format == :csv and records.any(record => record.looks_like_formula()) {
+    toasts.show(
+      "A label starts like a formula, and is kept as it is. Import the file into a spreadsheet as text.",
+      kind: :warning,
+      duration: 0s,
+    )
+  }
+}
+
+pub view ExportMenu() {
+  <menus.Menu
+    aria-label="Export"
+    aria-busy={export_results.running}
+    disabled={export_results.running}
+  >
+    view label() { <Icon name={icons.download}/> "Export" }
+    <menus.MenuItem disabled={state.specimens.is_empty()} on.click={export_results(:csv)}>
+      "Results as CSV"
+    </menus.MenuItem>
+    <menus.MenuItem disabled={state.specimens.is_empty()} on.click={export_results(:geojson)}>
+      "Results as GeoJSON"
+    </menus.MenuItem>
+    <menus.MenuItem
+      disabled={state.entries.is_empty()}
+      on.click={Files.download(File([write_landmarks(state.entries)], "landmarks.csv"))}
+    >
+      "Landmarks as CSV"
+    </menus.MenuItem>
+  </menus.Menu>
+}
