@@ -161,3 +161,12 @@ dialog.landmark {
   input { width: 100%; min-width: 0 }
   .remove { margin-right: auto }
 }
+
+dialog.guide {
+  width: min(40rem, 100vw - 2rem);
+  max-width: none;
+
+  dl { display: grid; grid-template-columns: auto 1fr; gap: 0.5rem 1.5rem; margin: 0 }
+  dt { color: var(--faint); font-size: 0.875rem }
+  dd { margin: 0 }
+}

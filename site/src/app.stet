@@ -6,6 +6,7 @@ import ./state
 import ./views/detail { Detail }
 import ./views/drawer { Drawer }
 import ./views/export_menu { ExportMenu }
+import ./views/guide { Guide }
 import ./views/paste_labels { LabelsDialog, open_labels_dialog }
 
 type Action = undo | redo
@@ -67,6 +68,7 @@ view TopBar() {
       >
         <Icon name={icons.redo_2}/>
       </button>
+      <Guide/>
       <ExportMenu/>
     </div>
   </header>

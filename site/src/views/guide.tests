@@ -1,0 +1,12 @@
+import test_tabs { open_tab }
+import ../page_helpers { add_labels }
+
+test "every example in the guide can be placed" with test_tabs {
+  examples = phrases.flat_map(it => it.1)
+  tab = open_tab("/")
+  tab.click("How it works")
+  expect tab.is_visible("What it reads")
+  tab.click("Close")
+  add_labels(tab, examples.join("\n"))
+  expect tab.is_visible("{8 + examples.size} of {13 + examples.size} placed")
+}
