@@ -35,10 +35,12 @@ body { background: var(--desk) }
 
   h1 { display: flex; align-items: center; gap: 0.5rem; margin: 0; font-size: 1.25rem; white-space: nowrap }
   h1 svg { color: var(--red) }
-  p { margin: 0; color: var(--faint); font: italic 0.95rem var(--serif) }
+  p { margin: 0; overflow: hidden; color: var(--faint); font: italic 0.95rem var(--serif); text-overflow: ellipsis; white-space: nowrap }
+  .row { flex-wrap: nowrap; gap: 0.25rem }
 }
 
-.desk { display: grid; flex: 1; grid-template-columns: 24rem 1fr; min-height: 0 }
+.desk { flex: 1; min-height: 0 }
+.pane:has(> .detail) { container: specimen / inline-size }
 
 .drawer {
   --background: var(--paper);
@@ -74,7 +76,8 @@ body { background: var(--desk) }
 .tally progress { flex: 1; min-width: 0 }
 .list-tools { flex-wrap: nowrap }
 .list-tools > :first-child { flex: 1; min-width: 0 }
-.listing { flex: none }
+.listing { --row-background: var(--paper); flex: 0 1 auto; min-height: 8rem }
+.listing tr:has([aria-current=true]) { --row-background: color-mix(in srgb, var(--area) 14%, var(--paper)) }
 .listing .row-link { display: grid; padding: 0.15rem 0; text-align: start }
 .listing .wording { font-size: 1rem; line-height: 1.3 }
 .listing small { color: var(--faint) }
@@ -94,9 +97,9 @@ body { background: var(--desk) }
   box-shadow: 0 1px 4px #0002;
   color: var(--ink);
 
-  header { display: flex; align-items: center; gap: 1rem; color: var(--faint) }
+  header { display: flex; align-items: center; gap: 0.15rem; color: var(--faint) }
   h2 { margin: 0 auto 0 0; font-size: 0.9rem; letter-spacing: 0.1em; overflow-wrap: anywhere }
-  .collected { font: italic 0.95rem var(--serif) }
+  .collected { margin-right: 0.75rem; font: italic 0.95rem var(--serif) }
   blockquote { max-height: 9rem; margin: 0.4rem 0 0; padding: 0; overflow: auto; border: 0; color: inherit; font-size: 1.45rem; line-height: 1.5 }
   .aside { color: var(--faint) }
 
@@ -150,6 +153,8 @@ dialog.paste {
   h2 { margin: 0 }
   textarea { height: 11rem; field-sizing: fixed; font: 0.85rem/1.5 ui-monospace, monospace }
   .open-file { margin-right: auto }
+  p, ul { margin: 0 }
+  .preview li { justify-content: space-between }
 }
 
 dialog.landmark {
@@ -169,4 +174,24 @@ dialog.guide {
   dl { display: grid; grid-template-columns: auto 1fr; gap: 0.5rem 1.5rem; margin: 0 }
   dt { color: var(--faint); font-size: 0.875rem }
   dd { margin: 0 }
+}
+
+/* With less room the reasoning goes under the plot, and on a phone everything is in one column. */
+
+@container specimen (width < 48rem) {
+  .detail { grid-template-columns: minmax(0, 1fr); height: auto }
+  .evidence > figure { flex: none; height: min(100cqw, 27rem) }
+  .account { overflow: visible }
+}
+
+@media (width < 46rem) {
+  .app { height: auto }
+  .top { padding-inline: 0.75rem; gap: 0.25rem }
+  .top h1 { font-size: 1rem }
+  .top p, .top h1 svg, .desk .panes-divider { display: none }
+  .desk .panes { display: block; height: auto }
+  .desk .pane { min-width: 0 }
+  .drawer { height: 64dvh; min-height: 24rem; border-bottom: 1px solid var(--rule) }
+  .label-card blockquote { font-size: 1.2rem }
+  dialog.guide dl { grid-template-columns: 1fr; gap: 0.2rem }
 }

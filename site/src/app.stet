@@ -1,4 +1,5 @@
 import icons { Icon }
+import extra/panes { Pane, Panes }
 import widgets/shortcuts
 import widgets/toasts
 import widgets/tooltips
@@ -14,6 +15,11 @@ type Action = undo | redo
 const commands = [
   shortcuts.Command { id: Action.undo, label: "Undo", keys: "mod+z" },
   shortcuts.Command { id: Action.redo, label: "Redo", keys: "mod+shift+z" },
+]
+
+const columns = [
+  Pane { label: "Labels and landmarks", size: 390, least: 330 },
+  Pane { label: "Specimen", least: 340 },
 ]
 
 view Page() {
@@ -32,12 +38,17 @@ view Page() {
   >
     <TopBar/>
     <main class="desk">
-      <Drawer/>
-      if state.selected is some(specimen) {
-        <Detail specimen={specimen} key={specimen.id}/>
-      } else {
-        <NoLabels/>
-      }
+      <Panes panes={columns}>
+        view pane(index) {
+          if index == 0 {
+            <Drawer/>
+          } else if state.selected is some(specimen) {
+            <Detail specimen={specimen}/>
+          } else {
+            <NoLabels/>
+          }
+        }
+      </Panes>
     </main>
     <LabelsDialog/>
     <toasts.ToastList/>

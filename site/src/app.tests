@@ -12,7 +12,7 @@ test "the sample opens on its first label, and another can be chosen" {
   tab.click("Show H-103")
   expect tab.texts(css(".label-card .wording")) == ["Near the mill"]
   expect tab.texts(css(".outcome .badge")) == ["Ambiguous"] and tab.count(css(".outcome dl")) == 0
-  expect tab.is_visible("It could be any of Tucker's Mill and Harrow Mill.")
+  expect tab.is_visible("It could be Tucker's Mill or Harrow Mill.")
 }
 
 test "the list can be searched, and filtered by result" {
@@ -22,6 +22,11 @@ test "the list can be searched, and filtered by result" {
   tab.click("Filter by Result")
   tab.click("Ambiguous")
   expect tab.texts(css(".labels .wording")) == ["Half a mile S. of Newton"]
+
+  tab.press("escape")
+  tab.click("Landmarks")
+  tab.click("Labels")
+  expect tab.count(css(".labels .wording")) == 1
 }
 
 fn number_in(tab: BrowserTab, selector: Str, attribute: Str) -> F64 {
@@ -91,4 +96,30 @@ test "the plot zooms, is dragged, and goes back" {
 
   tab.click("Show all")
   expect number_in(tab, ".reported circle", "r") == radius
+}
+
+test "the arrows go round the labels, and the plot starts afresh for each" {
+  tab = open_tab("/")
+  radius = number_in(tab, ".reported circle", "r")
+  tab.click("Zoom in")
+  tab.click("Previous label")
+  expect tab.texts(css(".label-card h2")) == ["H-113"]
+  tab.click("Next label")
+  expect tab.texts(css(".label-card h2")) == ["H-101"]
+  expect number_in(tab, ".reported circle", "r") == radius
+}
+
+test "the page fits a phone" {
+  tab = open_tab("/")
+  tab.resize(360, 740)
+  for name in ["Landmarks", "Assumptions", "Labels"] {
+    tab.click(name)
+    expect not tab.overflows_horizontally(css("html"))
+  }
+}
+
+test "nothing that's clicked or typed at random breaks the page" {
+  set_time_limit(120s)
+  tab = open_tab("/")
+  tab.run_random_steps(100)
 }

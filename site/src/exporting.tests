@@ -29,7 +29,7 @@ test "the CSV file has a circle and its reasoning, or else blanks and the reason
   expect rows[1][8].contains("It's St. Mary's (ruin), which reaches 20 m")
   expect rows[1][9].contains(`"compass_degrees":45`)
   expect rows[2][..8] == ["H-2", "near the mill", "", "", "", "", "", "Ambiguous"]
-  expect rows[2][8].contains("It could be any of Ashby Mill and Far Mill.")
+  expect rows[2][8].contains("It could be Ashby Mill or Far Mill.")
 }
 
 test "GeoJSON has the longitude first, and no geometry for what's unresolved" {

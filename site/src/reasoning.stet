@@ -116,7 +116,9 @@ fn name_in_words(text: Str, finding: Finding, index: Size) -> List<Text> {
   match left {
     [] => {}
     [only] => sentences.push(size_in_words(told_apart(all[only], all), all[only], question))
-    else => sentences.push("It could be any of {picks_in_words(left, all)}.")
+    else => sentences.push(
+      "It could be {list_in_words(left.map(pick => told_apart(all[pick], all)), joiner: "or")}."
+    )
   }
 
   sentences

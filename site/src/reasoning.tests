@@ -33,7 +33,7 @@ test "an offset is explained from its name to its numbers" {
 test "it says which clause settled a name, or that none did" {
   expect told("near Newton, 7 mi E of Ashby")[1]
     .contains("The other clauses rule out Newton (0.500, 0.500). It's Newton (0.000, 0.100),")
-  expect told("near the mill")[1].contains("It could be any of Ashby Mill and Far Mill.")
+  expect told("near the mill")[1].contains("It could be Ashby Mill or Far Mill.")
 }
 
 test "it says why a label is unresolved" {

@@ -41,6 +41,12 @@ pub live selected = @specimens.first_where(it => it.id == @selected_id) else @sp
 
 pub fn select(id: Int) { @selected_id = id }
 
+// Moves along the labels, and round from the last to the first.
+pub fn select_next(step: Int) {
+  at = @specimens.find_where(it => it.id == @selected?.id) else return
+  select(@specimens[(at + step).floor_mod(@specimens.size)].id)
+}
+
 fn forget_history() {
   @history.clear()
   @trial = none

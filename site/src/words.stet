@@ -18,15 +18,15 @@ pub fn position_in_words(position: Position) -> Text {
   "{position.latitude.to_fixed(6)}, {position.longitude.to_fixed(6)}"
 }
 
-pub fn list_in_words(items: [Text]) -> Text {
+pub fn list_in_words(items: [Text], joiner: Str = "and") -> Text {
   if items.size > most_listed + 1 {
-    return "{items[..most_listed].join(", ")} and {items.size - most_listed} more"
+    return "{items[..most_listed].join(", ")} {joiner} {items.size - most_listed} more"
   }
 
   if items.size < 2 {
     items.join("")
   } else {
-    "{items[..items.size - 1].join(", ")} and {items[items.size - 1]}"
+    "{items[..items.size - 1].join(", ")} {joiner} {items[items.size - 1]}"
   }
 }
 

@@ -66,7 +66,7 @@ view UnreadPhrase(specimen: Specimen, phrase: Text) {
         "Reword"
       </button>
       <button type="button" class="ghost small" aria-label="Set aside {phrase}" on.click={save("")}>
-        "Set aside, as no matter"
+        "Set aside as irrelevant"
       </button>
     </div>
   </form>

@@ -7,5 +7,6 @@ label { font-weight: 400 }
 small { margin-top: -0.5rem; color: var(--faint) }
 
 .slider { display: grid; grid-template-columns: 1fr auto; gap: 0.1rem 0.5rem }
-.slider output { font-weight: 600; font-variant-numeric: tabular-nums }
+.slider span { grid-area: 1 / 1 }
+.slider output { grid-area: 1 / 2; font-weight: 600; font-variant-numeric: tabular-nums }
 .slider input { grid-column: 1 / -1; width: 100%; margin: 0 }

@@ -42,7 +42,7 @@ fn Dial.turned(self, it: Assumptions, value: Int) -> Assumptions {
 }
 
 table describe(meaning: BareM) -> Str {
-  :either => "Metres, or miles if it's 30 or less"
+  :either => "Metres, or maybe miles up to 30"
   :metres => "Always metres"
   :miles  => "Always miles"
 }

@@ -18,9 +18,9 @@ pub view Detail(specimen: Specimen) {
   <article class="detail" id="detail" aria-label={specimen.title()}>
     <div class="evidence">
       <LabelCard specimen={specimen} finding={@finding}/>
-      if @scene is some(drawn) { <Plot scene={drawn}/> }
+      if @scene is some(drawn) { <Plot scene={drawn} key={specimen.id}/> }
     </div>
-    <div class="account">
+    <div class="account" key={specimen.id}>
       <Result specimen={specimen} finding={@finding}/>
       <Reasoning steps={reasoning(specimen, @finding)}/>
     </div>
@@ -32,6 +32,12 @@ view LabelCard(specimen: Specimen, finding: Finding) {
     <header>
       <h2>{specimen.title()}</h2>
       <span class="collected">{specimen.date}</span>
+      <button class="ghost icon small" aria-label="Previous label" on.click={state.select_next(-1)}>
+        <Icon name={icons.chevron_left}/>
+      </button>
+      <button class="ghost icon small" aria-label="Next label" on.click={state.select_next(1)}>
+        <Icon name={icons.chevron_right}/>
+      </button>
       <button
         class="ghost icon small"
         aria-label="Remove this label"

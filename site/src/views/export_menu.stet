@@ -46,7 +46,9 @@ pub view ExportMenu() {
     aria-busy={export_results.running}
     disabled={export_results.running}
   >
-    view label() { <Icon name={icons.download}/> "Export" }
+    view label() {
+      <Icon name={icons.download}/> <span class="wide-only">"Export"</span>
+    }
     <menus.MenuItem disabled={state.specimens.is_empty()} on.click={export_results(:csv)}>
       "Results as CSV"
     </menus.MenuItem>

@@ -40,9 +40,12 @@ const columns = [
   data_table.column("result", "Result", filter: true, hidden: true),
 ]
 
+// The search and the filter outlast a visit to the other tabs.
+var query = data_table.Query {}
+
 pub view LabelList() {
   live rows = state.specimens.map(row_of)
-  live table = data_table.table(@rows, row => "{row.id}", columns)
+  live table = data_table.table(@rows, row => "{row.id}", columns, @query, on.query: @query = value)
   live placed = @rows.count(row => row.status == :placed)
   live waiting = @rows.count(row => row.status is none)
 
@@ -82,7 +85,10 @@ view LabelCell(row: Row) {
     class="plain row-link"
     aria-label="Show {row.number}"
     aria-current={state.selected?.id == row.id}
-    on.click={state.select(row.id)}
+    on.click={
+      state.select(row.id)
+      Window.scroll_into_view("detail")
+    }
   >
     <span class="wording">{row.wording}</span>
     <small>
