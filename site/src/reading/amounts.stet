@@ -13,7 +13,7 @@ const tens = ["twenty", "thirty", "forty", "fifty", "sixty", "seventy", "eighty"
 
 const fraction_words: List<(Text, Amount)> = [
   ("half a|half an|a half|one half|half", Amount { value: 0.5, step: 0.5 }),
-  ("three quarters|three fourths", Amount { value: 0.75, step: 0.25 }),
+  ("three quarters|three quarter|three fourths", Amount { value: 0.75, step: 0.25 }),
   ("a quarter|one quarter|one fourth|quarter", Amount { value: 0.25, step: 0.25 }),
   ("two thirds", Amount { value: 2.0 / 3.0, step: 1.0 / 3.0 }),
   ("a third|one third", Amount { value: 1.0 / 3.0, step: 1.0 / 3.0 }),
@@ -37,7 +37,8 @@ pub fn read_amount(edit cursor: Cursor) -> Amount? {
 // Reads the end of "1 1/2", "1-1/2" or "two and a half".
 fn read_added_fraction(edit cursor: Cursor) -> Amount? {
   var ahead = cursor
-  ahead.accept_any("and|-")
+  is_joined = ahead.accept_any("and|-")
+  if not is_joined and not ahead.word().has('/') { return none }
   fraction = try read_fraction(edit ahead)
   cursor = ahead
   fraction

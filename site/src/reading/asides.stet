@@ -3,6 +3,7 @@
 import unicode
 import ./cursor { Cursor }
 import ./distances { read_distance }
+import ./tokens { Token }
 
 const habitat_words = Set.of(
   """
@@ -24,17 +25,23 @@ const least_bare_height = 50.0
 pub fn read_aside(edit cursor: Cursor, wording: Str, follows_name: Bool) -> Bool {
   read_height(edit cursor)
     or read_collector(edit cursor, wording)
-    or read_habitat(edit cursor, follows_name)
+    or read_habitat(edit cursor, wording, follows_name)
 }
 
 // Straight after a name it takes a word like "in", since Ashby Woods isn't Ashby.
-fn read_habitat(edit cursor: Cursor, follows_name: Bool) -> Bool {
+fn read_habitat(edit cursor: Cursor, wording: Str, follows_name: Bool) -> Bool {
   var ahead = cursor
   if not ahead.accept_any(habitat_openers) and follows_name { return false }
   ahead.accept_any("a|an|the")
   if not habitat_words.has(ahead.word()) { return false }
 
   while habitat_words.has(ahead.word()) { ahead.at += 1 }
+
+  // Capitals, as in Oak Wood, make it a place that the table should have.
+  if cursor.tokens[cursor.at + 1..ahead.at].any(token => has_capital(token, wording)) {
+    return false
+  }
+
   cursor = ahead
   true
 }
@@ -57,13 +64,14 @@ fn read_collector(edit cursor: Cursor, wording: Str) -> Bool {
   var ahead = cursor
   if not ahead.accept_any("collected by|collector|coll|legit|leg") { return false }
   name = ahead.phrase()
-  is_a_name = name.all(token => {
-    token.text == "and" or wording[token.start..].first_chars(1).char_list().all(unicode.is_upper)
-  })
-
+  is_a_name = name.all(token => token.text == "and" or has_capital(token, wording))
   if name.is_empty() or not is_a_name { return false }
 
   ahead.at += name.size
   cursor = ahead
   true
+}
+
+fn has_capital(token: Token, wording: Str) -> Bool {
+  wording[token.start..].first_chars(1).char_list().all(unicode.is_upper)
 }

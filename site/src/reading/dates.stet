@@ -28,14 +28,15 @@ pub fn years_in(tokens: [Token]) -> Years? {
   years = words.flat_map(word => years_written_in(word))
   (first, last) = (try years.min(), max(try years.max(), shortened_end(words) else 0))
 
-  if words.has("before") and words.has("after") { return Years { first, last } }
-  if words.has("before") { return Years { last } }
-  if words.has("after") { return Years { first } }
-
   // The 1880s are ten years, but the 1800s may be a hundred.
   more = if not words.has("s") { 0 } else if last % 100 == 0 { 99 } else { 9 }
   margin = if words.any(word => rough_words.has(word)) { rough_years } else { 0 }
-  Years { first: first - margin, last: last + more + margin }
+  span = Years { first: first - margin, last: last + more + margin }
+  match (words.has("before"), words.has("after")) {
+    (true, false) => Years { last: span.last }
+    (false, true) => Years { first: span.first }
+    else => span
+  }
 }
 
 // Whether the tokens are a date with no year, as the start of "June 12, 1887" is.

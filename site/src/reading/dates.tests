@@ -22,6 +22,7 @@ expect read("1870s-80s") == "1870–1889"
 expect read("the 1800's") == "1800–1899"
 expect read("c. 1890") == "1880–1900"
 expect read("before 1900") == "until 1900"
+expect read("before c. 1900") == "until 1910"
 expect read("after 1900") == "from 1900"
 
 test "a date that's doubtful, or has no century, gives no year" {

@@ -24,6 +24,7 @@ expect read("3 m.") == (3.0, 3.0, 1.0, :bare_m)
 
 expect read("half a mile") == (0.5, 0.5, 0.5, :mile)
 expect read("three quarters of a mile") == (0.75, 0.75, 0.25, :mile)
+expect read("three-quarter mile") == (0.75, 0.75, 0.25, :mile)
 expect read("a mile and a half") == (1.5, 1.5, 0.5, :mile)
 expect read("two and a half leagues") == (2.5, 2.5, 0.5, :league)
 expect read("2¼ mi") == (2.25, 2.25, 0.25, :mile)
@@ -45,6 +46,7 @@ test "what isn't a distance is left unread" {
     "miles",
     "3 versts",
     "4-3 miles",
+    "two half miles",
     "0 miles",
     "1/0 mi",
     "1.2.3 km",

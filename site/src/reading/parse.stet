@@ -8,7 +8,7 @@ import ./cursor { Cursor }
 import ./dates { is_day_of_year, years_in }
 import ./tokens { Token, tokens_of }
 
-pub type Role = clause(Size) | date | aside | unread
+pub type Role = clause(Size) | date | route | aside | unread
 
 // A stretch of the wording, in bytes, and what it was read as.
 pub data Part { start: Size, end: Size, role: Role }
@@ -61,7 +61,7 @@ fn reworded(tokens: [Token], part: Part, meaning: Str) -> List<Token> {
 fn Parsed.record(edit self, done: [(Part, Correction)]) {
   for (part, correction) in done {
     @corrected.push(correction)
-    if not @parts.any(other => other.start == part.start) {
+    if not @parts.any(other => other.start <= part.start < other.end) {
       @parts.push(Part { ..part, role: :aside })
     }
   }
@@ -96,6 +96,12 @@ fn parse_tokens(tokens: [Token], wording: Str, gazetteer: Gazetteer) -> Parsed {
     if parser.is_winding and clause.route == :unsaid { clause.route = :winding }
   }
 
+  // With nothing to measure, "up the river" leads away from the landmark by who knows how far.
+  stays_put = parser.parsed.clauses.all(clause => clause.relation is :at | :near)
+  for edit part in parts {
+    if stays_put and part.role == :route { part.role = :unread }
+  }
+
   Parsed { ..parser.parsed, parts }
 }
 
@@ -124,7 +130,7 @@ fn Parser.read_item(
   gazetteer: Gazetteer,
 ) -> Role? {
   follows_clause = previous is some(:clause(_))
-  if @read_closing_route(edit cursor) { return :aside }
+  if @read_closing_route(edit cursor) { return :route }
   if read_clause(edit cursor, gazetteer) is some(clause) {
     return @add(clause, is_run_on: follows_clause)
   }
@@ -140,11 +146,8 @@ fn Parser.read_item(
 
   if @read_trailer(edit cursor) is some(role) { return role }
   if @read_date(edit cursor) { return :date }
-  if @read_any_route(edit cursor, gazetteer) or read_aside(edit cursor, wording, follows_clause) {
-    return :aside
-  }
-
-  none
+  if @read_any_route(edit cursor, gazetteer) { return :route }
+  if read_aside(edit cursor, wording, follows_clause) { :aside } else { none }
 }
 
 // "N of Ashby and E of Newton" is one place, but "near Ashby and near Newton" may be two.

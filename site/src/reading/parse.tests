@@ -8,6 +8,7 @@ fn marked(wording: Str, corrections: [Correction] = []) -> List<Text> {
     role = match part.role {
       :clause(index) => "clause {index}"
       :date => "date"
+      :route => "route"
       :aside => "aside"
       :unread => "unread"
     }
@@ -74,6 +75,9 @@ test "words that might move the place are never passed over" {
       "3 mi N of Ashby, then 2 mi W",
       "Ashby, coll. farther on",
       "Ashby Newton",
+      "Ashby, Oak Wood",
+      "Ashby, up the river",
+      "near Ashby on the road to Newton",
       "Ashby, 300 m along the road",
     )
   )

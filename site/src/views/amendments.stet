@@ -85,7 +85,7 @@ view AddedClause(specimen: Specimen, is_needed: Bool) {
     <summary>"Add evidence from other records"</summary>
     <form class="amendment" on.submit={state.add_clause(specimen.id, @clause.trim())}>
       <label>
-        "A clause or a date"
+        "A clause, or a missing date"
         <input placeholder="such as “within 3 miles of …”" value={edit @clause}/>
       </label>
       <div class="row">

@@ -48,24 +48,24 @@ test "a phrase is set aside on other labels only if that's asked for" {
 test "added evidence settles a name only if it rules the other landmark out" {
   tab = open_tab("/")
   tab.click("Show H-103")
-  tab.type("A clause or a date", "within 20 miles of Ashcombe")
+  tab.type("A clause, or a missing date", "within 20 miles of Ashcombe")
   tab.click("Save evidence")
   expect result_shown(tab) == "Ambiguous"
 
-  tab.type("A clause or a date", "within 2 miles of Ashcombe")
+  tab.type("A clause, or a missing date", "within 2 miles of Ashcombe")
   tab.click("Save evidence")
   expect result_shown(tab) == "1,567 m"
     and tab.is_visible("The other clauses rule out Harrow Mill.")
   expect tab.texts(css(".label-card .wording")) == ["Near the mill"]
 
   tab.click("Undo")
-  expect tab.value("A clause or a date") == "within 20 miles of Ashcombe"
+  expect tab.value("A clause, or a missing date") == "within 20 miles of Ashcombe"
 }
 
 test "half-typed evidence doesn't follow to another label" {
   tab = open_tab("/")
   tab.click("Show H-103")
-  tab.type("A clause or a date", "near Ash")
+  tab.type("A clause, or a missing date", "near Ash")
   tab.click("Show H-110")
-  expect tab.value("A clause or a date") == ""
+  expect tab.value("A clause, or a missing date") == ""
 }

@@ -59,7 +59,7 @@ view Marked(piece: Piece) {
   match piece.role {
     some(:clause(index)) => <mark class="ink-{ink_of(index)}">{piece.text}</mark>
     some(:unread) => <mark class="unread" title="Unread">{piece.text}</mark>
-    some(:date | :aside) => <span class="aside">{piece.text}</span>
+    some(:date | :route | :aside) => <span class="aside">{piece.text}</span>
     none => "{piece.text}"
   }
 }
