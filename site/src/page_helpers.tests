@@ -3,7 +3,7 @@ import test_tabs { BrowserTab, css }
 // Adds labels through the dialog, which leaves the first of them showing.
 pub fn add_labels(tab: BrowserTab, text: Str) {
   tab.click("Add labels")
-  tab.type("Paste them here", text)
+  tab.paste("Paste them here", text)
   tab.click(css("dialog .primary"))
 }
 

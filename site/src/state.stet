@@ -1,16 +1,14 @@
 // What the page knows: the saved collection, and what follows from it.
 import storage
 import extra/undo
+import ./assumptions { Assumptions }
 import ./collection { Collection, landmarks_in }
 import ./gazetteer { Gazetteer }
 import ./georeference { Status, examine }
-import ./sample { sample }
-import ./assumptions { Assumptions }
 import ./landmarks { Entry }
+import ./pacing { for_each_paced }
+import ./sample { sample }
 import ./specimens { Label, Specimen }
-
-// This many labels are worked out at a time, so that a large collection doesn't freeze the page.
-pub const batch_size = 20
 
 // Undo would erase what another tab has saved, so its history ends there.
 live saved = storage.slot("collection", sample, on.outside_change: forget_history())
@@ -122,16 +120,12 @@ task summarize {
   if not @is_basis_current { @summaries.clear() }
   @basis = (@entries, @assumed)
   waiting = @specimens.filter(specimen => summary_of(specimen) is none)
-  for batch in waiting.chunks(batch_size) {
-    for specimen in batch {
-      finding = examine(specimen, @places, @assumed)
-      @summaries[specimen.id] = Summary {
-        specimen,
-        status: finding.status(),
-        radius: finding.georeference()?.radius,
-      }
+  await for_each_paced(waiting, specimen => {
+    finding = examine(specimen, @places, @assumed)
+    @summaries[specimen.id] = Summary {
+      specimen,
+      status: finding.status(),
+      radius: finding.georeference()?.radius,
     }
-
-    await sleep(1ms)
-  }
+  })
 }

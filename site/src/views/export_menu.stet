@@ -6,6 +6,7 @@ import widgets/toasts
 import ../exporting { Record, as_csv, as_geojson, record_of }
 import ../georeference { examine }
 import ../landmark_sheet { write_landmarks }
+import ../pacing { for_each_paced }
 import ../state
 
 type Format = csv | geojson
@@ -16,10 +17,7 @@ action export_results(format: Format) {
 
   (specimens, places, assumed) = (copy state.specimens, copy state.places, copy state.assumed)
   var records = List<Record>()
-  for i, specimen in specimens {
-    records.push(record_of(specimen, examine(specimen, places, assumed)))
-    if (i + 1) % state.batch_size == 0 { await sleep(1ms) }
-  }
+  await for_each_paced(specimens, it => records.push(record_of(it, examine(it, places, assumed))))
 
   match format {
     :csv => Files.download(File([as_csv(records)], "localities.csv"))

@@ -62,6 +62,7 @@ test "removing a label shows the next, and the last leaves an invitation" {
 test "a long list is worked out a batch at a time" {
   tab = open_tab("/")
   add_labels(tab, "Cold Ford\n".repeat(100))
+  expect tab.has_text(css(".tally"), "Working out")
   wait(1s)
   expect tab.is_visible("108 of 113 placed")
 }
