@@ -37,6 +37,12 @@ view Page() {
     }
   >
     <TopBar/>
+    if state.has_lost_save {
+      <p class="alert warning" role="alert">
+        "What was saved in this browser can't be read, so this is the sample."
+      </p>
+    }
+
     <main class="desk">
       <Panes panes={columns}>
         view pane(index) {

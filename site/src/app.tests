@@ -1,5 +1,6 @@
-import test_tabs { BrowserTab, css, open_tab }
+import test_tabs { BrowserTab, css, open_tab, wait }
 import ./geometry/vector { Vector }
+import ./page_helpers { add_labels, result_shown }
 
 with test_tabs
 
@@ -122,4 +123,21 @@ test "nothing that's clicked or typed at random breaks the page" {
   set_time_limit(120s)
   tab = open_tab("/")
   tab.run_random_steps(100)
+}
+
+test "labels can still be worked on when storage is full, and the page says that they aren't saved" {
+  tab = open_tab("/")
+  tab.set_storage_full(true)
+  add_labels(tab, "Cold Ford\n".repeat(14))
+  wait(1s)
+  expect result_shown(tab) == "37 m" and tab.is_visible("22 of 27 placed")
+  expect tab.screen().contains("saved")
+}
+
+test "saved data that's damaged is reported" {
+  tab = open_tab("/")
+  expect tab.count(css(".alert")) == 0
+  tab.store(:local, "collection", "not a collection")
+  tab.reload()
+  expect tab.has_text(css(".alert"), "can't be read")
 }

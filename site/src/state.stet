@@ -21,6 +21,8 @@ var trial: Assumptions? = none
 pub live can_undo = @history.can_undo()
 pub live can_redo = @history.can_redo()
 
+pub live has_lost_save = @saved.is_unreadable
+
 pub live specimens = @saved.value.specimens
 pub live entries = @saved.value.landmarks
 pub live assumed = @trial else @saved.value.assumed

@@ -2,6 +2,7 @@ import ../assumptions { Assumptions }
 import ../georeference { examine }
 import ../helpers { equator_table, gazetteer_of }
 import ../landmark_sheet { read_landmarks }
+import ../reasoning { reasoning }
 import ../specimens { Label, Specimen }
 
 const equator = gazetteer_of(equator_table)
@@ -54,4 +55,32 @@ test "there's always something in focus" {
   wording =
     each("", "Ashby, upstream", "the mill, 1700", "3000 mi N of Ashby", "3000 mi N of Newton")
   expect scene_for(wording).focus.size() > 0.0
+}
+
+const relations = [
+  "", "near", "3 m N of", "a few leagues from", "900 mi SW of", "just E of", "within 1 ft of",
+  "2 km S and 1 m E of", "between Ashby and", "midway between Pole and", "1 mi from Newton toward",
+]
+
+const names = ["Ashby", "Newton", "the mill", "Wessex", "Pole", "Antipodes", "Atlantis"]
+const far_rows = "\nPole,,,90,0,10,,\nAntipodes,,,0,180,1500 km,,"
+const world = gazetteer_of(equator_table + far_rows)
+
+test "any label can be explained and drawn, under any assumptions" (
+  clauses: [(u8, u8)?; 3],
+  assumed: Assumptions,
+) {
+  phrases = clauses.filter_map(clause => {
+    (relation, name) = try clause
+    "{relations[Int(relation) % relations.size]} {names[Int(name) % names.size]}"
+  })
+
+  specimen = Specimen(1, Label { wording: phrases.join(", ") })
+  finding = examine(specimen, world, assumed)
+  table = read_landmarks(equator_table + far_rows).entries.map(entry => entry.landmark())
+  scene = scene_of(finding, table) else panic("there are landmarks to draw")
+
+  expect reasoning(specimen, finding).last()?.title == "Result"
+  expect scene.focus.size().is_finite()
+    and (scene.circle is none) == (finding.georeference() is none)
 }
