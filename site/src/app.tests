@@ -141,3 +141,11 @@ test "saved data that's damaged is reported" {
   tab.reload()
   expect tab.has_text(css(".alert"), "can't be read")
 }
+
+test "a clause has the same ink on the label, in the plot and in the reasoning" {
+  tab = open_tab("/")
+  tab.click("Show H-108")
+  expect tab.texts(css("mark.ink-1")) == ["1½ mi. S.W. of Newton"]
+  expect tab.texts(css(".reasoning .ink-1 h4")) == ["“1½ mi. S.W. of Newton”"]
+  expect tab.count(css(".region")) == 1 and tab.count(css(".region.ink-1")) == 1
+}

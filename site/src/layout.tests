@@ -67,3 +67,54 @@ test "a clause that spans a continent is left out" {
   expect layout_of("3000 km N of Ashby").area is none
   expect effects("within 3000 km of Adams, near Ashby") == [:too_wide, :limits]
 }
+
+type Latitude = Int where -70 <= it <= 70
+type Degrees = Int where 0 <= it < 360
+type Kilometres = Int where 100 <= it <= 1500
+
+fn row(name: Str, position: Position) -> Text {
+  "\n{name},{position.latitude.to_fixed(9)},{position.longitude.to_fixed(9)},10"
+}
+
+fn allows_spot(wording: Str, rows: Str, spot: Position, assumed: Assumptions) -> Bool {
+  parsed = parse(wording, [], gazetteer_of("name,lat,lon,size{rows}"))
+  sites = parsed.clauses.map(clause => clause.names.map(name => name.candidates[0].site))
+  layout = lay_out(parsed, sites, assumed)
+  layout.area is some(area) and area.allows(point_at(layout.origin.offset_to(spot)))
+}
+
+test "a spot at the very edge of two wide rings is kept, though the sheet warps one of them" (
+  latitude: Latitude,
+  first: (Degrees, Kilometres),
+  second: (Degrees, Kilometres),
+) {
+  spot = Position { latitude: F64(latitude), longitude: 0.0 }
+  rows = row("Here", spot.moved_by(Vector.toward(F64(first.0), F64(first.1) * 1000.0 + 510.0)))
+    + row("There", spot.moved_by(Vector.toward(F64(second.0), F64(second.1) * 1000.0 + 510.0)))
+  wording = "{first.1} km from Here, {second.1} km from There"
+  expect allows_spot(wording, rows, spot, Assumptions { ..exact, round_numbers_are_rough: false })
+}
+
+test "a long, thin way between two landmarks is turned to fit another's sheet" (
+  latitude: Latitude,
+  heading: Degrees,
+  length: Kilometres,
+) {
+  spot = Position { latitude: F64(latitude), longitude: 0.0 }
+  way = Vector.toward(F64(heading), F64(length) * 100.0)
+  rows = row("Here", spot.moved_by(way))
+    + row("There", spot.moved_by(way.times(-1.0)))
+    + row("Hut", spot)
+  expect allows_spot("Hut, between Here and There", rows, spot, Assumptions {
+    ..exact,
+    stray_percent: 0,
+  })
+}
+
+// The two radii come to 600 m, and Mill Pond is 1,569 m to the northeast, which adds 22.5°. Ashby's
+// 500 m adds 4.1° more at this distance.
+test "the way toward a close landmark is vaguer than toward a far one" {
+  (inside, outside) = (Vector.toward(45.0 + 71.0, 7000.0), Vector.toward(45.0 + 72.0, 7000.0))
+  wording = "7 km from Ashby toward Mill Pond"
+  expect allows(wording, inside.x, inside.y) and not allows(wording, outside.x, outside.y)
+}

@@ -26,3 +26,9 @@ fn arc(fan: Fan, radius: F64) -> List<Vector> {
     fan.center.plus(Vector.toward(heading, radius))
   })
 }
+
+test "a ring's hole goes round the other way, so that it isn't filled" {
+  ring = Shape { figures: [:fan(Fan { center: Vector {}, near: 10.0, far: 30.0 })] }
+  turns = outlines_of(ring).map(line => (line[0].length().round(), line[0].cross(line[1]).sign()))
+  expect turns == [(30.0, 1.0), (10.0, -1.0)]
+}

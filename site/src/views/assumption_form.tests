@@ -61,3 +61,15 @@ test "a cautious preset lets a name linger, which can unsettle a label" {
   tab.click("Cautious")
   expect result_shown(tab) == "Ambiguous" and tab.texts(css("[aria-pressed=true]")) == ["Cautious"]
 }
+
+test "the circle follows a slider that's still held, and nothing is saved until it's let go" {
+  tab = open_tab("/")
+  tab.click("Assumptions")
+  slider = css("input[aria-label='“North” may be off by']")
+  tab.point_at(slider, 4, 8)
+  tab.pointer_down()
+  expect tab.texts(css("output"))[0] == "10°" and result_shown(tab) != "4,459 m"
+  expect tab.is_disabled("Undo")
+  tab.pointer_up()
+  expect not tab.is_disabled("Undo")
+}
