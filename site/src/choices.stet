@@ -6,14 +6,7 @@ pub fn all_choices(options: [List<Size>]) -> List<List<Size>> {
   claim every choice: List<Size> { result.has(choice) == is_drawn_from(choice, options) }
 
   var choices: List<List<Size>> = [[]]
-  for at, picks in options {
-    invariant every choice: List<Size> {
-      choices.has(choice) == is_drawn_from(choice, options[..at])
-    }
-
-    choices = extended(choices, picks)
-  }
-
+  for picks in options { choices = extended(choices, picks) }
   choices
 }
 

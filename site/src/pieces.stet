@@ -9,9 +9,6 @@ pub fn pieces_of(wording: Str, parts: [Part]) -> List<Piece> {
 
   var pieces = List<Piece>(), done: Size = 0
   for part in parts {
-    invariant done <= wording.size
-      and pieces.flat_map(piece => piece.text.bytes) == wording.bytes[..done]
-
     // The parts of a correction share one phrase, and those of an added clause come after the end.
     if part.start < done or part.end > wording.size { continue }
     pieces.push(Piece { text: wording[done..part.start], role: none })

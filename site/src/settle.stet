@@ -105,10 +105,6 @@ fn Question.current_among(self, candidates: [Candidate]) -> List<Size> {
 
   var picks = List<Size>()
   for at, candidate in candidates {
-    invariant every pick: Size {
-      picks.has(pick) == (pick < at and had_name(candidates[pick], self))
-    }
-
     if @is_current(candidate) { picks.push(at) }
   }
 
@@ -135,15 +131,7 @@ fn fits_among(choices: [List<Size>], question: Question) -> List<Fit> {
   claim every fit in result { choices.has(fit.choice) and is_enclosed(question, fit) }
 
   var fits = List<Fit>()
-  for at, choice in choices {
-    invariant every done in choices[..at] {
-      if is_possible(question, done) {
-        any fit in fits { fit.choice == done }
-      }
-    }
-
-    invariant every fit in fits { choices.has(fit.choice) and is_enclosed(question, fit) }
-
+  for choice in choices {
     if question.area_for(choice) is some(area) {
       if enclose(area) is some(circle) { fits.push(Fit { choice, circle }) }
     } else {

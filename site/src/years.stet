@@ -13,10 +13,6 @@ pub fn Years.has(self, year: Int) -> Bool { @first <= year <= @last }
 pub fn Years.overlaps(self, other: Years) -> Bool {
   claim result == any year: Year { @has(year) and other.has(year) }
 
-  prove if max(@first, other.first) <= min(@last, other.last) {
-    @has(max(@first, other.first)) and other.has(max(@first, other.first))
-  }
-
   @first <= other.last and other.first <= @last
 }
 

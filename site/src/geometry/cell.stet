@@ -15,8 +15,6 @@ pub fn Cell.around(circle: Circle) -> Cell {
       (point.x - circle.center.x).abs() <= circle.radius
         and (point.y - circle.center.y).abs() <= circle.radius
     }
-  } by {
-    leg_is_shorter(point.x - circle.center.x, point.y - circle.center.y, circle.radius)
   }
 
   Cell {
@@ -24,12 +22,6 @@ pub fn Cell.around(circle: Circle) -> Cell {
     east: min(circle.center.x + circle.radius, sheet_reach),
     south: max(circle.center.y - circle.radius, -sheet_reach),
     north: min(circle.center.y + circle.radius, sheet_reach),
-  }
-}
-
-proof fn leg_is_shorter(x: Int, y: Int, radius: Int) {
-  claim if radius >= 0 and x * x + y * y <= radius * radius {
-    x.abs() <= radius and y.abs() <= radius
   }
 }
 

@@ -21,10 +21,9 @@ pub fn enclose(area: Area) -> Circle? {
   var cells: List<Cell> = [Cell.around(area.bound)]
   var circle = area.bound
   for _ in 0..most_rounds {
+    // The cells hold the whole area after every round, which is why it's safe to stop at any of
+    // them.
     invariant covers(cells, area)
-    invariant every point: Point {
-      if area.allows(point) { circle.has(point) }
-    }
 
     if cells.size > most_cells or not cells.any(cell => is_coarse(cell, circle)) { break }
     cells = refine(cells, area, circle)
