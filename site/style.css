@@ -35,7 +35,7 @@ body { background: var(--desk) }
 
   h1 { display: flex; align-items: center; gap: 0.5rem; margin: 0; font-size: 1.25rem; white-space: nowrap }
   h1 svg { color: var(--red) }
-  p { margin: 0; overflow: hidden; color: var(--faint); font: italic 0.95rem var(--serif); text-overflow: ellipsis; white-space: nowrap }
+  > p { margin: 0; overflow: hidden; color: var(--faint); font: italic 0.95rem var(--serif); text-overflow: ellipsis; white-space: nowrap }
   .row { flex-wrap: nowrap; gap: 0.25rem }
 }
 
@@ -188,7 +188,7 @@ dialog.guide {
   .app { height: auto }
   .top { padding-inline: 0.75rem; gap: 0.25rem }
   .top h1 { font-size: 1rem }
-  .top p, .top h1 svg, .desk .panes-divider { display: none }
+  .top > p, .top h1 svg, .desk .panes-divider { display: none }
   .desk .panes { display: block; height: auto }
   .desk .pane { min-width: 0 }
   .drawer { height: 64dvh; min-height: 24rem; border-bottom: 1px solid var(--rule) }

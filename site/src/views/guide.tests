@@ -1,4 +1,4 @@
-import test_tabs { open_tab }
+import test_tabs { css, open_tab }
 import ../page_helpers { add_labels }
 
 test "every example in the guide can be placed" with test_tabs {
@@ -6,6 +6,7 @@ test "every example in the guide can be placed" with test_tabs {
   tab = open_tab("/")
   tab.click("How it works")
   expect tab.is_visible("What it reads")
+  expect not tab.overflows_horizontally(css(".guide p:first-of-type"))
   tab.click("Close")
   add_labels(tab, examples.join("\n"))
   expect tab.is_visible("{8 + examples.size} of {13 + examples.size} placed")
