@@ -1,11 +1,51 @@
 import ./collection { landmarks_in }
+import ./exporting { record_of }
 import ./gazetteer { Gazetteer }
-import ./georeference { examine }
+import ./georeference { Finding, examine }
+import ./specimens { Label, Specimen }
+
+const valley = Gazetteer(landmarks_in(sample.landmarks))
 
 test "the sample shows each way that a label can turn out" {
-  valley = Gazetteer(landmarks_in(sample.landmarks))
   expect sample.specimens.map(it => examine(it, valley, sample.assumed).status()) == [
     :placed, :placed, :ambiguous, :placed, :placed, :unread, :placed, :placed, :placed, :ambiguous,
     :no_fit, :placed, :unread,
   ]
+}
+
+fn finding_for(wording: Str) -> Finding {
+  examine(Specimen(1, Label { wording }), valley, sample.assumed)
+}
+
+test "naming the landmark that a clause is reckoned from leaves the clause's circle" {
+  (wording, plain, radius) = each(
+    ("Ashcombe, 1 mile north of the village", "1 mile north of Ashcombe", 2488),
+    ("Ashcombe: 1 mile north of Ashcombe", "1 mile north of Ashcombe", 2488),
+    ("1 mile north of the village, Ashcombe", "1 mile north of Ashcombe", 2488),
+    ("Ashcombe, 3 miles north of the village", "3 miles north of Ashcombe", 5000),
+    ("Blackmere, half a mile east of the lake", "half a mile east of Blackmere", 1297),
+    ("Ashcombe, between Ashcombe and Fernley", "between Ashcombe and Fernley", 4559),
+    ("Ashcombe, near the village", "near Ashcombe", 2107),
+    ("Wyke: Newton, 1 mile north of the hamlet", "Wyke: 1 mile north of Newton", 2138),
+    (
+      "Ashcombe, 1 mile north of the village and 1 mile west of Blackmere",
+      "1 mile north of Ashcombe and 1 mile west of Blackmere",
+      1771,
+    ),
+  )
+  found = finding_for(wording).georeference()
+  expect found?.radius == radius and found == finding_for(plain).georeference()
+}
+
+test "a name that nothing settles is exported with no circle" {
+  wording = each("Newton, 1 mile north of Newton", "1 mile north of the village")
+  record = record_of(Specimen(1, Label { wording }), finding_for(wording))
+  expect record.status == "Ambiguous" and record.coordinate_uncertainty_in_meters is none
+  expect record.decimal_latitude is none and record.decimal_longitude is none
+}
+
+test "a name still limits the area if no other clause is reckoned from its landmark" {
+  (wording, radius) =
+    each(("Ashcombe, in the village", 607), ("Blackmere, 1 mile east of Ashcombe", 320))
+  expect finding_for(wording).georeference()?.radius == radius
 }
