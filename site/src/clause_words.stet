@@ -10,7 +10,7 @@ pub fn clause_in_words(clause: Clause, assumed: Assumptions) -> List<Text> {
   near = length_in_words(F64(assumed.near_metres))
   stray = "{assumed.stray_percent}% of the gap"
   match clause.relation {
-    :at => ["The place may be anywhere in it."]
+    :at | :inside => ["The place may be anywhere in it."]
     :near => ["The place may be in it, or up to {near} from its edge."]
     :within(distance) => distance_in_words(distance, clause.route, assumed)
       + ["The place may be in any direction, and as close as the landmark itself."]

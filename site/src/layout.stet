@@ -77,8 +77,8 @@ fn effects_of(placed: [Placed], run_ons: [Size], assumed: Assumptions) -> List<E
   for i, one in reverse placed {
     for j, other in placed {
       if i == j or effects[i] != :limits or effects[j] != :limits { continue }
-      could_describe =
-        one.clause.relation == :at or (j < i and (one.clause.relation == :near or run_ons.has(i)))
+      could_describe = one.clause.relation is :at | :inside
+        or (j < i and (one.clause.relation == :near or run_ons.has(i)))
       if could_describe and other.sites.any(site => holds(one, site, assumed)) {
         effects[i] = :describes(j)
       }

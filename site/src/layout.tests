@@ -50,6 +50,7 @@ fn effects(wording: Str) -> List<Effect> { layout_of(wording).regions.map(region
 test "a county that holds the landmark doesn't cut the area off at its border" {
   expect effects("Wessex: 4 km N of Ashby") == [:describes(1), :limits]
   expect allows("Wessex: 4 km N of Ashby", 0.0, 4900.0)
+  expect allows("north part of Wessex: 4 km N of Ashby", 0.0, 4900.0)
 }
 
 test "a later clause may say where an earlier one's landmark is" {

@@ -13,7 +13,7 @@ pub fn shape_of(clause: Clause, sites: [Site], assumed: Assumptions, margin: F64
   start = Disc { center: Vector {}, radius: size_of(sites[0], assumed) + margin }
   near = F64(assumed.near_metres)
   match clause.relation {
-    :at => Shape.disc(start)
+    :at | :inside => Shape.disc(start)
     :near => Shape.disc(Disc { ..start, radius: start.radius + near })
     :within(distance) => {
       far = stretches(distance, clause.route, assumed).map(it => it.far).max()

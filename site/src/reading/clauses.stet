@@ -7,8 +7,10 @@ import ./distances { Distance, read_distance }
 pub data Leg { distance: Distance, direction: Direction }
 
 // How the collecting place lies from the clause's landmark. The last three take two landmarks.
+// `at` is a name alone, or after "at" or "in". `inside` says more, as "summit of" does.
 pub type Relation =
   | at
+  | inside
   | near
   | within(Distance)
   | away(Distance)
@@ -28,7 +30,7 @@ pub data Name { start: Size, end: Size, candidates: List<Candidate> }
 
 pub data Clause { relation: Relation, names: List<Name>, route: Route = :unsaid }
 
-const at_words = "at|in|on|inside|within|centre of|center of|middle of|summit of|top of"
+const inside_words = "on|inside|within|centre of|center of|middle of|summit of|top of"
 
 const near_words = "near to|near|nr|close to|close by|by|beside|around|off|just outside|outside of|"
   + "outside|vicinity of|vic of|vic|environs of|outskirts of|neighbourhood of|neighborhood of|"
@@ -142,7 +144,7 @@ fn read_heading(edit cursor: Cursor, gazetteer: Gazetteer) -> Clause? {
   relation: Relation = if ahead.accept("of") {
     if is_close { :just(direction) } else { :heading(direction) }
   } else if ahead.accept_any("end of|part of|corner of") {
-    :at
+    :inside
   } else if ahead.accept_any("side of|edge of|shore of|slope of|outskirts of") {
     :near
   } else {
@@ -157,15 +159,20 @@ fn read_heading(edit cursor: Cursor, gazetteer: Gazetteer) -> Clause? {
 fn read_close(edit cursor: Cursor, gazetteer: Gazetteer) -> Clause? {
   var ahead = cursor
   ahead.accept_any("in the|at the|on the|in|at|on")
-  is_near = ahead.accept_any(near_words)
-  if not is_near and not ahead.accept_any(at_words) {
+  relation = read_closeness(edit ahead) else {
     ahead = cursor
-    if not ahead.accept_any(at_words) { return none }
+    try read_closeness(edit ahead)
   }
 
   name = try read_name(edit ahead, gazetteer)
   cursor = ahead
-  Clause { relation: if is_near { :near } else { :at }, names: [name] }
+  Clause { relation, names: [name] }
+}
+
+fn read_closeness(edit cursor: Cursor) -> Relation? {
+  if cursor.accept_any(near_words) { return :near }
+  if cursor.accept_any(inside_words) { return :inside }
+  if cursor.accept_any("at|in") { :at } else { none }
 }
 
 pub fn read_route(edit cursor: Cursor) -> Route? {

@@ -16,6 +16,7 @@ fn read(words: Str) -> Text {
 fn summary(relation: Relation) -> Text {
   match relation {
     :at => "at"
+    :inside => "inside"
     :near => "near"
     :within(distance) => "within {distance.most.value}"
     :away(distance) => "away {distance.most.value}"
@@ -47,9 +48,11 @@ expect read("about half-way between Ashby & Newton") == "midway: Ashby + Newton"
 
 expect read("east of Ashby") == "E: Ashby"
 expect read("just W of Ashby") == "just W: Ashby"
-expect read("north end of Mill Pond") == "at: Mill Pond"
+expect read("north end of Mill Pond") == "inside: Mill Pond"
 expect read("at the mill") == "at: the mill"
-expect read("on the summit of Adams") == "at: Adams"
+expect read("on the summit of Adams") == "inside: Adams"
+expect read("in Ashby") == "at: Ashby"
+expect read("on Adams") == "inside: Adams"
 expect read("nr. Three Mile Cross") == "near: Three Mile Cross"
 expect read("in the vicinity of Ashby") == "near: Ashby"
 

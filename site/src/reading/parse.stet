@@ -97,7 +97,7 @@ fn parse_tokens(tokens: [Token], wording: Str, gazetteer: Gazetteer) -> Parsed {
   }
 
   // With nothing to measure, "up the river" leads away from the landmark by who knows how far.
-  stays_put = parser.parsed.clauses.all(clause => clause.relation is :at | :near)
+  stays_put = parser.parsed.clauses.all(clause => clause.relation is :at | :inside | :near)
   for edit part in parts {
     if stays_put and part.role == :route { part.role = :unread }
   }
@@ -155,7 +155,7 @@ fn read_joined_clause(edit cursor: Cursor, gazetteer: Gazetteer) -> Clause? {
   var ahead = cursor
   if not ahead.accept("and") { return none }
   clause = try read_clause(edit ahead, gazetteer)
-  if clause.relation is :at | :near { return none }
+  if clause.relation is :at | :inside | :near { return none }
 
   cursor = ahead
   clause

@@ -41,6 +41,7 @@ test "two measured clauses may be joined by and" {
   expect marked("2 mi from Ashby and 5 mi W of Newton")
     == ["clause 0: 2 mi from Ashby", "clause 1: and 5 mi W of Newton"]
   expect has_unread("near Ashby and near Newton")
+  expect has_unread("near Ashby and on Adams")
 }
 
 test "a name that sounds like a direction or a distance is still a name" {
@@ -77,6 +78,7 @@ test "words that might move the place are never passed over" {
       "Ashby Newton",
       "Ashby, Oak Wood",
       "Ashby, up the river",
+      "centre of Ashby, up the river",
       "near Ashby on the road to Newton",
       "Ashby, 300 m along the road",
     )
