@@ -1,3 +1,4 @@
+import ./assumptions { Preset }
 import ./geometry/vector { Vector }
 import ./helpers { equator_table, gazetteer_of }
 import ./specimens { Label }
@@ -123,4 +124,65 @@ test "a heading from a distant landmark still reaches the spot" (
   found =
     circle_for("near Hut, {length * 2} km {compass[point]} of Home", table: gazetteer_of(table))
   expect found.center.offset_to(spot).length() <= F64(found.radius)
+}
+
+type Metres = Int where 1 <= it <= 9000
+type Miles = Int where 1 <= it <= 12
+
+// Each kind of clause, with @ for its landmark and # for a distance.
+const reckonings = [
+  "# N of @", "# from @", "within # of @", "# S and 2 mi W of @", "# from @ toward Other",
+  "# from Other toward @", "west of @", "just SE of @", "near @", "north end of @",
+  "between @ and Other", "between Other and @", "midway between @ and Other", "@, # NE",
+]
+
+// The ways to put a name beside a clause, with @ for the name and # for the clause.
+const namings = ["@, #", "@: #", "at @, #", "in @ #", "#, @", "#; in @", "# at @", "@: #, in @"]
+
+fn filled(pattern: Str, name: Str, rest: Str) -> Text {
+  pattern.replace("@", name).replace("#", rest)
+}
+
+fn one_of(choices: [Str], pick: u8) -> Text { choices[Int(pick) % choices.size] }
+
+fn outcome(wording: Str, table: Gazetteer, preset: Preset) -> (Status, Georeference?) {
+  finding = examine(Specimen(1, Label { wording }), table, preset.assumptions())
+  (finding.status(), finding.georeference())
+}
+
+// The second village is there for the name to rule out.
+test "naming the landmark that a clause is reckoned from never changes the clause's circle" (
+  picks: (u8, u8, u8),
+  size: Metres,
+  miles: Miles,
+  preset: Preset,
+) {
+  table = gazetteer_of(
+    "name,other names,kind,lat,lon,size\nHome,Eden,village,50.0000,0.0000,{size}"
+      + "\nOther,,town,50.0000,0.6000,300\nYonder,,village,50.0000,5.0000,300"
+  )
+  for reckoning in reckonings {
+    clause = filled(reckoning, one_of(["Home", "Eden", "the village"], picks.0), "{miles} mi")
+    naming = if reckoning.starts_with("@") { "@: #" } else { one_of(namings, picks.1) }
+    named = filled(naming, one_of(["Home", "Eden"], picks.2), clause)
+    expected = outcome(filled(reckoning, "Home", "{miles} mi"), table, preset)
+    expect expected.0 == :placed and (named, outcome(named, table, preset)) == (named, expected)
+  }
+}
+
+test "saying a name twice never settles which landmark it means" (
+  pick: u8,
+  sizes: (Metres, Metres),
+  miles: Miles,
+  preset: Preset,
+) {
+  table = gazetteer_of(
+    "name,lat,lon,size\nTwin,50.0000,0.0000,{sizes.0}\nTwin,51.0000,1.0000,{sizes.1}"
+      + "\nOther,50.0000,0.6000,300"
+  )
+  for reckoning in reckonings {
+    naming = if reckoning.starts_with("@") { "@: #" } else { one_of(namings, pick) }
+    named = filled(naming, "Twin", filled(reckoning, "Twin", "{miles} mi"))
+    expect (named, outcome(named, table, preset)) == (named, (:ambiguous, none))
+  }
 }

@@ -1,6 +1,6 @@
 // Lays all the clauses of a label on one sheet, for one choice of a landmark for each name.
 import ./assumptions { Assumptions }
-import ./geometry/area { Area }
+import ./geometry/area { Area, Circle }
 import ./geometry/enclose { enclose }
 import ./geometry/globe { Position, warp }
 import ./geometry/shape { Shape }
@@ -30,6 +30,19 @@ data Placed { clause: Clause, sites: List<Site>, shape: Shape, drift: F64, reach
 
 // `sites` has a list for each clause, with a landmark for each of its names.
 pub fn lay_out(parsed: Parsed, sites: [List<Site>], assumed: Assumptions) -> Layout {
+  // Naming the landmark that a clause is reckoned from sets no limit.
+  claim every i in 0..parsed.clauses.size {
+    if is_only_a_name(parsed.clauses, sites, i) { result.regions[i].effect != :limits }
+  }
+
+  // Nothing but a clause that limits the place cuts the area.
+  claim if result.area is some(area) {
+    (any region in result.regions { region.effect == :limits and area.bound == bound_of(region) })
+      and every zone in area.zones {
+        any region in result.regions { region.effect == :limits and zone == zone_of(region.shape) }
+      }
+  }
+
   placed = List.filled_by(parsed.clauses.size, i => place(parsed.clauses[i], sites[i], assumed))
   effects = effects_of(placed, parsed.run_ons, assumed)
 
@@ -40,14 +53,21 @@ pub fn lay_out(parsed: Parsed, sites: [List<Site>], assumed: Assumptions) -> Lay
   regions = List.filled_by(placed.size, i => region_on(origin, placed[i], effects[i], assumed))
 
   area = tightest.map(first => Area {
-    bound: circle_round(Disc {
-      center: Vector {},
-      radius: regions[first].shape.reach_from(Vector {}),
-    }),
+    bound: bound_of(regions[first]),
     zones: limiting.map(i => zone_of(regions[i].shape)),
   })
 
   Layout { origin, regions, area }
+}
+
+spec fn is_only_a_name(clauses: [Clause], sites: [List<Site>], index: Size) -> Bool {
+  clauses[index].relation == :at and any j, other in clauses {
+    other.relation != :at and sites[j].has(sites[index][0])
+  }
+}
+
+fn bound_of(region: Region) -> Circle {
+  circle_round(Disc { center: Vector {}, radius: region.shape.reach_from(Vector {}) })
 }
 
 fn place(clause: Clause, sites: [Site], assumed: Assumptions) -> Placed {
