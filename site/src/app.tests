@@ -149,3 +149,13 @@ test "a clause has the same ink on the label, in the plot and in the reasoning" 
   expect tab.texts(css(".reasoning .ink-1 h4")) == ["“1½ mi. S.W. of Newton”"]
   expect tab.count(css(".region")) == 1 and tab.count(css(".region.ink-1")) == 1
 }
+
+test "a name that only says which landmark is meant has no region, and the reasoning says why" {
+  tab = open_tab("/")
+  add_labels(tab, "Ashcombe, 1 mile north of the village")
+  expect tab.texts(css(".outcome dd")) == ["2,488 m", "52.316877, -2.899999"]
+  expect tab.texts(css(".reasoning .ink-0 p")).last()
+    == "The name only says which landmark “1 mile north of the village” is reckoned from, so it doesn't narrow the area."
+  expect tab.count(css(".region")) == 1 and tab.count(css(".region.ink-1")) == 1
+  expect tab.texts(css(".chosen text")) == ["Ashcombe"]
+}

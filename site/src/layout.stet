@@ -16,8 +16,9 @@ import ./vagueness { size_of }
 pub const widest_reach = 2_000_000.0
 
 // A clause either limits the place, or is left out, which can only make the area larger. It's left
-// out if it may only say where another clause's landmark is, or if it's too wide.
-pub type Effect = limits | describes(Size) | too_wide
+// out if it only names another clause's landmark, if it may only say where that is, or if it's too
+// wide.
+pub type Effect = limits | names(Size) | describes(Size) | too_wide
 
 // `margin` is the metres that were added all round for the curve of the Earth.
 pub data Region { shape: Shape, effect: Effect, margin: F64 }
@@ -61,9 +62,8 @@ pub fn lay_out(parsed: Parsed, sites: [List<Site>], assumed: Assumptions) -> Lay
 }
 
 spec fn is_only_a_name(clauses: [Clause], sites: [List<Site>], index: Size) -> Bool {
-  clauses[index].relation == :at and any j, other in clauses {
-    other.relation != :at and sites[j].has(sites[index][0])
-  }
+  clauses[index].relation == :at
+    and any j, other in clauses { other.relation != :at and sites[j].has(sites[index][0]) }
 }
 
 fn bound_of(region: Region) -> Circle {
@@ -90,13 +90,15 @@ fn region_on(origin: Position, placed: Placed, effect: Effect, assumed: Assumpti
   Region { shape: shape.placed(origin.north_at(home), shift), effect, margin }
 }
 
-// A clause is only left out in favor of one that's still in, so one always remains.
 fn effects_of(placed: [Placed], run_ons: [Size], assumed: Assumptions) -> List<Effect> {
-  var effects =
-    placed.map(it => if it.reach > widest_reach { Effect.too_wide } else { Effect.limits })
+  var effects = placed.map(one => first_effect(one, placed))
+
+  // A clause only gives way to one that's still in, so they can't all describe each other. A name
+  // is still in if the clause that's reckoned from it is.
   for i, one in reverse placed {
     for j, other in placed {
-      if i == j or effects[i] != :limits or effects[j] != :limits { continue }
+      kept = if effects[j] is :names(reckoned) { reckoned } else { j }
+      if i == kept or effects[i] != :limits or effects[kept] != :limits { continue }
       could_describe = one.clause.relation is :at | :inside
         or (j < i and (one.clause.relation == :near or run_ons.has(i)))
       if could_describe and other.sites.any(site => holds(one, site, assumed)) {
@@ -106,6 +108,16 @@ fn effects_of(placed: [Placed], run_ons: [Size], assumed: Assumptions) -> List<E
   }
 
   effects
+}
+
+// A name gives way even to a clause that's too wide, since the place is still not in its landmark.
+fn first_effect(one: Placed, placed: [Placed]) -> Effect {
+  if one.clause.relation == :at {
+    reckoned = placed.find_where(it => it.clause.relation != :at and it.sites.has(one.sites[0]))
+    if reckoned is some(other) { return :names(other) }
+  }
+
+  if one.reach > widest_reach { :too_wide } else { :limits }
 }
 
 // Whether a smaller landmark lies in the clause's region, at least in part.

@@ -64,6 +64,23 @@ test "clauses that could describe each other don't both drop out" {
   expect effects("Wessex, Ashby, Ashby Mill") == [:describes(2), :describes(2), :limits]
 }
 
+test "a name gives way to a clause that's reckoned from its landmark" {
+  expect effects("Ashby, near Ashby") == [:names(1), :limits]
+  expect effects("the village, 3 km N of Ashby, in Ashby") == [:names(1), :limits, :names(1)]
+  expect effects("Ashby, Adams, between Ashby and Adams") == [:names(2), :names(2), :limits]
+  expect effects("Ashby, 3000 km N of Ashby") == [:names(1), :too_wide]
+}
+
+test "a name doesn't give way to another name, and nor do words that say more" {
+  expect effects("Ashby, in the village") == [:limits, :limits]
+  expect effects("north end of Ashby, 100 yards from Ashby") == [:limits, :limits]
+}
+
+test "a later clause may still say where a name's landmark is" {
+  expect effects("Ashby Mill, near Ashby, 3 km N of the mill")
+    == [:names(2), :describes(0), :limits]
+}
+
 test "a clause that spans a continent is left out" {
   expect layout_of("3000 km N of Ashby").area is none
   expect effects("within 3000 km of Adams, near Ashby") == [:too_wide, :limits]

@@ -77,6 +77,9 @@ fn region_in_words(text: Str, finding: Finding, layout: Layout, index: Size) -> 
   match region.effect {
     :limits => clause_in_words(finding.question.parsed.clauses[index], finding.question.assumed)
       + margin_in_words(region)
+    :names(other) => [
+      "The name only says which landmark {quote(text, finding, :clause(other))} is reckoned from, so it doesn't narrow the area.",
+    ]
     :describes(other) => [
       "This may only say where the landmark of {quote(text, finding, :clause(other))} is, so it doesn't narrow the area.",
     ]

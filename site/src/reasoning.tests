@@ -60,6 +60,10 @@ test "it points out what a reader might not expect" {
     ("3 m. N of Ashby", "2.5 to 3.5 metres or miles"),
     ("a league N of Ashby", "One of those was 3.25 km to 6.69 km"),
     ("3 mi N of Ashby by road", "the straight line may be 40% shorter"),
+    (
+      "Ashby, 3 mi N of the village",
+      "The name only says which landmark “3 mi N of the village” is reckoned from, so it doesn't narrow the area.",
+    ),
     ("Wessex: 3 mi N of Ashby", "may only say where the landmark of “3 mi N of Ashby” is"),
   )
   expect told(wording).any(step => step.contains(remark))

@@ -25,6 +25,7 @@ test "naming the landmark that a clause is reckoned from leaves the clause's cir
     ("Ashcombe, 3 miles north of the village", "3 miles north of Ashcombe", 5000),
     ("Blackmere, half a mile east of the lake", "half a mile east of Blackmere", 1297),
     ("Ashcombe, between Ashcombe and Fernley", "between Ashcombe and Fernley", 4559),
+    ("Victoria Spa, 1 mile north of Fernley", "1 mile north of Fernley", 2338),
     ("Ashcombe, near the village", "near Ashcombe", 2107),
     ("Wyke: Newton, 1 mile north of the hamlet", "Wyke: 1 mile north of Newton", 2138),
     (
@@ -38,14 +39,22 @@ test "naming the landmark that a clause is reckoned from leaves the clause's cir
 }
 
 test "a name that nothing settles is exported with no circle" {
-  wording = each("Newton, 1 mile north of Newton", "1 mile north of the village")
+  wording = each(
+    "Newton, 1 mile north of Newton",
+    "1 mile north of the village",
+    // Ashcombe is itself 4 miles west of the village of Newton.
+    "Ashcombe, 4 miles west of the village",
+  )
   record = record_of(Specimen(1, Label { wording }), finding_for(wording))
   expect record.status == "Ambiguous" and record.coordinate_uncertainty_in_meters is none
   expect record.decimal_latitude is none and record.decimal_longitude is none
 }
 
 test "a name still limits the area if no other clause is reckoned from its landmark" {
-  (wording, radius) =
-    each(("Ashcombe, in the village", 607), ("Blackmere, 1 mile east of Ashcombe", 320))
+  (wording, radius) = each(
+    ("Ashcombe, in the village", 607),
+    ("Ashcombe, 1 mile north of the station", 575),
+    ("Blackmere, 1 mile east of Ashcombe", 320),
+  )
   expect finding_for(wording).georeference()?.radius == radius
 }
