@@ -38,6 +38,25 @@ test "naming the landmark that a clause is reckoned from leaves the clause's cir
   expect found?.radius == radius and found == finding_for(plain).georeference()
 }
 
+test "a name says which village is meant in each clause that could be reckoned from it" {
+  (wording, plain) = each(
+    (
+      "Ashcombe, north of the village, 2 miles from the village",
+      "north of Ashcombe, 2 miles from Ashcombe",
+    ),
+    (
+      "Ashcombe, east of Ashcombe, 2 miles from the village",
+      "east of Ashcombe, 2 miles from Ashcombe",
+    ),
+    (
+      "Ashcombe, 3 miles north of the village; Fernley, 2 miles west of the village",
+      "3 miles north of Ashcombe; 2 miles west of Fernley",
+    ),
+  )
+  found = finding_for(wording).georeference()
+  expect found is not none and found == finding_for(plain).georeference()
+}
+
 test "a name that nothing settles is exported with no circle" {
   wording = each(
     "Newton, 1 mile north of Newton",

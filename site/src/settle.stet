@@ -3,11 +3,11 @@
 import ./assumptions { Assumptions }
 import ./choices { all_choices, is_drawn_from }
 import ./gazetteer { Candidate }
-import ./geometry/area { Area, Circle, Point }
+import ./geometry/area { Area, Circle, Point, Zone }
 import ./geometry/enclose { enclose }
 import ./landmarks { Site }
 import ./layout { Layout, lay_out }
-import ./reading/clauses { Name }
+import ./reading/clauses { Clause, Name }
 import ./reading/parse { Parsed }
 import ./years { Year, Years }
 
@@ -150,7 +150,35 @@ spec fn is_enclosed(question: Question, fit: Fit) -> Bool {
   }
 }
 
-fn Question.area_for(self, choice: [Size]) -> Area? { @layout_for(choice).area }
+fn Question.area_for(self, choice: [Size]) -> Area? {
+  layout = @layout_for(choice)
+  area = try layout.area
+  if not @is_ruled_out_by_name(layout, @sites_for(choice)) { return area }
+  Area { ..area, zones: [Zone { patches: [] }] }
+}
+
+// A name that has given way to one clause still rules out other landmarks for the rest. So in
+// "Ashby, north of the village, 2 mi from the village", the last can't be just any village.
+fn Question.is_ruled_out_by_name(self, layout: Layout, sites: [List<Site>]) -> Bool {
+  named = List.filled_by(sites.size, i => i).filter(i => layout.regions[i].effect is :names(_))
+  for j, clause in @parsed.clauses {
+    if layout.regions[j].effect != :limits or named.any(i => sites[j].has(sites[i][0])) { continue }
+    if named.any(i => @could_mean(clause, sites[i][0]) and @are_apart(i, j, sites)) { return true }
+  }
+
+  false
+}
+
+fn Question.could_mean(self, clause: Clause, site: Site) -> Bool {
+  clause.names.any(name => name.candidates.any(it => it.site == site and @is_current(it)))
+}
+
+// Whether nothing would fit a label that had only these two clauses.
+fn Question.are_apart(self, first: Size, second: Size, sites: [List<Site>]) -> Bool {
+  pair = Parsed { clauses: [@parsed.clauses[first], @parsed.clauses[second]] }
+  lay_out(pair, [sites[first], sites[second]], @assumed).area is some(area)
+    and enclose(area) is none
+}
 
 pub fn Question.layout_for(self, choice: [Size]) -> Layout {
   lay_out(@parsed, @sites_for(choice), @assumed)

@@ -41,6 +41,24 @@ test "another clause settles a name only if it rules the others out" {
   expect verdict("3 mi N of the mill at Ashby") == "placed 0 0"
 }
 
+test "a name that has given way rules out only what its landmark doesn't fit" {
+  // The spot is 3 mi W of Newton, but Ashby isn't.
+  expect verdict("4 mi E of Ashby, 3 mi W of the village") == "placed 0 1"
+  expect verdict("Ashby, 4 mi E of Ashby, 3 mi W of the village") == "nothing fits"
+  expect verdict("Ashby, 4 mi E of Ashby, 3 mi W of Newton") == "placed 0 0 0"
+  expect verdict("Ashby, 1 mi E of Ashby, 7 mi W of the village") == "placed 0 0 1"
+}
+
+test "a name doesn't rule out a namesake in a year when its own landmark had another name" {
+  table = gazetteer_of(
+    "name,lat,lon,size,from,to\nNewton,0.0000,0.0000,300,,1850\nSpa,0.0000,0.0000,300,1850,"
+      + "\nNewton,0.0000,0.1000,300,,"
+  )
+  parsed = parse("Spa, 4 mi E of Spa, 3 mi W of Newton", [], table)
+  expect settle(Question(parsed, Years { first: 1900, last: 1900 }, Assumptions {}))
+    is :placed([0, 0, 1], _)
+}
+
 test "the nearer of two landmarks isn't preferred" {
   expect verdict("between Ashby and Newton") == "2 fit"
 }
