@@ -32,6 +32,13 @@ test "the CSV file has a circle and its reasoning, or else blanks and the reason
   expect rows[2][8].contains("It could be Ashby Mill or Far Mill.")
 }
 
+test "the reasoning in a record says that a clause's own landmark doesn't narrow the area" {
+  wording = each("Ashby, 1 mi N of the village", "Newton, 1 mi N of Newton")
+  remarks = record_for(Label { wording }).georeference_remarks
+  expect remarks.contains("so it doesn't narrow the area")
+    and not remarks.contains("anywhere in it")
+}
+
 test "GeoJSON has the longitude first, and no geometry for what's unresolved" {
   text = as_geojson(two_records())
   expect text.starts_with(`{"type":"FeatureCollection","features":[{"type":"Feature",`)

@@ -4,6 +4,7 @@ import ./gazetteer { Gazetteer }
 import ./geometry/area { Circle }
 import ./geometry/globe { Position }
 import ./geometry/steps { metres_in, place_of }
+import ./landmarks { Site }
 import ./reading/dates { years_of }
 import ./reading/parse { Parsed, parse }
 import ./settle { Question, Verdict, settle }
@@ -70,6 +71,22 @@ pub fn Finding.remaining(self, name: Size) -> List<Size> {
   current = @question.options()[name]
   some(:several(fits)) = @verdict else return current
   current.filter(pick => fits.any(fit => fit.choice[name] == pick))
+}
+
+// The landmarks that haven't been ruled out, in a list for each clause.
+pub fn Finding.remaining_sites(self) -> List<List<Site>> {
+  var sites = List<List<Site>>(), next: Size = 0
+  for clause in @question.parsed.clauses {
+    var left = List<Site>()
+    for name in clause.names {
+      left += @remaining(next).map(pick => name.candidates[pick].site)
+      next += 1
+    }
+
+    sites.push(left)
+  }
+
+  sites
 }
 
 // The center of a ring, or of two separate patches, isn't itself a possible place.

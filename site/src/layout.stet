@@ -45,7 +45,7 @@ pub fn lay_out(parsed: Parsed, sites: [List<Site>], assumed: Assumptions) -> Lay
   }
 
   placed = List.filled_by(parsed.clauses.size, i => place(parsed.clauses[i], sites[i], assumed))
-  effects = effects_of(placed, parsed.run_ons, assumed)
+  effects = effects_of(placed, parsed, sites, assumed)
 
   // The sheet is truest at its origin, so that goes to the clause that allows least.
   limiting = List.filled_by(placed.size, i => i).filter(i => effects[i] == :limits)
@@ -90,8 +90,18 @@ fn region_on(origin: Position, placed: Placed, effect: Effect, assumed: Assumpti
   Region { shape: shape.placed(origin.north_at(home), shift), effect, margin }
 }
 
-fn effects_of(placed: [Placed], run_ons: [Size], assumed: Assumptions) -> List<Effect> {
-  var effects = placed.map(one => first_effect(one, placed))
+fn effects_of(
+  placed: [Placed],
+  parsed: Parsed,
+  sites: [List<Site>],
+  assumed: Assumptions,
+) -> List<Effect> {
+  // A name gives way even to a clause that's too wide, or else the place would be put in its
+  // landmark.
+  var effects = List.filled_by(placed.size, i => match reckoned_from(i, parsed.clauses, sites) {
+    some(j) => Effect.names(j)
+    none => if placed[i].reach > widest_reach { Effect.too_wide } else { Effect.limits }
+  })
 
   // A clause only gives way to one that's still in, so they can't all describe each other. A name
   // is still in if the clause that's reckoned from it is.
@@ -100,7 +110,7 @@ fn effects_of(placed: [Placed], run_ons: [Size], assumed: Assumptions) -> List<E
       kept = if effects[j] is :names(reckoned) { reckoned } else { j }
       if i == kept or effects[i] != :limits or effects[kept] != :limits { continue }
       could_describe = one.clause.relation is :at | :inside
-        or (j < i and (one.clause.relation == :near or run_ons.has(i)))
+        or (j < i and (one.clause.relation == :near or parsed.run_ons.has(i)))
       if could_describe and other.sites.any(site => holds(one, site, assumed)) {
         effects[i] = :describes(j)
       }
@@ -110,14 +120,14 @@ fn effects_of(placed: [Placed], run_ons: [Size], assumed: Assumptions) -> List<E
   effects
 }
 
-// A name gives way even to a clause that's too wide, since the place is still not in its landmark.
-fn first_effect(one: Placed, placed: [Placed]) -> Effect {
-  if one.clause.relation == :at {
-    reckoned = placed.find_where(it => it.clause.relation != :at and it.sites.has(one.sites[0]))
-    if reckoned is some(other) { return :names(other) }
+// If this clause is a name, finds the first clause that's reckoned from a landmark of that name.
+pub fn reckoned_from(index: Size, clauses: [Clause], sites: [List<Site>]) -> Size? {
+  if clauses[index].relation != :at { return none }
+  for j, other in clauses {
+    if other.relation != :at and sites[index].any(site => sites[j].has(site)) { return j }
   }
 
-  if one.reach > widest_reach { :too_wide } else { :limits }
+  none
 }
 
 // Whether a smaller landmark lies in the clause's region, at least in part.

@@ -2,7 +2,7 @@
 import ./clause_words { clause_in_words }
 import ./gazetteer { Candidate }
 import ./georeference { Finding }
-import ./layout { Layout, Region, widest_reach }
+import ./layout { Layout, Region, reckoned_from, widest_reach }
 import ./reading/parse { Role }
 import ./settle { Question }
 import ./specimens { Specimen }
@@ -52,6 +52,7 @@ fn date_step(specimen: Specimen, question: Question) -> Step {
 fn clause_steps(text: Str, finding: Finding) -> List<Step> {
   question = finding.question
   layout = finding.chosen().map(choice => question.layout_for(choice))
+  left = finding.remaining_sites()
   var steps = List<Step>(), next_name: Size = 0
   for index, clause in question.parsed.clauses {
     var sentences = List<Text>()
@@ -62,6 +63,8 @@ fn clause_steps(text: Str, finding: Finding) -> List<Step> {
 
     sentences += if layout is some(known) {
       region_in_words(text, finding, known, index)
+    } else if reckoned_from(index, question.parsed.clauses, left) is some(other) {
+      unsettled_name_in_words(text, finding, index, other)
     } else {
       clause_in_words(clause, question.assumed)
     }
@@ -77,14 +80,30 @@ fn region_in_words(text: Str, finding: Finding, layout: Layout, index: Size) -> 
   match region.effect {
     :limits => clause_in_words(finding.question.parsed.clauses[index], finding.question.assumed)
       + margin_in_words(region)
-    :names(other) => [
-      "The name only says which landmark {quote(text, finding, :clause(other))} is reckoned from, so it doesn't narrow the area.",
-    ]
+    :names(other) => [naming_in_words(text, finding, other)]
     :describes(other) => [
       "This may only say where the landmark of {quote(text, finding, :clause(other))} is, so it doesn't narrow the area.",
     ]
     :too_wide => ["This reaches over {length_in_words(widest_reach)}, which is too far to use."]
   }
+}
+
+fn naming_in_words(text: Str, finding: Finding, other: Size) -> Text {
+  "The name only says which landmark {quote(text, finding, :clause(other))} is reckoned from, so it doesn't narrow the area."
+}
+
+// Until the landmarks are settled, the other clause may or may not be reckoned from the name's.
+fn unsettled_name_in_words(text: Str, finding: Finding, index: Size, other: Size) -> List<Text> {
+  question = finding.question
+  is_sure = finding.verdict is some(:several(fits))
+    and fits.all(
+      fit => reckoned_from(index, question.parsed.clauses, question.sites_for(fit.choice)) == other
+    )
+  if is_sure { return [naming_in_words(text, finding, other)] }
+  [
+    "If {quote(text, finding, :clause(other))} is reckoned from this same landmark, the name doesn't narrow the area.",
+    "Otherwise the place may be anywhere in it.",
+  ]
 }
 
 fn margin_in_words(region: Region) -> List<Text> {

@@ -70,6 +70,29 @@ test "it points out what a reader might not expect" {
   expect not told("3 mi N of Ashby").any(step => step.contains(remark))
 }
 
+test "an unresolved label says as much as is known about whether its name narrows the area" {
+  (wording, ending) = each(
+    (
+      "Newton, 1 mi N of Newton",
+      "The name only says which landmark “1 mi N of Newton” is reckoned from, so it doesn't narrow the area.",
+    ),
+    (
+      "Ashby, 7 mi W of the village",
+      "If “7 mi W of the village” is reckoned from this same landmark, the name doesn't narrow the area. Otherwise the place may be anywhere in it.",
+    ),
+    (
+      "Ashby, 1 mi N of the village, upstream",
+      "the name doesn't narrow the area. Otherwise the place may be anywhere in it.",
+    ),
+    (
+      "Ashby, 1 mi N of the village, near Adams",
+      "the name doesn't narrow the area. Otherwise the place may be anywhere in it.",
+    ),
+    ("Ashby, 1 mi N of Adams", "from its listed position. The place may be anywhere in it."),
+  )
+  expect told(wording)[1].ends_with(ending)
+}
+
 test "what the curator changed is on record" {
   var specimen = Specimen(1, Label { wording: "Ashbey, England" })
   specimen.corrections = [

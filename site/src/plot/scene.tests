@@ -41,6 +41,11 @@ test "an ambiguous label has an area for each landmark, and no circle" {
   expect second.center.distance_to(Vector { y: 55_066.0 }) < 1.0
 }
 
+test "a name that only says which landmark is meant isn't drawn for any choice" {
+  scene = scene_for("Newton, 1 mi N of Newton")
+  expect scene.sketches.map(sketch => sketch.shapes.map(it => it.0)) == [[1], [1]]
+}
+
 test "a landmark that the date rules out is marked so" {
   expect named(scene_for("near the mill, 1900"))
     == [("Far Mill", :chosen), ("Ashby Mill", :ruled_out)]
