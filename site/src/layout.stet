@@ -31,9 +31,12 @@ data Placed { clause: Clause, sites: List<Site>, shape: Shape, drift: F64, reach
 
 // `sites` has a list for each clause, with a landmark for each of its names.
 pub fn lay_out(parsed: Parsed, sites: [List<Site>], assumed: Assumptions) -> Layout {
-  // Naming the landmark that a clause is reckoned from sets no limit.
+  require sites.size == parsed.clauses.size
+
+  // Naming the landmark that a clause is reckoned from sets no limit, and nothing else is left out
+  // for that reason.
   claim every i in 0..parsed.clauses.size {
-    if is_only_a_name(parsed.clauses, sites, i) { result.regions[i].effect != :limits }
+    (result.regions[i].effect is :names(_)) == is_only_a_name(parsed.clauses, sites, i)
   }
 
   // Nothing but a clause that limits the place cuts the area.
@@ -62,8 +65,9 @@ pub fn lay_out(parsed: Parsed, sites: [List<Site>], assumed: Assumptions) -> Lay
 }
 
 spec fn is_only_a_name(clauses: [Clause], sites: [List<Site>], index: Size) -> Bool {
-  clauses[index].relation == :at
-    and any j, other in clauses { other.relation != :at and sites[j].has(sites[index][0]) }
+  clauses[index].relation == :at and any j, other in clauses {
+    other.relation != :at and any site in sites[index] { sites[j].has(site) }
+  }
 }
 
 fn bound_of(region: Region) -> Circle {
@@ -83,6 +87,8 @@ fn place(clause: Clause, sites: [Site], assumed: Assumptions) -> Placed {
 }
 
 fn region_on(origin: Position, placed: Placed, effect: Effect, assumed: Assumptions) -> Region {
+  claim result.effect == effect
+
   home = placed.sites[0].position
   shift = origin.offset_to(home)
   margin = if effect == :too_wide { 0.0 } else { placed.drift + warp(shift.length(), placed.reach) }
@@ -96,6 +102,11 @@ fn effects_of(
   sites: [List<Site>],
   assumed: Assumptions,
 ) -> List<Effect> {
+  require placed.size == parsed.clauses.size == sites.size
+  claim every i in 0..placed.size {
+    (result[i] is :names(_)) == is_only_a_name(parsed.clauses, sites, i)
+  }
+
   // A name gives way even to a clause that's too wide, or else the place would be put in its
   // landmark.
   var effects = List.filled_by(placed.size, i => match reckoned_from(i, parsed.clauses, sites) {
@@ -122,6 +133,9 @@ fn effects_of(
 
 // If this clause is a name, finds the first clause that's reckoned from a landmark of that name.
 pub fn reckoned_from(index: Size, clauses: [Clause], sites: [List<Site>]) -> Size? {
+  require index < clauses.size == sites.size
+  claim (result is not none) == is_only_a_name(clauses, sites, index)
+
   if clauses[index].relation != :at { return none }
   for j, other in clauses {
     if other.relation != :at and sites[index].any(site => sites[j].has(site)) { return j }
