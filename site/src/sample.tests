@@ -57,10 +57,23 @@ test "a name says which village is meant in each clause that could be reckoned f
   expect found is not none and found == finding_for(plain).georeference()
 }
 
+test "a kind only names a clause's landmark if no other of that kind is where the clause says" {
+  (wording, plain) = each(
+    ("the village, 1 mile north of Ashcombe", "1 mile north of Ashcombe"),
+    ("the village, 4 miles east of Ashcombe", "Newton, 4 miles east of Ashcombe"),
+    ("Ashcombe, in the village, 4 miles east of Ashcombe", "4 miles east of Ashcombe"),
+    ("at the mill, 7 miles NE of Tucker's Mill", "Harrow Mill, 7 miles NE of Tucker's Mill"),
+    ("the mill, 7 miles NE of Tucker's Mill, 1850", "7 miles NE of Tucker's Mill"),
+  )
+  found = finding_for(wording).georeference()
+  expect found is not none and found == finding_for(plain).georeference()
+}
+
 test "a name that nothing settles is exported with no circle" {
   wording = each(
     "Newton, 1 mile north of Newton",
     "1 mile north of the village",
+    "the village, within 4 miles of Ashcombe",
     // Ashcombe is itself 4 miles west of the village of Newton.
     "Ashcombe, 4 miles west of the village",
   )

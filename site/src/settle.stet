@@ -163,21 +163,32 @@ fn Question.is_ruled_out_by_name(self, layout: Layout, sites: [List<Site>]) -> B
   named = List.filled_by(sites.size, i => i).filter(i => layout.regions[i].effect is :names(_))
   for j, clause in @parsed.clauses {
     if layout.regions[j].effect != :limits or named.any(i => sites[j].has(sites[i][0])) { continue }
-    if named.any(i => @could_mean(clause, sites[i][0]) and @are_apart(i, j, sites)) { return true }
+    if named.any(i => @could_mean(clause, sites[i][0]) and @misses(j, sites[i][0], sites)) {
+      return true
+    }
   }
 
-  false
+  by_name = named.filter(i => @parsed.clauses[i].names[0].is_proper).map(i => sites[i][0])
+  named.any(i => not by_name.has(sites[i][0]) and @means_another(i, layout, sites))
 }
 
 fn Question.could_mean(self, clause: Clause, site: Site) -> Bool {
   clause.names.any(name => name.candidates.any(it => it.site == site and @is_current(it)))
 }
 
-// Whether nothing would fit a label that had only these two clauses.
-fn Question.are_apart(self, first: Size, second: Size, sites: [List<Site>]) -> Bool {
-  pair = Parsed { clauses: [@parsed.clauses[first], @parsed.clauses[second]] }
-  lay_out(pair, [sites[first], sites[second]], @assumed).area is some(area)
-    and enclose(area) is none
+// A kind alone doesn't say which landmark is meant. So "the village, 4 mi E of Ashby" isn't taken
+// to name Ashby if another village is there, and Ashby isn't.
+fn Question.means_another(self, index: Size, layout: Layout, sites: [List<Site>]) -> Bool {
+  :names(other) = layout.regions[index].effect else return false
+  candidates = @parsed.clauses[index].names[0].candidates
+  @misses(other, sites[index][0], sites)
+    and candidates.any(it => @is_current(it) and not @misses(other, it.site, sites))
+}
+
+// Whether no place in this landmark could fit the clause.
+fn Question.misses(self, index: Size, site: Site, sites: [List<Site>]) -> Bool {
+  pair = Parsed { clauses: [Clause { relation: :inside, names: [] }, @parsed.clauses[index]] }
+  lay_out(pair, [[site], sites[index]], @assumed).area is some(area) and enclose(area) is none
 }
 
 pub fn Question.layout_for(self, choice: [Size]) -> Layout {

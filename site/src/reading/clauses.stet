@@ -25,8 +25,9 @@ pub type Relation =
 // How a distance was measured. A winding route is a road, a track, a river or a shore.
 pub type Route = unsaid | straight | winding
 
-// `start` and `end` are where the name is in the wording.
-pub data Name { start: Size, end: Size, candidates: List<Candidate> }
+// `start` and `end` are where the name is in the wording. It's proper unless it's only a kind of
+// landmark.
+pub data Name { start: Size, end: Size, is_proper: Bool, candidates: List<Candidate> }
 
 pub data Clause { relation: Relation, names: List<Name>, route: Route = :unsaid }
 
@@ -58,7 +59,12 @@ pub fn read_name(edit cursor: Cursor, gazetteer: Gazetteer, may_lack_the: Bool =
   words = ahead.rest()[..found.size]
   start = cursor.rest()[0].start
   cursor.at = ahead.at + found.size
-  Name { start, end: words[found.size - 1].end, candidates: found.candidates }
+  Name {
+    start,
+    end: words[found.size - 1].end,
+    is_proper: found.is_proper,
+    candidates: found.candidates,
+  }
 }
 
 fn read_between(edit cursor: Cursor, gazetteer: Gazetteer) -> Clause? {
