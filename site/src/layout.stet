@@ -114,12 +114,13 @@ fn effects_of(
     none => if placed[i].reach > widest_reach { Effect.too_wide } else { Effect.limits }
   })
 
-  // A clause only gives way to one that's still in, so they can't all describe each other. A name
-  // is still in if the clause that's reckoned from it is.
+  // A clause doesn't give way to one that has given way itself, so they can't all describe each
+  // other. A name stands for the clause that's reckoned from it. One that's too wide counts, or
+  // else the place would be put in the county round its landmark.
   for i, one in reverse placed {
     for j, other in placed {
       kept = if effects[j] is :names(reckoned) { reckoned } else { j }
-      if i == kept or effects[i] != :limits or effects[kept] != :limits { continue }
+      if i == kept or effects[i] != :limits or effects[kept] is :describes(_) { continue }
       could_describe = one.clause.relation is :at | :inside
         or (j < i and (one.clause.relation == :near or parsed.run_ons.has(i)))
       if could_describe and other.sites.any(site => holds(one, site, assumed)) {

@@ -1,7 +1,7 @@
 import ./collection { landmarks_in }
 import ./exporting { record_of }
 import ./gazetteer { Gazetteer }
-import ./georeference { Finding, examine }
+import ./georeference { Finding, Status, examine }
 import ./specimens { Label, Specimen }
 
 const valley = Gazetteer(landmarks_in(sample.landmarks))
@@ -89,4 +89,16 @@ test "a name still limits the area if no other clause is reckoned from its landm
     ("Blackmere, 1 mile east of Ashcombe", 320),
   )
   expect finding_for(wording).georeference()?.radius == radius
+}
+
+// The hamlet is in Wyke, and a spot a thousand miles from it isn't.
+test "a parish that holds the landmark isn't taken for the place, however far the clause reaches" {
+  (wording, status) = each(
+    ("Wyke: 1000 miles east of the hamlet", Status.too_vague),
+    ("1000 miles east of the hamlet, near Wyke", Status.too_vague),
+    // A clause that's too wide to use can't rule out the other Newton.
+    ("Wyke: Newton, 1000 miles east of the hamlet", Status.ambiguous),
+  )
+  expect finding_for(wording).status() == status
+  expect (finding_for(wording.replace("1000", "500")).georeference()?.radius else 0) > 500_000
 }
