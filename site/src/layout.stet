@@ -1,6 +1,7 @@
 // Lays all the clauses of a label on one sheet, for one choice of a landmark for each name.
 import ./assumptions { Assumptions }
-import ./geometry/area { Area, Circle }
+import ./geometry/area { Area, Point }
+import ./geometry/bound { bound_of }
 import ./geometry/enclose { enclose }
 import ./geometry/globe { Position, warp }
 import ./geometry/shape { Shape }
@@ -26,6 +27,13 @@ pub data Region { shape: Shape, effect: Effect, margin: F64 }
 // There's a region for each clause. The area is none if they're all too wide.
 pub data Layout { origin: Position, regions: List<Region>, area: Area? }
 
+// Whether a point is in the region of every clause that limits the place.
+pub spec fn Layout.allows(self, point: Point) -> Bool {
+  every region in @regions {
+    if region.effect == :limits { zone_of(region.shape).allows(point) }
+  }
+}
+
 // A clause with its chosen landmarks, and its shape on the sheet of the first of them.
 data Placed { clause: Clause, sites: List<Site>, shape: Shape, drift: F64, reach: F64 }
 
@@ -39,27 +47,24 @@ pub fn lay_out(parsed: Parsed, sites: [List<Site>], assumed: Assumptions) -> Lay
     (result.regions[i].effect is :names(_)) == is_only_a_name(parsed.clauses, sites, i)
   }
 
-  // Nothing but a clause that limits the place cuts the area.
+  // The area is just where the clauses that limit the place overlap. Its bound cuts nothing off.
   claim if result.area is some(area) {
-    (any region in result.regions { region.effect == :limits and area.bound == bound_of(region) })
-      and every zone in area.zones {
-        any region in result.regions { region.effect == :limits and zone == zone_of(region.shape) }
-      }
+    every point: Point { area.allows(point) == result.allows(point) }
   }
+
+  claim (result.area is none) == every region in result.regions { region.effect != :limits }
 
   placed = List.filled_by(parsed.clauses.size, i => place(parsed.clauses[i], sites[i], assumed))
   effects = effects_of(placed, parsed, sites, assumed)
 
   // The sheet is truest at its origin, so that goes to the clause that allows least.
   limiting = List.filled_by(placed.size, i => i).filter(i => effects[i] == :limits)
-  tightest = limiting.min_by(i => placed[i].reach)
-  origin = sites[tightest else 0][0].position
+  tightest = List.filled_by(limiting.size, at => at).min_by(at => placed[limiting[at]].reach)
+  origin = sites[tightest.map(at => limiting[at]) else 0][0].position
   regions = List.filled_by(placed.size, i => region_on(origin, placed[i], effects[i], assumed))
 
-  area = tightest.map(first => Area {
-    bound: bound_of(regions[first]),
-    zones: limiting.map(i => zone_of(regions[i].shape)),
-  })
+  zones = limiting.map(i => zone_of(regions[i].shape))
+  area = tightest.map(at => Area { bound: bound_of(zones[at]), zones })
 
   Layout { origin, regions, area }
 }
@@ -68,10 +73,6 @@ spec fn is_only_a_name(clauses: [Clause], sites: [List<Site>], index: Size) -> B
   clauses[index].relation == :at and any j, other in clauses {
     other.relation != :at and any site in sites[index] { sites[j].has(site) }
   }
-}
-
-fn bound_of(region: Region) -> Circle {
-  circle_round(Disc { center: Vector {}, radius: region.shape.reach_from(Vector {}) })
 }
 
 fn place(clause: Clause, sites: [Site], assumed: Assumptions) -> Placed {

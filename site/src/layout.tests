@@ -136,3 +136,13 @@ test "the way toward a close landmark is vaguer than toward a far one" {
   wording = "7 km from Ashby toward Mill Pond"
   expect allows(wording, inside.x, inside.y) and not allows(wording, outside.x, outside.y)
 }
+
+// This is the farthest that a region's corners can be from the origin.
+test "the widest clause fits on the sheet of the far side of the Earth" {
+  home = Position { latitude: 0.0, longitude: 0.0 }
+  hut = Position { latitude: 0.0, longitude: 179.3 }
+  rows =
+    row("Hut", hut) + row("Here", home) + row("There", home.moved_by(Vector { x: -1_990_000.0 }))
+  wording = each("Hut, between Here and There", "Hut, 1501 km W of Here")
+  expect not allows_spot(wording, rows, hut, exact)
+}

@@ -12,6 +12,8 @@ pub type Weight = Int where -(1 << 22) <= it <= 1 << 22
 // x runs east, and y runs north.
 pub data Point { x: Coordinate, y: Coordinate }
 
+pub const origin = Point { x: 0, y: 0 }
+
 pub data Circle { center: Point, radius: Radius }
 
 // A point is behind a line if `x * point.x + y * point.y` is no more than `most`.
@@ -30,6 +32,15 @@ pub data Area { bound: Circle, zones: List<Zone> }
 
 pub fn squared_distance(a: Point, b: Point) -> Int {
   (a.x - b.x) * (a.x - b.x) + (a.y - b.y) * (a.y - b.y)
+}
+
+// The square root, rounded up.
+pub fn root_above(square: Int) -> Radius {
+  claim result * result >= square
+
+  var root = F64(square).sqrt().to_int_clamped(0, 3 * sheet_reach)
+  while root * root < square { root += 1 }
+  root
 }
 
 pub fn Circle.has(self, point: Point) -> Bool {

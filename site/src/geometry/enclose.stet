@@ -1,5 +1,5 @@
 // Draws a circle round an area. This is the page's first rule: the circle encloses all of it.
-import ./area { Area, Circle, Point, Radius, squared_distance }
+import ./area { Area, Circle, Point, root_above, squared_distance }
 import ./cell { Cell }
 import ./middle { middle_of }
 
@@ -95,13 +95,4 @@ fn circle_round(cells: [Cell], center: Point) -> Circle {
   }
 
   Circle { center, radius: root_above(most) }
-}
-
-// The square root, rounded up.
-fn root_above(square: Int) -> Radius {
-  claim result * result >= square
-
-  var root = F64(square).sqrt().to_int_clamped(0, 3 * area.sheet_reach)
-  while root * root < square { root += 1 }
-  root
 }

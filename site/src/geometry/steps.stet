@@ -1,6 +1,10 @@
 // Turns shapes in metres into the exact areas that a circle is proved to enclose. Every rounding
 // here goes outward, so nothing of a shape is lost.
-import ./area { Circle, Limit, Line, Patch, Point, Zone, sheet_reach, steps_per_metre }
+import ./area {
+  Circle, Coordinate, Limit, Line, Patch, Point, Radius, Zone, origin, sheet_reach,
+  squared_distance, steps_per_metre,
+}
+import ./rounding { is_on_sheet, is_rounded, is_widened, spare_is_enough }
 import ./shape { Fan, Figure, Shape, all_round }
 import ./vector { Disc, Vector }
 
@@ -16,17 +20,22 @@ pub fn place_of(point: Point) -> Vector { Vector { x: metres_in(point.x), y: met
 
 pub fn metres_in(steps: Int) -> F64 { F64(steps) / F64(steps_per_metre) }
 
-fn steps_in(metres: F64) -> area.Coordinate {
+fn steps_in(metres: F64) -> Coordinate {
+  claim if metres.abs() <= 80_000_000.0 { is_rounded(metres, result) }
+
   (metres * F64(steps_per_metre)).round().to_int(-sheet_reach, sheet_reach)
     else panic("the sheet holds the whole Earth")
 }
 
 pub fn circle_round(disc: Disc) -> Circle {
+  claim if 0.0 <= disc.radius <= 60_000_000.0 { is_widened(disc.radius, result.radius) }
+
   Circle { center: point_at(disc.center), radius: steps_in(disc.radius + spare_metres) + 1 }
 }
 
 pub fn zone_of(shape: Shape) -> Zone { Zone { patches: shape.figures.map(patch_of) } }
 
+// Each patch starts with a circle, which is what an area's bound is worked out from.
 fn patch_of(figure: Figure) -> Patch {
   match figure {
     :fan(fan) => Patch { limits: limits_of_fan(fan) }
@@ -53,13 +62,40 @@ fn limits_of_fan(fan: Fan) -> List<Limit> {
 }
 
 fn limits_of_polygon(corners: [Vector]) -> List<Limit> {
-  var limits = List<Limit>()
+  var limits: List<Limit> = [:inside(circle_round_corners(corners))]
   for i, corner in corners {
     side = corners[(i + 1) % corners.size].minus(corner)
     limits.push(line_past(Vector.toward(side.heading() + 90.0, 1.0), corners))
   }
 
   limits
+}
+
+// A circle that holds the corners holds all that's between them, so it cuts nothing off a polygon.
+fn circle_round_corners(corners: [Vector]) -> Circle {
+  require every corner in corners { is_on_sheet(corner) }
+  claim every corner in corners {
+    if point_at(corner) returns point { result.has(point) }
+  }
+
+  Circle { center: origin, radius: corners.map(radius_past).max() else 0 }
+}
+
+fn radius_past(corner: Vector) -> Radius {
+  require is_on_sheet(corner)
+  claim if point_at(corner) returns point { squared_distance(point, origin) <= result * result }
+
+  radius = circle_round(Disc { center: Vector {}, radius: corner.length() }).radius
+  prove 0.0 <= corner.length() <= 60_000_000.0
+  prove every x: Coordinate {
+    every y: Coordinate {
+      if is_rounded(corner.x, x) and is_rounded(corner.y, y) { x * x + y * y <= radius * radius }
+    }
+  } by {
+    spare_is_enough(corner, corner.length(), x, y, radius)
+  }
+
+  radius
 }
 
 // The line that faces outward, and has all of these corners just behind it.

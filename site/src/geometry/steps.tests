@@ -47,3 +47,20 @@ test "every walk ends in its zone" (
   )
   expect zone.allows(point_at(start.center.plus(from).plus(way)))
 }
+
+type Far = Int where -2_000_000 <= it <= 2_000_000
+
+test "every point between two discs is in their band's zone" (
+  ends: [(Far, Far, Metres, Degrees); 2],
+  share: Share,
+) {
+  discs = ends.map(((x, y, size, _)) => Disc {
+    center: Vector { x: F64(x), y: F64(y) },
+    radius: F64(size) + 0.001,
+  })
+
+  first = discs[0].center.plus(Vector.toward(F64(ends[0].3), discs[0].radius))
+  last = discs[1].center.plus(Vector.toward(F64(ends[1].3), discs[1].radius))
+  spot = first.plus(last.minus(first).times(F64(share) / 4.0))
+  expect zone_of(Shape.round(discs)).allows(point_at(spot))
+}
