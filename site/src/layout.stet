@@ -5,7 +5,7 @@ import ./geometry/bound { bound_of }
 import ./geometry/enclose { enclose }
 import ./geometry/globe { Position, warp }
 import ./geometry/shape { Shape }
-import ./geometry/steps { circle_round, zone_of }
+import ./geometry/steps { circle_round, point_at, zone_of }
 import ./geometry/vector { Disc, Vector }
 import ./landmarks { Site }
 import ./reading/clauses { Clause }
@@ -52,7 +52,42 @@ pub fn lay_out(parsed: Parsed, sites: [List<Site>], assumed: Assumptions) -> Lay
     every point: Point { area.allows(point) == result.allows(point) }
   }
 
+  // Each clause has its own shape, round its own landmarks.
+  claim result.regions.size == parsed.clauses.size and every i, region in result.regions {
+    is_region_of(region, parsed.clauses[i], sites[i], result.origin, assumed)
+  }
+
+  // A clause is only left out for one of the three reasons.
+  claim every i, region in result.regions {
+    match region.effect {
+      :limits => true
+      :names(other) => other < sites.size and any site in sites[i] { sites[other].has(site) }
+      :describes(_) => parsed.clauses[i].relation is :at | :inside | :near or parsed.run_ons.has(i)
+      :too_wide => place(parsed.clauses[i], sites[i], assumed).reach > widest_reach
+    }
+  }
+
+  // A county round another clause's landmark never cuts that clause's area off at its border.
+  claim every i, county in result.regions {
+    every j, other in result.regions {
+      if i != j
+          and parsed.clauses[i].relation is :at | :inside
+          and county.effect == :limits
+          and other.effect is :limits | :too_wide {
+        every site in sites[j] {
+          if holds(place(parsed.clauses[i], sites[i], assumed), site, assumed) returns is_held {
+            not is_held
+          }
+        }
+      }
+    }
+  }
+
+  // The clauses never all give way to each other.
   claim (result.area is none) == every region in result.regions { region.effect != :limits }
+  claim if result.area is none and not parsed.clauses.is_empty() {
+    any region in result.regions { region.effect == :too_wide }
+  }
 
   placed = List.filled_by(parsed.clauses.size, i => place(parsed.clauses[i], sites[i], assumed))
   effects = effects_of(placed, parsed, sites, assumed)
@@ -75,6 +110,18 @@ spec fn is_only_a_name(clauses: [Clause], sites: [List<Site>], index: Size) -> B
   }
 }
 
+spec fn is_region_of(
+  region: Region,
+  clause: Clause,
+  sites: [Site],
+  origin: Position,
+  assumed: Assumptions,
+) -> Bool {
+  home = sites[0].position
+  shape = shape_of(clause, sites, assumed, margin: region.margin)
+  identical(region.shape, shape.placed(origin.north_at(home), origin.offset_to(home)))
+}
+
 fn place(clause: Clause, sites: [Site], assumed: Assumptions) -> Placed {
   shape = shape_of(clause, sites, assumed)
   reach = shape.reach_from(Vector {})
@@ -89,6 +136,7 @@ fn place(clause: Clause, sites: [Site], assumed: Assumptions) -> Placed {
 
 fn region_on(origin: Position, placed: Placed, effect: Effect, assumed: Assumptions) -> Region {
   claim result.effect == effect
+    and is_region_of(result, placed.clause, placed.sites, origin, assumed)
 
   home = placed.sites[0].position
   shift = origin.offset_to(home)
@@ -108,6 +156,21 @@ fn effects_of(
     (result[i] is :names(_)) == is_only_a_name(parsed.clauses, sites, i)
   }
 
+  claim result.size == placed.size and every i, effect in result {
+    match effect {
+      :limits => true
+      :names(other) => other < sites.size and any site in sites[i] { sites[other].has(site) }
+      :describes(_) => placed[i].clause.relation is :at | :inside | :near or parsed.run_ons.has(i)
+      :too_wide => placed[i].reach > widest_reach
+    }
+  }
+
+  claim every i in 0..placed.size {
+    every j in 0..placed.size { spares(placed, result, i, j, assumed) }
+  }
+
+  claim result.is_empty() or any effect in result { effect is :limits | :too_wide }
+
   // A name gives way even to a clause that's too wide, or else the place would be put in its
   // landmark.
   var effects = List.filled_by(placed.size, i => match reckoned_from(i, parsed.clauses, sites) {
@@ -118,14 +181,38 @@ fn effects_of(
   // A clause doesn't give way to one that has given way itself, so they can't all describe each
   // other. A name stands for the clause that's reckoned from it. One that's too wide counts, or
   // else the place would be put in the county round its landmark.
+  prove placed.is_empty()
+    or effects[0] is :limits | :too_wide
+    or (effects[0] is :names(k) and effects[k] is :limits | :too_wide)
   for i, one in reverse placed {
+    invariant every effect in effects {
+      if effect is :names(k) { k < effects.size and effects[k] is not :names(_) }
+    }
+
+    invariant effects.is_empty() or any effect in effects { effect is :limits | :too_wide }
+    invariant every done in i..placed.size {
+      every j in 0..placed.size { spares(placed, effects, done, j, assumed) }
+    }
+
     for j, other in placed {
+      invariant any effect in effects { effect is :limits | :too_wide }
+      invariant every effect in effects {
+        if effect is :names(k) { k < effects.size and effects[k] is not :names(_) }
+      }
+
+      invariant every done in i + 1..placed.size {
+        every k in 0..placed.size { spares(placed, effects, done, k, assumed) }
+      }
+
+      invariant every k in 0..j { spares(placed, effects, i, k, assumed) }
+
       kept = if effects[j] is :names(reckoned) { reckoned } else { j }
       if i == kept or effects[i] != :limits or effects[kept] is :describes(_) { continue }
       could_describe = one.clause.relation is :at | :inside
         or (j < i and (one.clause.relation == :near or parsed.run_ons.has(i)))
       if could_describe and other.sites.any(site => holds(one, site, assumed)) {
         effects[i] = :describes(j)
+        prove effects[kept] is :limits | :too_wide
       }
     }
   }
@@ -133,10 +220,37 @@ fn effects_of(
   effects
 }
 
+// If the first clause is a place that limits the area, the second's landmarks aren't in it.
+spec fn spares(
+  placed: [Placed],
+  effects: [Effect],
+  i: Size,
+  j: Size,
+  assumed: Assumptions,
+) -> Bool {
+  is_county = effects[i] == :limits and placed[i].clause.relation is :at | :inside
+  if i != j and is_county and effects[j] is :limits | :too_wide {
+    every site in placed[j].sites {
+      if holds(placed[i], site, assumed) returns is_held { not is_held }
+    }
+  }
+}
+
+// The landmark is smaller than the clause's region, and its listed position is in it.
+spec fn surrounds(placed: Placed, site: Site, assumed: Assumptions) -> Bool {
+  size_of(site, assumed) < placed.reach
+    and zone_of(placed.shape).allows(point_at(placed.sites[0].position.offset_to(site.position)))
+}
+
 // If this clause is a name, finds the first clause that's reckoned from a landmark of that name.
 pub fn reckoned_from(index: Size, clauses: [Clause], sites: [List<Site>]) -> Size? {
   require index < clauses.size == sites.size
   claim (result is not none) == is_only_a_name(clauses, sites, index)
+  claim if result is some(other) {
+    other < clauses.size
+      and clauses[other].relation != :at
+      and any site in sites[index] { sites[other].has(site) }
+  }
 
   if clauses[index].relation != :at { return none }
   for j, other in clauses {
@@ -148,6 +262,8 @@ pub fn reckoned_from(index: Size, clauses: [Clause], sites: [List<Site>]) -> Siz
 
 // Whether a smaller landmark lies in the clause's region, at least in part.
 fn holds(placed: Placed, site: Site, assumed: Assumptions) -> Bool {
+  claim if surrounds(placed, site, assumed) { result }
+
   size = size_of(site, assumed)
   if size >= placed.reach { return false }
 
