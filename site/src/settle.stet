@@ -15,7 +15,13 @@ import ./years { Year, Years }
 const most_choices = 1000
 
 // `names` has those of all the clauses, in order. With no date, `collected` is all years.
-pub data Question { parsed: Parsed, names: List<Name>, collected: Years, assumed: Assumptions }
+pub type Question {
+  pub readonly parsed: Parsed,
+  pub readonly names: List<Name>,
+  pub readonly collected: Years,
+  pub readonly assumed: Assumptions,
+}
+  claim identical(@names, @parsed.clauses.flat_map(clause => clause.names))
 
 // A choice that nothing rules out. It has no circle if it's too wide to draw one.
 pub data Fit { choice: List<Size>, circle: Circle? }
@@ -28,6 +34,10 @@ pub type Verdict =
   | nothing_fits
 
 pub fn Question.new(take parsed: Parsed, collected: Years, assumed: Assumptions) -> Question {
+  claim identical(result.parsed, parsed)
+    and result.collected == collected
+    and result.assumed == assumed
+
   Question { names: parsed.clauses.flat_map(clause => clause.names), parsed, collected, assumed }
 }
 
@@ -197,8 +207,21 @@ pub fn Question.layout_for(self, choice: [Size]) -> Layout {
 
 // The chosen landmarks, in a list for each clause.
 pub fn Question.sites_for(self, choice: [Size]) -> List<List<Site>> {
+  claim result.size == @parsed.clauses.size
+    and every j, clause in @parsed.clauses { result[j].size == clause.names.size }
+
+  // Taken in order, they're the candidates that the choice picks.
+  claim are_picked(result.flat_map(part => part), @names, choice)
+
   var sites = List<List<Site>>(), next = 0
-  for clause in @parsed.clauses {
+  for j, clause in @parsed.clauses {
+    invariant next == sites.flat_map(part => part).size
+    invariant are_picked(
+      sites.flat_map(part => part),
+      @parsed.clauses[..j].flat_map(done => done.names),
+      choice,
+    )
+
     sites.push(
       List.filled_by(clause.names.size, i => clause.names[i].candidates[choice[next + i]].site)
     )
@@ -206,4 +229,10 @@ pub fn Question.sites_for(self, choice: [Size]) -> List<List<Site>> {
   }
 
   sites
+}
+
+spec fn are_picked(sites: [Site], names: [Name], choice: [Size]) -> Bool {
+  sites.size == names.size <= choice.size and every i, name in names {
+    choice[i] < name.candidates.size and identical(sites[i], name.candidates[choice[i]].site)
+  }
 }
