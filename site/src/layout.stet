@@ -110,7 +110,7 @@ spec fn is_only_a_name(clauses: [Clause], sites: [List<Site>], index: Size) -> B
   }
 }
 
-spec fn is_region_of(
+pub spec fn is_region_of(
   region: Region,
   clause: Clause,
   sites: [Site],

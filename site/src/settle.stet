@@ -3,11 +3,12 @@
 import ./assumptions { Assumptions }
 import ./choices { all_choices, is_drawn_from }
 import ./gazetteer { Candidate }
-import ./geometry/area { Area, Circle, Point, Zone }
+import ./geometry/area { Circle, Point }
 import ./geometry/enclose { enclose }
 import ./landmarks { Site }
 import ./layout { Layout, lay_out }
-import ./reading/clauses { Clause, Name }
+import ./naming { Trial }
+import ./reading/clauses { Name }
 import ./reading/parse { Parsed }
 import ./years { Year, Years }
 
@@ -51,9 +52,7 @@ pub fn settle(question: Question) -> Verdict {
 
   // Its circle then holds every point that its clauses allow.
   claim if result is :placed(chosen, circle) {
-    question.area_for(chosen) is some(area) and every point: Point {
-      if area.allows(point) { circle.has(point) }
-    }
+    is_enclosed(question, Fit { choice: chosen, circle })
   }
 
   // It's only said to fit nowhere if that's so.
@@ -72,10 +71,15 @@ pub fn settle(question: Question) -> Verdict {
 }
 
 // A choice is possible if each of its landmarks could have had its name in a year when the specimen
-// could have been collected, and its clauses have a point in common.
+// could have been collected, and its clauses have a point in common that no name speaks against.
 spec fn is_possible(question: Question, choice: List<Size>) -> Bool {
-  is_in_date(question, choice) and match question.area_for(choice) {
-    some(area) => any point: Point { area.allows(point) }
+  is_in_date(question, choice) and may_fit(question, choice)
+}
+
+spec fn may_fit(question: Question, choice: List<Size>) -> Bool {
+  opaque
+  match Trial.of(question, choice) {
+    some(trial) => not trial.is_contradicted() and any point: Point { trial.layout.allows(point) }
     none => true
   }
 }
@@ -86,7 +90,7 @@ spec fn is_in_date(question: Question, choice: List<Size>) -> Bool {
   }
 }
 
-spec fn had_name(candidate: Candidate, question: Question) -> Bool {
+pub spec fn had_name(candidate: Candidate, question: Question) -> Bool {
   any period in candidate.periods {
     period.first <= question.collected.last
       and question.collected.first <= period.last + question.assumed.lingering_years
@@ -133,7 +137,7 @@ fn count_choices(options: [List<Size>]) -> Int {
 
 fn fits_among(choices: [List<Size>], question: Question) -> List<Fit> {
   claim every choice in choices {
-    if is_possible(question, choice) {
+    if may_fit(question, choice) {
       any fit in result { fit.choice == choice }
     }
   }
@@ -142,63 +146,30 @@ fn fits_among(choices: [List<Size>], question: Question) -> List<Fit> {
 
   var fits = List<Fit>()
   for choice in choices {
-    if question.area_for(choice) is some(area) {
-      if enclose(area) is some(circle) { fits.push(Fit { choice, circle }) }
-    } else {
-      fits.push(Fit { choice, circle: none })
-    }
+    if question.fit_for(choice) is some(fit) { fits.push(fit) }
   }
 
   fits
 }
 
 spec fn is_enclosed(question: Question, fit: Fit) -> Bool {
-  if fit.circle is some(circle) {
-    question.area_for(fit.choice) is some(area) and every point: Point {
-      if area.allows(point) { circle.has(point) }
+  layout = question.layout_for(fit.choice)
+  match fit.circle {
+    some(circle) => layout.area is not none and every point: Point {
+      if layout.allows(point) { circle.has(point) }
     }
+    none => layout.area is none
   }
 }
 
-fn Question.area_for(self, choice: [Size]) -> Area? {
-  layout = @layout_for(choice)
-  area = try layout.area
-  if not @is_ruled_out_by_name(layout, @sites_for(choice)) { return area }
-  Area { ..area, zones: [Zone { patches: [] }] }
-}
+// This is none if the choice is ruled out.
+fn Question.fit_for(self, choice: List<Size>) -> Fit? {
+  claim if may_fit(self, choice) { result is not none }
+  claim if result is some(fit) { fit.choice == choice and is_enclosed(self, fit) }
 
-// A name that has given way to one clause still rules out other landmarks for the rest. So in
-// "Ashby, north of the village, 2 mi from the village", the last can't be just any village.
-fn Question.is_ruled_out_by_name(self, layout: Layout, sites: [List<Site>]) -> Bool {
-  named = List.filled_by(sites.size, i => i).filter(i => layout.regions[i].effect is :names(_))
-  for j, clause in @parsed.clauses {
-    if layout.regions[j].effect != :limits or named.any(i => sites[j].has(sites[i][0])) { continue }
-    if named.any(i => @could_mean(clause, sites[i][0]) and @misses(j, sites[i][0], sites)) {
-      return true
-    }
-  }
-
-  by_name = named.filter(i => @parsed.clauses[i].names[0].is_proper).map(i => sites[i][0])
-  named.any(i => not by_name.has(sites[i][0]) and @means_another(i, layout, sites))
-}
-
-fn Question.could_mean(self, clause: Clause, site: Site) -> Bool {
-  clause.names.any(name => name.candidates.any(it => it.site == site and @is_current(it)))
-}
-
-// A kind alone doesn't say which landmark is meant. So "the village, 4 mi E of Ashby" isn't taken
-// to name Ashby if another village is there, and Ashby isn't.
-fn Question.means_another(self, index: Size, layout: Layout, sites: [List<Site>]) -> Bool {
-  :names(other) = layout.regions[index].effect else return false
-  candidates = @parsed.clauses[index].names[0].candidates
-  @misses(other, sites[index][0], sites)
-    and candidates.any(it => @is_current(it) and not @misses(other, it.site, sites))
-}
-
-// Whether no place in this landmark could fit the clause.
-fn Question.misses(self, index: Size, site: Site, sites: [List<Site>]) -> Bool {
-  pair = Parsed { clauses: [Clause { relation: :inside, names: [] }, @parsed.clauses[index]] }
-  lay_out(pair, [[site], sites[index]], @assumed).area is some(area) and enclose(area) is none
+  trial = Trial.of(self, choice) else return Fit { choice, circle: none }
+  if trial.is_ruled_out_by_name() { return none }
+  Fit { choice, circle: some(try enclose(try trial.layout.area)) }
 }
 
 pub fn Question.layout_for(self, choice: [Size]) -> Layout {
