@@ -1,10 +1,10 @@
 // Decides which landmark each name means. This is the page's second rule: a name that matches
 // several stays unresolved, unless the date or another clause rules out all but one.
 import ./assumptions { Assumptions }
-import ./choices { all_choices, is_drawn_from }
+import ./choices { all_choices, choice_count, is_drawn_from }
 import ./gazetteer { Candidate }
 import ./geometry/area { Circle, Point }
-import ./geometry/enclose { enclose }
+import ./geometry/enclose { comes_near, enclose }
 import ./landmarks { Site }
 import ./layout { Layout, lay_out }
 import ./naming { Trial }
@@ -55,9 +55,40 @@ pub fn settle(question: Question) -> Verdict {
     is_enclosed(question, Fit { choice: chosen, circle })
   }
 
-  // It's only said to fit nowhere if that's so.
+  // It's only said to fit nowhere if that's so, and to be too vague if its one choice has no area.
   claim if result is :nothing_fits {
     every choice: List<Size> { not is_possible(question, choice) }
+  }
+
+  claim if result is :too_wide(chosen) {
+    is_in_date(question, chosen)
+      and question.layout_for(chosen).area is none
+      and every other: List<Size> {
+        if is_possible(question, other) { other == chosen }
+      }
+  }
+
+  // It's only ambiguous if different choices are left, and then it lists all that are possible.
+  claim if result is :several(fits) {
+    fits.size > 1
+      and fits.all_distinct(fit => fit.choice)
+      and (every fit in fits { is_left(question, fit.choice) and is_enclosed(question, fit) })
+      and every choice: List<Size> {
+        if is_possible(question, choice) {
+          any fit in fits { fit.choice == choice }
+        }
+      }
+  }
+
+  claim (result is :too_many) == (choice_count(question.options()) > 1000)
+
+  // So a label that has just one choice left is placed, unless it's too wide or too much to try.
+  claim every choice: List<Size> {
+    if is_left(question, choice) and every other: List<Size> {
+      if is_left(question, other) { other == choice }
+    } {
+      result is :placed(_, _) | :too_wide(_) | :too_many
+    }
   }
 
   options = question.options()
@@ -84,6 +115,12 @@ spec fn may_fit(question: Question, choice: List<Size>) -> Bool {
   }
 }
 
+// The search can't always tell clauses that just miss each other from those that just meet, so a
+// choice may be left though it isn't possible. `fit_for` says how near it has to come.
+spec fn is_left(question: Question, choice: List<Size>) -> Bool {
+  is_in_date(question, choice) and question.fit_for(choice) is not none
+}
+
 spec fn is_in_date(question: Question, choice: List<Size>) -> Bool {
   choice.size == question.names.size and every i, name in question.names {
     choice[i] < name.candidates.size and had_name(name.candidates[choice[i]], question)
@@ -108,6 +145,7 @@ pub fn Question.is_current(self, candidate: Candidate) -> Bool {
 // For each name, the candidates that the date leaves.
 pub fn Question.options(self) -> List<List<Size>> {
   claim every choice: List<Size> { is_drawn_from(choice, result) == is_in_date(self, choice) }
+  claim every picks in result { picks.all_distinct(pick => pick) }
 
   @names.map(name => @current_among(name.candidates))
 }
@@ -116,6 +154,8 @@ fn Question.current_among(self, candidates: [Candidate]) -> List<Size> {
   claim every pick: Size {
     result.has(pick) == (pick < candidates.size and had_name(candidates[pick], self))
   }
+
+  claim result.all_distinct(pick => pick)
 
   var picks = List<Size>()
   for at, candidate in candidates {
@@ -127,8 +167,12 @@ fn Question.current_among(self, candidates: [Candidate]) -> List<Size> {
 
 // Counts no higher than it takes to pass the limit.
 fn count_choices(options: [List<Size>]) -> Int {
+  claim result == min(choice_count(options), most_choices + 1)
+
   var count = 1
-  for picks in options {
+  for at, picks in options {
+    invariant count == min(choice_count(options[..at]), most_choices + 1)
+
     count = min(count * min(picks.size, most_choices + 1), most_choices + 1)
   }
 
@@ -143,6 +187,14 @@ fn fits_among(choices: [List<Size>], question: Question) -> List<Fit> {
   }
 
   claim every fit in result { choices.has(fit.choice) and is_enclosed(question, fit) }
+  claim every fit in result { question.fit_for(fit.choice) is not none }
+  claim every choice in choices {
+    if question.fit_for(choice) is not none {
+      any fit in result { fit.choice == choice }
+    }
+  }
+
+  claim if choices.all_distinct(choice => choice) { result.all_distinct(fit => fit.choice) }
 
   var fits = List<Fit>()
   for choice in choices {
@@ -166,6 +218,9 @@ spec fn is_enclosed(question: Question, fit: Fit) -> Bool {
 fn Question.fit_for(self, choice: List<Size>) -> Fit? {
   claim if may_fit(self, choice) { result is not none }
   claim if result is some(fit) { fit.choice == choice and is_enclosed(self, fit) }
+  claim if result is not none and Trial.of(self, choice) is some(trial) {
+    not trial.is_contradicted() and trial.layout.area is some(area) and comes_near(area)
+  }
 
   trial = Trial.of(self, choice) else return Fit { choice, circle: none }
   if trial.is_ruled_out_by_name() { return none }

@@ -5,7 +5,11 @@ const equator = gazetteer_of(equator_table)
 
 fn verdict(wording: Str, assumed: Assumptions = Assumptions {}) -> Text {
   parsed = parse(wording, [], equator)
-  match settle(Question(parsed, parsed.years else Years {}, assumed)) {
+  in_words(settle(Question(parsed, parsed.years else Years {}, assumed)))
+}
+
+fn in_words(found: Verdict) -> Text {
+  match found {
     :placed(choice, _) => "placed {choice.map(pick => "{pick}").join(" ")}"
     :several(fits) => "{fits.size} fit"
     :too_many => "too many"
@@ -70,4 +74,11 @@ test "a lone landmark is no answer in a year when it didn't have the name" {
 test "a label that's too much to work out stays unresolved" {
   expect verdict("3000 mi N of Ashby") == "too wide"
   expect verdict("near Newton, ".repeat(10)) == "too many"
+}
+
+test "just 1,000 choices are tried, and no more" {
+  (mills, expected) = each((1000, "1000 fit"), (1001, "too many"))
+  rows = List.filled_by(mills, i => "\nMill,0.000000,0.000000,{i + 1}")
+  parsed = parse("the mill", [], gazetteer_of("name,lat,lon,size{rows.join("")}"))
+  expect in_words(settle(Question(parsed, Years {}, Assumptions {}))) == expected
 }

@@ -10,6 +10,8 @@ pub fn Cell.around(circle: Circle) -> Cell {
     if circle.has(point) { result.has(point) }
   }
 
+  claim result.longest_side() <= 2 * circle.radius
+
   prove every point: Point {
     if circle.has(point) {
       (point.x - circle.center.x).abs() <= circle.radius
@@ -46,6 +48,7 @@ pub fn Cell.halves(self) -> (Cell, Cell) {
 }
 
 fn Cell.nearest_to(self, target: Point) -> Point {
+  claim @has(result)
   claim every point: Point {
     if @has(point) {
       squared_distance(result, target) <= squared_distance(point, target)
@@ -56,6 +59,7 @@ fn Cell.nearest_to(self, target: Point) -> Point {
 }
 
 pub fn Cell.farthest_from(self, target: Point) -> Point {
+  claim @has(result)
   claim every point: Point {
     if @has(point) {
       squared_distance(point, target) <= squared_distance(result, target)
@@ -68,11 +72,23 @@ pub fn Cell.farthest_from(self, target: Point) -> Point {
   }
 }
 
+spec fn Cell.meets(self, limit: Limit) -> Bool {
+  any point: Point { @has(point) and limit.allows(point) }
+}
+
+spec fn Cell.nears(self, zone: Zone) -> Bool {
+  any patch in zone.patches {
+    every limit in patch.limits { @meets(limit) }
+  }
+}
+
+pub spec fn Cell.comes_near(self, area: Area) -> Bool {
+  every zone in area.zones { @nears(zone) }
+}
+
 // Tries the one point of the cell that has the best chance of keeping to the limit.
 fn Cell.may_keep_to(self, limit: Limit) -> Bool {
-  claim every point: Point {
-    if @has(point) and limit.allows(point) { result }
-  }
+  claim result == @meets(limit)
 
   best = match limit {
     :inside(circle) => @nearest_to(circle.center)
@@ -91,6 +107,8 @@ fn Cell.may_touch_zone(self, zone: Zone) -> Bool {
     if @has(point) and zone.allows(point) { result }
   }
 
+  claim result == @nears(zone)
+
   zone.patches.any(patch => patch.limits.all(limit => @may_keep_to(limit)))
 }
 
@@ -99,6 +117,8 @@ pub fn Cell.may_touch(self, area: Area) -> Bool {
   claim every point: Point {
     if @has(point) and area.allows(point) { result }
   }
+
+  claim if result { @comes_near(area) }
 
   @may_keep_to(:inside(area.bound)) and area.zones.all(zone => @may_touch_zone(zone))
 }

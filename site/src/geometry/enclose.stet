@@ -18,7 +18,13 @@ pub fn enclose(area: Area) -> Circle? {
 
   claim if result is some(circle) { circle.radius <= area.bound.radius }
 
-  var cells: List<Cell> = [Cell.around(area.bound)]
+  // Otherwise a search that never gave up would do, and no clause would rule a landmark out.
+  claim if result is not none { comes_near(area) }
+
+  whole = Cell.around(area.bound)
+  if not whole.may_touch(area) { return none }
+
+  var cells: List<Cell> = [whole]
   var circle = area.bound
   for _ in 0..most_rounds {
     // The cells hold the whole area after every round, which is why it's safe to stop at any of
@@ -33,6 +39,9 @@ pub fn enclose(area: Area) -> Circle? {
 
   if circle.radius < area.bound.radius { circle } else { area.bound }
 }
+
+// Each zone has a patch, none of whose limits shuts out the whole of the square round the bound.
+pub spec fn comes_near(area: Area) -> Bool { Cell.around(area.bound).comes_near(area) }
 
 spec fn covers(cells: [Cell], area: Area) -> Bool {
   every point: Point {
