@@ -1,7 +1,8 @@
 // Writes the results out, with the field names of Darwin Core, which collection databases share.
 import csv
 import json { Json }
-import ./georeference { Finding }
+import ./geometry/globe { Position }
+import ./georeference { Finding, Georeference, stands_for }
 import ./reasoning { reasoning }
 import ./specimens { Specimen }
 
@@ -28,12 +29,20 @@ Record is csv.Csv { casing = :camel }
 
 pub fn record_of(specimen: Specimen, finding: Finding) -> Record {
   claim result.verbatim_locality == specimen.wording and result.verbatim_event_date == specimen.date
+  claim result.catalog_number == specimen.number and result.status == finding.status().label
 
   // No guess leaves the page, and no center leaves without its radius.
   spec is_placed = finding.verdict is some(:placed(_, _))
   claim (result.decimal_latitude is not none) == is_placed
   claim (result.decimal_longitude is not none) == is_placed
   claim (result.coordinate_uncertainty_in_meters is not none) == is_placed
+  claim (result.geodetic_datum == "WGS84") == is_placed
+
+  // They're the verdict's own, each in its own field.
+  claim if finding.verdict is some(:placed(choice, circle)) {
+    result.circle() is some(written)
+      and stands_for(written, circle, finding.question.layout_for(choice).origin)
+  }
 
   found = finding.georeference()
   steps = reasoning(specimen, finding).map(step => "{step.title}: {step.sentences.join(" ")}")
@@ -49,6 +58,11 @@ pub fn record_of(specimen: Specimen, finding: Finding) -> Record {
     georeference_remarks: steps.join(" | "),
     georeference_protocol: "Point-radius, assuming {json.encode(finding.question.assumed)}",
   }
+}
+
+spec fn Record.circle(self) -> Georeference? {
+  center = Position { latitude: try @decimal_latitude, longitude: try @decimal_longitude }
+  Georeference { center, radius: try @coordinate_uncertainty_in_meters }
 }
 
 // A writer for people would put a mark before a label that looks like a formula, and so change it.
@@ -88,6 +102,13 @@ pub fn as_geojson(records: [Record]) -> Text {
 
 // GeoJSON puts the longitude first.
 fn point_of(record: Record) -> Geometry? {
+  claim match (record.decimal_latitude, record.decimal_longitude) {
+    (some(latitude), some(longitude)) => result?.coordinates is some([east, north])
+      and identical(east, longitude)
+      and identical(north, latitude)
+    else => result is none
+  }
+
   Geometry {
     type: "Point",
     coordinates: [try record.decimal_longitude, try record.decimal_latitude],

@@ -4,12 +4,13 @@ import ./gazetteer { Gazetteer }
 import ./geometry/area { Circle }
 import ./geometry/globe { Position }
 import ./geometry/steps { metres_in, place_of }
+import ./geometry/vector { Vector }
 import ./landmarks { Site }
 import ./reading/dates { years_of }
 import ./reading/parse { Parsed, parse }
 import ./settle { Question, Verdict, settle }
 import ./specimens { Specimen }
-import ./years { Years }
+import ./years { Year, Years }
 
 // A center has six decimals. Rounding it, and the steps of the sheet, lose less than this many
 // metres.
@@ -30,7 +31,14 @@ pub data Georeference { center: Position, radius: Int }
 pub data Finding { question: Question, verdict: Verdict? }
 
 pub fn examine(specimen: Specimen, gazetteer: Gazetteer, assumed: Assumptions) -> Finding {
-  claim if has_unread(result.question.parsed) { result.verdict is none }
+  // What's settled is this specimen's own wording and date, under these assumptions.
+  spec reading = result.question.parsed
+  claim identical(reading, parse(specimen.full_text(), specimen.corrections, gazetteer))
+  claim result.question.collected == collecting_years(years_of(specimen.date), reading.years)
+  claim result.question.assumed == assumed
+
+  claim (result.verdict is none)
+    == (reading.clauses.is_empty() or any part in reading.parts { part.role == :unread })
   claim if result.verdict is some(verdict) { verdict == settle(result.question) }
 
   parsed = parse(specimen.full_text(), specimen.corrections, gazetteer)
@@ -41,6 +49,21 @@ pub fn examine(specimen: Specimen, gazetteer: Gazetteer, assumed: Assumptions) -
 
 // If the date column and the wording disagree, either may be right.
 fn collecting_years(in_column: Years?, in_wording: Years?) -> Years {
+  // No year that either gives is lost, and with no date it may be any year.
+  claim every year: Year {
+    if in_column?.has(year) == true
+        or in_wording?.has(year) == true
+        or (in_column is none and in_wording is none) {
+      result.has(year)
+    }
+  }
+
+  // Nor is a year added, but for those between the two.
+  claim if in_column is not none or in_wording is not none {
+    (result.first == in_column?.first or result.first == in_wording?.first)
+      and (result.last == in_column?.last or result.last == in_wording?.last)
+  }
+
   first = in_column else in_wording else return Years {}
   first.joined_with(in_wording else first)
 }
@@ -48,6 +71,10 @@ fn collecting_years(in_column: Years?, in_wording: Years?) -> Years {
 fn has_unread(parsed: Parsed) -> Bool { parsed.parts.any(part => part.role == :unread) }
 
 pub fn Finding.status(self) -> Status {
+  claim (result == :placed) == (@verdict is some(:placed(_, _)))
+  claim (result == :ambiguous) == (@verdict is some(:several(_) | :too_many))
+  claim (result == :no_fit) == (@verdict is some(:nothing_fits))
+
   match @verdict {
     some(:placed(_, _)) => :placed
     some(:several(_) | :too_many) => :ambiguous
@@ -97,13 +124,28 @@ pub fn Finding.has_possible_center(self) -> Bool {
 
 pub fn Finding.georeference(self) -> Georeference? {
   claim (result is not none) == (@verdict is some(:placed(_, _)))
+  claim if result is some(found) and @verdict is some(:placed(choice, circle)) {
+    stands_for(found, circle, @question.layout_for(choice).origin)
+  }
 
   some(:placed(choice, circle)) = @verdict else return none
   on_the_globe(circle, @question.layout_for(choice).origin)
 }
 
+// The center is the circle's own, carried from its sheet and given six decimals. The radius is
+// rounded up to a whole metre, with at least two of the sheet's steps to spare.
+pub spec fn stands_for(found: Georeference, circle: Circle, origin: Position) -> Bool {
+  center =
+    origin.moved_by(Vector { x: F64(circle.center.x) / 10.0, y: F64(circle.center.y) / 10.0 })
+  identical(found.center.latitude, center.latitude.round_to(6) + 0.0)
+    and identical(found.center.longitude, center.longitude.round_to(6) + 0.0)
+    and circle.radius + 2 <= found.radius * 10 <= circle.radius + 12
+}
+
 // Two points are never farther apart on the globe than on the sheet, so the radius still holds.
 fn on_the_globe(circle: Circle, origin: Position) -> Georeference {
+  claim stands_for(result, circle, origin)
+
   center = origin.moved_by(place_of(circle.center))
   Georeference {
     center: Position {
