@@ -57,6 +57,10 @@ pub fn Collection.add_clause(edit self, id: Int, clause: Str) {
 
 // A row that's already there isn't added again.
 pub fn Collection.add_landmarks(edit self, entries: [Entry], replaces: Bool) {
+  claim every entry: Entry {
+    @landmarks.has(entry) == (entries.has(entry) or (not replaces and (old @landmarks).has(entry)))
+  }
+
   if replaces { @landmarks.clear() }
   var present = Set.of(@landmarks)
   for entry in entries {

@@ -45,10 +45,21 @@ data Listing { is_proper: Bool = false, candidates: List<Candidate> = [] }
 pub type Gazetteer { listings: Map<List<Text>, Listing> = Map(), most_words: Size = 0 }
 
 pub fn Gazetteer.new(landmarks: [Landmark]) -> Gazetteer {
+  // No landmark is missed, since that could make a shared name look like one landmark's alone.
+  claim every landmark in landmarks { result.knows(landmark) }
+
   var gazetteer = Gazetteer {}
-  for landmark in landmarks {
+  for at, landmark in landmarks {
+    invariant every done in landmarks[..at] { gazetteer.knows(done) }
+
     gazetteer.list(key_of(landmark.kind), landmark, is_proper: false)
-    for name in [landmark.name] + landmark.other_names {
+    gazetteer.list_name(key_of(landmark.name), landmark)
+    for i, name in landmark.other_names {
+      invariant every done in landmarks[..at] { gazetteer.knows(done) }
+      invariant gazetteer.answers_to(landmark.kind, landmark)
+        and gazetteer.answers_to(landmark.name, landmark)
+      invariant every done in landmark.other_names[..i] { gazetteer.answers_to(done, landmark) }
+
       gazetteer.list_name(key_of(name), landmark)
     }
   }
@@ -56,11 +67,42 @@ pub fn Gazetteer.new(landmarks: [Landmark]) -> Gazetteer {
   gazetteer
 }
 
-fn Gazetteer.list_name(edit self, key: [Text], landmark: Landmark) {
+spec fn Gazetteer.knows(self, landmark: Landmark) -> Bool {
+  @answers_to(landmark.name, landmark)
+    and @answers_to(landmark.kind, landmark)
+    and every name in landmark.other_names { @answers_to(name, landmark) }
+}
+
+spec fn Gazetteer.answers_to(self, name: Str, landmark: Landmark) -> Bool {
+  if key_of(name) returns key { key.is_empty() or @lists(key, landmark.site, landmark.years) }
+}
+
+spec fn Gazetteer.lists(self, key: List<Text>, site: Site, years: Years) -> Bool {
+  opaque
+  key.size <= @most_words
+    and @listings.get(key) is some(listing)
+    and any candidate in listing.candidates {
+      (candidate.site == site or identical(candidate.site, site)) and candidate.periods.has(years)
+    }
+}
+
+spec fn Gazetteer.keeps_all_of(self, earlier: Gazetteer) -> Bool {
+  every key: List<Text> {
+    every site: Site {
+      every years: Years {
+        if earlier.lists(key, site, years) { @lists(key, site, years) }
+      }
+    }
+  }
+}
+
+fn Gazetteer.list_name(edit self, key: List<Text>, landmark: Landmark) {
+  claim @keeps_all_of(old self) and (key.is_empty() or @lists(key, landmark.site, landmark.years))
+
   @list(key, landmark, is_proper: true)
 
   // "Newton (East)" and "Newton, Kent" also answer to plain "Newton".
-  plain = key[..key.find(",") else key.size]
+  plain = key[..key.find(",") else key.size].list()
   @list(plain, landmark, is_proper: true)
 
   // The kind comes last in Mill Pond, and first in Lake Ashby.
@@ -69,11 +111,14 @@ fn Gazetteer.list_name(edit self, key: [Text], landmark: Landmark) {
   @list([feature], landmark, is_proper: false)
 }
 
-fn Gazetteer.list(edit self, key: [Text], landmark: Landmark, is_proper: Bool = false) {
+fn Gazetteer.list(edit self, key: List<Text>, landmark: Landmark, is_proper: Bool = false) {
+  claim @keeps_all_of(old self)
+  claim key.is_empty() or @lists(key, landmark.site, landmark.years)
+
   if key.is_empty() { return }
   @most_words = max(@most_words, key.size)
 
-  edit listing = @listings.get_or_insert(key.list(), Listing {})
+  edit listing = @listings.get_or_insert(key, Listing {})
   if is_proper { listing.is_proper = true }
   if listing.candidates.find_where(other => other.site == landmark.site) is some(at) {
     edit periods = listing.candidates[at].periods
@@ -89,6 +134,18 @@ fn Gazetteer.list(edit self, key: [Text], landmark: Landmark, is_proper: Bool = 
 
 // The longest name that the tokens begin with, so that Ashby Mill isn't taken for Ashby.
 pub fn Gazetteer.match_start(self, tokens: [Token]) -> Match? {
+  claim if result is some(found) {
+    0 < found.size <= tokens.size
+      and @listings.get(tokens[..found.size].map(word_of)) is some(listing)
+      and identical(found.candidates, listing.candidates)
+  }
+
+  claim every length in 1..=min(tokens.size, @most_words) {
+    if @listings.has(tokens[..length].map(word_of)) {
+      result is some(found) and found.size >= length
+    }
+  }
+
   words = tokens[..min(tokens.size, @most_words)].map(word_of)
   for size in reverse 1..=words.size {
     listing = @listings.get(words[..size].list()) else continue

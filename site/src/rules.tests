@@ -1,0 +1,182 @@
+// Tries the first two rules from a pasted table to a circle on the globe, against plain models. The
+// models work from the assumptions' own words, and share only the globe's formulas with the code.
+import ./assumptions { Assumptions }
+import ./geometry/globe { Position }
+import ./geometry/steps { point_at }
+import ./geometry/vector { Vector }
+import ./georeference { Finding, Status, examine }
+import ./helpers { gazetteer_of }
+import ./specimens { Label, Specimen }
+
+type Latitude = Int where -70 <= it <= 70
+type Degrees = Int where 0 <= it < 360
+type Metres = Int where 1 <= it <= 5000
+type Side = Int where -1 <= it <= 1
+
+// None of these is a round number, so each stands for half a mile less or more.
+type Miles = Int where 1 <= it <= 9
+
+fn finding_for(wording: Str, table: Str, assumed: Assumptions, date: Str = "") -> Finding {
+  examine(Specimen(1, Label { wording, date }), gazetteer_of(table), assumed)
+}
+
+fn walked(from: Position, heading: F64, metres: F64) -> Position {
+  from.moved_by(Vector.toward(heading, metres))
+}
+
+fn along(from: Position, to: Position, part: F64) -> Position {
+  from.moved_by(from.offset_to(to).times(part))
+}
+
+fn row(name: Str, position: Position, radius: Int) -> Text {
+  "\n{name},{position.latitude.to_fixed(9)},{position.longitude.to_fixed(9)},{radius}"
+}
+
+// How a collector strayed: to which edge of each landmark, and to which end of each allowance.
+data Liberties { edges: (Degrees, Degrees), heading: Degrees, off_course: Side, is_long: Bool }
+
+fn miles_walked(miles: Miles, is_long: Bool, misjudged: Int, winding: Int) -> F64 {
+  if is_long {
+    return (F64(miles) + 0.5) * 1609.344 * F64(100 + misjudged) / 100.0
+  }
+
+  (F64(miles) - 0.5) * 1609.344 * F64(max(100 - misjudged, 0) * (100 - winding)) / 10_000.0
+}
+
+// A label of each kind, with a spot at the very limit of what it allows. `start` and `end` are on
+// the edges of Home and Other.
+fn limit_cases(
+  start: Position,
+  end: Position,
+  gap: F64,
+  miles: Miles,
+  took: Liberties,
+  assumed: Assumptions,
+) -> List<(Text, Position)> {
+  (misjudged, rough) = (assumed.misjudged_percent, assumed.rough_percent)
+  winding = if assumed.may_be_by_road { assumed.winding_percent } else { 0 }
+  length = miles_walked(miles, took.is_long, misjudged, winding)
+  turn = F64(took.off_course * assumed.compass_degrees)
+  (anywhere, near) = (F64(took.heading), F64(assumed.near_metres))
+  middle = walked(along(start, end, 0.5), anywhere, gap * F64(assumed.stray_percent) / 100.0)
+  [
+    ("Home", start),
+    ("near Home", walked(start, anywhere, near)),
+    ("just SW of Home", walked(start, 225.0 + turn / 2.0, near)),
+    ("east of Home", walked(start, 90.0 + turn, F64(assumed.heading_kilometres) * 1000.0)),
+    ("within {miles} mi of Home", walked(start, anywhere, length)),
+    ("{miles} mi from Home", walked(start, anywhere, length)),
+    ("{miles} mi S of Home", walked(start, 180.0 + turn, length)),
+    ("{miles} mi WNW of Home", walked(start, 292.5 + turn / 4.0, length)),
+    (
+      "about {miles} mi N of Home",
+      walked(start, turn, miles_walked(miles, took.is_long, misjudged + rough, winding)),
+    ),
+    (
+      "{miles} mi N of Home by road",
+      walked(start, turn, miles_walked(miles, took.is_long, misjudged, assumed.winding_percent)),
+    ),
+    (
+      "{miles} mi N and 2 mi E of Home",
+      walked(
+        walked(start, 0.0, length),
+        90.0,
+        miles_walked(2, took.off_course > 0, misjudged, winding),
+      ),
+    ),
+    (
+      "{miles} mi from Home toward Other",
+      walked(start, start.offset_to(end).heading() + turn, length),
+    ),
+    ("midway between Home and Other", middle),
+    ("between Home and Other", along(middle, end, F64(took.off_course + 1) / 2.0)),
+  ]
+}
+
+test "each kind of clause holds a collector who took every liberty that the assumptions allow" (
+  latitude: Latitude,
+  sizes: (Metres, Metres),
+  way: (Degrees, Metres),
+  miles: Miles,
+  took: Liberties,
+  assumed: Assumptions,
+) {
+  (home, gap) = (Position { latitude: F64(latitude), longitude: 179.9 }, F64(way.1) * 10.0)
+  other = walked(home, F64(way.0), gap)
+  table = "name,lat,lon,size{row("Home", home, sizes.0)}{row("Other", other, sizes.1)}"
+  start = walked(home, F64(took.edges.0), F64(sizes.0))
+  end = walked(other, F64(took.edges.1), F64(sizes.1))
+
+  for (wording, spot) in limit_cases(start, end, gap, miles, took, assumed) {
+    finding = finding_for(wording, table, assumed)
+    found = finding.georeference() else panic("{wording} should be placed")
+    expect (wording, found.center.offset_to(spot).length() <= F64(found.radius)) == (wording, true)
+
+    // The area has to hold it too, or a second clause could cut it off.
+    layout = finding.question.layout_for(finding.chosen() else panic("it's placed"))
+    is_held = layout.area?.allows(point_at(layout.origin.offset_to(spot))) == true
+    expect (wording, is_held) == (wording, true)
+  }
+}
+
+// The ways that a row can answer to "the mill", and one way that it doesn't.
+table Naming        | cells: Str {
+  by_name           | "Old Mill,,"
+  by_first_word     | "Mill of Tuck,,"
+  by_bracketed_name | "Old Mill (ruin),,"
+  by_other_name     | "Tucks,Tuck's; New Mill,"
+  by_kind           | "Tucks,,mill"
+  not_at_all        | "Mill Pond,,"
+}
+
+type Decade = Int where 180 <= it <= 184
+type Kilometres = Int where 0 <= it <= 12
+
+// A row of the table, which is some way from Home. There are few sites, so that rows share them.
+data Mill { naming: Naming, kilometres: Kilometres, is_west: Bool, first: Decade, decades: Side }
+
+fn Mill.years(self) -> (Int, Int) { (@first * 10, (@first + @decades + 1) * 10) }
+
+fn Mill.position(self) -> Position {
+  walked(
+    Position { latitude: 40.0, longitude: 0.0 },
+    if @is_west { 270.0 } else { 10.0 },
+    F64(@kilometres + 1) * 1000.0,
+  )
+}
+
+type Mills = List<Mill> where it.size <= 5
+
+// "6 km from Home" reaches from 5.3 to 6.7 km, and "near" 1.1 km from a mill's middle. So a mill
+// fits if it's 5, 6 or 7 km away, and misses by 200 m if it's 4 or 8.
+test "a shared name is settled just when the date and the other clause leave one landmark" (
+  mills: Mills,
+  year: (Decade, Side)?,
+  has_clause: Bool,
+  lingers: Bool,
+) {
+  var table = "name,other names,kind,lat,lon,size,from,to\nHome,,,40.000000,0.000000,200,,"
+    + "\nLost Mill,,,41.000000,0.000000,100,1600,1600"
+  for mill in mills {
+    table.add("{row(mill.naming.cells, mill.position(), 100)},{mill.years().0},{mill.years().1}")
+  }
+
+  collected = year.map(((decade, off)) => decade * 10 + off)
+  lingering = if lingers { 10 } else { 0 }
+  left = mills.filter(mill => {
+    is_in_date = collected.map(it => mill.years().0 <= it <= mill.years().1 + lingering) else true
+    mill.naming != :not_at_all and is_in_date and (not has_clause or 5 <= mill.kilometres + 1 <= 7)
+  })
+
+  finding = finding_for(
+    if has_clause { "near the mill, 6 km from Home" } else { "near the mill" },
+    table,
+    Assumptions { near_metres: 1000, misjudged_percent: 0, lingering_years: lingering },
+    date: collected.map(it => "{it}") else "after 1700",
+  )
+  sites = Set.of(left.map(mill => (mill.kilometres, mill.is_west))).size
+  expect finding.status() == [Status.no_fit, :placed, :ambiguous][min(sites, 2)]
+  if finding.georeference() is some(found) {
+    expect found.center.offset_to(left[0].position()).length() <= 1100.0 and found.radius <= 1102
+  }
+}
