@@ -53,6 +53,16 @@ test "a county that holds the landmark doesn't cut the area off at its border" {
   expect allows("north part of Wessex: 4 km N of Ashby", 0.0, 4900.0)
 }
 
+// The county reaches 4 km. The town's middle is 1.1 km outside that, and it's nearly as large.
+test "a county gives way even if it holds only a part of the landmark" {
+  (radius, effect) =
+    each((1000, Effect.limits), (1200, Effect.describes(1)), (3900, Effect.describes(1)))
+  table = gazetteer_of("name,lat,lon,size\nWessex,0,0,4000\nAshby,0,0.046,{radius}")
+  parsed = parse("Wessex: 4 km W of Ashby", [], table)
+  sites = parsed.clauses.map(clause => clause.names.map(name => name.candidates[0].site))
+  expect lay_out(parsed, sites, exact).regions[0].effect == effect
+}
+
 test "a later clause may say where an earlier one's landmark is" {
   expect effects("3 km N of the mill, near Ashby") == [:limits, :describes(0)]
   expect effects("3 km N of Three Mile Cross 6 km W of Ashby") == [:limits, :describes(0)]

@@ -32,6 +32,16 @@ fn row(name: Str, position: Position, radius: Int) -> Text {
   "\n{name},{position.latitude.to_fixed(9)},{position.longitude.to_fixed(9)},{radius}"
 }
 
+// The area has to hold the spot as well as the circle, or a second clause could cut it off.
+fn expect_held(wording: Str, table: Str, assumed: Assumptions, spot: Position) {
+  finding = finding_for(wording, table, assumed)
+  found = finding.georeference() else panic("{wording} should be placed")
+  layout = finding.question.layout_for(finding.chosen() else panic("it's placed"))
+  is_in_area = layout.area?.allows(point_at(layout.origin.offset_to(spot))) == true
+  is_in_circle = found.center.offset_to(spot).length() <= F64(found.radius)
+  expect (wording, is_in_area, is_in_circle) == (wording, true, true)
+}
+
 // How a collector strayed: to which edge of each landmark, and to which end of each allowance.
 data Liberties { edges: (Degrees, Degrees), heading: Degrees, off_course: Side, is_long: Bool }
 
@@ -108,15 +118,66 @@ test "each kind of clause holds a collector who took every liberty that the assu
   end = walked(other, F64(took.edges.1), F64(sizes.1))
 
   for (wording, spot) in limit_cases(start, end, gap, miles, took, assumed) {
-    finding = finding_for(wording, table, assumed)
-    found = finding.georeference() else panic("{wording} should be placed")
-    expect (wording, found.center.offset_to(spot).length() <= F64(found.radius)) == (wording, true)
-
-    // The area has to hold it too, or a second clause could cut it off.
-    layout = finding.question.layout_for(finding.chosen() else panic("it's placed"))
-    is_held = layout.area?.allows(point_at(layout.origin.offset_to(spot))) == true
-    expect (wording, is_held) == (wording, true)
+    expect_held(wording, table, assumed, spot)
   }
+}
+
+test "a bare m is held both as metres and as miles" {
+  home = Position { latitude: 40.0, longitude: 0.0 }
+  (unit, other_unit) = (each(1.0, 1609.344), each(1.0, 1609.344))
+  north = walked(home, 0.0, 7.0 * unit)
+  (wording, spot) = each(
+    ("7 m N of Home", north),
+    ("7 m from Home", north),
+    ("within 7 m of Home", north),
+    ("7 m N and 9 m E of Home", walked(north, 90.0, 9.0 * other_unit)),
+  )
+  expect_held(wording, "name,lat,lon,size{row("Home", home, 1)}", Assumptions {}, spot)
+}
+
+const exact = Assumptions { misjudged_percent: 0, round_numbers_are_rough: false, stray_percent: 0 }
+
+type Leg = Int where 1 <= it <= 300
+
+// Far from the equator, a walk east curves away from a straight line on the sheet.
+test "two long legs are held, whichever was walked first" (
+  latitude: Latitude,
+  north: Leg,
+  east: Leg,
+) {
+  home = Position { latitude: F64(latitude), longitude: 0.0 }
+  (up, across) = (F64(north) * 1000.0 + 500.0, F64(east) * 1000.0 - 500.0)
+  for spot in [
+    walked(walked(home, 0.0, up), 90.0, across),
+    walked(walked(home, 90.0, across), 0.0, up),
+  ] {
+    expect_held(
+      "{north} km N and {east} km E of Home",
+      "name,lat,lon,size{row("Home", home, 1)}",
+      exact,
+      spot,
+    )
+  }
+}
+
+// The sheet is Home's, or else the hut's, so either way it warps one end.
+test "the far edge of a large and distant landmark is held" (
+  latitude: Latitude,
+  way: (Degrees, Leg),
+  edge: Degrees,
+  has_hut: Bool,
+) {
+  home = Position { latitude: F64(latitude), longitude: 0.0 }
+  other = walked(home, F64(way.0), 300_000.0 + F64(way.1) * 5000.0)
+  spot = walked(other, F64(edge), 100_000.0)
+  table =
+    "name,lat,lon,size{row("Home", home, 1)}{row("Other", other, 100_000)}{row("Hut", spot, 1)}"
+  expect_held(
+    if has_hut { "Hut, between Home and Other" } else { "between Home and Other" },
+    table,
+    exact,
+    spot,
+  )
 }
 
 // The ways that a row can answer to "the mill", and one way that it doesn't.
