@@ -50,8 +50,6 @@ pub fn Gazetteer.new(landmarks: [Landmark]) -> Gazetteer {
 
   var gazetteer = Gazetteer {}
   for at, landmark in landmarks {
-    invariant every done in landmarks[..at] { gazetteer.knows(done) }
-
     gazetteer.list(key_of(landmark.kind), landmark, is_proper: false)
     gazetteer.list_name(key_of(landmark.name), landmark)
     for i, name in landmark.other_names {

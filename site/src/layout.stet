@@ -189,17 +189,7 @@ fn effects_of(
       if effect is :names(k) { k < effects.size and effects[k] is not :names(_) }
     }
 
-    invariant effects.is_empty() or any effect in effects { effect is :limits | :too_wide }
-    invariant every done in i..placed.size {
-      every j in 0..placed.size { spares(placed, effects, done, j, assumed) }
-    }
-
     for j, other in placed {
-      invariant any effect in effects { effect is :limits | :too_wide }
-      invariant every effect in effects {
-        if effect is :names(k) { k < effects.size and effects[k] is not :names(_) }
-      }
-
       invariant every done in i + 1..placed.size {
         every k in 0..placed.size { spares(placed, effects, done, k, assumed) }
       }
@@ -212,7 +202,6 @@ fn effects_of(
         or (j < i and (one.clause.relation == :near or parsed.run_ons.has(i)))
       if could_describe and other.sites.any(site => holds(one, site, assumed)) {
         effects[i] = :describes(j)
-        prove effects[kept] is :limits | :too_wide
       }
     }
   }

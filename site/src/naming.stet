@@ -48,7 +48,6 @@ pub fn Trial.is_ruled_out_by_name(self) -> Bool {
   claim if @has_no_rival() { not result }
 
   named = List.filled_by(@sites.size, i => i).filter(i => @layout.regions[i].effect is :names(_))
-  prove @lists_the_names(named)
   for j in 0..@sites.size {
     invariant every done in 0..j {
       not @is_passing_over(done) and not @is_wrong_of_its_kind(done)

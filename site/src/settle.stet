@@ -170,9 +170,7 @@ fn count_choices(options: [List<Size>]) -> Int {
   claim result == min(choice_count(options), most_choices + 1)
 
   var count = 1
-  for at, picks in options {
-    invariant count == min(choice_count(options[..at]), most_choices + 1)
-
+  for picks in options {
     count = min(count * min(picks.size, most_choices + 1), most_choices + 1)
   }
 

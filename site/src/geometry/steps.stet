@@ -86,7 +86,6 @@ fn radius_past(corner: Vector) -> Radius {
   claim if point_at(corner) returns point { squared_distance(point, origin) <= result * result }
 
   radius = circle_round(Disc { center: Vector {}, radius: corner.length() }).radius
-  prove 0.0 <= corner.length() <= 60_000_000.0
   prove every x: Coordinate {
     every y: Coordinate {
       if is_rounded(corner.x, x) and is_rounded(corner.y, y) { x * x + y * y <= radius * radius }
