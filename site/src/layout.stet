@@ -178,12 +178,14 @@ fn effects_of(
     none => if placed[i].reach > widest_reach { Effect.too_wide } else { Effect.limits }
   })
 
-  // A clause doesn't give way to one that has given way itself, so they can't all describe each
-  // other. A name stands for the clause that's reckoned from it. One that's too wide counts, or
-  // else the place would be put in the county round its landmark.
+  // The first clause is still in, or else the one that's reckoned from it is.
   prove placed.is_empty()
     or effects[0] is :limits | :too_wide
     or (effects[0] is :names(k) and effects[k] is :limits | :too_wide)
+
+  // A clause doesn't give way to one that has given way itself, so they can't all describe each
+  // other. A name stands for the clause that's reckoned from it. One that's too wide counts, or
+  // else the place would be put in the county round its landmark.
   for i, one in reverse placed {
     invariant every effect in effects {
       if effect is :names(k) { k < effects.size and effects[k] is not :names(_) }

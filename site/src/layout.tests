@@ -39,6 +39,16 @@ test "each kind of clause reaches as far as it should, and no farther" {
   expect allows(wording, inside.0, inside.1) and not allows(wording, outside.0, outside.1)
 }
 
+// Ashby's own edge is 500 m west, and Newton's is 11,432 m east.
+test "a margin widens both ends of the way between two landmarks" {
+  clause = parse("between Ashby and Newton", [], equator).clauses[0]
+  sites = clause.names.map(name => name.candidates[0].site)
+  zone = zone_of(shape_of(clause, sites, exact, margin: 100.0))
+  (inside, outside) = each((-599.0, -602.0), (11_531.0, 11_534.0))
+  expect zone.allows(point_at(Vector { x: inside }))
+    and not zone.allows(point_at(Vector { x: outside }))
+}
+
 test "two clauses allow only what they share" {
   wording = "6 km E of Ashby, 5 km W of Newton"
   expect allows(wording, 6000.0, 0.0)

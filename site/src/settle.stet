@@ -45,7 +45,7 @@ pub fn Question.new(take parsed: Parsed, collected: Years, assumed: Assumptions)
 pub fn settle(question: Question) -> Verdict {
   // A label is only placed if every other choice of landmarks is ruled out.
   claim if result is :placed(chosen, _) {
-    is_in_date(question, chosen) and every other: List<Size> {
+    is_left(question, chosen) and every other: List<Size> {
       if is_possible(question, other) { other == chosen }
     }
   }
@@ -80,6 +80,7 @@ pub fn settle(question: Question) -> Verdict {
       }
   }
 
+  // The limit is written out, so that the claim doesn't follow a change to the code's.
   claim (result is :too_many) == (choice_count(question.options()) > 1000)
 
   // So a label that has just one choice left is placed, unless it's too wide or too much to try.
