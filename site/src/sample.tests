@@ -102,3 +102,11 @@ test "a parish that holds the landmark isn't taken for the place, however far th
   expect finding_for(wording).status() == status
   expect (finding_for(wording.replace("1000", "500")).georeference()?.radius else 0) > 500_000
 }
+
+test "a distance that starts with a point isn't read as ten times as far" {
+  var specimen = Specimen(1, Label { wording: "Ashcombe" })
+  specimen.added = ".5 mi N"
+  expect examine(specimen, valley, sample.assumed).georeference()?.radius == 1548
+  wording = each("Ashcombe, .5 mi N", "Ashcombe,.5 mi N", "[.5 mi N of Ashcombe]")
+  expect finding_for(wording).georeference()?.radius == 1548
+}
