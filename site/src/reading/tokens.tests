@@ -16,3 +16,9 @@ test "tokens lie in order in the wording" (wording: Text) {
     end = token.end
   }
 }
+
+// After a word, a number, a closing mark or another point, it may be a full stop.
+test "no other mark takes the point off a number that starts with one" (mark: Char, places: u8) {
+  if unicode.is_word_char(mark) or mark is '.' | ')' | ']' | '”' | '’' | '\'' { return }
+  expect tokens_of("Ashby {mark}.{places}").last()?.text == ".{places}"
+}
