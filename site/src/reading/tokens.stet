@@ -57,7 +57,7 @@ fn is_in_word(c: Char) -> Bool {
 
 // Digits, with any points, commas and strokes between them, as in 1,200 or 3/4 or .5.
 fn leading_number(before: Str, rest: Str) -> Str {
-  may_start_with_point = before.is_empty() or before.ends_with(" ") or before.ends_with("(")
+  may_start_with_point = not may_take_full_stop(before)
   var size: Size = 0
   while rest.get(size) is some(byte) {
     joins = byte is '.' | ',' | '/' and starts_with_digit(rest[size + 1..])
@@ -70,6 +70,13 @@ fn leading_number(before: Str, rest: Str) -> Str {
   }
 
   rest[..size]
+}
+
+// The point in "ca.5 km" or "(Kent).5 km" belongs to what's before it.
+fn may_take_full_stop(before: Str) -> Bool {
+  var text = before
+  last = text.next_back() else return false
+  unicode.is_word_char(last) or last is '.' | ')' | ']' | '”' | '’' | '\''
 }
 
 fn read_mark(mark: Char, before: Str, after: Str, previous: read Token?) -> (Kind, Text) {
