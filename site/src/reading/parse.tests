@@ -121,3 +121,10 @@ test "every word of any label is accounted for" (picks: List<u8>) {
     expect token.kind == :pause or is_in_a_part
   }
 }
+
+test "the capitals of a rewording count, and not those of the phrase that it replaces" {
+  expect marked("Ashby, oke wood", [Correction { phrase: "oke wood", meaning: "Oak Wood" }])
+    == ["clause 0: Ashby", "unread: oke wood"]
+  expect marked("Ashby, Damp wods", [Correction { phrase: "Damp wods", meaning: "damp woods" }])
+    == ["clause 0: Ashby", "aside: Damp wods"]
+}
