@@ -128,3 +128,17 @@ test "the capitals of a rewording count, and not those of the phrase that it rep
   expect marked("Ashby, Damp wods", [Correction { phrase: "Damp wods", meaning: "damp woods" }])
     == ["clause 0: Ashby", "aside: Damp wods"]
 }
+
+type Picks = List<u8> where it.size <= 4
+
+const cased_words = ["Oak", "oak", "Wood", "wood", "in", "coll", "J.", "Smith", "smith", "Ashby"]
+
+test "a rewording is read just as it would be on the label" (picks: Picks) {
+  meaning = picks.map(pick => cased_words[Int(pick) % cased_words.size]).join(" ")
+  phrase = each("smudge", "Smudge", "SMUDGE")
+  if picks.is_empty() { return }
+
+  reworded_roles = parse(phrase, [Correction { phrase, meaning }], equator).parts.map(it => it.role)
+  expect (meaning, reworded_roles)
+    == (meaning, parse(meaning, [], equator).parts.map(it => it.role))
+}
