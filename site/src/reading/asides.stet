@@ -22,14 +22,14 @@ const habitat_openers = "in|on|at|under|among|amongst|beneath"
 // A height under this many feet or metres could as well be a distance, as "3 m." often is.
 const least_bare_height = 50.0
 
-pub fn read_aside(edit cursor: Cursor, wording: Str, follows_name: Bool) -> Bool {
+pub fn read_aside(edit cursor: Cursor, follows_name: Bool) -> Bool {
   read_height(edit cursor)
-    or read_collector(edit cursor, wording)
-    or read_habitat(edit cursor, wording, follows_name)
+    or read_collector(edit cursor)
+    or read_habitat(edit cursor, follows_name)
 }
 
 // Straight after a name it takes a word like "in", since Ashby Woods isn't Ashby.
-fn read_habitat(edit cursor: Cursor, wording: Str, follows_name: Bool) -> Bool {
+fn read_habitat(edit cursor: Cursor, follows_name: Bool) -> Bool {
   var ahead = cursor
   if not ahead.accept_any(habitat_openers) and follows_name { return false }
   ahead.accept_any("a|an|the")
@@ -38,7 +38,7 @@ fn read_habitat(edit cursor: Cursor, wording: Str, follows_name: Bool) -> Bool {
   while habitat_words.has(ahead.word()) { ahead.at += 1 }
 
   // Capitals, as in Oak Wood, make it a place that the table should have.
-  if cursor.tokens[cursor.at + 1..ahead.at].any(token => has_capital(token, wording)) {
+  if cursor.tokens[cursor.at + 1..ahead.at].any(has_capital) {
     return false
   }
 
@@ -60,11 +60,11 @@ fn read_height(edit cursor: Cursor) -> Bool {
 }
 
 // "Coll. J. Smith" runs to the end of its phrase, as long as each word has a capital.
-fn read_collector(edit cursor: Cursor, wording: Str) -> Bool {
+fn read_collector(edit cursor: Cursor) -> Bool {
   var ahead = cursor
   if not ahead.accept_any("collected by|collector|coll|legit|leg") { return false }
   name = ahead.phrase()
-  is_a_name = name.all(token => token.text == "and" or has_capital(token, wording))
+  is_a_name = name.all(token => token.text == "and" or has_capital(token))
   if name.is_empty() or not is_a_name { return false }
 
   ahead.at += name.size
@@ -72,6 +72,6 @@ fn read_collector(edit cursor: Cursor, wording: Str) -> Bool {
   true
 }
 
-fn has_capital(token: Token, wording: Str) -> Bool {
-  wording[token.start..].first_chars(1).char_list().all(unicode.is_upper)
+fn has_capital(token: Token) -> Bool {
+  token.written.first_chars(1).char_list().all(unicode.is_upper)
 }

@@ -29,7 +29,7 @@ pub data Parsed {
 pub fn parse(wording: Str, corrections: [Correction], gazetteer: Gazetteer) -> Parsed {
   var tokens = tokens_of(wording), done = List<(Part, Correction)>()
   loop {
-    var parsed = parse_tokens(tokens, wording, gazetteer)
+    var parsed = parse_tokens(tokens, gazetteer)
     waiting = parsed.parts.filter_map(part => {
       if part.role != :unread or done.any(it => it.0.start == part.start) { return none }
       (part, try corrections.first_where(it => it.phrase == wording[part.start..part.end]))
@@ -72,7 +72,7 @@ fn Parsed.record(edit self, done: [(Part, Correction)]) {
 // `bare_names` has the clauses since the last colon that are only a name.
 data Parser { parsed: Parsed = Parsed {}, bare_names: List<Size> = [], is_winding: Bool = false }
 
-fn parse_tokens(tokens: [Token], wording: Str, gazetteer: Gazetteer) -> Parsed {
+fn parse_tokens(tokens: [Token], gazetteer: Gazetteer) -> Parsed {
   var parser = Parser {}, cursor = Cursor { tokens }, parts = List<Part>()
   while cursor.rest().first() is some(first) {
     if first.kind == :pause {
@@ -82,7 +82,7 @@ fn parse_tokens(tokens: [Token], wording: Str, gazetteer: Gazetteer) -> Parsed {
     }
 
     var attempt = copy parser, ahead = cursor
-    if attempt.read_phrase(edit ahead, wording, gazetteer) is some(found) {
+    if attempt.read_phrase(edit ahead, gazetteer) is some(found) {
       parts += found
       (parser, cursor) = (attempt, ahead)
     } else {
@@ -105,16 +105,11 @@ fn parse_tokens(tokens: [Token], wording: Str, gazetteer: Gazetteer) -> Parsed {
   Parsed { ..parser.parsed, parts }
 }
 
-fn Parser.read_phrase(
-  edit self,
-  edit cursor: Cursor,
-  wording: Str,
-  gazetteer: Gazetteer,
-) -> List<Part>? {
+fn Parser.read_phrase(edit self, edit cursor: Cursor, gazetteer: Gazetteer) -> List<Part>? {
   var parts = List<Part>()
   while not cursor.is_at_phrase_end() {
     start = cursor.at
-    role = try @read_item(edit cursor, parts.last()?.role, wording, gazetteer)
+    role = try @read_item(edit cursor, parts.last()?.role, gazetteer)
     parts.push(part_of(cursor.tokens[start..cursor.at], role))
   }
 
@@ -126,7 +121,6 @@ fn Parser.read_item(
   edit self,
   edit cursor: Cursor,
   previous: Role?,
-  wording: Str,
   gazetteer: Gazetteer,
 ) -> Role? {
   follows_clause = previous is some(:clause(_))
@@ -147,7 +141,7 @@ fn Parser.read_item(
   if @read_trailer(edit cursor) is some(role) { return role }
   if @read_date(edit cursor) { return :date }
   if @read_any_route(edit cursor, gazetteer) { return :route }
-  if read_aside(edit cursor, wording, follows_clause) { :aside } else { none }
+  if read_aside(edit cursor, follows_clause) { :aside } else { none }
 }
 
 // "N of Ashby and E of Newton" is one place, but "near Ashby and near Newton" may be two.

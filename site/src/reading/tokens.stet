@@ -5,8 +5,9 @@ import unicode
 // A pause is punctuation that ends a phrase. A sign is any other mark that may carry meaning.
 pub type Kind = word | number | pause | sign
 
-// The text is in lower case, without accents. `start` and `end` are bytes of the original wording.
-pub data Token { kind: Kind, text: Text, start: Size, end: Size }
+// `text` is in lower case, without accents, and `written` is as it was typed. `start` and `end` are
+// bytes of the original wording.
+pub data Token { kind: Kind, text: Text, written: Text, start: Size, end: Size }
 
 const fractions: List<(Char, Text)> = [
   ('½', "1/2"), ('¼', "1/4"), ('¾', "3/4"), ('⅓', "1/3"), ('⅔', "2/3"), ('⅛', "1/8"),
@@ -26,7 +27,10 @@ pub fn tokens_of(wording: Str) -> List<Token> {
   while start < wording.size {
     (before, rest) = (wording[..start], wording[start..])
     (kind, text, size) = read_one(before, rest, tokens.last())
-    if not text.is_empty() { tokens.push(Token { kind, text, start, end: start + size }) }
+    if not text.is_empty() {
+      tokens.push(Token { kind, text, written: rest[..size], start, end: start + size })
+    }
+
     start += size
   }
 
