@@ -110,3 +110,13 @@ test "a distance that starts with a point isn't read as ten times as far" {
   wording = each("Ashcombe, .5 mi N", "Ashcombe,.5 mi N", "[.5 mi N of Ashcombe]")
   expect finding_for(wording).georeference()?.radius == 1548
 }
+
+test "a place that's written in capitals isn't taken for a collector's name" {
+  wording = each(
+    "ASHCOMBE, COLL. TWO MILES NORTH",
+    "Ashcombe, Coll. Two Miles North",
+    "ASHCOMBE. COLL. UPSTREAM",
+    "Wyke, coll. Near Ashcombe",
+  )
+  expect finding_for(wording).status() == :unread
+}
