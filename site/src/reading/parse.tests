@@ -142,3 +142,47 @@ test "a rewording is read just as it would be on the label" (picks: Picks) {
   expect (meaning, reworded_roles)
     == (meaning, parse(meaning, [], equator).parts.map(it => it.role))
 }
+
+// The ways that a label may be typed.
+type Typing = as_given | title | capitals
+
+fn typed(words: Str, typing: Typing) -> Text {
+  match typing {
+    :as_given => words
+    :title => words.words().map(word => word[..1].upper_ascii() + word[1..]).join(" ")
+    :capitals => words.upper_ascii()
+  }
+}
+
+test "words that move the place aren't passed over as a collector, however they're typed" (
+  typing: Typing,
+) {
+  for opening in ["coll.", "leg.", "collected by", "coll. J. Smith", "coll. J. Smith and"] {
+    for words in [
+      "two miles north",
+      "a mile off",
+      "a mile N",
+      "two m. N.",
+      "north of Adams",
+      "N. of Adams",
+      "near Adams",
+      "between Ashby and Adams",
+      "a league from Adams",
+      "farther south",
+      "upstream",
+      "below the mill",
+      "at Adams",
+    ] {
+      wording = typed("Ashby, {opening} {words}", typing)
+      last = marked(wording).last() else panic("it has parts")
+      expect (wording, last.starts_with("aside")) == (wording, false)
+    }
+  }
+}
+
+test "a collector's name is passed over, however it's typed" (typing: Typing) {
+  name = each("J. Smith", "J. W. West", "A. Gray & E. Marsh", "J. O'Neill")
+  expect marked(typed("Ashby, coll. {name}", typing)).map(part => part.cut(':').0.first_chars(6))
+    == ["clause", "aside"]
+  expect not has_unread("Ashby, coll. John Smith and Mary Jones")
+}
