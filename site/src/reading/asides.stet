@@ -1,6 +1,7 @@
 // Reads the parts of a label that are known not to move the place: habitat, height and collector.
 // Only listed words count, because an unknown one, such as "upstream", may change everything.
 import unicode
+import ./compass { read_direction }
 import ./cursor { Cursor }
 import ./distances { read_distance }
 import ./tokens { Token }
@@ -18,6 +19,15 @@ const habitat_words = Set.of(
 )
 
 const habitat_openers = "in|on|at|under|among|amongst|beneath"
+
+// "Coll." also stands for "collected", which these may follow.
+const placing_words = Set.of(
+  """
+    above across along around at behind below beside between beyond by down downstream farther from
+    further in near nr of off on opposite outside past to toward towards up upstream within
+    """.words()
+    .map(word => Text(word))
+)
 
 // A height under this many feet or metres could as well be a distance, as "3 m." often is.
 const least_bare_height = 50.0
@@ -59,18 +69,35 @@ fn read_height(edit cursor: Cursor) -> Bool {
   true
 }
 
-// "Coll. J. Smith" runs to the end of its phrase, as long as each word has a capital.
+// "Coll. J. Smith" runs to the end of its phrase, as long as each word could be part of a name.
 fn read_collector(edit cursor: Cursor) -> Bool {
   var ahead = cursor
   if not ahead.accept_any("collected by|collector|coll|legit|leg") { return false }
-  name = ahead.phrase()
-  is_a_name = name.all(token => token.text == "and" or has_capital(token))
-  if name.is_empty() or not is_a_name { return false }
+  if ahead.is_at_phrase_end() { return false }
 
-  ahead.at += name.size
+  var follows_initial = false
+  while not ahead.is_at_phrase_end() {
+    if not is_at_name_part(ahead, follows_initial) { return false }
+    follows_initial = is_initial(ahead.rest()[0])
+    ahead.at += 1
+  }
+
   cursor = ahead
   true
 }
+
+// A capital alone doesn't make a name, since a whole label may be typed with them.
+fn is_at_name_part(cursor: Cursor, follows_initial: Bool) -> Bool {
+  token = cursor.rest()[0]
+  var ahead = copy cursor
+  if token.text == "and" { return true }
+  if not has_capital(token) or placing_words.has(token.text) { return false }
+  if read_distance(edit ahead) is not none { return false }
+  if is_initial(token) or follows_initial { return true }
+  token.written.char_list().any(unicode.is_lower) and read_direction(edit ahead) is none
+}
+
+fn is_initial(token: Token) -> Bool { token.text.char_count() == 1 }
 
 fn has_capital(token: Token) -> Bool {
   token.written.first_chars(1).char_list().all(unicode.is_upper)
