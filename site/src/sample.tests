@@ -120,3 +120,21 @@ test "a place that's written in capitals isn't taken for a collector's name" {
   )
   expect finding_for(wording).status() == :unread
 }
+
+// Tucker's Mill had its name until 1902, and Harrow Mill from 1868.
+test "a date whose years take in both mills doesn't choose between them" {
+  (wording, date) = each(
+    ("the mill, before June 12, 1910", ""),
+    ("the mill, after May, 1860", ""),
+    ("the mill", "June 1865 - May 70"),
+    ("the mill", "1866-67-68"),
+    ("the mill", "1866-69 (June)"),
+    ("the mill, 1854", "1890?"),
+  )
+  finding = examine(Specimen(1, Label { wording, date }), valley, sample.assumed)
+  expect (wording, date, finding.status()) == (wording, date, :ambiguous)
+}
+
+test "a distance and a direction aren't swallowed by the date after them" {
+  expect finding_for("Ashcombe 2 S 1850").status() == :unread
+}
