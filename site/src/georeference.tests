@@ -186,3 +186,47 @@ test "saying a name twice never settles which landmark it means" (
     expect (named, outcome(named, table, preset)) == (named, (:ambiguous, none))
   }
 }
+
+// A year that ends in 32 or more can't be taken for a day when it's shortened.
+type LateYear = Int where 1832 <= it <= 1899
+
+// Ways to write a date, with @ for its year and # for the last two digits of that.
+const full_dates = ["@", "June @", "12 June @", "June 12, @", "May, @", "12.vi.@", "@-06-12"]
+const short_dates = ["#", "May #", "3 May '#", "# (June)", "3/5/#"]
+const doubtful_dates = ["@?", "12 Juin @", "[@] fide Smith"]
+
+fn written(pattern: Str, year: Int) -> Text { filled(pattern, "{year}", "{year % 100}") }
+
+// A label that's left unread rules out nothing.
+fn expect_kept(year: Int, wording: Str, date: Str) {
+  finding = finding_for("the mill, {wording}", date: date)
+  is_kept = finding.status() == :unread or finding.question.collected.has(year)
+  expect (wording, date, year, is_kept) == (wording, date, year, true)
+}
+
+test "no year that a label gives is ruled out, however its dates are written" (
+  years: (LateYear, LateYear),
+  picks: (u8, u8),
+) {
+  one = written(one_of(full_dates, picks.0), years.0)
+  other = written(one_of(full_dates[..] + short_dates + doubtful_dates, picks.1), years.1)
+  for year in [years.0, years.1] {
+    expect_kept(year, one, other)
+    expect_kept(year, other, one)
+    for joiner in ["-", " - ", " to ", " or ", "/", ", "] {
+      for both in ["{one}{joiner}{other}", "{other}{joiner}{one}"] {
+        expect_kept(year, both, "")
+        expect_kept(year, "", both)
+      }
+    }
+  }
+}
+
+test "a word before a date widens it, however the date is written" (year: LateYear) {
+  for pattern in full_dates {
+    for (word, off) in [("before", -30), ("after", 30), ("about", -10), ("c.", 10)] {
+      expect_kept(year + off, "{word} {written(pattern, year)}", "")
+      expect_kept(year + off, "", "{word} {written(pattern, year)}")
+    }
+  }
+}
