@@ -6,8 +6,9 @@ import ./geometry/globe { Position }
 import ./geometry/steps { metres_in, place_of }
 import ./geometry/vector { Vector }
 import ./landmarks { Site }
-import ./reading/dates { years_of }
+import ./reading/dates { clues_in, years_of }
 import ./reading/parse { Parsed, parse }
+import ./reading/tokens { tokens_of }
 import ./settle { Question, Verdict, settle }
 import ./specimens { Specimen }
 import ./years { Year, Years }
@@ -34,7 +35,7 @@ pub fn examine(specimen: Specimen, gazetteer: Gazetteer, assumed: Assumptions) -
   // What's settled is this specimen's own wording and date, under these assumptions.
   spec reading = result.question.parsed
   claim identical(reading, parse(specimen.full_text(), specimen.corrections, gazetteer))
-  claim result.question.collected == collecting_years(years_of(specimen.date), reading.years)
+  claim result.question.collected == years_to_go_by(specimen.date, reading)
   claim result.question.assumed == assumed
 
   claim (result.verdict is none)
@@ -42,9 +43,24 @@ pub fn examine(specimen: Specimen, gazetteer: Gazetteer, assumed: Assumptions) -
   claim if result.verdict is some(verdict) { verdict == settle(result.question) }
 
   parsed = parse(specimen.full_text(), specimen.corrections, gazetteer)
-  question = Question(parsed, collecting_years(years_of(specimen.date), parsed.years), assumed)
+  question = Question(parsed, years_to_go_by(specimen.date, parsed), assumed)
   if has_unread(parsed) or parsed.clauses.is_empty() { return Finding { question, verdict: none } }
   Finding { verdict: settle(question), question }
+}
+
+// A date that can't be read in full, such as "1890?" or "May 87", may still disagree with one that
+// can. Then neither rules anything out.
+fn years_to_go_by(date: Str, parsed: Parsed) -> Years {
+  spec given = collecting_years(years_of(date), parsed.years)
+  spec is_agreed = every digits in clues_in(tokens_of(date)) + parsed.year_clues {
+    given.has_one_ending(digits)
+  }
+
+  claim result == if is_agreed { given } else { Years {} }
+
+  years = collecting_years(years_of(date), parsed.years)
+  clues = clues_in(tokens_of(date)) + parsed.year_clues
+  if clues.all(digits => years.has_one_ending(digits)) { years } else { Years {} }
 }
 
 // If the date column and the wording disagree, either may be right.

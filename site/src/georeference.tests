@@ -58,6 +58,12 @@ test "the date may come from its column, and a disagreement rules out neither ye
   expect finding_for("the mill, 1900", date: "May 1850").status() == :ambiguous
 }
 
+test "a date that's only partly read lets one that agrees with it settle a name" {
+  (wording, date) =
+    each(("the mill, 1850", "1850?"), ("the mill, 1850", "5/6/50"), ("the mill, May 50", "1850"))
+  expect finding_for(wording, date: date).status() == :placed
+}
+
 test "a namesake on the far side of the Earth is ruled out" {
   table = gazetteer_of(
     "name,lat,lon,size\nPerth,56.4,-3.4,3000\nPerth,-56.4,176.6,1900 km\nScone,56.42,-3.4,500"

@@ -3,6 +3,7 @@ import ./clause_words { clause_in_words }
 import ./gazetteer { Candidate }
 import ./georeference { Finding }
 import ./layout { Layout, Region, reckoned_from, widest_reach }
+import ./reading/dates { years_of }
 import ./reading/parse { Role }
 import ./settle { Question }
 import ./specimens { Specimen }
@@ -40,6 +41,8 @@ fn curator_step(specimen: Specimen, finding: Finding) -> Step {
 fn date_step(specimen: Specimen, question: Question) -> Step {
   sentence = if question.collected != Years {} {
     "Collected: {question.collected.in_words()}."
+  } else if question.parsed.years is not none or years_of(specimen.date) is not none {
+    "Its dates disagree, so a name may be from any time."
   } else if specimen.date.is_blank() {
     "There's no year, so a name may be from any time."
   } else {

@@ -36,6 +36,11 @@ test "it says which clause settled a name, or that none did" {
   expect told("near the mill")[1].contains("It could be Ashby Mill or Far Mill.")
 }
 
+test "it says when two dates disagree too much to use" {
+  expect told("the mill, 1850", date: "1890?")[0]
+    == "Date: Its dates disagree, so a name may be from any time."
+}
+
 test "it says why a label is unresolved" {
   (wording, why) = each(
     (

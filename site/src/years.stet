@@ -16,6 +16,12 @@ pub fn Years.overlaps(self, other: Years) -> Bool {
   @first <= other.last and other.first <= @last
 }
 
+// Whether one of these years ends in these digits.
+pub fn Years.has_one_ending(self, digits: Str) -> Bool {
+  ending = digits.parse_digits(10) else return false
+  digits.size <= 4 and @first + (ending - @first).floor_mod(10.pow(digits.size)) <= @last
+}
+
 pub fn Years.joined_with(self, other: Years) -> Years {
   Years { first: min(@first, other.first), last: max(@last, other.last) }
 }
@@ -35,4 +41,9 @@ pub fn Years.in_words(self) -> Text {
 
 expect Years { first: 1800, last: 1850 }.overlaps(Years { first: 1850 })
 expect not Years { first: 1800, last: 1850 }.overlaps(Years { first: 1851 })
+
+expect ["1887", "87", "01", "1", "86", "02", "1787"].map(
+  digits => Years { first: 1887, last: 1901 }.has_one_ending(digits)
+) == [true, true, true, true, false, false, false]
+
 expect Years { last: 1850 }.lasting_longer(10).in_words() == "until 1860"

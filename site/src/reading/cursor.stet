@@ -18,6 +18,12 @@ pub fn Cursor.phrase(self) -> [Token] {
   @rest()[..@rest().find_where(token => token.kind == :pause) else @rest().size]
 }
 
+// The tokens from here to the pause after the next.
+pub fn Cursor.two_phrases(self) -> [Token] {
+  next = Cursor { ..self, at: min(@at + @phrase().size + 1, @tokens.size) }
+  @tokens[@at..next.at + next.phrase().size]
+}
+
 // Moves past these words, if they come next.
 pub fn Cursor.accept(edit self, words: Str) -> ignorable Bool {
   var at = @at

@@ -15,6 +15,9 @@ test "a single day gives its year" {
 
 expect read("1885-1890") == "1885–1890"
 expect read("1887–89") == "1887–1889"
+expect read("1901-05 (June)") == "1901–1905"
+expect read("1901-05-12") == "1901"
+expect read("12 June 1901 - 15 June 1901") == "1901"
 expect read("1887/8") == "1887–1888"
 expect read("1899-01") == "1899–1901"
 expect read("1880s") == "1880–1889"
@@ -28,6 +31,11 @@ expect read("after 1900") == "from 1900"
 test "a date that's doubtful, or has no century, gives no year" {
   expect read(each("", "12/6/87", "1887?", "June", "not before 1900", "No. 1887", "9999"))
     == "no year"
+}
+
+test "a date with a number that may be another year gives no year" {
+  date = each("1866-67-68", "1895-902", "June 1901 - May 03", "1910s-early 20s", "1901 or 02 or 03")
+  expect read(date) == "no year"
 }
 
 test "any words can be tried as a date" (date: Text, year: u16, end: u8) {

@@ -5,7 +5,7 @@ import ../years { Years }
 import ./asides { read_aside }
 import ./clauses { Clause, Relation, Route, read_clause, read_measure, read_name, read_route }
 import ./cursor { Cursor }
-import ./dates { is_day_of_year, years_in }
+import ./dates { clues_in, has_month, is_day_of_year, years_in }
 import ./tokens { Token, tokens_of }
 
 pub type Role = clause(Size) | date | route | aside | unread
@@ -17,11 +17,12 @@ pub data Part { start: Size, end: Size, role: Role }
 pub data Correction is Json { phrase: Text, meaning: Text }
 
 // `run_ons` has the clauses that follow another with no pause, as the second does in "1 mi E of the
-// mill 2 mi N of Ashby".
+// mill 2 mi N of Ashby". `year_clues` has what's known of the years of dates like "May 87".
 pub data Parsed {
   clauses: List<Clause> = [],
   run_ons: List<Size> = [],
   years: Years? = none,
+  year_clues: List<Text> = [],
   parts: List<Part> = [],
   corrected: List<Correction> = [],
 }
@@ -195,13 +196,22 @@ fn read_trailing_relation(edit cursor: Cursor) -> (Relation, Route)? {
 }
 
 fn Parser.read_date(edit self, edit cursor: Cursor) -> Bool {
-  tokens = cursor.phrase()
-  if years_in(tokens) is some(years) {
-    @parsed.years = @parsed.years?.joined_with(years) else years
-  } else if not is_day_of_year(tokens) {
-    return false
+  phrase = cursor.phrase()
+  if years_in(phrase) is none and is_day_of_year(phrase) {
+    @parsed.year_clues += clues_in(phrase)
+    cursor.at += phrase.size
+    return true
   }
 
+  // The year of "before June 12, 1887" is in the next phrase.
+  tokens = if has_month(phrase) and years_in(phrase) is none {
+    cursor.two_phrases()
+  } else {
+    phrase
+  }
+
+  years = years_in(tokens) else return false
+  @parsed.years = @parsed.years?.joined_with(years) else years
   cursor.at += tokens.size
   true
 }
