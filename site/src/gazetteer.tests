@@ -31,3 +31,16 @@ test "a place that was renamed is one candidate, with both periods" {
   found = gazetteer.match_start(tokens_of("mill")) else panic("both rows are mills")
   expect found.candidates.map(it => it.periods) == [[Years { last: 1850 }, Years { first: 1870 }]]
 }
+
+test "a mill isn't missed for how its name or its kind is written" {
+  row = each(
+    "Tucks,corn mill",
+    "Tucks,windmill",
+    "Tucks,mill (disused)",
+    "Geo. Tuck's Mill,",
+    "Harrow Mills,",
+    "Ashby Mill No. 2,",
+  )
+  gazetteer = gazetteer_of("name,kind,lat,lon,size\nOld Mill,,1,1,10\n{row},2,2,10")
+  expect gazetteer.match_start(tokens_of("mill"))?.candidates.size == 2
+}
