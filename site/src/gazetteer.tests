@@ -44,3 +44,33 @@ test "a mill isn't missed for how its name or its kind is written" {
   gazetteer = gazetteer_of("name,kind,lat,lon,size\nOld Mill,,1,1,10\n{row},2,2,10")
   expect gazetteer.match_start(tokens_of("mill"))?.candidates.size == 2
 }
+
+type Column = name | other_name | kind
+
+// What may stand before and after a kind without making it another kind.
+const openings = ["", "Old ", "Geo. Tuck's ", "Ashby, ", "farm/", "inn and ", "Tucks ("]
+const endings = ["", "s", " No. 2", " (ruin)", " at Cold Ford", "; inn", " and farm", " Ashby"]
+
+test "a kind matches each landmark that's called one, anywhere in its names or its kind" (
+  column: Column,
+  is_listed_first: Bool,
+) {
+  kind = each("mill", "barn", "tithe barn")
+  for opening in openings {
+    for ending in endings {
+      cell = "\"{opening}{kind}{ending}\""
+      row = match column {
+        :name => "{cell},,,2,2,10"
+        :other_name => "Rival,{cell},,2,2,10"
+        :kind => "Rival,,{cell},2,2,10"
+      }
+
+      rows = [row, "Plain,,{kind},1,1,10"]
+      gazetteer = gazetteer_of(
+        "name,other names,kind,lat,lon,size\n"
+          + (if is_listed_first { rows.list() } else { rows.reversed() }).join("\n")
+      )
+      expect (row, gazetteer.match_start(tokens_of(kind))?.candidates.size) == (row, 2)
+    }
+  }
+}

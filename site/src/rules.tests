@@ -187,6 +187,9 @@ table Naming        | cells: Str {
   by_bracketed_name | "Old Mill (ruin),,"
   by_other_name     | "Tucks,Tuck's; New Mill,"
   by_kind           | "Tucks,,mill"
+  by_part_of_kind   | "Tucks,,corn mill"
+  by_compound       | "Tucks Windmill,,"
+  by_middle_word    | "Old Mills No. 2,,"
   not_at_all        | "Mill Pond,,"
 }
 
