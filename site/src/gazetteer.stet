@@ -40,7 +40,8 @@ pub data Candidate { name: Text, site: Site, periods: List<Years> }
 // `size` is how many tokens the name took up. A name is proper unless it's only a kind of landmark.
 pub data Match { size: Size, is_proper: Bool, candidates: List<Candidate> }
 
-data Listing { is_proper: Bool = false, candidates: List<Candidate> = [] }
+// Words may be both a name and a kind, as "The Mill" is.
+data Listing { is_proper: Bool = false, is_kind: Bool = false, candidates: List<Candidate> = [] }
 
 pub type Gazetteer { listings: Map<List<Text>, Listing> = Map(), most_words: Size = 0 }
 
@@ -61,6 +62,8 @@ pub fn Gazetteer.new(landmarks: [Landmark]) -> Gazetteer {
       gazetteer.list_name(key_of(name), landmark)
     }
   }
+
+  for landmark in landmarks { gazetteer.list_as_rival(landmark) }
 
   gazetteer
 }
@@ -109,6 +112,37 @@ fn Gazetteer.list_name(edit self, key: List<Text>, landmark: Landmark) {
   @list([feature], landmark, is_proper: false)
 }
 
+// Once "the mill" means some landmark, it could as well mean a corn mill, or Ashby Mills No. 2.
+fn Gazetteer.list_as_rival(edit self, landmark: Landmark) {
+  claim @keeps_all_of(old self)
+
+  for name in [landmark.name, landmark.kind].list() + landmark.other_names {
+    for key in kinds_within(key_of(name), @most_words) {
+      if @listings.get(key)?.is_kind == true { @list(key, landmark) }
+    }
+  }
+}
+
+// Each run of words that could be a kind. In Mill Pond, "mill" only says which pond.
+fn kinds_within(words: [Text], most_words: Size) -> List<List<Text>> {
+  var kinds = List<List<Text>>()
+  for last, word in words {
+    if words.get(last + 1) is some(next) and features.has(next) { continue }
+    for first in max(last + 1 - most_words, 0)..=last {
+      kinds += forms_of(word).map(form => words[first..last] + [form])
+    }
+  }
+
+  kinds
+}
+
+// A word in the singular and the plural. Windmills and sawmills are mills too.
+fn forms_of(word: Str) -> List<Text> {
+  singular = word.trim_suffix("s")
+  stems: List<Text> = if singular.ends_with("mill") { [singular, "mill"] } else { [singular] }
+  stems + stems.map(stem => "{stem}s")
+}
+
 fn Gazetteer.list(edit self, key: List<Text>, landmark: Landmark, is_proper: Bool = false) {
   claim @keeps_all_of(old self)
   claim key.is_empty() or @lists(key, landmark.site, landmark.years)
@@ -117,7 +151,7 @@ fn Gazetteer.list(edit self, key: List<Text>, landmark: Landmark, is_proper: Boo
   @most_words = max(@most_words, key.size)
 
   edit listing = @listings.get_or_insert(key, Listing {})
-  if is_proper { listing.is_proper = true }
+  if is_proper { listing.is_proper = true } else { listing.is_kind = true }
   if listing.candidates.find_where(other => other.site == landmark.site) is some(at) {
     edit periods = listing.candidates[at].periods
     if not periods.has(landmark.years) { periods.push(landmark.years) }

@@ -74,3 +74,8 @@ test "a kind matches each landmark that's called one, anywhere in its names or i
     }
   }
 }
+
+test "a kind that's only inside a name is no match by itself" {
+  gazetteer = gazetteer_of("name,lat,lon,size\nOld Mill Lane,1,1,10")
+  expect gazetteer.match_start(tokens_of("mill")) is none
+}
