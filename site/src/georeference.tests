@@ -236,3 +236,12 @@ test "a word before a date widens it, however the date is written" (year: LateYe
     }
   }
 }
+
+// The church is in the middle of the village, but two decimals leave 650 m in doubt.
+test "a village still gives way to its church when the church's coordinates are rounded" {
+  table = gazetteer_of(
+    "name,kind,lat,lon,size\nAshby,,52.3000,-2.9000,600\nSt Mary,church,52.30,-2.90,20"
+  )
+  expect outcome("Ashby, 1 mile north of the church", table, :usual)
+    == outcome("1 mile north of the church", table, :usual)
+}
