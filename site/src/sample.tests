@@ -1,3 +1,4 @@
+import ./assumptions { Assumptions }
 import ./collection { landmarks_in }
 import ./exporting { record_of }
 import ./gazetteer { Gazetteer }
@@ -137,4 +138,11 @@ test "a date whose years take in both mills doesn't choose between them" {
 
 test "a distance and a direction aren't swallowed by the date after them" {
   expect finding_for("Ashcombe 2 S 1850").status() == :unread
+}
+
+// Newton is in Wyke, and with these assumptions "near" reaches a little farther than Wyke does.
+test "a parish doesn't take the place of “near” a hamlet in it" {
+  specimen = Specimen(1, Label { wording: "Wyke: near Newton" })
+  found = examine(specimen, valley, Assumptions { near_metres: 3000 }).georeference()
+  expect found?.radius == 3257 and found?.center.latitude == 52.3575
 }
