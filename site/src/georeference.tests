@@ -245,3 +245,25 @@ test "a village still gives way to its church when the church's coordinates are 
   expect outcome("Ashby, 1 mile north of the church", table, :usual)
     == outcome("1 mile north of the church", table, :usual)
 }
+
+type Decimals = Int where 1 <= it <= 5
+
+test "a place round a clause's landmark never changes its circle, however rounded either is" (
+  pick: u8,
+  sizes: (Metres, Metres),
+  decimals: (Decimals, Decimals),
+  miles: Miles,
+  preset: Preset,
+) {
+  (home, shire) = ("0".repeat(decimals.0), "0".repeat(decimals.1))
+  table = gazetteer_of(
+    "name,lat,lon,size\nHome,50.{home},0.{home},{sizes.0}\nOther,50.0000,0.6000,300"
+      + "\nShire,50.{shire},0.{shire},{sizes.0 + sizes.1}"
+  )
+  for reckoning in reckonings {
+    clause = filled(reckoning, "Home", "{miles} mi")
+    naming = if reckoning.starts_with("@") { "@: #" } else { one_of(namings, pick) }
+    named = filled(naming, "Shire", clause)
+    expect (named, outcome(named, table, preset)) == (named, outcome(clause, table, preset))
+  }
+}

@@ -67,13 +67,15 @@ pub fn lay_out(parsed: Parsed, sites: [List<Site>], assumed: Assumptions) -> Lay
     }
   }
 
-  // A county round another clause's landmark never cuts that clause's area off at its border.
+  // A county round another clause's landmark never cuts that clause's area off at its border, or
+  // takes its place.
   claim every i, county in result.regions {
     every j, other in result.regions {
       if i != j
           and parsed.clauses[i].relation is :at | :inside
           and county.effect == :limits
-          and other.effect is :limits | :too_wide {
+          and (other.effect is :limits | :too_wide
+            or parsed.clauses[j].relation is not :at | :inside) {
         every site in sites[j] {
           if holds(place(parsed.clauses[i], sites[i], assumed), site, assumed) returns is_held {
             not is_held
@@ -220,16 +222,19 @@ spec fn spares(
   assumed: Assumptions,
 ) -> Bool {
   is_county = effects[i] == :limits and placed[i].clause.relation is :at | :inside
-  if i != j and is_county and effects[j] is :limits | :too_wide {
+  is_owed = effects[j] is :limits | :too_wide or placed[j].clause.relation is not :at | :inside
+  if i != j and is_county and is_owed {
     every site in placed[j].sites {
       if holds(placed[i], site, assumed) returns is_held { not is_held }
     }
   }
 }
 
-// The landmark is smaller than the clause's region, and its listed position is in it.
+// The clause is a place, and the landmark is smaller, by the table's own radii, and has its listed
+// position in it.
 spec fn surrounds(placed: Placed, site: Site, assumed: Assumptions) -> Bool {
-  size_of(site, assumed) < placed.reach
+  placed.clause.relation is :at | :inside
+    and site.radius < placed.sites[0].radius
     and zone_of(placed.shape).allows(point_at(placed.sites[0].position.offset_to(site.position)))
 }
 

@@ -33,9 +33,7 @@ const placing_words = Set.of(
 const least_bare_height = 50.0
 
 pub fn read_aside(edit cursor: Cursor, follows_name: Bool) -> Bool {
-  read_height(edit cursor)
-    or read_collector(edit cursor)
-    or read_habitat(edit cursor, follows_name)
+  read_height(edit cursor) or read_collector(edit cursor) or read_habitat(edit cursor, follows_name)
 }
 
 // Straight after a name it takes a word like "in", since Ashby Woods isn't Ashby.
@@ -48,9 +46,7 @@ fn read_habitat(edit cursor: Cursor, follows_name: Bool) -> Bool {
   while habitat_words.has(ahead.word()) { ahead.at += 1 }
 
   // Capitals, as in Oak Wood, make it a place that the table should have.
-  if cursor.tokens[cursor.at + 1..ahead.at].any(has_capital) {
-    return false
-  }
+  if cursor.tokens[cursor.at + 1..ahead.at].any(has_capital) { return false }
 
   cursor = ahead
   true
