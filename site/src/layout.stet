@@ -154,6 +154,7 @@ fn effects_of(
   assumed: Assumptions,
 ) -> List<Effect> {
   require placed.size == parsed.clauses.size == sites.size
+  proved require every i, one in placed { identical(one.clause, parsed.clauses[i]) }
   claim every i in 0..placed.size {
     (result[i] is :names(_)) == is_only_a_name(parsed.clauses, sites, i)
   }
@@ -185,32 +186,78 @@ fn effects_of(
     or effects[0] is :limits | :too_wide
     or (effects[0] is :names(k) and effects[k] is :limits | :too_wide)
 
-  // A clause doesn't give way to one that has given way itself, so they can't all describe each
-  // other. A name stands for the clause that's reckoned from it. One that's too wide counts, or
-  // else the place would be put in the county round its landmark.
+  // Places give way first, so that "near the church" is never dropped for the village round it.
   for i, one in reverse placed {
-    invariant every effect in effects {
-      if effect is :names(k) { k < effects.size and effects[k] is not :names(_) }
+    invariant names_hold(effects)
+    invariant every k, effect in effects {
+      if effect is :names(_) | :describes(_) { is_place(placed[k].clause) }
     }
 
-    for j, other in placed {
-      invariant every done in i + 1..placed.size {
-        every k in 0..placed.size { spares(placed, effects, done, k, assumed) }
-      }
+    invariant every done in i..placed.size {
+      every k in 0..placed.size { spares(placed, effects, done, k, assumed) }
+    }
 
-      invariant every k in 0..j { spares(placed, effects, i, k, assumed) }
+    if effects[i] != :limits or not is_place(one.clause) { continue }
+    if first_held(i, placed.size, placed, effects, assumed) is some(j) {
+      effects[i] = :describes(j)
+    }
+  }
 
-      kept = if effects[j] is :names(reckoned) { reckoned } else { j }
-      if i == kept or effects[i] != :limits or effects[kept] is :describes(_) { continue }
-      could_describe = one.clause.relation is :at | :inside
-        or (j < i and (one.clause.relation == :near or parsed.run_ons.has(i)))
-      if could_describe and other.sites.any(site => holds(one, site, assumed)) {
-        effects[i] = :describes(j)
+  // These can only say where an earlier clause's landmark is.
+  for i, one in reverse placed {
+    invariant names_hold(effects)
+    invariant every county in 0..placed.size {
+      every k in 0..placed.size { spares(placed, effects, county, k, assumed) }
+    }
+
+    could_describe = one.clause.relation == :near or parsed.run_ons.has(i)
+    if effects[i] != :limits or not could_describe { continue }
+    if first_held(i, i, placed, effects, assumed) is some(j) { effects[i] = :describes(j) }
+  }
+
+  effects
+}
+
+fn is_place(clause: Clause) -> Bool { clause.relation is :at | :inside }
+
+spec fn names_hold(effects: [Effect]) -> Bool {
+  every effect in effects {
+    if effect is :names(k) { k < effects.size and effects[k] is not :names(_) }
+  }
+}
+
+// Finds a clause before `end` that has a landmark in this clause's region.
+//
+// It skips those that have given way themselves, so that they can't all describe each other. A name
+// stands for the clause that's reckoned from it. One that's too wide counts, or else the place
+// would be put in the county round its landmark.
+fn first_held(
+  index: Size,
+  end: Size,
+  placed: [Placed],
+  effects: [Effect],
+  assumed: Assumptions,
+) -> Size? {
+  proved require index < placed.size and end <= placed.size == effects.size and names_hold(effects)
+  claim if result is not none {
+    any k in 0..effects.size { k != index and effects[k] is :limits | :too_wide }
+  }
+
+  claim if result is none {
+    every j in 0..end {
+      if j != index and effects[j] is :limits | :too_wide {
+        holds_none_of(placed[index], placed[j], assumed)
       }
     }
   }
 
-  effects
+  for j, other in placed[..end] {
+    kept = if effects[j] is :names(reckoned) { reckoned } else { j }
+    if kept == index or effects[kept] is :describes(_) { continue }
+    if other.sites.any(site => holds(placed[index], site, assumed)) { return j }
+  }
+
+  none
 }
 
 // If the first clause is a place that limits the area, the second's landmarks aren't in it.
@@ -221,18 +268,20 @@ spec fn spares(
   j: Size,
   assumed: Assumptions,
 ) -> Bool {
-  is_county = effects[i] == :limits and placed[i].clause.relation is :at | :inside
-  is_owed = effects[j] is :limits | :too_wide or placed[j].clause.relation is not :at | :inside
-  if i != j and is_county and is_owed {
-    every site in placed[j].sites {
-      if holds(placed[i], site, assumed) returns is_held { not is_held }
-    }
+  is_county = effects[i] == :limits and is_place(placed[i].clause)
+  is_owed = effects[j] is :limits | :too_wide or not is_place(placed[j].clause)
+  if i != j and is_county and is_owed { holds_none_of(placed[i], placed[j], assumed) }
+}
+
+spec fn holds_none_of(one: Placed, other: Placed, assumed: Assumptions) -> Bool {
+  every site in other.sites {
+    if holds(one, site, assumed) returns is_held { not is_held }
   }
 }
 
 // The clause is a place, and the landmark is smaller, by the table's own radii, and has its listed
 // position in it.
-spec fn surrounds(placed: Placed, site: Site, assumed: Assumptions) -> Bool {
+spec fn surrounds(placed: Placed, site: Site) -> Bool {
   placed.clause.relation is :at | :inside
     and site.radius < placed.sites[0].radius
     and zone_of(placed.shape).allows(point_at(placed.sites[0].position.offset_to(site.position)))
@@ -258,11 +307,13 @@ pub fn reckoned_from(index: Size, clauses: [Clause], sites: [List<Site>]) -> Siz
 
 // Whether a smaller landmark lies in the clause's region, at least in part.
 fn holds(placed: Placed, site: Site, assumed: Assumptions) -> Bool {
-  claim if surrounds(placed, site, assumed) { result }
+  claim if surrounds(placed, site) { result }
+
+  // Doubt about where a landmark is doesn't make it any larger.
+  room = if is_place(placed.clause) { placed.sites[0].radius } else { placed.reach }
+  if site.radius >= room { return false }
 
   size = size_of(site, assumed)
-  if size >= placed.reach { return false }
-
   bound =
     circle_round(Disc { center: placed.sites[0].position.offset_to(site.position), radius: size })
   area = Area { bound, zones: [zone_of(placed.shape)] }

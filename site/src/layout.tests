@@ -80,7 +80,7 @@ test "a later clause may say where an earlier one's landmark is" {
 }
 
 test "clauses that could describe each other don't both drop out" {
-  expect effects("Ashby, near the mill") == [:limits, :describes(0)]
+  expect effects("Ashby, near the mill") == [:describes(1), :limits]
   expect effects("Wessex, Ashby, Ashby Mill") == [:describes(2), :describes(2), :limits]
 }
 
