@@ -186,3 +186,7 @@ test "a collector's name is passed over, however it's typed" (typing: Typing) {
     == ["clause", "aside"]
   expect not has_unread("Ashby, coll. John Smith and Mary Jones")
 }
+
+test "an offset after two names is unread, even if the first follows “at”" {
+  expect marked("at Newton, Wessex, 1 mi N").last() == "unread: 1 mi N"
+}
