@@ -190,3 +190,13 @@ test "a collector's name is passed over, however it's typed" (typing: Typing) {
 test "an offset after two names is unread, even if the first follows “at”" {
   expect marked("at Newton, Wessex, 1 mi N").last() == "unread: 1 mi N"
 }
+
+test "an offset that follows names is only read if there's just one since the last colon" (
+  picks: Picks,
+  has_heading: Bool,
+) {
+  forms = ["Ashby", "at Newton", "in Adams", "near Ashby", "the mill", "north end of Adams"]
+  names = picks.map(pick => Text(forms[Int(pick) % forms.size])) + ["Wessex"]
+  wording = "{if has_heading { "in Adams: " } else { "" }}{names.join(", ")}, 1 mi N"
+  expect (wording, has_unread(wording)) == (wording, names.size > 1)
+}
