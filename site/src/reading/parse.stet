@@ -70,14 +70,20 @@ fn Parsed.record(edit self, done: [(Part, Correction)]) {
   @parts.sort_by(part => part.start)
 }
 
-// `bare_names` has the clauses since the last colon that are only a name.
-data Parser { parsed: Parsed = Parsed {}, bare_names: List<Size> = [], is_winding: Bool = false }
+// `places` counts the clauses since the last colon or trailing offset that stay put, and
+// `ends_in_name` is whether the latest clause is only a name.
+data Parser {
+  parsed: Parsed = Parsed {},
+  places: Size = 0,
+  ends_in_name: Bool = false,
+  is_winding: Bool = false,
+}
 
 fn parse_tokens(tokens: [Token], gazetteer: Gazetteer) -> Parsed {
   var parser = Parser {}, cursor = Cursor { tokens }, parts = List<Part>()
   while cursor.rest().first() is some(first) {
     if first.kind == :pause {
-      if first.text == ":" and not parser.could_trail(cursor) { parser.bare_names.clear() }
+      if first.text == ":" and not parser.could_trail(cursor) { parser.places = 0 }
       cursor.at += 1
       continue
     }
@@ -98,9 +104,9 @@ fn parse_tokens(tokens: [Token], gazetteer: Gazetteer) -> Parsed {
   }
 
   // With nothing to measure, "up the river" leads away from the landmark by who knows how far.
-  stays_put = parser.parsed.clauses.all(clause => clause.relation is :at | :inside | :near)
+  has_no_measure = parser.parsed.clauses.all(stays_put)
   for edit part in parts {
-    if stays_put and part.role == :route { part.role = :unread }
+    if has_no_measure and part.role == :route { part.role = :unread }
   }
 
   Parsed { ..parser.parsed, parts }
@@ -135,8 +141,9 @@ fn Parser.read_item(
   }
 
   if previous is none and read_name(edit cursor, gazetteer) is some(name) {
-    @bare_names.push(@parsed.clauses.size)
-    return @add(Clause { relation: :at, names: [name] })
+    role = @add(Clause { relation: :at, names: [name] })
+    @ends_in_name = true
+    return role
   }
 
   if @read_trailer(edit cursor) is some(role) { return role }
@@ -150,15 +157,19 @@ fn read_joined_clause(edit cursor: Cursor, gazetteer: Gazetteer) -> Clause? {
   var ahead = cursor
   if not ahead.accept("and") { return none }
   clause = try read_clause(edit ahead, gazetteer)
-  if clause.relation is :at | :inside | :near { return none }
+  if stays_put(clause) { return none }
 
   cursor = ahead
   clause
 }
 
+fn stays_put(clause: Clause) -> Bool { clause.relation is :at | :inside | :near }
+
 fn Parser.add(edit self, take clause: Clause, is_run_on: Bool = false) -> Role {
   index = @parsed.clauses.size
   if is_run_on { @parsed.run_ons.push(index) }
+  if stays_put(clause) { @places += 1 }
+  @ends_in_name = false
   @parsed.clauses.push(clause)
   :clause(index)
 }
@@ -169,13 +180,13 @@ fn part_of(tokens: [Token], role: Role) -> Part {
 
 // Reads the end of "Ashby, 3 mi N". After two names, nobody could say which it's measured from.
 fn Parser.read_trailer(edit self, edit cursor: Cursor) -> Role? {
-  [index] = @bare_names else return none
-  if index + 1 != @parsed.clauses.size { return none }
+  if @places != 1 or not @ends_in_name { return none }
 
+  index = @parsed.clauses.size - 1
   (relation, route) = try read_trailing_relation(edit cursor)
   @parsed.clauses[index].relation = relation
   @parsed.clauses[index].route = route
-  @bare_names.clear()
+  @places = 0
   :clause(index)
 }
 
