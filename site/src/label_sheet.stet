@@ -48,3 +48,8 @@ test "a table gives numbers and dates too" {
 
 expect read_labels("H-1\tAshby\nH-2\tNewton") fails Problem { .. }
 expect read_labels(" \n").labels == []
+
+test "a heading with a comma in it doesn't shift the columns" {
+  expect read_labels("id,\"notes, misc\",locality,date\n1,x,Ashby,1887").labels
+    == [Label { number: "1", wording: "Ashby", date: "1887" }]
+}
