@@ -42,3 +42,15 @@ test "no text makes the reader panic" (text: Text) {
   _ = read_sheet("name\tkind\n{text}", "name") catch _ { none }
   _ = read_sheet("{text}\nname,kind\n{text}", "name") catch _ { none }
 }
+
+test "a cell stays under its own heading, whatever the other headings have in them" (
+  heading: Text,
+) {
+  separator: csv.Separator = each(',', ';', '\t')
+  odd = each("", ",", ";", "\t", "\n", "\"")
+  var writer = csv.Writer.for_programs(separator)
+  writer.write_row(["id", "x{odd}{heading}", "locality", "date"])
+  writer.write_row(["1", "2", "Ashby", "1887"])
+  sheet = read_sheet(writer.take_text(), "locality") else panic("it has that heading")
+  expect sheet.rows.map(row => sheet.cell(row, "locality")) == ["Ashby"]
+}
