@@ -14,26 +14,53 @@ pub data Problem { message: Text }
 pub fn read_sheet(text: Str, needed: Str) -> Sheet? {
   body = text.trim_prefix("\u{feff}")
   first_line = try body.split_in(ascii_set("\r\n")).first_where(line => not line.is_blank())
-  separator = csv.guess_separator(first_line)
-  headings = first_line.split(separator).map(heading_key)
-  if not needed.split('|').any(heading => headings.has(heading)) { return none }
+  separator = try separator_of(body, first_line, needed)
 
   // A spreadsheet that copies cells leaves most quotes bare, unlike one that saves a file.
-  is_copied = (separator == '\t' or headings.size == 1) and not first_line.has('"')
+  is_copied = (separator == '\t' or not first_line.has(separator)) and not first_line.has('"')
   rows = (if is_copied { copied_rows(body) } else { csv_rows(body, separator) }).filter(
-    row => row.cells.any(cell => not cell.is_blank())
+    row => not is_blank(row.cells)
   )
 
+  // The headings are cut up just as the other rows are, so that each cell is under its own.
+  headings = rows[0].cells.map(cell => heading_key(cell))
   for row in rows {
-    if row.cells.size > headings.size
-        and row.cells[headings.size..].any(cell => not cell.is_blank()) {
+    if row.cells.size > headings.size and not is_blank(row.cells[headings.size..]) {
       fail Problem {
         message: "Line {row.line} has more cells than there are headings. Put quotes round a cell that has a separator in it.",
       }
     }
   }
 
-  Sheet { headings, rows: rows[min(1, rows.size)..] }
+  Sheet { headings, rows: rows[1..] }
+}
+
+fn is_blank(cells: [Text]) -> Bool { cells.all(cell => cell.is_blank()) }
+
+// Finds a separator that gives one of the needed headings. The guess may be wrong, since a heading
+// can hold a line break or any separator.
+fn separator_of(body: Str, first_line: Str, needed: Str) -> csv.Separator? {
+  guess = csv.guess_separator(first_line)
+  separators: List<csv.Separator> = [guess, '\t', ',', ';']
+  for separator in separators {
+    if first_csv_row(body, separator).any(cell => is_one_of(cell, needed)) { return separator }
+  }
+
+  if first_line.split(guess).list().any(cell => is_one_of(cell, needed)) { guess } else { none }
+}
+
+// This is empty if the row isn't strict CSV.
+fn first_csv_row(text: Str, separator: csv.Separator) -> List<Text> {
+  var reader = csv.reader(text, separator)
+  while (reader.next() catch _ { false }) {
+    if not is_blank(reader.row) { return reader.row }
+  }
+
+  []
+}
+
+fn is_one_of(heading: Str, choices: Str) -> Bool {
+  choices.split('|').list().has(heading_key(heading))
 }
 
 // Headings are compared by their letters and digits, so "Radius (m)" is "radiusm".

@@ -54,3 +54,5 @@ test "a cell stays under its own heading, whatever the other headings have in th
   sheet = read_sheet(writer.take_text(), "locality") else panic("it has that heading")
   expect sheet.rows.map(row => sheet.cell(row, "locality")) == ["Ashby"]
 }
+
+expect read_sheet(" \n\t\"locality\"\n1\tAshby", "locality")?.headings == ["", "locality"]
