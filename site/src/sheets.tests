@@ -61,3 +61,26 @@ test "ditto marks don't run two specimens together" {
   expect cells("id\tlocality\tdate\n1\tAshby\t1886\n2\t\"\t1887\n3\t\"\t1888") fails Problem { .. }
   expect cells("locality\nAshby\n\"\n\"") fails Problem { .. }
 }
+
+type Picks = List<u8> where 1 <= it.size <= 5
+
+// A spreadsheet copies these as they are, since they have no line break.
+const bare_cells = ["Ashby", "\"", "\"The Gap", "the Gap\"", "\" 2 mi N", "\"The Gap\"", "6\" deep"]
+
+test "rows that are copied with their own quotes come back exactly, or are refused" (
+  picks: Picks,
+  has_dates: Bool,
+) {
+  rows = List.filled_by(picks.size, i => {
+    row: List<Text> = ["{i}", bare_cells[Int(picks[i]) % bare_cells.size], "1887"]
+    row[..if has_dates { 3 } else { 2 }].list()
+  })
+
+  heading = if has_dates { "id\tlocality\tdate" } else { "id\tlocality" }
+  found = cells("{heading}\n{rows.map(row => row.join("\t")).join("\n")}") catch _ {
+    expect rows.count(row => row[1].count("\"") == 1) >= 2
+    return
+  }
+
+  expect found == rows
+}
