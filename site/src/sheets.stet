@@ -98,6 +98,12 @@ fn copied_rows(text: Str) -> List<Row> {
   var rows: List<Row> = [Row { line: 1, cells: [] }], rest = text, line = 1
   loop {
     (cell, after) = quoted_cell(rest) else plain_cell(rest)
+    if could_be_rows(cell) {
+      fail Problem {
+        message: "Line {line} has a quote mark that could run several rows together. Save the table as CSV, and open that file.",
+      }
+    }
+
     rows[rows.size - 1].cells.push(cell)
     line += cell.count("\n")
     if after.is_empty() { return rows }
@@ -108,6 +114,12 @@ fn copied_rows(text: Str) -> List<Row> {
       rows.push(Row { line, cells: [] })
     }
   }
+}
+
+// Two ditto marks in a column look just like quotes round one cell that holds all between them.
+fn could_be_rows(cell: Str) -> Bool {
+  has_line_break = cell.has('\n') or cell.has('\r')
+  has_line_break and (cell.has('\t') or cell_ends.has(cell[0]))
 }
 
 const cell_ends = ascii_set("\t\r\n")
