@@ -48,6 +48,22 @@ test "a file that isn't UTF-8 is refused, and not guessed at" {
   expect tab.has_text(css("dialog [role=alert]"), "isn't UTF-8")
 }
 
+// Opens a file in place of the labels that are there, and gives the wordings that the page lists.
+fn wordings_from(name: Str, content: Str) -> List<Text> {
+  tab = open_tab("/")
+  tab.click("Add labels")
+  tab.add_file(name, "text/plain", content.bytes)
+  tab.drop_files(css("dialog form"), [name])
+  tab.click("Replace the 13 labels already here")
+  tab.click(css("dialog .primary"))
+  tab.texts(css(".labels .wording"))
+}
+
+test "a CSV file of one column doesn't add its quotes to a label" {
+  expect wordings_from("labels.csv", "locality\r\n\"Ashcombe, 3 mi N\"\r\nCold Ford\r\n")
+    == ["Ashcombe, 3 mi N", "Cold Ford"]
+}
+
 test "removing a label shows the next, and the last leaves an invitation" {
   tab = open_tab("/")
   tab.click("Show H-102")
