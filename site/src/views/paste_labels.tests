@@ -1,3 +1,4 @@
+import csv
 import test_tabs { css, open_tab, wait }
 import ../page_helpers { add_labels, result_shown }
 
@@ -62,6 +63,19 @@ fn wordings_from(name: Str, content: Str) -> List<Text> {
 test "a CSV file of one column doesn't add its quotes to a label" {
   expect wordings_from("labels.csv", "locality\r\n\"Ashcombe, 3 mi N\"\r\nCold Ford\r\n")
     == ["Ashcombe, 3 mi N", "Cold Ford"]
+}
+
+test "a saved column gives back its wordings, with or without a heading" {
+  separator: csv.Separator = each(',', ';')
+  wordings: List<Text> = ["Ashcombe, 3 mi N", "Wyke; Newton", "\"The Gap\"", "Cold Ford"]
+  var writer = csv.Writer.for_programs(separator)
+  if each(true, false) { writer.write_row(["locality"]) }
+  for wording in wordings { writer.write_row([wording]) }
+  expect wordings_from("LABELS.CSV", writer.take_text()) == wordings
+}
+
+test "a file of plain lines keeps its own quotes" {
+  expect wordings_from("labels.txt", "\"Ashcombe, 3 mi N\"") == ["\"Ashcombe, 3 mi N\""]
 }
 
 test "removing a label shows the next, and the last leaves an invitation" {
