@@ -1,5 +1,6 @@
 // Reads pasted labels: either a table with a locality column, or one label on each line.
-import ./sheets { Problem, read_sheet }
+import csv
+import ./sheets { Problem, is_one_of, read_sheet }
 import ./specimens { Label }
 
 const wording_headings = "verbatimlocality|locality|description|label|wording"
@@ -18,6 +19,25 @@ pub fn read_labels(text: Str) -> Pasted {
   })
 
   Pasted { labels, is_table: true }
+}
+
+// The quotes in a CSV file of one column are the file's, but the same text pasted would keep them.
+// This gives such a file a quoted heading, which is how `read_labels` tells the two apart.
+pub fn from_csv_file(text: Str) -> Text {
+  if not text.has('"') { return text }
+
+  separators: List<csv.Separator> = [',', ';']
+  for separator in separators {
+    rows = csv.rows(text, separator) catch _ { continue }
+    if rows.is_empty() or rows.any(row => row.size != 1) { continue }
+
+    has_heading = is_one_of(rows[0][0], wording_headings)
+    var writer = csv.Writer.for_programs(',')
+    for row in rows[if has_heading { 1 } else { 0 }..] { writer.write_row(row) }
+    return "\"locality\"\r\n{writer.take_text()}"
+  }
+
+  text
 }
 
 // Commas and quotes are part of the wording here, so nothing is split at them.
@@ -45,6 +65,16 @@ test "a table gives numbers and dates too" {
     is_table: true,
   }
 }
+
+test "any wording comes back exactly from a CSV file of one column" (wording: Text) {
+  var writer = csv.Writer.for_programs(',')
+  for cell in ["locality", "Ashby, 3 mi N", wording] { writer.write_row([cell]) }
+  labels = read_labels(from_csv_file(writer.take_text())).labels
+  expect wording.is_blank() or labels.map(it => it.wording) == ["Ashby, 3 mi N", wording]
+}
+
+expect from_csv_file("id,locality\n1,\"a, b\"") == "id,locality\n1,\"a, b\""
+expect from_csv_file("id;locality\n\"1\";a") == "id;locality\n\"1\";a"
 
 expect read_labels("H-1\tAshby\nH-2\tNewton") fails Problem { .. }
 expect read_labels(" \n").labels == []

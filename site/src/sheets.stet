@@ -59,7 +59,7 @@ fn first_csv_row(text: Str, separator: csv.Separator) -> List<Text> {
   []
 }
 
-fn is_one_of(heading: Str, choices: Str) -> Bool {
+pub fn is_one_of(heading: Str, choices: Str) -> Bool {
   choices.split('|').list().has(heading_key(heading))
 }
 

@@ -4,7 +4,8 @@ import uploads
 import widgets/dialog
 
 // `found` counts what the text holds, and `existing` what the page has already. `problem` says why
-// the text can't be used. Submitting sends whether to replace what's there.
+// the text can't be used. Opening a CSV file sends its text, and submitting sends whether to replace
+// what's there.
 pub view PasteDialog(
   noun: Str,
   example: Str,
@@ -14,6 +15,7 @@ pub view PasteDialog(
   problem: Text?,
   starts_replacing: Bool,
   children: view(),
+  on.open_csv: Text,
   on.submit: Bool,
   on.close,
 ) {
@@ -24,14 +26,20 @@ pub view PasteDialog(
   action open_files(files: List<File>) {
     restart if running
 
-    opened = await Files.read_text(files.first() else return)
+    file = files.first() else return
+    opened = await Files.read_text(file)
     @file_problem = if opened is none {
       "That file isn't UTF-8 text. Save it as “CSV UTF-8”, or paste its cells."
     } else {
       ""
     }
 
-    if opened is some(content) { @text = content }
+    content = opened else return
+    if Files.name(file).lower_ascii().ends_with(".csv") {
+      await on.open_csv(content)
+    } else {
+      @text = content
+    }
   }
 
   <dialog.Dialog class="paste" aria-label="Add {noun}s" on.close={on.close()}>

@@ -1,5 +1,5 @@
 // The dialog that adds labels.
-import ../label_sheet { Pasted, read_labels }
+import ../label_sheet { Pasted, from_csv_file, read_labels }
 import ../state
 import ./paste_dialog { PasteDialog }
 
@@ -41,6 +41,7 @@ pub view LabelsDialog() {
       existing={state.specimens.size}
       problem={@attempt.1}
       starts_replacing={false}
+      on.open_csv={@text = from_csv_file(value)}
       on.submit={add(value)}
       on.close={@is_open = false}
     >

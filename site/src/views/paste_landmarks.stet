@@ -43,6 +43,7 @@ pub view PasteLandmarks() {
       existing={state.entries.size}
       problem={@attempt.1}
       starts_replacing={state.has_sample_landmarks}
+      on.open_csv={@text = value}
       on.submit={add(value)}
       on.close={@is_open = false}
     >
