@@ -36,3 +36,8 @@ test "a table that's written reads back the same" {
   ]
   expect read_landmarks(write_landmarks(entries)) == Pasted { entries, unused: [] }
 }
+
+test "a second column of other names isn't dropped without a word" {
+  pasted = read_landmarks("name,aliases,other names,lat,lon,radius\nSpa,Newton,Wells,1,1,1")
+  expect pasted.entries[0].other_names == "Wells" and pasted.unused == ["aliases"]
+}

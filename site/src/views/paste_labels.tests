@@ -30,6 +30,13 @@ test "a table is previewed, and can replace the labels that are there" {
   expect tab.is_visible("1 of 2 placed")
 }
 
+test "the preview says which columns of a table won't be kept" {
+  tab = open_tab("/")
+  tab.click("Add labels")
+  tab.type("Paste them here", "verbatimLocality\tlocality\tcounty\n\tNewton\tWyke")
+  expect tab.is_visible("These columns won't be used: locality and county.")
+}
+
 test "a broken table is refused, and what was typed outlasts the dialog" {
   tab = open_tab("/")
   tab.click("Add labels")
