@@ -41,3 +41,22 @@ test "a second column of other names isn't dropped without a word" {
   pasted = read_landmarks("name,aliases,other names,lat,lon,radius\nSpa,Newton,Wells,1,1,1")
   expect pasted.entries[0].other_names == "Wells" and pasted.unused == ["aliases"]
 }
+
+type Picks = List<u8> where it.size <= 6
+
+const more_headings = [
+  "place", "aliases", "variants", "kind", "type", "from", "since", "to", "until", "size",
+  "radiuskm", "latitude", "long", "notes",
+]
+
+// Each cell is a number of its own, which suits every field but the name.
+test "each column of a table is either read, or said to be unused" (picks: Picks) {
+  extra = picks.map(pick => Text(more_headings[Int(pick) % more_headings.size]))
+  headings = (extra + ["lat", "lon", "radius"]).sorted_by(heading => heading is "to" | "until")
+  cells = List.filled_by(headings.size, i => "{i + 11}")
+  pasted = read_landmarks("{headings.join(",")},name\n{cells.join(",")},Ashby")
+
+  written = write_landmarks(pasted.entries)
+  dropped = List.filled_by(headings.size, i => i).filter(i => not written.contains(cells[i]))
+  expect pasted.unused == dropped.map(i => headings[i])
+}
