@@ -7,7 +7,8 @@ const wording_headings = "verbatimlocality|locality|description|label|wording"
 const number_headings = "catalognumber|cataloguenumber|catalog|catalogue|number|no|id|specimen"
 const date_headings = "verbatimeventdate|eventdate|date|datecollected|collected|year"
 
-pub data Pasted { labels: List<Label>, is_table: Bool }
+// `unused` has the headings of any columns that weren't read.
+pub data Pasted { labels: List<Label>, is_table: Bool, unused: List<Text> = [] }
 
 pub fn read_labels(text: Str) -> Pasted {
   sheet = read_sheet(text, wording_headings)
@@ -18,7 +19,8 @@ pub fn read_labels(text: Str) -> Pasted {
     date: sheet.cell(row, date_headings),
   })
 
-  Pasted { labels, is_table: true }
+  unused = sheet.unused([number_headings, wording_headings, date_headings])
+  Pasted { labels, is_table: true, unused }
 }
 
 // The quotes in a CSV file of one column are the file's, but the same text pasted would keep them.

@@ -19,7 +19,7 @@ const radius_headings: List<(Text, Text)> = [
 const other_name_headings = "othernames|aliases|alias|alsoknownas|alsocalled|variants"
 const kind_headings = "kind|type|featuretype"
 
-// `unused` has the headings of any columns that weren't understood.
+// `unused` has the headings of any columns that weren't read.
 pub data Pasted { entries: List<Entry>, unused: List<Text> }
 
 // One bad row refuses the whole table, since a missing landmark could make a shared name look
@@ -39,12 +39,16 @@ pub fn read_landmarks(text: Str) -> Pasted {
     entries.push(entry)
   }
 
-  Pasted { entries, unused: sheet.headings.filter(heading => not is_known(heading)) }
+  radius = radius_column(sheet).0
+  fields: [Str] = [
+    name_headings, other_name_headings, kind_headings, latitude_headings, longitude_headings,
+    radius, first_year_headings, last_year_headings,
+  ]
+  Pasted { entries, unused: sheet.unused(fields) }
 }
 
 fn entry_in(sheet: Sheet, row: Row) -> Entry {
-  (headings, unit) =
-    radius_headings.first_where(it => sheet.column(it.0) is not none) else radius_headings[0]
+  (headings, unit) = radius_column(sheet)
   Entry {
     name: sheet.cell(row, name_headings),
     other_names: sheet.cell(row, other_name_headings),
@@ -57,19 +61,9 @@ fn entry_in(sheet: Sheet, row: Row) -> Entry {
   }
 }
 
-fn is_known(heading: Str) -> Bool {
-  groups = [
-    name_headings,
-    other_name_headings,
-    kind_headings,
-    latitude_headings,
-    longitude_headings,
-    first_year_headings,
-    last_year_headings,
-  ]
-  heading.is_empty()
-    or groups.any(group => group.split('|').list().has(heading))
-    or radius_headings.any(it => it.0.split('|').list().has(heading))
+// The headings that the sheet's radius is under, and their unit.
+fn radius_column(sheet: Sheet) -> (Text, Text) {
+  radius_headings.first_where(it => sheet.column(it.0) is not none) else radius_headings[0]
 }
 
 pub fn write_landmarks(entries: [Entry]) -> Text {

@@ -82,6 +82,13 @@ pub fn Sheet.column(self, choices: Str) -> Int? {
   none
 }
 
+// The headings of the columns that are left when one is taken for each of these fields.
+pub fn Sheet.unused(self, fields: [Str]) -> List<Text> {
+  taken = fields.filter_map(choices => @column(choices))
+  left = List.filled_by(@headings.size, i => i).filter(i => not taken.has(i))
+  left.map(i => @headings[i]).filter(heading => not heading.is_empty())
+}
+
 fn csv_rows(text: Str, separator: csv.Separator) -> List<Row> {
   repaired = csv.repair(text, separator, csv.Leniency { quotes: :allow_bare })
   var reader = csv.reader(repaired, separator), rows = List<Row>()

@@ -2,6 +2,7 @@
 import icons { Icon }
 import uploads
 import widgets/dialog
+import ../words { list_in_words }
 
 // `found` counts what the text holds, and `existing` what the page has already. `problem` says why
 // the text can't be used. Opening a CSV file sends its text, and submitting sends whether to replace
@@ -12,6 +13,7 @@ pub view PasteDialog(
   edit text: Text,
   found: Int,
   existing: Int,
+  unused: List<Text>,
   problem: Text?,
   starts_replacing: Bool,
   children: view(),
@@ -61,6 +63,12 @@ pub view PasteDialog(
           <p class="alert danger" role="alert">{@file_problem}</p>
         } else if problem is some(message) {
           <p class="alert danger" role="alert">{message}</p>
+        }
+
+        if not unused.is_empty() {
+          <p class="alert warning" role="status">
+            "These columns won't be used: {list_in_words(unused)}."
+          </p>
         }
 
         children()

@@ -39,6 +39,7 @@ pub view LabelsDialog() {
       text={edit @text}
       found={@attempt.0.labels.size}
       existing={state.specimens.size}
+      unused={@attempt.0.unused}
       problem={@attempt.1}
       starts_replacing={false}
       on.open_csv={@text = from_csv_file(value)}

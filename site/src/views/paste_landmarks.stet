@@ -2,7 +2,6 @@
 import icons { Icon }
 import ../landmark_sheet { Pasted, read_landmarks }
 import ../state
-import ../words { list_in_words }
 import ./paste_dialog { PasteDialog }
 
 const example = """
@@ -41,18 +40,13 @@ pub view PasteLandmarks() {
       text={edit @text}
       found={@attempt.0.entries.size}
       existing={state.entries.size}
+      unused={@attempt.0.unused}
       problem={@attempt.1}
       starts_replacing={state.has_sample_landmarks}
       on.open_csv={@text = value}
       on.submit={add(value)}
       on.close={@is_open = false}
     >
-      if not @attempt.0.unused.is_empty() {
-        <p class="alert warning" role="status">
-          "These columns won't be used: {list_in_words(@attempt.0.unused)}."
-        </p>
-      }
-
       <p class="muted">
         "Start with headings. It needs "
         <b>"name"</b> ", "
