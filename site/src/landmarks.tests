@@ -35,3 +35,7 @@ test "an entry that could give a wrong circle is refused" {
   )
   expect entry.landmark() fails Fault { .. }
 }
+
+test "degrees and minutes aren't run together into one number" {
+  expect Entry { ..mill, longitude: "0°07.5 W" }.landmark() fails Fault { .. }
+}
