@@ -39,3 +39,22 @@ test "an entry that could give a wrong circle is refused" {
 test "degrees and minutes aren't run together into one number" {
   expect Entry { ..mill, longitude: "0°07.5 W" }.landmark() fails Fault { .. }
 }
+
+type Whole = Int where 0 <= it <= 17
+type Minutes = Int where 1 <= it < 60
+
+test "a longitude with minutes is refused or read rightly, however it's marked" (
+  degrees: Whole,
+  minutes: Minutes,
+) {
+  for between in ["°", "° ", " ", ":", "-", "d", "º"] {
+    for after in ["", "'", "′", " E", "' E", ".0", "°"] {
+      entry = Entry { ..mill, longitude: "{degrees}{between}{minutes}{after}" }
+      landmark = entry.landmark() catch _ { continue }
+      expect landmark.site.position.longitude.is_near(F64(degrees) + F64(minutes) / 60.0, 1e-9)
+    }
+  }
+
+  longitude = each("{degrees}.5°", "{degrees}°.5", "{degrees}.5 ° E", "{degrees},5°E")
+  expect Entry { ..mill, longitude }.landmark().site.position.longitude == F64(degrees) + 0.5
+}
