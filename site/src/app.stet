@@ -43,6 +43,12 @@ view Page() {
       </p>
     }
 
+    if state.has_unusable_landmarks {
+      <p class="alert warning" role="alert">
+        "A saved landmark can't be read, and isn't used. Mend it under Landmarks before you export."
+      </p>
+    }
+
     <main class="desk">
       <Panes panes={columns}>
         view pane(index) {

@@ -142,6 +142,21 @@ test "saved data that's damaged is reported" {
   expect tab.has_text(css(".alert"), "can't be read")
 }
 
+test "a saved landmark that can't be read is reported until it's mended" {
+  tab = open_tab("/")
+  add_labels(tab, "Cold Ford")
+  saved = tab.stored(:local, "collection") else panic("it was saved")
+  tab.store(:local, "collection", saved.replace("-2.9821", "2°58.9 W"))
+  tab.reload()
+  expect tab.has_text(css(".alert"), "A saved landmark can't be read")
+
+  tab.click("Landmarks")
+  tab.click("Change Cold Ford")
+  tab.type("Longitude", "2.9821° W")
+  tab.click("Save")
+  expect tab.count(css(".alert")) == 0
+}
+
 test "a clause has the same ink on the label, in the plot and in the reasoning" {
   tab = open_tab("/")
   tab.click("Show H-108")

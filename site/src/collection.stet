@@ -84,7 +84,8 @@ pub fn Collection.replace_landmark(edit self, before: Entry?, after: Entry?) {
   if after is some(entry) { @landmarks.insert(at, entry) }
 }
 
-// The page takes no entry that has a fault, so only saved data that was changed by hand has one.
+// The page takes no entry that has a fault, but an earlier version may have saved one. It warns of
+// those.
 pub fn landmarks_in(entries: [Entry]) -> List<Landmark> {
   entries.filter_map(entry => entry.landmark() catch _ { none })
 }

@@ -59,16 +59,16 @@ pub fn Entry.landmark(self) -> Landmark {
 // `slip` is half of the last decimal place.
 data Degrees { value: F64, slip: F64 }
 
-// Reads "-72.35", "72,35" or "72.35° W".
+// Reads "-72.35", "72,35", "72.35° W" or "72°.35". What follows the sign in "72°35" may be minutes.
 fn read_degrees(typed: Str, positive: Str, negative: Str, most: F64) -> Degrees? {
-  text = typed.lower_ascii().replace("°", "").replace("−", "-").replace(",", ".").trim()
+  text = typed.lower_ascii().replace("−", "-").replace(",", ".").replace("°.", ".").trim()
   signed = if text.strip_suffix(negative) is some(rest) {
     "-{rest}"
   } else {
     Text(text.trim_suffix(positive))
   }
 
-  number = signed.trim()
+  number = signed.trim().trim_suffix("°").trim()
   if not number.bytes.all(byte => byte is '0'..='9' | '.' | '-' | '+') { return none }
 
   value = try number.to_float()

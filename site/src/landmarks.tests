@@ -43,15 +43,11 @@ test "degrees and minutes aren't run together into one number" {
 type Whole = Int where 0 <= it <= 17
 type Minutes = Int where 1 <= it < 60
 
-test "a longitude with minutes is refused or read rightly, however it's marked" (
-  degrees: Whole,
-  minutes: Minutes,
-) {
+test "a longitude with minutes is refused, however it's marked" (degrees: Whole, minutes: Minutes) {
   for between in ["°", "° ", " ", ":", "-", "d", "º"] {
     for after in ["", "'", "′", " E", "' E", ".0", "°"] {
       entry = Entry { ..mill, longitude: "{degrees}{between}{minutes}{after}" }
-      landmark = entry.landmark() catch _ { continue }
-      expect landmark.site.position.longitude.is_near(F64(degrees) + F64(minutes) / 60.0, 1e-9)
+      expect entry.landmark() fails Fault { .. }
     }
   }
 

@@ -33,6 +33,7 @@ pub live has_sample_labels = @specimens.any(
 )
 
 pub live known_landmarks = landmarks_in(@entries)
+pub live has_unusable_landmarks = @known_landmarks.size < @entries.size
 pub live places = Gazetteer(@known_landmarks)
 
 var selected_id = 0
