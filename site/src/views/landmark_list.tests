@@ -42,14 +42,7 @@ test "a half-filled form says what's missing, and saves nothing" {
 
 test "a new landmark is used at once, and can be removed" {
   tab = open_landmarks()
-  tab.click("New landmark")
-  for (field, text) in [
-    ("Name", "Stone Mill"), ("Latitude", "52.4"), ("Longitude", "-2.8"), ("Radius", "40"),
-  ] {
-    tab.type(field, text)
-  }
-
-  tab.click("Save")
+  add_by_form(tab, "Stone Mill")
   expect result_shown(tab) == "Ambiguous"
   tab.click("Change Stone Mill")
   tab.click("Remove")
@@ -86,4 +79,31 @@ test "clearing the sample keeps the curator's own labels" {
   expect not tab.is_visible("Clear the sample")
   tab.click("Landmarks")
   expect tab.is_visible("There are no landmarks yet. Paste a table of them.")
+}
+
+fn add_by_form(tab: BrowserTab, name: Str) {
+  tab.click("New landmark")
+  for (field, text) in [
+    ("Name", name),
+    ("Latitude", "52.4"),
+    ("Longitude", "-2.8"),
+    ("Radius", "40"),
+  ] {
+    tab.type(field, text)
+  }
+
+  tab.click("Save")
+}
+
+fn add_by_pasting(tab: BrowserTab, name: Str) {
+  tab.click("Paste landmarks")
+  tab.type("Paste them here", "name,lat,lon,radius\n{name},10.0,20.0,100")
+  tab.click("Add 1 landmark")
+}
+
+test "pasting a table keeps a landmark that the curator added beside the sample's" {
+  tab = open_landmarks()
+  add_by_form(tab, "Stone Mill")
+  add_by_pasting(tab, "Old Mill")
+  expect tab.texts(css(".landmarks .wording")).has("Stone Mill")
 }
