@@ -107,3 +107,25 @@ test "pasting a table keeps a landmark that the curator added beside the sample'
   add_by_pasting(tab, "Old Mill")
   expect tab.texts(css(".landmarks .wording")).has("Stone Mill")
 }
+
+type Step = by_form | by_pasting | clear_sample | reload
+type Steps = List<Step> where it.size <= 4
+
+test "no landmark of the curator's goes unless they ask for that" (steps: Steps) {
+  tab = open_landmarks()
+  var own = List<Text>()
+  for i, step in steps {
+    match step {
+      :by_form => add_by_form(tab, "Own {i}")
+      :by_pasting => add_by_pasting(tab, "Own {i}")
+      :clear_sample => if tab.is_visible("Clear the sample") { tab.click("Clear the sample") }
+      :reload => {
+        tab.reload()
+        tab.click("Landmarks")
+      }
+    }
+
+    if step is :by_form | :by_pasting { own.push("Own {i}") }
+    expect tab.texts(css(".landmarks .wording")).filter(name => name.starts_with("Own")) == own
+  }
+}
