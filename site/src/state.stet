@@ -27,6 +27,7 @@ pub live specimens = @saved.value.specimens
 pub live entries = @saved.value.landmarks
 pub live assumed = @trial else @saved.value.assumed
 pub live has_sample_landmarks = @entries.any(entry => sample.landmarks.has(entry))
+pub live has_own_landmarks = @entries.any(entry => not sample.landmarks.has(entry))
 
 pub live has_sample_labels = @specimens.any(
   mine => sample.specimens.any(it => it.label() == mine.label() and it.id == mine.id)

@@ -33,7 +33,8 @@ pub view PasteLandmarks() {
     <Icon name={icons.clipboard_paste}/>"Paste"
   </button>
   if @is_open {
-    // The invented landmarks would make a curator's own names ambiguous, so they go unless kept.
+    // The invented landmarks would make a curator's own names ambiguous, so they go unless that would
+    // take any others with them.
     <PasteDialog
       noun="landmark"
       example={example}
@@ -42,7 +43,7 @@ pub view PasteLandmarks() {
       existing={state.entries.size}
       unused={@attempt.0.unused}
       problem={@attempt.1}
-      starts_replacing={state.has_sample_landmarks}
+      starts_replacing={state.has_sample_landmarks and not state.has_own_landmarks}
       on.open_csv={@text = value}
       on.submit={add(value)}
       on.close={@is_open = false}
