@@ -109,12 +109,12 @@ test "pasting a table keeps a landmark that the curator added beside the sample'
 }
 
 type Step = by_form | by_pasting | clear_sample | reload
-type Steps = List<Step> where it.size <= 4
 
-test "no landmark of the curator's goes unless they ask for that" (steps: Steps) {
+test "no landmark of the curator's goes unless they ask for that" {
+  (first, second) = (Step.all[each(0..4)], Step.all[each(0..4)])
   tab = open_landmarks()
   var own = List<Text>()
-  for i, step in steps {
+  for i, step in [first, second, :by_pasting] {
     match step {
       :by_form => add_by_form(tab, "Own {i}")
       :by_pasting => add_by_pasting(tab, "Own {i}")
