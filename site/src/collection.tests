@@ -36,3 +36,11 @@ test "a landmark is added, changed in its place and removed" {
   collection.replace_landmark(c, none)
   expect collection.landmarks == [b]
 }
+
+test "clearing another collection's labels keeps a different label that has the same id" {
+  var mine = Collection(), other = Collection()
+  mine.add_labels([Label { wording: "a" }, Label { wording: "b" }])
+  other.add_labels([Label { wording: "a" }, Label { wording: "c" }])
+  mine.remove_all_of(other)
+  expect mine.specimens.map(it => it.wording) == ["b"]
+}

@@ -89,3 +89,40 @@ test "any label can be explained and drawn, under any assumptions" (
   expect scene.focus.size().is_finite()
     and (scene.circle is none) == (finding.georeference() is none)
 }
+
+type Latitude = Int where -90 <= it <= 90
+type Longitude = Int where -180 <= it <= 180
+
+// From a few metres to half the way round the Earth.
+type Magnitude = Int where 0 <= it <= 7
+
+type Rows = List<(Latitude, Longitude, Magnitude)> where 3 <= it.size <= 4
+type Clauses = List<(u8, u8, Magnitude)> where 1 <= it.size <= 3
+
+const clause_forms = [
+  "@", "near @", "# N of @", "# from @", "between @ and B", "midway between A and @", "top of @",
+  "# from @ toward C", "# S and # W of @", "within # of @", "north of @",
+]
+
+test "a label is explained and drawn wherever its landmarks are, and however large" (
+  rows: Rows,
+  clauses: Clauses,
+  assumed: Assumptions,
+) {
+  var table = "name,kind,lat,lon,size"
+  for i, (latitude, longitude, size) in rows {
+    table.add("\n{["A", "B", "C", "C"][i]},town,{latitude},{longitude},{2 * 10.pow(size)}")
+  }
+
+  phrases = clauses.map(((form, name, length)) => {
+    clause_forms[Int(form) % clause_forms.size]
+      .replace("@", ["A", "B", "C", "the town"][Int(name) % 4])
+      .replace("#", "{10.pow(length)} metres")
+  })
+
+  specimen = Specimen(1, Label { wording: phrases.join(", ") })
+  finding = examine(specimen, gazetteer_of(table), assumed)
+  scene = scene_of(finding, read_landmarks(table).entries.map(entry => entry.landmark()))
+  expect finding.status() != :unread and reasoning(specimen, finding).last()?.title == "Result"
+  expect (scene?.circle is not none) == (finding.status() == :placed)
+}
