@@ -131,6 +131,7 @@ test "a date whose years take in both mills doesn't choose between them" {
     ("the mill", "1866-67-68"),
     ("the mill", "1866-69 (June)"),
     ("the mill, 1854", "1890?"),
+    ("the mill", "28 Dec - 3 Jan 1903"),
   )
   finding = examine(Specimen(1, Label { wording, date }), valley, sample.assumed)
   expect (wording, date, finding.status()) == (wording, date, :ambiguous)
