@@ -228,6 +228,25 @@ test "no year that a label gives is ruled out, however its dates are written" (
   }
 }
 
+type Month = Int where 0 <= it < 12
+
+const month_names = "Jan Feb Mar Apr May June July Aug Sept Oct Nov Dec".words().list()
+
+test "a run of months keeps both of its years, though only one is written" (
+  from: Month,
+  to: Month,
+) {
+  (first, last) = (month_names[from], month_names[to])
+  for date in ["28 {first} - 3 {last} 1850", "{first}-{last} 1850", "{first} 28 - {last} 3, 1850"] {
+    for year in [1850, if from > to { 1849 } else { 1850 }] {
+      expect_kept(year, date, "")
+      expect_kept(year, "", date)
+    }
+
+    if from <= to { expect finding_for("the mill, {date}").status() == :placed }
+  }
+}
+
 test "a word before a date widens it, however the date is written" (year: LateYear) {
   for pattern in full_dates {
     for (word, off) in [("before", -30), ("after", 30), ("about", -10), ("c.", 10)] {
