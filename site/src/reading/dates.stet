@@ -28,6 +28,7 @@ pub fn years_in(tokens: [Token]) -> Years? {
   words = tokens.map(token => token.text)
   if has_stray_s(words) { return none }
   years = words.flat_map(word => years_written_in(word))
+  if years.size == 1 and crosses_new_year(tokens) { return none }
   (first, last) = (try years.min(), max(try years.max(), shortened_end(words) else 0))
 
   // The 1880s are ten years, but the 1800s may be a hundred.
@@ -56,6 +57,12 @@ pub fn is_day_of_year(tokens: [Token]) -> Bool {
 }
 
 pub fn has_month(tokens: [Token]) -> Bool { tokens.any(token => is_month(token.text)) }
+
+// Whether the months go backward, as in "28 Dec - 3 Jan", so that they aren't all in one year.
+pub fn crosses_new_year(tokens: [Token]) -> Bool {
+  numbers = tokens.filter_map(token => month_of(token.text) else roman_months.find(token.text))
+  numbers != numbers.sorted()
+}
 
 // The numbers in a date that can only be a year or the end of one, as 87 is in "12/6/87". They say
 // something even if the date can't be read.
@@ -95,8 +102,10 @@ fn is_part_of_date(token: Token) -> Bool {
     or other_words.has(word)
 }
 
-fn is_month(word: Str) -> Bool {
-  word.size >= 3 and months.any(month => month.starts_with(word))
+fn is_month(word: Str) -> Bool { month_of(word) is not none }
+
+fn month_of(word: Str) -> Int? {
+  if word.size >= 3 { months.find_where(month => month.starts_with(word)) } else { none }
 }
 
 type CollectingYear = Year where 1500 <= it <= 2199

@@ -5,7 +5,7 @@ import ../years { Years }
 import ./asides { read_aside }
 import ./clauses { Clause, Relation, Route, read_clause, read_measure, read_name, read_route }
 import ./cursor { Cursor }
-import ./dates { clues_in, has_month, is_day_of_year, years_in }
+import ./dates { clues_in, crosses_new_year, has_month, is_day_of_year, years_in }
 import ./tokens { Token, tokens_of }
 
 pub type Role = clause(Size) | date | route | aside | unread
@@ -208,7 +208,9 @@ fn read_trailing_relation(edit cursor: Cursor) -> (Relation, Route)? {
 
 fn Parser.read_date(edit self, edit cursor: Cursor) -> Bool {
   phrase = cursor.phrase()
-  if years_in(phrase) is none and is_day_of_year(phrase) {
+  if years_in(phrase) is none
+      and is_day_of_year(phrase)
+      and not crosses_new_year(cursor.two_phrases()) {
     @parsed.year_clues += clues_in(phrase)
     cursor.at += phrase.size
     return true
