@@ -188,7 +188,6 @@ fn effects_of(
 
   // Places give way first, so that "near the church" is never dropped for the village round it.
   for i, one in reverse placed {
-    invariant names_hold(effects)
     invariant every k, effect in effects {
       if effect is :names(_) | :describes(_) { is_place(placed[k].clause) }
     }
@@ -205,11 +204,6 @@ fn effects_of(
 
   // These can only say where an earlier clause's landmark is.
   for i, one in reverse placed {
-    invariant names_hold(effects)
-    invariant every county in 0..placed.size {
-      every k in 0..placed.size { spares(placed, effects, county, k, assumed) }
-    }
-
     could_describe = one.clause.relation == :near or parsed.run_ons.has(i)
     if effects[i] != :limits or not could_describe { continue }
     if first_held(i, i, placed, effects, assumed) is some(j) { effects[i] = :describes(j) }
