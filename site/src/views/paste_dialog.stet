@@ -5,8 +5,8 @@ import widgets/dialog
 import ../words { list_in_words }
 
 // `found` counts what the text holds, and `existing` what the page has already. `problem` says why
-// the text can't be used. Opening a CSV file sends its text, and submitting sends whether to replace
-// what's there.
+// the text can't be used. Opening a CSV file sends its text, and submitting sends whether to
+// replace what's there.
 pub view PasteDialog(
   noun: Str,
   example: Str,

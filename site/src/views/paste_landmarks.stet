@@ -33,8 +33,8 @@ pub view PasteLandmarks() {
     <Icon name={icons.clipboard_paste}/>"Paste"
   </button>
   if @is_open {
-    // The invented landmarks would make a curator's own names ambiguous, so they go unless that would
-    // take any others with them.
+    // The invented landmarks would make a curator's own names ambiguous, so they go unless that
+    // would take any others with them.
     <PasteDialog
       noun="landmark"
       example={example}
