@@ -147,3 +147,11 @@ test "a parish doesn't take the place of “near” a hamlet in it" {
   found = examine(specimen, valley, Assumptions { near_metres: 3000 }).georeference()
   expect found?.radius == 3257 and found?.center.latitude == 52.3575
 }
+
+test "a landmark isn't taken for a collector, though a collector may share a word with one" {
+  expect finding_for("Ashcombe, coll. Gallows Wood").status() == :unread
+  expect finding_for("Ashcombe, leg. Raven Hill").status() == :unread
+  for collector in ["coll. E. Newton", "Coll. E. Marsh", "coll. Wood"] {
+    expect finding_for("Ashcombe, {collector}").georeference()?.radius == 607
+  }
+}
