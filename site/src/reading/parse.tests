@@ -200,3 +200,24 @@ test "an offset that follows names is only read if there's just one since the la
   wording = "{if has_heading { "in Adams: " } else { "" }}{names.join(", ")}, 1 mi N"
   expect (wording, has_unread(wording)) == (wording, names.size > 1)
 }
+
+type NamePicks = List<u8> where 1 <= it.size <= 3
+
+fn capitalized_name(picks: NamePicks) -> Text {
+  words = ["Yonder", "Fields", "Marsh", "Wood", "E.", "St.", "John's"]
+  picks.map(pick => words[Int(pick) % words.size]).join(" ")
+}
+
+test "a collector is passed over unless the whole name is one of a landmark's" (
+  names: (NamePicks, NamePicks, NamePicks),
+) {
+  (name, other_name) = (capitalized_name(names.0), capitalized_name(names.1))
+  table = gazetteer_of("name,other names,lat,lon,size\nAshby,,0,0,500\n{name},{other_name},1,1,10")
+  for opening in ["coll.", "leg.", "legit", "collector", "collected by"] {
+    for words in [name, other_name, capitalized_name(names.2), "J. {name}", "{name} Smith"] {
+      wording = "Ashby, {opening} {words}, 1887"
+      role: Role = if words == name or words == other_name { :unread } else { :aside }
+      expect (wording, parse(wording, [], table).parts[1].role) == (wording, role)
+    }
+  }
+}
