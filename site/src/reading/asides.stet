@@ -1,6 +1,8 @@
 // Reads the parts of a label that are known not to move the place: habitat, height and collector.
 // Only listed words count, because an unknown one, such as "upstream", may change everything.
 import unicode
+import ../gazetteer { Gazetteer }
+import ./clauses { read_name }
 import ./compass { read_direction }
 import ./cursor { Cursor }
 import ./distances { read_distance }
@@ -32,8 +34,8 @@ const placing_words = Set.of(
 // A height under this many feet or metres could as well be a distance, as "3 m." often is.
 const least_bare_height = 50.0
 
-pub fn read_aside(edit cursor: Cursor, follows_name: Bool) -> Bool {
-  read_height(edit cursor) or read_collector(edit cursor) or read_habitat(edit cursor, follows_name)
+pub fn read_aside(edit cursor: Cursor, follows_name: Bool, gazetteer: Gazetteer) -> Bool {
+  read_height(edit cursor) or read_collector(edit cursor, gazetteer) or read_habitat(edit cursor, follows_name)
 }
 
 // Straight after a name it takes a word like "in", since Ashby Woods isn't Ashby.
@@ -66,10 +68,10 @@ fn read_height(edit cursor: Cursor) -> Bool {
 }
 
 // "Coll. J. Smith" runs to the end of its phrase, as long as each word could be part of a name.
-fn read_collector(edit cursor: Cursor) -> Bool {
+fn read_collector(edit cursor: Cursor, gazetteer: Gazetteer) -> Bool {
   var ahead = cursor
   if not ahead.accept_any("collected by|collector|coll|legit|leg") { return false }
-  if ahead.is_at_phrase_end() { return false }
+  if ahead.is_at_phrase_end() or is_landmark_name(ahead.phrase(), gazetteer) { return false }
 
   var follows_initial = false
   while not ahead.is_at_phrase_end() {
@@ -80,6 +82,12 @@ fn read_collector(edit cursor: Cursor) -> Bool {
 
   cursor = ahead
   true
+}
+
+// A kind isn't enough, since Wood and Marsh are people too.
+fn is_landmark_name(tokens: [Token], gazetteer: Gazetteer) -> Bool {
+  var cursor = Cursor { tokens }
+  read_name(edit cursor, gazetteer)?.is_proper == true and cursor.is_at_phrase_end()
 }
 
 // A capital alone doesn't make a name, since a whole label may be typed with them.

@@ -149,7 +149,7 @@ fn Parser.read_item(
   if @read_trailer(edit cursor) is some(role) { return role }
   if @read_date(edit cursor) { return :date }
   if @read_any_route(edit cursor, gazetteer) { return :route }
-  if read_aside(edit cursor, follows_clause) { :aside } else { none }
+  if read_aside(edit cursor, follows_clause, gazetteer) { :aside } else { none }
 }
 
 // "N of Ashby and E of Newton" is one place, but "near Ashby and near Newton" may be two.
