@@ -155,3 +155,15 @@ test "a landmark isn't taken for a collector, though a collector may share a wor
     expect finding_for("Ashcombe, {collector}").georeference()?.radius == 607
   }
 }
+
+fn unread_in(wording: Str) -> List<Text> {
+  finding_for(wording).question.parsed.unread_phrases(wording)
+}
+
+test "a way that leads off isn't taken for the way that another distance was measured" {
+  expect unread_in("Ashcombe, up the river, within 10 miles of Fernley") == ["up the river"]
+  expect unread_in("Wyke, up the river, 1 mile from Newton") == ["up the river"]
+  for wording in ["1 mile from Ashcombe, up the river", "up the river, 1 mile from Ashcombe"] {
+    expect finding_for(wording).georeference()?.radius == 3263
+  }
+}
