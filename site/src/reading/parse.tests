@@ -221,3 +221,43 @@ test "a collector is passed over unless the whole name is one of a landmark's" (
     }
   }
 }
+
+// Each kind of clause, and whether it has a distance.
+const clause_forms = [
+  ("Ashby", false),
+  ("north end of Ashby", false),
+  ("near Ashby", false),
+  ("north of Ashby", false),
+  ("just E of Ashby", false),
+  ("between Ashby and Adams", false),
+  ("midway between Ashby and Adams", false),
+  ("within 2 mi of Adams", true),
+  ("2 mi from Adams", true),
+  ("2 mi N of Adams", true),
+  ("2 mi N and 1 mi E of Adams", true),
+  ("2 mi from Adams toward Ashby", true),
+]
+
+test "a way that leads off is unread just if the last clause before it has no distance" (
+  picks: Picks,
+) {
+  before = picks.map(pick => clause_forms[Int(pick) % clause_forms.size])
+  leads_off = before.last()?.1 == false
+  for between in ["", "in damp woods, 1887, "] {
+    opening = before.map(it => "{it.0}, ").join("") + between
+    for way in ["up the river", "Down stream", "along the road to Newton"] {
+      wording = "{opening}{way}, 9 mi from Wessex"
+      unread = parse(wording, [], equator).unread_phrases(wording).join("|")
+      expect (wording, unread) == (wording, if leads_off { way } else { "" })
+    }
+
+    for way in ["by road,", "on the road to Newton,", "up the river"] {
+      expect not has_unread("{opening}{way} 9 mi from Wessex")
+    }
+  }
+}
+
+test "a way between a name and its offset is the way that was measured" {
+  expect marked("Ashby, up the river, 3 mi N")
+    == ["clause 0: Ashby", "route: up the river", "clause 0: 3 mi N"]
+}
