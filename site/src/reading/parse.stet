@@ -81,6 +81,9 @@ data Parser {
 
 fn parse_tokens(tokens: [Token], gazetteer: Gazetteer) -> Parsed {
   var parser = Parser {}, cursor = Cursor { tokens }, parts = List<Part>()
+
+  // The positions of each part that may lead off, and of the last clause before it.
+  var ways_off = List<(Size, Size)>()
   while cursor.rest().first() is some(first) {
     if first.kind == :pause {
       if first.text == ":" and not parser.could_trail(cursor) { parser.places = 0 }
@@ -90,6 +93,11 @@ fn parse_tokens(tokens: [Token], gazetteer: Gazetteer) -> Parsed {
 
     var attempt = copy parser, ahead = cursor
     if attempt.read_phrase(edit ahead, gazetteer) is some(found) {
+      clauses = parser.parsed.clauses.size
+      if clauses > 0 and may_lead_off(first, found) {
+        ways_off += List.filled_by(found.size, i => (parts.size + i, clauses - 1))
+      }
+
       parts += found
       (parser, cursor) = (attempt, ahead)
     } else {
@@ -109,7 +117,20 @@ fn parse_tokens(tokens: [Token], gazetteer: Gazetteer) -> Parsed {
     if has_no_measure and part.role == :route { part.role = :unread }
   }
 
+  // So it does after a clause with no distance. That's only known now, since an offset may trail.
+  for (part, clause) in ways_off {
+    if not has_distance(parser.parsed.clauses[clause]) { parts[part].role = :unread }
+  }
+
   Parsed { ..parser.parsed, parts }
+}
+
+fn may_lead_off(first: Token, phrase: [Part]) -> Bool {
+  first.text is "up" | "down" | "along" and phrase.all(part => part.role == :route)
+}
+
+fn has_distance(clause: Clause) -> Bool {
+  clause.relation is :within(_) | :away(_) | :offset(_) | :square(_, _) | :toward(_)
 }
 
 fn Parser.read_phrase(edit self, edit cursor: Cursor, gazetteer: Gazetteer) -> List<Part>? {
