@@ -1,8 +1,9 @@
 import ./assumptions { Assumptions }
 import ./collection { landmarks_in }
-import ./exporting { record_of }
+import ./exporting { Record, record_of }
 import ./gazetteer { Gazetteer }
 import ./georeference { Finding, Status, examine }
+import ./helpers { gazetteer_of }
 import ./specimens { Label, Specimen }
 
 const valley = Gazetteer(landmarks_in(sample.landmarks))
@@ -166,4 +167,27 @@ test "a way that leads off isn't taken for the way that another distance was mea
   for wording in ["1 mile from Ashcombe, up the river", "up the river, 1 mile from Ashcombe"] {
     expect finding_for(wording).georeference()?.radius == 3263
   }
+}
+
+fn record_with(rows: [Str], wording: Str) -> Record {
+  specimen = Specimen(1, Label { wording })
+  table = gazetteer_of("{landmark_table}\n{rows.join("\n")}")
+  record_of(specimen, examine(specimen, table, sample.assumed))
+}
+
+const misleading_rows = [
+  "Castle Combe,,village,51.4930,-2.2290,400 m,,",
+  "Church Stretton,,town,52.5380,-2.8080,900 m,,",
+  "Old Bridge,,,52.2500,-2.9000,30 m,,",
+]
+
+test "a landmark of another kind is never the answer for a word in its name" {
+  record = record_with(misleading_rows, each("Near the castle", "the church, near Church Stretton"))
+  expect record.status == "Nothing fits" and record.coordinate_uncertainty_in_meters is none
+  expect record.decimal_latitude is none and record.decimal_longitude is none
+}
+
+test "a landmark of another kind is still a rival, and one with no kind may be the answer" {
+  expect record_with(misleading_rows, "Near the church").status == "Ambiguous"
+  expect record_with(misleading_rows, "near the bridge").coordinate_uncertainty_in_meters == 1537
 }
