@@ -180,17 +180,24 @@ test "the far edge of a large and distant landmark is held" (
   )
 }
 
-// The ways that a row can answer to "the mill", and one way that it doesn't.
-table Naming        | cells: Str {
-  by_name           | "Old Mill,,"
-  by_first_word     | "Mill of Tuck,,"
-  by_bracketed_name | "Old Mill (ruin),,"
-  by_other_name     | "Tucks,Tuck's; New Mill,"
-  by_kind           | "Tucks,,mill"
-  by_part_of_kind   | "Tucks,,corn mill"
-  by_compound       | "Tucks Windmill,,"
-  by_middle_word    | "Old Mills No. 2,,"
-  not_at_all        | "Mill Pond,,"
+// The ways that a row can answer to "the mill", and one way that it doesn't. It's a guess if the
+// row gives another kind, unless "the mill" is the whole of its name.
+table Naming        | cells: Str                | is_guess: Bool {
+  by_name           | "Old Mill,,"              | false
+  by_first_word     | "Mill of Tuck,,"          | false
+  by_bracketed_name | "Old Mill (ruin),,"       | false
+  by_other_name     | "Tucks,Tuck's; New Mill," | false
+  by_kind           | "Tucks,,mill"             | false
+  by_part_of_kind   | "Tucks,,corn mill"        | false
+  by_compound       | "Tucks Windmill,,"        | false
+  by_middle_word    | "Old Mills No. 2,,"       | false
+  by_name_and_kind  | "Old Mill,,sawmills"      | false
+  by_whole_name     | "The Mill,,inn"           | false
+  as_an_inn         | "The Old Mill,,inn"       | true
+  as_a_farm         | "Tucks,New Mills,farm"    | true
+  as_a_village      | "Mill,,village"           | true
+  as_a_pond         | "Old Mill,,mill pond"     | true
+  not_at_all        | "Mill Pond,,"             | false
 }
 
 type Decade = Int where 180 <= it <= 184
@@ -239,8 +246,24 @@ test "a shared name is settled just when the date and the other clause leave one
     date: collected.map(it => "{it}") else "after 1700",
   )
   sites = Set.of(left.map(mill => (mill.kilometres, mill.is_west))).size
-  expect finding.status() == [Status.no_fit, :placed, :ambiguous][min(sites, 2)]
+  if_alone: Status = if left.all(mill => mill.naming.is_guess) { :no_fit } else { :placed }
+  expect finding.status() == [Status.no_fit, if_alone, :ambiguous][min(sites, 2)]
   if finding.georeference() is some(found) {
     expect found.center.offset_to(left[0].position()).length() <= 1100.0 and found.radius <= 1102
+  }
+}
+
+test "a place is only the mill in the years when it isn't a guess" {
+  (early, late) = (each(Naming.all), each(Naming.all))
+  spot = Position { latitude: 40.0, longitude: 0.0 }
+  table = "name,other names,kind,lat,lon,size,from,to\nLost Mill,,,41,0,100,1600,1600"
+    + "{row(early.cells, spot, 100)},1800,1850{row(late.cells, spot, 100)},1851,1900"
+  for (date, namings) in [
+    ("1820", [early, early]),
+    ("1880", [late, late]),
+    ("1820-1880", [early, late]),
+  ] {
+    is_placed = finding_for("near the mill", table, exact, date: date).status() == :placed
+    expect (date, is_placed) == (date, namings.any(it => it != :not_at_all and not it.is_guess))
   }
 }
