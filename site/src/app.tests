@@ -174,3 +174,19 @@ test "a name that only says which landmark is meant has no region, and the reaso
   expect tab.count(css(".region")) == 1 and tab.count(css(".region.ink-1")) == 1
   expect tab.texts(css(".chosen text")) == ["Ashcombe"]
 }
+
+// Blackmere is a lake, and is also called Black Mere.
+test "a kind that's only guessed has no area, and the reasoning says why" {
+  tab = open_tab("/")
+  add_labels(tab, "near the mere")
+  expect result_shown(tab) == "Nothing fits"
+  expect tab.texts(css(".why")) == [
+    "The only choice that's left is a guess from a landmark's name, and the table says that it's of another kind.",
+  ]
+  expect tab.texts(css(".reasoning .ink-0 p"))[1..3] == [
+    "It could be Blackmere.",
+    "But the table gives another kind for Blackmere, and a word in a name isn't enough to place a label.",
+  ]
+  expect tab.count(css(".possible-area")) == 0 and tab.count(css(".reported")) == 0
+  expect tab.texts(css(".possible text")) == ["Blackmere?"]
+}

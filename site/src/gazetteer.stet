@@ -35,10 +35,19 @@ table written_out(word: Str) -> Literal? {
 
 // One place that a name could mean. Rows with the same position and size are the same place, and
 // `periods` has the years of each such row that goes by the name.
-pub data Candidate { name: Text, site: Site, periods: List<Years> }
+//
+// `is_named` is whether the words are the whole of one of its names. If they're read as a kind,
+// it's only a guess outside its `sure_periods`, as Castle Combe is for "the castle".
+pub data Candidate {
+  name: Text,
+  site: Site,
+  periods: List<Years>,
+  is_named: Bool,
+  sure_periods: List<Years>,
+}
 
 // `size` is how many tokens the name took up. A name is proper unless it's only a kind of landmark.
-pub data Match { size: Size, is_proper: Bool, candidates: List<Candidate> }
+pub data Match { size: Size, is_proper: Bool, is_kind: Bool, candidates: List<Candidate> }
 
 // Words may be both a name and a kind, as "The Mill" is.
 data Listing { is_proper: Bool = false, is_kind: Bool = false, candidates: List<Candidate> = [] }
@@ -51,15 +60,15 @@ pub fn Gazetteer.new(landmarks: [Landmark]) -> Gazetteer {
 
   var gazetteer = Gazetteer {}
   for at, landmark in landmarks {
-    gazetteer.list(key_of(landmark.kind), landmark, is_proper: false)
-    gazetteer.list_name(key_of(landmark.name), landmark)
+    gazetteer.list(key_of(landmark.kind), landmark, is_stated: true)
+    gazetteer.list_name(landmark.name, landmark)
     for i, name in landmark.other_names {
       invariant every done in landmarks[..at] { gazetteer.knows(done) }
       invariant gazetteer.answers_to(landmark.kind, landmark)
         and gazetteer.answers_to(landmark.name, landmark)
       invariant every done in landmark.other_names[..i] { gazetteer.answers_to(done, landmark) }
 
-      gazetteer.list_name(key_of(name), landmark)
+      gazetteer.list_name(name, landmark)
     }
   }
 
@@ -97,14 +106,16 @@ spec fn Gazetteer.keeps_all_of(self, earlier: Gazetteer) -> Bool {
   }
 }
 
-fn Gazetteer.list_name(edit self, key: List<Text>, landmark: Landmark) {
-  claim @keeps_all_of(old self) and (key.is_empty() or @lists(key, landmark.site, landmark.years))
+fn Gazetteer.list_name(edit self, name: Str, landmark: Landmark) {
+  claim @keeps_all_of(old self) and @answers_to(name, landmark)
 
-  @list(key, landmark, is_proper: true)
+  // "The castle" is no guess at an inn that's called The Castle.
+  (key, has_the) = (key_of(name), tokens_of(name).first()?.text == "the")
+  @list(key, landmark, is_proper: true, is_stated: has_the)
 
   // "Newton (East)" and "Newton, Kent" also answer to plain "Newton".
   plain = key[..key.find(",") else key.size].list()
-  @list(plain, landmark, is_proper: true)
+  @list(plain, landmark, is_proper: true, is_stated: has_the)
 
   // The kind comes last in Mill Pond, and first in Lake Ashby.
   ends = [plain.last() else return, plain[0]]
@@ -118,7 +129,9 @@ fn Gazetteer.list_as_rival(edit self, landmark: Landmark) {
 
   for name in [landmark.name, landmark.kind].list() + landmark.other_names {
     for key in kinds_within(key_of(name), @most_words) {
-      if @listings.get(key)?.is_kind == true { @list(key, landmark) }
+      if @listings.get(key)?.is_kind == true {
+        @list(key, landmark, is_stated: name == landmark.kind)
+      }
     }
   }
 }
@@ -143,23 +156,38 @@ fn forms_of(word: Str) -> List<Text> {
   stems + stems.map(stem => "{stem}s")
 }
 
-fn Gazetteer.list(edit self, key: List<Text>, landmark: Landmark, is_proper: Bool = false) {
+// `is_stated` is whether the row itself says that "the" and this key can mean it.
+fn Gazetteer.list(
+  edit self,
+  key: List<Text>,
+  landmark: Landmark,
+  is_proper: Bool = false,
+  is_stated: Bool = false,
+) {
   claim @keeps_all_of(old self)
   claim key.is_empty() or @lists(key, landmark.site, landmark.years)
 
   if key.is_empty() { return }
   @most_words = max(@most_words, key.size)
 
+  is_sure = is_stated or key_of(landmark.kind).is_empty()
   edit listing = @listings.get_or_insert(key, Listing {})
   if is_proper { listing.is_proper = true } else { listing.is_kind = true }
   if listing.candidates.find_where(other => other.site == landmark.site) is some(at) {
-    edit periods = listing.candidates[at].periods
-    if not periods.has(landmark.years) { periods.push(landmark.years) }
+    edit known = listing.candidates[at]
+    if not known.periods.has(landmark.years) { known.periods.push(landmark.years) }
+    if is_sure and not known.sure_periods.has(landmark.years) {
+      known.sure_periods.push(landmark.years)
+    }
+
+    if is_proper { known.is_named = true }
   } else {
     listing.candidates.push(Candidate {
       name: landmark.name,
       site: landmark.site,
       periods: [landmark.years],
+      is_named: is_proper,
+      sure_periods: if is_sure { [landmark.years] } else { [] },
     })
   }
 }
@@ -181,7 +209,12 @@ pub fn Gazetteer.match_start(self, tokens: [Token]) -> Match? {
   words = tokens[..min(tokens.size, @most_words)].map(word_of)
   for size in reverse 1..=words.size {
     listing = @listings.get(words[..size].list()) else continue
-    return Match { size, is_proper: listing.is_proper, candidates: listing.candidates }
+    return Match {
+      size,
+      is_proper: listing.is_proper,
+      is_kind: listing.is_kind,
+      candidates: listing.candidates,
+    }
   }
 
   none

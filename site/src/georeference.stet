@@ -89,12 +89,12 @@ fn has_unread(parsed: Parsed) -> Bool { parsed.parts.any(part => part.role == :u
 pub fn Finding.status(self) -> Status {
   claim (result == :placed) == (@verdict is some(:placed(_, _)))
   claim (result == :ambiguous) == (@verdict is some(:several(_) | :too_many))
-  claim (result == :no_fit) == (@verdict is some(:nothing_fits))
+  claim (result == :no_fit) == (@verdict is some(:nothing_fits | :guessed(_)))
 
   match @verdict {
     some(:placed(_, _)) => :placed
     some(:several(_) | :too_many) => :ambiguous
-    some(:nothing_fits) => :no_fit
+    some(:nothing_fits | :guessed(_)) => :no_fit
     some(:too_wide(_)) => :too_vague
     none => if has_unread(@question.parsed) { :unread } else { :too_vague }
   }
@@ -103,7 +103,7 @@ pub fn Finding.status(self) -> Status {
 // The one choice of landmarks that's left, if there is just one.
 pub fn Finding.chosen(self) -> List<Size>? {
   match @verdict {
-    some(:placed(choice, _) | :too_wide(choice)) => choice
+    some(:placed(choice, _) | :too_wide(choice) | :guessed(choice)) => choice
     else => none
   }
 }

@@ -138,11 +138,19 @@ fn name_in_words(text: Str, finding: Finding, index: Size) -> List<Text> {
     sentences.push("The other clauses rule out {picks_in_words(unfit, all)}.")
   }
 
+  guesses = left.filter(pick => question.is_guess(name, all[pick]))
   match left {
     [] => {}
-    [only] => sentences.push(size_in_words(told_apart(all[only], all), all[only], question))
+    [only] if guesses.is_empty() =>
+      sentences.push(size_in_words(told_apart(all[only], all), all[only], question))
     else => sentences.push(
       "It could be {list_in_words(left.map(pick => told_apart(all[pick], all)), joiner: "or")}."
+    )
+  }
+
+  if not guesses.is_empty() {
+    sentences.push(
+      "But the table gives another kind for {picks_in_words(guesses, all)}, and a word in a name isn't enough to place a label."
     )
   }
 
@@ -200,6 +208,7 @@ pub fn why_unresolved(text: Str, finding: Finding) -> Text {
     some(:several(fits)) => "The label fits {fits.size} choices of landmark, and neither its date nor another clause settles which."
     some(:too_many) => "The names match too many landmarks to try every choice."
     some(:too_wide(_)) => "The place could be anywhere for over {length_in_words(widest_reach)}."
+    some(:guessed(_)) => "The only choice that's left is a guess from a landmark's name, and the table says that it's of another kind."
     some(:nothing_fits) if finding.question.options().any(picks => picks.is_empty()) =>
       "No landmark in the table had that name at that date."
     some(:nothing_fits) => "No place fits all of the clauses at once, under these assumptions."

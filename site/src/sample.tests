@@ -191,3 +191,9 @@ test "a landmark of another kind is still a rival, and one with no kind may be t
   expect record_with(misleading_rows, "Near the church").status == "Ambiguous"
   expect record_with(misleading_rows, "near the bridge").coordinate_uncertainty_in_meters == 1537
 }
+
+test "a landmark whose name is a kind is still placed by its name" {
+  rows = ["Castle,,village,51.4930,-2.2290,400 m,,"]
+  expect record_with(rows, each("Castle", "near Castle", "1 mi N of Castle")).status == "Placed"
+  expect record_with(rows, "1 mi N of the castle").status == "Nothing fits"
+}

@@ -32,6 +32,7 @@ pub type Verdict =
   | several(List<Fit>)
   | too_many
   | too_wide(choice: List<Size>)
+  | guessed(choice: List<Size>)
   | nothing_fits
 
 pub fn Question.new(take parsed: Parsed, collected: Years, assumed: Assumptions) -> Question {
@@ -53,6 +54,14 @@ pub fn settle(question: Question) -> Verdict {
   // Its circle then holds every point that its clauses allow.
   claim if result is :placed(chosen, circle) {
     is_enclosed(question, Fit { choice: chosen, circle })
+  }
+
+  // It's never placed on a guess at a landmark's kind, and is only refused for that if it's so.
+  claim if result is :placed(chosen, _) { not rests_on_a_guess(question, chosen) }
+  claim if result is :guessed(chosen) {
+    is_left(question, chosen) and rests_on_a_guess(question, chosen) and every other: List<Size> {
+      if is_possible(question, other) { other == chosen }
+    }
   }
 
   // It's only said to fit nowhere if that's so, and to be too vague if its one choice has no area.
@@ -83,12 +92,13 @@ pub fn settle(question: Question) -> Verdict {
   // The limit is written out, so that the claim doesn't follow a change to the code's.
   claim (result is :too_many) == (choice_count(question.options()) > 1000)
 
-  // So a label that has just one choice left is placed, unless it's too wide or too much to try.
+  // So a label that has just one choice left is placed, unless it's too wide, a guess or too much
+  // to try.
   claim every choice: List<Size> {
     if is_left(question, choice) and every other: List<Size> {
       if is_left(question, other) { other == choice }
     } {
-      result is :placed(_, _) | :too_wide(_) | :too_many
+      result is :placed(_, _) | :too_wide(_) | :guessed(_) | :too_many
     }
   }
 
@@ -99,7 +109,35 @@ pub fn settle(question: Question) -> Verdict {
   fits = fits_among(all_choices(options), question)
   if fits.size > 1 { return :several(fits) }
   only = fits.first() else return :nothing_fits
-  :placed(only.choice, only.circle else return :too_wide(only.choice))
+  circle = only.circle else return :too_wide(only.choice)
+  if question.has_a_guess(only.choice) {
+    :guessed(only.choice)
+  } else {
+    :placed(only.choice, circle)
+  }
+}
+
+spec fn rests_on_a_guess(question: Question, choice: List<Size>) -> Bool {
+  any i, name in question.names {
+    i < choice.size
+      and choice[i] < name.candidates.size
+      and question.is_guess(name, name.candidates[choice[i]])
+  }
+}
+
+fn Question.has_a_guess(self, choice: List<Size>) -> Bool {
+  claim result == rests_on_a_guess(self, choice)
+
+  for i, name in @names {
+    if @is_guess(name, name.candidates[choice[i]]) { return true }
+  }
+
+  false
+}
+
+// At the label's date, the table says that it's of another kind, and has the word only in a name.
+pub fn Question.is_guess(self, name: Name, candidate: Candidate) -> Bool {
+  name.may_be_kind_of(candidate) and not @could_be_in(candidate.sure_periods)
 }
 
 // A choice is possible if each of its landmarks could have had its name in a year when the specimen
@@ -138,9 +176,11 @@ pub spec fn had_name(candidate: Candidate, question: Question) -> Bool {
 pub fn Question.is_current(self, candidate: Candidate) -> Bool {
   claim result == had_name(candidate, self)
 
-  candidate.periods.any(
-    period => period.lasting_longer(@assumed.lingering_years).overlaps(@collected)
-  )
+  @could_be_in(candidate.periods)
+}
+
+fn Question.could_be_in(self, periods: [Years]) -> Bool {
+  periods.any(period => period.lasting_longer(@assumed.lingering_years).overlaps(@collected))
 }
 
 // For each name, the candidates that the date leaves.

@@ -14,6 +14,7 @@ fn in_words(found: Verdict) -> Text {
     :several(fits) => "{fits.size} fit"
     :too_many => "too many"
     :too_wide(_) => "too wide"
+    :guessed(_) => "guessed"
     :nothing_fits => "nothing fits"
   }
 }

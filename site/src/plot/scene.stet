@@ -91,7 +91,7 @@ fn standings(finding: Finding) -> List<(Site, Standing)> {
     for pick, candidate in name.candidates {
       standing: Standing = if not left.has(pick) {
         :ruled_out
-      } else if left.size == 1 {
+      } else if left.size == 1 and not finding.question.is_guess(name, candidate) {
         :chosen
       } else {
         :possible

@@ -35,7 +35,9 @@ const placing_words = Set.of(
 const least_bare_height = 50.0
 
 pub fn read_aside(edit cursor: Cursor, follows_name: Bool, gazetteer: Gazetteer) -> Bool {
-  read_height(edit cursor) or read_collector(edit cursor, gazetteer) or read_habitat(edit cursor, follows_name)
+  read_height(edit cursor)
+    or read_collector(edit cursor, gazetteer)
+    or read_habitat(edit cursor, follows_name)
 }
 
 // Straight after a name it takes a word like "in", since Ashby Woods isn't Ashby.

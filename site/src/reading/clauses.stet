@@ -26,8 +26,19 @@ pub type Relation =
 pub type Route = unsaid | straight | winding
 
 // `start` and `end` are where the name is in the wording. It's proper unless it's only a kind of
-// landmark.
-pub data Name { start: Size, end: Size, is_proper: Bool, candidates: List<Candidate> }
+// landmark. `is_the_kind` is for a kind after "the", even if it's some landmark's name too.
+pub data Name {
+  start: Size,
+  end: Size,
+  is_proper: Bool,
+  is_the_kind: Bool,
+  candidates: List<Candidate>,
+}
+
+// Whether the words may be saying no more than what kind of landmark this is.
+pub fn Name.may_be_kind_of(self, candidate: Candidate) -> Bool {
+  @is_the_kind or not candidate.is_named
+}
 
 pub data Clause { relation: Relation, names: List<Name>, route: Route = :unsaid }
 
@@ -63,6 +74,7 @@ pub fn read_name(edit cursor: Cursor, gazetteer: Gazetteer, may_lack_the: Bool =
     start,
     end: words[found.size - 1].end,
     is_proper: found.is_proper,
+    is_the_kind: has_the and found.is_kind,
     candidates: found.candidates,
   }
 }
