@@ -76,8 +76,7 @@ test "a name that nothing settles is exported with no circle" {
     "Newton, 1 mile north of Newton",
     "1 mile north of the village",
     "the village, within 4 miles of Ashcombe",
-    // Ashcombe is itself 4 miles west of the village of Newton.
-    "Ashcombe, 4 miles west of the village",
+    "Fernley, between the village and Fernley",
   )
   record = record_of(Specimen(1, Label { wording }), finding_for(wording))
   expect record.status == "Ambiguous" and record.coordinate_uncertainty_in_meters is none
@@ -196,4 +195,14 @@ test "a landmark whose name is a kind is still placed by its name" {
   rows = ["Castle,,village,51.4930,-2.2290,400 m,,"]
   expect record_with(rows, each("Castle", "near Castle", "1 mi N of Castle")).status == "Placed"
   expect record_with(rows, "1 mi N of the castle").status == "Nothing fits"
+}
+
+// Ashcombe is itself 4 miles west of the village of Newton, and Fernley 5 miles NE of Ashcombe.
+test "beside a village's name, “the village” is that one, though another would fit" {
+  (wording, plain, radius) = each(
+    ("Ashcombe, 4 miles west of the village", "4 miles west of Ashcombe", 6258),
+    ("Fernley, 5 miles NE of the village", "5 miles NE of Fernley", 4214),
+  )
+  found = finding_for(wording).georeference()
+  expect found?.radius == radius and found == finding_for(plain).georeference()
 }
