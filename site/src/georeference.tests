@@ -286,3 +286,31 @@ test "a place round a clause's landmark never changes its circle, however rounde
     expect (named, outcome(named, table, preset)) == (named, outcome(clause, table, preset))
   }
 }
+
+// A row of a table that's so far from 50° N, 0° E.
+fn row_at(cells: Str, heading: Int, metres: Int, radius: Int) -> Text {
+  spot =
+    Position { latitude: 50.0, longitude: 0.0 }.moved_by(Vector.toward(F64(heading), F64(metres)))
+  "\n{cells},{spot.latitude.to_fixed(9)},{spot.longitude.to_fixed(9)},{radius}"
+}
+
+// The other villages are in a ring, so that Home lies where each clause says from one of them.
+test "a kind means the landmark that's named beside it, whatever others lie round it" (
+  pick: u8,
+  sizes: (Metres, Metres),
+  miles: Miles,
+  preset: Preset,
+) {
+  ring = List.filled_by(4, i => row_at("Yonder,village", 90 * i, miles * 1609, sizes.1))
+  table = gazetteer_of(
+    "name,kind,lat,lon,size\nOther,town,50.0000,0.6000,300"
+      + row_at("Home,village", 0, 0, sizes.0)
+      + ring.join("")
+  )
+  for reckoning in reckonings {
+    naming = if reckoning.starts_with("@") { "@: #" } else { one_of(namings, pick) }
+    named = filled(naming, "Home", filled(reckoning, "the village", "{miles} mi"))
+    expected = outcome(filled(reckoning, "Home", "{miles} mi"), table, preset)
+    expect expected.0 == :placed and (named, outcome(named, table, preset)) == (named, expected)
+  }
+}
