@@ -6,11 +6,47 @@ import ./geometry/area { Point }
 import ./geometry/enclose { enclose }
 import ./landmarks { Site }
 import ./layout { Layout, is_region_of, lay_out }
-import ./reading/clauses { Clause }
+import ./reading/clauses { Clause, Name }
 import ./reading/parse { Parsed }
 import ./settle { Question, had_name }
 
 const whole_landmark = Clause { relation: :inside, names: [] }
+
+// Beside "Ashby", a clause about "the village" is reckoned from Ashby, wherever the others lie.
+// This is whether a choice takes such a kind for some other landmark.
+pub fn mistakes_a_kind(question: Question, sites: [List<Site>]) -> Bool {
+  // A landmark is never lost where its own name is given, or unless the label names one of its
+  // kind.
+  claim if result {
+    any j, clause in question.parsed.clauses {
+      clause.relation != :at and any k, name in clause.names {
+        not name.is_name_of(sites[j][k]) and any i, other in question.parsed.clauses {
+          other.is_name_of(sites[i][0]) and is_of_kind(sites[i][0], name, question)
+        }
+      }
+    }
+  }
+
+  clauses = question.parsed.clauses[..]
+  named = List.filled_by(clauses.size, i => i).filter(i => clauses[i].is_name_of(sites[i][0]))
+  for j, clause in clauses {
+    for k, name in clause.names {
+      if clause.relation == :at or name.is_name_of(sites[j][k]) { continue }
+
+      // In "between the village and Ashby", the village is another.
+      other_end = sites[j].get(1 - k)
+      meant =
+        named.filter(i => sites[i][0] != other_end and is_of_kind(sites[i][0], name, question))
+      if not meant.is_empty() and meant.all(i => sites[i][0] != sites[j][k]) { return true }
+    }
+  }
+
+  false
+}
+
+fn is_of_kind(site: Site, kind: Name, question: Question) -> Bool {
+  kind.candidates.any(it => it.site == site and question.could_be_in(it.sure_periods))
+}
 
 // A label, with one choice of landmarks laid out.
 pub type Trial { question: read Question, sites: List<List<Site>>, pub readonly layout: Layout }

@@ -82,8 +82,8 @@ test "an unresolved label says as much as is known about whether its name narrow
       "The name only says which landmark “1 mi N of Newton” is reckoned from, so it doesn't narrow the area.",
     ),
     (
-      "Ashby, 7 mi W of the village",
-      "If “7 mi W of the village” is reckoned from this same landmark, the name doesn't narrow the area. Otherwise the place may be anywhere in it.",
+      "the village, within 7 mi of Ashby",
+      "If “within 7 mi of Ashby” is reckoned from this same landmark, the name doesn't narrow the area. Otherwise the place may be anywhere in it.",
     ),
     (
       "Ashby, 1 mi N of the village, upstream",

@@ -206,3 +206,21 @@ test "beside a village's name, “the village” is that one, though another wou
   found = finding_for(wording).georeference()
   expect found?.radius == radius and found == finding_for(plain).georeference()
 }
+
+test "each kind in a clause means the named landmark of that kind" {
+  (wording, plain) = each(
+    ("Ashcombe, Blackmere, between the village and the lake", "between Ashcombe and Blackmere"),
+    ("Harrow Mill, Fernley, between the mill and the village", "between Harrow Mill and Fernley"),
+    ("Ashcombe, Fernley, between the village and Fernley", "between Ashcombe and Fernley"),
+  )
+  found = finding_for(wording).georeference()
+  expect found is not none and found == finding_for(plain).georeference()
+}
+
+test "a name doesn't say which landmark a kind means if it's of another kind, or is shared" {
+  rows = misleading_rows[..] + ["St Laurence's,,church,52.5385,-2.8085,30 m,,"]
+  expect record_with(rows, "Church Stretton, 1 mile north of the church").status == "Ambiguous"
+
+  // This may be the village of Newton, or the hamlet that's 8 miles west of Fernley.
+  expect finding_for("Newton, 8 miles west of the village").status() == :ambiguous
+}

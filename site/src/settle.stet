@@ -7,7 +7,7 @@ import ./geometry/area { Circle, Point }
 import ./geometry/enclose { comes_near, enclose }
 import ./landmarks { Site }
 import ./layout { Layout, lay_out }
-import ./naming { Trial }
+import ./naming { Trial, mistakes_a_kind }
 import ./reading/clauses { Name }
 import ./reading/parse { Parsed }
 import ./years { Year, Years }
@@ -148,7 +148,7 @@ spec fn is_possible(question: Question, choice: List<Size>) -> Bool {
 
 spec fn may_fit(question: Question, choice: List<Size>) -> Bool {
   opaque
-  match Trial.of(question, choice) {
+  not mistakes_a_kind(question, question.sites_for(choice)) and match Trial.of(question, choice) {
     some(trial) => not trial.is_contradicted() and any point: Point { trial.layout.allows(point) }
     none => true
   }
@@ -179,7 +179,7 @@ pub fn Question.is_current(self, candidate: Candidate) -> Bool {
   @could_be_in(candidate.periods)
 }
 
-fn Question.could_be_in(self, periods: [Years]) -> Bool {
+pub fn Question.could_be_in(self, periods: [Years]) -> Bool {
   periods.any(period => period.lasting_longer(@assumed.lingering_years).overlaps(@collected))
 }
 
@@ -257,10 +257,12 @@ spec fn is_enclosed(question: Question, fit: Fit) -> Bool {
 fn Question.fit_for(self, choice: List<Size>) -> Fit? {
   claim if may_fit(self, choice) { result is not none }
   claim if result is some(fit) { fit.choice == choice and is_enclosed(self, fit) }
+  claim if result is not none { not mistakes_a_kind(self, @sites_for(choice)) }
   claim if result is not none and Trial.of(self, choice) is some(trial) {
     not trial.is_contradicted() and trial.layout.area is some(area) and comes_near(area)
   }
 
+  if mistakes_a_kind(self, @sites_for(choice)) { return none }
   trial = Trial.of(self, choice) else return Fit { choice, circle: none }
   if trial.is_ruled_out_by_name() { return none }
   Fit { choice, circle: some(try enclose(try trial.layout.area)) }

@@ -51,7 +51,12 @@ test "a name that has given way rules out only what its landmark doesn't fit" {
   expect verdict("4 mi E of Ashby, 3 mi W of the village") == "placed 0 1"
   expect verdict("Ashby, 4 mi E of Ashby, 3 mi W of the village") == "nothing fits"
   expect verdict("Ashby, 4 mi E of Ashby, 3 mi W of Newton") == "placed 0 0 0"
-  expect verdict("Ashby, 1 mi E of Ashby, 7 mi W of the village") == "placed 0 0 1"
+  expect verdict("the village, 4 mi E of Ashby, 3 mi W of the village") == "placed 1 0 1"
+  expect verdict("the village, 1 mi E of Ashby, 7 mi W of the village") == "placed 0 0 1"
+}
+
+test "a kind means the landmark that's named beside it, even if only another would fit" {
+  expect verdict("Ashby, 1 mi E of Ashby, 7 mi W of the village") == "nothing fits"
 }
 
 test "a name doesn't rule out a namesake in a year when its own landmark had another name" {

@@ -1,5 +1,6 @@
 // Reads one clause of a label, such as "3 miles north of the mill" or "between Ashby and Newton".
 import ../gazetteer { Candidate, Gazetteer }
+import ../landmarks { Site }
 import ./compass { Direction, read_direction }
 import ./cursor { Cursor }
 import ./distances { Distance, read_distance }
@@ -40,7 +41,16 @@ pub fn Name.may_be_kind_of(self, candidate: Candidate) -> Bool {
   @is_the_kind or not candidate.is_named
 }
 
+pub fn Name.is_name_of(self, site: Site) -> Bool {
+  @candidates.any(it => it.is_named and it.site == site)
+}
+
 pub data Clause { relation: Relation, names: List<Name>, route: Route = :unsaid }
+
+// Whether the clause is just this landmark's own name, alone or after "at" or "in".
+pub fn Clause.is_name_of(self, site: Site) -> Bool {
+  @relation == :at and @names.any(name => name.is_name_of(site))
+}
 
 const inside_words = "on|inside|within|centre of|center of|middle of|summit of|top of"
 
