@@ -224,3 +224,12 @@ test "a name doesn't say which landmark a kind means if it's of another kind, or
   // This may be the village of Newton, or the hamlet that's 8 miles west of Fernley.
   expect finding_for("Newton, 8 miles west of the village").status() == :ambiguous
 }
+
+test "a clause that reaches over 2,000 km makes a label too vague, unless it's only a name" {
+  expect finding_for("Wyke: 1500 miles east of Ashcombe").status() == :too_vague
+  expect finding_for("Ashcombe, 1000 miles east of Fernley").status() == :too_vague
+
+  rows = ["Canada,,country,60.0000,-96.0000,2800 km,,", "Banff,,town,51.1784,-115.5708,1500 m,,"]
+  expect record_with(rows, "Canada, Banff").coordinate_uncertainty_in_meters == 1507
+  expect record_with(rows, "Canada").status == "Too vague"
+}
