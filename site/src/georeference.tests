@@ -314,3 +314,27 @@ test "a kind means the landmark that's named beside it, whatever others lie roun
     expect expected.0 == :placed and (named, outcome(named, table, preset)) == (named, expected)
   }
 }
+
+// Each clause reaches over 2,000 km from Vast, and those with a distance do from Home or a Twin.
+test "any clause that's too wide makes a label too vague, whatever stands beside it" (
+  picks: (u8, u8),
+  miles: Miles,
+  preset: Preset,
+) {
+  table = gazetteer_of(
+    "name,lat,lon,size\nHome,50.0000,0.0000,300\nOther,50.0000,0.6000,300\nVast,50,10,4100 km"
+      + "\nTwin,50.1000,0.0000,300\nTwin,50.2000,0.0000,300"
+  )
+  beside = one_of(["Other", "near Other", "2 mi N of Other", "Twin", "Home, Other"], picks.0)
+  for reckoning in reckonings {
+    from = if reckoning.contains("#") { one_of(["Vast", "Home", "Twin"], picks.1) } else { "Vast" }
+    clause = filled(reckoning, from, "{1300 + miles} mi")
+    for wording in ["{beside}: {clause}", "{clause}; {beside}"] {
+      expect (wording, outcome(wording, table, preset)) == (wording, (:too_vague, none))
+    }
+  }
+
+  for name in ["Vast", "at Vast", "in Vast"] {
+    expect outcome("{name}, {beside}", table, preset) == outcome(beside, table, preset)
+  }
+}
