@@ -88,16 +88,26 @@ fn has_unread(parsed: Parsed) -> Bool { parsed.parts.any(part => part.role == :u
 
 pub fn Finding.status(self) -> Status {
   claim (result == :placed) == (@verdict is some(:placed(_, _)))
-  claim (result == :ambiguous) == (@verdict is some(:several(_) | :too_many))
+  claim (result == :ambiguous)
+    == (@verdict is some(:several(_) | :too_many) and not @is_too_wide_anyway())
   claim (result == :no_fit) == (@verdict is some(:nothing_fits | :guessed(_)))
 
   match @verdict {
     some(:placed(_, _)) => :placed
+    some(:several(_)) if @is_too_wide_anyway() => :too_vague
     some(:several(_) | :too_many) => :ambiguous
     some(:nothing_fits | :guessed(_)) => :no_fit
     some(:too_wide(_)) => :too_vague
     none => if has_unread(@question.parsed) { :unread } else { :too_vague }
   }
+}
+
+// Several choices are left, but settling them wouldn't help, since a clause is too wide in each.
+fn Finding.is_too_wide_anyway(self) -> Bool {
+  some(:several(fits)) = @verdict else return false
+  has_only_names =
+    @question.parsed.clauses.all(it => it.relation == :at and it.names.all(name => name.is_proper))
+  not has_only_names and fits.all(fit => fit.circle is none)
 }
 
 // The one choice of landmarks that's left, if there is just one.

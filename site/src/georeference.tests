@@ -127,8 +127,15 @@ test "a heading from a distant landmark still reaches the spot" (
   hut = spot.moved_by(Vector.toward(F64(bearing), 1510.0))
   table = "name,lat,lon,size\nHome,{home.latitude},0,1\nHut,{hut.latitude.to_fixed(9)},{hut.longitude.to_fixed(9)},10"
 
-  found =
-    circle_for("near Hut, {length * 2} km {compass[point]} of Home", table: gazetteer_of(table))
+  // Far from the equator, the drift of a compass can take the clause over 2,000 km.
+  (clause, places) = ("{length * 2} km {compass[point]} of Home", gazetteer_of(table))
+  if finding_for(clause, table: places).status() == :too_vague {
+    expect home.latitude.abs() > 60.0 and length > 500
+    expect finding_for("near Hut, {clause}", table: places).status() == :too_vague
+    return
+  }
+
+  found = circle_for("near Hut, {clause}", table: places)
   expect found.center.offset_to(spot).length() <= F64(found.radius)
 }
 

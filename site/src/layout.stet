@@ -24,7 +24,8 @@ pub type Effect = limits | names(Size) | describes(Size) | too_wide
 // `margin` is the metres that were added all round for the curve of the Earth.
 pub data Region { shape: Shape, effect: Effect, margin: F64 }
 
-// There's a region for each clause. The area is none if they're all too wide.
+// There's a region for each clause. There's no area if they're all too wide, or if one is that says
+// more than a name.
 pub data Layout { origin: Position, regions: List<Region>, area: Area? }
 
 // Whether a point is in the region of every clause that limits the place.
@@ -36,6 +37,8 @@ pub spec fn Layout.allows(self, point: Point) -> Bool {
 
 // A clause with its chosen landmarks, and its shape on the sheet of the first of them.
 data Placed { clause: Clause, sites: List<Site>, shape: Shape, drift: F64, reach: F64 }
+
+fn Placed.is_name(self) -> Bool { @clause.is_name_of(@sites[0]) }
 
 // `sites` has a list for each clause, with a landmark for each of its names.
 pub fn lay_out(parsed: Parsed, sites: [List<Site>], assumed: Assumptions) -> Layout {
@@ -85,8 +88,15 @@ pub fn lay_out(parsed: Parsed, sites: [List<Site>], assumed: Assumptions) -> Lay
     }
   }
 
+  // Only a name can be too wide and still leave an area.
+  spec leads_far = any i, clause in parsed.clauses {
+    place(clause, sites[i], assumed).reach > 2_000_000.0 and not clause.is_name_of(sites[i][0])
+  }
+
+  claim (result.area is none)
+    == (leads_far or every region in result.regions { region.effect != :limits })
+
   // The clauses never all give way to each other.
-  claim (result.area is none) == every region in result.regions { region.effect != :limits }
   claim if result.area is none and not parsed.clauses.is_empty() {
     any region in result.regions { region.effect == :too_wide }
   }
@@ -99,6 +109,10 @@ pub fn lay_out(parsed: Parsed, sites: [List<Site>], assumed: Assumptions) -> Lay
   tightest = List.filled_by(limiting.size, at => at).min_by(at => placed[limiting[at]].reach)
   origin = sites[tightest.map(at => limiting[at]) else 0][0].position
   regions = List.filled_by(placed.size, i => region_on(origin, placed[i], effects[i], assumed))
+
+  if placed.any(one => one.reach > widest_reach and not one.is_name()) {
+    return Layout { origin, regions, area: none }
+  }
 
   zones = limiting.map(i => zone_of(regions[i].shape))
   area = tightest.map(at => Area { bound: bound_of(zones[at]), zones })

@@ -101,9 +101,10 @@ test "a later clause may still say where a name's landmark is" {
     == [:names(2), :describes(0), :limits]
 }
 
-test "a clause that spans a continent is left out" {
+test "a clause that spans a continent leaves no area" {
   expect layout_of("3000 km N of Ashby").area is none
   expect effects("within 3000 km of Adams, near Ashby") == [:too_wide, :limits]
+  expect layout_of("within 3000 km of Adams, near Ashby").area is none
 }
 
 type Latitude = Int where -70 <= it <= 70

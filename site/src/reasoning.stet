@@ -205,9 +205,10 @@ fn conclusion(text: Str, finding: Finding) -> List<Text> {
 pub fn why_unresolved(text: Str, finding: Finding) -> Text {
   match finding.verdict {
     some(:placed(_, _)) => ""
-    some(:several(fits)) => "The label fits {fits.size} choices of landmark, and neither its date nor another clause settles which."
+    some(:several(fits)) if finding.status() == :ambiguous => "The label fits {fits.size} choices of landmark, and neither its date nor another clause settles which."
     some(:too_many) => "The names match too many landmarks to try every choice."
-    some(:too_wide(_)) => "The place could be anywhere for over {length_in_words(widest_reach)}."
+    some(:too_wide(_) | :several(_)) =>
+      "The place could be anywhere for over {length_in_words(widest_reach)}."
     some(:guessed(_)) => "The only choice that's left is a guess from a landmark's name, and the table says that it's of another kind."
     some(:nothing_fits) if finding.question.options().any(picks => picks.is_empty()) =>
       "No landmark in the table had that name at that date."

@@ -55,6 +55,7 @@ test "it says why a label is unresolved" {
     ("Ashby, upstream", "“upstream” couldn't be read, and might change the place."),
     ("damp woods", "The label names no landmark."),
     ("3000 mi N of Ashby", "The place could be anywhere for over 2,000 km."),
+    ("Adams: 3000 mi N of Newton", "The place could be anywhere for over 2,000 km."),
   )
   expect told(wording).last() == "Result: {why}"
 }

@@ -97,11 +97,14 @@ test "a parish that holds the landmark isn't taken for the place, however far th
   (wording, status) = each(
     ("Wyke: 1000 miles east of the hamlet", Status.too_vague),
     ("1000 miles east of the hamlet, near Wyke", Status.too_vague),
-    // A clause that's too wide to use can't rule out the other Newton.
-    ("Wyke: Newton, 1000 miles east of the hamlet", Status.ambiguous),
+    ("Wyke: Newton, 1000 miles east of the hamlet", Status.too_vague),
   )
   expect finding_for(wording).status() == status
   expect (finding_for(wording.replace("1000", "500")).georeference()?.radius else 0) > 500_000
+}
+
+test "a clause that's too wide to use can't rule out the other Newton" {
+  expect finding_for("Wyke: Newton, 1000 miles east of the hamlet").remaining(1) == [0, 1]
 }
 
 test "a distance that starts with a point isn't read as ten times as far" {

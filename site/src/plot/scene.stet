@@ -47,7 +47,10 @@ pub fn scene_of(finding: Finding, landmarks: [Landmark]) -> Scene? {
 fn choices_to_draw(finding: Finding) -> List<List<Size>> {
   match finding.verdict {
     some(:placed(choice, _)) => [choice]
-    some(:several(fits)) => fits[..min(fits.size, most_sketches)].map(fit => fit.choice)
+    some(:several(fits)) => {
+      drawable = fits.filter(fit => fit.circle is not none)
+      drawable[..min(drawable.size, most_sketches)].map(fit => fit.choice)
+    }
     some(:nothing_fits) =>
       all_choices(finding.question.options().map(picks => picks[..min(picks.size, 1)].list()))
     else => []

@@ -56,6 +56,10 @@ test "clauses that miss each other are both drawn" {
   expect scene.circle is none and scene.sketches[0].shapes.map(it => it.0) == [0, 1]
 }
 
+test "a label that's too wide has no area drawn for its other clauses" {
+  expect scene_for(each("Adams: 3000 mi N of Ashby", "Adams: 3000 mi N of Newton")).sketches == []
+}
+
 test "there's always something in focus" {
   wording =
     each("", "Ashby, upstream", "the mill, 1700", "3000 mi N of Ashby", "3000 mi N of Newton")
