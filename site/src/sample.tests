@@ -83,10 +83,12 @@ test "a name that nothing settles is exported with no circle" {
   expect record.decimal_latitude is none and record.decimal_longitude is none
 }
 
-test "a name still limits the area if no other clause is reckoned from its landmark" {
+test "a name still holds the place if it can't be saying which landmark is meant, or whose" {
   (wording, radius) = each(
     ("Ashcombe, in the village", 607),
-    ("Ashcombe, 1 mile north of the station", 575),
+    ("Cold Ford, 4 miles west of the village", 37),
+    ("Ashcombe, 5 miles SW of Fernley", 607),
+    ("the village, 4 miles east of Ashcombe", 407),
     ("Blackmere, 1 mile east of Ashcombe", 320),
   )
   expect finding_for(wording).georeference()?.radius == radius
@@ -235,4 +237,29 @@ test "a clause that reaches over 2,000 km makes a label too vague, unless it's o
   rows = ["Canada,,country,60.0000,-96.0000,2800 km,,", "Banff,,town,51.1784,-115.5708,1500 m,,"]
   expect record_with(rows, "Canada, Banff").coordinate_uncertainty_in_meters == 1507
   expect record_with(rows, "Canada").status == "Too vague"
+}
+
+test "a name that may only say whose mill it is leaves the clause's circle" {
+  (wording, plain, radius) = each(
+    ("Ashcombe, 3 miles north of the mill", "3 miles north of Tucker's Mill", 4459),
+    ("Ashcombe, 1 mile north of the station", "1 mile north of the station", 1968),
+    ("Ashcombe, near the station", "near the station", 1587),
+  )
+  found = finding_for(wording).georeference()
+  expect found?.radius == radius and found == finding_for(plain).georeference()
+}
+
+test "such a name only rules out a mill that isn't near it, if the clause misses it too" {
+  rows = ["Upper Mill,,mill,52.3090,-2.9000,50 m,,"]
+  north = record_with(rows, "Ashcombe, 3 miles north of the mill")
+  expect north.status == "Ambiguous"
+  expect north.georeference_remarks.contains("It could be Tucker's Mill or Upper Mill.")
+
+  east = record_with(rows, "Ashcombe, 1 mile east of the mill")
+  plain = record_with(rows, "1 mile east of Upper Mill")
+  expect east.coordinate_uncertainty_in_meters == 1937
+  expect east.decimal_latitude == plain.decimal_latitude
+  expect east.decimal_longitude == plain.decimal_longitude
+
+  expect finding_for("Ashcombe, 2 miles south of the church").status() == :no_fit
 }
