@@ -345,3 +345,63 @@ test "any clause that's too wide makes a label too vague, whatever stands beside
     expect outcome("{name}, {beside}", table, preset) == outcome(beside, table, preset)
   }
 }
+
+type Share = Int where 0 <= it <= 99
+
+// The mill is anywhere from Home's middle to the limit of "near". A far one is called The Mill, so
+// the words are a name as well as a kind.
+test "a larger place beside the mill never changes the clause's circle" (
+  pick: u8,
+  sizes: (Metres, Metres),
+  way: (Degrees, Share),
+  miles: Miles,
+  preset: Preset,
+) {
+  set_time_limit(120s)
+  limit = 2 * sizes.0 + sizes.1 + preset.assumptions().near_metres
+  table = gazetteer_of(
+    "name,kind,lat,lon,size\nOther,town,50.0000,0.9000,300\nThe Mill,,50.0000,5.0000,1"
+      + row_at("Home,village", 0, 0, sizes.0 + sizes.1)
+      + row_at("Tucks,mill", way.0, limit * (99 - way.1) / 100, sizes.0)
+  )
+  for reckoning in reckonings {
+    naming = if reckoning.starts_with("@") { "@: #" } else { one_of(namings, pick) }
+    named = filled(naming, "Home", filled(reckoning, "the mill", "{miles} mi"))
+    expected = outcome(filled(reckoning, "Tucks", "{miles} mi"), table, preset)
+    expect expected.0 == :placed and (named, outcome(named, table, preset)) == (named, expected)
+  }
+}
+
+// In quarters of a kilometre from Home.
+type Gap = Int where 0 <= it <= 32
+type Gaps = List<Gap> where 1 <= it.size <= 4
+
+// The two radii come to 620 m. So a mill is near up to 2,120 m away, and its ring of 4.5 to 5.5 km
+// meets Home if it's 3,880 to 6,120 m away.
+test "a larger place leaves just the mills that are near it, or whose clause meets it" (
+  gaps: Gaps,
+) {
+  rows = List.filled_by(gaps.size, i => row_at("Tucks,mill", 90 * i, 250 * gaps[i] + 1, 20))
+  table = gazetteer_of("name,kind,lat,lon,size" + row_at("Home,village", 0, 0, 600) + rows.join(""))
+  left = gaps.count(gap => gap <= 8 or 16 <= gap <= 24)
+
+  finding = finding_for("Home, 5 km from the mill", table: table)
+  expect finding.status() == [Status.no_fit, :placed, :ambiguous][min(left, 2)]
+  if finding.georeference() is some(found) { expect 5520 <= found.radius <= 5522 }
+}
+
+test "a place only gives way to a mill outside it if it's larger, and the mill isn't named" {
+  (wording, radius, is_held) = each(
+    ("Home, 5 km from the mill", 599, false),
+    ("Home, 5 km from the mill", 600, true),
+    ("Home, 5 km from Tucks", 599, true),
+    ("north end of Home, 5 km from the mill", 599, true),
+    ("in the village, 5 km from the mill", 599, true),
+  )
+  table = gazetteer_of(
+    "name,kind,lat,lon,size"
+      + row_at("Home,village", 0, 0, 600)
+      + row_at("Tucks,mill", 0, 5000, radius)
+  )
+  expect (circle_for(wording, table: table).radius == 601) == is_held
+}
