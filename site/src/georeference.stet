@@ -6,6 +6,7 @@ import ./geometry/globe { Position }
 import ./geometry/steps { metres_in, place_of }
 import ./geometry/vector { Vector }
 import ./landmarks { Site }
+import ./layout { first_owned }
 import ./reading/dates { clues_in, years_of }
 import ./reading/parse { Parsed, parse }
 import ./reading/tokens { tokens_of }
@@ -140,6 +141,19 @@ pub fn Finding.remaining_sites(self) -> List<List<Site>> {
   }
 
   sites
+}
+
+// Whether this clause may only say whose landmark another's is, in each choice that fits.
+pub fn Finding.is_owner(self, index: Size) -> Bool {
+  choices: List<List<Size>> = match @verdict {
+    some(:placed(choice, _)) => [choice]
+    some(:several(fits)) => fits.map(fit => fit.choice)
+    else => return false
+  }
+
+  choices.all(
+    it => first_owned(index, @question.parsed.clauses, @question.sites_for(it)) is not none
+  )
 }
 
 // The center of a ring, or of two separate patches, isn't itself a possible place.

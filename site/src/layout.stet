@@ -17,9 +17,9 @@ import ./vagueness { size_of }
 pub const widest_reach = 2_000_000.0
 
 // A clause either limits the place, or is left out, which can only make the area larger. It's left
-// out if it only names another clause's landmark, if it may only say where that is, or if it's too
-// wide.
-pub type Effect = limits | names(Size) | describes(Size) | too_wide
+// out if it only names another clause's landmark, if it may only say where that is or whose it is,
+// or if it's too wide.
+pub type Effect = limits | names(Size) | describes(Size) | owns(Size) | too_wide
 
 // `margin` is the metres that were added all round for the curve of the Earth.
 pub data Region { shape: Shape, effect: Effect, margin: F64 }
@@ -50,6 +50,11 @@ pub fn lay_out(parsed: Parsed, sites: [List<Site>], assumed: Assumptions) -> Lay
     (result.regions[i].effect is :names(_)) == is_only_a_name(parsed.clauses, sites, i)
   }
 
+  // Nor does a name that may only say whose mill is meant.
+  claim every i in 0..parsed.clauses.size {
+    if is_an_owner(parsed.clauses, sites, i) { result.regions[i].effect != :limits }
+  }
+
   // The area is just where the clauses that limit the place overlap. Its bound cuts nothing off.
   claim if result.area is some(area) {
     every point: Point { area.allows(point) == result.allows(point) }
@@ -60,12 +65,13 @@ pub fn lay_out(parsed: Parsed, sites: [List<Site>], assumed: Assumptions) -> Lay
     is_region_of(region, parsed.clauses[i], sites[i], result.origin, assumed)
   }
 
-  // A clause is only left out for one of the three reasons.
+  // A clause is only left out for one of the four reasons.
   claim every i, region in result.regions {
     match region.effect {
       :limits => true
       :names(other) => other < sites.size and any site in sites[i] { sites[other].has(site) }
       :describes(_) => parsed.clauses[i].relation is :at | :inside | :near or parsed.run_ons.has(i)
+      :owns(_) => is_an_owner(parsed.clauses, sites, i)
       :too_wide => place(parsed.clauses[i], sites[i], assumed).reach > widest_reach
     }
   }
@@ -126,6 +132,17 @@ spec fn is_only_a_name(clauses: [Clause], sites: [List<Site>], index: Size) -> B
   }
 }
 
+// The clause is a landmark's name, and another is reckoned from a smaller one, by its kind.
+spec fn is_an_owner(clauses: [Clause], sites: [List<Site>], index: Size) -> Bool {
+  clauses[index].is_name_of(sites[index][0]) and any j, other in clauses {
+    other.relation != :at and any k, name in other.names {
+      sites[j][k].radius < sites[index][0].radius and any candidate in name.candidates {
+        candidate.site == sites[j][k] and (name.is_the_kind or not candidate.is_named)
+      }
+    }
+  }
+}
+
 pub spec fn is_region_of(
   region: Region,
   clause: Clause,
@@ -173,11 +190,16 @@ fn effects_of(
     (result[i] is :names(_)) == is_only_a_name(parsed.clauses, sites, i)
   }
 
+  claim every i in 0..placed.size {
+    if is_an_owner(parsed.clauses, sites, i) { result[i] != :limits }
+  }
+
   claim result.size == placed.size and every i, effect in result {
     match effect {
       :limits => true
       :names(other) => other < sites.size and any site in sites[i] { sites[other].has(site) }
       :describes(_) => placed[i].clause.relation is :at | :inside | :near or parsed.run_ons.has(i)
+      :owns(_) => is_an_owner(parsed.clauses, sites, i)
       :too_wide => placed[i].reach > widest_reach
     }
   }
@@ -192,25 +214,30 @@ fn effects_of(
   // landmark.
   var effects = List.filled_by(placed.size, i => match reckoned_from(i, parsed.clauses, sites) {
     some(j) => Effect.names(j)
-    none => if placed[i].reach > widest_reach { Effect.too_wide } else { Effect.limits }
+    none if placed[i].reach > widest_reach => Effect.too_wide
+    none => if first_owned(i, parsed.clauses, sites) is some(j) {
+      Effect.owns(j)
+    } else {
+      Effect.limits
+    }
   })
 
   // The first clause is still in, or else the one that's reckoned from it is.
   prove placed.is_empty()
     or effects[0] is :limits | :too_wide
-    or (effects[0] is :names(k) and effects[k] is :limits | :too_wide)
+    or (effects[0] is :names(k) | :owns(k) and effects[k] is :limits | :too_wide)
 
   // Places give way first, so that "near the church" is never dropped for the village round it.
   for i, one in reverse placed {
     invariant every k, effect in effects {
-      if effect is :names(_) | :describes(_) { is_place(placed[k].clause) }
+      if effect is :names(_) | :describes(_) | :owns(_) { is_place(placed[k].clause) }
     }
 
     invariant every done in i..placed.size {
       every k in 0..placed.size { spares(placed, effects, done, k, assumed) }
     }
 
-    if effects[i] != :limits or not is_place(one.clause) { continue }
+    if effects[i] is not :limits | :owns(_) or not is_place(one.clause) { continue }
     if first_held(i, placed.size, placed, effects, assumed) is some(j) {
       effects[i] = :describes(j)
     }
@@ -238,7 +265,8 @@ spec fn names_hold(effects: [Effect]) -> Bool {
 //
 // It skips those that have given way themselves, so that they can't all describe each other. A name
 // stands for the clause that's reckoned from it. One that's too wide counts, or else the place
-// would be put in the county round its landmark.
+// would be put in the county round its landmark. An owner counts while another clause is left, but
+// not for one that it may own, so "near the station" is never dropped for the village beside it.
 fn first_held(
   index: Size,
   end: Size,
@@ -262,10 +290,24 @@ fn first_held(
   for j, other in placed[..end] {
     kept = if effects[j] is :names(reckoned) { reckoned } else { j }
     if kept == index or effects[kept] is :describes(_) { continue }
+    if effects[kept] is :owns(_) {
+      is_owned =
+        may_own_any(other.clause, other.sites[0], placed[index].clause, placed[index].sites)
+      if is_owned or is_last_left(index, effects) { continue }
+    }
+
     if other.sites.any(site => holds(placed[index], site, assumed)) { return j }
   }
 
   none
+}
+
+fn is_last_left(index: Size, effects: [Effect]) -> Bool {
+  for k, effect in effects {
+    if k != index and effect is :limits | :too_wide { return false }
+  }
+
+  true
 }
 
 // If the first clause is a place that limits the area, the second's landmarks aren't in it.
@@ -311,6 +353,37 @@ pub fn reckoned_from(index: Size, clauses: [Clause], sites: [List<Site>]) -> Siz
   }
 
   none
+}
+
+// If this clause is a name, finds the first clause whose landmark it may own.
+pub fn first_owned(index: Size, clauses: [Clause], sites: [List<Site>]) -> Size? {
+  require index < clauses.size == sites.size
+  claim (result is not none) == is_an_owner(clauses, sites, index)
+  claim if result is some(other) { other < clauses.size and clauses[other].relation != :at }
+
+  for j, other in clauses {
+    if may_own_any(clauses[index], sites[index][0], other, sites[j]) { return j }
+  }
+
+  none
+}
+
+fn may_own_any(owner: Clause, home: Site, other: Clause, sites: [Site]) -> Bool {
+  for k in 0..other.names.size {
+    if may_own(owner, home, other, k, sites[k]) { return true }
+  }
+
+  false
+}
+
+// In "Ashby, 3 mi N of the mill", the name may only say whose mill it is. `home` is the owner's
+// landmark, and `site` is the one that's taken for one of the other clause's names.
+pub fn may_own(owner: Clause, home: Site, other: Clause, name: Size, site: Site) -> Bool {
+  kind = other.names[name]
+  other.relation != :at
+    and site.radius < home.radius
+    and owner.is_name_of(home)
+    and kind.candidates.any(it => it.site == site and kind.may_be_kind_of(it))
 }
 
 // Whether a smaller landmark lies in the clause's region, at least in part.

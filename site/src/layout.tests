@@ -101,6 +101,20 @@ test "a later clause may still say where a name's landmark is" {
     == [:names(2), :describes(0), :limits]
 }
 
+// Mill Pond is 1 km outside Ashby, and the mill is inside it.
+test "a name gives way to a clause whose landmark it may own, and never the other way round" {
+  expect effects("Ashby, near the pond") == [:owns(1), :limits]
+  expect effects("Ashby 1 km W of the pond") == [:owns(1), :limits]
+  expect effects("Ashby, 3 km N of the church, near the pond") == [:owns(1), :limits, :limits]
+}
+
+test "another clause may still say where an owner is, unless it's the last one left" {
+  expect effects("Ashby, near Mill Pond, 3 km N of the church")
+    == [:owns(2), :describes(0), :limits]
+  expect effects("Ashby, near Ashby Mill, near the pond") == [:describes(1), :limits, :describes(1)]
+  expect effects("Ashby, near Mill Pond, near the pond") == [:owns(2), :limits, :describes(1)]
+}
+
 test "a clause that spans a continent leaves no area" {
   expect layout_of("3000 km N of Ashby").area is none
   expect effects("within 3000 km of Adams, near Ashby") == [:too_wide, :limits]

@@ -5,10 +5,11 @@
 import ./geometry/area { Point }
 import ./geometry/enclose { enclose }
 import ./landmarks { Site }
-import ./layout { Layout, is_region_of, lay_out }
+import ./layout { Layout, is_region_of, lay_out, may_own }
 import ./reading/clauses { Clause, Name }
 import ./reading/parse { Parsed }
 import ./settle { Question, had_name }
+import ./vagueness { size_of }
 
 const whole_landmark = Clause { relation: :inside, names: [] }
 
@@ -76,29 +77,34 @@ pub fn Trial.is_ruled_out_by_name(self) -> Bool {
   // No choice is lost unless a landmark that's named has no point in common with some clause.
   claim if result {
     any i in 0..@sites.size {
-      @has_given_way(i) and any j in 0..@sites.size { @misses(j, @sites[i][0]) }
+      @layout.regions[i].effect is :names(_) | :owns(_)
+        and any j in 0..@sites.size { @misses(j, @sites[i][0]) }
     }
   }
 
-  // Nor is one lost if there was nothing else to choose.
-  claim if @has_no_rival() { not result }
+  // If there was nothing else to choose, one is only lost for a mill that's too far from its owner.
+  claim if @has_no_rival() and result {
+    any i in 0..@sites.size { @is_disowning(i) }
+  }
 
   named = List.filled_by(@sites.size, i => i).filter(i => @layout.regions[i].effect is :names(_))
   for j in 0..@sites.size {
     invariant every done in 0..j {
-      not @is_passing_over(done) and not @is_wrong_of_its_kind(done)
+      not @is_passing_over(done) and not @is_wrong_of_its_kind(done) and not @is_disowning(done)
     }
 
-    if @passes_over(j, named) or @means_another(j, named) { return true }
+    if @passes_over(j, named) or @means_another(j, named) or @disowns(j) { return true }
   }
 
   false
 }
 
-// A name speaks against a choice in just these two ways.
+// A name speaks against a choice in just these three ways.
 pub spec fn Trial.is_contradicted(self) -> Bool {
   opaque
-  any i in 0..@sites.size { @is_passing_over(i) or @is_wrong_of_its_kind(i) }
+  any i in 0..@sites.size {
+    @is_passing_over(i) or @is_wrong_of_its_kind(i) or @is_disowning(i)
+  }
 }
 
 // The clause is taken to be reckoned from a landmark that the label doesn't name. It could be from
@@ -129,6 +135,20 @@ spec fn Trial.is_wrong_of_its_kind(self, index: Size) -> Bool {
     and any other in clauses[index].names[0].candidates {
       had_name(other, @question) and not @misses(reckoned, other.site)
     }
+}
+
+// The name neither says whose mill this is, since that isn't near it, nor lies where the clause
+// says.
+spec fn Trial.is_disowning(self, index: Size) -> Bool {
+  opaque
+  clauses = @question.parsed.clauses
+  index < @sites.size and @layout.regions[index].effect is :owns(_) and any j, other in clauses {
+    any k, site in @sites[j] {
+      may_own(clauses[index], @sites[index][0], other, k, site)
+        and not @are_near(@sites[index][0], site)
+        and @misses(j, @sites[index][0])
+    }
+  }
 }
 
 spec fn Trial.has_given_way(self, index: Int) -> Bool {
@@ -187,6 +207,29 @@ fn Trial.means_another(self, index: Size, named: [Int]) -> Bool {
   candidates = clauses[index].names[0].candidates
   @misses(other, site)
     and candidates.any(it => @question.is_current(it) and not @misses(other, it.site))
+}
+
+fn Trial.disowns(self, index: Size) -> Bool {
+  proved require index < @sites.size
+  claim result == @is_disowning(index)
+
+  if @layout.regions[index].effect is not :owns(_) { return false }
+  (clauses, home) = (@question.parsed.clauses[..], @sites[index][0])
+  for j, other in clauses {
+    for k, site in @sites[j] {
+      is_far = may_own(clauses[index], home, other, k, site) and not @are_near(home, site)
+      if is_far and @misses(j, home) { return true }
+    }
+  }
+
+  false
+}
+
+// Whether any part of one landmark is near the other.
+fn Trial.are_near(self, one: Site, other: Site) -> Bool {
+  assumed = @question.assumed
+  reach = size_of(one, assumed) + F64(assumed.near_metres) + size_of(other, assumed)
+  one.position.offset_to(other.position).length() <= reach
 }
 
 // Whether no place in this landmark could fit the clause.

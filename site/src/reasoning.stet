@@ -2,7 +2,9 @@
 import ./clause_words { clause_in_words }
 import ./gazetteer { Candidate }
 import ./georeference { Finding }
-import ./layout { Layout, Region, reckoned_from, widest_reach }
+import ./landmarks { Site }
+import ./layout { Layout, Region, may_own, reckoned_from, widest_reach }
+import ./reading/clauses { Clause }
 import ./reading/dates { years_of }
 import ./reading/parse { Role }
 import ./settle { Question }
@@ -68,6 +70,8 @@ fn clause_steps(text: Str, finding: Finding) -> List<Step> {
       region_in_words(text, finding, known, index)
     } else if reckoned_from(index, question.parsed.clauses, left) is some(other) {
       unsettled_name_in_words(text, finding, index, other)
+    } else if possibly_owned(index, question.parsed.clauses, left) is some(other) {
+      unsettled_owner_in_words(text, finding, index, other)
     } else {
       clause_in_words(clause, question.assumed)
     }
@@ -87,6 +91,7 @@ fn region_in_words(text: Str, finding: Finding, layout: Layout, index: Size) -> 
     :describes(other) => [
       "This may only say where the landmark of {quote(text, finding, :clause(other))} is, so it doesn't narrow the area.",
     ]
+    :owns(other) => owning_in_words(text, finding, other)
     :too_wide => ["This reaches over {length_in_words(widest_reach)}, which is too far to use."]
   }
 }
@@ -106,6 +111,38 @@ fn unsettled_name_in_words(text: Str, finding: Finding, index: Size, other: Size
   [
     "If {quote(text, finding, :clause(other))} is reckoned from this same landmark, the name doesn't narrow the area.",
     "Otherwise the place may be anywhere in it.",
+  ]
+}
+
+fn owning_in_words(text: Str, finding: Finding, other: Size) -> List<Text> {
+  [
+    "The name may only say whose landmark {quote(text, finding, :clause(other))} is reckoned from, so it doesn't narrow the area.",
+    disowning_in_words(finding.question),
+  ]
+}
+
+fn disowning_in_words(question: Question) -> Text {
+  "It rules out a landmark that's over {length_in_words(F64(question.assumed.near_metres))} from its edge, if that clause then misses it too."
+}
+
+// Finds a clause whose landmark this name may own, for some of the landmarks that are left.
+fn possibly_owned(index: Size, clauses: [Clause], left: [List<Site>]) -> Size? {
+  for j, other in clauses {
+    for k in 0..other.names.size {
+      if left[index].any(home => left[j].any(it => may_own(clauses[index], home, other, k, it))) {
+        return j
+      }
+    }
+  }
+
+  none
+}
+
+fn unsettled_owner_in_words(text: Str, finding: Finding, index: Size, other: Size) -> List<Text> {
+  if finding.is_owner(index) { return owning_in_words(text, finding, other) }
+  [
+    "If {quote(text, finding, :clause(other))} is reckoned from a smaller landmark, the name may only say whose that is, and doesn't narrow the area.",
+    disowning_in_words(finding.question),
   ]
 }
 

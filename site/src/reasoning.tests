@@ -110,3 +110,18 @@ test "what the curator changed is on record" {
     == "From the curator: “Ashbey” is read as “Ashby”. “England” is set aside. "
       + "“near Mill Pond” is added, and isn't on the label."
 }
+
+// St Mary's is 3.3 km south of Ashby, and Far Mill is 55 km north.
+test "it says that a name may only say whose landmark is meant, whether or not that's settled" {
+  sure = "The name may only say whose landmark “@” is reckoned from, so it doesn't narrow the area."
+  unsure = "If “@” is reckoned from a smaller landmark, the name may only say whose that is, and doesn't narrow the area."
+  (name, clause, remark) = each(
+    ("Ashby", "2 mi N of the church", sure),
+    ("Adams", "within 50 mi of the mill", sure),
+    ("Ashby", "2 mi S of the church", unsure),
+  )
+  expect told("{name}, {clause}")[1].ends_with(
+    remark.replace("@", clause)
+      + " It rules out a landmark that's over 1.5 km from its edge, if that clause then misses it too."
+  )
+}
