@@ -190,3 +190,15 @@ test "a kind that's only guessed has no area, and the reasoning says why" {
   expect tab.count(css(".possible-area")) == 0 and tab.count(css(".reported")) == 0
   expect tab.texts(css(".possible text")) == ["Blackmere?"]
 }
+
+test "a name that may only say whose mill it is has no region, and the plot and reasoning say so" {
+  tab = open_tab("/")
+  expect tab.count(css(".plot .owner")) == 0
+  add_labels(tab, "Ashcombe, 3 miles north of the mill")
+  expect tab.texts(css(".outcome dd")) == ["4,459 m", "52.315965, -2.920499"]
+  expect tab.texts(css(".reasoning .ink-0 p"))[2]
+    == "The name may only say whose landmark “3 miles north of the mill” is reckoned from, so it doesn't narrow the area."
+  expect tab.count(css(".region")) == 1 and tab.count(css(".region.ink-1")) == 1
+  expect tab.texts(css(".plot .owner")) == ["Ashcombe doesn't narrow the area"]
+  expect tab.texts(css(".ruled_out text")) == ["Harrow Mill"]
+}

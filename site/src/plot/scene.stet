@@ -8,6 +8,8 @@ import ../geometry/vector { Disc, Vector }
 import ../georeference { Finding }
 import ../landmarks { Landmark, Site }
 import ../layout { Layout }
+import ../naming { mistakes_a_kind }
+import ../settle { Question }
 import ./outlines { outlines_of }
 
 // More choices than this would only blur together.
@@ -26,7 +28,14 @@ pub data Mark { name: Text, disc: Disc, standing: Standing }
 pub data Sketch { shapes: List<(Size, Shape)> }
 
 // Only a placed specimen has a circle. `focus` is the part of the sheet to show at first.
-pub data Scene { sketches: List<Sketch>, marks: List<Mark>, circle: Disc?, focus: Bounds }
+// `owners` has the names that may only say whose landmark is meant.
+pub data Scene {
+  sketches: List<Sketch>,
+  marks: List<Mark>,
+  circle: Disc?,
+  focus: Bounds,
+  owners: List<Text>,
+}
 
 pub data Bounds { low: Vector, high: Vector }
 
@@ -37,13 +46,33 @@ pub fn scene_of(finding: Finding, landmarks: [Landmark]) -> Scene? {
     else finding.question.names.first()?.candidates[0].site.position
     else (try landmarks.first()).site.position
 
-  sketches = layouts.map(layout => sketch_of(layout, origin))
+  sketches = layouts.map(layout => sketch_of(layout, origin, finding.status() == :no_fit))
   marks = marks_of(landmarks, finding, origin)
   circle = if finding.verdict is some(:placed(_, found)) { disc_of(found) } else { none }
-  Scene { focus: focus_of(sketches, marks, circle), sketches, marks, circle }
+  Scene {
+    focus: focus_of(sketches, marks, circle),
+    sketches,
+    marks,
+    circle,
+    owners: owners_in(finding),
+  }
 }
 
-// If nothing fits, the first choice is drawn, to show how its clauses miss each other.
+fn owners_in(finding: Finding) -> List<Text> {
+  var owners = Set<Text>(), first_name: Size = 0
+  for index, clause in finding.question.parsed.clauses {
+    if finding.is_owner(index) {
+      for pick in finding.remaining(first_name) {
+        owners.add(clause.names[0].candidates[pick].name)
+      }
+    }
+
+    first_name += clause.names.size
+  }
+
+  owners.keys()
+}
+
 fn choices_to_draw(finding: Finding) -> List<List<Size>> {
   match finding.verdict {
     some(:placed(choice, _)) => [choice]
@@ -51,21 +80,31 @@ fn choices_to_draw(finding: Finding) -> List<List<Size>> {
       drawable = fits.filter(fit => fit.circle is not none)
       drawable[..min(drawable.size, most_sketches)].map(fit => fit.choice)
     }
-    some(:nothing_fits) =>
-      all_choices(finding.question.options().map(picks => picks[..min(picks.size, 1)].list()))
+    some(:nothing_fits) => if first_meant(finding.question) is some(choice) { [choice] } else { [] }
     else => []
   }
+}
+
+// If nothing fits, the first choice that the words allow is drawn, to show how its clauses miss
+// each other.
+fn first_meant(question: Question) -> List<Size>? {
+  options = question.options()
+  if options.any(picks => picks.is_empty()) { return none }
+  all_choices(options).first_where(it => not mistakes_a_kind(question, question.sites_for(it)))
 }
 
 fn disc_of(circle: Circle) -> Disc {
   Disc { center: place_of(circle.center), radius: metres_in(circle.radius) }
 }
 
-fn sketch_of(layout: Layout, origin: Position) -> Sketch {
+// An owner is only drawn if nothing fits, since the clause may have missed it.
+fn sketch_of(layout: Layout, origin: Position, fits_nowhere: Bool) -> Sketch {
   (turn, shift) = (origin.north_at(layout.origin), origin.offset_to(layout.origin))
   var shapes = List<(Size, Shape)>()
   for index, region in layout.regions {
-    if region.effect == :limits { shapes.push((index, region.shape.placed(turn, shift))) }
+    if region.effect == :limits or (fits_nowhere and region.effect is :owns(_)) {
+      shapes.push((index, region.shape.placed(turn, shift)))
+    }
   }
 
   Sketch { shapes }

@@ -56,6 +56,22 @@ test "clauses that miss each other are both drawn" {
   expect scene.circle is none and scene.sketches[0].shapes.map(it => it.0) == [0, 1]
 }
 
+test "a name that may only say whose mill it is has no region, unless nothing fits" {
+  scene = scene_for("Adams, within 50 mi of the mill")
+  expect scene.sketches.map(sketch => sketch.shapes.map(it => it.0)) == [[1], [1]]
+  expect scene.owners == ["Adams"]
+
+  missed = scene_for("Ashby, 2 mi S of the church")
+  expect missed.sketches[0].shapes.map(it => it.0) == [0, 1] and missed.owners.is_empty()
+}
+
+// North Adams is the first town in the table.
+test "if nothing fits, a kind is still drawn at the landmark that's named beside it" {
+  drawn = scene_for("Adams, near the town, 3 mi S of Ashby").sketches[0].shapes
+  plain = scene_for("near Adams, 3 mi S of Ashby").sketches[0].shapes
+  expect drawn.map(it => it.1) == plain.map(it => it.1)
+}
+
 test "a label that's too wide has no area drawn for its other clauses" {
   expect scene_for(each("Adams: 3000 mi N of Ashby", "Adams: 3000 mi N of Newton")).sketches == []
 }

@@ -63,6 +63,7 @@ pub view Plot(scene: Scene) {
       if not scene.sketches.is_empty() { <span class="key area-key">"Possible area"</span> }
       if scene.circle is not none { <span class="key circle-key">"Reported circle"</span> }
       <span class="key grid-key">"Squares of {length_in_words(@camera.grid_metres())}"</span>
+      for name in scene.owners { <span class="owner">"{name} doesn't narrow the area"</span> }
     </figcaption>
   </figure>
 }
