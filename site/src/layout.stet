@@ -38,8 +38,6 @@ pub spec fn Layout.allows(self, point: Point) -> Bool {
 // A clause with its chosen landmarks, and its shape on the sheet of the first of them.
 data Placed { clause: Clause, sites: List<Site>, shape: Shape, drift: F64, reach: F64 }
 
-fn Placed.is_name(self) -> Bool { @clause.is_name_of(@sites[0]) }
-
 // `sites` has a list for each clause, with a landmark for each of its names.
 pub fn lay_out(parsed: Parsed, sites: [List<Site>], assumed: Assumptions) -> Layout {
   require sites.size == parsed.clauses.size
@@ -95,12 +93,15 @@ pub fn lay_out(parsed: Parsed, sites: [List<Site>], assumed: Assumptions) -> Lay
   }
 
   // Only a name can be too wide and still leave an area.
-  spec leads_far = any i, clause in parsed.clauses {
-    place(clause, sites[i], assumed).reach > 2_000_000.0 and not clause.is_name_of(sites[i][0])
+  claim every i, region in result.regions {
+    if place(parsed.clauses[i], sites[i], assumed).reach > 2_000_000.0 {
+      region.effect is :too_wide | :names(_)
+    }
   }
 
   claim (result.area is none)
-    == (leads_far or every region in result.regions { region.effect != :limits })
+    == (is_led_far(result.regions, parsed.clauses, sites)
+      or every region in result.regions { region.effect != :limits })
 
   // The clauses never all give way to each other.
   claim if result.area is none and not parsed.clauses.is_empty() {
@@ -116,14 +117,36 @@ pub fn lay_out(parsed: Parsed, sites: [List<Site>], assumed: Assumptions) -> Lay
   origin = sites[tightest.map(at => limiting[at]) else 0][0].position
   regions = List.filled_by(placed.size, i => region_on(origin, placed[i], effects[i], assumed))
 
-  if placed.any(one => one.reach > widest_reach and not one.is_name()) {
-    return Layout { origin, regions, area: none }
-  }
+  if leads_far(regions, parsed.clauses, sites) { return Layout { origin, regions, area: none } }
 
   zones = limiting.map(i => zone_of(regions[i].shape))
   area = tightest.map(at => Area { bound: bound_of(zones[at]), zones })
 
   Layout { origin, regions, area }
+}
+
+// A clause that's too wide says more than a name.
+spec fn is_led_far(regions: [Region], clauses: [Clause], sites: [List<Site>]) -> Bool {
+  opaque
+  regions.size == clauses.size == sites.size and any i, region in regions {
+    region.effect == :too_wide and not any site in sites[i] { clauses[i].is_name_of(site) }
+  }
+}
+
+fn leads_far(regions: [Region], clauses: [Clause], sites: [List<Site>]) -> Bool {
+  require regions.size == clauses.size == sites.size
+  claim result == is_led_far(regions, clauses, sites)
+  claim if result {
+    any region in regions { region.effect == :too_wide }
+  }
+
+  for i, region in regions {
+    if region.effect == :too_wide and not sites[i].any(it => clauses[i].is_name_of(it)) {
+      return true
+    }
+  }
+
+  false
 }
 
 spec fn is_only_a_name(clauses: [Clause], sites: [List<Site>], index: Size) -> Bool {
@@ -132,13 +155,19 @@ spec fn is_only_a_name(clauses: [Clause], sites: [List<Site>], index: Size) -> B
   }
 }
 
-// The clause is a landmark's name, and another is reckoned from a smaller one, by its kind.
 spec fn is_an_owner(clauses: [Clause], sites: [List<Site>], index: Size) -> Bool {
-  clauses[index].is_name_of(sites[index][0]) and any j, other in clauses {
-    other.relation != :at and any k, name in other.names {
-      sites[j][k].radius < sites[index][0].radius and any candidate in name.candidates {
-        candidate.site == sites[j][k] and (name.is_the_kind or not candidate.is_named)
-      }
+  opaque
+  index < clauses.size == sites.size and sites[index].size > 0 and any j, other in clauses {
+    is_owner_beside(clauses[index], sites[index][0], other, sites[j])
+  }
+}
+
+// One clause is a landmark's name, and the other is reckoned from a smaller one, by its kind.
+spec fn is_owner_beside(owner: Clause, home: Site, other: Clause, sites: [Site]) -> Bool {
+  opaque
+  owner.is_name_of(home) and other.relation != :at and any k, name in other.names {
+    k < sites.size and sites[k].radius < home.radius and any candidate in name.candidates {
+      candidate.site == sites[k] and (name.is_the_kind or not candidate.is_named)
     }
   }
 }
@@ -206,6 +235,10 @@ fn effects_of(
 
   claim every i in 0..placed.size {
     every j in 0..placed.size { spares(placed, result, i, j, assumed) }
+  }
+
+  claim every i, one in placed {
+    if one.reach > widest_reach { result[i] is :too_wide | :names(_) }
   }
 
   claim result.is_empty() or any effect in result { effect is :limits | :too_wide }
@@ -359,7 +392,9 @@ pub fn reckoned_from(index: Size, clauses: [Clause], sites: [List<Site>]) -> Siz
 pub fn first_owned(index: Size, clauses: [Clause], sites: [List<Site>]) -> Size? {
   require index < clauses.size == sites.size
   claim (result is not none) == is_an_owner(clauses, sites, index)
-  claim if result is some(other) { other < clauses.size and clauses[other].relation != :at }
+  claim if result is some(other) {
+    other < clauses.size and clauses[index].relation == :at and clauses[other].relation != :at
+  }
 
   for j, other in clauses {
     if may_own_any(clauses[index], sites[index][0], other, sites[j]) { return j }
@@ -369,6 +404,9 @@ pub fn first_owned(index: Size, clauses: [Clause], sites: [List<Site>]) -> Size?
 }
 
 fn may_own_any(owner: Clause, home: Site, other: Clause, sites: [Site]) -> Bool {
+  claim result == is_owner_beside(owner, home, other, sites)
+  claim if result { owner.relation == :at and other.relation != :at }
+
   for k in 0..other.names.size {
     if may_own(owner, home, other, k, sites[k]) { return true }
   }

@@ -16,33 +16,59 @@ const whole_landmark = Clause { relation: :inside, names: [] }
 // Beside "Ashby", a clause about "the village" is reckoned from Ashby, wherever the others lie.
 // This is whether a choice takes such a kind for some other landmark.
 pub fn mistakes_a_kind(question: Question, sites: [List<Site>]) -> Bool {
-  // A landmark is never lost where its own name is given, or unless the label names one of its
-  // kind.
+  // A landmark is only lost where a clause doesn't give its own name, and the label names another
+  // of its kind.
   claim if result {
     any j, clause in question.parsed.clauses {
-      clause.relation != :at and any k, name in clause.names {
-        not name.is_name_of(sites[j][k]) and any i, other in question.parsed.clauses {
-          other.is_name_of(sites[i][0]) and is_of_kind(sites[i][0], name, question)
-        }
+      j < sites.size and clause.relation != :at and any k, site in sites[j] {
+        k < clause.names.size and is_displaced(site, clause.names[k], question, sites)
       }
     }
   }
 
-  clauses = question.parsed.clauses[..]
-  named = List.filled_by(clauses.size, i => i).filter(i => clauses[i].is_name_of(sites[i][0]))
-  for j, clause in clauses {
-    for k, name in clause.names {
-      if clause.relation == :at or name.is_name_of(sites[j][k]) { continue }
-
-      // In "between the village and Ashby", the village is another.
-      other_end = sites[j].get(1 - k)
-      meant =
-        named.filter(i => sites[i][0] != other_end and is_of_kind(sites[i][0], name, question))
-      if not meant.is_empty() and meant.all(i => sites[i][0] != sites[j][k]) { return true }
+  for j, clause in question.parsed.clauses {
+    if clause.relation == :at { continue }
+    for k, site in sites[j] {
+      if is_mistaken(site, clause.names[k], sites[j].get(1 - k), question, sites) { return true }
     }
   }
 
   false
+}
+
+spec fn is_displaced(site: Site, kind: Name, question: Question, sites: [List<Site>]) -> Bool {
+  opaque
+  not kind.is_name_of(site) and any i, clause in question.parsed.clauses {
+    i < sites.size and any home in sites[i] {
+      home != site and clause.is_name_of(home) and is_of_kind(home, kind, question)
+    }
+  }
+}
+
+// In "between the village and Ashby", the village isn't taken for the one at the other end.
+fn is_mistaken(
+  site: Site,
+  kind: Name,
+  other_end: Site?,
+  question: Question,
+  sites: [List<Site>],
+) -> Bool {
+  claim if result { is_displaced(site, kind, question, sites) }
+
+  if kind.is_name_of(site) { return false }
+
+  var is_another_meant = false
+  for i, clause in question.parsed.clauses {
+    invariant if is_another_meant { is_displaced(site, kind, question, sites) }
+
+    home = sites[i][0]
+    if home != other_end and clause.is_name_of(home) and is_of_kind(home, kind, question) {
+      if home == site { return false }
+      is_another_meant = true
+    }
+  }
+
+  is_another_meant
 }
 
 fn is_of_kind(site: Site, kind: Name, question: Question) -> Bool {

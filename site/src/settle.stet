@@ -107,7 +107,12 @@ pub fn settle(question: Question) -> Verdict {
   if count_choices(options) > most_choices { return :too_many }
 
   fits = fits_among(all_choices(options), question)
-  if fits.size > 1 { return :several(fits) }
+  if fits.size > 1 {
+    prove fits[0].choice != fits[1].choice
+    prove is_left(question, fits[0].choice) and is_left(question, fits[1].choice)
+    return :several(fits)
+  }
+
   only = fits.first() else return :nothing_fits
   circle = only.circle else return :too_wide(only.choice)
   if question.has_a_guess(only.choice) {
@@ -137,6 +142,9 @@ fn Question.has_a_guess(self, choice: List<Size>) -> Bool {
 
 // At the label's date, the table says that it's of another kind, and has the word only in a name.
 pub fn Question.is_guess(self, name: Name, candidate: Candidate) -> Bool {
+  spec is_sure = had_name(Candidate { ..candidate, periods: candidate.sure_periods }, self)
+  claim result == ((name.is_the_kind or not candidate.is_named) and not is_sure)
+
   name.may_be_kind_of(candidate) and not @could_be_in(candidate.sure_periods)
 }
 
