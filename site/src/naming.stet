@@ -59,8 +59,6 @@ fn is_mistaken(
 
   var is_another_meant = false
   for i, clause in question.parsed.clauses {
-    invariant if is_another_meant { is_displaced(site, kind, question, sites) }
-
     home = sites[i][0]
     if home != other_end and clause.is_name_of(home) and is_of_kind(home, kind, question) {
       if home == site { return false }

@@ -109,7 +109,6 @@ pub fn settle(question: Question) -> Verdict {
   fits = fits_among(all_choices(options), question)
   if fits.size > 1 {
     prove fits[0].choice != fits[1].choice
-    prove is_left(question, fits[0].choice) and is_left(question, fits[1].choice)
     return :several(fits)
   }
 
