@@ -1,5 +1,5 @@
-// A name that has given way to one clause still rules out other landmarks for the rest. So in
-// "Ashby, north of the village, 2 mi from the village", the last can't be just any village.
+// A name that doesn't narrow the area still helps to choose the other clauses' landmarks. So beside
+// "Ashby", "the village" can't be just any village, nor "the mill" just any mill.
 //
 // A slip here could rule out a real choice, and so place a label that's ambiguous.
 import ./geometry/area { Point }
