@@ -157,6 +157,15 @@ dialog.paste {
   .preview li { justify-content: space-between }
 }
 
+.roles {
+  min-width: 0;
+
+  ul { display: grid; gap: 0.35rem; max-height: 17rem; padding: 2px; overflow: auto; list-style: none }
+  li { display: grid; grid-template-columns: minmax(0, 1fr) 11rem 10rem; align-items: center; gap: 0.25rem 0.5rem; margin: 0 }
+  select, input { width: 100%; min-width: 0 }
+  .heading { overflow-wrap: anywhere; white-space: pre-wrap }
+}
+
 dialog.landmark {
   width: min(34rem, 100vw - 2rem);
   max-width: none;
@@ -194,4 +203,6 @@ dialog.guide {
   .drawer { height: 64dvh; min-height: 24rem; border-bottom: 1px solid var(--rule) }
   .label-card blockquote { font-size: 1.2rem }
   dialog.guide dl { grid-template-columns: 1fr; gap: 0.2rem }
+  .roles li { grid-template-columns: minmax(0, 1fr) 11rem }
+  .roles input { grid-column: 2 }
 }

@@ -1,26 +1,36 @@
 // Reads pasted labels: either a table with a locality column, or one label on each line.
 import csv
-import ./sheets { Problem, is_one_of, read_sheet }
+import ./columns { Columns, Role, wording_headings }
+import ./sheets { Problem, Row, is_one_of, read_sheet }
 import ./specimens { Label }
 
-const wording_headings = "verbatimlocality|locality|description|label|wording"
-const number_headings = "catalognumber|cataloguenumber|catalog|catalogue|number|no|id|specimen"
-const date_headings = "verbatimeventdate|eventdate|date|datecollected|collected|year"
+// Plain lines have no columns. A table has no labels until one of its columns is the wording.
+pub data Pasted { labels: List<Label> = [], columns: Columns? = none }
 
-// `unused` has the headings of any columns that weren't read.
-pub data Pasted { labels: List<Label>, is_table: Bool, unused: List<Text> = [] }
+// The roles are guessed, unless the curator has chosen some for these very headings.
+pub fn read_labels(text: Str, chosen: Columns? = none) -> Pasted {
+  sheet = read_sheet(text, wording_headings) else return Pasted { labels: one_on_each_line(text) }
+  columns = if chosen is some(kept) and kept.headings() == sheet.headings {
+    kept
+  } else {
+    Columns.guessed(sheet)
+  }
 
-pub fn read_labels(text: Str) -> Pasted {
-  sheet = read_sheet(text, wording_headings)
-    else return Pasted { labels: one_on_each_line(text), is_table: false }
-  labels = sheet.rows.map(row => Label {
-    number: sheet.cell(row, number_headings),
-    wording: sheet.cell(row, wording_headings),
-    date: sheet.cell(row, date_headings),
-  })
+  if columns.find(:wording) is none { return Pasted { columns } }
+  Pasted { labels: sheet.rows.map(row => label_in(row, columns)), columns }
+}
 
-  unused = sheet.unused([number_headings, wording_headings, date_headings])
-  Pasted { labels, is_table: true, unused }
+fn label_in(row: Row, columns: Columns) -> Label {
+  Label {
+    number: cell_for(:number, row, columns),
+    wording: cell_for(:wording, row, columns),
+    date: cell_for(:date, row, columns),
+  }
+}
+
+// A row may leave off its last cells.
+fn cell_for(role: Role, row: Row, columns: Columns) -> Text {
+  row.cells.get(columns.find(role) else return "") else ""
 }
 
 // The quotes in a CSV file of one column are the file's, but the same text pasted would keep them.
@@ -62,10 +72,8 @@ test "plain lines are kept whole, with their spaces, commas and quotes" {
 
 test "a table gives numbers and dates too" {
   pasted = read_labels("Year\tcatalogNumber\tverbatimLocality\n1887\tH-1\tAshby, 3 mi N")
-  expect pasted == Pasted {
-    labels: [Label { number: "H-1", wording: "Ashby, 3 mi N", date: "1887" }],
-    is_table: true,
-  }
+  expect pasted.labels == [Label { number: "H-1", wording: "Ashby, 3 mi N", date: "1887" }]
+  expect pasted.columns?.headings() == ["Year", "catalogNumber", "verbatimLocality"]
 }
 
 test "any wording comes back exactly from a CSV file of one column" (wording: Text) {

@@ -5,7 +5,8 @@ import text_search
 // `line` is where the row starts in the text, counting from 1.
 pub data Row { line: Int, cells: List<Text> }
 
-pub data Sheet { headings: List<Text>, rows: List<Row> }
+// `keys` has the headings as they're compared.
+pub data Sheet { headings: List<Text>, keys: List<Text>, rows: List<Row> }
 
 // Says what's wrong with some pasted text, in a sentence.
 pub data Problem { message: Text }
@@ -23,7 +24,7 @@ pub fn read_sheet(text: Str, needed: Str) -> Sheet? {
   )
 
   // The headings are cut up just as the other rows are, so that each cell is under its own.
-  headings = rows[0].cells.map(cell => heading_key(cell))
+  headings = rows[0].cells
   for row in rows {
     if row.cells.size > headings.size and not is_blank(row.cells[headings.size..]) {
       fail Problem {
@@ -32,7 +33,7 @@ pub fn read_sheet(text: Str, needed: Str) -> Sheet? {
     }
   }
 
-  Sheet { headings, rows: rows[1..] }
+  Sheet { headings, keys: headings.map(heading => heading_key(heading)), rows: rows[1..] }
 }
 
 fn is_blank(cells: [Text]) -> Bool { cells.all(cell => cell.is_blank()) }
@@ -76,7 +77,7 @@ pub fn Sheet.cell(self, row: Row, choices: Str) -> Text {
 
 pub fn Sheet.column(self, choices: Str) -> Int? {
   for choice in choices.split('|') {
-    if @headings.find(choice) is some(column) { return column }
+    if @keys.find(choice) is some(column) { return column }
   }
 
   none
@@ -86,7 +87,7 @@ pub fn Sheet.column(self, choices: Str) -> Int? {
 pub fn Sheet.unused(self, fields: [Str]) -> List<Text> {
   taken = fields.filter_map(choices => @column(choices))
   left = List.filled_by(@headings.size, i => i).filter(i => not taken.has(i))
-  left.map(i => @headings[i]).filter(heading => not heading.is_empty())
+  left.map(i => @keys[i]).filter(heading => not heading.is_empty())
 }
 
 fn csv_rows(text: Str, separator: csv.Separator) -> List<Row> {

@@ -13,7 +13,7 @@ pub view PasteDialog(
   edit text: Text,
   found: Int,
   existing: Int,
-  unused: List<Text>,
+  unused: List<Text> = [],
   problem: Text?,
   starts_replacing: Bool,
   children: view(),

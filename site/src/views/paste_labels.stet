@@ -1,6 +1,8 @@
 // The dialog that adds labels.
+import ../columns { Columns }
 import ../label_sheet { Pasted, from_csv_file, read_labels }
 import ../state
+import ./column_roles { ColumnRoles }
 import ./paste_dialog { PasteDialog }
 
 const example = """
@@ -12,15 +14,17 @@ const most_previewed = 3
 
 // These outlast the dialog, so that closing it by accident loses nothing.
 var text = ""
+var chosen: Columns? = none
 var is_open = false
 
-live attempt = try_reading(@text)
+live attempt = try_reading(@text, @chosen)
 
 pub fn open_labels_dialog() { @is_open = true }
 
-fn try_reading(pasted: Str) -> (Pasted, Text?) {
-  found = read_labels(pasted) catch problem {
-    return (Pasted { labels: [], is_table: false }, problem.message)
+fn try_reading(pasted: Str, roles: Columns?) -> (Pasted, Text?) {
+  found = read_labels(pasted, chosen: roles) catch problem { return (Pasted {}, problem.message) }
+  if found.columns is some(columns) and columns.find(:wording) is none {
+    return (found, "Say which column has the wording.")
   }
 
   (found, none)
@@ -28,7 +32,7 @@ fn try_reading(pasted: Str) -> (Pasted, Text?) {
 
 fn add(replaces: Bool) {
   state.add_labels(@attempt.0.labels, replaces)
-  (@text, @is_open) = ("", false)
+  (@text, @chosen, @is_open) = ("", none, false)
 }
 
 pub view LabelsDialog() {
@@ -39,13 +43,16 @@ pub view LabelsDialog() {
       text={edit @text}
       found={@attempt.0.labels.size}
       existing={state.specimens.size}
-      unused={@attempt.0.unused}
       problem={@attempt.1}
       starts_replacing={false}
       on.open_csv={@text = from_csv_file(value)}
       on.submit={add(value)}
       on.close={@is_open = false}
     >
+      if @attempt.0.columns is some(columns) {
+        <ColumnRoles columns={columns} on.change={@chosen = value}/>
+      }
+
       <Preview pasted={@attempt.0}/>
     </PasteDialog>
   }
@@ -53,13 +60,14 @@ pub view LabelsDialog() {
 
 view Preview(pasted: Pasted) {
   if pasted.labels.is_empty() {
+    if pasted.columns is not none { return }
     <p class="muted">
-      "Put one label on each line. Or paste a table that has a " <b>"locality"</b>
-      " heading, with " <b>"number"</b> " and " <b>"date"</b> " if you have them."
+      "Put one label on each line. Or paste a table with its headings, such as " <b>"number"</b>
+      ", " <b>"date"</b> ", " <b>"county"</b> " and " <b>"locality"</b> "."
     </p>
   } else {
     <p class="muted">
-      if pasted.is_table {
+      if pasted.columns is not none {
         "This is read as a table. It begins:"
       } else {
         "Each line is read as one label. It begins:"

@@ -30,11 +30,41 @@ test "a table is previewed, and can replace the labels that are there" {
   expect tab.is_visible("1 of 2 placed")
 }
 
-test "the preview says which columns of a table won't be kept" {
+test "each heading is shown as it's written, with a guess at its role" {
   tab = open_tab("/")
   tab.click("Add labels")
-  tab.type("Paste them here", "verbatimLocality\tlocality\tcounty\n\tNewton\tWyke")
-  expect tab.is_visible("These columns won't be used: locality and county.")
+  tab.type("Paste them here", "verbatimLocality\tlocality\tCat. No.\tstateProvince\t\n\tNewton")
+  headings: List<Text> = ["verbatimLocality", "locality", "Cat. No.", "stateProvince", "column 5"]
+  expect tab.texts(css(".roles .heading")) == headings[..4] + ["No heading"]
+  expect headings.map(it => tab.value("Role of {it}"))
+    == ["wording", "carried", "number", "place", "carried"]
+  expect tab.attribute("Kind of stateProvince", "placeholder") == "state or province"
+}
+
+test "the roles can be changed, and a table can't be added without a wording" {
+  tab = open_tab("/")
+  tab.click("Add labels")
+  tab.type("Paste them here", "label,Notes,Notes\npinned,1850,the mill")
+  tab.type("Role of label", "Number")
+  expect tab.is_visible("Say which column has the wording.") and tab.is_disabled("Add 0 labels")
+  tab.type("Role of Notes, column 2", "Wording")
+  tab.type("Role of Notes, column 3", "Wording")
+  expect tab.value("Role of Notes, column 2") == "carried"
+  tab.type("Role of Notes, column 2", "Date")
+  expect tab.texts(css(".preview small")) == ["pinned · 1850"]
+  tab.click("Add 1 label")
+  expect result_shown(tab) == "67 m"
+}
+
+test "the chosen roles outlast a change to the rows, but not to the headings" {
+  tab = open_tab("/")
+  tab.click("Add labels")
+  tab.type("Paste them here", "locality,Reg\nWyke,1")
+  tab.type("Role of Reg", "Number")
+  tab.type("Paste them here", "locality,Reg\nWyke,2")
+  expect tab.texts(css(".preview small")) == ["2"]
+  tab.type("Paste them here", "Reg,locality\n3,Wyke")
+  expect tab.texts(css(".preview .wording")) == ["Wyke"] and tab.value("Role of Reg") == "carried"
 }
 
 test "a broken table is refused, and what was typed outlasts the dialog" {
