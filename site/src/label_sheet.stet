@@ -1,15 +1,33 @@
-// Reads pasted labels: either a table with a locality column, or one label on each line.
+// Reads pasted labels: either a table, or one label on each line.
 import csv
 import ./columns { Columns, Role, wording_headings }
-import ./sheets { Problem, Row, is_one_of, read_sheet }
+import ./sheets { Problem, Row, Sheet, has_heading, is_one_of, read_sheet, sheet_of }
 import ./specimens { Label }
+
+// This goes above the cells of a CSV file that has one column, and no heading that's known.
+const no_heading = "\"(no heading)\""
 
 // Plain lines have no columns. A table has no labels until one of its columns is the wording.
 pub data Pasted { labels: List<Label> = [], columns: Columns? = none }
 
+// Whether the text is a table without being declared one. It may still be a broken one.
+pub fn has_known_heading(text: Str) -> Bool { has_heading(text, wording_headings) }
+
 // The roles are guessed, unless the curator has chosen some for these very headings.
-pub fn read_labels(text: Str, chosen: Columns? = none) -> Pasted {
-  sheet = read_sheet(text, wording_headings) else return Pasted { labels: one_on_each_line(text) }
+pub fn read_labels(text: Str, is_declared: Bool = false, chosen: Columns? = none) -> Pasted {
+  if text.starts_with(no_heading)
+      and read_sheet(text, "noheading") is some(lone)
+      and lone.headings.size == 1 {
+    if is_declared and sheet_of(lone.rows) is some(sheet) { return read_table(sheet, chosen) }
+    return Pasted { labels: lone.rows.map(row => Label { wording: row.cells[0] }) }
+  }
+
+  sheet = read_sheet(text, wording_headings, is_declared: is_declared)
+    else return Pasted { labels: one_on_each_line(text) }
+  read_table(sheet, chosen)
+}
+
+fn read_table(sheet: Sheet, chosen: Columns?) -> Pasted {
   columns = if chosen is some(kept) and kept.headings() == sheet.headings {
     kept
   } else {
@@ -43,10 +61,11 @@ pub fn from_csv_file(text: Str) -> Text {
     rows = csv.rows(text, separator) catch _ { continue }
     if rows.is_empty() or rows.any(row => row.size != 1) { continue }
 
-    has_heading = is_one_of(rows[0][0], wording_headings)
+    is_headed = is_one_of(rows[0][0], wording_headings)
+    heading = if is_headed { "\"{rows[0][0].replace("\"", "\"\"")}\"" } else { no_heading }
     var writer = csv.Writer.for_programs(',')
-    for row in rows[if has_heading { 1 } else { 0 }..] { writer.write_row(row) }
-    return "\"locality\"\r\n{writer.take_text()}"
+    for row in rows[if is_headed { 1 } else { 0 }..] { writer.write_row(row) }
+    return "{heading}\r\n{writer.take_text()}"
   }
 
   text
@@ -58,7 +77,7 @@ fn one_on_each_line(text: Str) -> List<Label> {
     text.trim_prefix("\u{feff}").split_in(ascii_set("\r\n")).filter(line => not line.is_blank())
   if not lines.is_empty() and lines.all(line => line.trim().has('\t')) {
     fail Problem {
-      message: "These look like columns. Put headings above them, such as number, locality and date.",
+      message: "These look like columns. Put headings above them, such as number, locality and date, or say that the first line has them.",
     }
   }
 
@@ -92,4 +111,30 @@ expect read_labels(" \n").labels == []
 test "a heading with a comma in it doesn't shift the columns" {
   expect read_labels("id,\"notes, misc\",locality,date\n1,x,Ashby,1887").labels
     == [Label { number: "1", wording: "Ashby", date: "1887" }]
+}
+
+fn headings_of(text: Str) -> List<Text>? {
+  read_labels(text, is_declared: true).columns?.headings()
+}
+
+test "text with no known heading can be declared a table" {
+  text = "Reg{each(",", ";", "\t")}Where\n"
+  expect not has_known_heading(text) and headings_of(text) == ["Reg", "Where"]
+}
+
+expect headings_of("Reg\tWhere, or near, if known\n1\ta, b") == ["Reg", "Where, or near, if known"]
+expect headings_of("\"Reg\nno.\";Where\n1;a, b") == ["Reg\nno.", "Where"]
+expect headings_of("Where\nAshby, 3 mi N") == ["Where"]
+expect headings_of(",,\n") is none
+
+test "a CSV file of one column keeps its own heading, or has none" {
+  (known, unknown) = (from_csv_file(" Label\n\"a, b\""), from_csv_file("Where\n\"a, b\""))
+  expect read_labels(known).columns?.headings() == [" Label"]
+  expect read_labels(unknown)
+    == Pasted { labels: [Label { wording: "Where" }, Label { wording: "a, b" }] }
+  expect headings_of(unknown) == ["Where"] and not has_known_heading(unknown)
+}
+
+test "no text that's declared a table makes the reader panic" (text: Text) {
+  _ = read_labels("{each("", no_heading)}{text}", is_declared: true) catch _ { Pasted {} }
 }

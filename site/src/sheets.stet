@@ -11,11 +11,13 @@ pub data Sheet { headings: List<Text>, keys: List<Text>, rows: List<Row> }
 // Says what's wrong with some pasted text, in a sentence.
 pub data Problem { message: Text }
 
-// Returns none unless the first row has one of these headings, which have a bar between them.
-pub fn read_sheet(text: Str, needed: Str) -> Sheet? {
+// Returns none unless the first row has one of these headings, which have a bar between them, or
+// the curator has declared that the text is a table.
+pub fn read_sheet(text: Str, needed: Str, is_declared: Bool = false) -> Sheet? {
   body = text.trim_prefix("\u{feff}")
-  first_line = try body.split_in(ascii_set("\r\n")).first_where(line => not line.is_blank())
-  separator = try separator_of(body, first_line, needed)
+  first_line = try first_line_of(body)
+  separator = separator_of(body, first_line, needed)
+    else if is_declared { likeliest_separator(body) } else { return none }
 
   // A spreadsheet that copies cells leaves most quotes bare, unlike one that saves a file.
   is_copied = (separator == '\t' or not first_line.has(separator)) and not first_line.has('"')
@@ -23,8 +25,12 @@ pub fn read_sheet(text: Str, needed: Str) -> Sheet? {
     row => not is_blank(row.cells)
   )
 
-  // The headings are cut up just as the other rows are, so that each cell is under its own.
-  headings = rows[0].cells
+  sheet_of(rows)
+}
+
+// The headings are cut up just as the other rows are, so that each cell is under its own.
+pub fn sheet_of(rows: [Row]) -> Sheet? {
+  headings = (try rows.first()).cells
   for row in rows {
     if row.cells.size > headings.size and not is_blank(row.cells[headings.size..]) {
       fail Problem {
@@ -34,6 +40,15 @@ pub fn read_sheet(text: Str, needed: Str) -> Sheet? {
   }
 
   Sheet { headings, keys: headings.map(heading => heading_key(heading)), rows: rows[1..] }
+}
+
+pub fn has_heading(text: Str, needed: Str) -> Bool {
+  body = text.trim_prefix("\u{feff}")
+  first_line_of(body) is some(line) and separator_of(body, line, needed) is not none
+}
+
+fn first_line_of(body: Str) -> Str? {
+  body.split_in(ascii_set("\r\n")).first_where(line => not line.is_blank())
 }
 
 fn is_blank(cells: [Text]) -> Bool { cells.all(cell => cell.is_blank()) }
@@ -48,6 +63,11 @@ fn separator_of(body: Str, first_line: Str, needed: Str) -> csv.Separator? {
   }
 
   if first_line.split(guess).list().any(cell => is_one_of(cell, needed)) { guess } else { none }
+}
+
+// With no heading to go by, a tab comes first, since copied cells have no quotes round a comma.
+fn likeliest_separator(body: Str) -> csv.Separator {
+  if first_csv_row(body, '\t').size > 1 { '\t' } else { csv.guess_separator(body) }
 }
 
 // This is empty if the row isn't strict CSV.

@@ -1,6 +1,6 @@
 // The dialog that adds labels.
 import ../columns { Columns }
-import ../label_sheet { Pasted, from_csv_file, read_labels }
+import ../label_sheet { Pasted, from_csv_file, has_known_heading, read_labels }
 import ../state
 import ./column_roles { ColumnRoles }
 import ./paste_dialog { PasteDialog }
@@ -14,15 +14,20 @@ const most_previewed = 3
 
 // These outlast the dialog, so that closing it by accident loses nothing.
 var text = ""
+var is_declared = false
 var chosen: Columns? = none
 var is_open = false
 
-live attempt = try_reading(@text, @chosen)
+live attempt = try_reading(@text, @is_declared, @chosen)
+live can_declare = not @text.is_blank() and not has_known_heading(@text)
 
 pub fn open_labels_dialog() { @is_open = true }
 
-fn try_reading(pasted: Str, roles: Columns?) -> (Pasted, Text?) {
-  found = read_labels(pasted, chosen: roles) catch problem { return (Pasted {}, problem.message) }
+fn try_reading(pasted: Str, is_table: Bool, roles: Columns?) -> (Pasted, Text?) {
+  found = read_labels(pasted, is_declared: is_table, chosen: roles) catch problem {
+    return (Pasted {}, problem.message)
+  }
+
   if found.columns is some(columns) and columns.find(:wording) is none {
     return (found, "Say which column has the wording.")
   }
@@ -32,7 +37,7 @@ fn try_reading(pasted: Str, roles: Columns?) -> (Pasted, Text?) {
 
 fn add(replaces: Bool) {
   state.add_labels(@attempt.0.labels, replaces)
-  (@text, @chosen, @is_open) = ("", none, false)
+  (@text, @is_declared, @chosen, @is_open) = ("", false, none, false)
 }
 
 pub view LabelsDialog() {
@@ -49,6 +54,13 @@ pub view LabelsDialog() {
       on.submit={add(value)}
       on.close={@is_open = false}
     >
+      if @can_declare {
+        <label>
+          <input type="checkbox" checked={edit @is_declared}/>
+          "This is a table, and its first line has the headings"
+        </label>
+      }
+
       if @attempt.0.columns is some(columns) {
         <ColumnRoles columns={columns} on.change={@chosen = value}/>
       }

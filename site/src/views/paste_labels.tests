@@ -67,6 +67,23 @@ test "the chosen roles outlast a change to the rows, but not to the headings" {
   expect tab.texts(css(".preview .wording")) == ["Wyke"] and tab.value("Role of Reg") == "carried"
 }
 
+test "lines with no known heading can be declared a table, until they're added" {
+  declare = "This is a table, and its first line has the headings"
+  tab = open_tab("/")
+  tab.click("Add labels")
+  tab.type("Paste them here", "id\tlocality\n1\tCold Ford")
+  expect not tab.is_visible(declare)
+  tab.type("Paste them here", "Cat. No.\tWhere\nB-1\tCold Ford")
+  expect tab.has_text(css("dialog [role=alert]"), "These look like columns")
+  tab.click(declare)
+  tab.type("Role of Where", "Wording")
+  tab.click("Add 1 label")
+  expect tab.texts(css(".label-card h2")) == ["B-1"] and result_shown(tab) == "37 m"
+
+  add_labels(tab, "Blackmere\nWyke")
+  expect tab.is_visible("11 of 16 placed")
+}
+
 test "a broken table is refused, and what was typed outlasts the dialog" {
   tab = open_tab("/")
   tab.click("Add labels")
