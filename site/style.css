@@ -103,6 +103,12 @@ body { background: var(--desk) }
   blockquote { max-height: 9rem; margin: 0.4rem 0 0; padding: 0; overflow: auto; border: 0; color: inherit; font-size: 1.45rem; line-height: 1.5 }
   .aside { color: var(--faint) }
 
+  .cells { display: flex; flex-wrap: wrap; gap: 0.4rem 1.5rem; max-height: 7rem; margin: 0.75rem 0 0; padding-top: 0.6rem; overflow: auto; border-top: 1px solid var(--rule) }
+  .cells div { display: block; min-width: 0 }
+  .cells :is(dt, dd) { margin: 0; overflow-wrap: anywhere; white-space: pre-wrap }
+  .cells dt { color: var(--faint); font-size: 0.75rem }
+  .cells dd { font: 0.95rem/1.3 var(--serif) }
+
   mark {
     padding: 0;
     border-radius: 0;

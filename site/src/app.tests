@@ -202,3 +202,35 @@ test "a name that may only say whose mill it is has no region, and the plot and 
   expect tab.texts(css(".plot .owner")) == ["Ashcombe doesn't narrow the area"]
   expect tab.texts(css(".ruled_out text")) == ["Harrow Mill"]
 }
+
+test "a label shows its row's other cells, which can be searched, and outlast Undo and a reload" {
+  tab = open_tab("/")
+  add_labels(
+    tab,
+    "id,Species,locality,Sex,County\n1,Poa annua,Cold Ford,,Marl\n2,Poa nemoralis,Wyke",
+  )
+  tab.click("Undo")
+  expect tab.count(css(".cells")) == 0
+  tab.click("Redo")
+  tab.reload()
+  tab.type("Search", "annua")
+  expect tab.texts(css(".labels .wording")) == ["Cold Ford"]
+  tab.click("Show 1")
+  expect tab.texts(css(".cells dt")) == ["Species", "County"]
+  expect tab.texts(css(".cells dd")) == ["Poa annua", "Marl"]
+}
+
+// This was saved before labels had cells.
+const earlier_save = `{"specimens":[{"id":1,"number":"H-101","wording":"Three miles north of the mill","date":"June 1854","added":"","corrections":[]},`
+  + `{"id":14,"number":"7","wording":"near the Gap","date":"","added":"","corrections":[{"phrase":"near the Gap","meaning":"Gap End"}]}],`
+  + `"landmarks":[{"name":"Gap End","other_names":"","kind":"","latitude":"52.2802","longitude":"-2.9821","radius":"30 m","first_year":"","last_year":""}],`
+  + `"assumed":{"counts_rounding":false},"next_id":15}`
+
+test "work that an earlier version saved still opens, and its sample can be cleared" {
+  tab = open_tab("/")
+  tab.store(:local, "collection", earlier_save)
+  tab.reload()
+  expect tab.count(css(".alert")) == 0 and tab.is_visible("1 of 2 placed")
+  tab.click("Clear the sample")
+  expect tab.texts(css(".labels .result")) == ["31 m"]
+}

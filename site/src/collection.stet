@@ -1,12 +1,15 @@
 // Everything that the curator has entered, which is what the page saves.
 import json { Json }
 import ./assumptions { Assumptions }
+import ./columns { Cell, Column }
 import ./landmarks { Entry, Landmark }
 import ./reading/parse { Correction }
 import ./specimens { Label, Specimen }
 
+// A table's columns are kept once, and not with each row, since a browser has little room.
 pub type Collection {
   pub readonly specimens: List<Specimen> = [],
+  tables: List<List<Column>> = [],
   pub landmarks: List<Entry> = [],
   pub assumed: Assumptions = Assumptions {},
   next_id: Int = 1,
@@ -16,27 +19,51 @@ pub Collection is Json
 
 pub fn Collection.new() -> Collection { Collection {} }
 
-spec fn labels_of(specimens: [Specimen]) -> [Label] { specimens.map(specimen => specimen.label()) }
+// Each label, with the table that has its headings.
+spec fn labels_of(specimens: [Specimen]) -> [(Label, Size?)] {
+  specimens.map(specimen => (specimen.label(), specimen.table))
+}
 
-pub fn Collection.add_labels(edit self, labels: [Label]) {
-  claim labels_of(@specimens) == labels_of(old @specimens) + labels
+// Labels that come without a table have no columns.
+pub fn Collection.add_labels(edit self, labels: [Label], columns: List<Column>? = none) {
+  spec added_table = if columns is none { none } else { Size.of((old @tables).size) }
+  claim labels_of(@specimens) == labels_of(old @specimens) + labels.map(it => (it, added_table))
+  claim @tables == if columns is some(added) { old @tables + [added] } else { old @tables }
 
-  first_id = @next_id
-  @specimens += List.filled_by(labels.size, i => Specimen(first_id + i, labels[i]))
+  (first_id, table) = (@next_id, columns.map(_ => @tables.size))
+  if columns is some(added) { @tables.push(added) }
+  @specimens += List.filled_by(labels.size, i => Specimen(first_id + i, labels[i], table: table))
   @next_id += labels.size
+}
+
+// The whole of a label's row. One that came without a table has a number, a date and a locality.
+pub fn Collection.row_of(self, specimen: Specimen) -> List<Cell> {
+  table = specimen.table else return [
+    Cell { column: Column { heading: "number", role: :number }, text: specimen.number },
+    Cell { column: Column { heading: "date", role: :date }, text: specimen.date },
+    Cell { column: Column { heading: "locality", role: :wording }, text: specimen.wording },
+  ]
+  List.filled_by(specimen.cells.size, i => Cell {
+    column: @tables[table][i],
+    text: specimen.cells[i],
+  })
 }
 
 pub fn Collection.remove_label(edit self, id: Int) {
   claim @specimens == (old @specimens).filter(specimen => specimen.id != id)
+  claim @tables == old @tables
 
   @specimens.retain(specimen => specimen.id != id)
 }
 
-pub fn Collection.clear_labels(edit self) { @specimens.clear() }
+pub fn Collection.clear_labels(edit self) {
+  @specimens.clear()
+  @tables.clear()
+}
 
 // Says what a phrase means on each of these specimens. A meaning of none takes that back.
 pub fn Collection.correct(edit self, ids: [Int], phrase: Str, meaning: Str?) {
-  claim labels_of(@specimens) == labels_of(old @specimens)
+  claim labels_of(@specimens) == labels_of(old @specimens) and @tables == old @tables
 
   for edit specimen in @specimens {
     if not ids.has(specimen.id) { continue }
@@ -48,7 +75,7 @@ pub fn Collection.correct(edit self, ids: [Int], phrase: Str, meaning: Str?) {
 }
 
 pub fn Collection.add_clause(edit self, id: Int, clause: Str) {
-  claim labels_of(@specimens) == labels_of(old @specimens)
+  claim labels_of(@specimens) == labels_of(old @specimens) and @tables == old @tables
 
   for edit specimen in @specimens {
     if specimen.id == id { specimen.added = clause }

@@ -44,3 +44,34 @@ test "clearing another collection's labels keeps a different label that has the 
   mine.remove_all_of(other)
   expect mine.specimens.map(it => it.wording) == ["b"]
 }
+
+fn rows(collection: Collection) -> List<List<(Text, Text)>> {
+  collection.specimens.map(
+    it => collection.row_of(it).map(cell => (cell.column.heading, cell.text))
+  )
+}
+
+test "a row comes back exactly from being saved, under its own table's headings" (
+  first: List<Cell>,
+  second: List<Cell>,
+) {
+  var collection = Collection()
+  for row in [first, second] {
+    label = Label { wording: "a", cells: row.map(it => it.text) }
+    collection.add_labels([label, label], columns: row.map(it => it.column))
+  }
+
+  collection.remove_label(1)
+  saved = json.decode<Collection>(json.encode(collection))
+  expect saved.specimens.map(it => saved.row_of(it)) == [first, second, second]
+}
+
+test "a label that came without a table has a number, a date and a locality" {
+  var collection = Collection()
+  collection.add_labels([Label { wording: "a", cells: ["a"] }], columns: [
+    Column { heading: "Where" },
+  ])
+  collection.add_labels([Label { number: "7", wording: "b", date: "1887" }])
+  expect rows(collection)
+    == [[("Where", "a")], [("number", "7"), ("date", "1887"), ("locality", "b")]]
+}

@@ -1,4 +1,5 @@
 // What each column of a curator's table is for.
+import json { Json }
 import ./sheets { Sheet, is_one_of }
 
 pub const wording_headings = "verbatimlocality|locality|description|label|wording"
@@ -18,17 +19,21 @@ pub table Role | label: Str {
   carried      | "Only carried along"
 }
 
+pub Role is Json
+
 // Whether a table has no more than one such column, whose cell is a field of the label.
 pub fn Role.is_single(self) -> Bool { self is :wording | :number | :date }
 
 // The heading is as it was written. `kind` is what the curator gave for a place, if anything.
-pub data Column { heading: Text, role: Role = :carried, kind: Text = "" }
+pub data Column is Json { heading: Text, role: Role = :carried, kind: Text = "" }
 
 // The kind of landmark that a place column's cells name.
 pub fn Column.place_kind(self) -> Text {
   kind = if @kind.is_blank() { @heading.trim() } else { @kind.trim() }
   if is_one_of(kind, "stateprovince") { "state or province" } else { kind }
 }
+
+pub data Cell { column: Column, text: Text }
 
 // The columns of one table, in order.
 pub type Columns { pub readonly all: List<Column> }

@@ -38,17 +38,22 @@ fn read_table(sheet: Sheet, chosen: Columns?) -> Pasted {
   Pasted { labels: sheet.rows.map(row => label_in(row, columns)), columns }
 }
 
+// A row may leave off its last cells.
 fn label_in(row: Row, columns: Columns) -> Label {
+  claim result.cells.size == columns.all.size
+    and every i, cell in result.cells { cell == (row.cells.get(i) else "") }
+
+  cells = List.filled_by(columns.all.size, i => Text(row.cells.get(i) else ""))
   Label {
-    number: cell_for(:number, row, columns),
-    wording: cell_for(:wording, row, columns),
-    date: cell_for(:date, row, columns),
+    number: cell_for(:number, cells, columns),
+    wording: cell_for(:wording, cells, columns),
+    date: cell_for(:date, cells, columns),
+    cells,
   }
 }
 
-// A row may leave off its last cells.
-fn cell_for(role: Role, row: Row, columns: Columns) -> Text {
-  row.cells.get(columns.find(role) else return "") else ""
+fn cell_for(role: Role, cells: [Text], columns: Columns) -> Text {
+  cells[columns.find(role) else return ""]
 }
 
 // The quotes in a CSV file of one column are the file's, but the same text pasted would keep them.
@@ -91,7 +96,14 @@ test "plain lines are kept whole, with their spaces, commas and quotes" {
 
 test "a table gives numbers and dates too" {
   pasted = read_labels("Year\tcatalogNumber\tverbatimLocality\n1887\tH-1\tAshby, 3 mi N")
-  expect pasted.labels == [Label { number: "H-1", wording: "Ashby, 3 mi N", date: "1887" }]
+  expect pasted.labels == [
+    Label {
+      number: "H-1",
+      wording: "Ashby, 3 mi N",
+      date: "1887",
+      cells: ["1887", "H-1", "Ashby, 3 mi N"],
+    },
+  ]
   expect pasted.columns?.headings() == ["Year", "catalogNumber", "verbatimLocality"]
 }
 
@@ -110,7 +122,12 @@ expect read_labels(" \n").labels == []
 
 test "a heading with a comma in it doesn't shift the columns" {
   expect read_labels("id,\"notes, misc\",locality,date\n1,x,Ashby,1887").labels
-    == [Label { number: "1", wording: "Ashby", date: "1887" }]
+    == [Label { number: "1", wording: "Ashby", date: "1887", cells: ["1", "x", "Ashby", "1887"] }]
+}
+
+test "a short row gets empty cells, and a row needs no wording" {
+  expect read_labels("id,locality,Notes\n1,Ashby\n,,lost,").labels.map(it => it.cells)
+    == [["1", "Ashby", ""], ["", "", "lost"]]
 }
 
 fn headings_of(text: Str) -> List<Text>? {

@@ -2,6 +2,7 @@
 import ./collection { Collection }
 import ./label_sheet { read_labels }
 import ./landmark_sheet { read_landmarks }
+import ./specimens { Label }
 
 const landmark_table = """
   name,other names,kind,latitude,longitude,radius,from,to
@@ -42,7 +43,9 @@ pub const sample = sample_collection()
 
 fn sample_collection() -> Collection {
   var valley = Collection()
-  valley.add_labels(read_labels(label_table).labels)
+
+  // They keep no cells, so that they're the same as those that an earlier version saved.
+  valley.add_labels(read_labels(label_table).labels.map(it => Label { ..it, cells: [] }))
   valley.landmarks = read_landmarks(landmark_table).entries
   valley
 }

@@ -3,28 +3,41 @@
 import json { Json }
 import ./reading/parse { Correction }
 
-// `added` is a further clause from the curator, such as one from the collector's notebook.
+// `added` is a further clause from the curator, such as one from the collector's notebook. `table` is
+// which of the collection's tables has the headings for its cells.
 pub type Specimen {
   pub readonly id: Int,
   pub readonly number: Text,
   pub readonly wording: Text,
   pub readonly date: Text,
+  pub readonly cells: List<Text> = [],
+  pub readonly table: Size? = none,
   pub added: Text = "",
   pub corrections: List<Correction> = [],
 }
 
 pub Specimen is Json
 
-// A label as it was pasted. Its catalogue number and its date may be blank.
-pub data Label { number: Text = "", wording: Text, date: Text = "" }
+// A label as it was pasted. Its catalogue number and its date may be blank. If it came in a table,
+// `cells` has the whole of its row.
+pub data Label { number: Text = "", wording: Text, date: Text = "", cells: List<Text> = [] }
 
-pub fn Specimen.new(id: Int, label: Label) -> Specimen {
-  claim result.id == id and result.label() == label
+pub fn Specimen.new(id: Int, label: Label, table: Size? = none) -> Specimen {
+  claim result.id == id and result.label() == label and result.table == table
 
-  Specimen { id, number: label.number, wording: label.wording, date: label.date }
+  Specimen {
+    id,
+    number: label.number,
+    wording: label.wording,
+    date: label.date,
+    cells: label.cells,
+    table,
+  }
 }
 
-pub fn Specimen.label(self) -> Label { Label { number: @number, wording: @wording, date: @date } }
+pub fn Specimen.label(self) -> Label {
+  Label { number: @number, wording: @wording, date: @date, cells: @cells }
+}
 
 pub fn Specimen.title(self) -> Text {
   if @number.is_blank() { "Label {@id}" } else { @number }

@@ -3,6 +3,7 @@ import storage
 import extra/undo
 import ./assumptions { Assumptions }
 import ./collection { Collection, landmarks_in }
+import ./columns { Cell, Column }
 import ./gazetteer { Gazetteer }
 import ./georeference { Status, examine }
 import ./landmarks { Entry }
@@ -36,6 +37,8 @@ pub live has_sample_labels = @specimens.any(
 pub live known_landmarks = landmarks_in(@entries)
 pub live has_unusable_landmarks = @known_landmarks.size < @entries.size
 pub live places = Gazetteer(@known_landmarks)
+
+pub fn row_of(specimen: Specimen) -> List<Cell> { @saved.value.row_of(specimen) }
 
 var selected_id = 0
 
@@ -87,10 +90,10 @@ pub fn add_clause(id: Int, take clause: Text) { change(it => it.add_clause(id, c
 pub fn clear_sample() { change(it => it.remove_all_of(sample)) }
 
 // Shows the first of the new labels.
-pub fn add_labels(labels: [Label], replaces: Bool) {
+pub fn add_labels(labels: [Label], columns: List<Column>?, replaces: Bool) {
   change(it => {
     if replaces { it.clear_labels() }
-    it.add_labels(labels)
+    it.add_labels(labels, columns: columns)
   })
 
   if not labels.is_empty() { select(@specimens[@specimens.size - labels.size].id) }

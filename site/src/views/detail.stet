@@ -52,7 +52,21 @@ view LabelCard(specimen: Specimen, finding: Finding) {
         <Marked piece={piece}/>
       }
     </blockquote>
+    <OtherCells specimen={specimen}/>
   </section>
+}
+
+view OtherCells(specimen: Specimen) {
+  live others =
+    state.row_of(specimen).filter(it => not it.column.role.is_single() and not it.text.is_blank())
+
+  if not @others.is_empty() {
+    <dl class="cells" tabindex="0" aria-label="The rest of its row">
+      for i, cell in @others key i {
+        <div><dt>{cell.column.heading}</dt><dd>{cell.text}</dd></div>
+      }
+    </dl>
+  }
 }
 
 view Marked(piece: Piece) {

@@ -8,12 +8,13 @@ import ../state
 import ./badges { StatusBadge }
 import ./paste_labels { open_labels_dialog }
 
-// `result` is the status in words, which is what the table filters by.
+// `result` is the status in words, which is what the table filters by. `cells` is for the search.
 data Row {
   id: Int,
   number: Text,
   wording: Text,
   date: Text,
+  cells: Text,
   status: Status?,
   result: Text,
   radius: Int?,
@@ -28,6 +29,7 @@ fn row_of(specimen: Specimen) -> Row {
     number: specimen.title(),
     wording: specimen.wording,
     date: specimen.date,
+    cells: specimen.cells.join("\n"),
     status: summary?.status,
     result: summary?.status.label else "Waiting",
     radius: summary?.radius,
@@ -35,7 +37,7 @@ fn row_of(specimen: Specimen) -> Row {
 }
 
 const columns = [
-  data_table.column("wording", "Label", cell_class: "wrap", also_shows: ["number", "date"]),
+  data_table.column("wording", "Label", cell_class: "wrap", also_shows: ["number", "date", "cells"]),
   data_table.column("radius", "Radius"),
   data_table.column("result", "Result", filter: true, hidden: true),
 ]

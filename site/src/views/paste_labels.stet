@@ -36,7 +36,7 @@ fn try_reading(pasted: Str, is_table: Bool, roles: Columns?) -> (Pasted, Text?) 
 }
 
 fn add(replaces: Bool) {
-  state.add_labels(@attempt.0.labels, replaces)
+  state.add_labels(@attempt.0.labels, @attempt.0.columns?.all, replaces)
   (@text, @is_declared, @chosen, @is_open) = ("", false, none, false)
 }
 
