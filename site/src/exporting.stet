@@ -77,12 +77,38 @@ pub fn as_csv(records: [Record]) -> Text {
   "\u{feff}{writer.take_text()}"
 }
 
+// The fields that aren't the label's own, as the CSV file has them.
+pub const result_headings: List<Text> = [
+  "decimalLatitude", "decimalLongitude", "geodeticDatum", "coordinateUncertaintyInMeters", "status",
+  "georeferenceRemarks", "georeferenceProtocol",
+]
+
+pub fn Record.results(self) -> List<Text> {
+  [
+    @decimal_latitude.map(it => "{it}") else "",
+    @decimal_longitude.map(it => "{it}") else "",
+    @geodetic_datum else "",
+    @coordinate_uncertainty_in_meters.map(it => "{it}") else "",
+    @status,
+    @georeference_remarks,
+    @georeference_protocol,
+  ]
+}
+
+pub fn rows_as_csv(rows: [List<Text>]) -> Text {
+  var writer = csv.Writer.for_programs(',')
+  for row in rows { writer.write_row(row) }
+  "\u{feff}{writer.take_text()}"
+}
+
 // Whether a spreadsheet that opened the CSV file might take one of this record's cells for a
 // formula.
 pub fn Record.looks_like_formula(self) -> Bool {
-  [@catalog_number, @verbatim_locality, @verbatim_event_date].any(
-    cell => cell.trim_start().get(0) is some('=' | '+' | '-' | '@')
-  )
+  [@catalog_number, @verbatim_locality, @verbatim_event_date].any(cell => starts_like_formula(cell))
+}
+
+pub fn starts_like_formula(cell: Str) -> Bool {
+  cell.trim_start().get(0) is some('=' | '+' | '-' | '@')
 }
 
 data Geometry is Json { type: Text, coordinates: List<F64> }

@@ -64,3 +64,17 @@ test "an awkward label comes back exactly too" {
 
 expect record_for(Label { wording: "=1+1" }).looks_like_formula()
 expect not record_for(Label { wording: "Ashby" }).looks_like_formula()
+
+type Millionths = Int where -90_000_000 <= it <= 90_000_000
+
+test "a record's results are the last seven cells of the CSV file" (drawn: Millionths) {
+  degrees = F64(each(drawn, 1, -1, 52_000_000)) / 1_000_000.0
+  record = each(two_records()[1], Record {
+    ..two_records()[0],
+    decimal_latitude: degrees,
+    decimal_longitude: degrees * 2.0,
+  })
+
+  expect csv.rows(as_csv([record]), ',').map(row => row[3..].list())
+    == [result_headings, record.results()]
+}

@@ -53,14 +53,21 @@ fn first_line_of(body: Str) -> Str? {
 
 fn is_blank(cells: [Text]) -> Bool { cells.all(cell => cell.is_blank()) }
 
+const any_separator = ascii_set(",;|\t")
+
 // Finds a separator that gives one of the needed headings. The guess may be wrong, since a heading
 // can hold a line break or any separator.
 fn separator_of(body: Str, first_line: Str, needed: Str) -> csv.Separator? {
   guess = csv.guess_separator(first_line)
   separators: List<csv.Separator> = [guess, '\t', ',', ';']
-  for separator in separators {
-    if first_csv_row(body, separator).any(cell => is_one_of(cell, needed)) { return separator }
-  }
+  readings = separators.filter_map(separator => {
+    found = first_csv_row(body, separator).filter(cell => is_one_of(cell, needed))
+    if found.is_empty() { return none }
+    (separator, found.any(cell => cell.bytes.find_in(any_separator) is none))
+  })
+
+  // Cut at its bars, "locality,||" has the heading too, but with the real separator left in it.
+  if (readings.first_where(it => it.1) else readings.first()) is some(best) { return best.0 }
 
   if first_line.split(guess).list().any(cell => is_one_of(cell, needed)) { guess } else { none }
 }

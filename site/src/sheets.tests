@@ -57,6 +57,8 @@ test "a cell stays under its own heading, whatever the other headings have in th
 
 expect read_sheet(" \n\t\"locality\"\n1\tAshby", "locality")?.headings == ["", "locality"]
 
+expect read_sheet("locality,||\nAshby,", "locality")?.headings == ["locality", "||"]
+
 test "ditto marks don't run two specimens together" {
   expect cells("id\tlocality\tdate\n1\tAshby\t1886\n2\t\"\t1887\n3\t\"\t1888") fails Problem { .. }
   expect cells("locality\nAshby\n\"\n\"") fails Problem { .. }

@@ -1,16 +1,9 @@
 import csv
-import test_tabs { BrowserTab, css, open_tab, wait }
-import ../page_helpers { add_labels }
+import test_tabs { css, open_tab, wait }
+import ../exporting { result_headings }
+import ../page_helpers { add_labels, export, own_table, replace_labels }
 
 with test_tabs
-
-fn export(tab: BrowserTab, item: Str) -> Text {
-  tab.click("Export")
-  tab.click(item)
-  wait(1s)
-  file = tab.downloads().last() else panic("nothing was downloaded")
-  file.text()
-}
 
 test "the file has the same circles as the page, and blanks for the rest" {
   tab = open_tab("/")
@@ -61,4 +54,57 @@ test "a long export keeps the assumptions that it started with" {
 test "the landmarks can be taken away too" {
   lines = export(open_tab("/"), "Landmarks as CSV").lines().map(line => Text(line))
   expect lines.size == 15 and lines[1] == "Ashcombe,,village,52.3000,-2.9000,600 m,,"
+}
+
+test "the sample goes under number, date and locality, with the results of the CSV file" {
+  tab = open_tab("/")
+  (own, plain) = (own_table(tab), csv.rows(export(tab, "Results as CSV"), ','))
+  expect own[0][..3] == ["number", "date", "locality"]
+  expect own[1][..3] == ["H-101", "June 1854", "Three miles north of the mill"]
+  expect own.map(row => row[3..].list()) == plain.map(row => row[3..].list())
+  expect not tab.has_text(css(".toasts"), "formula")
+}
+
+test "old coordinates are kept, and each round of results has its own ending" {
+  tab = open_tab("/")
+  replace_labels(tab, "locality,decimalLatitude,decimalLongitude\nnear Ashcombe,52.1,-2.5")
+  file = export(tab, "My table, with results")
+  first = csv.rows(file, ',')
+  expect first[0]
+    == ["locality", "decimalLatitude", "decimalLongitude"] + result_headings.map(it => "{it}_2")
+  expect first[1][..8]
+    == ["near Ashcombe", "52.1", "-2.5", "52.3", "-2.9", "WGS84", "2107", "Placed"]
+
+  replace_labels(tab, file)
+  expect own_table(tab)
+    == [first[0] + result_headings.map(it => "{it}_3"), first[1] + first[1][3..]]
+}
+
+test "two tables and a plain line come back as one, which Undo restores" {
+  tab = open_tab("/")
+  replace_labels(tab, "Species,locality\nPoa annua,Cold Ford")
+  add_labels(tab, "locality,Sex,Species\nBlackmere,female,Carex nigra")
+  add_labels(tab, "Ashcombe")
+  rows = own_table(tab)
+  expect rows.map(row => row[..6].list()) == [
+    ["Species", "locality", "Sex", "number", "date", "decimalLatitude"],
+    ["Poa annua", "Cold Ford", "", "", "", "52.2802"],
+    ["Carex nigra", "Blackmere", "female", "", "", "52.3198"],
+    ["", "Ashcombe", "", "", "", "52.3"],
+  ]
+
+  tab.click("Previous label")
+  tab.click("Remove this label")
+  expect own_table(tab)[0][..4] == ["Species", "locality", "number", "date"]
+  tab.click("Undo")
+  expect own_table(tab) == rows
+}
+
+test "a carried cell or a heading that starts like a formula is warned of, where it's exported" {
+  tab = open_tab("/")
+  replace_labels(tab, each("locality,Notes\nWyke,@home", "locality,+/-\nWyke,5"))
+  _ = export(tab, "Results as CSV")
+  expect not tab.has_text(css(".toasts"), "formula")
+  _ = own_table(tab)
+  expect tab.has_text(css(".toasts"), "A cell or a heading starts like a formula")
 }
