@@ -68,6 +68,19 @@ body { background: var(--desk) }
   font-size: 0.85rem;
 }
 
+.unmatched {
+  flex: none;
+  margin: 0;
+  padding: 0.5rem 1rem;
+  border: 0;
+  border-top: 1px solid var(--rule);
+  font-size: 0.85rem;
+
+  summary { margin: 0; padding: 0 }
+  ul { max-height: 5.5rem; margin: 0.25rem 0 0; padding: 0; overflow: auto; list-style: none }
+  li { margin: 0; overflow-wrap: anywhere }
+}
+
 .wording { font-family: var(--serif); overflow-wrap: anywhere; white-space: pre-wrap }
 
 /* The lists of labels and landmarks */

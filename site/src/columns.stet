@@ -11,6 +11,9 @@ const date_headings = "verbatimeventdate|eventdate|date|datecollected|collected|
 
 const place_headings = "country|state|province|stateprovince|county|parish|township"
 
+// The one column that has two kinds.
+pub const state_or_province = "state or province"
+
 pub table Role | label: Str {
   wording      | "Wording"
   number       | "Number"
@@ -30,7 +33,7 @@ pub data Column is Json { heading: Text, role: Role = :carried, kind: Text = "" 
 // The kind of landmark that a place column's cells name.
 pub fn Column.place_kind(self) -> Text {
   kind = if @kind.is_blank() { @heading.trim() } else { @kind.trim() }
-  if is_one_of(kind, "stateprovince") { "state or province" } else { kind }
+  if is_one_of(kind, "stateprovince|stateorprovince") { state_or_province } else { kind }
 }
 
 pub data Cell { column: Column, text: Text }

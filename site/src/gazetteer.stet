@@ -1,4 +1,5 @@
 // Finds the landmarks that a name on a label could mean.
+import ./atlas { Atlas }
 import ./landmarks { Landmark, Site }
 import ./reading/tokens { Token, tokens_of }
 import ./years { Years }
@@ -52,13 +53,18 @@ pub data Match { size: Size, is_proper: Bool, is_kind: Bool, candidates: List<Ca
 // Words may be both a name and a kind, as "The Mill" is.
 data Listing { is_proper: Bool = false, is_kind: Bool = false, candidates: List<Candidate> = [] }
 
-pub type Gazetteer { listings: Map<List<Text>, Listing> = Map(), most_words: Size = 0 }
+// `atlas` has the same landmarks, for the cells of place columns.
+pub type Gazetteer {
+  listings: Map<List<Text>, Listing> = Map(),
+  most_words: Size = 0,
+  pub readonly atlas: Atlas,
+}
 
 pub fn Gazetteer.new(landmarks: [Landmark]) -> Gazetteer {
   // No landmark is missed, since that could make a shared name look like one landmark's alone.
   claim every landmark in landmarks { result.knows(landmark) }
 
-  var gazetteer = Gazetteer {}
+  var gazetteer = Gazetteer { atlas: Atlas(landmarks) }
   for at, landmark in landmarks {
     gazetteer.list(key_of(landmark.kind), landmark, is_stated: true)
     gazetteer.list_name(landmark.name, landmark)
@@ -113,8 +119,7 @@ fn Gazetteer.list_name(edit self, name: Str, landmark: Landmark) {
   (key, has_the) = (key_of(name), tokens_of(name).first()?.text == "the")
   @list(key, landmark, is_proper: true, is_stated: has_the)
 
-  // "Newton (East)" and "Newton, Kent" also answer to plain "Newton".
-  plain = key[..key.find(",") else key.size].list()
+  plain = plain_part(key)
   @list(plain, landmark, is_proper: true, is_stated: has_the)
 
   // The kind comes last in Mill Pond, and first in Lake Ashby.
@@ -220,10 +225,13 @@ pub fn Gazetteer.match_start(self, tokens: [Token]) -> Match? {
   none
 }
 
-fn key_of(name: Str) -> List<Text> {
+// "Newton (East)" and "Newton, Kent" also answer to plain "Newton".
+pub fn plain_part(key: [Text]) -> List<Text> { key[..key.find(",") else key.size].list() }
+
+pub fn key_of(name: Str) -> List<Text> {
   var words = tokens_of(name).map(word_of)
   while words.last() == "," { _ = words.pop() }
   if words.size > 1 and words[0] == "the" { words[1..].list() } else { words }
 }
 
-fn word_of(token: Token) -> Text { written_out(token.text) else token.text }
+pub fn word_of(token: Token) -> Text { written_out(token.text) else token.text }

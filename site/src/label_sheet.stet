@@ -1,5 +1,7 @@
 // Reads pasted labels: either a table, or one label on each line.
 import csv
+import unicode
+import ./atlas { PlaceCell }
 import ./columns { Columns, Role, wording_headings }
 import ./sheets { Problem, Row, Sheet, has_heading, is_one_of, read_sheet, sheet_of }
 import ./specimens { Label }
@@ -48,12 +50,24 @@ fn label_in(row: Row, columns: Columns) -> Label {
     number: cell_for(:number, cells, columns),
     wording: cell_for(:wording, cells, columns),
     date: cell_for(:date, cells, columns),
+    places: places_in(cells, columns),
     cells,
   }
 }
 
 fn cell_for(role: Role, cells: [Text], columns: Columns) -> Text {
   cells[columns.find(role) else return ""]
+}
+
+fn places_in(cells: [Text], columns: Columns) -> List<PlaceCell> {
+  var places = List<PlaceCell>()
+  for i, column in columns.all {
+    if column.role == :place and not unicode.trim(cells[i]).is_empty() {
+      places.push(PlaceCell { heading: column.heading, kind: column.place_kind(), text: cells[i] })
+    }
+  }
+
+  places
 }
 
 // The quotes in a CSV file of one column are the file's, but the same text pasted would keep them.
@@ -128,6 +142,11 @@ test "a heading with a comma in it doesn't shift the columns" {
 test "a short row gets empty cells, and a row needs no wording" {
   expect read_labels("id,locality,Notes\n1,Ashby\n,,lost,").labels.map(it => it.cells)
     == [["1", "Ashby", ""], ["", "", "lost"]]
+}
+
+test "a label's places are its place cells that aren't blank" {
+  expect read_labels("stateProvince,County,Town,locality\nMercia, ,Ashby,x").labels[0].places
+    == [PlaceCell { heading: "stateProvince", kind: "state or province", text: "Mercia" }]
 }
 
 fn headings_of(text: Str) -> List<Text>? {

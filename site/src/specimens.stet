@@ -1,6 +1,7 @@
 // A specimen and its label. This is the page's third rule: the wording is kept exactly. No other
 // file can write it, and whatever a curator adds is kept beside it.
 import json { Json }
+import ./atlas { PlaceCell }
 import ./reading/parse { Correction }
 
 // `added` is a further clause from the curator, such as one from the collector's notebook. `table` is
@@ -10,6 +11,7 @@ pub type Specimen {
   pub readonly number: Text,
   pub readonly wording: Text,
   pub readonly date: Text,
+  pub readonly places: List<PlaceCell> = [],
   pub readonly cells: List<Text> = [],
   pub readonly table: Size? = none,
   pub added: Text = "",
@@ -19,8 +21,8 @@ pub type Specimen {
 pub Specimen is Json
 
 // A label as it was pasted. Its catalogue number and its date may be blank. If it came in a table,
-// `cells` has the whole of its row.
-pub data Label { number: Text = "", wording: Text, date: Text = "", cells: List<Text> = [] }
+// `cells` has the whole of its row, and `places` those that are to be looked up.
+pub data Label { number: Text = "", wording: Text, date: Text = "", places: List<PlaceCell> = [], cells: List<Text> = [] }
 
 pub fn Specimen.new(id: Int, label: Label, table: Size? = none) -> Specimen {
   claim result.id == id and result.label() == label and result.table == table
@@ -30,13 +32,14 @@ pub fn Specimen.new(id: Int, label: Label, table: Size? = none) -> Specimen {
     number: label.number,
     wording: label.wording,
     date: label.date,
+    places: label.places,
     cells: label.cells,
     table,
   }
 }
 
 pub fn Specimen.label(self) -> Label {
-  Label { number: @number, wording: @wording, date: @date, cells: @cells }
+  Label { number: @number, wording: @wording, date: @date, places: @places, cells: @cells }
 }
 
 pub fn Specimen.title(self) -> Text {

@@ -4,6 +4,7 @@ import ../state
 import ./assumption_form { AssumptionForm }
 import ./label_list { LabelList }
 import ./landmark_list { LandmarkList }
+import ./unmatched { UnmatchedPlaces }
 
 table Tab     | label: Str {
   labels      | "Labels"
@@ -31,6 +32,7 @@ pub view Drawer() {
         :assumptions => <AssumptionForm/>
       }
     </tabs.Panel>
+    <UnmatchedPlaces/>
     if state.has_sample_landmarks or state.has_sample_labels {
       <p class="sample-note">
         <span>"The sample valley is invented."</span>
