@@ -10,7 +10,7 @@ import ./layout { first_owned }
 import ./reading/dates { clues_in, years_of }
 import ./reading/parse { Parsed, parse }
 import ./reading/tokens { tokens_of }
-import ./settle { Question, Verdict, settle }
+import ./settle { Exclusion, Question, Verdict, settle }
 import ./specimens { Specimen }
 import ./years { Year, Years }
 
@@ -30,7 +30,7 @@ pub table Status | label: Str {
 pub data Georeference { center: Position, radius: Int }
 
 // There's no verdict for a label that has unread words, or that names no place.
-pub data Finding { question: Question, verdict: Verdict? }
+pub data Finding { question: Question, verdict: Verdict?, exclusions: List<Exclusion> = [] }
 
 pub fn examine(specimen: Specimen, gazetteer: Gazetteer, assumed: Assumptions) -> Finding {
   // What's settled is this specimen's own wording and date, under these assumptions.
@@ -44,9 +44,10 @@ pub fn examine(specimen: Specimen, gazetteer: Gazetteer, assumed: Assumptions) -
   claim if result.verdict is some(verdict) { verdict == settle(result.question) }
 
   parsed = parse(specimen.full_text(), specimen.corrections, gazetteer)
-  question = Question(parsed, years_to_go_by(specimen.date, parsed), assumed)
+  lookups = specimen.places.map(cell => gazetteer.atlas.look_up(cell))
+  question = Question(parsed, years_to_go_by(specimen.date, parsed), assumed, lookups: lookups)
   if has_unread(parsed) or parsed.clauses.is_empty() { return Finding { question, verdict: none } }
-  Finding { verdict: settle(question), question }
+  Finding { verdict: settle(question), exclusions: question.exclusions(), question }
 }
 
 // A date that can't be read in full, such as "1890?" or "May 87", may still disagree with one that

@@ -1,4 +1,5 @@
 // Tells how a finding was reached, in steps that someone else could check.
+import ./atlas { PlaceCell }
 import ./clause_words { clause_in_words }
 import ./gazetteer { Candidate }
 import ./georeference { Finding }
@@ -20,6 +21,7 @@ pub fn reasoning(specimen: Specimen, finding: Finding) -> List<Step> {
   text = specimen.full_text()
   steps = [curator_step(specimen, finding), date_step(specimen, finding.question)]
     + clause_steps(text, finding)
+    + List.filled_by(finding.question.lookups.size, i => cell_step(finding, i))
     + [aside_step(text, finding), Step { title: "Result", sentences: conclusion(text, finding) }]
   steps.filter(step => not step.sentences.is_empty())
 }
@@ -171,8 +173,14 @@ fn name_in_words(text: Str, finding: Finding, index: Size) -> List<Text> {
   current = question.options()[index]
   left = finding.remaining(index)
   unfit = current.filter(pick => not left.has(pick))
-  if not unfit.is_empty() {
-    sentences.push("The other clauses rule out {picks_in_words(unfit, all)}.")
+  misplaced = unfit.filter(pick => finding.exclusions.any(it => it.choice[index] == pick))
+  if misplaced.size < unfit.size {
+    rest = unfit.filter(pick => not misplaced.has(pick))
+    sentences.push("The other clauses rule out {picks_in_words(rest, all)}.")
+  }
+
+  if not misplaced.is_empty() {
+    sentences.push("A place column rules out {picks_in_words(misplaced, all)}.")
   }
 
   guesses = left.filter(pick => question.is_guess(name, all[pick]))
@@ -216,6 +224,54 @@ fn told_apart(candidate: Candidate, all: [Candidate]) -> Text {
   "{candidate.name} ({position.latitude.to_fixed(3)}, {position.longitude.to_fixed(3)})"
 }
 
+fn cell_step(finding: Finding, index: Size) -> Step {
+  lookup = finding.question.lookups[index]
+  places = lookup.matches.map(place => told_apart(place, lookup.matches))
+  sentences: List<Text> = if places.is_empty() {
+    ["It matches no {lookup.cell.kind_in_words()}, so it settles nothing."]
+  } else {
+    ["It matches {list_in_words(places)}."] + ruling_in_words(finding, index)
+  }
+
+  Step { title: cell_in_words(lookup.cell), sentences }
+}
+
+fn cell_in_words(cell: PlaceCell) -> Text { "{cell.heading.trim()} “{cell.text}”".trim() }
+
+fn ruling_in_words(finding: Finding, index: Size) -> List<Text> {
+  has_wide_choice = match finding.verdict {
+    none => return ["It isn't tried while some words are unread."]
+    some(:too_many) => return ["It isn't tried, since there are too many choices."]
+    some(:too_wide(_)) => true
+    some(:several(fits)) => fits.any(fit => fit.circle is none)
+    else => false
+  }
+
+  lost = finding.exclusions
+    .filter(it => it.lookups.has(index))
+    .map(it => choice_in_words(it.choice, finding.question))
+  var sentences: List<Text> = if lost.is_empty() {
+    ["It rules out no choice of landmarks, and doesn't narrow the area."]
+  } else {
+    [
+      "It rules out {list_in_words(lost)}, where neither the area nor a smaller landmark touches it.",
+      "It doesn't narrow the area.",
+    ]
+  }
+
+  if has_wide_choice {
+    sentences.push("It can't rule out a choice that's too wide.")
+  }
+
+  sentences
+}
+
+fn choice_in_words(choice: [Size], question: Question) -> Text {
+  List
+    .filled_by(choice.size, i => picks_in_words([choice[i]], question.names[i].candidates))
+    .join(" with ")
+}
+
 fn aside_step(text: Str, finding: Finding) -> Step {
   has_asides = finding.question.parsed.parts.any(part => part.role == :aside)
   sentences: List<Text> = if has_asides {
@@ -242,6 +298,8 @@ fn conclusion(text: Str, finding: Finding) -> List<Text> {
 pub fn why_unresolved(text: Str, finding: Finding) -> Text {
   match finding.verdict {
     some(:placed(_, _)) => ""
+    some(:several(fits))
+      if finding.status() == :ambiguous and not finding.question.lookups.is_empty() => "The label fits {fits.size} choices of landmark, and no date, clause or place column settles which."
     some(:several(fits)) if finding.status() == :ambiguous => "The label fits {fits.size} choices of landmark, and neither its date nor another clause settles which."
     some(:too_many) => "The names match too many landmarks to try every choice."
     some(:too_wide(_) | :several(_)) =>
@@ -249,11 +307,18 @@ pub fn why_unresolved(text: Str, finding: Finding) -> Text {
     some(:guessed(_)) => "The only choice that's left is a guess from a landmark's name, and the table says that it's of another kind."
     some(:nothing_fits) if finding.question.options().any(picks => picks.is_empty()) =>
       "No landmark in the table had that name at that date."
+    some(:nothing_fits) if not finding.exclusions.is_empty() =>
+      "Each choice of landmarks that would fit is ruled out by {excluders_in_words(finding)}."
     some(:nothing_fits) => "No place fits all of the clauses at once, under these assumptions."
     none if finding.status() == :unread =>
       "{quote(text, finding, :unread)} couldn't be read, and might change the place."
     none => "The label names no landmark."
   }
+}
+
+fn excluders_in_words(finding: Finding) -> Text {
+  indexes = Set.of(finding.exclusions.flat_map(it => it.lookups)).keys().sorted()
+  list_in_words(indexes.map(i => cell_in_words(finding.question.lookups[i].cell)), joiner: "or")
 }
 
 // The words that have this role, in quotes.

@@ -1,4 +1,5 @@
 import ./assumptions { Assumptions }
+import ./atlas { PlaceCell }
 import ./georeference { examine }
 import ./helpers { equator_table, gazetteer_of }
 import ./reading/parse { Correction }
@@ -124,4 +125,46 @@ test "it says that a name may only say whose landmark is meant, whether or not t
     remark.replace("@", clause)
       + " It rules out a landmark that's over 1.5 km from its edge, if that clause then misses it too."
   )
+}
+
+fn told_in(county: Str, wording: Str) -> List<Text> {
+  places: List<PlaceCell> = [PlaceCell { heading: "County", kind: "County", text: county }]
+  told_of(Specimen(1, Label { wording, places }))
+}
+
+test "it says what a place cell did" {
+  (wording, did) = each(
+    ("near Ashby", "It rules out no choice of landmarks, and doesn't narrow the area."),
+    (
+      "near the mill",
+      "It rules out Far Mill, where neither the area nor a smaller landmark touches it. It doesn't narrow the area.",
+    ),
+    (
+      "between Adams and North Adams",
+      "It rules out Adams with North Adams, where neither the area nor a smaller landmark touches it. It doesn't narrow the area.",
+    ),
+    (
+      "3000 mi N of Adams",
+      "It rules out no choice of landmarks, and doesn't narrow the area. It can't rule out a choice that's too wide.",
+    ),
+    ("Adams, upstream", "It isn't tried while some words are unread."),
+    ("near Newton, ".repeat(10), "It isn't tried, since there are too many choices."),
+  )
+  expect told_in("Wessex", wording).has("County “Wessex”: It matches Wessex. {did}")
+}
+
+test "it says when a place cell matches nothing" {
+  expect told_in("Ashby", "near the mill")[2..] == [
+    "County “Ashby”: It matches no county, so it settles nothing.",
+    "Result: The label fits 2 choices of landmark, and no date, clause or place column settles which.",
+  ]
+}
+
+test "a place cell and the clauses aren't blamed for each other's work" {
+  expect told_in("Wessex", "near the mill")[1]
+    .contains("landmarks. A place column rules out Far Mill. It's Ashby Mill,")
+  expect told_in("Wessex", "near the mill, near Ashby")[1]
+    .contains("landmarks. The other clauses rule out Far Mill. It's Ashby Mill,")
+  expect told_in("Wessex", "near Adams, near North Adams").last()
+    == "Result: No place fits all of the clauses at once, under these assumptions."
 }

@@ -1,6 +1,7 @@
 // Tries the first two rules from a pasted table to a circle on the globe, against plain models. The
 // models work from the assumptions' own words, and share only the globe's formulas with the code.
 import ./assumptions { Assumptions }
+import ./atlas { PlaceCell }
 import ./geometry/globe { Position }
 import ./geometry/steps { point_at }
 import ./geometry/vector { Vector }
@@ -265,5 +266,104 @@ test "a place is only the mill in the years when it isn't a guess" {
   ] {
     is_placed = finding_for("near the mill", table, exact, date: date).status() == :placed
     expect (date, is_placed) == (date, namings.any(it => it != :not_at_all and not it.is_guess))
+  }
+}
+
+fn finding_in(cells: [(Text, Text)], wording: Str, table: Str, assumed: Assumptions) -> Finding {
+  places = cells.map(((kind, text)) => PlaceCell { heading: kind, kind, text })
+  examine(Specimen(1, Label { wording, places }), gazetteer_of(table), assumed)
+}
+
+// From 1 m to 16,000 km.
+type Scale = Int where 0 <= it <= 24
+
+// The county's edge goes through the spot, so the two may have no other point in common.
+test "a county that only reaches the collector's spot leaves the label its own circle" (
+  latitude: Latitude,
+  sizes: (Metres, Metres),
+  way: (Degrees, Metres),
+  miles: Miles,
+  took: Liberties,
+  assumed: Assumptions,
+  county: (Degrees, Scale),
+) {
+  (home, gap) = (Position { latitude: F64(latitude), longitude: 179.9 }, F64(way.1) * 10.0)
+  other = walked(home, F64(way.0), gap)
+  table = "name,kind,lat,lon,size{row("Home,", home, sizes.0)}{row("Other,", other, sizes.1)}"
+  start = walked(home, F64(took.edges.0), F64(sizes.0))
+  end = walked(other, F64(took.edges.1), F64(sizes.1))
+  radius = 1 << county.1
+
+  for (wording, spot) in limit_cases(start, end, gap, miles, took, assumed) {
+    with_county = table + row("Marl,county", walked(spot, F64(county.0), F64(radius)), radius)
+    found = finding_in([("county", "Marl")], wording, with_county, assumed).georeference()
+    expect (wording, found) == (wording, finding_for(wording, table, assumed).georeference())
+  }
+}
+
+// The sheet is far from true out here. The area is a patch, so it only meets the country at a
+// corner.
+test "a vast country that reaches the end of two long legs rules nothing out" (
+  latitude: Latitude,
+  legs: (Leg, Leg),
+  country: (Degrees, Leg),
+) {
+  home = Position { latitude: F64(latitude) / 2.0, longitude: 0.0 }
+  spot = walked(walked(home, 0.0, F64(legs.0) * 3000.0), 90.0, F64(legs.1) * 3000.0)
+  radius = country.1 * 60_000
+  table = "name,kind,lat,lon,size{row("Home,", home, 1)}"
+    + row("Vast,country", walked(spot, F64(country.0), F64(radius)), radius)
+  wording = "{legs.0 * 3} km N and {legs.1 * 3} km E of Home"
+  expect finding_in([("country", "Vast")], wording, table, exact).status() == :placed
+}
+
+// A row of the table, on the equator. All lengths are in kilometres, and each radius has 200 m
+// more, so that no two edges just meet.
+data Round { east: Kilometres, radius: Side }
+
+fn Round.metres(self) -> Int { (@radius + 1) * 1000 + 200 }
+
+fn Round.row(self, name_and_kind: Str) -> Text {
+  position = walked(Position { latitude: 0.0, longitude: 0.0 }, 90.0, F64(@east) * 1000.0)
+  row(name_and_kind, position, @metres())
+}
+
+fn Round.gap_to(self, other: Round) -> Int { (@east - other.east).abs() * 1000 }
+
+fn Round.meets(self, other: Round) -> Bool { @gap_to(other) <= @metres() + other.metres() }
+
+type Rounds = List<Round> where it.size <= 3
+
+data Shires { counties: Rounds, parishes: Rounds }
+
+fn Shires.table(self) -> Text {
+  rows =
+    @counties.map(it => it.row("Marl County,county")) + @parishes.map(it => it.row("Wyke,parish"))
+  "name,kind,lat,lon,size{rows.join("")}\nMarl,village,0,0,1\nWyke,,0,0,1"
+}
+
+const both_cells: List<(Text, Text)> = [("County", "Marl"), ("Parish", "Wyke")]
+
+// "6 km from Newton" is a ring, which reaches from 5.5 km to 6.5 km beyond each part of Newton.
+test "a shared name is settled just when the place columns leave one landmark" (
+  newtons: Rounds,
+  shires: Shires,
+) {
+  if newtons.is_empty() { return }
+  left = Set.of(newtons).keys().filter(newton => {
+    [shires.counties, shires.parishes].all(
+      places => places.is_empty() or places.any(place => {
+        is_in_ring = (newton.gap_to(place) - 6000).abs() <= 500 + newton.metres() + place.metres()
+        is_in_ring or (newton.radius < place.radius and newton.meets(place))
+      })
+    )
+  })
+
+  table = shires.table() + newtons.map(it => it.row("Newton,village")).join("")
+  finding = finding_in(both_cells, "6 km from Newton", table, exact)
+  expect finding.status() == [Status.no_fit, :placed, :ambiguous][min(left.size, 2)]
+  if left is [only] {
+    alone = "name,kind,lat,lon,size{only.row("Newton,village")}"
+    expect finding.georeference() == finding_for("6 km from Newton", alone, exact).georeference()
   }
 }

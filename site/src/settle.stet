@@ -1,6 +1,7 @@
 // Decides which landmark each name means. This is the page's second rule: a name that matches
-// several stays unresolved, unless the date or another clause rules out all but one.
+// several stays unresolved, unless the date, another clause or a place column rules out all but one.
 import ./assumptions { Assumptions }
+import ./atlas { Lookup }
 import ./choices { all_choices, choice_count, is_drawn_from }
 import ./gazetteer { Candidate }
 import ./geometry/area { Circle, Point }
@@ -10,17 +11,19 @@ import ./layout { Layout, lay_out }
 import ./naming { Trial, mistakes_a_kind }
 import ./reading/clauses { Name }
 import ./reading/parse { Parsed }
+import ./touching { rules_out }
 import ./years { Year, Years }
 
 // Past this many choices, a label is left unresolved without trying them.
 const most_choices = 1000
 
-// `names` has those of all the clauses, in order. With no date, `collected` is all years.
+// `names` has those of all the clauses, in order. With no date, `collected` is all years. `lookups` has the cells of the label's place columns.
 pub type Question {
   pub readonly parsed: Parsed,
   pub readonly names: List<Name>,
   pub readonly collected: Years,
   pub readonly assumed: Assumptions,
+  pub readonly lookups: List<Lookup>,
 }
   claim identical(@names, @parsed.clauses.flat_map(clause => clause.names))
 
@@ -35,12 +38,13 @@ pub type Verdict =
   | guessed(choice: List<Size>)
   | nothing_fits
 
-pub fn Question.new(take parsed: Parsed, collected: Years, assumed: Assumptions) -> Question {
+pub fn Question.new(take parsed: Parsed, collected: Years, assumed: Assumptions, take lookups: List<Lookup> = []) -> Question {
   claim identical(result.parsed, parsed)
     and result.collected == collected
     and result.assumed == assumed
+    and identical(result.lookups, lookups)
 
-  Question { names: parsed.clauses.flat_map(clause => clause.names), parsed, collected, assumed }
+  Question { names: parsed.clauses.flat_map(clause => clause.names), parsed, collected, assumed, lookups }
 }
 
 pub fn settle(question: Question) -> Verdict {
@@ -271,8 +275,32 @@ fn Question.fit_for(self, choice: List<Size>) -> Fit? {
 
   if mistakes_a_kind(self, @sites_for(choice)) { return none }
   trial = Trial.of(self, choice) else return Fit { choice, circle: none }
-  if trial.is_ruled_out_by_name() { return none }
-  Fit { choice, circle: some(try enclose(try trial.layout.area)) }
+  if @lookups.any(it => rules_out(it, trial.layout, trial.sites, @assumed)) { return none }
+  Fit { choice, circle: some(try circle_of(trial)) }
+}
+
+// This is none if the label's own words rule the choice out.
+fn circle_of(trial: Trial) -> Circle? {
+  if trial.is_ruled_out_by_name() { none } else { enclose(try trial.layout.area) }
+}
+
+// A choice that the label's date and words would leave, and the lookups that rule it out.
+pub data Exclusion { choice: List<Size>, lookups: List<Size> }
+
+// This is for telling what each cell did, and has no part in the verdict.
+pub fn Question.exclusions(self) -> List<Exclusion> {
+  if @lookups.all(it => it.matches.is_empty()) { return [] }
+  options = @options()
+  if not (0 < count_choices(options) <= most_choices) { return [] }
+
+  all_choices(options).filter_map(choice => {
+    if mistakes_a_kind(self, @sites_for(choice)) { return none }
+    trial = try Trial.of(self, choice)
+    lookups = List.filled_by(@lookups.size, i => Size(i)).filter(
+      i => rules_out(@lookups[i], trial.layout, trial.sites, @assumed)
+    )
+    if lookups.is_empty() or circle_of(trial) is none { none } else { Exclusion { choice, lookups } }
+  })
 }
 
 pub fn Question.layout_for(self, choice: [Size]) -> Layout {
