@@ -92,7 +92,23 @@ test "a parish that's only a village is listed as matching nothing, until the pa
   expect results(tab) == ["Ambiguous", "1,557 m", "Too vague"]
 
   add_landmarks(tab, "Ashcombe Parish,parish,52.3000,-2.9000,2 km,")
-  expect unmatched(tab) == [] and results(tab)[..2] == ["Nothing fits", "Nothing fits"]
+  expect unmatched(tab) == [] and results(tab) == ["Nothing fits", "Nothing fits", "2,007 m"]
+}
+
+test "a row with no locality gets the circle of its smallest place" {
+  tab = open_catalogue([
+    Row { state: "Mercia", parish: "Wyke" },
+    Row { locality: "In damp meadows", date: "1887", state: "Mercia", county: "Marl" },
+    Row { county: "Marl", parish: "Wyke" },
+    Row { locality: "Upstream", parish: "Wyke" },
+  ])
+  expect results(tab) == ["3,007 m", "5,007 m", "Nothing fits", "Unread words"]
+  expect tab.has_text(css(".reasoning"), "only this is known")
+  expect tab.texts(css(".chosen text")) == ["Wyke Parish"] and tab.count(css(".reported")) == 1
+  expect own_table(tab)[1][5..11] == ["Wyke", "", "52.3467", "-3.0349", "WGS84", "3007"]
+
+  add_landmarks(tab, "Wyke,parish,52.2856,-2.8033,1 km,")
+  expect results(tab) == ["Ambiguous", "5,007 m", "1,007 m", "Unread words"]
 }
 
 test "a declared table is reworded, reloaded and searched, and comes back exactly" {

@@ -1,5 +1,6 @@
 // Takes a specimen through every stage, from its label to a center and a radius.
 import ./assumptions { Assumptions }
+import ./atlas { Lookup }
 import ./gazetteer { Gazetteer }
 import ./geometry/area { Circle }
 import ./geometry/globe { Position }
@@ -7,6 +8,7 @@ import ./geometry/steps { metres_in, place_of }
 import ./geometry/vector { Vector }
 import ./landmarks { Site }
 import ./layout { first_owned }
+import ./reading/clauses { Clause, Name }
 import ./reading/dates { clues_in, years_of }
 import ./reading/parse { Parsed, parse }
 import ./reading/tokens { tokens_of }
@@ -29,13 +31,22 @@ pub table Status | label: Str {
 // The radius is in metres, along the ground.
 pub data Georeference { center: Position, radius: Int }
 
-// There's no verdict for a label that has unread words, or that names no place.
-pub data Finding { question: Question, verdict: Verdict?, exclusions: List<Exclusion> = [] }
+// There's no verdict for a label that has unread words, or that names no place. If the label has no
+// clause, `stand_in` is the lookup that the question has as its one clause.
+pub data Finding {
+  question: Question,
+  verdict: Verdict?,
+  exclusions: List<Exclusion> = [],
+  stand_in: Size? = none,
+}
 
 pub fn examine(specimen: Specimen, gazetteer: Gazetteer, assumed: Assumptions) -> Finding {
   // What's settled is this specimen's own wording and date, under these assumptions.
   spec reading = result.question.parsed
-  claim identical(reading, parse(specimen.full_text(), specimen.corrections, gazetteer))
+  claim if result.stand_in is none {
+    identical(reading, parse(specimen.full_text(), specimen.corrections, gazetteer))
+  }
+
   claim result.question.collected == years_to_go_by(specimen.date, reading)
   claim result.question.assumed == assumed
 
@@ -43,11 +54,33 @@ pub fn examine(specimen: Specimen, gazetteer: Gazetteer, assumed: Assumptions) -
     == (reading.clauses.is_empty() or any part in reading.parts { part.role == :unread })
   claim if result.verdict is some(verdict) { verdict == settle(result.question) }
 
-  parsed = parse(specimen.full_text(), specimen.corrections, gazetteer)
+  var parsed = parse(specimen.full_text(), specimen.corrections, gazetteer)
   lookups = specimen.places.map(cell => gazetteer.atlas.look_up(cell))
+  stand_in = if parsed.clauses.is_empty() and not has_unread(parsed) { smallest_among(lookups) } else { none }
+  if stand_in is some(at) { parsed.clauses = [clause_for(lookups[at])] }
+
   question = Question(parsed, years_to_go_by(specimen.date, parsed), assumed, lookups: lookups)
   if has_unread(parsed) or parsed.clauses.is_empty() { return Finding { question, verdict: none } }
-  Finding { verdict: settle(question), exclusions: question.exclusions(), question }
+  Finding { verdict: settle(question), exclusions: question.exclusions(), stand_in, question }
+}
+
+// Finds the lookup that has the smallest match, or the first of those that do.
+fn smallest_among(lookups: [Lookup]) -> Size? {
+  var best: (Size, F64)? = none
+  for at, lookup in lookups {
+    for place in lookup.matches {
+      if best is some((_, least)) and least <= place.site.radius { continue }
+      best = (at, place.site.radius)
+    }
+  }
+
+  best?.0
+}
+
+// The place may be anywhere in any of the matches. The name takes up none of the wording.
+fn clause_for(lookup: Lookup) -> Clause {
+  name = Name { start: 0, end: 0, is_proper: true, is_the_kind: false, candidates: lookup.matches }
+  Clause { relation: :at, names: [name] }
 }
 
 // A date that can't be read in full, such as "1890?" or "May 87", may still disagree with one that

@@ -20,8 +20,12 @@ pub data Step { title: Text, sentences: List<Text>, clause: Size? = none }
 pub fn reasoning(specimen: Specimen, finding: Finding) -> List<Step> {
   text = specimen.full_text()
   steps = [curator_step(specimen, finding), date_step(specimen, finding.question)]
-    + clause_steps(text, finding)
-    + List.filled_by(finding.question.lookups.size, i => cell_step(finding, i))
+    + (if finding.stand_in is some(at) {
+      [stand_in_step(text, finding, at)]
+    } else {
+      clause_steps(text, finding)
+    })
+    + cell_steps(finding)
     + [aside_step(text, finding), Step { title: "Result", sentences: conclusion(text, finding) }]
   steps.filter(step => not step.sentences.is_empty())
 }
@@ -63,8 +67,8 @@ fn clause_steps(text: Str, finding: Finding) -> List<Step> {
   var steps = List<Step>(), next_name: Size = 0
   for index, clause in question.parsed.clauses {
     var sentences = List<Text>()
-    for _ in clause.names {
-      sentences += name_in_words(text, finding, next_name)
+    for name in clause.names {
+      sentences += name_in_words(text[name.start..name.end], finding, next_name)
       next_name += 1
     }
 
@@ -154,13 +158,11 @@ fn margin_in_words(region: Region) -> List<Text> {
 }
 
 // Says what a name matches, what ruled any of those out, and what's left.
-fn name_in_words(text: Str, finding: Finding, index: Size) -> List<Text> {
+fn name_in_words(written: Str, finding: Finding, index: Size) -> List<Text> {
   question = finding.question
   name = question.names[index]
   all = name.candidates
-  var sentences: List<Text> = [
-    "“{text[name.start..name.end]}” matches {all.size.with_noun("landmark", "landmarks")}.",
-  ]
+  var sentences: List<Text> = ["“{written}” matches {all.size.with_noun("landmark", "landmarks")}."]
 
   outdated = all.filter(it => not question.is_current(it))
   if not outdated.is_empty() {
@@ -222,6 +224,28 @@ fn told_apart(candidate: Candidate, all: [Candidate]) -> Text {
   if all.count(other => other.name == candidate.name) == 1 { return candidate.name }
   position = candidate.site.position
   "{candidate.name} ({position.latitude.to_fixed(3)}, {position.longitude.to_fixed(3)})"
+}
+
+// The label has no clause, so the cell of its smallest place is told of as one.
+fn stand_in_step(text: Str, finding: Finding, index: Size) -> Step {
+  question = finding.question
+  cell = question.lookups[index].cell
+  var sentences: List<Text> = [
+    "The label gives no locality, so only this is known. It's the smallest place in its row.",
+  ]
+  sentences += name_in_words(cell.text, finding, 0)
+  sentences += if finding.chosen() is some(choice) {
+    region_in_words(text, finding, question.layout_for(choice), 0)
+  } else {
+    clause_in_words(question.parsed.clauses[0], question.assumed)
+  }
+
+  Step { title: cell_in_words(cell), sentences, clause: 0 }
+}
+
+fn cell_steps(finding: Finding) -> List<Step> {
+  indexes = List.filled_by(finding.question.lookups.size, i => i)
+  indexes.filter(i => i != finding.stand_in).map(i => cell_step(finding, i))
 }
 
 fn cell_step(finding: Finding, index: Size) -> Step {

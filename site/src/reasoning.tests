@@ -168,3 +168,12 @@ test "a place cell and the clauses aren't blamed for each other's work" {
   expect told_in("Wessex", "near Adams, near North Adams").last()
     == "Result: No place fits all of the clauses at once, under these assumptions."
 }
+
+test "it says when only a place is known" {
+  expect told_in("Wessex", "in damp woods")[1..3] == [
+    "County “Wessex”: The label gives no locality, so only this is known. It's the smallest place in its row. "
+      + "“Wessex” matches 1 landmark. It's Wessex, which reaches 4 km from its listed position. "
+      + "The place may be anywhere in it.",
+    "Other words: No limit on the place is taken from “in damp woods”.",
+  ]
+}

@@ -367,3 +367,31 @@ test "a shared name is settled just when the place columns leave one landmark" (
     expect finding.georeference() == finding_for("6 km from Newton", alone, exact).georeference()
   }
 }
+
+test "a row with no locality has the matches of its smallest place, less those that miss the others" (
+  shires: Shires,
+) {
+  (counties, parishes) = (Set.of(shires.counties).keys(), Set.of(shires.parishes).keys())
+  (least_county, least_parish) =
+    (counties.map(it => it.radius).min() else 2, parishes.map(it => it.radius).min() else 2)
+  (own, others) = if least_county <= least_parish {
+    (counties, parishes)
+  } else {
+    (parishes, counties)
+  }
+
+  left = own.filter(place => others.is_empty() or others.any(it => it.meets(place)))
+
+  finding = finding_in(both_cells, "", shires.table(), exact)
+  if_none: Status = if own.is_empty() { :too_vague } else { :no_fit }
+  expect finding.status() == [if_none, :placed, :ambiguous][min(left.size, 2)]
+  if left is [only] {
+    alone = "name,kind,lat,lon,size{only.row("Home,")}"
+    expect finding.georeference() == finding_for("Home", alone, exact).georeference()
+  }
+}
+
+test "a row with only a place that's too wide is too vague, as its name would be" {
+  table = "name,kind,lat,lon,size\nCanada,country,60,-96,2700 km"
+  expect finding_in([("country", "Canada")], "", table, exact).status() == :too_vague
+}
