@@ -77,7 +77,7 @@ test "a place column never narrows an area, reads a word or rules out what's too
   tab.click("Show 3")
   expect tab.texts(css(".why"))
     == ["Each choice of landmarks that would fit is ruled out by Parish “Wyke”."]
-  expect tab.is_visible("It matches Wyke Parish.")
+  expect tab.is_visible("It matches Wyke Parish.") and tab.count(css(".region")) == 2
 }
 
 fn unmatched(tab: BrowserTab) -> List<Text> { tab.texts(css(".unmatched li")) }

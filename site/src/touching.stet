@@ -28,7 +28,7 @@ fn is_smaller_and_touches(site: Site, place: Site, assumed: Assumptions) -> Bool
 
 // The place on an area's sheet. That's true at its origin, so the allowance for the curve of the
 // Earth goes by the area's reach, unless the place is smaller.
-pub fn disc_of(place: Site, origin: Position, area: Area, assumed: Assumptions) -> Disc {
+fn disc_of(place: Site, origin: Position, area: Area, assumed: Assumptions) -> Disc {
   (center, size) = (origin.offset_to(place.position), size_of(place, assumed))
   Disc { center, radius: size + warp(center.length(), min(size, metres_in(area.bound.radius))) }
 }

@@ -46,7 +46,11 @@ pub fn scene_of(finding: Finding, landmarks: [Landmark]) -> Scene? {
     else finding.question.names.first()?.candidates[0].site.position
     else (try landmarks.first()).site.position
 
-  sketches = layouts.map(layout => sketch_of(layout, origin, finding.status() == :no_fit))
+  var sketches = layouts.map(layout => sketch_of(layout, origin, finding.status() == :no_fit))
+  if missed_place(finding, origin) is some(disc) {
+    sketches[0].shapes.push((finding.question.parsed.clauses.size, Shape.disc(disc)))
+  }
+
   marks = marks_of(landmarks, finding, origin)
   circle = if finding.verdict is some(:placed(_, found)) { disc_of(found) } else { none }
   Scene {
@@ -80,6 +84,7 @@ fn choices_to_draw(finding: Finding) -> List<List<Size>> {
       drawable = fits.filter(fit => fit.circle is not none)
       drawable[..min(drawable.size, most_sketches)].map(fit => fit.choice)
     }
+    some(:nothing_fits) if finding.exclusions.first() is some(first) => [first.choice]
     some(:nothing_fits) => if first_meant(finding.question) is some(choice) { [choice] } else { [] }
     else => []
   }
@@ -91,6 +96,19 @@ fn first_meant(question: Question) -> List<Size>? {
   options = question.options()
   if options.any(picks => picks.is_empty()) { return none }
   all_choices(options).first_where(it => not mistakes_a_kind(question, question.sites_for(it)))
+}
+
+// If a place cell has left nothing, its nearest match is drawn like one more clause, to show how
+// the area misses it. Otherwise that area would be drawn as possible.
+fn missed_place(finding: Finding, origin: Position) -> Disc? {
+  if finding.verdict is not some(:nothing_fits) { return none }
+  lookup = finding.question.lookups[(try finding.exclusions.first()).lookups[0]]
+  discs = lookup.matches.map(it => Disc {
+    center: origin.offset_to(it.site.position),
+    radius: it.site.radius,
+  })
+
+  discs.min_by(disc => disc.center.length() - disc.radius)
 }
 
 fn disc_of(circle: Circle) -> Disc {

@@ -1,4 +1,5 @@
 import ../assumptions { Assumptions }
+import ../atlas { PlaceCell }
 import ../georeference { examine }
 import ../helpers { equator_table, gazetteer_of }
 import ../landmark_sheet { read_landmarks }
@@ -7,8 +8,8 @@ import ../specimens { Label, Specimen }
 
 const equator = gazetteer_of(equator_table)
 
-fn scene_for(wording: Str) -> Scene {
-  finding = examine(Specimen(1, Label { wording }), equator, Assumptions {})
+fn scene_for(wording: Str, places: List<PlaceCell> = []) -> Scene {
+  finding = examine(Specimen(1, Label { wording, places }), equator, Assumptions {})
   table = read_landmarks(equator_table).entries.map(entry => entry.landmark())
   scene_of(finding, table) else panic("there are landmarks to draw")
 }
@@ -145,4 +146,16 @@ test "a label is explained and drawn wherever its landmarks are, and however lar
   scene = scene_of(finding, read_landmarks(table).entries.map(entry => entry.landmark()))
   expect finding.status() != :unread and reasoning(specimen, finding).last()?.title == "Result"
   expect (scene?.circle is not none) == (finding.status() == :placed)
+}
+
+test "a place cell is only drawn if it leaves nothing, and then the area misses it" {
+  wessex: List<PlaceCell> = [PlaceCell { heading: "County", kind: "County", text: "Wessex" }]
+  expect scene_for("5 mi N of Ashby", places: wessex) == scene_for("5 mi N of Ashby")
+  expect named(scene_for("near the mill", places: wessex))
+    == [("Ashby Mill", :chosen), ("Far Mill", :ruled_out)]
+
+  scene = scene_for("near Adams", places: wessex)
+  [sketch] = scene.sketches else panic("one choice is drawn")
+  [(0, _), (1, county)] = sketch.shapes else panic("it has the clause and the county")
+  expect county.reach_from(Vector {}).is_near(11_057.4 + 4000.0, 1.0) and scene.circle is none
 }
