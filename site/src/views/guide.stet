@@ -44,9 +44,20 @@ pub view Guide() {
         "where they overlap, and the circle encloses all of that."
       </p>
       <p>
-        "Nothing is guessed. A name that matches several landmarks waits for a date or another clause to "
-        "rule out all but one, and words that can't be read wait for you. The wording is never changed, "
-        "and it all stays in this browser."
+        "Nothing is guessed. A name that matches several landmarks waits for a date, another clause or a "
+        "place column to rule out all but one, and words that can't be read wait for you. The wording is "
+        "never changed, and it all stays in this browser."
+      </p>
+      <h3>"A whole catalogue"</h3>
+      <p>
+        "When you add a table, say which column is the wording, which are the number and the date, and "
+        "which are places. The rest are carried along. “My table, with results” gives every heading and "
+        "cell back as it was, with the results after them."
+      </p>
+      <p>
+        "A place column, such as County, is looked up among your landmarks of that kind, whatever their "
+        "years. It rules out a choice of landmarks if neither its area nor a smaller landmark of it touches "
+        "the place, and it never narrows an area. A row with no locality gets the circle of its smallest place."
       </p>
       <h3>"What it reads"</h3>
       <dl>

@@ -5,7 +5,7 @@ test "every example in the guide can be placed" with test_tabs {
   examples = phrases.flat_map(it => it.1)
   tab = open_tab("/")
   tab.click("How it works")
-  expect tab.is_visible("What it reads")
+  expect tab.is_visible("What it reads") and tab.is_visible("A whole catalogue")
   expect not tab.overflows_horizontally(css(".guide p:first-of-type"))
   tab.click("Close")
   add_labels(tab, examples.join("\n"))

@@ -58,7 +58,8 @@ pub view PasteLandmarks() {
         ", which reaches to the landmark's farthest edge. Add "
         <b>"from"</b>
         " and " <b>"to"</b> " for the years when the name applied, and " <b>"kind"</b> " or "
-        <b>"other names"</b> " if you like."
+        <b>"other names"</b> " if you like. "
+        "A catalogue's County column only finds landmarks of the kind “county”, and so on."
       </p>
     </PasteDialog>
   }
