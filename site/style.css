@@ -174,12 +174,18 @@ dialog.paste {
   .open-file { margin-right: auto }
   p, ul { margin: 0 }
   .preview li { justify-content: space-between }
+
+  /* A table's roles can be longer than the window, so the buttons stay in sight. */
+  &:has(.roles) { scroll-padding-bottom: 4rem }
+  &:has(.roles) textarea { height: 6rem }
+  &:has(.roles) footer { position: sticky; bottom: -1.5rem; margin-bottom: -1.5rem; padding-block: 0.75rem; border-top: 1px solid var(--rule); background: inherit }
+  &:has(.roles) :is(.drop-zone, form) { background: inherit }
 }
 
 .roles {
   min-width: 0;
 
-  ul { display: grid; gap: 0.35rem; max-height: 17rem; padding: 2px; overflow: auto; list-style: none }
+  ul { display: grid; gap: 0.35rem; padding: 0; list-style: none }
   li { display: grid; grid-template-columns: minmax(0, 1fr) 11rem 10rem; align-items: center; gap: 0.25rem 0.5rem; margin: 0 }
   select, input { width: 100%; min-width: 0 }
   .heading { overflow-wrap: anywhere; white-space: pre-wrap }
