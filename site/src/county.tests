@@ -1,8 +1,10 @@
 // Tries a collection of a real size: 1,000 labels and 1,000 landmarks, whose answers are known.
 import csv
 import test_tabs { css, open_tab, wait }
+import ./exporting { rows_as_csv }
 import ./geometry/globe { Position }
 import ./geometry/vector { Vector }
+import ./page_helpers { own_table, replace_labels }
 
 // Each parish has four landmarks and four labels. They're over 20 km apart.
 const parishes = 250
@@ -114,4 +116,39 @@ test "1,000 labels against 1,000 landmarks are saved, worked out and exported" w
   exported = csv.rows(tab.downloads()[0].text(), ',')[1..]
   expect exported.size == 1000
   for i, find in finds { expect_exported(find, exported[i]) }
+}
+
+fn catalogue_row(index: Int) -> List<Text> {
+  known: List<Text> = [
+    "{index}",
+    ["near Newton", "", "near Ashcombe", "near Cold Ford, upstream"][index % 4],
+    "1887",
+    "Shire {index % 100}",
+    "Wyke",
+  ]
+  known
+    + List.filled_by(25, column => " “{index}/{column}”, which has \"quotes\"\nand a second line")
+}
+
+test "1,000 rows of 30 columns outlast Undo and a reload, and come back exactly" with test_tabs {
+  set_time_limit(300s)
+  known: List<Text> = ["Cat. No.", "Locality", "Collection date", "County", "Parish"]
+  headings = known + List.filled_by(25, column => "A long heading, for remark {column / 2}")
+  given = [headings] + List.filled_by(1000, catalogue_row)
+  tab = open_tab("/")
+  replace_labels(tab, rows_as_csv(given))
+  tab.click("Remove this label")
+  tab.click("Undo")
+
+  // A browser keeps about five million characters for a site.
+  expect (tab.stored(:local, "collection") else "").char_count() < 2_000_000
+  tab.reload()
+  wait(1s)
+  expect tab.is_visible("500 of 1000 placed") and tab.is_visible("100 places match no landmark")
+  tab.type("Search", "“997/24”")
+  expect tab.texts(css(".labels small")) == ["997 · 1887"]
+
+  exported = own_table(tab)
+  expect exported.map(row => row[..30].list()) == given
+  for i, row in exported[1..] { expect row[33] == ["1757", "3007", "", ""][i % 4] }
 }
