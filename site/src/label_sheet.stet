@@ -15,18 +15,32 @@ pub data Pasted { labels: List<Label> = [], columns: Columns? = none }
 // Whether the text is a table without being declared one. It may still be a broken one.
 pub fn has_known_heading(text: Str) -> Bool { has_heading(text, wording_headings) }
 
-// The roles are guessed, unless the curator has chosen some for these very headings.
-pub fn read_labels(text: Str, is_declared: Bool = false, chosen: Columns? = none) -> Pasted {
+pub fn read_labels(text: Str, is_declared: Bool = false) -> Pasted {
+  read_source(text, is_declared).with_roles(none)
+}
+
+// Text that has been cut up. That's slow for a catalogue, so it isn't done again for each role.
+pub type Source = lines(List<Label>) | table(Sheet)
+
+pub fn read_source(text: Str, is_declared: Bool) -> Source {
   if text.starts_with(no_heading)
       and read_sheet(text, "noheading") is some(lone)
       and lone.headings.size == 1 {
-    if is_declared and sheet_of(lone.rows) is some(sheet) { return read_table(sheet, chosen) }
-    return Pasted { labels: lone.rows.map(row => Label { wording: row.cells[0] }) }
+    if is_declared and sheet_of(lone.rows) is some(sheet) { return :table(sheet) }
+    return :lines(lone.rows.map(row => Label { wording: row.cells[0] }))
   }
 
   sheet = read_sheet(text, wording_headings, is_declared: is_declared)
-    else return Pasted { labels: one_on_each_line(text) }
-  read_table(sheet, chosen)
+    else return :lines(one_on_each_line(text))
+  :table(sheet)
+}
+
+// The roles are guessed, unless the curator has chosen some for these very headings.
+pub fn Source.with_roles(self, chosen: Columns?) -> Pasted {
+  match self {
+    :lines(labels) => Pasted { labels }
+    :table(sheet) => read_table(sheet, chosen)
+  }
 }
 
 fn read_table(sheet: Sheet, chosen: Columns?) -> Pasted {

@@ -1,6 +1,6 @@
 // The dialog that adds labels.
 import ../columns { Columns }
-import ../label_sheet { Pasted, from_csv_file, has_known_heading, read_labels }
+import ../label_sheet { Pasted, Source, from_csv_file, has_known_heading, read_source }
 import ../state
 import ./column_roles { ColumnRoles }
 import ./paste_dialog { PasteDialog }
@@ -18,25 +18,20 @@ var is_declared = false
 var chosen: Columns? = none
 var is_open = false
 
-live attempt = try_reading(@text, @is_declared, @chosen)
+live attempt = try_reading(@text, @is_declared)
+live found = @attempt.0.with_roles(@chosen)
+live lacks_wording = @found.columns is some(columns) and columns.find(:wording) is none
 live can_declare = not @text.is_blank() and not has_known_heading(@text)
 
 pub fn open_labels_dialog() { @is_open = true }
 
-fn try_reading(pasted: Str, is_table: Bool, roles: Columns?) -> (Pasted, Text?) {
-  found = read_labels(pasted, is_declared: is_table, chosen: roles) catch problem {
-    return (Pasted {}, problem.message)
-  }
-
-  if found.columns is some(columns) and columns.find(:wording) is none {
-    return (found, "Say which column has the wording.")
-  }
-
-  (found, none)
+fn try_reading(pasted: Str, is_table: Bool) -> (Source, Text?) {
+  source = read_source(pasted, is_table) catch problem { return (:lines([]), problem.message) }
+  (source, none)
 }
 
 fn add(replaces: Bool) {
-  state.add_labels(@attempt.0.labels, @attempt.0.columns?.all, replaces)
+  state.add_labels(@found.labels, @found.columns?.all, replaces)
   (@text, @is_declared, @chosen, @is_open) = ("", false, none, false)
 }
 
@@ -46,9 +41,9 @@ pub view LabelsDialog() {
       noun="label"
       example={example}
       text={edit @text}
-      found={@attempt.0.labels.size}
+      found={@found.labels.size}
       existing={state.specimens.size}
-      problem={@attempt.1}
+      problem={if @lacks_wording { "Say which column has the wording." } else { @attempt.1 }}
       starts_replacing={false}
       on.open_csv={@text = from_csv_file(value)}
       on.submit={add(value)}
@@ -61,11 +56,11 @@ pub view LabelsDialog() {
         </label>
       }
 
-      if @attempt.0.columns is some(columns) {
+      if @found.columns is some(columns) {
         <ColumnRoles columns={columns} on.change={@chosen = value}/>
       }
 
-      <Preview pasted={@attempt.0}/>
+      <Preview pasted={@found}/>
     </PasteDialog>
   }
 }
