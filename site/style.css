@@ -90,6 +90,7 @@ body { background: var(--desk) }
 .list-tools { flex-wrap: nowrap }
 .list-tools > :first-child { flex: 1; min-width: 0 }
 .listing { --row-background: var(--paper); flex: 0 1 auto; min-height: 8rem }
+.listing + * { flex: none }
 .listing tr:has([aria-current=true]) { --row-background: color-mix(in srgb, var(--area) 14%, var(--paper)) }
 .listing .row-link { display: grid; padding: 0.15rem 0; text-align: start }
 .listing .wording { font-size: 1rem; line-height: 1.3 }
