@@ -56,7 +56,12 @@ pub fn examine(specimen: Specimen, gazetteer: Gazetteer, assumed: Assumptions) -
 
   var parsed = parse(specimen.full_text(), specimen.corrections, gazetteer)
   lookups = specimen.places.map(cell => gazetteer.atlas.look_up(cell))
-  stand_in = if parsed.clauses.is_empty() and not has_unread(parsed) { smallest_among(lookups) } else { none }
+  stand_in = if parsed.clauses.is_empty() and not has_unread(parsed) {
+    smallest_among(lookups)
+  } else {
+    none
+  }
+
   if stand_in is some(at) { parsed.clauses = [clause_for(lookups[at])] }
 
   question = Question(parsed, years_to_go_by(specimen.date, parsed), assumed, lookups: lookups)

@@ -74,7 +74,11 @@ fn is_of_kind(site: Site, kind: Name, question: Question) -> Bool {
 }
 
 // A label, with one choice of landmarks laid out.
-pub type Trial { question: read Question, pub readonly sites: List<List<Site>>, pub readonly layout: Layout }
+pub type Trial {
+  question: read Question,
+  pub readonly sites: List<List<Site>>,
+  pub readonly layout: Layout,
+}
   claim @layout.regions.size == @sites.size == @question.parsed.clauses.size
   claim every j, clause in @question.parsed.clauses { 0 < @sites[j].size == clause.names.size }
   claim every region in @layout.regions {

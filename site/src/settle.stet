@@ -1,5 +1,6 @@
 // Decides which landmark each name means. This is the page's second rule: a name that matches
-// several stays unresolved, unless the date, another clause or a place column rules out all but one.
+// several stays unresolved, unless the date, another clause or a place column rules out all but
+// one.
 import ./assumptions { Assumptions }
 import ./atlas { Lookup }
 import ./choices { all_choices, choice_count, is_drawn_from }
@@ -17,7 +18,8 @@ import ./years { Year, Years }
 // Past this many choices, a label is left unresolved without trying them.
 const most_choices = 1000
 
-// `names` has those of all the clauses, in order. With no date, `collected` is all years. `lookups` has the cells of the label's place columns.
+// `names` has those of all the clauses, in order. With no date, `collected` is all years. `lookups`
+// has the cells of the label's place columns.
 pub type Question {
   pub readonly parsed: Parsed,
   pub readonly names: List<Name>,
@@ -38,13 +40,24 @@ pub type Verdict =
   | guessed(choice: List<Size>)
   | nothing_fits
 
-pub fn Question.new(take parsed: Parsed, collected: Years, assumed: Assumptions, take lookups: List<Lookup> = []) -> Question {
+pub fn Question.new(
+  take parsed: Parsed,
+  collected: Years,
+  assumed: Assumptions,
+  take lookups: List<Lookup> = [],
+) -> Question {
   claim identical(result.parsed, parsed)
     and result.collected == collected
     and result.assumed == assumed
     and identical(result.lookups, lookups)
 
-  Question { names: parsed.clauses.flat_map(clause => clause.names), parsed, collected, assumed, lookups }
+  Question {
+    names: parsed.clauses.flat_map(clause => clause.names),
+    parsed,
+    collected,
+    assumed,
+    lookups,
+  }
 }
 
 pub fn settle(question: Question) -> Verdict {
@@ -296,10 +309,14 @@ pub fn Question.exclusions(self) -> List<Exclusion> {
   all_choices(options).filter_map(choice => {
     if mistakes_a_kind(self, @sites_for(choice)) { return none }
     trial = try Trial.of(self, choice)
-    lookups = List.filled_by(@lookups.size, i => Size(i)).filter(
-      i => rules_out(@lookups[i], trial.layout, trial.sites, @assumed)
-    )
-    if lookups.is_empty() or circle_of(trial) is none { none } else { Exclusion { choice, lookups } }
+    lookups = List
+      .filled_by(@lookups.size, i => Size(i))
+      .filter(i => rules_out(@lookups[i], trial.layout, trial.sites, @assumed))
+    if lookups.is_empty() or circle_of(trial) is none {
+      none
+    } else {
+      Exclusion { choice, lookups }
+    }
   })
 }
 

@@ -4,8 +4,8 @@ import json { Json }
 import ./atlas { PlaceCell }
 import ./reading/parse { Correction }
 
-// `added` is a further clause from the curator, such as one from the collector's notebook. `table` is
-// which of the collection's tables has the headings for its cells.
+// `added` is a further clause from the curator, such as one from the collector's notebook. `table`
+// is which of the collection's tables has the headings for its cells.
 pub type Specimen {
   pub readonly id: Int,
   pub readonly number: Text,
@@ -22,7 +22,13 @@ pub Specimen is Json
 
 // A label as it was pasted. Its catalogue number and its date may be blank. If it came in a table,
 // `cells` has the whole of its row, and `places` those that are to be looked up.
-pub data Label { number: Text = "", wording: Text, date: Text = "", places: List<PlaceCell> = [], cells: List<Text> = [] }
+pub data Label {
+  number: Text = "",
+  wording: Text,
+  date: Text = "",
+  places: List<PlaceCell> = [],
+  cells: List<Text> = [],
+}
 
 pub fn Specimen.new(id: Int, label: Label, table: Size? = none) -> Specimen {
   claim result.id == id and result.label() == label and result.table == table

@@ -12,18 +12,25 @@ import ./layout { Layout }
 import ./vagueness { size_of }
 
 // `sites` has the choice's landmarks, in a list for each clause.
-pub fn rules_out(lookup: Lookup, layout: Layout, sites: [List<Site>], assumed: Assumptions) -> Bool {
+pub fn rules_out(
+  lookup: Lookup,
+  layout: Layout,
+  sites: [List<Site>],
+  assumed: Assumptions,
+) -> Bool {
   area = layout.area else return false
   not lookup.matches.is_empty() and not lookup.matches.any(place => {
-    sites.any(some_sites => some_sites.any(site => is_smaller_and_touches(site, place.site, assumed)))
-      or enclose(overlap(area, disc_of(place.site, layout.origin, area, assumed))) is not none
+    sites.any(
+      some_sites => some_sites.any(site => is_smaller_and_touches(site, place.site, assumed))
+    ) or enclose(overlap(area, disc_of(place.site, layout.origin, area, assumed))) is not none
   })
 }
 
 // A larger landmark touches many places, so it's no sign that the label means this one.
 fn is_smaller_and_touches(site: Site, place: Site, assumed: Assumptions) -> Bool {
   site.radius < place.radius
-    and site.position.offset_to(place.position).length() <= size_of(site, assumed) + size_of(place, assumed)
+    and site.position.offset_to(place.position).length()
+      <= size_of(site, assumed) + size_of(place, assumed)
 }
 
 // The place on an area's sheet. That's true at its origin, so the allowance for the curve of the

@@ -40,7 +40,7 @@ pub view ColumnRoles(columns: Columns, on.change: Columns) {
         </li>
       }
     </ul>
-    if columns.find(:place) is some(_) {
+    if columns.find(:place) is not none {
       <small class="muted">
         "A place is looked up among the landmarks of the kind beside it, which you can change."
       </small>
@@ -52,5 +52,9 @@ pub view ColumnRoles(columns: Columns, on.change: Columns) {
 fn name_of(at: Size, columns: Columns) -> Text {
   heading = columns.all[at].heading
   if heading.is_blank() { return "column {at + 1}" }
-  if columns.all.count(it => it.heading == heading) == 1 { heading } else { "{heading}, column {at + 1}" }
+  if columns.all.count(it => it.heading == heading) == 1 {
+    heading
+  } else {
+    "{heading}, column {at + 1}"
+  }
 }

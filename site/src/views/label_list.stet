@@ -37,7 +37,9 @@ fn row_of(specimen: Specimen) -> Row {
 }
 
 const columns = [
-  data_table.column("wording", "Label", cell_class: "wrap", also_shows: ["number", "date", "cells"]),
+  data_table.column("wording", "Label", cell_class: "wrap", also_shows: [
+    "number", "date", "cells",
+  ]),
   data_table.column("radius", "Radius"),
   data_table.column("result", "Result", filter: true, hidden: true),
 ]
