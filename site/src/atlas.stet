@@ -4,7 +4,7 @@ import json { Json }
 import unicode
 import ./columns { state_or_province }
 import ./gazetteer { Candidate, key_of, plain_part, word_of }
-import ./landmarks { Landmark }
+import ./landmarks { Landmark, Site }
 import ./reading/tokens { tokens_of }
 import ./years { Years }
 
@@ -16,24 +16,58 @@ pub data Lookup { cell: PlaceCell, matches: List<Candidate> }
 
 type Words = List<Text>
 
-// The landmarks under each kind and name.
-pub type Atlas { listings: Map<(Words, Words), List<Candidate>> = Map() }
+data Key { kind: Words, name: Words }
+
+pub type Atlas { listings: Map<Key, List<Candidate>> = Map() }
 
 pub fn Atlas.new(landmarks: [Landmark]) -> Atlas {
-  var atlas = Atlas {}
-  for landmark in landmarks {
-    kind = words_of_kind(landmark.kind)
-    if kind.is_empty() { continue }
-
-    keys = ([landmark.name] + landmark.other_names).map(name => key_of(name))
-    for form in Set.of(
-      keys.flat_map(key => forms_of(key, kind) + forms_of(plain_part(key), kind))
-    ) {
-      atlas.listings.get_or_insert((copy kind, form), []).push(timeless(landmark))
+  // No landmark is missed, since a cell could then rule out the very place that it means.
+  claim every landmark in landmarks {
+    if keys_of(landmark) returns keys {
+      every key in keys { result.lists(key, landmark.site) }
     }
   }
 
+  // Nor is one listed under any kind or name but its own.
+  claim every key: Key {
+    every site: Site {
+      if result.lists(key, site) {
+        any landmark in landmarks {
+          identical(site, landmark.site) and if keys_of(landmark) returns keys { keys.has(key) }
+        }
+      }
+    }
+  }
+
+  var atlas = Atlas {}
+  for landmark in landmarks { atlas.list(keys_of(landmark), landmark) }
   atlas
+}
+
+spec fn Atlas.lists(self, key: Key, site: Site) -> Bool {
+  opaque
+  @listings.get(key) is some(places) and any place in places { identical(place.site, site) }
+}
+
+fn Atlas.list(edit self, keys: [Key], landmark: Landmark) {
+  claim every key: Key {
+    every site: Site {
+      @lists(key, site)
+        == (old @lists(key, site) or (keys.has(key) and identical(site, landmark.site)))
+    }
+  }
+
+  for key in keys { @listings.get_or_insert(key, []).push(timeless(landmark)) }
+}
+
+// A landmark with no kind isn't listed.
+fn keys_of(landmark: Landmark) -> List<Key> {
+  kind = words_of_kind(landmark.kind)
+  if kind.is_empty() { return [] }
+
+  names = ([landmark.name] + landmark.other_names).map(name => key_of(name))
+  forms = names.flat_map(name => forms_of(name, kind) + forms_of(plain_part(name), kind))
+  Set.of(forms).keys().map(name => Key { kind, name })
 }
 
 // Catalogues give today's counties for old specimens.
@@ -48,18 +82,46 @@ fn timeless(landmark: Landmark) -> Candidate {
 }
 
 pub fn Atlas.look_up(self, cell: PlaceCell) -> Lookup {
+  spec wanted = keys_for(cell)
   claim result.cell == cell
+  claim every place in result.matches {
+    any key in wanted { @lists(key, place.site) }
+  }
 
-  var matches = List<Candidate>()
-  for kind in kinds_in(cell.kind) {
-    for form in forms_of(key_of(cell.text), kind) {
-      for place in @listings.get((kind, form)) else continue {
-        if not matches.any(it => it.site == place.site) { matches.push(place) }
+  claim every key in wanted {
+    every site: Site {
+      if @lists(key, site) {
+        any place in result.matches { place.site == site or identical(place.site, site) }
       }
     }
   }
 
-  Lookup { cell, matches }
+  Lookup {
+    cell,
+    matches: one_for_each_site(keys_for(cell).flat_map(key => @listings.get(key) else [])),
+  }
+}
+
+fn one_for_each_site(places: [Candidate]) -> List<Candidate> {
+  claim every kept in result {
+    any place in places { identical(place.site, kept.site) }
+  }
+
+  claim every place in places {
+    any kept in result { kept.site == place.site or identical(kept.site, place.site) }
+  }
+
+  var kept = List<Candidate>()
+  for place in places {
+    if not kept.any(it => it.site == place.site) { kept.push(place) }
+  }
+
+  kept
+}
+
+fn keys_for(cell: PlaceCell) -> List<Key> {
+  written = key_of(cell.text)
+  kinds_in(cell.kind).flat_map(kind => forms_of(written, kind).map(name => Key { kind, name }))
 }
 
 fn kinds_in(kind: Str) -> List<Words> {

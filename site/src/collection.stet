@@ -38,6 +38,14 @@ pub fn Collection.add_labels(edit self, labels: [Label], columns: List<Column>? 
 
 // The whole of a label's row. One that came without a table has a number, a date and a locality.
 pub fn Collection.row_of(self, specimen: Specimen) -> List<Cell> {
+  claim if specimen.table is some(at) {
+    result.size == specimen.cells.size and every i, cell in result {
+      cell.text == specimen.cells[i] and cell.column == @tables[at][i]
+    }
+  } else {
+    result.map(cell => cell.text) == [specimen.number, specimen.date, specimen.wording]
+  }
+
   table = specimen.table else return [
     Cell { column: Column { heading: "number", role: :number }, text: specimen.number },
     Cell { column: Column { heading: "date", role: :date }, text: specimen.date },

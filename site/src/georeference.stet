@@ -1,13 +1,13 @@
 // Takes a specimen through every stage, from its label to a center and a radius.
 import ./assumptions { Assumptions }
 import ./atlas { Lookup }
-import ./gazetteer { Gazetteer }
+import ./gazetteer { Candidate, Gazetteer }
 import ./geometry/area { Circle }
 import ./geometry/globe { Position }
 import ./geometry/steps { metres_in, place_of }
 import ./geometry/vector { Vector }
 import ./landmarks { Site }
-import ./layout { first_owned }
+import ./layout { first_owned, lay_out }
 import ./reading/clauses { Clause, Name }
 import ./reading/dates { clues_in, years_of }
 import ./reading/parse { Parsed, parse }
@@ -43,8 +43,32 @@ pub data Finding {
 pub fn examine(specimen: Specimen, gazetteer: Gazetteer, assumed: Assumptions) -> Finding {
   // What's settled is this specimen's own wording and date, under these assumptions.
   spec reading = result.question.parsed
-  claim if result.stand_in is none {
-    identical(reading, parse(specimen.full_text(), specimen.corrections, gazetteer))
+  spec own = parse(specimen.full_text(), specimen.corrections, gazetteer)
+  spec looked_up = result.question.lookups
+  claim if result.stand_in is none { identical(reading, own) }
+  claim identical(looked_up, specimen.places.map(cell => gazetteer.atlas.look_up(cell)))
+
+  // A place cell only stands in for a label that has no clause and nothing unread, and then the
+  // choices are all the matches of the one that has the smallest.
+  claim (result.stand_in is not none)
+    == (own.clauses.is_empty()
+      and (every part in own.parts { part.role != :unread })
+      and any lookup in looked_up { not lookup.matches.is_empty() })
+  claim if result.stand_in is some(at) {
+    has_the_smallest(looked_up, at)
+      and reading.clauses is [clause]
+      and clause.relation == :at
+      and clause.names is [name]
+      and identical(name.candidates, looked_up[at].matches)
+  }
+
+  // Whatever its place cells say, a label's circle holds all that its own clauses allow.
+  claim if not own.clauses.is_empty() and result.verdict is some(:placed(choice, circle)) {
+    every point: area.Point {
+      if lay_out(own, result.question.sites_for(choice), assumed).allows(point) {
+        circle.has(point)
+      }
+    }
   }
 
   claim result.question.collected == years_to_go_by(specimen.date, reading)
@@ -69,17 +93,49 @@ pub fn examine(specimen: Specimen, gazetteer: Gazetteer, assumed: Assumptions) -
   Finding { verdict: settle(question), exclusions: question.exclusions(), stand_in, question }
 }
 
+spec fn has_the_smallest(lookups: [Lookup], at: Size) -> Bool {
+  at < lookups.size and any least in lookups[at].matches {
+    every lookup in lookups {
+      every place in lookup.matches { not (place.site.radius < least.site.radius) }
+    }
+  }
+}
+
 // Finds the lookup that has the smallest match, or the first of those that do.
 fn smallest_among(lookups: [Lookup]) -> Size? {
+  claim (result is none) == every lookup in lookups { lookup.matches.is_empty() }
+  claim if result is some(at) { has_the_smallest(lookups, at) }
+
   var best: (Size, F64)? = none
   for at, lookup in lookups {
-    for place in lookup.matches {
-      if best is some((_, least)) and least <= place.site.radius { continue }
-      best = (at, place.site.radius)
+    invariant (best is none) == every done in lookups[..at] { done.matches.is_empty() }
+    invariant is_a_match(best, lookups)
+      and every done in lookups[..at] { has_none_below(best, done.matches) }
+
+    for i, place in lookup.matches {
+      invariant (best is none)
+        == (i == 0 and every done in lookups[..at] { done.matches.is_empty() })
+      invariant is_a_match(best, lookups)
+        and has_none_below(best, lookup.matches[..i])
+        and every done in lookups[..at] { has_none_below(best, done.matches) }
+
+      if best.map(it => place.site.radius < it.1) else true { best = (at, place.site.radius) }
     }
   }
 
   best?.0
+}
+
+spec fn is_a_match(best: (Size, F64)?, lookups: [Lookup]) -> Bool {
+  if best is some((at, radius)) {
+    at < lookups.size and any place in lookups[at].matches { identical(place.site.radius, radius) }
+  }
+}
+
+spec fn has_none_below(best: (Size, F64)?, places: [Candidate]) -> Bool {
+  every place in places {
+    best is some((_, radius)) and not (place.site.radius < radius)
+  }
 }
 
 // The place may be anywhere in any of the matches. The name takes up none of the wording.

@@ -12,7 +12,7 @@ import ./layout { Layout, lay_out }
 import ./naming { Trial, mistakes_a_kind }
 import ./reading/clauses { Name }
 import ./reading/parse { Parsed }
-import ./touching { rules_out }
+import ./touching { is_borne_out, rules_out }
 import ./years { Year, Years }
 
 // Past this many choices, a label is left unresolved without trying them.
@@ -165,7 +165,8 @@ pub fn Question.is_guess(self, name: Name, candidate: Candidate) -> Bool {
 }
 
 // A choice is possible if each of its landmarks could have had its name in a year when the specimen
-// could have been collected, and its clauses have a point in common that no name speaks against.
+// could have been collected, and its clauses have a point in common that no name or place cell
+// speaks against.
 spec fn is_possible(question: Question, choice: List<Size>) -> Bool {
   is_in_date(question, choice) and may_fit(question, choice)
 }
@@ -173,8 +174,17 @@ spec fn is_possible(question: Question, choice: List<Size>) -> Bool {
 spec fn may_fit(question: Question, choice: List<Size>) -> Bool {
   opaque
   not mistakes_a_kind(question, question.sites_for(choice)) and match Trial.of(question, choice) {
-    some(trial) => not trial.is_contradicted() and any point: Point { trial.layout.allows(point) }
+    some(trial) => not trial.is_contradicted()
+      and agrees_with_cells(question, trial)
+      and any point: Point { trial.layout.allows(point) }
     none => true
+  }
+}
+
+spec fn agrees_with_cells(question: Question, trial: Trial) -> Bool {
+  opaque
+  every lookup in question.lookups {
+    is_borne_out(lookup, trial.layout, trial.sites, question.assumed)
   }
 }
 
@@ -260,7 +270,16 @@ fn fits_among(choices: [List<Size>], question: Question) -> List<Fit> {
   claim if choices.all_distinct(choice => choice) { result.all_distinct(fit => fit.choice) }
 
   var fits = List<Fit>()
-  for choice in choices {
+  for at, choice in choices {
+    invariant every done in choices[..at] {
+      if may_fit(question, done) {
+        any fit in fits { fit.choice == done }
+      }
+    }
+
+    invariant every fit in fits { choices[..at].has(fit.choice) }
+    invariant if choices.all_distinct(it => it) { fits.all_distinct(fit => fit.choice) }
+
     if question.fit_for(choice) is some(fit) { fits.push(fit) }
   }
 
@@ -286,10 +305,19 @@ fn Question.fit_for(self, choice: List<Size>) -> Fit? {
     not trial.is_contradicted() and trial.layout.area is some(area) and comes_near(area)
   }
 
+  claim if result is not none and Trial.of(self, choice) is some(trial) { not @is_misplaced(trial) }
+
   if mistakes_a_kind(self, @sites_for(choice)) { return none }
   trial = Trial.of(self, choice) else return Fit { choice, circle: none }
-  if @lookups.any(it => rules_out(it, trial.layout, trial.sites, @assumed)) { return none }
+  if @is_misplaced(trial) { return none }
   Fit { choice, circle: some(try circle_of(trial)) }
+}
+
+fn Question.is_misplaced(self, trial: Trial) -> Bool {
+  claim result == any lookup in @lookups { rules_out(lookup, trial.layout, trial.sites, @assumed) }
+  claim if agrees_with_cells(self, trial) { not result }
+
+  @lookups.any(lookup => rules_out(lookup, trial.layout, trial.sites, @assumed))
 }
 
 // This is none if the label's own words rule the choice out.

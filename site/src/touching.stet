@@ -2,8 +2,8 @@
 // that's finished, and only answers yes or no, so it can't narrow the area.
 import ./assumptions { Assumptions }
 import ./atlas { Lookup }
-import ./geometry/area { Area, Patch, Zone }
-import ./geometry/enclose { enclose }
+import ./geometry/area { Area, Circle, Patch, Point, Zone }
+import ./geometry/enclose { comes_near, enclose }
 import ./geometry/globe { Position, warp }
 import ./geometry/steps { circle_round, metres_in }
 import ./geometry/vector { Disc }
@@ -18,12 +18,54 @@ pub fn rules_out(
   sites: [List<Site>],
   assumed: Assumptions,
 ) -> Bool {
+  claim if is_borne_out(lookup, layout, sites, assumed) { not result }
+
+  // Otherwise a cell that ruled nothing out would do.
+  claim if not result and not lookup.matches.is_empty() and layout.area is some(area) {
+    any place in lookup.matches {
+      is_touched_by_any(place.site, sites, assumed)
+        or comes_near(overlap(area, circle_round_place(place.site, layout.origin, area, assumed)))
+    }
+  }
+
   area = layout.area else return false
-  not lookup.matches.is_empty() and not lookup.matches.any(place => {
-    sites.any(
-      some_sites => some_sites.any(site => is_smaller_and_touches(site, place.site, assumed))
-    ) or enclose(overlap(area, disc_of(place.site, layout.origin, area, assumed))) is not none
-  })
+  for place in lookup.matches {
+    if sites.any(
+      of_clause => of_clause.any(it => is_smaller_and_touches(it, place.site, assumed))
+    ) {
+      return false
+    }
+
+    if enclose(overlap(area, circle_round_place(place.site, layout.origin, area, assumed)))
+        is not none {
+      return false
+    }
+  }
+
+  not lookup.matches.is_empty()
+}
+
+// The cell matches nothing, or the choice is too wide, or it touches one of the matches.
+pub spec fn is_borne_out(
+  lookup: Lookup,
+  layout: Layout,
+  sites: [List<Site>],
+  assumed: Assumptions,
+) -> Bool {
+  opaque
+  area = layout.area else return true
+  lookup.matches.is_empty() or any place in lookup.matches {
+    is_touched_by_any(place.site, sites, assumed)
+      or if circle_round_place(place.site, layout.origin, area, assumed) returns circle {
+        any point: Point { area.allows(point) and circle.has(point) }
+      }
+  }
+}
+
+spec fn is_touched_by_any(place: Site, sites: [List<Site>], assumed: Assumptions) -> Bool {
+  any of_clause in sites {
+    any site in of_clause { is_smaller_and_touches(site, place, assumed) }
+  }
 }
 
 // A larger landmark touches many places, so it's no sign that the label means this one.
@@ -35,12 +77,16 @@ fn is_smaller_and_touches(site: Site, place: Site, assumed: Assumptions) -> Bool
 
 // The place on an area's sheet. That's true at its origin, so the allowance for the curve of the
 // Earth goes by the area's reach, unless the place is smaller.
-fn disc_of(place: Site, origin: Position, area: Area, assumed: Assumptions) -> Disc {
+fn circle_round_place(place: Site, origin: Position, area: Area, assumed: Assumptions) -> Circle {
   (center, size) = (origin.offset_to(place.position), size_of(place, assumed))
-  Disc { center, radius: size + warp(center.length(), min(size, metres_in(area.bound.radius))) }
+  margin = warp(center.length(), min(size, metres_in(area.bound.radius)))
+  circle_round(Disc { center, radius: size + margin })
 }
 
-fn overlap(area: Area, disc: Disc) -> Area {
-  zone = Zone { patches: [Patch { limits: [:inside(circle_round(disc))] }] }
-  Area { ..area, zones: area.zones + [zone] }
+fn overlap(area: Area, circle: Circle) -> Area {
+  claim every point: Point {
+    result.allows(point) == (area.allows(point) and circle.has(point))
+  }
+
+  Area { ..area, zones: area.zones + [Zone { patches: [Patch { limits: [:inside(circle)] }] }] }
 }
