@@ -188,3 +188,10 @@ test "a CSV file of one column keeps its own heading, or has none" {
 test "no text that's declared a table makes the reader panic" (text: Text) {
   _ = read_labels("{each("", no_heading)}{text}", is_declared: true) catch _ { Pasted {} }
 }
+
+test "any cell of a declared table comes back exactly from a CSV file" (cell: Text) {
+  var writer = csv.Writer.for_programs(each(',', ';'))
+  for row in [["Reg", "Where"], ["1", cell]] { writer.write_row([row[0], row[1]]) }
+  :table(sheet) = read_source(from_csv_file(writer.take_text()), true) else panic("it's declared")
+  expect sheet.headings == ["Reg", "Where"] and sheet.rows.map(row => row.cells) == [["1", cell]]
+}

@@ -73,11 +73,12 @@ test "under each heading, a row has its own cells in order, and then empty ones"
   }
 }
 
+// The plain row shows which the separator is, even if the other two could be cut at another.
 test "any heading and cell go from a file to the export without changing" (
   heading: Text,
   cell: Text,
 ) {
-  given: List<List<Text>> = [["locality", heading], ["Ashby", cell]]
+  given: List<List<Text>> = [["locality", heading], ["Ashby", cell], ["Newton", "x"]]
   pasted = read_labels(from_csv_file(rows_as_csv(given)))
   var collection = Collection()
   collection.add_labels(pasted.labels, columns: pasted.columns?.all)

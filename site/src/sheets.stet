@@ -17,7 +17,7 @@ pub fn read_sheet(text: Str, needed: Str, is_declared: Bool = false) -> Sheet? {
   body = text.trim_prefix("\u{feff}")
   first_line = try first_line_of(body)
   separator = separator_of(body, first_line, needed)
-    else if is_declared { likeliest_separator(body) } else { return none }
+    else if is_declared { likeliest_separator(body, first_line) } else { return none }
 
   // A spreadsheet that copies cells leaves most quotes bare, unlike one that saves a file.
   is_copied = (separator == '\t' or not first_line.has(separator)) and not first_line.has('"')
@@ -56,7 +56,7 @@ fn is_blank(cells: [Text]) -> Bool { cells.all(cell => cell.is_blank()) }
 const any_separator = ascii_set(",;|\t")
 
 // Finds a separator that gives one of the needed headings. The guess may be wrong, since a heading
-// can hold a line break or any separator.
+// can hold a line break or any separator. If two give one, the rows below say which it is.
 fn separator_of(body: Str, first_line: Str, needed: Str) -> csv.Separator? {
   guess = csv.guess_separator(first_line)
   separators: List<csv.Separator> = [guess, '\t', ',', ';']
@@ -67,14 +67,32 @@ fn separator_of(body: Str, first_line: Str, needed: Str) -> csv.Separator? {
   })
 
   // Cut at its bars, "locality,||" has the heading too, but with the real separator left in it.
-  if (readings.first_where(it => it.1) else readings.first()) is some(best) { return best.0 }
+  clean = readings.filter(it => it.1).map(it => it.0)
+  if (best_fitting(body, clean) else readings.first()?.0) is some(best) { return best }
 
   if first_line.split(guess).list().any(cell => is_one_of(cell, needed)) { guess } else { none }
 }
 
 // With no heading to go by, a tab comes first, since copied cells have no quotes round a comma.
-fn likeliest_separator(body: Str) -> csv.Separator {
-  if first_csv_row(body, '\t').size > 1 { '\t' } else { csv.guess_separator(body) }
+fn likeliest_separator(body: Str, first_line: Str) -> csv.Separator {
+  if first_csv_row(body, '\t').size > 1 { return '\t' }
+  separators: List<csv.Separator> = [csv.guess_separator(first_line), ',', ';']
+  best_fitting(body, separators) else panic("there are some to choose from")
+}
+
+// This many rows are enough to tell separators apart.
+const rows_sampled = 20
+
+// The first of the separators that cuts the most rows up, into no more cells than the first has.
+fn best_fitting(body: Str, separators: [csv.Separator]) -> csv.Separator? {
+  separators.min_by(separator => {
+    var reader = csv.reader(body, separator), sizes = List<Size>()
+    while sizes.size < rows_sampled and (reader.next() catch _ { false }) {
+      if not is_blank(reader.row) { sizes.push(reader.row.size) }
+    }
+
+    -sizes.count(size => 1 < size <= sizes[0])
+  })
 }
 
 // This is empty if the row isn't strict CSV.

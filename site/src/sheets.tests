@@ -59,6 +59,11 @@ expect read_sheet(" \n\t\"locality\"\n1\tAshby", "locality")?.headings == ["", "
 
 expect read_sheet("locality,||\nAshby,", "locality")?.headings == ["locality", "||"]
 
+expect read_sheet("locality,|label|\nAshby,", "locality|label")?.headings == ["locality", "|label|"]
+
+expect read_sheet("locality,|label|\nAshby,\"\t\n\t\n\t\n\"\nNewton,x", "locality|label")?.rows.size
+  == 2
+
 test "ditto marks don't run two specimens together" {
   expect cells("id\tlocality\tdate\n1\tAshby\t1886\n2\t\"\t1887\n3\t\"\t1888") fails Problem { .. }
   expect cells("locality\nAshby\n\"\n\"") fails Problem { .. }
