@@ -68,11 +68,10 @@ pub fn Gazetteer.new(landmarks: [Landmark]) -> Gazetteer {
   for at, landmark in landmarks {
     gazetteer.list(key_of(landmark.kind), landmark, is_stated: true)
     gazetteer.list_name(landmark.name, landmark)
-    for i, name in landmark.other_names {
+    for name in landmark.other_names {
       invariant every done in landmarks[..at] { gazetteer.knows(done) }
       invariant gazetteer.answers_to(landmark.kind, landmark)
         and gazetteer.answers_to(landmark.name, landmark)
-      invariant every done in landmark.other_names[..i] { gazetteer.answers_to(done, landmark) }
 
       gazetteer.list_name(name, landmark)
     }

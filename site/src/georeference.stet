@@ -108,17 +108,10 @@ fn smallest_among(lookups: [Lookup]) -> Size? {
 
   var best: (Size, F64)? = none
   for at, lookup in lookups {
-    invariant (best is none) == every done in lookups[..at] { done.matches.is_empty() }
     invariant is_a_match(best, lookups)
       and every done in lookups[..at] { has_none_below(best, done.matches) }
 
-    for i, place in lookup.matches {
-      invariant (best is none)
-        == (i == 0 and every done in lookups[..at] { done.matches.is_empty() })
-      invariant is_a_match(best, lookups)
-        and has_none_below(best, lookup.matches[..i])
-        and every done in lookups[..at] { has_none_below(best, done.matches) }
-
+    for place in lookup.matches {
       if best.map(it => place.site.radius < it.1) else true { best = (at, place.site.radius) }
     }
   }

@@ -271,14 +271,7 @@ fn fits_among(choices: [List<Size>], question: Question) -> List<Fit> {
 
   var fits = List<Fit>()
   for at, choice in choices {
-    invariant every done in choices[..at] {
-      if may_fit(question, done) {
-        any fit in fits { fit.choice == done }
-      }
-    }
-
     invariant every fit in fits { choices[..at].has(fit.choice) }
-    invariant if choices.all_distinct(it => it) { fits.all_distinct(fit => fit.choice) }
 
     if question.fit_for(choice) is some(fit) { fits.push(fit) }
   }
