@@ -41,7 +41,7 @@ pub fn record_of(specimen: Specimen, finding: Finding) -> Record {
   // They're the verdict's own, each in its own field.
   claim if finding.verdict is some(:placed(choice, circle)) {
     result.circle() is some(written)
-      and stands_for(written, circle, finding.question.layout_for(choice).origin)
+      and stands_for(written, circle, finding.question.layout_for(choice).origin, finding.decimals)
   }
 
   found = finding.georeference()

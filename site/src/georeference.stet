@@ -3,8 +3,9 @@ import ./assumptions { Assumptions }
 import ./atlas { Lookup }
 import ./gazetteer { Candidate, Gazetteer }
 import ./geometry/area { Circle }
-import ./geometry/globe { Position }
-import ./geometry/steps { metres_in, place_of }
+import ./geometry/bound { recentered }
+import ./geometry/globe { Decimals, Position, most_decimals }
+import ./geometry/steps { metres_in, place_of, point_at }
 import ./geometry/vector { Vector }
 import ./landmarks { Site }
 import ./layout { first_owned, lay_out }
@@ -16,8 +17,8 @@ import ./settle { Exclusion, Question, Verdict, settle }
 import ./specimens { Specimen }
 import ./years { Year, Years }
 
-// A center has six decimals. Rounding it, and the steps of the sheet, lose less than this many
-// metres.
+// A reported center is within a step of its circle's center on the sheet. That, and the steps of
+// the area, lose less than this many metres.
 const rounding_metres = 0.2
 
 pub table Status | label: Str {
@@ -32,15 +33,22 @@ pub table Status | label: Str {
 pub data Georeference { center: Position, radius: Int }
 
 // There's no verdict for a label that has unread words, or that names no place. If the label has no
-// clause, `stand_in` is the lookup that the question has as its one clause.
+// clause, `stand_in` is the lookup that the question has as its one clause. The decimals are
+// no part of the question, so that they can't change its verdict.
 pub data Finding {
   question: Question,
   verdict: Verdict?,
+  decimals: Decimals,
   exclusions: List<Exclusion> = [],
   stand_in: Size? = none,
 }
 
-pub fn examine(specimen: Specimen, gazetteer: Gazetteer, assumed: Assumptions) -> Finding {
+pub fn examine(
+  specimen: Specimen,
+  gazetteer: Gazetteer,
+  assumed: Assumptions,
+  decimals: Decimals = most_decimals,
+) -> Finding {
   // What's settled is this specimen's own wording and date, under these assumptions.
   spec reading = result.question.parsed
   spec own = parse(specimen.full_text(), specimen.corrections, gazetteer)
@@ -89,8 +97,17 @@ pub fn examine(specimen: Specimen, gazetteer: Gazetteer, assumed: Assumptions) -
   if stand_in is some(at) { parsed.clauses = [clause_for(lookups[at])] }
 
   question = Question(parsed, years_to_go_by(specimen.date, parsed), assumed, lookups: lookups)
-  if has_unread(parsed) or parsed.clauses.is_empty() { return Finding { question, verdict: none } }
-  Finding { verdict: settle(question), exclusions: question.exclusions(), stand_in, question }
+  if has_unread(parsed) or parsed.clauses.is_empty() {
+    return Finding { question, verdict: none, decimals }
+  }
+
+  Finding {
+    verdict: settle(question),
+    exclusions: question.exclusions(),
+    stand_in,
+    question,
+    decimals,
+  }
 }
 
 spec fn has_the_smallest(lookups: [Lookup], at: Size) -> Bool {
@@ -244,46 +261,73 @@ pub fn Finding.is_owner(self, index: Size) -> Bool {
   )
 }
 
-// The center of a ring, or of two separate patches, isn't itself a possible place.
+// The center of a ring, or of two separate patches, isn't itself a possible place. A rounded one
+// may not be either.
 pub fn Finding.has_possible_center(self) -> Bool {
   some(:placed(choice, circle)) = @verdict else return false
-  @question.layout_for(choice).area is some(area) and area.allows(circle.center)
+  layout = @question.layout_for(choice)
+  layout.area is some(area) and area.allows(as_reported(circle, layout.origin, @decimals).center)
+}
+
+// The metres that the radius has gained, because the center has fewer than six decimals.
+pub fn Finding.widening(self) -> Int {
+  some(:placed(choice, circle)) = @verdict else return 0
+  radius_of(as_reported(circle, @question.layout_for(choice).origin, @decimals)) - radius_of(circle)
 }
 
 pub fn Finding.georeference(self) -> Georeference? {
   claim (result is not none) == (@verdict is some(:placed(_, _)))
   claim if result is some(found) and @verdict is some(:placed(choice, circle)) {
-    stands_for(found, circle, @question.layout_for(choice).origin)
+    stands_for(found, circle, @question.layout_for(choice).origin, @decimals)
   }
 
   some(:placed(choice, circle)) = @verdict else return none
-  on_the_globe(circle, @question.layout_for(choice).origin)
+  on_the_globe(circle, @question.layout_for(choice).origin, @decimals)
 }
 
-// The center is the circle's own, carried from its sheet and given six decimals. The radius is
-// rounded up to a whole metre, with at least two of the sheet's steps to spare.
-pub spec fn stands_for(found: Georeference, circle: Circle, origin: Position) -> Bool {
+// The center is the circle's own, carried from its sheet and given these decimals. With fewer than
+// six, the radius gains as far as that moves it on the sheet. The radius is then rounded up to a
+// whole metre, with at least two of the sheet's steps to spare.
+pub spec fn stands_for(
+  found: Georeference,
+  circle: Circle,
+  origin: Position,
+  decimals: Decimals,
+) -> Bool {
   center =
     origin.moved_by(Vector { x: F64(circle.center.x) / 10.0, y: F64(circle.center.y) / 10.0 })
-  identical(found.center.latitude, center.latitude.round_to(6) + 0.0)
-    and identical(found.center.longitude, center.longitude.round_to(6) + 0.0)
-    and circle.radius + 2 <= found.radius * 10 <= circle.radius + 12
+  moved = if decimals == 6 {
+    0
+  } else {
+    area.root_above(area.squared_distance(circle.center, point_at(origin.offset_to(found.center))))
+  }
+
+  identical(found.center.latitude, center.latitude.round_to(decimals) + 0.0)
+    and identical(found.center.longitude, center.longitude.round_to(decimals) + 0.0)
+    and circle.radius + moved + 2 <= found.radius * 10 <= circle.radius + moved + 12
 }
 
 // Two points are never farther apart on the globe than on the sheet, so the radius still holds.
-fn on_the_globe(circle: Circle, origin: Position) -> Georeference {
-  claim stands_for(result, circle, origin)
+fn on_the_globe(circle: Circle, origin: Position, decimals: Decimals) -> Georeference {
+  claim stands_for(result, circle, origin, decimals)
 
-  center = origin.moved_by(place_of(circle.center))
   Georeference {
-    center: Position {
-      latitude: six_decimals(center.latitude),
-      longitude: six_decimals(center.longitude),
-    },
-    radius: (metres_in(circle.radius) + rounding_metres).ceil().to_int()
-      else panic("a radius is finite"),
+    center: center_of(circle, origin, decimals),
+    radius: radius_of(as_reported(circle, origin, decimals)),
   }
 }
 
-// Adding zero turns -0 into 0.
-fn six_decimals(degrees: F64) -> F64 { degrees.round_to(6) + 0.0 }
+// The reported circle as it lies on the sheet, round the rounded center. Six decimals move a center
+// by less than a step, which `rounding_metres` allows for.
+pub fn as_reported(circle: Circle, origin: Position, decimals: Decimals) -> Circle {
+  if decimals == most_decimals { return circle }
+  recentered(circle, point_at(origin.offset_to(center_of(circle, origin, decimals))))
+}
+
+fn center_of(circle: Circle, origin: Position, decimals: Decimals) -> Position {
+  origin.moved_by(place_of(circle.center)).rounded(decimals)
+}
+
+fn radius_of(circle: Circle) -> Int {
+  (metres_in(circle.radius) + rounding_metres).ceil().to_int() else panic("a radius is finite")
+}

@@ -272,12 +272,12 @@ test "a village still gives way to its church when the church's coordinates are 
     == outcome("1 mile north of the church", table, :usual)
 }
 
-type Decimals = Int where 1 <= it <= 5
+type ListedDecimals = Int where 1 <= it <= 5
 
 test "a place round a clause's landmark never changes its circle, however rounded either is" (
   pick: u8,
   sizes: (Metres, Metres),
-  decimals: (Decimals, Decimals),
+  decimals: (ListedDecimals, ListedDecimals),
   miles: Miles,
   preset: Preset,
 ) {

@@ -310,8 +310,15 @@ fn aside_step(text: Str, finding: Finding) -> Step {
 fn conclusion(text: Str, finding: Finding) -> List<Text> {
   found = finding.georeference() else return [why_unresolved(text, finding)]
   var sentences: List<Text> = [
-    "A circle of radius {found.radius.with_commas()} m round {position_in_words(found.center)} holds all of the possible area.",
+    "A circle of radius {found.radius.with_commas()} m round {position_in_words(found.center, finding.decimals)} holds all of the possible area.",
   ]
+  widening = finding.widening()
+  if widening > 0 {
+    sentences.push(
+      "Rounding the center to {finding.decimals} decimals moves it, which adds {widening.with_commas()} m to the radius."
+    )
+  }
+
   if not finding.has_possible_center() {
     sentences.push("The center itself is outside that area, so the specimen isn't from there.")
   }

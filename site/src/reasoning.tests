@@ -1,5 +1,6 @@
 import ./assumptions { Assumptions }
 import ./atlas { PlaceCell }
+import ./geometry/globe { Decimals }
 import ./georeference { examine }
 import ./helpers { equator_table, gazetteer_of }
 import ./reading/parse { Correction }
@@ -176,4 +177,23 @@ test "it says when only a place is known" {
       + "The place may be anywhere in it.",
     "Other words: No limit on the place is taken from “in damp woods”.",
   ]
+}
+
+fn result_with(decimals: Decimals, wording: Str) -> List<Text> {
+  specimen = Specimen(1, Label { wording })
+  steps = reasoning(specimen, examine(specimen, equator, Assumptions {}, decimals: decimals))
+  steps[steps.size - 1].sentences
+}
+
+// Ashby Mill reaches 50 m, and is 221 m north of the equator.
+test "a center that's moved by rounding is told of, and so is its leaving the area" {
+  expect result_with(2, "Ashby Mill") == [
+    "A circle of radius 272 m round 0.00, 0.00 holds all of the possible area.",
+    "Rounding the center to 2 decimals moves it, which adds 221 m to the radius.",
+    "The center itself is outside that area, so the specimen isn't from there.",
+  ]
+  expect result_with(2, "near Ashby Mill")[1..]
+    == ["Rounding the center to 2 decimals moves it, which adds 221 m to the radius."]
+  expect result_with(3, "Ashby Mill")
+    == ["A circle of radius 51 m round 0.002, 0.000 holds all of the possible area."]
 }

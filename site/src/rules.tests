@@ -2,10 +2,10 @@
 // models work from the assumptions' own words, and share only the globe's formulas with the code.
 import ./assumptions { Assumptions }
 import ./atlas { PlaceCell }
-import ./geometry/globe { Position }
+import ./geometry/globe { Decimals, Position }
 import ./geometry/steps { point_at }
 import ./geometry/vector { Vector }
-import ./georeference { Finding, Status, examine }
+import ./georeference { Finding, Georeference, Status, examine }
 import ./helpers { gazetteer_of }
 import ./specimens { Label, Specimen }
 
@@ -13,6 +13,7 @@ type Latitude = Int where -70 <= it <= 70
 type Degrees = Int where 0 <= it < 360
 type Metres = Int where 1 <= it <= 5000
 type Side = Int where -1 <= it <= 1
+type Millionths = Int where 0 <= it < 1_000_000
 
 // None of these is a round number, so each stands for half a mile less or more.
 type Miles = Int where 1 <= it <= 9
@@ -120,6 +121,83 @@ test "each kind of clause holds a collector who took every liberty that the assu
 
   for (wording, spot) in limit_cases(start, end, gap, miles, took, assumed) {
     expect_held(wording, table, assumed, spot)
+  }
+}
+
+// Home is anywhere in its degree, so that its center moves in any direction when it's rounded.
+test "a rounded center's circle still holds that collector" (
+  latitude: Latitude,
+  within: (Millionths, Millionths),
+  sizes: (Metres, Metres),
+  way: (Degrees, Metres),
+  miles: Miles,
+  took: Liberties,
+  assumed: Assumptions,
+  decimals: Decimals,
+) {
+  home = Position {
+    latitude: F64(latitude) + F64(within.0) / 1e6,
+    longitude: 179.0 + F64(within.1) / 1e6,
+  }
+
+  gap = F64(way.1) * 10.0
+  other = walked(home, F64(way.0), gap)
+  table = "name,lat,lon,size{row("Home", home, sizes.0)}{row("Other", other, sizes.1)}"
+  start = walked(home, F64(took.edges.0), F64(sizes.0))
+  end = walked(other, F64(took.edges.1), F64(sizes.1))
+
+  for (wording, spot) in limit_cases(start, end, gap, miles, took, assumed) {
+    found = rounded_for(wording, table, assumed, decimals)
+    expect (wording, found.center.offset_to(spot).length() <= F64(found.radius)) == (wording, true)
+  }
+}
+
+fn rounded_for(wording: Str, table: Str, assumed: Assumptions, decimals: Decimals) -> Georeference {
+  finding =
+    examine(Specimen(1, Label { wording }), gazetteer_of(table), assumed, decimals: decimals)
+  finding.georeference() else panic("{wording} should be placed")
+}
+
+// Whether a file would have the nearest number with that many decimals, and no minus before a zero.
+fn is_written_nearest(degrees: F64, true_degrees: F64, decimals: Decimals) -> Bool {
+  written = "{degrees}"
+  miss = ((degrees - true_degrees + 180.0).floor_mod(360.0) - 180.0).abs()
+  (written.cut('.').1 else "").size <= decimals
+    and written != "-0"
+    and miss <= 0.5 / F64(10.pow(decimals)) + 1e-9
+}
+
+fn expect_rounded(home: Position, size: Metres, decimals: Decimals) {
+  table = "name,lat,lon,size{row("Home", home, size)}"
+  found = rounded_for("Home", table, Assumptions { counts_rounding: false }, decimals)
+  expect is_written_nearest(found.center.latitude, home.latitude, decimals)
+  expect is_written_nearest(found.center.longitude, home.longitude, decimals)
+
+  // The circle reaches Home's far edge, and hardly passes it.
+  far_edge = found.center.offset_to(home).length() + F64(size)
+  expect far_edge <= F64(found.radius) <= far_edge + 2.0
+}
+
+test "a center is rounded to the nearest, and its radius grows by as far as it moved" (
+  latitude: Latitude,
+  longitude: Degrees,
+  within: (Millionths, Millionths),
+  size: Metres,
+) {
+  home = Position {
+    latitude: F64(latitude) + F64(within.0) / 1e6,
+    longitude: F64(longitude - 180) + F64(within.1) / 1e6,
+  }
+
+  for decimals in 2..=6 { expect_rounded(home, size, decimals) }
+}
+
+// 52.3149996 would go up if it were given six decimals first.
+test "so it is at a half, beside zero, at a pole and on the date line" {
+  latitude = each(52.3149996, 52.315, -0.0000004, -0.004, 0.005, 89.996, -89.999)
+  longitude = each(-0.0000004, -0.004, 0.005, 179.996, -179.996, 180.0)
+  for decimals in 2..=6 {
+    expect_rounded(Position { latitude, longitude }, 1, decimals)
   }
 }
 

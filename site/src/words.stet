@@ -1,5 +1,5 @@
 // Numbers and lists as they're written in the reasoning.
-import ./geometry/globe { Position }
+import ./geometry/globe { Decimals, Position }
 
 // A list that's longer than this is cut short.
 const most_listed = 5
@@ -14,8 +14,8 @@ pub fn number_in_words(number: F64) -> Text {
   number.to_fixed(3).without_trailing_zeros().with_commas()
 }
 
-pub fn position_in_words(position: Position) -> Text {
-  "{position.latitude.to_fixed(6)}, {position.longitude.to_fixed(6)}"
+pub fn position_in_words(position: Position, decimals: Decimals) -> Text {
+  "{position.latitude.to_fixed(decimals)}, {position.longitude.to_fixed(decimals)}"
 }
 
 pub fn list_in_words(items: [Text], joiner: Str = "and") -> Text {

@@ -1,5 +1,4 @@
-// Finds the circle that the search of an area starts from. Nothing outside it is ever looked at, so
-// it has to hold all of its zone.
+// Finds circles that are sure to hold a zone, or another circle.
 import ./area {
   Circle, Patch, Point, Radius, Zone, origin, root_above, sheet_reach, squared_distance,
 }
@@ -7,6 +6,8 @@ import ./area {
 // A circle of this radius round the origin holds the whole sheet.
 const whole_sheet = 2 * sheet_reach
 
+// The search of an area starts from this circle. Nothing outside it is ever looked at, so it has to
+// hold all of its zone.
 pub fn bound_of(zone: Zone) -> Circle {
   claim every point: Point {
     if zone.allows(point) { result.has(point) }
@@ -41,6 +42,11 @@ fn reach_of(patch: Patch) -> Radius {
   }
 
   min(gap + circle.radius, whole_sheet)
+}
+
+// The radius grows by as far as the center moves.
+pub fn recentered(circle: Circle, center: Point) -> Circle {
+  Circle { center, radius: circle.radius + root_above(squared_distance(circle.center, center)) }
 }
 
 // The triangle inequality: two steps go no farther than their lengths together.

@@ -14,6 +14,19 @@ const most_rounds = 40
 
 pub data Position { latitude: F64, longitude: F64 }
 
+// How many decimals of a degree a center is given.
+pub type Decimals = Int where 2 <= it <= 6
+
+pub const most_decimals = 6
+
+// Adding zero turns -0 into 0.
+pub fn Position.rounded(self, decimals: Decimals) -> Position {
+  Position {
+    latitude: @latitude.round_to(decimals) + 0.0,
+    longitude: @longitude.round_to(decimals) + 0.0,
+  }
+}
+
 // Where a position is on the sheet whose origin is this one, in metres.
 pub fn Position.offset_to(self, other: Position) -> Vector {
   path = path_between(self, other)

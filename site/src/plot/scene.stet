@@ -5,7 +5,7 @@ import ../geometry/shape { Shape }
 import ../geometry/steps { metres_in, place_of }
 import ../geometry/area { Circle }
 import ../geometry/vector { Disc, Vector }
-import ../georeference { Finding }
+import ../georeference { Finding, as_reported }
 import ../landmarks { Landmark, Site }
 import ../layout { Layout }
 import ../naming { mistakes_a_kind }
@@ -52,7 +52,12 @@ pub fn scene_of(finding: Finding, landmarks: [Landmark]) -> Scene? {
   }
 
   marks = marks_of(landmarks, finding, origin)
-  circle = if finding.verdict is some(:placed(_, found)) { disc_of(found) } else { none }
+  circle = if finding.verdict is some(:placed(_, found)) {
+    disc_of(as_reported(found, origin, finding.decimals))
+  } else {
+    none
+  }
+
   Scene {
     focus: focus_of(sketches, marks, circle),
     sketches,

@@ -159,3 +159,13 @@ test "a place cell is only drawn if it leaves nothing, and then the area misses 
   [(0, _), (1, county)] = sketch.shapes else panic("it has the clause and the county")
   expect county.reach_from(Vector {}).is_near(11_057.4 + 4000.0, 1.0) and scene.circle is none
 }
+
+// The sheet is Ashby Mill's, which reaches 50 m and is 221 m north of the equator.
+test "the circle is drawn round the rounded center, and is in focus" {
+  finding =
+    examine(Specimen(1, Label { wording: "Ashby Mill" }), equator, Assumptions {}, decimals: 2)
+  scene = scene_of(finding, []) else panic("it has an area to draw")
+  circle = scene.circle else panic("it's placed")
+  expect circle.center.distance_to(Vector { y: -221.1 }) < 0.1 and circle.radius.is_near(271.5, 0.2)
+  expect scene.focus.low.y <= circle.center.y - circle.radius
+}
