@@ -1,6 +1,6 @@
 import test_tabs { BrowserTab, css, open_tab, wait }
 import ./geometry/vector { Vector }
-import ./page_helpers { add_labels, result_shown }
+import ./page_helpers { add_labels, choose_decimals, result_shown }
 
 with test_tabs
 
@@ -38,6 +38,14 @@ fn point_of(tab: BrowserTab, selector: Str) -> Vector {
   Vector { x: number_in(tab, selector, "cx"), y: number_in(tab, selector, "cy") }
 }
 
+fn corners_drawn(tab: BrowserTab) -> List<Vector> {
+  outline = tab.attribute(css(".region .wash"), "d") else panic("the fan is drawn")
+  outline.words().filter_map(word => {
+    (x, some(y)) = word.cut(',') else return none
+    Vector { x: try x.to_float(), y: try y.to_float() }
+  })
+}
+
 // By hand: 3.5 miles and a tenth more is 6,196 m, so the fan's far corners are 4,381 m north of the
 // mill and as far to each side. The mill adds 67 m, and the curve of the Earth 8 m.
 test "the plot draws the reported circle to scale, round all of the area" {
@@ -51,18 +59,27 @@ test "the plot draws the reported circle to scale, round all of the area" {
     and ((mill.x - center.x) * metres).is_near(0.0, 8.0)
   expect (number_in(tab, ".chosen .extent", "r") * metres).is_near(60.0, 0.1)
 
-  outline = tab.attribute(css(".region .wash"), "d") else panic("the fan is drawn")
-  corners = outline.words().filter_map(word => {
-    (x, some(y)) = word.cut(',') else return none
-    Vector { x: try x.to_float(), y: try y.to_float() }
-  })
-
+  corners = corners_drawn(tab)
   expect corners.map(corner => corner.distance_to(center)).max()?.is_near(radius, 0.3) == true
   expect corners.all(corner => corner.y < mill.y)
 
   grid = (tab.attribute(css(".grid"), "d") else "").split_text("M ")
   gap = (grid[3].cut(',').0.to_float() else 0.0) - (grid[1].cut(',').0.to_float() else 0.0)
   expect tab.is_visible("Squares of 2 km") and (gap * metres).is_near(2000.0, 5.0)
+}
+
+// By hand: 52.32, -2.92 is 4,829 m north of the mill and 34 m east, and 450 m from the old center.
+test "the plot draws the circle round a rounded center, and still round all of the area" {
+  tab = open_tab("/")
+  choose_decimals(tab, 2)
+  expect tab.texts(css(".outcome dd")) == ["4,909 m", "52.32, -2.92"]
+
+  (center, mill) = (point_of(tab, ".reported circle"), point_of(tab, ".chosen .dot"))
+  radius = number_in(tab, ".reported circle", "r")
+  metres = 4909.0 / radius
+  expect ((mill.y - center.y) * metres).is_near(4829.0, 2.0)
+    and ((center.x - mill.x) * metres).is_near(34.0, 2.0)
+  expect corners_drawn(tab).all(corner => corner.distance_to(center) <= radius)
 }
 
 test "the area of two clauses is clipped to both" {
@@ -233,4 +250,14 @@ test "work that an earlier version saved still opens, and its sample can be clea
   expect tab.count(css(".alert")) == 0 and tab.is_visible("1 of 2 placed")
   tab.click("Clear the sample")
   expect tab.texts(css(".labels .result")) == ["31 m"]
+}
+
+test "work that an earlier version saved has six decimals" {
+  tab = open_tab("/")
+  tab.store(:local, "collection", earlier_save)
+  tab.reload()
+  tab.click("Show 7")
+  tab.click("Assumptions")
+  expect tab.value("Decimals in a center") == "6"
+  expect tab.texts(css(".outcome dd")) == ["31 m", "52.280200, -2.982100"]
 }

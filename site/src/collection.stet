@@ -2,6 +2,7 @@
 import json { Json }
 import ./assumptions { Assumptions }
 import ./columns { Cell, Column }
+import ./geometry/globe { Decimals, most_decimals }
 import ./landmarks { Entry, Landmark }
 import ./reading/parse { Correction }
 import ./specimens { Label, Specimen }
@@ -12,6 +13,8 @@ pub type Collection {
   tables: List<List<Column>> = [],
   pub landmarks: List<Entry> = [],
   pub assumed: Assumptions = Assumptions {},
+  // This isn't one of the assumptions, which a preset replaces and an export lists.
+  pub decimals: Decimals = most_decimals,
   next_id: Int = 1,
 }
 

@@ -13,6 +13,13 @@ pub fn result_shown(tab: BrowserTab) -> Text {
   tab.texts(css(".outcome .radius")).first() else tab.texts(css(".outcome .badge"))[0]
 }
 
+// Leaves the labels showing.
+pub fn choose_decimals(tab: BrowserTab, decimals: Int) {
+  tab.click("Assumptions")
+  tab.type("Decimals in a center", "{decimals}")
+  tab.click("Labels")
+}
+
 // Opens a CSV file in place of the labels that are there.
 pub fn replace_labels(tab: BrowserTab, content: Str) {
   choose_file(tab, content)

@@ -5,6 +5,7 @@ import ./assumptions { Assumptions }
 import ./collection { Collection, landmarks_in }
 import ./columns { Cell, Column }
 import ./gazetteer { Gazetteer }
+import ./geometry/globe { Decimals }
 import ./georeference { Status, examine }
 import ./landmarks { Entry }
 import ./pacing { for_each_paced }
@@ -27,6 +28,7 @@ pub live has_lost_save = @saved.is_unreadable
 pub live specimens = @saved.value.specimens
 pub live entries = @saved.value.landmarks
 pub live assumed = @trial else @saved.value.assumed
+pub live decimals = @saved.value.decimals
 pub live has_sample_landmarks = @entries.any(entry => sample.landmarks.has(entry))
 pub live has_own_landmarks = @entries.any(entry => not sample.landmarks.has(entry))
 
@@ -81,6 +83,8 @@ pub fn try_out(chosen: Assumptions) { @trial = chosen }
 
 pub fn assume(take chosen: Assumptions) { change(it => it.assumed = chosen) }
 
+pub fn choose_decimals(chosen: Decimals) { change(it => it.decimals = chosen) }
+
 pub fn correct(take ids: List<Int>, take phrase: Text, take meaning: Text?) {
   change(it => it.correct(ids, phrase, meaning))
 }
@@ -111,9 +115,9 @@ pub data Summary { specimen: Specimen, status: Status, radius: Int? }
 
 // The summaries that have been worked out so far, and what they were worked out from.
 var summaries = Map<Int, Summary>()
-var basis: (List<Entry>, Assumptions)? = none
+var basis: (List<Entry>, Assumptions, Decimals)? = none
 
-live is_basis_current = @basis == (@entries, @assumed)
+live is_basis_current = @basis == (@entries, @assumed, @decimals)
 
 // This is none until it has been worked out, so that an outdated result is never shown.
 pub fn summary_of(specimen: Specimen) -> Summary? {
@@ -122,13 +126,13 @@ pub fn summary_of(specimen: Specimen) -> Summary? {
 }
 
 task summarize {
-  restart on @specimens, @entries, @assumed
+  restart on @specimens, @entries, @assumed, @decimals
 
   if not @is_basis_current { @summaries.clear() }
-  @basis = (@entries, @assumed)
+  @basis = (@entries, @assumed, @decimals)
   waiting = @specimens.filter(specimen => summary_of(specimen) is none)
   await for_each_paced(waiting, specimen => {
-    finding = examine(specimen, @places, @assumed)
+    finding = examine(specimen, @places, @assumed, decimals: @decimals)
     @summaries[specimen.id] = Summary {
       specimen,
       status: finding.status(),

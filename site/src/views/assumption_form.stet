@@ -1,5 +1,6 @@
 // The controls for the assumptions. The plot follows a slider while it's being dragged.
 import ../assumptions { Assumptions, BareM, Preset }
+import ../geometry/globe { most_decimals }
 import ../state
 import ../words { length_in_words }
 
@@ -107,6 +108,16 @@ pub view AssumptionForm() {
     >
       "Their coordinates were rounded"
     </Switch>
+  </fieldset>
+  <fieldset>
+    <legend>"Results"</legend>
+    <label>
+      "Decimals in a center"
+      <select value={state.decimals} on.change={state.choose_decimals(value)}>
+        for count in 2..=most_decimals { <option value={count}>"{count}"</option> }
+      </select>
+    </label>
+    <small>"If rounding moves a center, its radius grows by as much."</small>
   </fieldset>
 }
 

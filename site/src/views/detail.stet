@@ -12,7 +12,7 @@ import ./badges { StatusBadge, ink_of }
 import ./plot { Plot }
 
 pub view Detail(specimen: Specimen) {
-  live finding = examine(specimen, state.places, state.assumed)
+  live finding = examine(specimen, state.places, state.assumed, decimals: state.decimals)
   live scene = scene_of(@finding, state.known_landmarks)
 
   <article class="detail" id="detail" aria-label={specimen.title()}>

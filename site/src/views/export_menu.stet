@@ -17,9 +17,12 @@ action export_results(format: Format) {
   skip if running
 
   (specimens, places, assumed) = (copy state.specimens, copy state.places, copy state.assumed)
+  decimals = state.decimals
   rows = if format == :own_table { specimens.map(it => state.row_of(it)) } else { [] }
   var records = List<Record>()
-  await for_each_paced(specimens, it => records.push(record_of(it, examine(it, places, assumed))))
+  await for_each_paced(specimens, it => {
+    records.push(record_of(it, examine(it, places, assumed, decimals: decimals)))
+  })
 
   lines = List.filled_by(rows.size, i => Line { cells: rows[i], results: records[i].results() })
   match format {
