@@ -48,6 +48,11 @@ pub view Guide() {
         "place column to rule out all but one, and words that can't be read wait for you. The wording is "
         "never changed, and it all stays in this browser."
       </p>
+      <p>
+        "“Decimals in a center”, under Assumptions, rounds every center on the page and in the exports. If "
+        "that moves a center, its radius grows by as much, so the circle still encloses the whole area. It "
+        "changes no label's status, no landmark and none of your own columns."
+      </p>
       <h3>"A whole catalogue"</h3>
       <p>
         "When you add a table, say which column is the wording, which are the number and the date, and "
