@@ -2,7 +2,7 @@
 import csv
 import json { Json }
 import ./geometry/globe { Position }
-import ./georeference { Finding, Georeference, stands_for }
+import ./georeference { Finding, Georeference, holds_all_of, stands_for }
 import ./reasoning { reasoning }
 import ./specimens { Specimen }
 
@@ -42,6 +42,8 @@ pub fn record_of(specimen: Specimen, finding: Finding) -> Record {
   claim if finding.verdict is some(:placed(choice, circle)) {
     result.circle() is some(written)
       and stands_for(written, circle, finding.question.layout_for(choice).origin, finding.decimals)
+      and (finding.decimals == 6
+        or holds_all_of(written, circle, finding.question.layout_for(choice).origin))
   }
 
   found = finding.georeference()

@@ -80,7 +80,7 @@ pub fn examine(
   }
 
   claim result.question.collected == years_to_go_by(specimen.date, reading)
-  claim result.question.assumed == assumed
+  claim result.question.assumed == assumed and result.decimals == decimals
 
   claim (result.verdict is none)
     == (reading.clauses.is_empty() or any part in reading.parts { part.role == :unread })
@@ -107,6 +107,21 @@ pub fn examine(
     stand_in,
     question,
     decimals,
+  }
+}
+
+// The decimals never change a label's status, or which landmarks it's taken to mean.
+pub proof fn decimals_settle_nothing(
+  specimen: Specimen,
+  gazetteer: Gazetteer,
+  assumed: Assumptions,
+  decimals: Decimals,
+) {
+  claim if examine(specimen, gazetteer, assumed, decimals: 6) returns exact
+      and examine(specimen, gazetteer, assumed, decimals: decimals) returns rounded {
+    identical(rounded.question, exact.question)
+      and rounded.verdict == exact.verdict
+      and rounded.status() == exact.status()
   }
 }
 
@@ -279,6 +294,7 @@ pub fn Finding.georeference(self) -> Georeference? {
   claim (result is not none) == (@verdict is some(:placed(_, _)))
   claim if result is some(found) and @verdict is some(:placed(choice, circle)) {
     stands_for(found, circle, @question.layout_for(choice).origin, @decimals)
+      and (@decimals == 6 or holds_all_of(found, circle, @question.layout_for(choice).origin))
   }
 
   some(:placed(choice, circle)) = @verdict else return none
@@ -307,9 +323,20 @@ pub spec fn stands_for(
     and circle.radius + moved + 2 <= found.radius * 10 <= circle.radius + moved + 12
 }
 
+// Rounding loses no place: measured on the sheet from the center as it's written, every point of
+// the circle is within the radius, with two steps to spare.
+pub spec fn holds_all_of(found: Georeference, circle: Circle, origin: Position) -> Bool {
+  center = point_at(origin.offset_to(found.center))
+  reach = found.radius * 10 - 2
+  reach >= 0 and every point: area.Point {
+    if circle.has(point) { area.squared_distance(point, center) <= reach * reach }
+  }
+}
+
 // Two points are never farther apart on the globe than on the sheet, so the radius still holds.
 fn on_the_globe(circle: Circle, origin: Position, decimals: Decimals) -> Georeference {
   claim stands_for(result, circle, origin, decimals)
+  claim decimals == 6 or holds_all_of(result, circle, origin)
 
   Georeference {
     center: center_of(circle, origin, decimals),
@@ -329,5 +356,7 @@ fn center_of(circle: Circle, origin: Position, decimals: Decimals) -> Position {
 }
 
 fn radius_of(circle: Circle) -> Int {
+  claim circle.radius + 2 <= result * 10 <= circle.radius + 12
+
   (metres_in(circle.radius) + rounding_metres).ceil().to_int() else panic("a radius is finite")
 }

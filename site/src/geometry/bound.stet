@@ -46,7 +46,27 @@ fn reach_of(patch: Patch) -> Radius {
 
 // The radius grows by as far as the center moves.
 pub fn recentered(circle: Circle, center: Point) -> Circle {
-  Circle { center, radius: circle.radius + root_above(squared_distance(circle.center, center)) }
+  claim result.center == center and every point: Point {
+    if circle.has(point) { result.has(point) }
+  }
+
+  gap = root_above(squared_distance(circle.center, center))
+  prove every point: Point {
+    if circle.has(point) {
+      squared_distance(point, center) <= (gap + circle.radius) * (gap + circle.radius)
+    }
+  } by {
+    lengths_add(
+      circle.center.x - center.x,
+      circle.center.y - center.y,
+      gap,
+      point.x - circle.center.x,
+      point.y - circle.center.y,
+      circle.radius,
+    )
+  }
+
+  Circle { center, radius: gap + circle.radius }
 }
 
 // The triangle inequality: two steps go no farther than their lengths together.

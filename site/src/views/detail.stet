@@ -85,7 +85,8 @@ view Result(specimen: Specimen, finding: Finding) {
       <dl>
         <div><dt>"Radius"</dt><dd class="radius">"{found.radius.with_commas()} m"</dd></div>
         <div>
-          <dt>"Center (WGS 84)"</dt><dd class="center">{position_in_words(found.center, finding.decimals)}</dd>
+          <dt>"Center (WGS 84)"</dt>
+          <dd class="center">{position_in_words(found.center, finding.decimals)}</dd>
         </div>
       </dl>
     } else {
