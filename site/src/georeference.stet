@@ -286,6 +286,7 @@ pub fn Finding.has_possible_center(self) -> Bool {
 
 // The metres that the radius has gained, because the center has fewer than six decimals.
 pub fn Finding.widening(self) -> Int {
+  if @decimals == most_decimals { return 0 }
   some(:placed(choice, circle)) = @verdict else return 0
   radius_of(as_reported(circle, @question.layout_for(choice).origin, @decimals)) - radius_of(circle)
 }
