@@ -60,3 +60,11 @@ test "each column of a table is either read, or said to be unused" (picks: Picks
   dropped = List.filled_by(headings.size, i => i).filter(i => not written.contains(cells[i]))
   expect pasted.unused == dropped.map(i => headings[i])
 }
+
+test "ditto marks don't give one landmark another's position" {
+  text = "name\tkind\tlatitude\tlongitude\t\"radius\n(m)\"\nAshby\tvillage\t52.1000\t-2.1000\t400"
+    + "\nNewton\t\"\t52.2000\t-2.2000\t400\nWick\t\"\t52.9000\t-2.9000\t400"
+  expect read_landmarks(text) fails Problem {
+    message: "Line 4 has a quote mark that could run several rows together. Save the table as CSV, and open that file.",
+  }
+}

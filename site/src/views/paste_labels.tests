@@ -1,6 +1,6 @@
 import csv
 import test_tabs { css, open_tab, wait }
-import ../page_helpers { add_labels, result_shown }
+import ../page_helpers { add_labels, own_table, replace_labels, result_shown }
 
 with test_tabs
 
@@ -157,4 +157,39 @@ test "two tabs add to one collection, and Undo can't erase the other's work" {
   expect not first.is_disabled("Undo")
   add_labels(second, "Blackmere")
   expect first.is_visible("10 of 15 placed") and first.is_disabled("Undo")
+}
+
+fn ditto_refusal(line: Int) -> Text {
+  "Line {line} has a quote mark that could run several rows together. Save the table as CSV, and open that file."
+}
+
+test "ditto marks are refused under any headings, and between commas" {
+  rows = "\n1\t1887\tAshcombe\n2\t\"\tFernley\n3\t\"\tBlackmere"
+  (pasted, line) = each(
+    ("No\tDate\tLocality{rows}", 3),
+    ("No\t\"Date\ncollected\"\tLocality{rows}", 4),
+    ("No\tHeight (\")\tLocality{rows}", 3),
+    ("No,Date,Locality{rows.replace("\t", ",")}", 3),
+  )
+  tab = open_tab("/")
+  tab.click("Add labels")
+  tab.paste("Paste them here", pasted)
+  expect tab.texts(css("dialog [role=alert]")) == [ditto_refusal(line)]
+  expect tab.is_disabled("Add 0 labels")
+}
+
+test "a pasted wording keeps its quotes under a heading of two lines" {
+  tab = open_tab("/")
+  add_labels(tab, "No\t\"Date\ncollected\"\tLocality\n1\t1887\t\"Cold Ford\"")
+  rows = own_table(tab)
+  expect rows.size == 15 and rows[0][3..6] == ["No", "Date\ncollected", "Locality"]
+  expect rows[14][3..6] == ["1", "1887", "\"Cold Ford\""]
+}
+
+test "a CSV file is cut at its commas, though its bars would give a known heading too" {
+  tab = open_tab("/")
+  replace_labels(tab, "locality,|label|\nAshcombe,a|b|c")
+  expect tab.texts(css(".labels .wording")) == ["Ashcombe"] and result_shown(tab) == "607 m"
+  expect own_table(tab).map(row => row[..2].list())
+    == [["locality", "|label|"], ["Ashcombe", "a|b|c"]]
 }
