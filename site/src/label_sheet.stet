@@ -195,3 +195,25 @@ test "any cell of a declared table comes back exactly from a CSV file" (cell: Te
   :table(sheet) = read_source(from_csv_file(writer.take_text()), true) else panic("it's declared")
   expect sheet.headings == ["Reg", "Where"] and sheet.rows.map(row => row.cells) == [["1", cell]]
 }
+
+type Scraps = List<u8> where it.size <= 4
+
+fn made_of(scraps: Scraps) -> Text {
+  pieces = ["|", ";", "\t", ",", "\"", "\n", " ", "label", "|label|", ";label;", "a|b|c", "a;b;c"]
+  scraps.map(pick => pieces[Int(pick) % pieces.size]).join("")
+}
+
+test "any heading and cell come back from a CSV file with just one row" (
+  scraps: (Scraps, Scraps),
+  texts: (Text, Text),
+) {
+  for (heading, cell) in [(made_of(scraps.0), made_of(scraps.1)), texts] {
+    given: List<List<Text>> = [["locality", heading], ["Ashby", cell]]
+    for rows in [given, given.map(row => row.reversed())] {
+      var writer = csv.Writer.for_programs(',')
+      for row in rows { writer.write_row(row) }
+      pasted = read_labels(from_csv_file(writer.take_text()))
+      expect [pasted.columns?.headings() else []] + pasted.labels.map(it => it.cells) == rows
+    }
+  }
+}

@@ -91,3 +91,68 @@ test "rows that are copied with their own quotes come back exactly, or are refus
 
   expect found == rows
 }
+
+// Each is as it's pasted, and then as it's meant.
+type Written = (Text, Text)
+
+fn bare(cell: Str) -> Written { (cell, cell) }
+
+fn wrapped(cell: Str) -> Written { ("\"{cell.replace("\"", "\"\"")}\"", cell) }
+
+// Between commas, quotes round a whole cell are CSV's.
+fn cells_for(separator: Str) -> List<Written> {
+  common = ["Ashby", "\"", "\" 2 mi N", "the Gap\"", "6\" deep"].map(bare).list()
+    + ["two\nlines", "a \"b\""].map(wrapped).list()
+  common
+    + if separator == "\t" {
+      [bare("\"The Gap"), bare("\"The Gap\"")]
+    } else {
+      [wrapped("a{separator} b")]
+    }
+}
+
+fn headings_for(separator: Str) -> List<Written> {
+  [bare("Date"), bare("Height (\")"), wrapped("Date\ncollected"), wrapped("Height (\")")]
+    + [if separator == "\t" { bare("\"Date\"") } else { wrapped("Date{separator} if any") }]
+}
+
+fn pick_from(choices: [Written], pick: u8) -> Written { choices[Int(pick) % choices.size] }
+
+type RowPicks = List<(u8, u8, u8)> where 1 <= it.size <= 4
+
+test "each pasted row comes back with its own cells, or the table is refused" (
+  above: (u8, u8),
+  picks: RowPicks,
+) {
+  for separator in ["\t", ",", ";"] {
+    (headings, choices) = (headings_for(separator), cells_for(separator))
+    var grid: List<List<Written>> = [
+      [pick_from(headings, above.0), pick_from(headings, above.1), bare("locality")],
+    ]
+    for (a, b, c) in picks {
+      grid.push([a, b, c].map(pick => pick_from(choices, pick)).list())
+    }
+
+    text = grid.map(row => row.map(it => it.0).join(separator)).join("\n")
+    found = read_sheet(text, "locality") catch _ {
+      // Only a quote that opens a cell, and doesn't close it, is a reason to refuse.
+      is_open = grid.any(row => row.any(it => it.0.starts_with("\"") and it.0.count("\"") == 1))
+      expect (text, is_open) == (text, true)
+      continue
+    }
+
+    expect (text, found.map(sheet => [sheet.headings] + sheet.rows.map(row => row.cells)))
+      == (text, some(grid.map(row => row.map(it => it.1))))
+  }
+}
+
+test "a pasted column keeps its cells under any heading, or is refused for its ditto marks" {
+  for heading in [bare("Label"), bare("\"Label\""), bare("Label (\")"), wrapped("Label\n(*)")] {
+    sheet = read_sheet("{heading.0}\n\"The Gap\"\nAshby, 3 mi N", "label")
+    expect sheet?.headings == [heading.1]
+    expect sheet?.rows.map(row => row.cells) == [["\"The Gap\""], ["Ashby, 3 mi N"]]
+    for dittos in ["\"\n\"", "\"\nNewton\n\"", "\" 2 mi N\n\""] {
+      expect read_sheet("{heading.0}\nAshby\n{dittos}", "label") fails Problem { .. }
+    }
+  }
+}
