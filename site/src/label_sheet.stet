@@ -3,7 +3,9 @@ import csv
 import unicode
 import ./atlas { PlaceCell }
 import ./columns { Columns, Role, wording_headings }
-import ./sheets { Problem, Row, Sheet, has_heading, is_one_of, read_sheet, sheet_of }
+import ./sheets {
+  Origin, Problem, Row, Sheet, has_comma_columns, has_heading, is_one_of, read_sheet, sheet_of,
+}
 import ./specimens { Label }
 
 // This goes above the cells of a CSV file that has one column, and no heading that's known.
@@ -15,22 +17,22 @@ pub data Pasted { labels: List<Label> = [], columns: Columns? = none }
 // Whether the text is a table without being declared one. It may still be a broken one.
 pub fn has_known_heading(text: Str) -> Bool { has_heading(text, wording_headings) }
 
-pub fn read_labels(text: Str, is_declared: Bool = false) -> Pasted {
-  read_source(text, is_declared).with_roles(none)
+pub fn read_labels(text: Str, is_declared: Bool = false, origin: Origin = :pasted) -> Pasted {
+  read_source(text, is_declared, origin).with_roles(none)
 }
 
 // Text that has been cut up. That's slow for a catalogue, so it isn't done again for each role.
 pub type Source = lines(List<Label>) | table(Sheet)
 
-pub fn read_source(text: Str, is_declared: Bool) -> Source {
+pub fn read_source(text: Str, is_declared: Bool, origin: Origin) -> Source {
   if text.starts_with(no_heading)
-      and read_sheet(text, "noheading") is some(lone)
+      and read_sheet(text, "noheading", origin: origin) is some(lone)
       and lone.headings.size == 1 {
     if is_declared and sheet_of(lone.rows) is some(sheet) { return :table(sheet) }
     return :lines(lone.rows.map(row => Label { wording: row.cells[0] }))
   }
 
-  sheet = read_sheet(text, wording_headings, is_declared: is_declared)
+  sheet = read_sheet(text, wording_headings, is_declared: is_declared, origin: origin)
     else return :lines(one_on_each_line(text))
   :table(sheet)
 }
@@ -84,10 +86,10 @@ fn places_in(cells: [Text], columns: Columns) -> List<PlaceCell> {
   places
 }
 
-// The quotes in a CSV file of one column are the file's, but the same text pasted would keep them.
-// This gives such a file a quoted heading, which is how `read_labels` tells the two apart.
+// The quotes in a CSV file of one column are the file's, but a file of plain lines keeps its own.
+// This gives such a file a quoted heading, which is how `read_sheet` tells the two apart.
 pub fn from_csv_file(text: Str) -> Text {
-  if not text.has('"') { return text }
+  if not text.has('"') or has_comma_columns(text, wording_headings) { return text }
 
   separators: List<csv.Separator> = [',', ';']
   for separator in separators {
@@ -135,10 +137,12 @@ test "a table gives numbers and dates too" {
   expect pasted.columns?.headings() == ["Year", "catalogNumber", "verbatimLocality"]
 }
 
+fn read_csv_file(content: Str) -> Pasted { read_labels(from_csv_file(content), origin: :csv_file) }
+
 test "any wording comes back exactly from a CSV file of one column" (wording: Text) {
   var writer = csv.Writer.for_programs(',')
   for cell in ["locality", "Ashby, 3 mi N", wording] { writer.write_row([cell]) }
-  labels = read_labels(from_csv_file(writer.take_text())).labels
+  labels = read_csv_file(writer.take_text()).labels
   expect wording.is_blank() or labels.map(it => it.wording) == ["Ashby, 3 mi N", wording]
 }
 
@@ -179,8 +183,8 @@ expect headings_of(",,\n") is none
 
 test "a CSV file of one column keeps its own heading, or has none" {
   (known, unknown) = (from_csv_file(" Label\n\"a, b\""), from_csv_file("Where\n\"a, b\""))
-  expect read_labels(known).columns?.headings() == [" Label"]
-  expect read_labels(unknown)
+  expect read_labels(known, origin: :csv_file).columns?.headings() == [" Label"]
+  expect read_labels(unknown, origin: :csv_file)
     == Pasted { labels: [Label { wording: "Where" }, Label { wording: "a, b" }] }
   expect headings_of(unknown) == ["Where"] and not has_known_heading(unknown)
 }
@@ -192,7 +196,8 @@ test "no text that's declared a table makes the reader panic" (text: Text) {
 test "any cell of a declared table comes back exactly from a CSV file" (cell: Text) {
   var writer = csv.Writer.for_programs(each(',', ';'))
   for row in [["Reg", "Where"], ["1", cell]] { writer.write_row([row[0], row[1]]) }
-  :table(sheet) = read_source(from_csv_file(writer.take_text()), true) else panic("it's declared")
+  :table(sheet) =
+    read_source(from_csv_file(writer.take_text()), true, :csv_file) else panic("it's declared")
   expect sheet.headings == ["Reg", "Where"] and sheet.rows.map(row => row.cells) == [["1", cell]]
 }
 
@@ -212,7 +217,7 @@ test "any heading and cell come back from a CSV file with just one row" (
     for rows in [given, given.map(row => row.reversed())] {
       var writer = csv.Writer.for_programs(',')
       for row in rows { writer.write_row(row) }
-      pasted = read_labels(from_csv_file(writer.take_text()))
+      pasted = read_csv_file(writer.take_text())
       expect [pasted.columns?.headings() else []] + pasted.labels.map(it => it.cells) == rows
     }
   }

@@ -1,7 +1,7 @@
 // Reads and writes a table of landmarks.
 import csv
 import ./landmarks { Entry }
-import ./sheets { Problem, Row, Sheet, read_sheet }
+import ./sheets { Origin, Problem, Row, Sheet, read_sheet }
 
 const name_headings = "name|landmark|place|placename"
 const latitude_headings = "latitude|lat|decimallatitude"
@@ -24,8 +24,8 @@ pub data Pasted { entries: List<Entry>, unused: List<Text> }
 
 // One bad row refuses the whole table, since a missing landmark could make a shared name look
 // unique.
-pub fn read_landmarks(text: Str) -> Pasted {
-  sheet = read_sheet(text, name_headings) else fail Problem {
+pub fn read_landmarks(text: Str, origin: Origin = :pasted) -> Pasted {
+  sheet = read_sheet(text, name_headings, origin: origin) else fail Problem {
     message: "Start with a row of headings: name, latitude, longitude, radius, from, to.",
   }
 

@@ -1,5 +1,5 @@
-fn cells(text: Str) -> List<List<Text>> {
-  sheet = read_sheet(text, "name|locality") else panic("it has a heading")
+fn cells(text: Str, origin: Origin = :pasted) -> List<List<Text>> {
+  sheet = read_sheet(text, "name|locality", origin: origin) else panic("it has a heading")
   sheet.rows.map(row => row.cells)
 }
 
@@ -17,7 +17,25 @@ expect cells("id,locality\n1,\" a, \"\"b\"\" \"\n2,the \"Gap\"")
   == [["1", " a, \"b\" "], ["2", "the \"Gap\""]]
 
 expect cells("locality\nAshby, 3 mi N") == [["Ashby, 3 mi N"]]
-expect cells("\"id\"\t\"locality\"\n\"1\"\t\"Ashby\"") == [["1", "Ashby"]]
+
+test "quotes round a heading only speak for the cells of a file" {
+  text = "\"id\"\t\"locality\"\n\"1\"\t\"Ashby\""
+  expect cells(text, origin: each(Origin.csv_file, Origin.other_file)) == [["1", "Ashby"]]
+  expect cells(text) == [["\"1\"", "\"Ashby\""]]
+}
+
+test "a pasted cell may have commas and line breaks, unless its lines make whole rows" {
+  for cell in ["Ashby,\n3 mi N", "Ashby\nin woods, damp", "Ashby, by the\nchurch"] {
+    expect cells("id,locality,date\n1,\"{cell}\",1887\n2,x") == [["1", cell, "1887"], ["2", "x"]]
+  }
+
+  expect cells("id,locality,date\n1,\"Ashby, 3 mi N\"") == [["1", "Ashby, 3 mi N"]]
+  expect cells("id,locality,date\n1,\"The Gap,1887\n2,wall 5\",1888") fails Problem { .. }
+}
+
+test "a file with semicolons isn't one column for having a blank heading" {
+  expect cells(";locality\n1;Ashby, 3 mi N", origin: :csv_file) == [["1", "Ashby, 3 mi N"]]
+}
 
 test "copied cells keep their own quotes, and lose a spreadsheet's" {
   text =
@@ -35,7 +53,7 @@ test "any cell comes back exactly from a CSV file" (cell: Text) {
   var writer = csv.Writer.for_programs(',')
   writer.write_row(["id", "locality"])
   writer.write_row(["1", cell])
-  expect cells(writer.take_text()) == [["1", cell]]
+  expect cells(writer.take_text(), origin: :csv_file) == [["1", cell]]
 }
 
 test "no text makes the reader panic" (text: Text) {
@@ -51,22 +69,38 @@ test "a cell stays under its own heading, whatever the other headings have in th
   var writer = csv.Writer.for_programs(separator)
   writer.write_row(["id", "x{odd}{heading}", "locality", "date"])
   writer.write_row(["1", "2", "Ashby", "1887"])
-  sheet = read_sheet(writer.take_text(), "locality") else panic("it has that heading")
+  text = writer.take_text()
+
+  // A heading like "x,locality," rightly has a .csv file cut at those commas.
+  if separator != ',' and has_comma_columns(text, "locality") { return }
+  sheet = read_sheet(text, "locality", origin: :csv_file) else panic("it has that heading")
   expect sheet.rows.map(row => sheet.cell(row, "locality")) == ["Ashby"]
 }
 
-expect read_sheet(" \n\t\"locality\"\n1\tAshby", "locality")?.headings == ["", "locality"]
+test "a heading in quotes is found after a blank one" {
+  text = " \n\t\"locality\"\n1\tAshby"
+  expect read_sheet(text, "locality", origin: :other_file)?.headings == ["", "locality"]
+  expect read_sheet(text, "locality")?.headings == ["", "\"locality\""]
+}
 
 expect read_sheet("locality,||\nAshby,", "locality")?.headings == ["locality", "||"]
 
 expect read_sheet("locality,|label|\nAshby,", "locality|label")?.headings == ["locality", "|label|"]
 
-expect read_sheet("locality,|label|\nAshby,\"\t\n\t\n\t\n\"\nNewton,x", "locality|label")?.rows.size
-  == 2
+expect read_sheet(
+  "locality,|label|\nAshby,\"\t\n\t\n\t\n\"\nNewton,x",
+  "locality|label",
+  origin: :csv_file,
+)?.rows.size == 2
 
 test "ditto marks don't run two specimens together" {
   expect cells("id\tlocality\tdate\n1\tAshby\t1886\n2\t\"\t1887\n3\t\"\t1888") fails Problem { .. }
   expect cells("locality\nAshby\n\"\n\"") fails Problem { .. }
+}
+
+test "ditto marks are refused even if the row that they'd make has no cell too many" {
+  rows = each("1\tAshby\t\" 2 mi N\n\"\t\"\t\"", "\"\t\"\t\" 2 mi N\n\"\t\"\t\"")
+  expect cells("id\tdate\tlocality\n{rows}") fails Problem { .. }
 }
 
 type Picks = List<u8> where 1 <= it.size <= 5

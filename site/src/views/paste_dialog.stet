@@ -2,6 +2,7 @@
 import icons { Icon }
 import uploads
 import widgets/dialog
+import ../sheets { Draft }
 import ../words { list_in_words }
 
 // `found` counts what the text holds, and `existing` what the page has already. `problem` says why
@@ -10,7 +11,7 @@ import ../words { list_in_words }
 pub view PasteDialog(
   noun: Str,
   example: Str,
-  edit text: Text,
+  edit draft: Draft,
   found: Int,
   existing: Int,
   unused: List<Text> = [],
@@ -40,8 +41,13 @@ pub view PasteDialog(
     if Files.name(file).lower_ascii().ends_with(".csv") {
       await on.open_csv(content)
     } else {
-      @text = content
+      @draft = Draft { text: content, origin: :other_file }
     }
+  }
+
+  fn edit_text(text: Str) {
+    @draft = @draft.edited(text)
+    @file_problem = ""
   }
 
   <dialog.Dialog class="paste" aria-label="Add {noun}s" on.close={on.close()}>
@@ -55,8 +61,8 @@ pub view PasteDialog(
             spellcheck="false"
             wrap="off"
             placeholder={example}
-            value={edit @text}
-            on.input={@file_problem = ""}
+            value={@draft.text}
+            on.input={edit_text(value)}
           ></textarea>
         </label>
         if not @file_problem.is_empty() {

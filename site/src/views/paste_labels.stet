@@ -1,6 +1,7 @@
 // The dialog that adds labels.
 import ../columns { Columns }
 import ../label_sheet { Pasted, Source, from_csv_file, has_known_heading, read_source }
+import ../sheets { Draft }
 import ../state
 import ./column_roles { ColumnRoles }
 import ./paste_dialog { PasteDialog }
@@ -13,26 +14,29 @@ const example = """
 const most_previewed = 3
 
 // These outlast the dialog, so that closing it by accident loses nothing.
-var text = ""
+var draft = Draft {}
 var is_declared = false
 var chosen: Columns? = none
 var is_open = false
 
-live attempt = try_reading(@text, @is_declared)
+live attempt = try_reading(@draft, @is_declared)
 live found = @attempt.0.with_roles(@chosen)
 live lacks_wording = @found.columns is some(columns) and columns.find(:wording) is none
-live can_declare = not @text.is_blank() and not has_known_heading(@text)
+live can_declare = not @draft.text.is_blank() and not has_known_heading(@draft.text)
 
 pub fn open_labels_dialog() { @is_open = true }
 
-fn try_reading(pasted: Str, is_table: Bool) -> (Source, Text?) {
-  source = read_source(pasted, is_table) catch problem { return (:lines([]), problem.message) }
+fn try_reading(given: Draft, is_table: Bool) -> (Source, Text?) {
+  source = read_source(given.text, is_table, given.origin) catch problem {
+    return (:lines([]), problem.message)
+  }
+
   (source, none)
 }
 
 fn add(replaces: Bool) {
   state.add_labels(@found.labels, @found.columns?.all, replaces)
-  (@text, @is_declared, @chosen, @is_open) = ("", false, none, false)
+  (@draft, @is_declared, @chosen, @is_open) = (Draft {}, false, none, false)
 }
 
 pub view LabelsDialog() {
@@ -40,12 +44,12 @@ pub view LabelsDialog() {
     <PasteDialog
       noun="label"
       example={example}
-      text={edit @text}
+      draft={edit @draft}
       found={@found.labels.size}
       existing={state.specimens.size}
       problem={if @lacks_wording { "Say which column has the wording." } else { @attempt.1 }}
       starts_replacing={false}
-      on.open_csv={@text = from_csv_file(value)}
+      on.open_csv={@draft = Draft { text: from_csv_file(value), origin: :csv_file }}
       on.submit={add(value)}
       on.close={@is_open = false}
     >

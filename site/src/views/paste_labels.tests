@@ -1,6 +1,6 @@
 import csv
 import test_tabs { css, open_tab, wait }
-import ../page_helpers { add_labels, own_table, replace_labels, result_shown }
+import ../page_helpers { add_labels, choose_file, own_table, replace_labels, result_shown }
 
 with test_tabs
 
@@ -192,4 +192,22 @@ test "a CSV file is cut at its commas, though its bars would give a known headin
   expect tab.texts(css(".labels .wording")) == ["Ashcombe"] and result_shown(tab) == "607 m"
   expect own_table(tab).map(row => row[..2].list())
     == [["locality", "|label|"], ["Ashcombe", "a|b|c"]]
+}
+
+test "a CSV file's quotes are its own through an edit, but not once other text is in its place" {
+  tab = open_tab("/")
+  choose_file(tab, "locality\r\n\"Wyke, 1 mi N\"")
+  tab.paste("Paste them here", "Blackmere")
+  expect tab.texts(css(".preview .wording")) == ["Wyke, 1 mi N", "Blackmere"]
+  tab.type("Paste them here", "\"label\"\n\"Wyke, 1 mi N\"")
+  expect tab.texts(css(".preview .wording")) == ["\"Wyke, 1 mi N\""]
+}
+
+test "what would be ditto marks in a paste are only quotes in a CSV file that's unedited" {
+  content = "No,Date,Locality\n2,\",Fernley\n3,\",Blackmere"
+  tab = open_tab("/")
+  choose_file(tab, content)
+  expect tab.texts(css(".preview .wording")) == ["Blackmere"]
+  tab.paste("Paste them here", "\n4,1887,Wyke")
+  expect tab.texts(css("dialog [role=alert]")) == [ditto_refusal(2)]
 }

@@ -1,6 +1,7 @@
 // The button that adds a table of landmarks, and its dialog.
 import icons { Icon }
 import ../landmark_sheet { Pasted, read_landmarks }
+import ../sheets { Draft }
 import ../state
 import ./paste_dialog { PasteDialog }
 
@@ -10,22 +11,25 @@ const example = """
   """
 
 // These outlast the dialog, so that closing it by accident loses nothing.
-var text = ""
+var draft = Draft {}
 var is_open = false
 
-live attempt = try_reading(@text)
+live attempt = try_reading(@draft)
 
-fn try_reading(pasted: Str) -> (Pasted, Text?) {
+fn try_reading(given: Draft) -> (Pasted, Text?) {
   nothing = Pasted { entries: [], unused: [] }
-  if pasted.is_blank() { return (nothing, none) }
-  found = read_landmarks(pasted) catch problem { return (nothing, problem.message) }
+  if given.text.is_blank() { return (nothing, none) }
+  found = read_landmarks(given.text, origin: given.origin) catch problem {
+    return (nothing, problem.message)
+  }
+
   (found, none)
 }
 
 fn add(replaces: Bool) {
   entries = copy @attempt.0.entries
   state.change(it => it.add_landmarks(entries, replaces))
-  (@text, @is_open) = ("", false)
+  (@draft, @is_open) = (Draft {}, false)
 }
 
 pub view PasteLandmarks() {
@@ -38,13 +42,13 @@ pub view PasteLandmarks() {
     <PasteDialog
       noun="landmark"
       example={example}
-      text={edit @text}
+      draft={edit @draft}
       found={@attempt.0.entries.size}
       existing={state.entries.size}
       unused={@attempt.0.unused}
       problem={@attempt.1}
       starts_replacing={state.has_sample_landmarks and not state.has_own_landmarks}
-      on.open_csv={@text = value}
+      on.open_csv={@draft = Draft { text: value, origin: :csv_file }}
       on.submit={add(value)}
       on.close={@is_open = false}
     >
