@@ -263,3 +263,24 @@ test "such a name only rules out a mill that isn't near it, if the clause misses
 
   expect finding_for("Ashcombe, 2 miles south of the church").status() == :no_fit
 }
+
+const marl_county = ["Marl County,,county,52.3000,-2.9000,20 km,,"]
+
+fn circle_of(record: Record) -> (F64?, F64?, Int?) {
+  (record.decimal_latitude, record.decimal_longitude, record.coordinate_uncertainty_in_meters)
+}
+
+test "an offset between a landmark and its county is measured from the landmark" {
+  wording = each(
+    "Cold Ford, 3 mi. N. Marl Co.",
+    "Cold Ford, 3 mi N Marl Co.",
+    "Marl Co., 3 mi. N. Cold Ford",
+  )
+  expect circle_of(record_with(marl_county, wording)) == (52.319582, -2.982097, 4428)
+  expect circle_of(record_with([], "Newton, 1 mi. S. Wyke Parish.")) == (52.340623, -3.026099, 2138)
+}
+
+test "an offset between two such places is unread, and one between two landmarks is the second's" {
+  expect record_with(marl_county, "Wyke Parish, 3 mi N Marl Co.").status == "Unread words"
+  expect finding_for("Gallows Wood, 4 mi N Ashcombe").georeference()?.radius == 507
+}
