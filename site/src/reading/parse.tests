@@ -261,3 +261,69 @@ test "a way between a name and its offset is the way that was measured" {
   expect marked("Ashby, up the river, 3 mi N")
     == ["clause 0: Ashby", "route: up the river", "clause 0: 3 mi N"]
 }
+
+// What each clause says of which names, or none if some words are unread.
+fn clauses_in(wording: Str, table: Gazetteer) -> List<(Relation, Route, List<Text>)>? {
+  parsed = parse(wording, [], table)
+  if parsed.parts.any(part => part.role == :unread) { return none }
+  parsed.clauses.map(
+    it => (it.relation, it.route, it.names.map(name => Text(wording[name.start..name.end])))
+  )
+}
+
+const divisions = [
+  "Marl Co.", "MARL COUNTY", "Co. Wick", "County of Ayr", "Wyke Parish", "Elm Twp", "Marlshire",
+  "Orange Free State", "Cape Province", "Holt (parish)",
+]
+
+// Some have a word like "county", but aren't called one.
+const other_places = ["Ashby", "Wyke", "County Bridge", "Parish Church", "the mill"]
+
+const divided = gazetteer_of(
+  "name,lat,lon,size"
+    + (divisions[..] + other_places[..4] + ["Old Mill"]).map(name => "\n{name},0,0,500").join("")
+)
+
+const offsets = [
+  "3 mi. N.", "3 mi N", "half a mile S.S.W.", "about 2-3 km east", "2 mi N, 1 mi E",
+  "3 mi by road W", "3 mi W (by air)",
+]
+
+fn one_of(choices: [Str], pick: u8) -> Text { choices[Int(pick) % choices.size] }
+
+test "an offset with no “of” never passes from the name before it to a county after it" (
+  picks: (u8, u8, u8, u8),
+) {
+  (name, offset) = (one_of(other_places, picks.0), one_of(offsets, picks.1))
+  (county, other) = (one_of(divisions, picks.2), one_of(divisions, picks.3))
+  for pause in [", ", " ", ": ", "; ", ", 1887, "] {
+    for opening in [name, "{other}: {name}"] {
+      wording = "{opening}{pause}{offset} {county}"
+      plain = clauses_in("{opening.replace(name, "{offset} of {name}")}, {county}", divided)
+      expect plain is not none and (wording, clauses_in(wording, divided)) == (wording, plain)
+    }
+
+    // Nothing says that it's measured from any of these.
+    for opening in [other, "near {name}", "{other}, {name}", "1 mi E of {name}"] {
+      wording = "{opening}{pause}{offset} {county}"
+      expect (wording, clauses_in(wording, divided)) == (wording, none)
+    }
+  }
+}
+
+test "any other offset is measured from the name after it" (picks: (u8, u8, u8, u8)) {
+  (name, offset) = (one_of(other_places, picks.0), one_of(offsets, picks.1))
+  (county, other) = (one_of(divisions, picks.2), one_of(other_places, picks.3))
+  for (before, after) in [
+    ("{county}, ", name),
+    ("{other}, ", name),
+    ("", county),
+    ("{name}, ", "of {county}"),
+    ("{name}, ", "from {county}"),
+  ] {
+    wording = "{before}{offset} {after}"
+    last = clauses_in(wording, divided)?.last()
+    expect (wording, last) == (wording, clauses_in("{offset} {after}", divided)?.last())
+    expect last is some((:offset(_) | :square(_, _), _, _))
+  }
+}
