@@ -15,6 +15,15 @@ const features = Set.of(
     .map(word => Text(word))
 )
 
+// What a label may call a place that's only there to say where a landmark is.
+const divisions = Set.of(
+  """
+    barony borough canton commune country county department dept dist district division hundred
+    municipality par parish prefecture prov province region state territory township twp
+    """.words()
+    .map(word => Text(word))
+)
+
 table written_out(word: Str) -> Literal? {
   "mt"           => "mount"
   "mtn"          => "mountain"
@@ -222,6 +231,17 @@ pub fn Gazetteer.match_start(self, tokens: [Token]) -> Match? {
   }
 
   none
+}
+
+// Whether the words call a place a county or the like, as Marl Co., Marlshire, Co. Marl and Parish
+// of Wyke do. Parish Church and County Bridge don't.
+pub fn is_division(tokens: [Token]) -> Bool {
+  words = tokens.map(word_of)
+  last = words.last() else return false
+  ends = [last, plain_part(words).last() else last]
+  ends.any(word => divisions.has(word) or word.ends_with("shire"))
+    or (divisions.has(words[0]) and words.get(1) == "of")
+    or (words[0] == "county" and not features.has(last))
 }
 
 // "Newton (East)" and "Newton, Kent" also answer to plain "Newton".

@@ -3,7 +3,7 @@ import json { Json }
 import ../gazetteer { Gazetteer }
 import ../years { Years }
 import ./asides { read_aside }
-import ./clauses { Clause, Relation, Route, read_clause, read_measure, read_name, read_route }
+import ./clauses { Clause, Name, Relation, Route, read_clause, read_measure, read_name, read_route }
 import ./cursor { Cursor }
 import ./dates { clues_in, crosses_new_year, has_month, is_day_of_year, years_in }
 import ./tokens { Token, tokens_of }
@@ -86,7 +86,7 @@ fn parse_tokens(tokens: [Token], gazetteer: Gazetteer) -> Parsed {
   var ways_off = List<(Size, Size)>()
   while cursor.rest().first() is some(first) {
     if first.kind == :pause {
-      if first.text == ":" and not parser.could_trail(cursor) { parser.places = 0 }
+      if first.text == ":" and not parser.could_trail(cursor, gazetteer) { parser.places = 0 }
       cursor.at += 1
       continue
     }
@@ -136,6 +136,11 @@ fn has_distance(clause: Clause) -> Bool {
 fn Parser.read_phrase(edit self, edit cursor: Cursor, gazetteer: Gazetteer) -> List<Part>? {
   var parts = List<Part>()
   while not cursor.is_at_phrase_end() {
+    if not @parsed.clauses.is_empty() and is_before_division(cursor, gazetteer) {
+      parts += try @read_trailer_and_division(edit cursor, gazetteer)
+      continue
+    }
+
     start = cursor.at
     role = try @read_item(edit cursor, parts.last()?.role, gazetteer)
     parts.push(part_of(cursor.tokens[start..cursor.at], role))
@@ -161,12 +166,7 @@ fn Parser.read_item(
     return @add(clause)
   }
 
-  if previous is none and read_name(edit cursor, gazetteer) is some(name) {
-    role = @add(Clause { relation: :at, names: [name] })
-    @ends_in_name = true
-    return role
-  }
-
+  if previous is none and read_name(edit cursor, gazetteer) is some(name) { return @add_name(name) }
   if @read_trailer(edit cursor) is some(role) { return role }
   if @read_date(edit cursor) { return :date }
   if @read_any_route(edit cursor, gazetteer) { return :route }
@@ -195,26 +195,65 @@ fn Parser.add(edit self, take clause: Clause, is_run_on: Bool = false) -> Role {
   :clause(index)
 }
 
+fn Parser.add_name(edit self, take name: Name) -> Role {
+  role = @add(Clause { relation: :at, names: [name] })
+  @ends_in_name = true
+  role
+}
+
 fn part_of(tokens: [Token], role: Role) -> Part {
   Part { start: tokens[0].start, end: tokens[tokens.size - 1].end, role }
 }
 
-// Reads the end of "Ashby, 3 mi N". After two names, nobody could say which it's measured from.
+// Reads the end of "Ashby, 3 mi N".
 fn Parser.read_trailer(edit self, edit cursor: Cursor) -> Role? {
+  var ahead = cursor
+  (relation, route) = try read_trailing_relation(edit ahead)
+  role = try @trail(relation, route)
+  cursor = ahead
+  role
+}
+
+// Reckons from the latest name. After two names, nobody could say which is meant.
+fn Parser.trail(edit self, relation: Relation, route: Route) -> Role? {
   if @places != 1 or not @ends_in_name { return none }
 
   index = @parsed.clauses.size - 1
-  (relation, route) = try read_trailing_relation(edit cursor)
   @parsed.clauses[index].relation = relation
   @parsed.clauses[index].route = route
   @places = 0
   :clause(index)
 }
 
+// Whether an offset runs into a county or the like with no "of", as in "3 mi N Marl Co."
+fn is_before_division(cursor: Cursor, gazetteer: Gazetteer) -> Bool {
+  var ahead = copy cursor, whole = copy cursor
+  read_measure(edit ahead) is not none
+    and read_name(edit ahead, gazetteer, may_lack_the: true)?.is_division == true
+    and read_clause(edit whole, gazetteer) is not none
+}
+
+// In "Ashby, 3 mi N Marl Co." the county only says where Ashby is. After a parish, the offset could
+// be from either.
+fn Parser.read_trailer_and_division(
+  edit self,
+  edit cursor: Cursor,
+  gazetteer: Gazetteer,
+) -> List<Part>? {
+  if (try @parsed.clauses.last()).names[0].is_division { return none }
+
+  start = cursor.at
+  (relation, route) = try read_measure(edit cursor)
+  offset = part_of(cursor.tokens[start..cursor.at], try @trail(relation, route))
+  middle = cursor.at
+  name = try read_name(edit cursor, gazetteer)
+  [offset, part_of(cursor.tokens[middle..cursor.at], @add_name(name))]
+}
+
 // In "Ashby: 3 mi N", the name before the colon isn't a heading.
-fn Parser.could_trail(self, colon: Cursor) -> Bool {
+fn Parser.could_trail(self, colon: Cursor, gazetteer: Gazetteer) -> Bool {
   var ahead = Cursor { ..colon, at: colon.at + 1 }
-  read_trailing_relation(edit ahead) is not none
+  is_before_division(ahead, gazetteer) or read_trailing_relation(edit ahead) is not none
 }
 
 fn read_trailing_relation(edit cursor: Cursor) -> (Relation, Route)? {

@@ -297,9 +297,9 @@ test "an offset with no “of” never passes from the name before it to a count
   (name, offset) = (one_of(other_places, picks.0), one_of(offsets, picks.1))
   (county, other) = (one_of(divisions, picks.2), one_of(divisions, picks.3))
   for pause in [", ", " ", ": ", "; ", ", 1887, "] {
-    for opening in [name, "{other}: {name}"] {
-      wording = "{opening}{pause}{offset} {county}"
-      plain = clauses_in("{opening.replace(name, "{offset} of {name}")}, {county}", divided)
+    for heading in ["", "{other}: "] {
+      wording = "{heading}{name}{pause}{offset} {county}"
+      plain = clauses_in("{heading}{offset} of {name}, {county}", divided)
       expect plain is not none and (wording, clauses_in(wording, divided)) == (wording, plain)
     }
 
