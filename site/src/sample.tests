@@ -284,3 +284,23 @@ test "an offset between two such places is unread, and one between two landmarks
   expect record_with(marl_county, "Wyke Parish, 3 mi N Marl Co.").status == "Unread words"
   expect finding_for("Gallows Wood, 4 mi N Ashcombe").georeference()?.radius == 507
 }
+
+fn with_evidence(wording: Str, evidence: Str) -> Record {
+  var specimen = Specimen(1, Label { wording })
+  specimen.added = evidence
+  record_of(specimen, examine(specimen, valley, sample.assumed))
+}
+
+test "a label's own offset isn't joined to evidence, or to one after a semicolon or a bracket" {
+  (wording, evidence) = each(
+    ("Newton, 1 mi. S.", "4 miles E of Ashcombe"),
+    ("Newton, 1 mi S; 4 miles E of Ashcombe", ""),
+    ("Newton, 1 mi. S. (4 miles E. of Ashcombe)", ""),
+  )
+  expect circle_of(with_evidence(wording, evidence)) == (52.272276, -2.808395, 1991)
+}
+
+test "two legs are still joined across a comma, or with no name before them" {
+  wording = each("Ashcombe, 3 mi N, 2 mi E", "3 mi N; 2 mi E of Ashcombe")
+  expect finding_for(wording).georeference()?.radius == 2336
+}

@@ -69,3 +69,16 @@ test "half-typed evidence doesn't follow to another label" {
   tab.click("Show H-110")
   expect tab.value("A clause, or a missing date") == ""
 }
+
+test "what's unread stays unread when evidence is added, until it's set aside" {
+  tab = open_tab("/")
+  add_labels(tab, "Cold Ford, on the road to Fernley")
+  expect tab.texts(css("mark.unread")) == ["on the road to Fernley"]
+  tab.click("Add evidence from other records")
+  tab.type("A clause, or a missing date", "within 10 miles of Ashcombe")
+  tab.click("Save evidence")
+  expect tab.texts(css("mark.unread")) == ["on the road to Fernley"]
+  expect result_shown(tab) == "Unread words"
+  tab.click("Set aside on the road to Fernley")
+  expect result_shown(tab) == "37 m"
+}
