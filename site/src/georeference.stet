@@ -56,6 +56,13 @@ pub fn examine(
   claim if result.stand_in is none { identical(reading, own) }
   claim identical(looked_up, specimen.places.map(cell => gazetteer.atlas.look_up(cell)))
 
+  // The label's own words are read just as they are with no evidence, which only comes after them.
+  spec alone = parse(specimen.wording, specimen.corrections, gazetteer)
+  claim alone.clauses.size <= reading.clauses.size
+    and identical(reading.clauses[..alone.clauses.size], alone.clauses[..])
+  claim alone.parts.size <= reading.parts.size and reading.parts[..alone.parts.size] == alone.parts
+  claim if any part in alone.parts { part.role == :unread } { result.verdict is none }
+
   // A place cell only stands in for a label that has no clause and nothing unread, and then the
   // choices are all the matches of the one that has the smallest.
   claim (result.stand_in is not none)

@@ -327,3 +327,18 @@ test "any other offset is measured from the name after it" (picks: (u8, u8, u8, 
     expect last is some((:offset(_) | :square(_, _), _, _))
   }
 }
+
+test "an offset after a name is read the same whatever follows a semicolon or a bracket" (
+  picks: (u8, u8, u8),
+) {
+  (name, offset) = (one_of(other_places, picks.0), one_of(offsets, picks.1))
+  next = "4 mi {one_of(["E", "W.", "south", "NE"], picks.2)} of Ashby"
+  for pattern in ["@, #; %", "@ #; %", "@: #; %", "@, # (%)", "@, # [%]", "@ (#) %", "@ [#] %"] {
+    wording = pattern.replace("@", name).replace("#", offset).replace("%", next)
+    plain = clauses_in("{offset} of {name}; {next}", divided)
+    expect plain?.size == 2 and (wording, clauses_in(wording, divided)) == (wording, plain)
+    for opening in ["near ", "Wyke, "] {
+      expect (wording, clauses_in("{opening}{wording}", divided)) == (wording, none)
+    }
+  }
+}
