@@ -51,7 +51,7 @@ pub fn examine(
 ) -> Finding {
   // What's settled is this specimen's own wording and date, under these assumptions.
   spec reading = result.question.parsed
-  spec own = parse(specimen.full_text(), specimen.corrections, gazetteer)
+  spec own = specimen.reading(gazetteer)
   spec looked_up = result.question.lookups
   claim if result.stand_in is none { identical(reading, own) }
   claim identical(looked_up, specimen.places.map(cell => gazetteer.atlas.look_up(cell)))
@@ -93,7 +93,7 @@ pub fn examine(
     == (reading.clauses.is_empty() or any part in reading.parts { part.role == :unread })
   claim if result.verdict is some(verdict) { verdict == settle(result.question) }
 
-  var parsed = parse(specimen.full_text(), specimen.corrections, gazetteer)
+  var parsed = specimen.reading(gazetteer)
   lookups = specimen.places.map(cell => gazetteer.atlas.look_up(cell))
   stand_in = if parsed.clauses.is_empty() and not has_unread(parsed) {
     smallest_among(lookups)

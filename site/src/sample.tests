@@ -304,3 +304,26 @@ test "two legs are still joined across a comma, or with no name before them" {
   wording = each("Ashcombe, 3 mi N, 2 mi E", "3 mi N; 2 mi E of Ashcombe")
   expect finding_for(wording).georeference()?.radius == 2336
 }
+
+test "evidence still chooses a landmark, narrows the area and gives a date" {
+  (wording, evidence, plain) = each(
+    ("Near the mill", "1850", "Near Tucker's Mill"),
+    ("Newton", "in Wyke", "Wyke: Newton"),
+    ("Wyke: Newton", "1 mi S", "Wyke: 1 mi S of Newton"),
+    ("3 mi from Ashcombe", "north of Ashcombe", "3 mi from Ashcombe; north of Ashcombe"),
+    ("near Wyke", "Newton, 1 mi S", "near Wyke; 1 mi S of Newton"),
+  )
+  found = circle_of(with_evidence(wording, evidence))
+  expect found.2 is not none and found == circle_of(with_evidence(plain, ""))
+}
+
+test "evidence that only makes sense as more of the label's words is unread" {
+  (wording, evidence) = each(
+    ("3 mi N of Ashcombe", "by road"),
+    ("3 mi N of Ashcombe", "by air"),
+    ("3 mi from Ashcombe", "toward Fernley"),
+    ("Ashcombe, 3 mi N", "2 mi E"),
+    ("Cold Ford", "up the river, within 10 miles of Fernley"),
+  )
+  expect with_evidence(wording, evidence).status == "Unread words"
+}

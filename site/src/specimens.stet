@@ -2,7 +2,8 @@
 // file can write it, and whatever a curator adds is kept beside it.
 import json { Json }
 import ./atlas { PlaceCell }
-import ./reading/parse { Correction }
+import ./gazetteer { Gazetteer }
+import ./reading/parse { Correction, Parsed, parse }
 
 // `added` is a further clause from the curator, such as one from the collector's notebook. `table`
 // is which of the collection's tables has the headings for its cells.
@@ -52,5 +53,10 @@ pub fn Specimen.title(self) -> Text {
   if @number.is_blank() { "Label {@id}" } else { @number }
 }
 
-// What's read: the wording, and then any added clause as a phrase of its own.
+// The wording, and then any added clause. The positions in a reading are in this text.
 pub fn Specimen.full_text(self) -> Text { "{@wording}\n{@added}" }
+
+pub fn Specimen.reading(self, gazetteer: Gazetteer) -> Parsed {
+  own = parse(@wording, @corrections, gazetteer)
+  own.with_evidence(@full_text(), @wording.size + 1, @corrections, gazetteer)
+}

@@ -65,9 +65,10 @@ const winding_ways =
 
 const middle_words = "halfway between|half way between|midway between|mid way between"
 
-pub fn read_clause(edit cursor: Cursor, gazetteer: Gazetteer) -> Clause? {
+// `is_after_name` is whether a landmark has been named already.
+pub fn read_clause(edit cursor: Cursor, gazetteer: Gazetteer, is_after_name: Bool = false) -> Clause? {
   read_between(edit cursor, gazetteer)
-    else read_measured(edit cursor, gazetteer)
+    else read_measured(edit cursor, gazetteer, is_after_name)
     else read_heading(edit cursor, gazetteer)
     else read_close(edit cursor, gazetteer)
 }
@@ -105,9 +106,9 @@ fn read_between(edit cursor: Cursor, gazetteer: Gazetteer) -> Clause? {
   Clause { relation: if is_midway { :midway } else { :between }, names: [first, second] }
 }
 
-fn read_measured(edit cursor: Cursor, gazetteer: Gazetteer) -> Clause? {
+fn read_measured(edit cursor: Cursor, gazetteer: Gazetteer, is_after_name: Bool) -> Clause? {
   var ahead = cursor
-  (relation, route) = try read_measure(edit ahead)
+  (relation, route) = try read_measure(edit ahead, is_after_name: is_after_name)
   if not ahead.accept_any("of|from|out of") {
     if relation is :away(_) | :within(_) { return none }
 
@@ -128,7 +129,7 @@ fn read_measured(edit cursor: Cursor, gazetteer: Gazetteer) -> Clause? {
 }
 
 // Reads a distance, with any direction, up to where its landmark is named.
-pub fn read_measure(edit cursor: Cursor) -> (Relation, Route)? {
+pub fn read_measure(edit cursor: Cursor, is_after_name: Bool = false) -> (Relation, Route)? {
   var ahead = cursor
   is_limit = ahead.accept_any("within|up to|less than")
   distance = try read_distance(edit ahead)
@@ -136,12 +137,18 @@ pub fn read_measure(edit cursor: Cursor) -> (Relation, Route)? {
   direction = if is_limit { none } else { read_direction(edit ahead) }
   relation: Relation = match direction {
     none => if is_limit { :within(distance) } else { :away(distance) }
+    some(known) if is_after_name and is_at_firm_pause(ahead) => :offset(Leg { distance, direction: known })
     some(known) => with_second_leg(edit ahead, Leg { distance, direction: known })
   }
 
   route = early_route else read_inner_route(edit ahead) else :unsaid
   cursor = ahead
   (relation, route)
+}
+
+// In "Ashby, 2 mi N; 1 mi E of Newton", the first leg may be Ashby's alone.
+fn is_at_firm_pause(cursor: Cursor) -> Bool {
+  cursor.rest().first() is some(token) and token.written is ";" | "(" | ")" | "[" | "]"
 }
 
 // "2 mi N and 1 mi E" has two legs at a right angle, as on a map's grid.

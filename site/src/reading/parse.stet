@@ -18,6 +18,8 @@ pub data Correction is Json { phrase: Text, meaning: Text }
 
 // `run_ons` has the clauses that follow another with no pause, as the second does in "1 mi E of the
 // mill 2 mi N of Ashby". `year_clues` has what's known of the years of dates like "May 87".
+// `lone_name` is a name at the end that an offset could still trail, and `is_winding` is whether a
+// road or the like is mentioned.
 pub data Parsed {
   clauses: List<Clause> = [],
   run_ons: List<Size> = [],
@@ -25,15 +27,62 @@ pub data Parsed {
   year_clues: List<Text> = [],
   parts: List<Part> = [],
   corrected: List<Correction> = [],
+  lone_name: Name? = none,
+  is_winding: Bool = false,
 }
 
 pub fn parse(wording: Str, corrections: [Correction], gazetteer: Gazetteer) -> Parsed {
-  var tokens = tokens_of(wording), done = List<(Part, Correction)>()
+  parse_from(0, wording, corrections, gazetteer, Parsed {})
+}
+
+// Reads the evidence that follows a label's wording in `text`, from `start` on. It can only add to
+// what the label's own words were read as.
+pub fn Parsed.with_evidence(
+  self,
+  text: Str,
+  start: Size,
+  corrections: [Correction],
+  gazetteer: Gazetteer,
+) -> Parsed {
+  claim @clauses.size <= result.clauses.size
+    and identical(result.clauses[..@clauses.size], @clauses[..])
+  claim @parts.size <= result.parts.size and result.parts[..@parts.size] == @parts
+
+  added = parse_from(start, text, corrections, gazetteer, self)
+  Parsed {
+    clauses: @clauses + added.clauses,
+    run_ons: @run_ons + added.run_ons.map(index => index + @clauses.size),
+    years: joined(@years, added.years),
+    year_clues: @year_clues + added.year_clues,
+    parts: @parts + added.parts.map(part => match part.role {
+      :clause(index) => Part { ..part, role: :clause(index + @clauses.size) }
+      else => part
+    }),
+    corrected: @corrected + added.corrected,
+  }
+}
+
+fn joined(one: Years?, other: Years?) -> Years? {
+  first = try (one else other)
+  first.joined_with(other else first)
+}
+
+// `earlier` is what the text before `start` was read as.
+fn parse_from(
+  start: Size,
+  text: Str,
+  corrections: [Correction],
+  gazetteer: Gazetteer,
+  earlier: Parsed,
+) -> Parsed {
+  var tokens =
+    tokens_of(text[start..]).map(it => Token { ..it, start: it.start + start, end: it.end + start })
+  var done = List<(Part, Correction)>()
   loop {
-    var parsed = parse_tokens(tokens, gazetteer)
+    var parsed = parse_tokens(tokens, gazetteer, earlier)
     waiting = parsed.parts.filter_map(part => {
       if part.role != :unread or done.any(it => it.0.start == part.start) { return none }
-      (part, try corrections.first_where(it => it.phrase == wording[part.start..part.end]))
+      (part, try corrections.first_where(it => it.phrase == text[part.start..part.end]))
     })
 
     (part, correction) = waiting.first() else {
@@ -71,18 +120,24 @@ fn Parsed.record(edit self, done: [(Part, Correction)]) {
 }
 
 // `places` counts the clauses since the last colon or trailing offset that stay put, and
-// `ends_in_name` is whether the latest clause is only a name.
+// `ends_in_name` is whether the latest clause is only a name. `lent_name` is the label's lone name,
+// while its evidence is being read.
 data Parser {
   parsed: Parsed = Parsed {},
   places: Size = 0,
   ends_in_name: Bool = false,
-  is_winding: Bool = false,
+  lent_name: Name? = none,
 }
 
-fn parse_tokens(tokens: [Token], gazetteer: Gazetteer) -> Parsed {
-  var parser = Parser {}, cursor = Cursor { tokens }, parts = List<Part>()
+fn parse_tokens(tokens: [Token], gazetteer: Gazetteer, earlier: Parsed) -> Parsed {
+  var parser = Parser {
+    parsed: Parsed { is_winding: earlier.is_winding },
+    lent_name: earlier.lone_name,
+  }
 
-  // The positions of each part that may lead off, and of the last clause before it.
+  var cursor = Cursor { tokens }, parts = List<Part>()
+
+  // The positions of each part that may lead off, and how many clauses come before it.
   var ways_off = List<(Size, Size)>()
   while cursor.rest().first() is some(first) {
     if first.kind == :pause {
@@ -93,9 +148,8 @@ fn parse_tokens(tokens: [Token], gazetteer: Gazetteer) -> Parsed {
 
     var attempt = copy parser, ahead = cursor
     if attempt.read_phrase(edit ahead, gazetteer) is some(found) {
-      clauses = parser.parsed.clauses.size
-      if clauses > 0 and may_lead_off(first, found) {
-        ways_off += List.filled_by(found.size, i => (parts.size + i, clauses - 1))
+      if may_lead_off(first, found) {
+        ways_off += List.filled_by(found.size, i => (parts.size + i, parser.parsed.clauses.size))
       }
 
       parts += found
@@ -108,7 +162,7 @@ fn parse_tokens(tokens: [Token], gazetteer: Gazetteer) -> Parsed {
 
   // "By road" may be meant of any distance on the label, so it's taken to be.
   for edit clause in parser.parsed.clauses {
-    if parser.is_winding and clause.route == :unsaid { clause.route = :winding }
+    if parser.parsed.is_winding and clause.route == :unsaid { clause.route = :winding }
   }
 
   // With nothing to measure, "up the river" leads away from the landmark by who knows how far.
@@ -118,11 +172,12 @@ fn parse_tokens(tokens: [Token], gazetteer: Gazetteer) -> Parsed {
   }
 
   // So it does after a clause with no distance. That's only known now, since an offset may trail.
-  for (part, clause) in ways_off {
-    if not has_distance(parser.parsed.clauses[clause]) { parts[part].role = :unread }
+  for (part, count) in ways_off {
+    clause = parser.parsed.clauses[..count].last() else earlier.clauses.last() else continue
+    if not has_distance(clause) { parts[part].role = :unread }
   }
 
-  Parsed { ..parser.parsed, parts }
+  Parsed { ..parser.parsed, parts, lone_name: parser.lone_name() }
 }
 
 fn may_lead_off(first: Token, phrase: [Part]) -> Bool {
@@ -136,7 +191,7 @@ fn has_distance(clause: Clause) -> Bool {
 fn Parser.read_phrase(edit self, edit cursor: Cursor, gazetteer: Gazetteer) -> List<Part>? {
   var parts = List<Part>()
   while not cursor.is_at_phrase_end() {
-    if not @parsed.clauses.is_empty() and is_before_division(cursor, gazetteer) {
+    if @is_after_name() and is_before_division(cursor, gazetteer) {
       parts += try @read_trailer_and_division(edit cursor, gazetteer)
       continue
     }
@@ -158,7 +213,7 @@ fn Parser.read_item(
 ) -> Role? {
   follows_clause = previous is some(:clause(_))
   if @read_closing_route(edit cursor) { return :route }
-  if read_clause(edit cursor, gazetteer) is some(clause) {
+  if read_clause(edit cursor, gazetteer, is_after_name: @is_after_name()) is some(clause) {
     return @add(clause, is_run_on: follows_clause)
   }
 
@@ -177,7 +232,7 @@ fn Parser.read_item(
 fn read_joined_clause(edit cursor: Cursor, gazetteer: Gazetteer) -> Clause? {
   var ahead = cursor
   if not ahead.accept("and") { return none }
-  clause = try read_clause(edit ahead, gazetteer)
+  clause = try read_clause(edit ahead, gazetteer, is_after_name: true)
   if stays_put(clause) { return none }
 
   cursor = ahead
@@ -185,6 +240,13 @@ fn read_joined_clause(edit cursor: Cursor, gazetteer: Gazetteer) -> Clause? {
 }
 
 fn stays_put(clause: Clause) -> Bool { clause.relation is :at | :inside | :near }
+
+fn Parser.is_after_name(self) -> Bool { not @parsed.clauses.is_empty() }
+
+// After two names, nobody could say which an offset is measured from.
+fn Parser.lone_name(self) -> Name? {
+  if @places == 1 and @ends_in_name { (try @parsed.clauses.last()).names[0] } else { none }
+}
 
 fn Parser.add(edit self, take clause: Clause, is_run_on: Bool = false) -> Role {
   index = @parsed.clauses.size
@@ -214,9 +276,13 @@ fn Parser.read_trailer(edit self, edit cursor: Cursor) -> Role? {
   role
 }
 
-// Reckons from the latest name. After two names, nobody could say which is meant.
+// Reckons from the lone name. Evidence does that in a clause of its own, and leaves the label's be.
 fn Parser.trail(edit self, relation: Relation, route: Route) -> Role? {
-  if @places != 1 or not @ends_in_name { return none }
+  if not @is_after_name() {
+    return @add(Clause { relation, names: [try @lent_name], route })
+  }
+
+  if @lone_name() is none { return none }
 
   index = @parsed.clauses.size - 1
   @parsed.clauses[index].relation = relation
@@ -228,9 +294,9 @@ fn Parser.trail(edit self, relation: Relation, route: Route) -> Role? {
 // Whether an offset runs into a county or the like with no "of", as in "3 mi N Marl Co."
 fn is_before_division(cursor: Cursor, gazetteer: Gazetteer) -> Bool {
   var ahead = copy cursor, whole = copy cursor
-  read_measure(edit ahead) is not none
+  read_measure(edit ahead, is_after_name: true) is not none
     and read_name(edit ahead, gazetteer, may_lack_the: true)?.is_division == true
-    and read_clause(edit whole, gazetteer) is not none
+    and read_clause(edit whole, gazetteer, is_after_name: true) is not none
 }
 
 // In "Ashby, 3 mi N Marl Co." the county only says where Ashby is. After a parish, the offset could
@@ -243,7 +309,7 @@ fn Parser.read_trailer_and_division(
   if (try @parsed.clauses.last()).names[0].is_division { return none }
 
   start = cursor.at
-  (relation, route) = try read_measure(edit cursor)
+  (relation, route) = try read_measure(edit cursor, is_after_name: true)
   offset = part_of(cursor.tokens[start..cursor.at], try @trail(relation, route))
   middle = cursor.at
   name = try read_name(edit cursor, gazetteer)
@@ -259,7 +325,12 @@ fn Parser.could_trail(self, colon: Cursor, gazetteer: Gazetteer) -> Bool {
 fn read_trailing_relation(edit cursor: Cursor) -> (Relation, Route)? {
   var ahead = cursor
   is_near = ahead.accept_any("and vicinity|vicinity|environs|outskirts|area|district")
-  found: (Relation, Route) = if is_near { (:near, :unsaid) } else { try read_measure(edit ahead) }
+  found: (Relation, Route) = if is_near {
+    (:near, :unsaid)
+  } else {
+    try read_measure(edit ahead, is_after_name: true)
+  }
+
   if not ahead.is_at_phrase_end() or found.0 is :away(_) { return none }
 
   cursor = ahead
@@ -284,7 +355,7 @@ fn Parser.read_date(edit self, edit cursor: Cursor) -> Bool {
   }
 
   years = years_in(tokens) else return false
-  @parsed.years = @parsed.years?.joined_with(years) else years
+  @parsed.years = joined(@parsed.years, years)
   cursor.at += tokens.size
   true
 }
@@ -310,7 +381,7 @@ fn Parser.read_any_route(edit self, edit cursor: Cursor, gazetteer: Gazetteer) -
 
 fn Parser.follow(edit self, route: Route) {
   if route == :winding {
-    @is_winding = true
+    @parsed.is_winding = true
   } else if edit @parsed.clauses.last() is some(clause) {
     clause.route = route
   }

@@ -1,7 +1,6 @@
 // What a curator can add beside a label: a meaning for unread words, and a further clause. There's
 // no way to just pick one of a name's landmarks, since that takes evidence.
 import ../georeference { Finding }
-import ../reading/parse { parse }
 import ../specimens { Specimen }
 import ../state
 
@@ -74,8 +73,7 @@ view UnreadPhrase(specimen: Specimen, phrase: Text) {
 
 fn has_unread(specimen: Specimen, phrase: Str) -> Bool {
   text = specimen.full_text()
-  text.contains(phrase)
-    and parse(text, specimen.corrections, state.places).unread_phrases(text).has(phrase)
+  text.contains(phrase) and specimen.reading(state.places).unread_phrases(text).has(phrase)
 }
 
 view AddedClause(specimen: Specimen, is_needed: Bool) {
