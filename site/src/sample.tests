@@ -327,3 +327,18 @@ test "evidence that only makes sense as more of the label's words is unread" {
   )
   expect with_evidence(wording, evidence).status == "Unread words"
 }
+
+test "a road before a date isn't taken for the place that it's named after" {
+  (wording, phrase) = each(
+    ("Cold Ford Rd. 12.vi.1921", "Cold Ford Rd. 12.vi.1921"),
+    ("Near Cold Ford Rd. June 12, 1921", "Near Cold Ford Rd. June 12"),
+    ("1 mi N of Ashcombe Rd. 1887", "1 mi N of Ashcombe Rd. 1887"),
+    ("Fernley St. 12 June 1887", "Fernley St. 12 June 1887"),
+  )
+  expect finding_for(wording).status() == :unread and unread_in(wording) == [phrase]
+}
+
+test "the ending of a day is still part of its date" {
+  wording = each("Cold Ford, 3rd June 1887", "Cold Ford, 21st June 1887")
+  expect finding_for(wording).georeference()?.radius == 37
+}
