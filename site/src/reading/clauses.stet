@@ -66,7 +66,11 @@ const winding_ways =
 const middle_words = "halfway between|half way between|midway between|mid way between"
 
 // `is_after_name` is whether a landmark has been named already.
-pub fn read_clause(edit cursor: Cursor, gazetteer: Gazetteer, is_after_name: Bool = false) -> Clause? {
+pub fn read_clause(
+  edit cursor: Cursor,
+  gazetteer: Gazetteer,
+  is_after_name: Bool = false,
+) -> Clause? {
   read_between(edit cursor, gazetteer)
     else read_measured(edit cursor, gazetteer, is_after_name)
     else read_heading(edit cursor, gazetteer)
@@ -137,7 +141,8 @@ pub fn read_measure(edit cursor: Cursor, is_after_name: Bool = false) -> (Relati
   direction = if is_limit { none } else { read_direction(edit ahead) }
   relation: Relation = match direction {
     none => if is_limit { :within(distance) } else { :away(distance) }
-    some(known) if is_after_name and is_at_firm_pause(ahead) => :offset(Leg { distance, direction: known })
+    some(known) if is_after_name and is_at_firm_pause(ahead) =>
+      :offset(Leg { distance, direction: known })
     some(known) => with_second_leg(edit ahead, Leg { distance, direction: known })
   }
 

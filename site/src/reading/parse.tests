@@ -342,3 +342,43 @@ test "an offset after a name is read the same whatever follows a semicolon or a 
     }
   }
 }
+
+// Each has its day and its month, so no more words could belong to it.
+const whole_dates = [
+  "12.vi.1920", "12 June 1880", "June 12, 1921", "3rd June 1887", "June 21st, 1887", "12/6/1850",
+  "12-vi-1921", "1887-06-12", "21 st June 1887", "the 2nd of May 1890",
+]
+
+// These are said of places, and are in dates too.
+const double_words = [
+  "Rd.", "St.", "rd", "ST", "ND", "S", "Spring", "Fall", "X", "March", "to March", "2",
+]
+
+test "no word of a locality is lost to a date beside it" (picks: (u8, u8, u8), typing: Typing) {
+  locality = clause_forms[Int(picks.0) % clause_forms.size].0
+  (word, date) = (one_of(double_words, picks.1), one_of(whole_dates, picks.2))
+  for wording in ["{locality} {word} {date}", "{locality}, {date} {word}"] {
+    // A month may be where a span ends, and "2 June 12" or "1921 X" is a date of its own.
+    is_date = wording.ends_with("to March")
+      or (date.has(',')
+        and (word == "2"
+          or (wording.ends_with(word) and word is "Spring" | "Fall" | "X" | "March")))
+    if is_date { continue }
+    expect (wording, has_unread(typed(wording, typing))) == (wording, true)
+  }
+
+  for pause in [" ", ", ", " - "] {
+    wording = typed("{locality}{pause}{date}", typing)
+    expect (wording, has_unread(wording)) == (wording, false)
+  }
+}
+
+test "a word that could end a name isn't lost to a year, unless a pause gives it to the date" {
+  for word in ["Rd.", "St.", "Spring", "spring", "Fall", "to March"] {
+    for date in ["1887", "c. 1887", "June 12"] { expect has_unread("Ashby {word} {date}") }
+  }
+
+  for date in [", Spring 1887", " in the fall of 1887", " March 1887", ", 1880's", " 1880S"] {
+    expect not has_unread("Ashby{date}")
+  }
+}
