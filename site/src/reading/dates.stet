@@ -13,8 +13,10 @@ const months = [
 const roman_months = ["i", "ii", "iii", "iv", "v", "vi", "vii", "viii", "ix", "x", "xi", "xii"]
 const rough_words = ["about", "c", "ca", "circa"]
 
+const seasons = ["spring", "summer", "autumn", "fall", "winter"]
+
 const other_words = Set.of(
-  "- , after autumn before collected early fall in late mid nd of on or rd s spring st summer th the to winter".words()
+  "- , after before collected early in late mid nd of on or rd s st th the to".words()
     .map(word => Text(word))
 )
 
@@ -93,11 +95,86 @@ fn has_stray_s(words: [Text]) -> Bool {
   false
 }
 
+// Whether what looks like a date has a word that may be the locality's, as in "Ashby Rd. 1887".
+pub fn has_stray_word(tokens: [Token], follows_name: Bool) -> Bool {
+  for at, token in tokens {
+    if token.text is "st" | "nd" | "rd" | "th" and not ends_a_day(tokens, at) { return true }
+    if token.text == "s" and token.before.has(' ') { return true }
+  }
+
+  has_too_many_fields(tokens) or (follows_name and may_go_on_with_a_name(tokens))
+}
+
+// After a space, "rd" is only taken for an ending if it suits the day, and there's a month.
+fn ends_a_day(tokens: [Token], at: Size) -> Bool {
+  digits = numbers_in(tokens[..at].last()?.text else "").last() else return false
+  if digits.size > 2 { return false }
+  ending = match digits {
+    "1" | "21" | "31" => "st"
+    "2" | "22" => "nd"
+    "3" | "23" => "rd"
+    else => "th"
+  }
+
+  tokens[at].before.is_empty() or (tokens[at].text == ending and has_month(tokens))
+}
+
+// Ashby Spring may be a place, and so may the end of "Ashby to March".
+fn may_go_on_with_a_name(tokens: [Token]) -> Bool {
+  match tokens.map(token => token.text) {
+    ["spring" | "fall", ..] => not tokens[0].before.has('.')
+    ["to", word, ..] => is_month(word)
+    else => false
+  }
+}
+
+// A date has one day and one month, so the X of "X 12.vi.1921" is something else. With no full
+// year, a third number may be a short one.
+fn has_too_many_fields(tokens: [Token]) -> Bool {
+  var shape = fields_of(tokens).map(Field.letter).join("")
+  for date in ["n-n-y", "n-m-y", "m-n-y", "y-n-n", "y-m-n"] {
+    shape = shape.replace(date, date.replace("-", ""))
+  }
+
+  shape.split('-').list().any(end => {
+    years = end.count("y")
+    end.count("m") > max(years, 1) or end.size > 3 * max(years, 1)
+  })
+}
+
+// A month is one that's named, or else a season. A link may stand between the two ends of a span.
+type Field = year | number | month | link
+
+table Field.letter(self) -> Str {
+  :year   => "y"
+  :number => "n"
+  :month  => "m"
+  :link   => "-"
+}
+
+fn fields_of(tokens: [Token]) -> List<Field> {
+  var fields = List<Field>()
+  for token in tokens {
+    word = token.text
+    if word is "-" | "," | "to" | "or" or has_dash(token.before) { fields.push(:link) }
+    if is_month(word) or roman_months.has(word) or seasons.has(word) { fields.push(:month) }
+    for i, run in word.split_in(ascii_set("/,")) {
+      if i > 0 and token.kind == :number { fields.push(:link) }
+      fields += numbers_in(run).map(digits => if has_year(digits) { Field.year } else { :number })
+    }
+  }
+
+  fields
+}
+
+fn has_dash(marks: Str) -> Bool { marks.char_list().any(mark => mark is '-' | '–' | '—') }
+
 fn is_part_of_date(token: Token) -> Bool {
   word = token.text
   token.kind == :number
     or is_month(word)
     or roman_months.has(word)
+    or seasons.has(word)
     or rough_words.has(word)
     or other_words.has(word)
 }

@@ -5,7 +5,7 @@ import ../years { Years }
 import ./asides { read_aside }
 import ./clauses { Clause, Name, Relation, Route, read_clause, read_measure, read_name, read_route }
 import ./cursor { Cursor }
-import ./dates { clues_in, crosses_new_year, has_month, is_day_of_year, years_in }
+import ./dates { clues_in, crosses_new_year, has_month, has_stray_word, is_day_of_year, years_in }
 import ./tokens { Token, tokens_of }
 
 pub type Role = clause(Size) | date | route | aside | unread
@@ -223,7 +223,7 @@ fn Parser.read_item(
 
   if previous is none and read_name(edit cursor, gazetteer) is some(name) { return @add_name(name) }
   if @read_trailer(edit cursor) is some(role) { return role }
-  if @read_date(edit cursor) { return :date }
+  if @read_date(edit cursor, follows_clause) { return :date }
   if @read_any_route(edit cursor, gazetteer) { return :route }
   if read_aside(edit cursor, follows_clause, gazetteer) { :aside } else { none }
 }
@@ -337,8 +337,9 @@ fn read_trailing_relation(edit cursor: Cursor) -> (Relation, Route)? {
   found
 }
 
-fn Parser.read_date(edit self, edit cursor: Cursor) -> Bool {
+fn Parser.read_date(edit self, edit cursor: Cursor, follows_name: Bool) -> Bool {
   phrase = cursor.phrase()
+  if has_stray_word(phrase, follows_name) { return false }
   if years_in(phrase) is none
       and is_day_of_year(phrase)
       and not crosses_new_year(cursor.two_phrases()) {
@@ -355,6 +356,7 @@ fn Parser.read_date(edit self, edit cursor: Cursor) -> Bool {
   }
 
   years = years_in(tokens) else return false
+  if has_stray_word(tokens, follows_name) { return false }
   @parsed.years = joined(@parsed.years, years)
   cursor.at += tokens.size
   true
