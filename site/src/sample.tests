@@ -342,3 +342,24 @@ test "the ending of a day is still part of its date" {
   wording = each("Cold Ford, 3rd June 1887", "Cold Ford, 21st June 1887")
   expect finding_for(wording).georeference()?.radius == 37
 }
+
+fn mill_dated(date: Str) -> Finding {
+  examine(Specimen(1, Label { wording: "Near the mill", date }), valley, sample.assumed)
+}
+
+test "a span isn't read as one of its years, to choose between the mills" {
+  date = each("1860-", "1860 on", "1860-19--", "1865-14", "to 1905", "-1905", "28.12.-3.1.1903")
+  expect mill_dated(date).status() == :ambiguous
+}
+
+test "a date that allows just one mill still chooses it" {
+  tuckers = finding_for("Near Tucker's Mill").georeference()
+  harrow = finding_for("Near Harrow Mill").georeference()
+  expect tuckers?.radius == 1567 and harrow?.radius == 1557
+  for date in ["1854-56", "1854-06", "1854-06-12", "1850s"] {
+    expect (date, mill_dated(date).georeference()) == (date, tuckers)
+  }
+
+  expect mill_dated("12-14.vi.1921").georeference() == harrow
+  expect finding_for("Near the mill - 1905").georeference() == harrow
+}
