@@ -433,3 +433,127 @@ test "no evidence changes how a label's own words are read" (picks: (Scraps, Scr
   expect beside.clauses[..alone.clauses.size] == alone.clauses
   expect beside.run_ons.filter(index => index < alone.clauses.size) == alone.run_ons
 }
+
+// Whether it's in its column, or anywhere in the wording.
+fn expect_allowed(years: [Int], date: Str) {
+  for year in years {
+    expect_kept(year, "", date)
+    for wording in [date, "{date}, coll. J. Smith", "in woods ({date})"] {
+      expect_kept(year, wording, "")
+    }
+  }
+}
+
+test "a span with an open end keeps every year on that side" (year: LateYear, pick: u8) {
+  date = written(one_of(full_dates, pick), year)
+  for end in [
+    "-", " -", "–", " —", "--", "...", " on", " to", " or", "-19--", "-19..", " - 19--", "-?",
+  ] {
+    expect_allowed([year, year + 1, 1999], "{date}{end}")
+  }
+
+  for start in ["-", "- ", "–", "— ", "...", "to ", "or ", "18-- - ", "18.. to ", "?-"] {
+    // A month can't be told from the century before it.
+    if start.starts_with("18") and date != "{year}" { continue }
+    expect_allowed([1800, year - 1, year], "{start}{date}")
+  }
+
+  expect_allowed([year - 20, year + 50], "before {date} or after {year + 30}")
+  expect_allowed([year - 25, year + 25], "{year} ± 25")
+}
+
+// A short year that can't be a month, but could be a day.
+type DayLike = Int where 13 <= it <= 31
+
+test "a span keeps a shortened year that looks like a day" (year: LateYear, end: DayLike) {
+  for link in ["-", "–", "—", " - ", "/", " to ", " or "] {
+    for date in ["@#%", "@#% (June)", "June @#May %", "1.6.@#3.7.%"] {
+      expect_allowed([year, 1900 + end], filled(date, "{year}", link).replace("%", "{end}"))
+    }
+
+    for start in ["{end}", "1.6.{end}", "May '{end}"] {
+      expect_allowed(
+        [1800 + end, year],
+        "{start}{link}{if start.size > 2 { "3.7." } else { "" }}{year}",
+      )
+    }
+  }
+}
+
+type Day = Int where 1 <= it <= 28
+
+// Ways to write a day without its year, and then what comes before the year.
+fn day_forms(month: Month, day: Day) -> List<(Text, Text)> {
+  roman = "i ii iii iv v vi vii viii ix x xi xii".words().list()[month]
+  [
+    ("{day}.{month + 1}.", ""),
+    ("{day}.{month + 1}", "."),
+    ("{day}/{month + 1}", "/"),
+    ("{month + 1}/{day}", "/"),
+    ("{day}.{roman}", "."),
+    ("{day} {month_names[month]}", " "),
+    ("{month_names[month]} {day}", ", "),
+  ]
+}
+
+test "a run of days over the new year keeps both years, though only one is written" (
+  days: ((Month, Day), (Month, Day)),
+) {
+  (from, to) = (max(days.0, days.1), min(days.0, days.1))
+  if from == to { return }
+  (starts, ends) = (day_forms(from.0, from.1), day_forms(to.0, to.1))
+  for link in ["-", " - ", "—", " to "] {
+    for i, (start, pause) in starts {
+      (first, last) = ("{start}{pause}1849", "{ends[i].0}{pause}1850")
+      expect_allowed([1849, 1850], "{start}{link}{last}")
+      expect_allowed([1849, 1850], "{first}{link}{ends[i].0}")
+    }
+  }
+}
+
+test "other ways to run over the new year keep both years too" {
+  date = each(
+    "28-3 Jan 1850",
+    "28.-3.1.1850",
+    "Dec 28-3, 1849",
+    "28 Dec-3.1.1850",
+    "12-1.1850",
+    "11-2/1850",
+    "1849-12-28/01-03",
+    "1849.12.28-1.3",
+    "winter 1850",
+    "winter 1849",
+    "autumn-spring 1850",
+    "Dec 1849 - Jan",
+  )
+  expect_allowed([1849, 1850], date)
+}
+
+test "a dash that's within one year, or only parts a place from its date, makes no span" {
+  for date in full_dates[..] + [
+    "12-6-@", "12-Jun-@", "6-@", "@-12-06", "@-12", "@.vi.14", "@, 14 June", "@-00-00", "mid-@",
+    "12-14.vi.@", "12-14/6/@", "28-3 June @", "5.6.-3.7.@", "May-June @", "early to mid @",
+    "-.vi.@", "--.6.@", "@.",
+  ] {
+    text = written(date, 1854)
+    expect (text, finding_for("the mill", date: text).question.collected.in_words())
+      == (text, "1854")
+  }
+
+  for date in full_dates {
+    for pattern in [
+      "@ - #",
+      "@-#",
+      "@—#",
+      "@.—#",
+      "@ -- #",
+      "# - @",
+      "#. - @",
+      "(@) - #",
+      "@ - # - coll. Smith",
+    ] {
+      wording = filled(pattern, "the mill", written(date, 1854))
+      expect (wording, finding_for(wording).question.collected.in_words()) == (wording, "1854")
+    }
+  }
+}
