@@ -434,13 +434,19 @@ test "no evidence changes how a label's own words are read" (picks: (Scraps, Scr
   expect beside.run_ons.filter(index => index < alone.clauses.size) == alone.run_ons
 }
 
-// Whether it's in its column, or anywhere in the wording.
+// Tries the date in its column, and at several places in the wording.
 fn expect_allowed(years: [Int], date: Str) {
-  for year in years {
-    expect_kept(year, "", date)
-    for wording in [date, "{date}, coll. J. Smith", "in woods ({date})"] {
-      expect_kept(year, wording, "")
-    }
+  places: List<(Text, Text)> = [
+    ("", date),
+    (date, ""),
+    ("{date}, coll. J. Smith", ""),
+    ("in woods ({date})", ""),
+  ]
+  for (wording, column) in places {
+    parsed = parse("the mill, {wording}", [], equator)
+    collected = years_to_go_by(column, parsed)
+    lost = if has_unread(parsed) { [] } else { years.filter(year => not collected.has(year)) }
+    expect lost.map(year => "{year} from “{wording}”, dated “{column}”") == []
   }
 }
 
@@ -554,6 +560,15 @@ test "a dash that's within one year, or only parts a place from its date, makes 
     ] {
       wording = filled(pattern, "the mill", written(date, 1854))
       expect (wording, finding_for(wording).question.collected.in_words()) == (wording, "1854")
+    }
+  }
+}
+
+test "a span with both ends in full is read whole in the wording" {
+  for date in full_dates {
+    for link in ["-", " - ", "—"] {
+      wording = "the mill, {written(date, 1854)}{link}{written(date, 1856)}"
+      expect (wording, finding_for(wording).question.collected.in_words()) == (wording, "1854–1856")
     }
   }
 }

@@ -6,8 +6,8 @@ import ./georeference { Finding }
 import ./landmarks { Site }
 import ./layout { Layout, Region, may_own, reckoned_from, widest_reach }
 import ./reading/clauses { Clause }
-import ./reading/dates { years_of }
 import ./reading/parse { Role }
+import ./reading/spans { years_of }
 import ./settle { Question }
 import ./specimens { Specimen }
 import ./vagueness { size_of }

@@ -1,6 +1,7 @@
 // Reads the years of a collecting date. Days and months are passed over, since names go by years.
-import ../years { Year, Years }
-import ./tokens { Token, tokens_of }
+import ../years { Year, Years, dawn, doomsday }
+import ./date_fields { Field, has_too_many, may_pass_new_year, value_of, values_in }
+import ./tokens { Token }
 
 // "About 1890" is taken to be within this many years of it.
 const rough_years = 10
@@ -13,40 +14,78 @@ const months = [
 const roman_months = ["i", "ii", "iii", "iv", "v", "vi", "vii", "viii", "ix", "x", "xi", "xii"]
 const rough_words = ["about", "c", "ca", "circa"]
 
-const seasons = ["spring", "summer", "autumn", "fall", "winter"]
+table season_start(word: Str) -> Int? {
+  "spring"           => 3
+  "summer"           => 6
+  "autumn" or "fall" => 9
+  "winter"           => 12
+  else               => none
+}
 
 const other_words = Set.of(
   "- , after before collected early in late mid nd of on or rd s st th the to".words()
     .map(word => Text(word))
 )
 
-// Reads a date that has a column to itself.
-pub fn years_of(date: Str) -> Years? { years_in(tokens_of(date)) }
-
 // This is none unless the tokens are a date and nothing else, and give a year with its century.
-// It's also none if they have a number that may be some other year.
+// It's also none if they have a number that may be some other year. A dash at either end is left
+// to `spans`.
 pub fn years_in(tokens: [Token]) -> Years? {
   if not tokens.all(is_part_of_date) { return none }
-  words = tokens.map(token => token.text)
-  if has_stray_s(words) { return none }
+  words = words_of(tokens)
+  if has_stray_s(words) or has_wide_margin(tokens) or has_two_open_ends(words) { return none }
   years = words.flat_map(word => years_written_in(word))
   if years.size == 1 and crosses_new_year(tokens) { return none }
   (first, last) = (try years.min(), max(try years.max(), shortened_end(words) else 0))
 
   // The 1880s are ten years, but the 1800s may be a hundred.
   more = if not words.has("s") { 0 } else if last % 100 == 0 { 99 } else { 9 }
-  margin = if words.any(word => rough_words.has(word)) { rough_years } else { 0 }
+  spills = years.size == 1 and (words.has("winter") or may_pass_new_year(fields_of(tokens)))
+  is_rough = words.any(word => rough_words.has(word))
+  margin = if is_rough { rough_years } else if spills and first == last { 1 } else { 0 }
   span = Years { first: first - margin, last: last + more + margin }
-  if not (clues_in(tokens) + trailing_numbers(words)).all(digits => span.has_one_ending(digits)) {
-    return none
+  if not clues_in(tokens).all(digits => span.has_one_ending(digits)) { return none }
+
+  said = words.filter(word => word is not "-" | "," | "collected")
+  if said.first() == "or" or said.last() == "or" { return none }
+  opened(
+    span,
+    said.first() == "to" or (words.has("before") and not words.has("after")),
+    said.last() is some("to" | "on") or (words.has("after") and not words.has("before")),
+  )
+}
+
+// With neither end left, it's no date at all.
+pub fn opened(years: Years, lacks_start: Bool, lacks_end: Bool) -> Years? {
+  span = Years {
+    first: if lacks_start { dawn } else { years.first },
+    last: if lacks_end { doomsday } else { years.last },
   }
 
-  match (words.has("before"), words.has("after")) {
-    (true, false) => Years { last: span.last }
-    (false, true) => Years { first: span.first }
-    else => span
-  }
+  if span == Years {} { none } else { span }
 }
+
+// Any dash is "-", even one that's a pause.
+fn words_of(tokens: [Token]) -> List<Text> {
+  tokens.map(token => if has_dash(token.written) { "-" } else { token.text })
+}
+
+// "1920 ± 25" says more than "about" does.
+fn has_wide_margin(tokens: [Token]) -> Bool {
+  at = tokens.find_last_where(token => token.written == "±") else return false
+  digits = tokens[at + 1..].flat_map(token => numbers_in(token.text)).first() else return false
+  has_full_year(tokens[..at]) and value_of(digits) > rough_years
+}
+
+// "Before 1860 or after 1905" isn't the years between them.
+fn has_two_open_ends(words: [Text]) -> Bool {
+  (some(before), some(after)) = (words.find("before"), words.find("after")) else return false
+  until = words[before..].flat_map(word => years_written_in(word)).first() else return true
+  since = words[after..].flat_map(word => years_written_in(word)).first() else return true
+  until <= since
+}
+
+pub fn has_full_year(tokens: [Token]) -> Bool { tokens.any(token => has_year(token.text)) }
 
 // Whether the tokens are a date with no century, as the start of "June 12, 1887" is. That of
 // "before June 12, 1887" isn't, since passing it over would change what the year means.
@@ -66,22 +105,51 @@ pub fn crosses_new_year(tokens: [Token]) -> Bool {
   numbers != numbers.sorted()
 }
 
-// The numbers in a date that can only be a year or the end of one, as 87 is in "12/6/87". They say
-// something even if the date can't be read.
+// The numbers in a date that have to be taken for a year or the end of one, as 87 is in "12/6/87".
+// They say something even if the date can't be read.
 pub fn clues_in(tokens: [Token]) -> List<Text> {
-  tokens.flat_map(token => numbers_in(token.text)).filter(digits => {
-    number = digits.to_int() else return false
-    32 <= number <= 999 or CollectingYear.of(number) is not none
-  })
+  large = tokens
+    .flat_map(token => numbers_in(token.text))
+    .filter(digits => 32 <= value_of(digits) <= 999 or has_year(digits))
+
+  if not tokens.all(is_part_of_date) or not has_full_year(tokens) { return large }
+  fields = fields_of(tokens)
+  shortened = tokens
+    .filter(token => has_apostrophe(token.before))
+    .filter_map(token => numbers_in(token.text).first())
+  large + shortened + leading_numbers(fields) + trailing_numbers(fields, words_of(tokens))
 }
 
-// The numbers after the last full year. They may be shortened years, as in "June 1901 - May 03",
-// unless they're the month and day of a date like "1901-05-12".
-fn trailing_numbers(words: [Text]) -> List<Text> {
-  parts = words.flat_map(word => if is_month(word) { [word].list() } else { numbers_in(word) })
-  last = parts.find_last_where(has_year) else return []
-  is_year_first = has_year(parts[0]) and not words.any(word => word is "s" | "to" | "or")
-  if is_year_first { [] } else { parts[last + 1..].filter(part => not is_month(part)) }
+fn has_apostrophe(marks: Str) -> Bool { marks.char_list().any(mark => mark is '\'' | '’' | '‘') }
+
+// The short year that a span may begin with, as in "1.6.01 - 3.7.1905" or "18-- to 1905".
+fn leading_numbers(fields: [Field]) -> List<Text> {
+  before = fields[..(fields.find(:year) else return [])]
+  start = values_in(before[..(before.find(:link) else 0)])
+  is_linked = before.last() is some(:link | :stroke)
+  match (values_in(before), start) {
+    ([:number(digits)], _) if is_linked and value_of(digits) > 12 => [digits]
+    ([_, _, :number(digits), _, _], _) | (_, [_, _, :number(digits)]) => [digits]
+    else => []
+  }
+}
+
+// The numbers after the last full year. They may be shortened years, as in "June 1901 - May 03" or
+// "1865-14", unless they're the month and day of a date like "1901-05-12".
+fn trailing_numbers(fields: [Field], words: [Text]) -> List<Text> {
+  after = fields[(fields.find_last_where(field => field == :year) else return []) + 1..]
+  is_year_first =
+    values_in(fields).first() == :year and not words.any(word => word is "s" | "to" | "or")
+  is_in_the_year = match values_in(after) {
+    [:number(digits), ..] if 1 <= value_of(digits) <= 12 => true
+    [:number(_), :month(_), ..] => after[0] != :link and not words.any(word => word.has('/'))
+    [:number(digits), :number(_)] => value_of(digits) == 0
+    [:number(_), ..] => false
+    else => true
+  }
+
+  if is_year_first and is_in_the_year { return [] }
+  after.filter_map(field => if field is :number(digits) { digits } else { none })
 }
 
 // The s of "1880s" or "1880s-90s" is a plural, but that of "2 S 1850" is a direction.
@@ -102,7 +170,7 @@ pub fn has_stray_word(tokens: [Token], follows_name: Bool) -> Bool {
     if token.text == "s" and token.before.has(' ') { return true }
   }
 
-  has_too_many_fields(tokens) or (follows_name and may_go_on_with_a_name(tokens))
+  has_too_many(fields_of(tokens)) or (follows_name and may_go_on_with_a_name(tokens))
 }
 
 // After a space, "rd" is only taken for an ending if it suits the day, and there's a month.
@@ -128,53 +196,41 @@ fn may_go_on_with_a_name(tokens: [Token]) -> Bool {
   }
 }
 
-// A date has one day and one month, so the X of "X 12.vi.1921" is something else. With no full
-// year, a third number may be a short one.
-fn has_too_many_fields(tokens: [Token]) -> Bool {
-  var shape = fields_of(tokens).map(Field.letter).join("")
-  for date in ["n-n-y", "n-m-y", "m-n-y", "y-n-n", "y-m-n"] {
-    shape = shape.replace(date, date.replace("-", ""))
-  }
-
-  shape.split('-').list().any(end => {
-    years = end.count("y")
-    end.count("m") > max(years, 1) or end.size > 3 * max(years, 1)
-  })
-}
-
-// A month is one that's named, or else a season. A link may stand between the two ends of a span.
-type Field = year | number | month | link
-
-table Field.letter(self) -> Str {
-  :year   => "y"
-  :number => "n"
-  :month  => "m"
-  :link   => "-"
-}
-
 fn fields_of(tokens: [Token]) -> List<Field> {
   var fields = List<Field>()
   for token in tokens {
     word = token.text
-    if word is "-" | "," | "to" | "or" or has_dash(token.before) { fields.push(:link) }
-    if is_month(word) or roman_months.has(word) or seasons.has(word) { fields.push(:month) }
+    if word is "to" | "or" or has_dash(token.before + token.written) {
+      fields.push(:link)
+    } else if word == "," {
+      fields.push(:stroke)
+    }
+
+    if (month_of(word) else roman_months.find(word)) is some(index) {
+      fields.push(:month(index + 1))
+    }
+
+    if season_start(word) is some(month) { fields.push(:month(month)) }
     for i, run in word.split_in(ascii_set("/,")) {
-      if i > 0 and token.kind == :number { fields.push(:link) }
-      fields += numbers_in(run).map(digits => if has_year(digits) { Field.year } else { :number })
+      if i > 0 and token.kind == :number { fields.push(:stroke) }
+      fields += numbers_in(run).map(it => if has_year(it) { Field.year } else { :number(it) })
     }
   }
 
   fields
 }
 
-fn has_dash(marks: Str) -> Bool { marks.char_list().any(mark => mark is '-' | '–' | '—') }
+// A row of dots does for a dash.
+fn has_dash(marks: Str) -> Bool {
+  marks.contains("..") or marks.char_list().any(mark => mark is '-' | '–' | '—')
+}
 
 fn is_part_of_date(token: Token) -> Bool {
   word = token.text
   token.kind == :number
     or is_month(word)
     or roman_months.has(word)
-    or seasons.has(word)
+    or season_start(word) is not none
     or rough_words.has(word)
     or other_words.has(word)
 }

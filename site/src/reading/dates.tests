@@ -1,3 +1,6 @@
+import ./spans { years_of }
+import ./tokens { tokens_of }
+
 fn read(date: Str) -> Text { years_of(date)?.in_words() else "no year" }
 
 test "a single day gives its year" {
@@ -27,6 +30,12 @@ expect read("c. 1890") == "1880–1900"
 expect read("before 1900") == "until 1900"
 expect read("before c. 1900") == "until 1910"
 expect read("after 1900") == "from 1900"
+expect read("1860-") == "from 1860"
+expect read("1860 on") == "from 1860"
+expect read("-1905") == "until 1905"
+expect read("to June 1905") == "until 1905"
+expect read("after 1860, before 1905") == "1860–1905"
+expect read("28.12.-3.1.1903") == "1902–1904"
 
 test "a date that's doubtful, or has no century, gives no year" {
   expect read(each("", "12/6/87", "1887?", "June", "not before 1900", "No. 1887", "9999"))
@@ -41,4 +50,15 @@ test "a date with a number that may be another year gives no year" {
 test "any words can be tried as a date" (date: Text, year: u16, end: u8) {
   _ = years_of(date)
   _ = years_of("c. {year}-{end}s")
+}
+
+const scraps = [
+  "1887", "1905", "12", "3", "00", "28.12", "1/2", "June", "vi", "winter", "-", "–", "—", ".", "..",
+  ",", " ", "'", "to", "or", "on", "before", "after", "s", "rd", "±", "collected", "(",
+]
+
+test "any run of a date's words can be tried as one" (picks: List<u8>) {
+  date = picks.map(pick => scraps[Int(pick) % scraps.size]).join(each("", " "))
+  _ = years_of(date)
+  _ = has_stray_word(tokens_of(date), true)
 }

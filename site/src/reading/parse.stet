@@ -6,6 +6,7 @@ import ./asides { read_aside }
 import ./clauses { Clause, Name, Relation, Route, read_clause, read_measure, read_name, read_route }
 import ./cursor { Cursor }
 import ./dates { clues_in, crosses_new_year, has_month, has_stray_word, is_day_of_year, years_in }
+import ./spans { Run, spans_in }
 import ./tokens { Token, tokens_of }
 
 pub type Role = clause(Size) | date | route | aside | unread
@@ -102,9 +103,17 @@ pub fn Parsed.unread_phrases(self, wording: Str) -> List<Text> {
 }
 
 // The new tokens all stand where the old phrase does, so the wording itself is never touched.
+// They keep the marks round it, since a dash there may leave a date open.
 fn reworded(tokens: [Token], part: Part, meaning: Str) -> List<Token> {
+  replaced = tokens.filter(token => part.start < token.end and token.start < part.end)
+  var added = tokens_of(meaning).map(token => Token { ..token, start: part.start, end: part.end })
+  if not added.is_empty() {
+    added[0].before = replaced[0].before + added[0].before
+    added[added.size - 1].after += replaced[replaced.size - 1].after
+  }
+
   tokens.filter(token => token.end <= part.start)
-    + tokens_of(meaning).map(token => Token { ..token, start: part.start, end: part.end })
+    + added
     + tokens.filter(token => token.start >= part.end)
 }
 
@@ -121,12 +130,13 @@ fn Parsed.record(edit self, done: [(Part, Correction)]) {
 
 // `places` counts the clauses since the last colon or trailing offset that stay put, and
 // `ends_in_name` is whether the latest clause is only a name. `lent_name` is the label's lone name,
-// while its evidence is being read.
+// while its evidence is being read. `dates` has the phrases that were read as dates.
 data Parser {
   parsed: Parsed = Parsed {},
   places: Size = 0,
   ends_in_name: Bool = false,
   lent_name: Name? = none,
+  dates: List<Run> = [],
 }
 
 fn parse_tokens(tokens: [Token], gazetteer: Gazetteer, earlier: Parsed) -> Parsed {
@@ -175,6 +185,10 @@ fn parse_tokens(tokens: [Token], gazetteer: Gazetteer, earlier: Parsed) -> Parse
   for (part, count) in ways_off {
     clause = parser.parsed.clauses[..count].last() else earlier.clauses.last() else continue
     if not has_distance(clause) { parts[part].role = :unread }
+  }
+
+  for span in spans_in(tokens, parser.dates) {
+    parser.parsed.years = joined(parser.parsed.years, span)
   }
 
   Parsed { ..parser.parsed, parts, lone_name: parser.lone_name() }
@@ -344,7 +358,7 @@ fn Parser.read_date(edit self, edit cursor: Cursor, follows_name: Bool) -> Bool 
       and is_day_of_year(phrase)
       and not crosses_new_year(cursor.two_phrases()) {
     @parsed.year_clues += clues_in(phrase)
-    cursor.at += phrase.size
+    @pass_date(edit cursor, phrase.size)
     return true
   }
 
@@ -358,8 +372,13 @@ fn Parser.read_date(edit self, edit cursor: Cursor, follows_name: Bool) -> Bool 
   years = years_in(tokens) else return false
   if has_stray_word(tokens, follows_name) { return false }
   @parsed.years = joined(@parsed.years, years)
-  cursor.at += tokens.size
+  @pass_date(edit cursor, tokens.size)
   true
+}
+
+fn Parser.pass_date(edit self, edit cursor: Cursor, size: Size) {
+  @dates.push(Run { start: cursor.at, end: cursor.at + size })
+  cursor.at += size
 }
 
 // At the end of a phrase, "on the river" says how a distance was measured, and names no river.

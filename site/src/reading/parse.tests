@@ -60,7 +60,8 @@ test "a route applies to the distance, wherever it's written" {
 }
 
 test "two dates on a label give all the years between them" {
-  expect parse("Ashby, 1887; May 1892", [], equator).years == Years { first: 1887, last: 1892 }
+  wording = each("Ashby, 1887; May 1892", "Ashby, 1892; May 3, 1887")
+  expect parse(wording, [], equator).years == Years { first: 1887, last: 1892 }
 }
 
 test "words that might move the place are never passed over" {
@@ -381,4 +382,10 @@ test "a word that could end a name isn't lost to a year, unless a pause gives it
   for date in [", Spring 1887", " in the fall of 1887", " March 1887", ", 1880's", " 1880S"] {
     expect not has_unread("Ashby{date}")
   }
+}
+
+test "a dash beside a reworded date still leaves it open" {
+  corrections = [Correction { phrase: "l860", meaning: "1860" }]
+  expect parse("Ashby, l860-", corrections, equator).years == Years { first: 1860 }
+  expect parse("Ashby, -l860", corrections, equator).years == Years { last: 1860 }
 }

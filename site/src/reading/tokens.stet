@@ -6,9 +6,17 @@ import unicode
 pub type Kind = word | number | pause | sign
 
 // `text` is in lower case, without accents, and `written` is as it was typed. `start` and `end` are
-// bytes of the original wording. `before` has the spaces and marks that were passed over since the
-// last token.
-pub data Token { kind: Kind, text: Text, written: Text, start: Size, end: Size, before: Text }
+// bytes of the original wording. `before` and `after` have the spaces and marks beside it that make
+// no token.
+pub data Token {
+  kind: Kind,
+  text: Text,
+  written: Text,
+  start: Size,
+  end: Size,
+  before: Text,
+  after: Text = "",
+}
 
 const fractions: List<(Char, Text)> = [
   ('½', "1/2"), ('¼', "1/4"), ('¾', "3/4"), ('⅓', "1/3"), ('⅔', "2/3"), ('⅛', "1/8"),
@@ -30,7 +38,16 @@ pub fn tokens_of(wording: Str) -> List<Token> {
     (kind, text, size) = read_one(before, rest, tokens.last())
     if not text.is_empty() {
       gap = before[(tokens.last()?.end else 0)..]
-      tokens.push(Token { kind, text, written: rest[..size], start, end: start + size, before: gap })
+      tokens.push(Token {
+        kind,
+        text,
+        written: rest[..size],
+        start,
+        end: start + size,
+        before: gap,
+      })
+    } else if edit tokens.last() is some(last) {
+      last.after.add(rest[..size])
     }
 
     start += size
