@@ -48,7 +48,8 @@ test "GeoJSON has the longitude first, and no geometry for what's unresolved" {
 
 fn expect_kept(label: Label) {
   records = [record_for(label)]
-  expect read_labels(as_csv(records)).labels.map(it => (it.number, it.wording, it.date))
+  expect read_labels(as_csv(records), origin: :csv_file).labels
+      .map(it => (it.number, it.wording, it.date))
     == [(label.number, label.wording, label.date)]
   expect json.decode<FeatureCollection>(
     as_geojson(records)
