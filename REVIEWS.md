@@ -1,5 +1,7 @@
 # Reviews
 
+Each review tells of the commit that it names. Since then, bugs 1 to 3 of the first have been fixed, and bugs 1, 2 and 7 of the second. Evidence no longer makes an unread way count for nothing, though another clause on the label still does. The rest are open.
+
 ## 2027-01-09, of 45d9935
 
 Six bugs, each seen on the page. All the inputs below are for the sample valley, with the Usual assumptions. `\t` is a tab and `\n` a line break.
