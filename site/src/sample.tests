@@ -173,10 +173,11 @@ test "a way that leads off isn't taken for the way that another distance was mea
   }
 }
 
+fn valley_with(rows: [Str]) -> Gazetteer { gazetteer_of("{landmark_table}\n{rows.join("\n")}") }
+
 fn record_with(rows: [Str], wording: Str) -> Record {
   specimen = Specimen(1, Label { wording })
-  table = gazetteer_of("{landmark_table}\n{rows.join("\n")}")
-  record_of(specimen, examine(specimen, table, sample.assumed))
+  record_of(specimen, examine(specimen, valley_with(rows), sample.assumed))
 }
 
 const misleading_rows = [
@@ -362,4 +363,65 @@ test "a date that allows just one mill still chooses it" {
 
   expect mill_dated("12-14.vi.1921").georeference() == harrow
   expect finding_for("Near the mill - 1905").georeference() == harrow
+}
+
+const county_rows = marl_county[..] + [
+  "Mercia,,state,52.4000,-2.7000,150 km,,",
+  "Hope,,parish,52.3100,-2.8500,6 km,,",
+  "Hope,,village,52.3100,-2.8500,300 m,,",
+]
+
+fn among_counties(wording: Str) -> Record { record_with(county_rows, wording) }
+
+test "a county before two legs doesn't take the first of them" {
+  wording = each(
+    "3 mi N; 2 mi E of Ashcombe",
+    "Marl Co.: 3 mi N; 2 mi E of Ashcombe",
+    "Marl Co., 3 mi. N.; 2 mi. E. Ashcombe",
+    "Marl Co. (3 mi N; 2 mi E of Ashcombe)",
+    "Marl Co.: 3 mi N (2 mi E of Ashcombe)",
+  )
+  expect circle_of(among_counties(wording)) == (52.344101, -2.851592, 2336)
+}
+
+test "nor does a state or a parish, whether the label or the table calls it one" {
+  (wording, latitude, longitude, radius) = each(
+    ("Mercia: 6 mi N; 1 mi W Ashcombe", 52.387496, -2.924817, 2658),
+    ("Mercia, 6 mi N; 1 mi W Ashcombe", 52.387496, -2.924817, 2658),
+    ("Mercia: Marl Co.: 5 mi S; 1 mi E of Cold Ford", 52.207159, -2.957380, 1937),
+    ("Mercia, Marl Co., 5 mi S; 1 mi E of Cold Ford", 52.207159, -2.957380, 1937),
+    ("Wyke Parish: 1 mi S; 1 mi E of Newton", 52.342311, -3.001304, 1627),
+    ("Wyke, 1 mi S; 1 mi E of Newton", 52.342311, -3.001304, 1627),
+  )
+  expect circle_of(among_counties(wording)) == (latitude, longitude, radius)
+}
+
+test "two legs after a name that's both a parish and a village are unread, but not with a comma" {
+  expect among_counties("Hope, 1 mi S; 2 mi E of Ashcombe").status == "Unread words"
+  expect circle_of(among_counties("Hope, 1 mi S, 2 mi E of Ashcombe"))
+    == (52.284803, -2.851652, 2101)
+}
+
+test "after any other name, a semicolon still parts two offsets" {
+  for heading in ["", "Marl Co.: "] {
+    expect circle_of(among_counties("{heading}Newton, 1 mi S; 4 miles E of Ashcombe"))
+      == (52.272276, -2.808395, 1991)
+  }
+
+  for wording in ["Newton, Marl Co., 1 mi S; 4 miles E of Ashcombe", "Ashcombe, 3 mi N; 2 mi E"] {
+    expect among_counties(wording).status == "Unread words"
+  }
+}
+
+test "a county doesn't take the first leg after another name either" {
+  opening = each("Newton: Marl Co.,", "Ashcombe: Mercia:", "west of Fernley, Marl Co.,")
+  expect among_counties("{opening} 3 mi N; 2 mi E of Ashcombe").status == "Unread words"
+}
+
+test "evidence is never the second leg of an offset from a county" {
+  var specimen = Specimen(1, Label { wording: "Marl Co.: 3 mi N" })
+  specimen.added = "2 mi E of Ashcombe"
+  finding = examine(specimen, valley_with(county_rows), sample.assumed)
+  expect finding.question.parsed.clauses.size == 2
+  expect circle_of(record_of(specimen, finding)) == (52.299992, -2.854131, 3743)
 }
