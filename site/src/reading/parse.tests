@@ -344,6 +344,151 @@ test "an offset after a name is read the same whatever follows a semicolon or a 
   }
 }
 
+// The label doesn't say what these are, so only their kinds can.
+const kinds_table = """
+  name,other names,kind,lat,lon,size
+  Mercia,Middle Kingdom,State,1,0,500
+  Holt,,civil parish,2,0,500
+  Lindsey,,county (historic),3,0,500
+  Alba,,state/province,4,0,500
+  Bernicia,,province of England,5,0,500
+  Elmet,,parish,6,0,500
+  Elmet,,township,7,0,500
+  Deira,,kingdom,8,0,500
+  Hope,,parish,9,0,500
+  Hope,,village,10,0,500
+  Orton,,,11,0,500
+  Orton (Kent),,parish,12,0,500
+  Sutton,,hamlet,13,0,500
+  Sutton,,township,13,0,500
+  Thorpe,,village and civil parish,14,0,500
+  Ashby,,village,15,0,500
+  Ludlow,,county town,16,0,500
+  Oakham,,seat of county,17,0,500
+  St Anne,,parish church,18,0,500
+  Lundy,,island,19,0,500
+  Ayr County,Ayr,,20,0,500
+  Marl County,,,21,0,500
+  Wyke Parish,,village,22,0,500
+  Wyke Parish,,parish,23,0,500
+  """
+
+const with_kinds = gazetteer_of(kinds_table)
+
+const counties = [
+  "Marl Co.", "AYR COUNTY", "Wyke Parish", "Mercia", "Middle Kingdom", "Holt", "Lindsey", "Alba",
+  "Elmet", "Bernicia", "the civil parish",
+]
+
+const doubtful_names = ["Hope", "Orton", "Sutton", "Thorpe"]
+const landmarks = ["Ashby", "Ludlow", "Oakham", "St Anne", "Lundy", "Ayr", "Deira"]
+
+// The ways that a label may begin with a name.
+const openings = ["@, ", "@: ", "@; ", "in @, ", "near @: ", "west of @, ", "@, 1887, in woods, "]
+
+type Openings = List<(u8, u8)> where it.size <= 3
+
+fn opening_of(names: [Str], picks: Openings) -> Text {
+  picks.map(((name, form)) => one_of(openings, form).replace("@", one_of(names, name))).join("")
+}
+
+const leg_pairs = [
+  ("3 mi N", "2 mi E"), ("3 mi. S.", "half a mile west"), ("about 2-3 km east", "1 km N."),
+  ("3 mi by road W", "2 mi S"),
+]
+
+// Two legs and then `ending`, with each semicolon or bracket between them, and with a comma there.
+fn legs_of(pick: u8, ending: Str) -> List<(Text, Text)> {
+  (first, second) = leg_pairs[Int(pick) % leg_pairs.size]
+  [("", ";", ""), ("(", ";", ")"), ("", " (", ")"), ("", " [", "]"), ("(", ")", "")].map(
+    ((open, mark, close)) => (
+      "{open}{first}{mark} {second}{ending}{close}",
+      "{open}{first}, {second}{ending}{close}",
+    )
+  )
+}
+
+test "neither of two legs that name their landmark is measured from a county before them" (
+  picks: Openings,
+  pick: u8,
+) {
+  may_be_counties = counties[..] + doubtful_names[..]
+  opening = opening_of(may_be_counties + landmarks[..], picks)
+  for (legs, _) in legs_of(pick, each(" of Ashby", " Ashby", " from the island, Marl Co.")) {
+    wording = "{opening}{legs}"
+    for (relation, _, names) in clauses_in(wording, with_kinds) else [] {
+      is_from_county = may_be_counties.any(it => it.trim_suffix(".") == names[0])
+      expect (wording, relation is :offset(_) | :square(_, _) and is_from_county)
+        == (wording, false)
+    }
+  }
+}
+
+test "after nothing but counties, two legs are read as they are with a comma" (
+  picks: Openings,
+  pick: u8,
+) {
+  opening = opening_of(counties, picks) + "{each(counties)}, "
+  for ending in [" of Ashby", " Ashby", ""] {
+    for (legs, plain) in legs_of(pick, ending) {
+      found = clauses_in("{opening}{legs}", with_kinds)
+      expect (opening, legs, found) == (opening, legs, clauses_in("{opening}{plain}", with_kinds))
+      expect ending.is_empty() or found?.last() is some((:square(_, _), _, ["Ashby"]))
+    }
+  }
+}
+
+test "two legs are unread if a name before them may be a county or not, and none is a landmark's" (
+  picks: (Openings, Openings),
+  pick: u8,
+) {
+  opening =
+    opening_of(counties, picks.0) + "{each(doubtful_names)}: " + opening_of(counties, picks.1)
+  for (legs, plain) in legs_of(pick, " of Ashby") {
+    expect (opening, legs, clauses_in("{opening}{legs}", with_kinds)) == (opening, legs, none)
+    expect clauses_in("{opening}{plain}", with_kinds) is not none
+  }
+}
+
+test "any other name still takes the first leg, whatever is before its colon" (
+  picks: Openings,
+  pick: u8,
+) {
+  heading = opening_of(counties[..] + doubtful_names[..] + landmarks[..], picks) + "Holt: "
+  (name, (first, second)) = (each(landmarks), leg_pairs[Int(pick) % leg_pairs.size])
+  plain = clauses_in("{heading}{first} of {name}; {second} of Ashby", with_kinds)
+  for (legs, _) in legs_of(pick, " of Ashby") {
+    wording = "{heading}{name}, {legs}"
+    expect plain is not none and (wording, clauses_in(wording, with_kinds)) == (wording, plain)
+  }
+}
+
+test "a county still takes an offset that a comma wouldn't make the first of two legs" {
+  name = each("Marl Co.", "Mercia", "Hope")
+  for (first, rest) in [
+    ("3 mi N", "; 2 mi NE of Ashby"),
+    ("3 mi N", "; 2 mi S of Ashby"),
+    ("3 mi N", " (2 mi from Ashby)"),
+    ("3 mi N", "; (2 mi E of Ashby)"),
+    ("3 mi N", " by air; 2 mi E of Ashby"),
+    ("3 mi N, 1 mi W", "; 2 mi E of Ashby"),
+  ] {
+    found = clauses_in("{name}, {first}{rest}", with_kinds)
+    expect found?.size == 2 and found == clauses_in("{first} of {name}{rest}", with_kinds)
+  }
+}
+
+test "two legs in evidence go with the label's name as they would on the label" (pick: u8) {
+  name = each(counties[..] + doubtful_names[..] + landmarks[..])
+  label = parse(name, [], with_kinds)
+  for (legs, _) in legs_of(pick, "") {
+    read = label.with_evidence("{name}\n{legs}", name.size + 1, [], with_kinds)
+    is_joined = read.clauses.last() is some(Clause { relation: :square(_, _), .. })
+    expect (legs, is_joined) == (legs, counties.has(name))
+    expect read.parts.any(part => part.role == :unread) != is_joined
+  }
+}
+
 // Each has its day and its month, so no more words could belong to it.
 const whole_dates = [
   "12.vi.1920", "12 June 1880", "June 12, 1921", "3rd June 1887", "June 21st, 1887", "12/6/1850",
