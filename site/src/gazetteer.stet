@@ -15,7 +15,7 @@ const features = Set.of(
     .map(word => Text(word))
 )
 
-// What a label may call a place that's only there to say where a landmark is.
+// What a label or a table may call a place that's only there to say where a landmark is.
 const divisions = Set.of(
   """
     barony borough canton commune country county department dept dist district division hundred
@@ -56,11 +56,30 @@ pub data Candidate {
   sure_periods: List<Years>,
 }
 
+// Whether a name stands for a county or the like, for some other landmark, or may be either.
+pub type Rank = division | landmark | either
+
+fn Rank.joined_with(self, other: Rank) -> Rank {
+  if self == other { self } else { :either }
+}
+
 // `size` is how many tokens the name took up. A name is proper unless it's only a kind of landmark.
-pub data Match { size: Size, is_proper: Bool, is_kind: Bool, candidates: List<Candidate> }
+// Its rank goes by the kinds of all the rows that it matches.
+pub data Match {
+  size: Size,
+  is_proper: Bool,
+  is_kind: Bool,
+  rank: Rank,
+  candidates: List<Candidate>,
+}
 
 // Words may be both a name and a kind, as "The Mill" is.
-data Listing { is_proper: Bool = false, is_kind: Bool = false, candidates: List<Candidate> = [] }
+data Listing {
+  is_proper: Bool = false,
+  is_kind: Bool = false,
+  rank: Rank,
+  candidates: List<Candidate> = [],
+}
 
 // `atlas` has the same landmarks, for the cells of place columns.
 pub type Gazetteer {
@@ -184,7 +203,9 @@ fn Gazetteer.list(
   @most_words = max(@most_words, key.size)
 
   is_sure = is_stated or key_of(landmark.kind).is_empty()
-  edit listing = @listings.get_or_insert(key, Listing {})
+  rank = rank_of(landmark.kind)
+  edit listing = @listings.get_or_insert(key, Listing { rank })
+  listing.rank = listing.rank.joined_with(rank)
   if is_proper { listing.is_proper = true } else { listing.is_kind = true }
   if listing.candidates.find_where(other => other.site == landmark.site) is some(at) {
     edit known = listing.candidates[at]
@@ -226,6 +247,7 @@ pub fn Gazetteer.match_start(self, tokens: [Token]) -> Match? {
       size,
       is_proper: listing.is_proper,
       is_kind: listing.is_kind,
+      rank: listing.rank,
       candidates: listing.candidates,
     }
   }
@@ -239,9 +261,30 @@ pub fn is_division(tokens: [Token]) -> Bool {
   words = tokens.map(word_of)
   last = words.last() else return false
   ends = [last, plain_part(words).last() else last]
-  ends.any(word => divisions.has(word) or word.ends_with("shire"))
+  ends.any(is_division_word)
     or (divisions.has(words[0]) and words.get(1) == "of")
     or (words[0] == "county" and not features.has(last))
+}
+
+fn is_division_word(word: Str) -> Bool { divisions.has(word) or word.ends_with("shire") }
+
+// A kind goes by its last word before any bracket, "of" or "in", so a civil parish is a division
+// and a county town isn't. A cell may list several kinds, as "village and parish" does.
+fn rank_of(kind: Str) -> Rank {
+  tokens = tokens_of(kind.cut('(').0)
+  var rank: Rank? = none
+  for at, token in tokens {
+    if token.text is "of" | "in" { break }
+    if not is_in_kind(token) or tokens.get(at + 1) is some(next) and is_in_kind(next) { continue }
+    own: Rank = if is_division_word(word_of(token)) { :division } else { :landmark }
+    rank = own.joined_with(rank else own)
+  }
+
+  rank else :landmark
+}
+
+fn is_in_kind(token: Token) -> Bool {
+  token.kind == :word and token.text is not "and" | "or" | "of" | "in"
 }
 
 // "Newton (East)" and "Newton, Kent" also answer to plain "Newton".

@@ -1,5 +1,5 @@
 // Reads one clause of a label, such as "3 miles north of the mill" or "between Ashby and Newton".
-import ../gazetteer { Candidate, Gazetteer, is_division }
+import ../gazetteer { Candidate, Gazetteer, Rank, is_division }
 import ../landmarks { Site }
 import ./compass { Direction, read_direction }
 import ./cursor { Cursor }
@@ -28,13 +28,15 @@ pub type Route = unsaid | straight | winding
 
 // `start` and `end` are where the name is in the wording. It's proper unless it's only a kind of
 // landmark. `is_the_kind` is for a kind after "the", even if it's some landmark's name too.
-// `is_division` is for a place that the label calls a county, a parish or the like.
+// `is_division` is for a place that the label calls a county, a parish or the like. Its `rank`
+// goes by that first, and otherwise by the table.
 pub data Name {
   start: Size,
   end: Size,
   is_proper: Bool,
   is_the_kind: Bool,
   is_division: Bool = false,
+  rank: Rank = :landmark,
   candidates: List<Candidate>,
 }
 
@@ -65,14 +67,14 @@ const winding_ways =
 
 const middle_words = "halfway between|half way between|midway between|mid way between"
 
-// `is_after_name` is whether a landmark has been named already.
+// `is_after_landmark` is whether a name has come already that may not be a county or the like.
 pub fn read_clause(
   edit cursor: Cursor,
   gazetteer: Gazetteer,
-  is_after_name: Bool = false,
+  is_after_landmark: Bool = false,
 ) -> Clause? {
   read_between(edit cursor, gazetteer)
-    else read_measured(edit cursor, gazetteer, is_after_name)
+    else read_measured(edit cursor, gazetteer, is_after_landmark)
     else read_heading(edit cursor, gazetteer)
     else read_close(edit cursor, gazetteer)
 }
@@ -86,13 +88,15 @@ pub fn read_name(edit cursor: Cursor, gazetteer: Gazetteer, may_lack_the: Bool =
 
   words = ahead.rest()[..found.size]
   start = cursor.rest()[0].start
+  is_called_division = is_division(words)
   cursor.at = ahead.at + found.size
   Name {
     start,
     end: words[found.size - 1].end,
     is_proper: found.is_proper,
     is_the_kind: has_the and found.is_kind,
-    is_division: is_division(words),
+    is_division: is_called_division,
+    rank: if is_called_division { :division } else { found.rank },
     candidates: found.candidates,
   }
 }
@@ -110,9 +114,9 @@ fn read_between(edit cursor: Cursor, gazetteer: Gazetteer) -> Clause? {
   Clause { relation: if is_midway { :midway } else { :between }, names: [first, second] }
 }
 
-fn read_measured(edit cursor: Cursor, gazetteer: Gazetteer, is_after_name: Bool) -> Clause? {
+fn read_measured(edit cursor: Cursor, gazetteer: Gazetteer, is_after_landmark: Bool) -> Clause? {
   var ahead = cursor
-  (relation, route) = try read_measure(edit ahead, is_after_name: is_after_name)
+  (relation, route) = try read_measure(edit ahead, is_after_landmark: is_after_landmark)
   if not ahead.accept_any("of|from|out of") {
     if relation is :away(_) | :within(_) { return none }
 
@@ -133,7 +137,7 @@ fn read_measured(edit cursor: Cursor, gazetteer: Gazetteer, is_after_name: Bool)
 }
 
 // Reads a distance, with any direction, up to where its landmark is named.
-pub fn read_measure(edit cursor: Cursor, is_after_name: Bool = false) -> (Relation, Route)? {
+pub fn read_measure(edit cursor: Cursor, is_after_landmark: Bool = false) -> (Relation, Route)? {
   var ahead = cursor
   is_limit = ahead.accept_any("within|up to|less than")
   distance = try read_distance(edit ahead)
@@ -141,7 +145,7 @@ pub fn read_measure(edit cursor: Cursor, is_after_name: Bool = false) -> (Relati
   direction = if is_limit { none } else { read_direction(edit ahead) }
   relation: Relation = match direction {
     none => if is_limit { :within(distance) } else { :away(distance) }
-    some(known) if is_after_name and is_at_firm_pause(ahead) =>
+    some(known) if is_after_landmark and is_at_firm_pause(ahead) =>
       :offset(Leg { distance, direction: known })
     some(known) => with_second_leg(edit ahead, Leg { distance, direction: known })
   }
@@ -154,6 +158,18 @@ pub fn read_measure(edit cursor: Cursor, is_after_name: Bool = false) -> (Relati
 // In "Ashby, 2 mi N; 1 mi E of Newton", the first leg may be Ashby's alone.
 fn is_at_firm_pause(cursor: Cursor) -> Bool {
   cursor.rest().first() is some(token) and token.written is ";" | "(" | ")" | "[" | "]"
+}
+
+// Moves past two offsets that a comma would make two legs, if a firm pause is between them and the
+// second begins a clause.
+pub fn read_parted_legs(edit cursor: Cursor, gazetteer: Gazetteer) -> Bool {
+  var ahead = cursor, joined = copy cursor
+  is_parted = read_measure(edit ahead, is_after_landmark: true) is some((:offset(_), _))
+    and read_measure(edit joined) is some((:square(_, _), _))
+    and ahead.accept(",")
+    and read_clause(edit ahead, gazetteer) is not none
+  if is_parted { cursor = ahead }
+  is_parted
 }
 
 // "2 mi N and 1 mi E" has two legs at a right angle, as on a map's grid.

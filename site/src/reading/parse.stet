@@ -3,7 +3,9 @@ import json { Json }
 import ../gazetteer { Gazetteer }
 import ../years { Years }
 import ./asides { read_aside }
-import ./clauses { Clause, Name, Relation, Route, read_clause, read_measure, read_name, read_route }
+import ./clauses {
+  Clause, Name, Relation, Route, read_clause, read_measure, read_name, read_parted_legs, read_route,
+}
 import ./cursor { Cursor }
 import ./dates { clues_in, crosses_new_year, has_month, has_stray_word, is_day_of_year, years_in }
 import ./spans { Run, spans_in }
@@ -205,7 +207,7 @@ fn has_distance(clause: Clause) -> Bool {
 fn Parser.read_phrase(edit self, edit cursor: Cursor, gazetteer: Gazetteer) -> List<Part>? {
   var parts = List<Part>()
   while not cursor.is_at_phrase_end() {
-    if @is_after_name() and is_before_division(cursor, gazetteer) {
+    if @is_after_name() and @is_before_division(cursor, gazetteer) {
       parts += try @read_trailer_and_division(edit cursor, gazetteer)
       continue
     }
@@ -227,15 +229,16 @@ fn Parser.read_item(
 ) -> Role? {
   follows_clause = previous is some(:clause(_))
   if @read_closing_route(edit cursor) { return :route }
-  if read_clause(edit cursor, gazetteer, is_after_name: @is_after_name()) is some(clause) {
+  if read_clause(edit cursor, gazetteer, is_after_landmark: @is_after_landmark()) is some(clause) {
     return @add(clause, is_run_on: follows_clause)
   }
 
-  if follows_clause and read_joined_clause(edit cursor, gazetteer) is some(clause) {
+  if follows_clause and @read_joined_clause(edit cursor, gazetteer) is some(clause) {
     return @add(clause)
   }
 
   if previous is none and read_name(edit cursor, gazetteer) is some(name) { return @add_name(name) }
+  if @read_doubtful_legs(edit cursor, gazetteer) { return :unread }
   if @read_trailer(edit cursor) is some(role) { return role }
   if @read_date(edit cursor, follows_clause) { return :date }
   if @read_any_route(edit cursor, gazetteer) { return :route }
@@ -243,10 +246,10 @@ fn Parser.read_item(
 }
 
 // "N of Ashby and E of Newton" is one place, but "near Ashby and near Newton" may be two.
-fn read_joined_clause(edit cursor: Cursor, gazetteer: Gazetteer) -> Clause? {
+fn Parser.read_joined_clause(self, edit cursor: Cursor, gazetteer: Gazetteer) -> Clause? {
   var ahead = cursor
   if not ahead.accept("and") { return none }
-  clause = try read_clause(edit ahead, gazetteer, is_after_name: true)
+  clause = try read_clause(edit ahead, gazetteer, is_after_landmark: @is_after_landmark())
   if stays_put(clause) { return none }
 
   cursor = ahead
@@ -257,9 +260,19 @@ fn stays_put(clause: Clause) -> Bool { clause.relation is :at | :inside | :near 
 
 fn Parser.is_after_name(self) -> Bool { not @parsed.clauses.is_empty() }
 
+// A county only says where the landmark is, so two legs after one are read as if they came first.
+fn Parser.is_after_landmark(self) -> Bool {
+  @parsed.clauses.any(clause => clause.names.any(name => name.rank != :division))
+}
+
 // After two names, nobody could say which an offset is measured from.
 fn Parser.lone_name(self) -> Name? {
   if @places == 1 and @ends_in_name { (try @parsed.clauses.last()).names[0] } else { none }
+}
+
+// The name that an offset with no landmark of its own would be measured from.
+fn Parser.starting_name(self) -> Name? {
+  if @is_after_name() { @lone_name() } else { @lent_name }
 }
 
 fn Parser.add(edit self, take clause: Clause, is_run_on: Bool = false) -> Role {
@@ -281,10 +294,16 @@ fn part_of(tokens: [Token], role: Role) -> Part {
   Part { start: tokens[0].start, end: tokens[tokens.size - 1].end, role }
 }
 
+// A name that may be a county never takes a leg from the landmark after it. If the legs can't be
+// joined either, they're unread as one phrase, so that a rewording can say which was meant.
+fn Parser.read_doubtful_legs(self, edit cursor: Cursor, gazetteer: Gazetteer) -> Bool {
+  @starting_name()?.rank is some(:division | :either) and read_parted_legs(edit cursor, gazetteer)
+}
+
 // Reads the end of "Ashby, 3 mi N".
 fn Parser.read_trailer(edit self, edit cursor: Cursor) -> Role? {
   var ahead = cursor
-  (relation, route) = try read_trailing_relation(edit ahead)
+  (relation, route) = try @read_trailing_relation(edit ahead)
   role = try @trail(relation, route)
   cursor = ahead
   role
@@ -292,11 +311,8 @@ fn Parser.read_trailer(edit self, edit cursor: Cursor) -> Role? {
 
 // Reckons from the lone name. Evidence does that in a clause of its own, and leaves the label's be.
 fn Parser.trail(edit self, relation: Relation, route: Route) -> Role? {
-  if not @is_after_name() {
-    return @add(Clause { relation, names: [try @lent_name], route })
-  }
-
-  if @lone_name() is none { return none }
+  name = try @starting_name()
+  if not @is_after_name() { return @add(Clause { relation, names: [name], route }) }
 
   index = @parsed.clauses.size - 1
   @parsed.clauses[index].relation = relation
@@ -306,11 +322,11 @@ fn Parser.trail(edit self, relation: Relation, route: Route) -> Role? {
 }
 
 // Whether an offset runs into a county or the like with no "of", as in "3 mi N Marl Co."
-fn is_before_division(cursor: Cursor, gazetteer: Gazetteer) -> Bool {
+fn Parser.is_before_division(self, cursor: Cursor, gazetteer: Gazetteer) -> Bool {
   var ahead = copy cursor, whole = copy cursor
-  read_measure(edit ahead, is_after_name: true) is not none
+  read_measure(edit ahead, is_after_landmark: @is_after_landmark()) is not none
     and read_name(edit ahead, gazetteer, may_lack_the: true)?.is_division == true
-    and read_clause(edit whole, gazetteer, is_after_name: true) is not none
+    and read_clause(edit whole, gazetteer, is_after_landmark: @is_after_landmark()) is not none
 }
 
 // In "Ashby, 3 mi N Marl Co." the county only says where Ashby is. After a parish, the offset could
@@ -323,7 +339,7 @@ fn Parser.read_trailer_and_division(
   if (try @parsed.clauses.last()).names[0].is_division { return none }
 
   start = cursor.at
-  (relation, route) = try read_measure(edit cursor, is_after_name: true)
+  (relation, route) = try read_measure(edit cursor, is_after_landmark: @is_after_landmark())
   offset = part_of(cursor.tokens[start..cursor.at], try @trail(relation, route))
   middle = cursor.at
   name = try read_name(edit cursor, gazetteer)
@@ -333,16 +349,18 @@ fn Parser.read_trailer_and_division(
 // In "Ashby: 3 mi N", the name before the colon isn't a heading.
 fn Parser.could_trail(self, colon: Cursor, gazetteer: Gazetteer) -> Bool {
   var ahead = Cursor { ..colon, at: colon.at + 1 }
-  is_before_division(ahead, gazetteer) or read_trailing_relation(edit ahead) is not none
+  @is_before_division(ahead, gazetteer) or @read_trailing_relation(edit ahead) is not none
 }
 
-fn read_trailing_relation(edit cursor: Cursor) -> (Relation, Route)? {
+fn Parser.read_trailing_relation(self, edit cursor: Cursor) -> (Relation, Route)? {
   var ahead = cursor
   is_near = ahead.accept_any("and vicinity|vicinity|environs|outskirts|area|district")
   found: (Relation, Route) = if is_near {
     (:near, :unsaid)
   } else {
-    try read_measure(edit ahead, is_after_name: true)
+    // In evidence, the name before it may be the label's.
+    is_from_landmark = @starting_name()?.rank is some(:landmark | :either)
+    try read_measure(edit ahead, is_after_landmark: is_from_landmark or @is_after_landmark())
   }
 
   if not ahead.is_at_phrase_end() or found.0 is :away(_) { return none }

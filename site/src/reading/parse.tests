@@ -478,6 +478,17 @@ test "a county still takes an offset that a comma wouldn't make the first of two
   }
 }
 
+test "a county doesn't take one of two legs along with an offset before them" {
+  (name, mark) = (each("Marl Co.", "Mercia", "Hope"), each(",", ";"))
+  expect clauses_in("{name}, 1 mi W; 3 mi N{mark} 2 mi E of Ashby", with_kinds) is none
+}
+
+test "two legs after a county are joined once their landmark is reworded" {
+  corrections = [Correction { phrase: "2 mi E of Ashbey", meaning: "2 mi E of Ashby" }]
+  expect marked("Wessex: 3 mi N; 2 mi E of Ashbey", corrections)
+    == ["clause 0: Wessex", "clause 1: 3 mi N; 2 mi E of Ashbey"]
+}
+
 test "two legs in evidence go with the label's name as they would on the label" (pick: u8) {
   name = each(counties[..] + doubtful_names[..] + landmarks[..])
   label = parse(name, [], with_kinds)

@@ -82,3 +82,34 @@ test "what's unread stays unread when evidence is added, until it's set aside" {
   tab.click("Set aside on the road to Fernley")
   expect result_shown(tab) == "37 m"
 }
+
+test "two legs after a name that may be a parish are reworded together, to say which was meant" {
+  legs = "1 mi S; 2 mi E of Ashcombe"
+  tab = open_tab("/")
+  add_labels(tab, "Wyke, 1 mi S; 1 mi E of Newton")
+  expect result_shown(tab) == "1,627 m"
+
+  tab.click("Landmarks")
+  for (kind, radius) in [("parish", "6 km"), ("village", "300 m")] {
+    tab.click("New landmark")
+    for (field, text) in [
+      ("Name", "Hope"),
+      ("Kind", kind),
+      ("Latitude", "52.3100"),
+      ("Longitude", "-2.8500"),
+      ("Radius", radius),
+    ] {
+      tab.type(field, text)
+    }
+
+    tab.click("Save")
+  }
+
+  tab.click("Labels")
+  add_labels(tab, "Hope, {legs}")
+  expect result_shown(tab) == "Unread words" and tab.texts(css("mark.unread")) == [legs]
+  tab.type("Read “{legs}” as", "1 mi S, 2 mi E of Ashcombe")
+  tab.click("Reword {legs}")
+  expect result_shown(tab) == "2,101 m"
+  expect tab.texts(css(".label-card .wording")) == ["Hope, {legs}"]
+}
