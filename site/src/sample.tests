@@ -418,6 +418,15 @@ test "a county doesn't take the first leg after another name either" {
   expect among_counties("{opening} 3 mi N; 2 mi E of Ashcombe").status == "Unread words"
 }
 
+test "a state doesn't take two legs from a parish that they name with no “of”" {
+  mark = each(",", ";")
+  expect among_counties("Mercia: 6 mi N{mark} 1 mi W Wyke Parish").status == "Unread words"
+
+  // Here the county only says where the parish is.
+  expect circle_of(among_counties("Wyke, 1 mi S{mark} 2 mi E Marl Co."))
+    == (52.331508, -2.986499, 4521)
+}
+
 test "evidence is never the second leg of an offset from a county" {
   var specimen = Specimen(1, Label { wording: "Marl Co.: 3 mi N" })
   specimen.added = "2 mi E of Ashcombe"
