@@ -429,11 +429,11 @@ test "after nothing but counties, two legs are read as they are with a comma" (
   pick: u8,
 ) {
   opening = opening_of(counties, picks) + "{each(counties)}, "
-  for ending in [" of Ashby", " Ashby", ""] {
+  for ending in [" of Ashby", " Ashby", "", " Marl Co."] {
     for (legs, plain) in legs_of(pick, ending) {
       found = clauses_in("{opening}{legs}", with_kinds)
       expect (opening, legs, found) == (opening, legs, clauses_in("{opening}{plain}", with_kinds))
-      expect ending.is_empty() or found?.last() is some((:square(_, _), _, ["Ashby"]))
+      expect not ending.contains("Ashby") or found?.last() is some((:square(_, _), _, ["Ashby"]))
     }
   }
 }
@@ -475,6 +475,25 @@ test "a county still takes an offset that a comma wouldn't make the first of two
   ] {
     found = clauses_in("{name}, {first}{rest}", with_kinds)
     expect found?.size == 2 and found == clauses_in("{first} of {name}{rest}", with_kinds)
+  }
+}
+
+test "two legs are only measured from a county if the place after them could say where it is" (
+  sizes: (u8, u8),
+  picks: (u8, u8),
+) {
+  (kind, after) = (each("state", "parish", "village"), one_of(divisions, picks.0))
+  (first_size, last_size) = (1 + sizes.0 % 3, 1 + sizes.1 % 3)
+  table = gazetteer_of(
+    "name,kind,lat,lon,size\nMercia,{kind},0,0,{first_size} km\n{after},,0,0,{last_size} km"
+  )
+  (first, second) = leg_pairs[Int(picks.1) % leg_pairs.size]
+  plain = clauses_in("{first}, {second} of Mercia, {after}", table)
+  expect plain is not none
+  expected = if kind == "village" or first_size <= last_size { plain } else { none }
+  for pause in [": ", ", ", " "] {
+    wording = "Mercia{pause}{first}, {second} {after}"
+    expect (wording, clauses_in(wording, table)) == (wording, expected)
   }
 }
 
