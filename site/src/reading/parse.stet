@@ -336,14 +336,25 @@ fn Parser.read_trailer_and_division(
   edit cursor: Cursor,
   gazetteer: Gazetteer,
 ) -> List<Part>? {
-  if (try @parsed.clauses.last()).names[0].is_division { return none }
+  before = try @lone_name()
+  if before.is_division { return none }
 
   start = cursor.at
   (relation, route) = try read_measure(edit cursor, is_after_landmark: @is_after_landmark())
-  offset = part_of(cursor.tokens[start..cursor.at], try @trail(relation, route))
   middle = cursor.at
   name = try read_name(edit cursor, gazetteer)
+
+  // A parish can't be saying where a state is, so two legs between them may be the parish's.
+  if relation is :square(_, _) and before.rank == :division and may_be_smaller(name, before) {
+    return [part_of(cursor.tokens[start..cursor.at], :unread)]
+  }
+
+  offset = part_of(cursor.tokens[start..middle], try @trail(relation, route))
   [offset, part_of(cursor.tokens[middle..cursor.at], @add_name(name))]
+}
+
+fn may_be_smaller(name: Name, other: Name) -> Bool {
+  name.candidates.any(one => other.candidates.any(it => one.site.radius < it.site.radius))
 }
 
 // In "Ashby: 3 mi N", the name before the colon isn't a heading.
