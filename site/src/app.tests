@@ -261,3 +261,11 @@ test "work that an earlier version saved has six decimals" {
   expect tab.value("Decimals in a center") == "6"
   expect tab.texts(css(".outcome dd")) == ["31 m", "52.280200, -2.982100"]
 }
+
+test "Undo takes back the last 50 changes, and no more" {
+  set_time_limit(120s)
+  tab = open_tab("/")
+  for _ in 0..51 { add_labels(tab, "Cold Ford") }
+  for _ in 0..50 { tab.click("Undo") }
+  expect tab.is_disabled("Undo") and tab.is_visible("9 of 14 placed")
+}

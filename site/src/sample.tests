@@ -434,3 +434,43 @@ test "evidence is never the second leg of an offset from a county" {
   expect finding.question.parsed.clauses.size == 2
   expect circle_of(record_of(specimen, finding)) == (52.299992, -2.854131, 3743)
 }
+
+test "a word like “vicinity” is reckoned from the one name before it" {
+  (wording, evidence) = each(
+    ("Ashcombe and vicinity", ""),
+    ("Ashcombe: environs", ""),
+    ("Ashcombe district", ""),
+    ("Ashcombe", "vicinity"),
+  )
+  expect circle_of(with_evidence(wording, evidence)) == (52.3, -2.9, 2107)
+  expect finding_for("Ashcombe, Fernley, vicinity").status() == :unread
+}
+
+test "a rough year, a winter and an open end are as wide as they say, and no wider" {
+  tuckers = finding_for("Near Tucker's Mill").georeference()
+  harrow = finding_for("Near Harrow Mill").georeference()
+  expect tuckers?.radius == 1567 and harrow?.radius == 1557
+  for date in ["c. 1857", "summer 1867", "—1867"] {
+    expect (date, mill_dated(date).georeference()) == (date, tuckers)
+  }
+
+  expect mill_dated("1903–").georeference() == harrow
+  for date in ["c. 1858", "winter 1867", "1850s-60s"] {
+    expect (date, mill_dated(date).status()) == (date, :ambiguous)
+  }
+}
+
+test "a date in evidence is joined to the label's, and unsettles it if they disagree" {
+  tuckers = circle_of(with_evidence("Near Tucker's Mill", ""))
+  expect tuckers.2 == 1567
+  expect circle_of(with_evidence("Near the mill, 1854", each("1860", "May 54"))) == tuckers
+  expect with_evidence("Near the mill, 1854", each("1905", "May 87")).status == "Ambiguous"
+}
+
+test "a road on the label lets the evidence's distances wind, unless they're by air" {
+  (label, legs) = ("Within 20 miles of Fernley", "3 mi N, 2 mi E of Ashcombe")
+  expect circle_of(with_evidence("{label} by road", legs)) == (52.337596, -2.857974, 3170)
+  expect circle_of(with_evidence(label, legs)) == (52.344101, -2.851592, 2336)
+  expect circle_of(with_evidence("{label} by road", "{legs} by air"))
+    == (52.344101, -2.851592, 2336)
+}

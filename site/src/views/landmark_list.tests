@@ -129,3 +129,16 @@ test "no landmark of the curator's goes unless they ask for that" {
     expect tab.texts(css(".landmarks .wording")).filter(name => name.starts_with("Own")) == own
   }
 }
+
+test "a CSV file with semicolons gives a landmark without its quotes, and a radius in miles" {
+  content = "name;latitude;longitude;radius (mi)\n\"Stone Mill\";52.3410;-2.8120;0.5"
+  tab = open_landmarks()
+  tab.click("Paste landmarks")
+  tab.add_file("landmarks.csv", "text/csv", content.bytes)
+  tab.type(css("dialog input[type=file]"), "landmarks.csv")
+  tab.click("Add 1 landmark")
+  expect tab.texts(css(".landmarks .wording")) == ["Stone Mill"]
+  tab.click("Labels")
+  add_labels(tab, "Stone Mill")
+  expect tab.texts(css(".outcome dd")) == ["812 m", "52.341000, -2.812000"]
+}

@@ -211,3 +211,13 @@ test "what would be ditto marks in a paste are only quotes in a CSV file that's 
   tab.paste("Paste them here", "\n4,1887,Wyke")
   expect tab.texts(css("dialog [role=alert]")) == [ditto_refusal(2)]
 }
+
+test "a CSV file of one column is shown under “(no heading)”, which isn't a label" {
+  tab = open_tab("/")
+  choose_file(tab, "\"Ashcombe, 3 mi N\"\nCold Ford")
+  expect tab.value("Paste them here").lines()
+    == ["\"(no heading)\"", "\"Ashcombe, 3 mi N\"", "Cold Ford"]
+  tab.click("Add 2 labels")
+  expect tab.texts(css(".labels .wording")) == ["Ashcombe, 3 mi N", "Cold Ford"]
+  expect tab.texts(css(".labels .result")) == ["5,000 m", "37 m"]
+}
