@@ -56,8 +56,13 @@ pub data Candidate {
   sure_periods: List<Years>,
 }
 
-// Whether a name stands for a county or the like, for some other landmark, or may be either.
-pub type Rank = division | landmark | either
+// Whether a name stands for a county or the like, and who says so. The label calls it one, as in
+// "Marl Co.", or else the table lists it as one, as another landmark, or as either.
+pub type Rank = called_division | listed_division | landmark | either
+
+pub fn Rank.may_be_division(self) -> Bool { self != :landmark }
+
+pub fn Rank.may_be_landmark(self) -> Bool { self is :landmark | :either }
 
 fn Rank.joined_with(self, other: Rank) -> Rank {
   if self == other { self } else { :either }
@@ -257,7 +262,7 @@ pub fn Gazetteer.match_start(self, tokens: [Token]) -> Match? {
 
 // Whether the words call a place a county or the like, as Marl Co., Marlshire, Co. Marl and Parish
 // of Wyke do. Parish Church and County Bridge don't.
-pub fn is_division(tokens: [Token]) -> Bool {
+pub fn is_called_division(tokens: [Token]) -> Bool {
   words = tokens.map(word_of)
   last = words.last() else return false
   ends = [last, plain_part(words).last() else last]
@@ -276,7 +281,7 @@ fn rank_of(kind: Str) -> Rank {
   for at, token in tokens {
     if token.text is "of" | "in" { break }
     if not is_in_kind(token) or tokens.get(at + 1) is some(next) and is_in_kind(next) { continue }
-    own: Rank = if is_division_word(word_of(token)) { :division } else { :landmark }
+    own: Rank = if is_division_word(word_of(token)) { :listed_division } else { :landmark }
     rank = own.joined_with(rank else own)
   }
 

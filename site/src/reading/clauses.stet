@@ -1,5 +1,5 @@
 // Reads one clause of a label, such as "3 miles north of the mill" or "between Ashby and Newton".
-import ../gazetteer { Candidate, Gazetteer, Rank, is_division }
+import ../gazetteer { Candidate, Gazetteer, Rank, is_called_division }
 import ../landmarks { Site }
 import ./compass { Direction, read_direction }
 import ./cursor { Cursor }
@@ -28,14 +28,11 @@ pub type Route = unsaid | straight | winding
 
 // `start` and `end` are where the name is in the wording. It's proper unless it's only a kind of
 // landmark. `is_the_kind` is for a kind after "the", even if it's some landmark's name too.
-// `is_division` is for a place that the label calls a county, a parish or the like. Its `rank`
-// goes by that first, and otherwise by the table.
 pub data Name {
   start: Size,
   end: Size,
   is_proper: Bool,
   is_the_kind: Bool,
-  is_division: Bool = false,
   rank: Rank = :landmark,
   candidates: List<Candidate>,
 }
@@ -88,15 +85,13 @@ pub fn read_name(edit cursor: Cursor, gazetteer: Gazetteer, may_lack_the: Bool =
 
   words = ahead.rest()[..found.size]
   start = cursor.rest()[0].start
-  is_called_division = is_division(words)
   cursor.at = ahead.at + found.size
   Name {
     start,
     end: words[found.size - 1].end,
     is_proper: found.is_proper,
     is_the_kind: has_the and found.is_kind,
-    is_division: is_called_division,
-    rank: if is_called_division { :division } else { found.rank },
+    rank: if is_called_division(words) { :called_division } else { found.rank },
     candidates: found.candidates,
   }
 }

@@ -262,7 +262,7 @@ fn Parser.is_after_name(self) -> Bool { not @parsed.clauses.is_empty() }
 
 // A county only says where the landmark is, so two legs after one are read as if they came first.
 fn Parser.is_after_landmark(self) -> Bool {
-  @parsed.clauses.any(clause => clause.names.any(name => name.rank != :division))
+  @parsed.clauses.any(clause => clause.names.any(name => name.rank.may_be_landmark()))
 }
 
 // After two names, nobody could say which an offset is measured from.
@@ -297,7 +297,7 @@ fn part_of(tokens: [Token], role: Role) -> Part {
 // A name that may be a county never takes a leg from the landmark after it. If the legs can't be
 // joined either, they're unread as one phrase, so that a rewording can say which was meant.
 fn Parser.read_doubtful_legs(self, edit cursor: Cursor, gazetteer: Gazetteer) -> Bool {
-  @starting_name()?.rank is some(:division | :either) and read_parted_legs(edit cursor, gazetteer)
+  @starting_name()?.rank.may_be_division() == true and read_parted_legs(edit cursor, gazetteer)
 }
 
 // Reads the end of "Ashby, 3 mi N".
@@ -325,7 +325,7 @@ fn Parser.trail(edit self, relation: Relation, route: Route) -> Role? {
 fn Parser.is_before_division(self, cursor: Cursor, gazetteer: Gazetteer) -> Bool {
   var ahead = copy cursor, whole = copy cursor
   read_measure(edit ahead, is_after_landmark: @is_after_landmark()) is not none
-    and read_name(edit ahead, gazetteer, may_lack_the: true)?.is_division == true
+    and read_name(edit ahead, gazetteer, may_lack_the: true)?.rank == :called_division
     and read_clause(edit whole, gazetteer, is_after_landmark: @is_after_landmark()) is not none
 }
 
@@ -337,7 +337,7 @@ fn Parser.read_trailer_and_division(
   gazetteer: Gazetteer,
 ) -> List<Part>? {
   before = try @lone_name()
-  if before.is_division { return none }
+  if before.rank == :called_division { return none }
 
   start = cursor.at
   (relation, route) = try read_measure(edit cursor, is_after_landmark: @is_after_landmark())
@@ -345,7 +345,9 @@ fn Parser.read_trailer_and_division(
   name = try read_name(edit cursor, gazetteer)
 
   // A parish can't be saying where a state is, so two legs between them may be the parish's.
-  if relation is :square(_, _) and before.rank == :division and may_be_smaller(name, before) {
+  if relation is :square(_, _)
+      and before.rank == :listed_division
+      and may_be_smaller(name, before) {
     return [part_of(cursor.tokens[start..cursor.at], :unread)]
   }
 
@@ -370,7 +372,7 @@ fn Parser.read_trailing_relation(self, edit cursor: Cursor) -> (Relation, Route)
     (:near, :unsaid)
   } else {
     // In evidence, the name before it may be the label's.
-    is_from_landmark = @starting_name()?.rank is some(:landmark | :either)
+    is_from_landmark = @starting_name()?.rank.may_be_landmark() == true
     try read_measure(edit ahead, is_after_landmark: is_from_landmark or @is_after_landmark())
   }
 
