@@ -53,6 +53,18 @@ pub fn Clause.is_name_of(self, site: Site) -> Bool {
   @relation == :at and @names.any(name => name.is_name_of(site))
 }
 
+pub fn stays_put(clause: Clause) -> Bool { clause.relation is :at | :inside | :near }
+
+// A distance, with any direction and route, up to where its landmark is named. `end` is the token
+// after it.
+pub data Measure { relation: Relation, route: Route, end: Size }
+
+// Two legs with a semicolon or a bracket between them can be read in two ways: whole, or as a first
+// leg that ends at that mark.
+pub data Measures { whole: Measure, first_leg: Measure? = none }
+
+pub fn Measures.parted(self) -> Measure { @first_leg else @whole }
+
 const inside_words = "on|inside|within|centre of|center of|middle of|summit of|top of"
 
 const near_words = "near to|near|nr|close to|close by|by|beside|around|off|just outside|outside of|"
@@ -64,14 +76,15 @@ const winding_ways =
 
 const middle_words = "halfway between|half way between|midway between|mid way between"
 
-// `is_after_landmark` is whether a name has come already that may not be a county or the like.
-pub fn read_clause(
-  edit cursor: Cursor,
-  gazetteer: Gazetteer,
-  is_after_landmark: Bool = false,
-) -> Clause? {
+// Reads a clause as if nothing came before it.
+pub fn read_clause(edit cursor: Cursor, gazetteer: Gazetteer) -> Clause? {
+  measures = measures_at(cursor) else return read_unmeasured(edit cursor, gazetteer)
+  read_measured(edit cursor, measures.whole, gazetteer) else read_unmeasured(edit cursor, gazetteer)
+}
+
+// Reads a clause that has no distance.
+pub fn read_unmeasured(edit cursor: Cursor, gazetteer: Gazetteer) -> Clause? {
   read_between(edit cursor, gazetteer)
-    else read_measured(edit cursor, gazetteer, is_after_landmark)
     else read_heading(edit cursor, gazetteer)
     else read_close(edit cursor, gazetteer)
 }
@@ -109,9 +122,10 @@ fn read_between(edit cursor: Cursor, gazetteer: Gazetteer) -> Clause? {
   Clause { relation: if is_midway { :midway } else { :between }, names: [first, second] }
 }
 
-fn read_measured(edit cursor: Cursor, gazetteer: Gazetteer, is_after_landmark: Bool) -> Clause? {
-  var ahead = cursor
-  (relation, route) = try read_measure(edit ahead, is_after_landmark: is_after_landmark)
+// Reads the clause that begins with this measure.
+pub fn read_measured(edit cursor: Cursor, measure: Measure, gazetteer: Gazetteer) -> Clause? {
+  (relation, route) = (measure.relation, measure.route)
+  var ahead = Cursor { ..cursor, at: measure.end }
   if not ahead.accept_any("of|from|out of") {
     if relation is :away(_) | :within(_) { return none }
 
@@ -131,40 +145,27 @@ fn read_measured(edit cursor: Cursor, gazetteer: Gazetteer, is_after_landmark: B
   Clause { relation, names: [name], route }
 }
 
-// Reads a distance, with any direction, up to where its landmark is named.
-pub fn read_measure(edit cursor: Cursor, is_after_landmark: Bool = false) -> (Relation, Route)? {
-  var ahead = cursor
+pub fn measures_at(cursor: Cursor) -> Measures? {
+  var ahead = copy cursor
   is_limit = ahead.accept_any("within|up to|less than")
   distance = try read_distance(edit ahead)
   early_route = read_inner_route(edit ahead)
   direction = if is_limit { none } else { read_direction(edit ahead) }
+  middle = ahead.at
   relation: Relation = match direction {
     none => if is_limit { :within(distance) } else { :away(distance) }
-    some(known) if is_after_landmark and is_at_firm_pause(ahead) =>
-      :offset(Leg { distance, direction: known })
     some(known) => with_second_leg(edit ahead, Leg { distance, direction: known })
   }
 
   route = early_route else read_inner_route(edit ahead) else :unsaid
-  cursor = ahead
-  (relation, route)
-}
+  whole = Measure { relation, route, end: ahead.at }
+  if relation is :square(first, _)
+      and cursor.tokens[middle].written is ";" | "(" | ")" | "[" | "]" {
+    first_leg = Measure { relation: :offset(first), route: early_route else :unsaid, end: middle }
+    return Measures { whole, first_leg }
+  }
 
-// In "Ashby, 2 mi N; 1 mi E of Newton", the first leg may be Ashby's alone.
-fn is_at_firm_pause(cursor: Cursor) -> Bool {
-  cursor.rest().first() is some(token) and token.written is ";" | "(" | ")" | "[" | "]"
-}
-
-// Moves past two offsets that a comma would make two legs, if a firm pause is between them and the
-// second begins a clause.
-pub fn read_parted_legs(edit cursor: Cursor, gazetteer: Gazetteer) -> Bool {
-  var ahead = cursor, joined = copy cursor
-  is_parted = read_measure(edit ahead, is_after_landmark: true) is some((:offset(_), _))
-    and read_measure(edit joined) is some((:square(_, _), _))
-    and ahead.accept(",")
-    and read_clause(edit ahead, gazetteer) is not none
-  if is_parted { cursor = ahead }
-  is_parted
+  Measures { whole }
 }
 
 // "2 mi N and 1 mi E" has two legs at a right angle, as on a map's grid.

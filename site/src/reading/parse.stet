@@ -3,11 +3,10 @@ import json { Json }
 import ../gazetteer { Gazetteer }
 import ../years { Years }
 import ./asides { read_aside }
-import ./clauses {
-  Clause, Name, Relation, Route, read_clause, read_measure, read_name, read_parted_legs, read_route,
-}
+import ./clauses { Clause, Measure, Name, Route, read_name, read_route, read_unmeasured, stays_put }
 import ./cursor { Cursor }
 import ./dates { clues_in, crosses_new_year, has_month, has_stray_word, is_day_of_year, years_in }
+import ./offsets { NamesBefore, Offset }
 import ./spans { Run, spans_in }
 import ./tokens { Token, tokens_of }
 
@@ -30,7 +29,7 @@ pub data Parsed {
   year_clues: List<Text> = [],
   parts: List<Part> = [],
   corrected: List<Correction> = [],
-  lone_name: Name? = none,
+  lone_name: Frozen<Name>? = none,
   is_winding: Bool = false,
 }
 
@@ -130,21 +129,13 @@ fn Parsed.record(edit self, done: [(Part, Correction)]) {
   @parts.sort_by(part => part.start)
 }
 
-// `places` counts the clauses since the last colon or trailing offset that stay put, and
-// `ends_in_name` is whether the latest clause is only a name. `lent_name` is the label's lone name,
-// while its evidence is being read. `dates` has the phrases that were read as dates.
-data Parser {
-  parsed: Parsed = Parsed {},
-  places: Size = 0,
-  ends_in_name: Bool = false,
-  lent_name: Name? = none,
-  dates: List<Run> = [],
-}
+// `dates` has the phrases that were read as dates.
+data Parser { parsed: Parsed, names: NamesBefore, dates: List<Run> = [] }
 
 fn parse_tokens(tokens: [Token], gazetteer: Gazetteer, earlier: Parsed) -> Parsed {
   var parser = Parser {
     parsed: Parsed { is_winding: earlier.is_winding },
-    lent_name: earlier.lone_name,
+    names: NamesBefore(earlier.lone_name),
   }
 
   var cursor = Cursor { tokens }, parts = List<Part>()
@@ -153,8 +144,8 @@ fn parse_tokens(tokens: [Token], gazetteer: Gazetteer, earlier: Parsed) -> Parse
   var ways_off = List<(Size, Size)>()
   while cursor.rest().first() is some(first) {
     if first.kind == :pause {
-      if first.text == ":" and not parser.could_trail(cursor, gazetteer) { parser.places = 0 }
       cursor.at += 1
+      if first.text == ":" { parser.names.pass_colon(cursor, gazetteer) }
       continue
     }
 
@@ -193,7 +184,7 @@ fn parse_tokens(tokens: [Token], gazetteer: Gazetteer, earlier: Parsed) -> Parse
     parser.parsed.years = joined(parser.parsed.years, span)
   }
 
-  Parsed { ..parser.parsed, parts, lone_name: parser.lone_name() }
+  Parsed { ..parser.parsed, parts, lone_name: parser.names.lone }
 }
 
 fn may_lead_off(first: Token, phrase: [Part]) -> Bool {
@@ -207,20 +198,19 @@ fn has_distance(clause: Clause) -> Bool {
 fn Parser.read_phrase(edit self, edit cursor: Cursor, gazetteer: Gazetteer) -> List<Part>? {
   var parts = List<Part>()
   while not cursor.is_at_phrase_end() {
-    if @is_after_name() and @is_before_division(cursor, gazetteer) {
-      parts += try @read_trailer_and_division(edit cursor, gazetteer)
-      continue
+    (start, previous) = (cursor.at, parts.last()?.role)
+    offset = @names.offset_at(cursor, gazetteer)
+    if offset?.is_sure != true and @read_item(edit cursor, previous, gazetteer) is some(role) {
+      parts.push(part_of(cursor.tokens[start..cursor.at], role))
+    } else {
+      parts += try @add_offset(try offset, edit cursor, is_run_on: previous is some(:clause(_)))
     }
-
-    start = cursor.at
-    role = try @read_item(edit cursor, parts.last()?.role, gazetteer)
-    parts.push(part_of(cursor.tokens[start..cursor.at], role))
   }
 
   parts
 }
 
-// `previous` is what came before in the same phrase.
+// Reads anything but an offset. `previous` is what came before in the same phrase.
 fn Parser.read_item(
   edit self,
   edit cursor: Cursor,
@@ -229,7 +219,7 @@ fn Parser.read_item(
 ) -> Role? {
   follows_clause = previous is some(:clause(_))
   if @read_closing_route(edit cursor) { return :route }
-  if read_clause(edit cursor, gazetteer, is_after_landmark: @is_after_landmark()) is some(clause) {
+  if read_unmeasured(edit cursor, gazetteer) is some(clause) {
     return @add(clause, is_run_on: follows_clause)
   }
 
@@ -238,8 +228,6 @@ fn Parser.read_item(
   }
 
   if previous is none and read_name(edit cursor, gazetteer) is some(name) { return @add_name(name) }
-  if @read_doubtful_legs(edit cursor, gazetteer) { return :unread }
-  if @read_trailer(edit cursor) is some(role) { return role }
   if @read_date(edit cursor, follows_clause) { return :date }
   if @read_any_route(edit cursor, gazetteer) { return :route }
   if read_aside(edit cursor, follows_clause, gazetteer) { :aside } else { none }
@@ -249,137 +237,68 @@ fn Parser.read_item(
 fn Parser.read_joined_clause(self, edit cursor: Cursor, gazetteer: Gazetteer) -> Clause? {
   var ahead = cursor
   if not ahead.accept("and") { return none }
-  clause = try read_clause(edit ahead, gazetteer, is_after_landmark: @is_after_landmark())
+  clause = try @names.read_clause(edit ahead, gazetteer)
   if stays_put(clause) { return none }
 
   cursor = ahead
   clause
 }
 
-fn stays_put(clause: Clause) -> Bool { clause.relation is :at | :inside | :near }
-
-fn Parser.is_after_name(self) -> Bool { not @parsed.clauses.is_empty() }
-
-// A county only says where the landmark is, so two legs after one are read as if they came first.
-fn Parser.is_after_landmark(self) -> Bool {
-  @parsed.clauses.any(clause => clause.names.any(name => name.rank.may_be_landmark()))
-}
-
-// After two names, nobody could say which an offset is measured from.
-fn Parser.lone_name(self) -> Name? {
-  if @places == 1 and @ends_in_name { (try @parsed.clauses.last()).names[0] } else { none }
-}
-
-// The name that an offset with no landmark of its own would be measured from.
-fn Parser.starting_name(self) -> Name? {
-  if @is_after_name() { @lone_name() } else { @lent_name }
-}
-
-fn Parser.add(edit self, take clause: Clause, is_run_on: Bool = false) -> Role {
+fn Parser.add(
+  edit self,
+  take clause: Clause,
+  is_run_on: Bool = false,
+  is_bare_name: Bool = false,
+) -> Role {
   index = @parsed.clauses.size
   if is_run_on { @parsed.run_ons.push(index) }
-  if stays_put(clause) { @places += 1 }
-  @ends_in_name = false
+  @names.pass_clause(clause, is_bare_name)
   @parsed.clauses.push(clause)
   :clause(index)
 }
 
 fn Parser.add_name(edit self, take name: Name) -> Role {
-  role = @add(Clause { relation: :at, names: [name] })
-  @ends_in_name = true
-  role
+  @add(Clause { relation: :at, names: [name] }, is_bare_name: true)
 }
 
-fn part_of(tokens: [Token], role: Role) -> Part {
-  Part { start: tokens[0].start, end: tokens[tokens.size - 1].end, role }
-}
-
-// A name that may be a county never takes a leg from the landmark after it. If the legs can't be
-// joined either, they're unread as one phrase, so that a rewording can say which was meant.
-fn Parser.read_doubtful_legs(self, edit cursor: Cursor, gazetteer: Gazetteer) -> Bool {
-  @starting_name()?.rank.may_be_division() == true and read_parted_legs(edit cursor, gazetteer)
-}
-
-// Reads the end of "Ashby, 3 mi N".
-fn Parser.read_trailer(edit self, edit cursor: Cursor) -> Role? {
-  var ahead = cursor
-  (relation, route) = try @read_trailing_relation(edit ahead)
-  role = try @trail(relation, route)
-  cursor = ahead
-  role
+// Moves past the offset, and gives the parts that it was read as.
+fn Parser.add_offset(
+  edit self,
+  take offset: Offset,
+  edit cursor: Cursor,
+  is_run_on: Bool,
+) -> List<Part>? {
+  (tokens, start, end) = (cursor.tokens, cursor.at, offset.end)
+  cursor.at = end
+  match take offset.from {
+    :name_after(clause) => [part_of(tokens[start..end], @add(clause, is_run_on: is_run_on))]
+    :name_before(measure) => [part_of(tokens[start..end], @trail(measure))]
+    :name_before_division(measure, division) => [
+      part_of(tokens[start..measure.end], @trail(measure)),
+      part_of(tokens[measure.end..end], @add_name(division)),
+    ]
+    :either_name => [part_of(tokens[start..end], :unread)]
+    :no_name => none
+  }
 }
 
 // Reckons from the lone name. Evidence does that in a clause of its own, and leaves the label's be.
-fn Parser.trail(edit self, relation: Relation, route: Route) -> Role? {
-  name = try @starting_name()
-  if not @is_after_name() { return @add(Clause { relation, names: [name], route }) }
+fn Parser.trail(edit self, measure: Measure) -> Role {
+  (relation, route) = (measure.relation, measure.route)
+  if @parsed.clauses.is_empty() {
+    name = @names.lone else panic("an offset only trails a lone name")
+    return @add(Clause { relation, names: [name], route })
+  }
 
   index = @parsed.clauses.size - 1
   @parsed.clauses[index].relation = relation
   @parsed.clauses[index].route = route
-  @places = 0
+  @names.start_over()
   :clause(index)
 }
 
-// Whether an offset runs into a county or the like with no "of", as in "3 mi N Marl Co."
-fn Parser.is_before_division(self, cursor: Cursor, gazetteer: Gazetteer) -> Bool {
-  var ahead = copy cursor, whole = copy cursor
-  read_measure(edit ahead, is_after_landmark: @is_after_landmark()) is not none
-    and read_name(edit ahead, gazetteer, may_lack_the: true)?.rank == :called_division
-    and read_clause(edit whole, gazetteer, is_after_landmark: @is_after_landmark()) is not none
-}
-
-// In "Ashby, 3 mi N Marl Co." the county only says where Ashby is. After a parish, the offset could
-// be from either.
-fn Parser.read_trailer_and_division(
-  edit self,
-  edit cursor: Cursor,
-  gazetteer: Gazetteer,
-) -> List<Part>? {
-  before = try @lone_name()
-  if before.rank == :called_division { return none }
-
-  start = cursor.at
-  (relation, route) = try read_measure(edit cursor, is_after_landmark: @is_after_landmark())
-  middle = cursor.at
-  name = try read_name(edit cursor, gazetteer)
-
-  // A parish can't be saying where a state is, so two legs between them may be the parish's.
-  if relation is :square(_, _)
-      and before.rank == :listed_division
-      and may_be_smaller(name, before) {
-    return [part_of(cursor.tokens[start..cursor.at], :unread)]
-  }
-
-  offset = part_of(cursor.tokens[start..middle], try @trail(relation, route))
-  [offset, part_of(cursor.tokens[middle..cursor.at], @add_name(name))]
-}
-
-fn may_be_smaller(name: Name, other: Name) -> Bool {
-  name.candidates.any(one => other.candidates.any(it => one.site.radius < it.site.radius))
-}
-
-// In "Ashby: 3 mi N", the name before the colon isn't a heading.
-fn Parser.could_trail(self, colon: Cursor, gazetteer: Gazetteer) -> Bool {
-  var ahead = Cursor { ..colon, at: colon.at + 1 }
-  @is_before_division(ahead, gazetteer) or @read_trailing_relation(edit ahead) is not none
-}
-
-fn Parser.read_trailing_relation(self, edit cursor: Cursor) -> (Relation, Route)? {
-  var ahead = cursor
-  is_near = ahead.accept_any("and vicinity|vicinity|environs|outskirts|area|district")
-  found: (Relation, Route) = if is_near {
-    (:near, :unsaid)
-  } else {
-    // In evidence, the name before it may be the label's.
-    is_from_landmark = @starting_name()?.rank.may_be_landmark() == true
-    try read_measure(edit ahead, is_after_landmark: is_from_landmark or @is_after_landmark())
-  }
-
-  if not ahead.is_at_phrase_end() or found.0 is :away(_) { return none }
-
-  cursor = ahead
-  found
+fn part_of(tokens: [Token], role: Role) -> Part {
+  Part { start: tokens[0].start, end: tokens[tokens.size - 1].end, role }
 }
 
 fn Parser.read_date(edit self, edit cursor: Cursor, follows_name: Bool) -> Bool {

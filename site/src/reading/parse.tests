@@ -1,4 +1,5 @@
 import ../helpers { equator_table, gazetteer_of }
+import ./clauses { Relation }
 
 const equator = gazetteer_of(equator_table)
 
@@ -285,7 +286,7 @@ const divided = gazetteer_of(
     + (divisions[..] + other_places[..4] + ["Old Mill"]).map(name => "\n{name},0,0,500").join("")
 )
 
-const offsets = [
+const offset_forms = [
   "3 mi. N.", "3 mi N", "half a mile S.S.W.", "about 2-3 km east", "2 mi N, 1 mi E",
   "3 mi by road W", "3 mi W (by air)",
 ]
@@ -295,7 +296,7 @@ fn one_of(choices: [Str], pick: u8) -> Text { choices[Int(pick) % choices.size] 
 test "an offset with no “of” never passes from the name before it to a county after it" (
   picks: (u8, u8, u8, u8),
 ) {
-  (name, offset) = (one_of(other_places, picks.0), one_of(offsets, picks.1))
+  (name, offset) = (one_of(other_places, picks.0), one_of(offset_forms, picks.1))
   (county, other) = (one_of(divisions, picks.2), one_of(divisions, picks.3))
   for pause in [", ", " ", ": ", "; ", ", 1887, "] {
     for heading in ["", "{other}: "] {
@@ -313,7 +314,7 @@ test "an offset with no “of” never passes from the name before it to a count
 }
 
 test "any other offset is measured from the name after it" (picks: (u8, u8, u8, u8)) {
-  (name, offset) = (one_of(other_places, picks.0), one_of(offsets, picks.1))
+  (name, offset) = (one_of(other_places, picks.0), one_of(offset_forms, picks.1))
   (county, other) = (one_of(divisions, picks.2), one_of(other_places, picks.3))
   for (before, after) in [
     ("{county}, ", name),
@@ -332,7 +333,7 @@ test "any other offset is measured from the name after it" (picks: (u8, u8, u8, 
 test "an offset after a name is read the same whatever follows a semicolon or a bracket" (
   picks: (u8, u8, u8),
 ) {
-  (name, offset) = (one_of(other_places, picks.0), one_of(offsets, picks.1))
+  (name, offset) = (one_of(other_places, picks.0), one_of(offset_forms, picks.1))
   next = "4 mi {one_of(["E", "W.", "south", "NE"], picks.2)} of Ashby"
   for pattern in ["@, #; %", "@ #; %", "@: #; %", "@, # (%)", "@, # [%]", "@ (#) %", "@ [#] %"] {
     wording = pattern.replace("@", name).replace("#", offset).replace("%", next)
