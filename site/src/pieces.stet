@@ -1,5 +1,5 @@
 // Cuts a label's wording into the pieces that the page marks, without losing a character.
-import ./reading/parse { Part, Role }
+import ./reading/phrases { Part, Role }
 
 // A piece has no role if it's only the space or punctuation between two parts.
 pub data Piece { text: Text, role: Role? }

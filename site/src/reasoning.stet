@@ -6,7 +6,7 @@ import ./georeference { Finding }
 import ./landmarks { Site }
 import ./layout { Layout, Region, may_own, reckoned_from, widest_reach }
 import ./reading/clauses { Clause }
-import ./reading/parse { Role }
+import ./reading/phrases { Role }
 import ./reading/spans { years_of }
 import ./settle { Question }
 import ./specimens { Specimen }

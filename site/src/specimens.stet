@@ -3,7 +3,7 @@
 import json { Json }
 import ./atlas { PlaceCell }
 import ./gazetteer { Gazetteer }
-import ./reading/parse { Correction, Parsed, parse }
+import ./reading/parse { Correction, Parsed, full_text_of, parse_with_evidence }
 
 // `added` is a further clause from the curator, such as one from the collector's notebook. `table`
 // is which of the collection's tables has the headings for its cells.
@@ -53,10 +53,8 @@ pub fn Specimen.title(self) -> Text {
   if @number.is_blank() { "Label {@id}" } else { @number }
 }
 
-// The wording, and then any added clause. The positions in a reading are in this text.
-pub fn Specimen.full_text(self) -> Text { "{@wording}\n{@added}" }
+pub fn Specimen.full_text(self) -> Text { full_text_of(@wording, @added) }
 
 pub fn Specimen.reading(self, gazetteer: Gazetteer) -> Parsed {
-  own = parse(@wording, @corrections, gazetteer)
-  own.with_evidence(@full_text(), @wording.size + 1, @corrections, gazetteer)
+  parse_with_evidence(@wording, @added, @corrections, gazetteer)
 }

@@ -1,5 +1,6 @@
 import ../helpers { equator_table, gazetteer_of }
-import ./clauses { Relation }
+import ./clauses { Route }
+import ./phrases { Role }
 
 const equator = gazetteer_of(equator_table)
 
@@ -511,9 +512,8 @@ test "two legs after a county are joined once their landmark is reworded" {
 
 test "two legs in evidence go with the label's name as they would on the label" (pick: u8) {
   name = each(counties[..] + doubtful_names[..] + landmarks[..])
-  label = parse(name, [], with_kinds)
   for (legs, _) in legs_of(pick, "") {
-    read = label.with_evidence("{name}\n{legs}", name.size + 1, [], with_kinds)
+    read = parse_with_evidence(name, legs, [], with_kinds)
     is_joined = read.clauses.last() is some(Clause { relation: :square(_, _), .. })
     expect (legs, is_joined) == (legs, counties.has(name))
     expect read.parts.any(part => part.role == :unread) != is_joined
