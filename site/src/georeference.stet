@@ -10,9 +10,9 @@ import ./geometry/vector { Vector }
 import ./landmarks { Site }
 import ./layout { first_owned, lay_out }
 import ./reading/clauses { Clause, Name }
-import ./reading/dates { clues_in }
+import ./reading/dates/short_years { clues_in }
+import ./reading/dates/span { years_of }
 import ./reading/parse { Parsed, parse }
-import ./reading/spans { years_of }
 import ./reading/tokens { tokens_of }
 import ./settle { Exclusion, Question, Verdict, settle }
 import ./specimens { Specimen }

@@ -7,7 +7,7 @@ import ./landmarks { Site }
 import ./layout { Layout, Region, may_own, reckoned_from, widest_reach }
 import ./reading/clauses { Clause }
 import ./reading/phrases { Role }
-import ./reading/spans { years_of }
+import ./reading/dates/span { years_of }
 import ./settle { Question }
 import ./specimens { Specimen }
 import ./vagueness { size_of }

@@ -34,16 +34,16 @@ const placing_words = Set.of(
 // A height under this many feet or metres could as well be a distance, as "3 m." often is.
 const least_bare_height = 50.0
 
-pub fn read_aside(edit cursor: Cursor, follows_name: Bool, gazetteer: Gazetteer) -> Bool {
+pub fn read_aside(edit cursor: Cursor, follows_clause: Bool, gazetteer: Gazetteer) -> Bool {
   read_height(edit cursor)
     or read_collector(edit cursor, gazetteer)
-    or read_habitat(edit cursor, follows_name)
+    or read_habitat(edit cursor, follows_clause)
 }
 
-// Straight after a name it takes a word like "in", since Ashby Woods isn't Ashby.
-fn read_habitat(edit cursor: Cursor, follows_name: Bool) -> Bool {
+// Straight after a clause it takes a word like "in", since Ashby Woods isn't Ashby.
+fn read_habitat(edit cursor: Cursor, follows_clause: Bool) -> Bool {
   var ahead = cursor
-  if not ahead.accept_any(habitat_openers) and follows_name { return false }
+  if not ahead.accept_any(habitat_openers) and follows_clause { return false }
   ahead.accept_any("a|an|the")
   if not habitat_words.has(ahead.word()) { return false }
 

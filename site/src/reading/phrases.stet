@@ -4,9 +4,12 @@ import ../years { Years }
 import ./asides { read_aside }
 import ./clauses { Clause, Measure, Name, Route, read_name, read_route, read_unmeasured, stays_put }
 import ./cursor { Cursor }
-import ./dates { clues_in, crosses_new_year, has_month, has_stray_word, is_day_of_year, years_in }
+import ./dates/days { crosses_new_year }
+import ./dates/in_wording { Run, has_stray_word, is_day_of_year, spans_in }
+import ./dates/short_years { clues_in }
+import ./dates/span { years_in }
+import ./dates/vocabulary { has_month }
 import ./offsets { NamesBefore, Offset }
-import ./spans { Run, spans_in }
 import ./tokens { Token }
 
 pub type Role = clause(Size) | date | route | aside | unread
@@ -177,9 +180,9 @@ fn part_of(tokens: [Token], role: Role) -> Part {
   Part { start: tokens[0].start, end: tokens[tokens.size - 1].end, role }
 }
 
-fn Parser.read_date(edit self, edit cursor: Cursor, follows_name: Bool) -> Bool {
+fn Parser.read_date(edit self, edit cursor: Cursor, follows_clause: Bool) -> Bool {
   phrase = cursor.phrase()
-  if has_stray_word(phrase, follows_name) { return false }
+  if has_stray_word(phrase, follows_clause) { return false }
   if years_in(phrase) is none
       and is_day_of_year(phrase)
       and not crosses_new_year(cursor.two_phrases()) {
@@ -196,7 +199,7 @@ fn Parser.read_date(edit self, edit cursor: Cursor, follows_name: Bool) -> Bool 
   }
 
   years = years_in(tokens) else return false
-  if has_stray_word(tokens, follows_name) { return false }
+  if has_stray_word(tokens, follows_clause) { return false }
   @years = joined(@years, years)
   @pass_date(edit cursor, tokens.size)
   true

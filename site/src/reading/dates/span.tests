@@ -1,5 +1,4 @@
-import ./spans { years_of }
-import ./tokens { tokens_of }
+import ./in_wording { has_stray_word }
 
 fn read(date: Str) -> Text { years_of(date)?.in_words() else "no year" }
 

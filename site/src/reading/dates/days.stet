@@ -1,4 +1,6 @@
 // What the days and months of a date show: that it has a word too many, or isn't all in one year.
+import ../tokens { Token }
+import ./vocabulary { any_month_of, has_dash, has_year, numbers_in, season_start, value_of }
 
 // A month is one that's named, or a season's first. A link, such as a dash or "to", may stand
 // between the two ends of a span. So may a stroke, which a comma counts as, but that's rarer.
@@ -11,11 +13,29 @@ table Field.letter(self) -> Str {
   :link or :stroke => "-"
 }
 
-pub fn values_in(fields: [Field]) -> List<Field> { fields.filter(it => it is not :link | :stroke) }
+pub fn fields_of(tokens: [Token]) -> List<Field> {
+  var fields = List<Field>()
+  for token in tokens {
+    word = token.text
+    if word is "to" | "or" or has_dash(token.before + token.written) {
+      fields.push(:link)
+    } else if word == "," {
+      fields.push(:stroke)
+    }
 
-pub fn value_of(digits: Str) -> Int {
-  digits.parse_digits(10) else panic("they were read as a number")
+    if any_month_of(word) is some(index) { fields.push(:month(index + 1)) }
+
+    if season_start(word) is some(month) { fields.push(:month(month)) }
+    for i, run in word.split_in(ascii_set("/,")) {
+      if i > 0 and token.kind == :number { fields.push(:stroke) }
+      fields += numbers_in(run).map(it => if has_year(it) { Field.year } else { :number(it) })
+    }
+  }
+
+  fields
 }
+
+pub fn values_in(fields: [Field]) -> List<Field> { fields.filter(it => it is not :link | :stroke) }
 
 // A date has one day and one month, so the X of "X 12.vi.1921" is something else. With no full
 // year, a third number may be a short one.
@@ -32,6 +52,12 @@ pub fn has_too_many(fields: [Field]) -> Bool {
     years = end.count("y")
     end.count("m") > max(years, 1) or end.size > 3 * max(years, 1)
   })
+}
+
+// Whether the months go backward, as in "28 Dec - 3 Jan", so that they aren't all in one year.
+pub fn crosses_new_year(tokens: [Token]) -> Bool {
+  numbers = tokens.filter_map(token => any_month_of(token.text))
+  numbers != numbers.sorted()
 }
 
 // Whether the days of a date with one year may go backward over New Year, as in "28.12.-3.1.1903".
