@@ -10,13 +10,10 @@ import ./geometry/vector { Vector }
 import ./landmarks { Site }
 import ./layout { first_owned, lay_out }
 import ./reading/clauses { Clause, Name }
-import ./reading/dates/short_years { clues_in }
-import ./reading/dates/span { years_of }
+import ./reading/dates/collected { years_to_go_by }
 import ./reading/parse { Parsed, parse }
-import ./reading/tokens { tokens_of }
 import ./settle { Exclusion, Question, Verdict, settle }
 import ./specimens { Specimen }
-import ./years { Year, Years }
 
 // A reported center is within a step of its circle's center on the sheet. That, and the steps of
 // the area, lose less than this many metres.
@@ -87,7 +84,7 @@ pub fn examine(
     }
   }
 
-  claim result.question.collected == years_to_go_by(specimen.date, reading)
+  claim result.question.collected == years_to_go_by(specimen.date, reading.dated)
   claim result.question.assumed == assumed and result.decimals == decimals
 
   claim (result.verdict is none)
@@ -104,7 +101,8 @@ pub fn examine(
 
   if stand_in is some(at) { parsed.clauses = [clause_for(lookups[at])] }
 
-  question = Question(parsed, years_to_go_by(specimen.date, parsed), assumed, lookups: lookups)
+  question =
+    Question(parsed, years_to_go_by(specimen.date, parsed.dated), assumed, lookups: lookups)
   if has_unread(parsed) or parsed.clauses.is_empty() {
     return Finding { question, verdict: none, decimals }
   }
@@ -175,42 +173,6 @@ spec fn has_none_below(best: (Size, F64)?, places: [Candidate]) -> Bool {
 fn clause_for(lookup: Lookup) -> Clause {
   name = Name { start: 0, end: 0, is_proper: true, is_the_kind: false, candidates: lookup.matches }
   Clause { relation: :at, names: [name] }
-}
-
-// A date that can't be read in full, such as "1890?" or "May 87", may still disagree with one that
-// can. Then neither rules anything out.
-fn years_to_go_by(date: Str, parsed: Parsed) -> Years {
-  spec given = collecting_years(years_of(date), parsed.years)
-  spec is_agreed = every digits in clues_in(tokens_of(date)) + parsed.year_clues {
-    given.has_one_ending(digits)
-  }
-
-  claim result == if is_agreed { given } else { Years {} }
-
-  years = collecting_years(years_of(date), parsed.years)
-  clues = clues_in(tokens_of(date)) + parsed.year_clues
-  if clues.all(digits => years.has_one_ending(digits)) { years } else { Years {} }
-}
-
-// If the date column and the wording disagree, either may be right.
-fn collecting_years(in_column: Years?, in_wording: Years?) -> Years {
-  // No year that either gives is lost, and with no date it may be any year.
-  claim every year: Year {
-    if in_column?.has(year) == true
-        or in_wording?.has(year) == true
-        or (in_column is none and in_wording is none) {
-      result.has(year)
-    }
-  }
-
-  // Nor is a year added, but for those between the two.
-  claim if in_column is not none or in_wording is not none {
-    (result.first == in_column?.first or result.first == in_wording?.first)
-      and (result.last == in_column?.last or result.last == in_wording?.last)
-  }
-
-  first = in_column else in_wording else return Years {}
-  first.joined_with(in_wording else first)
 }
 
 fn has_unread(parsed: Parsed) -> Bool { parsed.parts.any(part => part.role == :unread) }

@@ -444,7 +444,7 @@ fn expect_allowed(years: [Int], date: Str) {
   ]
   for (wording, column) in places {
     parsed = parse("the mill, {wording}", [], equator)
-    collected = years_to_go_by(column, parsed)
+    collected = years_to_go_by(column, parsed.dated)
     lost = if has_unread(parsed) { [] } else { years.filter(year => not collected.has(year)) }
     expect lost.map(year => "{year} from “{wording}”, dated “{column}”") == []
   }

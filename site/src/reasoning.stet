@@ -49,7 +49,7 @@ fn curator_step(specimen: Specimen, finding: Finding) -> Step {
 fn date_step(specimen: Specimen, question: Question) -> Step {
   sentence = if question.collected != Years {} {
     "Collected: {question.collected.in_words()}."
-  } else if question.parsed.years is not none or years_of(specimen.date) is not none {
+  } else if question.parsed.dated.years is not none or years_of(specimen.date) is not none {
     "Its dates disagree, so a name may be from any time."
   } else if specimen.date.is_blank() {
     "There's no year, so a name may be from any time."

@@ -5,7 +5,7 @@ const equator = gazetteer_of(equator_table)
 
 fn verdict(wording: Str, assumed: Assumptions = Assumptions {}) -> Text {
   parsed = parse(wording, [], equator)
-  in_words(settle(Question(parsed, parsed.years else Years {}, assumed)))
+  in_words(settle(Question(parsed, parsed.dated.years else Years {}, assumed)))
 }
 
 fn in_words(found: Verdict) -> Text {

@@ -26,6 +26,12 @@ pub fn Years.joined_with(self, other: Years) -> Years {
   Years { first: min(@first, other.first), last: max(@last, other.last) }
 }
 
+// The years of two dates and all between them. A date that's missing adds none.
+pub fn joined(one: Years?, other: Years?) -> Years? {
+  first = try (one else other)
+  first.joined_with(other else first)
+}
+
 pub fn Years.lasting_longer(self, extra: Size) -> Years {
   Years { ..self, last: min(@last + extra, doomsday) }
 }

@@ -1,10 +1,10 @@
 // Reads a whole label: its wording, with any rewordings, and then its evidence.
 import json { Json }
 import ../gazetteer { Gazetteer }
-import ../years { Years }
 import ./clauses { Clause, Name, Relation }
+import ./dates/collected { Dated }
 import ./offsets { NamesBefore }
-import ./phrases { Parser, Part, joined }
+import ./phrases { Parser, Part }
 import ./tokens { Token, tokens_of }
 import ./ways { by_winding_ways, with_ways_off_unread }
 
@@ -12,12 +12,11 @@ import ./ways { by_winding_ways, with_ways_off_unread }
 pub data Correction is Json { phrase: Text, meaning: Text }
 
 // `run_ons` has the clauses that follow another with no pause, as the second does in "1 mi E of the
-// mill 2 mi N of Ashby". `year_clues` has what's known of the years of dates like "May 87".
+// mill 2 mi N of Ashby".
 pub data Parsed {
   clauses: List<Clause> = [],
   run_ons: List<Size> = [],
-  years: Years? = none,
-  year_clues: List<Text> = [],
+  dated: Dated = Dated {},
   parts: List<Part> = [],
   corrected: List<Correction> = [],
 }
@@ -55,11 +54,12 @@ pub fn parse_with_evidence(
 }
 
 fn Parsed.followed_by(self, added: Parsed) -> Parsed {
+  var dated = @dated
+  dated.add(added.dated)
   Parsed {
     clauses: @clauses + added.clauses,
     run_ons: @run_ons + added.run_ons.map(index => index + @clauses.size),
-    years: joined(@years, added.years),
-    year_clues: @year_clues + added.year_clues,
+    dated,
     parts: @parts + added.parts.map(part => match part.role {
       :clause(index) => Part { ..part, role: :clause(index + @clauses.size) }
       else => part
@@ -138,8 +138,7 @@ fn parse_tokens(tokens: [Token], gazetteer: Gazetteer, earlier: Ending) -> (Pars
 
   parsed = Parsed {
     parts: with_ways_off_unread(phrases, parser.clauses, earlier.relation),
-    years: parser.whole_years(tokens),
-    year_clues: parser.year_clues,
+    dated: parser.dates.read_whole(tokens),
     run_ons: parser.run_ons,
     clauses: if parser.is_winding {
       by_winding_ways(take parser.clauses)

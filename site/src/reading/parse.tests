@@ -1,4 +1,5 @@
 import ../helpers { equator_table, gazetteer_of }
+import ../years { Years }
 import ./clauses { Route }
 import ./phrases { Role }
 
@@ -63,7 +64,7 @@ test "a route applies to the distance, wherever it's written" {
 
 test "two dates on a label give all the years between them" {
   wording = each("Ashby, 1887; May 1892", "Ashby, 1892; May 3, 1887")
-  expect parse(wording, [], equator).years == Years { first: 1887, last: 1892 }
+  expect parse(wording, [], equator).dated.years == Years { first: 1887, last: 1892 }
 }
 
 test "words that might move the place are never passed over" {
@@ -562,6 +563,6 @@ test "a word that could end a name isn't lost to a year, unless a pause gives it
 
 test "a dash beside a reworded date still leaves it open" {
   corrections = [Correction { phrase: "l860", meaning: "1860" }]
-  expect parse("Ashby, l860-", corrections, equator).years == Years { first: 1860 }
-  expect parse("Ashby, -l860", corrections, equator).years == Years { last: 1860 }
+  expect parse("Ashby, l860-", corrections, equator).dated.years == Years { first: 1860 }
+  expect parse("Ashby, -l860", corrections, equator).dated.years == Years { last: 1860 }
 }

@@ -1,14 +1,9 @@
 // Reads a label's tokens a phrase at a time. A phrase is understood in full, or else left unread.
 import ../gazetteer { Gazetteer }
-import ../years { Years }
 import ./asides { read_aside }
 import ./clauses { Clause, Measure, Name, Route, read_name, read_route, read_unmeasured, stays_put }
 import ./cursor { Cursor }
-import ./dates/days { crosses_new_year }
-import ./dates/in_wording { Run, has_stray_word, is_day_of_year, spans_in }
-import ./dates/short_years { clues_in }
-import ./dates/span { years_in }
-import ./dates/vocabulary { has_month }
+import ./dates/in_wording { DatePhrases }
 import ./offsets { NamesBefore, Offset }
 import ./tokens { Token }
 
@@ -20,16 +15,13 @@ pub data Part { start: Size, end: Size, role: Role }
 // The words between two pauses, as they were read, and how many clauses came before them.
 pub data Phrase { first_word: Text, parts: List<Part>, clauses_before: Size }
 
-// What the phrases so far have said. `is_winding` is whether one mentions a road or the like, and
-// `dates` has those that were read as dates.
+// What the phrases so far have said. `is_winding` is whether one mentions a road or the like.
 pub data Parser {
   names: NamesBefore,
   is_winding: Bool,
   clauses: List<Clause> = [],
   run_ons: List<Size> = [],
-  years: Years? = none,
-  year_clues: List<Text> = [],
-  dates: List<Run> = [],
+  dates: DatePhrases = DatePhrases(),
 }
 
 pub fn Parser.read_phrases(edit self, tokens: [Token], gazetteer: Gazetteer) -> List<Phrase> {
@@ -60,18 +52,6 @@ fn Parser.read_or_pass_phrase(edit self, edit cursor: Cursor, gazetteer: Gazette
   unread = cursor.phrase()
   cursor.at += unread.size
   [part_of(unread, :unread)]
-}
-
-// The years of its dates, once those that run over several phrases are read whole.
-pub fn Parser.whole_years(self, tokens: [Token]) -> Years? {
-  var all = @years
-  for span in spans_in(tokens, @dates) { all = joined(all, span) }
-  all
-}
-
-pub fn joined(one: Years?, other: Years?) -> Years? {
-  first = try (one else other)
-  first.joined_with(other else first)
 }
 
 fn Parser.read_phrase(edit self, edit cursor: Cursor, gazetteer: Gazetteer) -> List<Part>? {
@@ -107,7 +87,7 @@ fn Parser.read_item(
   }
 
   if previous is none and read_name(edit cursor, gazetteer) is some(name) { return @add_name(name) }
-  if @read_date(edit cursor, follows_clause) { return :date }
+  if @dates.read(edit cursor, follows_clause) { return :date }
   if @read_any_route(edit cursor, gazetteer) { return :route }
   if read_aside(edit cursor, follows_clause, gazetteer) { :aside } else { none }
 }
@@ -178,36 +158,6 @@ fn Parser.trail(edit self, measure: Measure) -> Role {
 
 fn part_of(tokens: [Token], role: Role) -> Part {
   Part { start: tokens[0].start, end: tokens[tokens.size - 1].end, role }
-}
-
-fn Parser.read_date(edit self, edit cursor: Cursor, follows_clause: Bool) -> Bool {
-  phrase = cursor.phrase()
-  if has_stray_word(phrase, follows_clause) { return false }
-  if years_in(phrase) is none
-      and is_day_of_year(phrase)
-      and not crosses_new_year(cursor.two_phrases()) {
-    @year_clues += clues_in(phrase)
-    @pass_date(edit cursor, phrase.size)
-    return true
-  }
-
-  // The year of "before June 12, 1887" is in the next phrase.
-  tokens = if has_month(phrase) and years_in(phrase) is none {
-    cursor.two_phrases()
-  } else {
-    phrase
-  }
-
-  years = years_in(tokens) else return false
-  if has_stray_word(tokens, follows_clause) { return false }
-  @years = joined(@years, years)
-  @pass_date(edit cursor, tokens.size)
-  true
-}
-
-fn Parser.pass_date(edit self, edit cursor: Cursor, size: Size) {
-  @dates.push(Run { start: cursor.at, end: cursor.at + size })
-  cursor.at += size
 }
 
 // At the end of a phrase, "on the river" says how a distance was measured, and names no river.

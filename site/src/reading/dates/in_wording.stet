@@ -1,17 +1,64 @@
 // Finds the dates among a label's phrases, and takes no word of the locality with them.
-import ../../years { Years }
+import ../../years { Years, joined }
+import ../cursor { Cursor }
 import ../tokens { Token }
-import ./days { fields_of, has_too_many }
-import ./span { span_in }
+import ./collected { Dated }
+import ./days { crosses_new_year, fields_of, has_too_many }
+import ./short_years { clues_in }
+import ./span { span_in, years_in }
 import ./vocabulary { has_full_year, has_month, is_month, is_part_of_date, is_rough, numbers_in }
 
 // A stretch of a list of tokens.
-pub data Run { start: Size, end: Size }
+data Run { start: Size, end: Size }
 
-// What each date on a label allows, given its phrases that were read as dates. One that can't be
-// read as a whole allows any year.
-pub fn spans_in(tokens: [Token], phrases: [Run]) -> List<Years> {
-  // Going backward gives "June 12" to the year after it, if there is one.
+// The phrases that have been read as dates, and what they say, each by itself.
+pub type DatePhrases { runs: List<Run> = [], dated: Dated = Dated {} }
+
+pub fn DatePhrases.new() -> DatePhrases { DatePhrases {} }
+
+// Moves past the rest of the phrase, if that's a date.
+pub fn DatePhrases.read(edit self, edit cursor: Cursor, follows_clause: Bool) -> Bool {
+  phrase = cursor.phrase()
+  if has_stray_word(phrase, follows_clause) { return false }
+  if years_in(phrase) is some(years) {
+    @pass(edit cursor, phrase.size, Dated { years })
+    return true
+  }
+
+  longer = cursor.two_phrases()
+  if is_day_of_year(phrase) and not crosses_new_year(longer) {
+    @pass(edit cursor, phrase.size, Dated { clues: clues_in(phrase) })
+    return true
+  }
+
+  // The year of "before June 12, 1887" is in the next phrase.
+  if not has_month(phrase) { return false }
+  years = years_in(longer) else return false
+  if has_stray_word(longer, follows_clause) { return false }
+  @pass(edit cursor, longer.size, Dated { years })
+  true
+}
+
+fn DatePhrases.pass(edit self, edit cursor: Cursor, size: Size, found: Dated) {
+  @runs.push(Run { start: cursor.at, end: cursor.at + size })
+  @dated.add(found)
+  cursor.at += size
+}
+
+// What the dates say once each is read whole, with the dashes round it. "Dec 1867 - Jan" is one
+// date, though it's two phrases. One that can't be read whole allows any year.
+pub fn DatePhrases.read_whole(self, tokens: [Token]) -> Dated {
+  var years = @dated.years
+  for date in whole_dates(tokens, @runs) {
+    if not has_full_year(tokens[date.start..date.end]) { continue }
+    years = joined(years, span_in(tokens, date.start, date.end) else Years {})
+  }
+
+  Dated { years, clues: @dated.clues }
+}
+
+// Going backward gives "June 12" to the year after it, if there is one.
+fn whole_dates(tokens: [Token], phrases: [Run]) -> List<Run> {
   var dates = List<Run>()
   for phrase in reverse phrases {
     if edit dates.last() is some(next) and are_one_date(tokens, phrase, next) {
@@ -22,8 +69,6 @@ pub fn spans_in(tokens: [Token], phrases: [Run]) -> List<Years> {
   }
 
   dates
-    .filter(date => has_full_year(tokens[date.start..date.end]))
-    .map(date => span_in(tokens, date.start, date.end) else Years {})
 }
 
 // A phrase that ends in a year, and another with a year, are two dates. All the years between
@@ -36,7 +81,7 @@ fn are_one_date(tokens: [Token], one: Run, next: Run) -> Bool {
 
 // Whether the tokens are a date with no century, as the start of "June 12, 1887" is. That of
 // "before June 12, 1887" isn't, since passing it over would change what the year means.
-pub fn is_day_of_year(tokens: [Token]) -> Bool {
+fn is_day_of_year(tokens: [Token]) -> Bool {
   tokens.all(is_part_of_date)
     and has_month(tokens)
     and not tokens.any(token => token.text is "before" | "after" | "s" or is_rough(token.text))
