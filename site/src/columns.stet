@@ -1,6 +1,7 @@
 // What each column of a curator's table is for.
 import json { Json }
-import ./sheets { Sheet, is_one_of }
+import ./headings { is_one_of }
+import ./sheets { Sheet }
 
 pub const wording_headings = "verbatimlocality|locality|description|label|wording"
 

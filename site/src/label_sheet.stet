@@ -3,9 +3,10 @@ import csv
 import unicode
 import ./atlas { PlaceCell }
 import ./columns { Columns, Role, wording_headings }
-import ./sheets {
-  Origin, Problem, Row, Sheet, has_comma_columns, has_heading, is_one_of, read_sheet, sheet_of,
-}
+import ./headings { is_one_of }
+import ./rows { Problem, Row }
+import ./separators { has_comma_columns }
+import ./sheets { Origin, Sheet, has_heading, read_sheet, sheet_of }
 import ./specimens { Label }
 
 // This goes above the cells of a CSV file that has one column, and no heading that's known.

@@ -1,7 +1,8 @@
 // Reads and writes a table of landmarks.
 import csv
 import ./landmarks { Entry }
-import ./sheets { Origin, Problem, Row, Sheet, read_sheet }
+import ./rows { Problem, Row }
+import ./sheets { Origin, Sheet, read_sheet }
 
 const name_headings = "name|landmark|place|placename"
 const latitude_headings = "latitude|lat|decimallatitude"

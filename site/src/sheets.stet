@@ -1,15 +1,11 @@
 // Reads a pasted or opened table, without changing a character of any cell.
 import csv
-import text_search
-
-// `line` is where the row starts in the text, counting from 1.
-pub data Row { line: Int, cells: List<Text> }
+import ./headings { heading_key }
+import ./rows { Problem, Row, copied_rows, csv_rows, first_line_of, first_row, is_blank, line_ends }
+import ./separators { separator_for }
 
 // `keys` has the headings as they're compared.
 pub data Sheet { headings: List<Text>, keys: List<Text>, rows: List<Row> }
-
-// Says what's wrong with some pasted text, in a sentence.
-pub data Problem { message: Text }
 
 // Where a text came from, which says what its quotes mean. A .csv file that has been edited in the
 // text box counts as another file, since ditto marks may have been added to it.
@@ -34,29 +30,23 @@ pub fn read_sheet(
 ) -> Sheet? {
   body = text.trim_prefix("\u{feff}")
   first_line = try first_line_of(body)
-  separator: csv.Separator = if origin == :csv_file and has_comma_columns(body, needed) {
-    ','
-  } else {
-    separator_of(body, first_line, needed)
-      else if is_declared { likeliest_separator(body, first_line) } else { return none }
-  }
+  separator =
+    try separator_for(body, needed, is_csv_file: origin == :csv_file, is_declared: is_declared)
 
   // A spreadsheet that copies cells leaves most quotes bare, unlike one that saves a file.
   is_saved = origin != :pasted and first_line.has('"')
   is_one_column = not first_line.has(separator) and first_row(body, separator).size <= 1
   is_copied = (separator == '\t' or is_one_column) and not is_saved
-  rows = if is_copied { copied_rows(body) } else { csv_rows(body, separator) }
+  all = if is_copied { copied_rows(body) } else { csv_rows(body, separator) }
   if is_copied or origin != :csv_file {
-    refuse_dittos(rows, if is_copied { '\t' } else { separator })
+    refuse_dittos(all, if is_copied { '\t' } else { separator })
   }
 
-  sheet_of(rows.filter(row => not is_blank(row.cells)))
+  sheet_of(all.filter(row => not is_blank(row.cells)))
 }
 
-// Whether commas cut the first row into several headings, and one of those is needed.
-pub fn has_comma_columns(text: Str, needed: Str) -> Bool {
-  headings = first_row(text, ',')
-  headings.size > 1 and headings.any(heading => is_one_of(heading, needed))
+pub fn has_heading(text: Str, needed: Str) -> Bool {
+  separator_for(text.trim_prefix("\u{feff}"), needed) is not none
 }
 
 // The headings are cut up just as the other rows are, so that each cell is under its own.
@@ -71,86 +61,6 @@ pub fn sheet_of(rows: [Row]) -> Sheet? {
   }
 
   Sheet { headings, keys: headings.map(heading => heading_key(heading)), rows: rows[1..] }
-}
-
-pub fn has_heading(text: Str, needed: Str) -> Bool {
-  body = text.trim_prefix("\u{feff}")
-  first_line_of(body) is some(line) and separator_of(body, line, needed) is not none
-}
-
-fn first_line_of(body: Str) -> Str? {
-  body.split_in(line_ends).first_where(line => not line.is_blank())
-}
-
-fn is_blank(cells: [Text]) -> Bool { cells.all(cell => cell.is_blank()) }
-
-const any_separator = ascii_set(",;|\t")
-
-// Finds a separator that gives one of the needed headings. The guess may be wrong, since a heading
-// can hold a line break or any separator. If two give one, the rows below say which it is.
-fn separator_of(body: Str, first_line: Str, needed: Str) -> csv.Separator? {
-  guess = csv.guess_separator(first_line)
-  separators: List<csv.Separator> = [guess, '\t', ',', ';']
-  readings = separators.filter_map(separator => {
-    found = first_row(body, separator).filter(cell => is_one_of(cell, needed))
-    if found.is_empty() { return none }
-    (separator, found.any(cell => cell.bytes.find_in(any_separator) is none))
-  })
-
-  // Cut at its bars, "locality,||" has the heading too, but with the real separator left in it.
-  clean = readings.filter(it => it.1).map(it => it.0)
-  if (best_fitting(body, clean) else readings.first()?.0) is some(best) { return best }
-
-  if first_line.split(guess).list().any(cell => is_one_of(cell, needed)) { guess } else { none }
-}
-
-// With no heading to go by, a tab comes first, since copied cells have no quotes round a comma.
-fn likeliest_separator(body: Str, first_line: Str) -> csv.Separator {
-  if first_row(body, '\t').size > 1 { return '\t' }
-  separators: List<csv.Separator> = [csv.guess_separator(first_line), ',', ';']
-  best_fitting(body, separators) else panic("there are some to choose from")
-}
-
-// This many rows are enough to tell separators apart.
-const rows_sampled = 20
-
-// The first of the separators that cuts the most rows up, into no more cells than the first has.
-fn best_fitting(body: Str, separators: [csv.Separator]) -> csv.Separator? {
-  separators.min_by(separator => {
-    var reader = csv.reader(body, separator), sizes = List<Size>()
-    while sizes.size < rows_sampled and (reader.next() catch _ { false }) {
-      if not is_blank(reader.row) { sizes.push(reader.row.size) }
-    }
-
-    -sizes.count(size => 1 < size <= sizes[0])
-  })
-}
-
-// A heading may have a bare quote, even beside one that's in quotes.
-fn first_row(text: Str, separator: csv.Separator) -> List<Text> {
-  strict = first_csv_row(text, separator)
-  if not strict.is_empty() { return strict }
-  if separator != '\t' { return first_csv_row(repaired(text, separator), separator) }
-  copied_rows(text).first_where(row => not is_blank(row.cells))?.cells else []
-}
-
-// This is empty if the row isn't strict CSV.
-fn first_csv_row(text: Str, separator: csv.Separator) -> List<Text> {
-  var reader = csv.reader(text, separator)
-  while (reader.next() catch _ { false }) {
-    if not is_blank(reader.row) { return reader.row }
-  }
-
-  []
-}
-
-pub fn is_one_of(heading: Str, choices: Str) -> Bool {
-  choices.split('|').list().has(heading_key(heading))
-}
-
-// Headings are compared by their letters and digits, so "Radius (m)" is "radiusm".
-fn heading_key(heading: Str) -> Text {
-  text_search.fold(heading).split_in(ascii_set_where(c => c is not 'a'..='z' | '0'..='9')).join("")
 }
 
 // The row's cell under the first of these headings that the sheet has. It's empty if there's none.
@@ -172,38 +82,6 @@ pub fn Sheet.unused(self, fields: [Str]) -> List<Text> {
   taken = fields.filter_map(choices => @column(choices))
   left = List.filled_by(@headings.size, i => i).filter(i => not taken.has(i))
   left.map(i => @keys[i]).filter(heading => not heading.is_empty())
-}
-
-fn repaired(text: Str, separator: csv.Separator) -> Text {
-  csv.repair(text, separator, csv.Leniency { quotes: :allow_bare })
-}
-
-fn csv_rows(text: Str, separator: csv.Separator) -> List<Row> {
-  strict = repaired(text, separator)
-  var reader = csv.reader(strict, separator), rows = List<Row>()
-  while (reader.next() catch error {
-    fail Problem { message: "That table can't be read: {error}." }
-  }) {
-    rows.push(Row { line: reader.line, cells: reader.row })
-  }
-
-  rows
-}
-
-fn copied_rows(text: Str) -> List<Row> {
-  var rows: List<Row> = [Row { line: 1, cells: [] }], rest = text, line = 1
-  loop {
-    (cell, after) = quoted_cell(rest) else plain_cell(rest)
-    rows[rows.size - 1].cells.push(cell)
-    line += cell.count("\n")
-    if after.is_empty() { return rows }
-
-    rest = after.strip_prefix("\r\n") else after[1..]
-    if not after.starts_with("\t") {
-      line += 1
-      rows.push(Row { line, cells: [] })
-    }
-  }
 }
 
 // Two ditto marks look just like quotes round one cell that holds all between them.
@@ -246,28 +124,3 @@ fn could_be_several(cells: [Text], at: Size, separator: csv.Separator, width: Si
 }
 
 fn has_line_break(cell: Text) -> Bool { cell.bytes.find_in(line_ends) is not none }
-
-const line_ends = ascii_set("\r\n")
-const cell_ends = ascii_set("\t\r\n")
-
-fn plain_cell(text: Str) -> (Text, Str) {
-  size = text.bytes.find_in(cell_ends) else text.size
-  (text[..size], text[size..])
-}
-
-// Quotes round a copied cell are the spreadsheet's only if the cell needed them. Otherwise they're
-// the label's own, as in "The Gap".
-fn quoted_cell(text: Str) -> (Text, Str)? {
-  var rest = try text.strip_prefix("\""), cell = ""
-  loop {
-    (inside, some(after)) = rest.cut('"') else return none
-    cell.add(inside)
-    rest = after.strip_prefix("\"") else {
-      needs_quotes = cell.has('"') or cell.bytes.find_in(cell_ends) is not none
-      ends_here = after.is_empty() or cell_ends.has(after[0])
-      return if needs_quotes and ends_here { (cell, after) } else { none }
-    }
-
-    cell.push('"')
-  }
-}

@@ -1,3 +1,5 @@
+import ./separators { has_comma_columns }
+
 fn cells(text: Str, origin: Origin = :pasted) -> List<List<Text>> {
   sheet = read_sheet(text, "name|locality", origin: origin) else panic("it has a heading")
   sheet.rows.map(row => row.cells)
