@@ -1,9 +1,12 @@
+import ./drafts { Draft }
 import ./sheets { read_sheet }
 
 fn roles(columns: Columns) -> List<Role> { columns.all.map(column => column.role) }
 
 fn guess(headings: Str) -> Columns {
-  Columns.guessed(read_sheet(headings, wording_headings) else panic("it has a wording"))
+  Columns.guessed(
+    read_sheet(Draft.pasted(headings), wording_headings) else panic("it has a wording")
+  )
 }
 
 test "a catalogue's columns are guessed from their headings" {

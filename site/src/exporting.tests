@@ -1,4 +1,5 @@
 import ./assumptions { Assumptions }
+import ./drafts { Draft }
 import ./georeference { examine }
 import ./helpers { equator_table, gazetteer_of }
 import ./label_sheet { read_labels }
@@ -48,7 +49,7 @@ test "GeoJSON has the longitude first, and no geometry for what's unresolved" {
 
 fn expect_kept(label: Label) {
   records = [record_for(label)]
-  expect read_labels(as_csv(records), origin: :csv_file).labels
+  expect read_labels(Draft.of_file(as_csv(records), is_csv: true)).labels
       .map(it => (it.number, it.wording, it.date))
     == [(label.number, label.wording, label.date)]
   expect json.decode<FeatureCollection>(

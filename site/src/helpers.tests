@@ -1,3 +1,4 @@
+import ./drafts { Draft }
 import ./gazetteer { Gazetteer }
 import ./landmark_sheet { read_landmarks }
 
@@ -18,5 +19,5 @@ pub const equator_table = """
   """
 
 pub fn gazetteer_of(table: Str) -> Gazetteer {
-  Gazetteer(read_landmarks(table).entries.map(entry => entry.landmark()))
+  Gazetteer(read_landmarks(Draft.pasted(table)).entries.map(entry => entry.landmark()))
 }

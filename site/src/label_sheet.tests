@@ -1,10 +1,11 @@
 test "plain lines are kept whole, with their spaces, commas and quotes" {
-  labels = read_labels("  Ashby,  3 mi N \r\n\r\n\"The Gap\"; 1887\n").labels
+  labels = read_labels(Draft.pasted("  Ashby,  3 mi N \r\n\r\n\"The Gap\"; 1887\n")).labels
   expect labels == [Label { wording: "  Ashby,  3 mi N " }, Label { wording: "\"The Gap\"; 1887" }]
 }
 
 test "a table gives numbers and dates too" {
-  pasted = read_labels("Year\tcatalogNumber\tverbatimLocality\n1887\tH-1\tAshby, 3 mi N")
+  pasted =
+    read_labels(Draft.pasted("Year\tcatalogNumber\tverbatimLocality\n1887\tH-1\tAshby, 3 mi N"))
   expect pasted.labels == [
     Label {
       number: "H-1",
@@ -16,7 +17,7 @@ test "a table gives numbers and dates too" {
   expect pasted.columns?.headings() == ["Year", "catalogNumber", "verbatimLocality"]
 }
 
-fn read_csv_file(content: Str) -> Pasted { read_labels(from_csv_file(content), origin: :csv_file) }
+fn read_csv_file(content: Str) -> Pasted { read_labels(from_csv_file(content)) }
 
 test "any wording comes back exactly from a CSV file of one column" (wording: Text) {
   var writer = csv.Writer.for_programs(',')
@@ -25,29 +26,31 @@ test "any wording comes back exactly from a CSV file of one column" (wording: Te
   expect wording.is_blank() or labels.map(it => it.wording) == ["Ashby, 3 mi N", wording]
 }
 
-expect from_csv_file("id,locality\n1,\"a, b\"") == "id,locality\n1,\"a, b\""
-expect from_csv_file("id;locality\n\"1\";a") == "id;locality\n\"1\";a"
+expect from_csv_file("id,locality\n1,\"a, b\"").text == "id,locality\n1,\"a, b\""
+expect from_csv_file("id;locality\n\"1\";a").text == "id;locality\n\"1\";a"
 
-expect read_labels("H-1\tAshby\nH-2\tNewton") fails Problem { .. }
-expect read_labels(" \n").labels == []
+expect read_labels(Draft.pasted("H-1\tAshby\nH-2\tNewton")) fails Problem { .. }
+expect read_labels(Draft.pasted(" \n")).labels == []
 
 test "a heading with a comma in it doesn't shift the columns" {
-  expect read_labels("id,\"notes, misc\",locality,date\n1,x,Ashby,1887").labels
+  expect read_labels(Draft.pasted("id,\"notes, misc\",locality,date\n1,x,Ashby,1887")).labels
     == [Label { number: "1", wording: "Ashby", date: "1887", cells: ["1", "x", "Ashby", "1887"] }]
 }
 
 test "a short row gets empty cells, and a row needs no wording" {
-  expect read_labels("id,locality,Notes\n1,Ashby\n,,lost,").labels.map(it => it.cells)
+  expect read_labels(Draft.pasted("id,locality,Notes\n1,Ashby\n,,lost,")).labels.map(it => it.cells)
     == [["1", "Ashby", ""], ["", "", "lost"]]
 }
 
 test "a label's places are its place cells that aren't blank" {
-  expect read_labels("stateProvince,County,Town,locality\nMercia, ,Ashby,x").labels[0].places
+  expect read_labels(
+    Draft.pasted("stateProvince,County,Town,locality\nMercia, ,Ashby,x")
+  ).labels[0].places
     == [PlaceCell { heading: "stateProvince", kind: "state or province", text: "Mercia" }]
 }
 
 fn headings_of(text: Str) -> List<Text>? {
-  read_labels(text, is_declared: true).columns?.headings()
+  read_labels(Draft.pasted(text), is_declared: true).columns?.headings()
 }
 
 test "text with no known heading can be declared a table" {
@@ -62,21 +65,22 @@ expect headings_of(",,\n") is none
 
 test "a CSV file of one column keeps its own heading, or has none" {
   (known, unknown) = (from_csv_file(" Label\n\"a, b\""), from_csv_file("Where\n\"a, b\""))
-  expect read_labels(known, origin: :csv_file).columns?.headings() == [" Label"]
-  expect read_labels(unknown, origin: :csv_file)
+  expect read_labels(known).columns?.headings() == [" Label"]
+  expect read_labels(unknown)
     == Pasted { labels: [Label { wording: "Where" }, Label { wording: "a, b" }] }
-  expect headings_of(unknown) == ["Where"] and not has_known_heading(unknown)
+  expect headings_of(unknown.text) == ["Where"] and not has_known_heading(unknown.text)
 }
 
 test "no text that's declared a table makes the reader panic" (text: Text) {
-  _ = read_labels("{each("", no_heading)}{text}", is_declared: true) catch _ { Pasted {} }
+  _ = read_labels(Draft.pasted("{each("", no_heading)}{text}"), is_declared: true) catch _ {
+    Pasted {}
+  }
 }
 
 test "any cell of a declared table comes back exactly from a CSV file" (cell: Text) {
   var writer = csv.Writer.for_programs(each(',', ';'))
   for row in [["Reg", "Where"], ["1", cell]] { writer.write_row([row[0], row[1]]) }
-  :table(sheet) =
-    read_source(from_csv_file(writer.take_text()), true, :csv_file) else panic("it's declared")
+  :table(sheet) = read_source(from_csv_file(writer.take_text()), true) else panic("it's declared")
   expect sheet.headings == ["Reg", "Where"] and sheet.rows.map(row => row.cells) == [["1", cell]]
 }
 

@@ -1,8 +1,9 @@
 // Reads and writes a table of landmarks.
 import csv
+import ./drafts { Draft }
 import ./landmarks { Entry }
 import ./rows { Problem, Row }
-import ./sheets { Origin, Sheet, read_sheet }
+import ./sheets { Sheet, read_sheet }
 
 const name_headings = "name|landmark|place|placename"
 const latitude_headings = "latitude|lat|decimallatitude"
@@ -25,8 +26,8 @@ pub data Pasted { entries: List<Entry>, unused: List<Text> }
 
 // One bad row refuses the whole table, since a missing landmark could make a shared name look
 // unique.
-pub fn read_landmarks(text: Str, origin: Origin = :pasted) -> Pasted {
-  sheet = read_sheet(text, name_headings, origin: origin) else fail Problem {
+pub fn read_landmarks(draft: Draft) -> Pasted {
+  sheet = read_sheet(draft, name_headings) else fail Problem {
     message: "Start with a row of headings: name, latitude, longitude, radius, from, to.",
   }
 

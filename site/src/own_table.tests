@@ -79,7 +79,7 @@ test "any heading and cell go from a file to the export without changing" (
   cell: Text,
 ) {
   given: List<List<Text>> = [["locality", heading], ["Ashby", cell], ["Newton", "x"]]
-  pasted = read_labels(from_csv_file(rows_as_csv(given)), origin: :csv_file)
+  pasted = read_labels(from_csv_file(rows_as_csv(given)))
   var collection = Collection()
   collection.add_labels(pasted.labels, columns: pasted.columns?.all)
   lines = collection.specimens.map(it => Line { cells: collection.row_of(it), results: no_results })

@@ -1,5 +1,6 @@
 // An invented valley, for the page to show until the curator has entered anything.
 import ./collection { Collection }
+import ./drafts { Draft }
 import ./label_sheet { read_labels }
 import ./landmark_sheet { read_landmarks }
 import ./specimens { Label }
@@ -45,7 +46,8 @@ fn sample_collection() -> Collection {
   var valley = Collection()
 
   // They keep no cells, so that they're the same as those that an earlier version saved.
-  valley.add_labels(read_labels(label_table).labels.map(it => Label { ..it, cells: [] }))
-  valley.landmarks = read_landmarks(landmark_table).entries
+  valley.add_labels(read_labels(Draft.pasted(label_table)).labels
+    .map(it => Label { ..it, cells: [] }))
+  valley.landmarks = read_landmarks(Draft.pasted(landmark_table)).entries
   valley
 }

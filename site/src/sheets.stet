@@ -1,5 +1,6 @@
 // Reads a pasted or opened table, without changing a character of any cell.
 import csv
+import ./drafts { Draft, without_mark }
 import ./headings { heading_key }
 import ./rows { Problem, Row, copied_rows, csv_rows, first_line_of, first_row, is_blank, line_ends }
 import ./separators { separator_for }
@@ -7,46 +8,29 @@ import ./separators { separator_for }
 // `keys` has the headings as they're compared.
 pub data Sheet { headings: List<Text>, keys: List<Text>, rows: List<Row> }
 
-// Where a text came from, which says what its quotes mean. A .csv file that has been edited in the
-// text box counts as another file, since ditto marks may have been added to it.
-pub type Origin = pasted | csv_file | other_file
-
-// What's in a dialog's text box.
-pub data Draft { text: Text = "", origin: Origin = :pasted }
-
-// Text is still a file's for as long as it has that file's first line.
-pub fn Draft.edited(self, text: Str) -> Draft {
-  is_file = @origin != :pasted and first_line_of(text) == first_line_of(@text)
-  Draft { text, origin: if is_file { :other_file } else { :pasted } }
-}
-
 // Returns none unless the first row has one of these headings, which have a bar between them, or
 // the curator has declared that the text is a table.
-pub fn read_sheet(
-  text: Str,
-  needed: Str,
-  is_declared: Bool = false,
-  origin: Origin = :pasted,
-) -> Sheet? {
-  body = text.trim_prefix("\u{feff}")
-  first_line = try first_line_of(body)
+pub fn read_sheet(draft: Draft, needed: Str, is_declared: Bool = false) -> Sheet? {
+  body = without_mark(draft.text)
   separator =
-    try separator_for(body, needed, is_csv_file: origin == :csv_file, is_declared: is_declared)
+    try separator_for(body, needed, is_csv_file: draft.is_csv_file, is_declared: is_declared)
 
-  // A spreadsheet that copies cells leaves most quotes bare, unlike one that saves a file.
-  is_saved = origin != :pasted and first_line.has('"')
-  is_one_column = not first_line.has(separator) and first_row(body, separator).size <= 1
-  is_copied = (separator == '\t' or is_one_column) and not is_saved
+  // Text with any other separator is CSV, so its quotes are never a cell's own.
+  is_copied = draft.quotes == :cell and (separator == '\t' or is_one_column(body, separator))
   all = if is_copied { copied_rows(body) } else { csv_rows(body, separator) }
-  if is_copied or origin != :csv_file {
+  if is_copied or not draft.is_csv_file {
     refuse_dittos(all, if is_copied { '\t' } else { separator })
   }
 
   sheet_of(all.filter(row => not is_blank(row.cells)))
 }
 
+fn is_one_column(body: Str, separator: csv.Separator) -> Bool {
+  first_line_of(body)?.has(separator) == false and first_row(body, separator).size <= 1
+}
+
 pub fn has_heading(text: Str, needed: Str) -> Bool {
-  separator_for(text.trim_prefix("\u{feff}"), needed) is not none
+  separator_for(without_mark(text), needed) is not none
 }
 
 // The headings are cut up just as the other rows are, so that each cell is under its own.

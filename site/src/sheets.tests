@@ -1,15 +1,18 @@
 import ./separators { has_comma_columns }
 
-fn cells(text: Str, origin: Origin = :pasted) -> List<List<Text>> {
-  sheet = read_sheet(text, "name|locality", origin: origin) else panic("it has a heading")
+fn cells_in(draft: Draft) -> List<List<Text>> {
+  sheet = read_sheet(draft, "name|locality") else panic("it has a heading")
   sheet.rows.map(row => row.cells)
 }
 
-expect read_sheet("3 mi N of the mill, Ashby\nnear Newton", "locality") is none
-expect read_sheet("", "locality") is none
+fn cells(text: Str) -> List<List<Text>> { cells_in(Draft.pasted(text)) }
+
+expect read_sheet(Draft.pasted("3 mi N of the mill, Ashby\nnear Newton"), "locality") is none
+expect read_sheet(Draft.pasted(""), "locality") is none
 
 test "cells are found by their headings, in any order or spelling" {
-  sheet = read_sheet("\u{feff}Radius (m);NAME\r\n\r\n5;Ashby\r\n", "name") else panic("it has one")
+  sheet = read_sheet(Draft.pasted("\u{feff}Radius (m);NAME\r\n\r\n5;Ashby\r\n"), "name")
+    else panic("it has one")
   expect sheet.rows == [Row { line: 3, cells: ["5", "Ashby"] }]
   expect sheet.cell(sheet.rows[0], "radius|radiusm") == "5"
   expect sheet.cell(sheet.rows[0], "kind") == ""
@@ -22,7 +25,7 @@ expect cells("locality\nAshby, 3 mi N") == [["Ashby, 3 mi N"]]
 
 test "quotes round a heading only speak for the cells of a file" {
   text = "\"id\"\t\"locality\"\n\"1\"\t\"Ashby\""
-  expect cells(text, origin: each(Origin.csv_file, Origin.other_file)) == [["1", "Ashby"]]
+  expect cells_in(Draft.of_file(text, is_csv: each(true, false))) == [["1", "Ashby"]]
   expect cells(text) == [["\"1\"", "\"Ashby\""]]
 }
 
@@ -36,7 +39,8 @@ test "a pasted cell may have commas and line breaks, unless its lines make whole
 }
 
 test "a file with semicolons isn't one column for having a blank heading" {
-  expect cells(";locality\n1;Ashby, 3 mi N", origin: :csv_file) == [["1", "Ashby, 3 mi N"]]
+  expect cells_in(Draft.of_file(";locality\n1;Ashby, 3 mi N", is_csv: true))
+    == [["1", "Ashby, 3 mi N"]]
 }
 
 test "copied cells keep their own quotes, and lose a spreadsheet's" {
@@ -55,12 +59,12 @@ test "any cell comes back exactly from a CSV file" (cell: Text) {
   var writer = csv.Writer.for_programs(',')
   writer.write_row(["id", "locality"])
   writer.write_row(["1", cell])
-  expect cells(writer.take_text(), origin: :csv_file) == [["1", cell]]
+  expect cells_in(Draft.of_file(writer.take_text(), is_csv: true)) == [["1", cell]]
 }
 
 test "no text makes the reader panic" (text: Text) {
-  _ = read_sheet("name\tkind\n{text}", "name") catch _ { none }
-  _ = read_sheet("{text}\nname,kind\n{text}", "name") catch _ { none }
+  _ = read_sheet(Draft.pasted("name\tkind\n{text}"), "name") catch _ { none }
+  _ = read_sheet(Draft.pasted("{text}\nname,kind\n{text}"), "name") catch _ { none }
 }
 
 test "a cell stays under its own heading, whatever the other headings have in them" (
@@ -75,24 +79,25 @@ test "a cell stays under its own heading, whatever the other headings have in th
 
   // A heading like "x,locality," rightly has a .csv file cut at those commas.
   if separator != ',' and has_comma_columns(text, "locality") { return }
-  sheet = read_sheet(text, "locality", origin: :csv_file) else panic("it has that heading")
+  sheet =
+    read_sheet(Draft.of_file(text, is_csv: true), "locality") else panic("it has that heading")
   expect sheet.rows.map(row => sheet.cell(row, "locality")) == ["Ashby"]
 }
 
 test "a heading in quotes is found after a blank one" {
   text = " \n\t\"locality\"\n1\tAshby"
-  expect read_sheet(text, "locality", origin: :other_file)?.headings == ["", "locality"]
-  expect read_sheet(text, "locality")?.headings == ["", "\"locality\""]
+  expect read_sheet(Draft.of_file(text, is_csv: false), "locality")?.headings == ["", "locality"]
+  expect read_sheet(Draft.pasted(text), "locality")?.headings == ["", "\"locality\""]
 }
 
-expect read_sheet("locality,||\nAshby,", "locality")?.headings == ["locality", "||"]
+expect read_sheet(Draft.pasted("locality,||\nAshby,"), "locality")?.headings == ["locality", "||"]
 
-expect read_sheet("locality,|label|\nAshby,", "locality|label")?.headings == ["locality", "|label|"]
+expect read_sheet(Draft.pasted("locality,|label|\nAshby,"), "locality|label")?.headings
+  == ["locality", "|label|"]
 
 expect read_sheet(
-  "locality,|label|\nAshby,\"\t\n\t\n\t\n\"\nNewton,x",
+  Draft.of_file("locality,|label|\nAshby,\"\t\n\t\n\t\n\"\nNewton,x", is_csv: true),
   "locality|label",
-  origin: :csv_file,
 )?.rows.size == 2
 
 test "ditto marks don't run two specimens together" {
@@ -170,7 +175,7 @@ test "each pasted row comes back with its own cells, or the table is refused" (
     }
 
     text = grid.map(row => row.map(it => it.0).join(separator)).join("\n")
-    found = read_sheet(text, "locality") catch _ {
+    found = read_sheet(Draft.pasted(text), "locality") catch _ {
       // Only a quote that opens a cell, and doesn't close it, is a reason to refuse.
       is_open = grid.any(row => row.any(it => it.0.starts_with("\"") and it.0.count("\"") == 1))
       expect (text, is_open) == (text, true)
@@ -184,11 +189,11 @@ test "each pasted row comes back with its own cells, or the table is refused" (
 
 test "a pasted column keeps its cells under any heading, or is refused for its ditto marks" {
   for heading in [bare("Label"), bare("\"Label\""), bare("Label (\")"), wrapped("Label\n(*)")] {
-    sheet = read_sheet("{heading.0}\n\"The Gap\"\nAshby, 3 mi N", "label")
+    sheet = read_sheet(Draft.pasted("{heading.0}\n\"The Gap\"\nAshby, 3 mi N"), "label")
     expect sheet?.headings == [heading.1]
     expect sheet?.rows.map(row => row.cells) == [["\"The Gap\""], ["Ashby, 3 mi N"]]
     for dittos in ["\"\n\"", "\"\nNewton\n\"", "\" 2 mi N\n\""] {
-      expect read_sheet("{heading.0}\nAshby\n{dittos}", "label") fails Problem { .. }
+      expect read_sheet(Draft.pasted("{heading.0}\nAshby\n{dittos}"), "label") fails Problem { .. }
     }
   }
 }

@@ -1,5 +1,6 @@
 import ../assumptions { Assumptions }
 import ../atlas { PlaceCell }
+import ../drafts { Draft }
 import ../georeference { examine }
 import ../helpers { equator_table, gazetteer_of }
 import ../landmark_sheet { read_landmarks }
@@ -10,7 +11,7 @@ const equator = gazetteer_of(equator_table)
 
 fn scene_for(wording: Str, places: List<PlaceCell> = []) -> Scene {
   finding = examine(Specimen(1, Label { wording, places }), equator, Assumptions {})
-  table = read_landmarks(equator_table).entries.map(entry => entry.landmark())
+  table = read_landmarks(Draft.pasted(equator_table)).entries.map(entry => entry.landmark())
   scene_of(finding, table) else panic("there are landmarks to draw")
 }
 
@@ -103,7 +104,8 @@ test "any label can be explained and drawn, under any assumptions" (
 
   specimen = Specimen(1, Label { wording: phrases.join(", ") })
   finding = examine(specimen, world, assumed)
-  table = read_landmarks(equator_table + far_rows).entries.map(entry => entry.landmark())
+  table =
+    read_landmarks(Draft.pasted(equator_table + far_rows)).entries.map(entry => entry.landmark())
   scene = scene_of(finding, table) else panic("there are landmarks to draw")
 
   expect reasoning(specimen, finding).last()?.title == "Result"
@@ -143,7 +145,8 @@ test "a label is explained and drawn wherever its landmarks are, and however lar
 
   specimen = Specimen(1, Label { wording: phrases.join(", ") })
   finding = examine(specimen, gazetteer_of(table), assumed)
-  scene = scene_of(finding, read_landmarks(table).entries.map(entry => entry.landmark()))
+  scene =
+    scene_of(finding, read_landmarks(Draft.pasted(table)).entries.map(entry => entry.landmark()))
   expect finding.status() != :unread and reasoning(specimen, finding).last()?.title == "Result"
   expect (scene?.circle is not none) == (finding.status() == :placed)
 }

@@ -2,7 +2,7 @@
 import icons { Icon }
 import uploads
 import widgets/dialog
-import ../sheets { Draft }
+import ../drafts { Draft }
 import ../words { list_in_words }
 
 // `found` counts what the text holds, and `existing` what the page has already. `problem` says why
@@ -41,7 +41,7 @@ pub view PasteDialog(
     if Files.name(file).lower_ascii().ends_with(".csv") {
       await on.open_csv(content)
     } else {
-      @draft = Draft { text: content, origin: :other_file }
+      @draft = Draft.of_file(content, is_csv: false)
     }
   }
 

@@ -1,7 +1,7 @@
 // The dialog that adds labels.
 import ../columns { Columns }
+import ../drafts { Draft }
 import ../label_sheet { Pasted, Source, from_csv_file, has_known_heading, read_source }
-import ../sheets { Draft }
 import ../state
 import ./column_roles { ColumnRoles }
 import ./paste_dialog { PasteDialog }
@@ -27,9 +27,7 @@ live can_declare = not @draft.text.is_blank() and not has_known_heading(@draft.t
 pub fn open_labels_dialog() { @is_open = true }
 
 fn try_reading(given: Draft, is_table: Bool) -> (Source, Text?) {
-  source = read_source(given.text, is_table, given.origin) catch problem {
-    return (:lines([]), problem.message)
-  }
+  source = read_source(given, is_table) catch problem { return (:lines([]), problem.message) }
 
   (source, none)
 }
@@ -49,7 +47,7 @@ pub view LabelsDialog() {
       existing={state.specimens.size}
       problem={if @lacks_wording { "Say which column has the wording." } else { @attempt.1 }}
       starts_replacing={false}
-      on.open_csv={@draft = Draft { text: from_csv_file(value), origin: :csv_file }}
+      on.open_csv={@draft = from_csv_file(value)}
       on.submit={add(value)}
       on.close={@is_open = false}
     >

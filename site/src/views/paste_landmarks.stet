@@ -1,7 +1,7 @@
 // The button that adds a table of landmarks, and its dialog.
 import icons { Icon }
+import ../drafts { Draft }
 import ../landmark_sheet { Pasted, read_landmarks }
-import ../sheets { Draft }
 import ../state
 import ./paste_dialog { PasteDialog }
 
@@ -19,9 +19,7 @@ live attempt = try_reading(@draft)
 fn try_reading(given: Draft) -> (Pasted, Text?) {
   nothing = Pasted { entries: [], unused: [] }
   if given.text.is_blank() { return (nothing, none) }
-  found = read_landmarks(given.text, origin: given.origin) catch problem {
-    return (nothing, problem.message)
-  }
+  found = read_landmarks(given) catch problem { return (nothing, problem.message) }
 
   (found, none)
 }
@@ -48,7 +46,7 @@ pub view PasteLandmarks() {
       unused={@attempt.0.unused}
       problem={@attempt.1}
       starts_replacing={state.has_sample_landmarks and not state.has_own_landmarks}
-      on.open_csv={@draft = Draft { text: value, origin: :csv_file }}
+      on.open_csv={@draft = Draft.of_file(value, is_csv: true)}
       on.submit={add(value)}
       on.close={@is_open = false}
     >
