@@ -1,14 +1,12 @@
 // Tries catalogues with place columns on the page, in the sample valley with a county and a state.
 import test_tabs { BrowserTab, css, open_tab }
 import ./exporting { result_headings }
-import ./page_helpers { choose_file, own_table, replace_labels, result_shown }
+import ./page_helpers { choose_file, own_table, paste_landmarks, replace_labels, result_shown }
 
 with test_tabs
 
 fn add_landmarks(tab: BrowserTab, rows: Str, keeps_sample: Bool = false) {
-  tab.click("Landmarks")
-  tab.click("Paste landmarks")
-  tab.paste("Paste them here", "name,kind,latitude,longitude,radius,from\n{rows}")
+  paste_landmarks(tab, "name,kind,latitude,longitude,radius,from\n{rows}")
   if keeps_sample { tab.click("Replace the 14 landmarks already here") }
   tab.click(css("dialog .primary"))
   tab.click("Labels")

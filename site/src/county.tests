@@ -4,7 +4,8 @@ import test_tabs { css, open_tab, wait }
 import ./exporting { rows_as_csv }
 import ./geometry/globe { Position }
 import ./geometry/vector { Vector }
-import ./page_helpers { own_table, replace_labels }
+import ./helpers { landmark_row }
+import ./page_helpers { own_table, paste_landmarks, replace_labels }
 
 // Each parish has four landmarks and four labels. They're over 20 km apart.
 const parishes = 250
@@ -28,19 +29,19 @@ fn position_in(parish: Int, east: F64, north: F64) -> Position {
   village.moved_by(Vector { x: east, y: north })
 }
 
-fn row(name: Str, position: Position, radius: Int, year: Str = "") -> Text {
-  "{name},{position.latitude.to_fixed(6)},{position.longitude.to_fixed(6)},{radius},{year},{year}\n"
-}
-
 // Every parish has a Newton, and a mill that had its name for just one year.
 fn landmark_table() -> Text {
-  var table = "name,latitude,longitude,radius,from,to\n"
+  var table = "name,from,to,latitude,longitude,radius"
   for parish in 0..parishes {
-    name = village_name(parish)
-    table.add(row(name, position_in(parish, 0.0, 0.0), 400))
-    table.add(row("{name} Hill", position_in(parish, 0.0, 6000.0), 700))
-    table.add(row("{name} Mill", position_in(parish, -3000.0, 0.0), 50, year: "{1700 + parish}"))
-    table.add(row("Newton", position_in(parish, 4000.0, 0.0), 300))
+    (name, year) = (village_name(parish), 1700 + parish)
+    for (cells, east, north, radius) in [
+      ("{name},,", 0.0, 0.0, 400),
+      ("{name} Hill,,", 0.0, 6000.0, 700),
+      ("{name} Mill,{year},{year}", -3000.0, 0.0, 50),
+      ("Newton,,", 4000.0, 0.0, 300),
+    ] {
+      table.add(landmark_row(cells, position_in(parish, east, north), radius, decimals: 6))
+    }
   }
 
   table
@@ -92,9 +93,7 @@ test "1,000 labels against 1,000 landmarks are saved, worked out and exported" w
   set_time_limit(300s)
   finds = all_finds()
   tab = open_tab("/")
-  tab.click("Landmarks")
-  tab.click("Paste landmarks")
-  tab.paste("Paste them here", landmark_table())
+  paste_landmarks(tab, landmark_table())
   tab.click("Add 1,000 landmarks")
 
   tab.click("Labels")

@@ -1,7 +1,9 @@
 // Tries "Decimals in a center" on the page, in the sample valley.
 import csv
 import test_tabs { BrowserTab, css, open_tab, wait }
-import ./page_helpers { add_labels, choose_decimals, export, own_table, replace_labels }
+import ./page_helpers {
+  add_labels, choose_decimals, export, own_table, paste_landmarks, replace_labels,
+}
 
 with test_tabs
 
@@ -86,10 +88,8 @@ test "the curator's own coordinates aren't rounded" {
 test "zero has no minus sign" {
   (longitude, radius) = each(("0.0000", 107), ("-0.0001", 114))
   tab = open_tab("/")
-  tab.click("Landmarks")
-  tab.click("Paste landmarks")
-  tab.paste(
-    "Paste them here",
+  paste_landmarks(
+    tab,
     "name,kind,latitude,longitude,radius\nZero Farm,farm,51.4800,{longitude},100 m",
   )
   tab.click("Add 1 landmark")

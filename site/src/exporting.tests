@@ -1,11 +1,9 @@
 import ./assumptions { Assumptions }
 import ./drafts { Draft }
 import ./georeference { examine }
-import ./helpers { equator_table, gazetteer_of }
+import ./helpers { equator }
 import ./label_sheet { read_labels }
 import ./specimens { Label }
-
-const equator = gazetteer_of(equator_table)
 
 fn record_for(label: Label) -> Record {
   specimen = Specimen(1, label)

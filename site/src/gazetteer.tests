@@ -1,7 +1,7 @@
-import ./helpers { equator_table, gazetteer_of }
+import ./helpers { equator, gazetteer_of }
 
 fn names_for(words: Str) -> List<Text> {
-  found = gazetteer_of(equator_table).match_start(tokens_of(words)) else return []
+  found = equator.match_start(tokens_of(words)) else return []
   found.candidates.map(candidate => candidate.name)
 }
 

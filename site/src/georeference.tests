@@ -1,10 +1,8 @@
 import ./assumptions { Preset }
 import ./geometry/vector { Vector }
-import ./helpers { equator_table, gazetteer_of }
+import ./helpers { equator, gazetteer_of, landmark_row, one_of }
 import ./reading/parse { Correction }
 import ./specimens { Label }
-
-const equator = gazetteer_of(equator_table)
 
 const exact = Assumptions {
   misjudged_percent: 0,
@@ -100,7 +98,7 @@ test "wherever a collector could have stood is inside the circle" (
   var wording = "{length} km {compass[point]} of Home"
   if second is some((bearing, gap)) {
     other = spot.moved_by(Vector.toward(F64(bearing), F64(gap) * 1000.0 + 600.0))
-    table.add("\nOther,{other.latitude.to_fixed(9)},{other.longitude.to_fixed(9)},100")
+    table.add(landmark_row("Other", other, 100))
     wording.add(", {gap} km from Other")
   }
 
@@ -126,7 +124,7 @@ test "a heading from a distant landmark still reaches the spot" (
   heading = F64(point) * 22.5 + F64(off_course) * spread
   spot = home.moved_by(Vector.toward(heading, F64(length) * 2000.0 + F64(off_length) * 500.0))
   hut = spot.moved_by(Vector.toward(F64(bearing), 1510.0))
-  table = "name,lat,lon,size\nHome,{home.latitude},0,1\nHut,{hut.latitude.to_fixed(9)},{hut.longitude.to_fixed(9)},10"
+  table = "name,lat,lon,size\nHome,{home.latitude},0,1" + landmark_row("Hut", hut, 10)
 
   // Far from the equator, the drift of a compass can take the clause over 2,000 km.
   (clause, places) = ("{length * 2} km {compass[point]} of Home", gazetteer_of(table))
@@ -156,8 +154,6 @@ const namings = ["@, #", "@: #", "at @, #", "in @ #", "#, @", "#; in @", "# at @
 fn filled(pattern: Str, name: Str, rest: Str) -> Text {
   pattern.replace("@", name).replace("#", rest)
 }
-
-fn one_of(choices: [Str], pick: u8) -> Text { choices[Int(pick) % choices.size] }
 
 fn outcome(wording: Str, table: Gazetteer, preset: Preset) -> (Status, Georeference?) {
   finding = examine(Specimen(1, Label { wording }), table, preset.assumptions())
@@ -295,11 +291,9 @@ test "a place round a clause's landmark never changes its circle, however rounde
   }
 }
 
-// A row of a table that's so far from 50° N, 0° E.
-fn row_at(cells: Str, heading: Int, metres: Int, radius: Int) -> Text {
-  spot =
-    Position { latitude: 50.0, longitude: 0.0 }.moved_by(Vector.toward(F64(heading), F64(metres)))
-  "\n{cells},{spot.latitude.to_fixed(9)},{spot.longitude.to_fixed(9)},{radius}"
+// The position that's so far from 50° N, 0° E.
+fn from_home(heading: Int, metres: Int) -> Position {
+  Position { latitude: 50.0, longitude: 0.0 }.moved_by(Vector.toward(F64(heading), F64(metres)))
 }
 
 // The other villages are in a ring, so that Home lies where each clause says from one of them.
@@ -309,10 +303,11 @@ test "a kind means the landmark that's named beside it, whatever others lie roun
   miles: Miles,
   preset: Preset,
 ) {
-  ring = List.filled_by(4, i => row_at("Yonder,village", 90 * i, miles * 1609, sizes.1))
+  ring =
+    List.filled_by(4, i => landmark_row("Yonder,village", from_home(90 * i, miles * 1609), sizes.1))
   table = gazetteer_of(
     "name,kind,lat,lon,size\nOther,town,50.0000,0.6000,300"
-      + row_at("Home,village", 0, 0, sizes.0)
+      + landmark_row("Home,village", from_home(0, 0), sizes.0)
       + ring.join("")
   )
   for reckoning in reckonings {
@@ -362,8 +357,8 @@ test "a larger place beside the mill never changes the clause's circle" (
   limit = 2 * sizes.0 + sizes.1 + preset.assumptions().near_metres
   table = gazetteer_of(
     "name,kind,lat,lon,size\nOther,town,50.0000,0.9000,300\nThe Mill,,50.0000,5.0000,1"
-      + row_at("Home,village", 0, 0, sizes.0 + sizes.1)
-      + row_at("Tucks,mill", way.0, limit * (99 - way.1) / 100, sizes.0)
+      + landmark_row("Home,village", from_home(0, 0), sizes.0 + sizes.1)
+      + landmark_row("Tucks,mill", from_home(way.0, limit * (99 - way.1) / 100), sizes.0)
   )
   for reckoning in reckonings {
     naming = if reckoning.starts_with("@") { "@: #" } else { one_of(namings, pick) }
@@ -382,8 +377,13 @@ type Gaps = List<Gap> where 1 <= it.size <= 4
 test "a larger place leaves just the mills that are near it, or whose clause meets it" (
   gaps: Gaps,
 ) {
-  rows = List.filled_by(gaps.size, i => row_at("Tucks,mill", 90 * i, 250 * gaps[i] + 1, 20))
-  table = gazetteer_of("name,kind,lat,lon,size" + row_at("Home,village", 0, 0, 600) + rows.join(""))
+  rows = List.filled_by(
+    gaps.size,
+    i => landmark_row("Tucks,mill", from_home(90 * i, 250 * gaps[i] + 1), 20),
+  )
+  table = gazetteer_of(
+    "name,kind,lat,lon,size" + landmark_row("Home,village", from_home(0, 0), 600) + rows.join("")
+  )
   left = gaps.count(gap => gap <= 8 or 16 <= gap <= 24)
 
   finding = finding_for("Home, 5 km from the mill", table: table)
@@ -401,8 +401,8 @@ test "a place only gives way to a mill outside it if it's larger, and the mill i
   )
   table = gazetteer_of(
     "name,kind,lat,lon,size"
-      + row_at("Home,village", 0, 0, 600)
-      + row_at("Tucks,mill", 0, 5000, radius)
+      + landmark_row("Home,village", from_home(0, 0), 600)
+      + landmark_row("Tucks,mill", from_home(0, 5000), radius)
   )
   expect (circle_for(wording, table: table).radius == 601) == is_held
 }

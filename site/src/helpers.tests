@@ -1,5 +1,7 @@
+// What the tests of the rules share. Those of the page share page_helpers.tests.
 import ./drafts { Draft }
 import ./gazetteer { Gazetteer }
+import ./geometry/globe { Position }
 import ./landmark_sheet { read_landmarks }
 
 // On the equator a hundredth of a degree is 1,113.2 m east, or 1,105.7 m north.
@@ -21,3 +23,13 @@ pub const equator_table = """
 pub fn gazetteer_of(table: Str) -> Gazetteer {
   Gazetteer(read_landmarks(Draft.pasted(table)).entries.map(entry => entry.landmark()))
 }
+
+pub const equator = gazetteer_of(equator_table)
+
+// A line of a table of landmarks. `cells` are those that come before its position.
+pub fn landmark_row(cells: Str, position: Position, radius: Int, decimals: Int = 9) -> Text {
+  "\n{cells},{position.latitude.to_fixed(decimals)},{position.longitude.to_fixed(decimals)},{radius}"
+}
+
+// Lets a generated byte choose.
+pub fn one_of<T: Copy>(choices: [T], pick: u8) -> T { choices[Int(pick) % choices.size] }

@@ -1,3 +1,5 @@
+import ./helpers { one_of }
+
 test "plain lines are kept whole, with their spaces, commas and quotes" {
   labels = read_labels(Draft.pasted("  Ashby,  3 mi N \r\n\r\n\"The Gap\"; 1887\n")).labels
   expect labels == [Label { wording: "  Ashby,  3 mi N " }, Label { wording: "\"The Gap\"; 1887" }]
@@ -88,7 +90,7 @@ type Scraps = List<u8> where it.size <= 4
 
 fn made_of(scraps: Scraps) -> Text {
   pieces = ["|", ";", "\t", ",", "\"", "\n", " ", "label", "|label|", ";label;", "a|b|c", "a;b;c"]
-  scraps.map(pick => pieces[Int(pick) % pieces.size]).join("")
+  scraps.map(pick => one_of(pieces, pick)).join("")
 }
 
 test "any heading and cell come back from a CSV file with just one row" (

@@ -1,3 +1,5 @@
+import ./helpers { one_of }
+
 test "a table is read by its headings, and says which it didn't use" {
   pasted = read_landmarks(
     Draft.pasted("Lon\tLat\tName\tRadius (km)\tUntil\tNotes\n-2.5\t52.1\tAshby\t1.5\t1890\tnice")
@@ -53,7 +55,7 @@ const more_headings = [
 
 // Each cell is a number of its own, which suits every field but the name.
 test "each column of a table is either read, or said to be unused" (picks: Picks) {
-  extra = picks.map(pick => Text(more_headings[Int(pick) % more_headings.size]))
+  extra = picks.map(pick => Text(one_of(more_headings, pick)))
   headings = (extra + ["lat", "lon", "radius"]).sorted_by(heading => heading is "to" | "until")
   cells = List.filled_by(headings.size, i => "{i + 11}")
   pasted = read_landmarks(Draft.pasted("{headings.join(",")},name\n{cells.join(",")},Ashby"))

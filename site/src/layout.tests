@@ -1,8 +1,7 @@
 import ./geometry/steps { point_at }
-import ./helpers { equator_table, gazetteer_of }
+import ./helpers { equator, gazetteer_of, landmark_row }
 import ./reading/parse { parse }
 
-const equator = gazetteer_of(equator_table)
 const exact = Assumptions { misjudged_percent: 0, counts_rounding: false }
 
 // Lays a label out with the first landmark of each name.
@@ -125,10 +124,6 @@ type Latitude = Int where -70 <= it <= 70
 type Degrees = Int where 0 <= it < 360
 type Kilometres = Int where 100 <= it <= 1500
 
-fn row(name: Str, position: Position) -> Text {
-  "\n{name},{position.latitude.to_fixed(9)},{position.longitude.to_fixed(9)},10"
-}
-
 fn allows_spot(wording: Str, rows: Str, spot: Position, assumed: Assumptions) -> Bool {
   parsed = parse(wording, [], gazetteer_of("name,lat,lon,size{rows}"))
   sites = parsed.clauses.map(clause => clause.names.map(name => name.candidates[0].site))
@@ -142,8 +137,16 @@ test "a spot at the very edge of two wide rings is kept, though the sheet warps 
   second: (Degrees, Kilometres),
 ) {
   spot = Position { latitude: F64(latitude), longitude: 0.0 }
-  rows = row("Here", spot.moved_by(Vector.toward(F64(first.0), F64(first.1) * 1000.0 + 510.0)))
-    + row("There", spot.moved_by(Vector.toward(F64(second.0), F64(second.1) * 1000.0 + 510.0)))
+  rows = landmark_row(
+    "Here",
+    spot.moved_by(Vector.toward(F64(first.0), F64(first.1) * 1000.0 + 510.0)),
+    10,
+  )
+    + landmark_row(
+      "There",
+      spot.moved_by(Vector.toward(F64(second.0), F64(second.1) * 1000.0 + 510.0)),
+      10,
+    )
   wording = "{first.1} km from Here, {second.1} km from There"
   expect allows_spot(wording, rows, spot, Assumptions { ..exact, round_numbers_are_rough: false })
 }
@@ -155,9 +158,9 @@ test "a long, thin way between two landmarks is turned to fit another's sheet" (
 ) {
   spot = Position { latitude: F64(latitude), longitude: 0.0 }
   way = Vector.toward(F64(heading), F64(length) * 100.0)
-  rows = row("Here", spot.moved_by(way))
-    + row("There", spot.moved_by(way.times(-1.0)))
-    + row("Hut", spot)
+  rows = landmark_row("Here", spot.moved_by(way), 10)
+    + landmark_row("There", spot.moved_by(way.times(-1.0)), 10)
+    + landmark_row("Hut", spot, 10)
   expect allows_spot("Hut, between Here and There", rows, spot, Assumptions {
     ..exact,
     stray_percent: 0,
@@ -176,8 +179,9 @@ test "the way toward a close landmark is vaguer than toward a far one" {
 test "the widest clause fits on the sheet of the far side of the Earth" {
   home = Position { latitude: 0.0, longitude: 0.0 }
   hut = Position { latitude: 0.0, longitude: 179.3 }
-  rows =
-    row("Hut", hut) + row("Here", home) + row("There", home.moved_by(Vector { x: -1_990_000.0 }))
+  rows = landmark_row("Hut", hut, 10)
+    + landmark_row("Here", home, 10)
+    + landmark_row("There", home.moved_by(Vector { x: -1_990_000.0 }), 10)
   wording = each("Hut, between Here and There", "Hut, 1501 km W of Here")
   expect not allows_spot(wording, rows, hut, exact)
 }

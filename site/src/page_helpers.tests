@@ -8,6 +8,13 @@ pub fn add_labels(tab: BrowserTab, text: Str) {
   tab.click(css("dialog .primary"))
 }
 
+// Leaves the dialog open, with the table in it.
+pub fn paste_landmarks(tab: BrowserTab, table: Str) {
+  tab.click("Landmarks")
+  tab.click("Paste landmarks")
+  tab.paste("Paste them here", table)
+}
+
 // The radius of the label that's showing, or else its status.
 pub fn result_shown(tab: BrowserTab) -> Text {
   tab.texts(css(".outcome .radius")).first() else tab.texts(css(".outcome .badge"))[0]

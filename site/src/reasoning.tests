@@ -2,11 +2,9 @@ import ./assumptions { Assumptions }
 import ./atlas { PlaceCell }
 import ./geometry/globe { Decimals }
 import ./georeference { examine }
-import ./helpers { equator_table, gazetteer_of }
+import ./helpers { equator }
 import ./reading/parse { Correction }
 import ./specimens { Label }
-
-const equator = gazetteer_of(equator_table)
 
 fn told_of(specimen: Specimen) -> List<Text> {
   steps = reasoning(specimen, examine(specimen, equator, Assumptions {}))

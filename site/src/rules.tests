@@ -6,7 +6,7 @@ import ./geometry/globe { Decimals, Position }
 import ./geometry/steps { point_at }
 import ./geometry/vector { Vector }
 import ./georeference { Finding, Georeference, Status, examine }
-import ./helpers { gazetteer_of }
+import ./helpers { gazetteer_of, landmark_row }
 import ./specimens { Label, Specimen }
 
 type Latitude = Int where -70 <= it <= 70
@@ -28,10 +28,6 @@ fn walked(from: Position, heading: F64, metres: F64) -> Position {
 
 fn along(from: Position, to: Position, part: F64) -> Position {
   from.moved_by(from.offset_to(to).times(part))
-}
-
-fn row(name: Str, position: Position, radius: Int) -> Text {
-  "\n{name},{position.latitude.to_fixed(9)},{position.longitude.to_fixed(9)},{radius}"
 }
 
 // The area has to hold the spot as well as the circle, or a second clause could cut it off.
@@ -115,7 +111,8 @@ test "each kind of clause holds a collector who took every liberty that the assu
 ) {
   (home, gap) = (Position { latitude: F64(latitude), longitude: 179.9 }, F64(way.1) * 10.0)
   other = walked(home, F64(way.0), gap)
-  table = "name,lat,lon,size{row("Home", home, sizes.0)}{row("Other", other, sizes.1)}"
+  table =
+    "name,lat,lon,size{landmark_row("Home", home, sizes.0)}{landmark_row("Other", other, sizes.1)}"
   start = walked(home, F64(took.edges.0), F64(sizes.0))
   end = walked(other, F64(took.edges.1), F64(sizes.1))
 
@@ -142,7 +139,8 @@ test "a rounded center's circle still holds that collector" (
 
   gap = F64(way.1) * 10.0
   other = walked(home, F64(way.0), gap)
-  table = "name,lat,lon,size{row("Home", home, sizes.0)}{row("Other", other, sizes.1)}"
+  table =
+    "name,lat,lon,size{landmark_row("Home", home, sizes.0)}{landmark_row("Other", other, sizes.1)}"
   start = walked(home, F64(took.edges.0), F64(sizes.0))
   end = walked(other, F64(took.edges.1), F64(sizes.1))
 
@@ -168,7 +166,7 @@ fn is_written_nearest(degrees: F64, true_degrees: F64, decimals: Decimals) -> Bo
 }
 
 fn expect_rounded(home: Position, size: Metres, decimals: Decimals) {
-  table = "name,lat,lon,size{row("Home", home, size)}"
+  table = "name,lat,lon,size{landmark_row("Home", home, size)}"
   found = rounded_for("Home", table, Assumptions { counts_rounding: false }, decimals)
   expect is_written_nearest(found.center.latitude, home.latitude, decimals)
   expect is_written_nearest(found.center.longitude, home.longitude, decimals)
@@ -211,7 +209,7 @@ test "a bare m is held both as metres and as miles" {
     ("within 7 m of Home", north),
     ("7 m N and 9 m E of Home", walked(north, 90.0, 9.0 * other_unit)),
   )
-  expect_held(wording, "name,lat,lon,size{row("Home", home, 1)}", Assumptions {}, spot)
+  expect_held(wording, "name,lat,lon,size{landmark_row("Home", home, 1)}", Assumptions {}, spot)
 }
 
 const exact = Assumptions { misjudged_percent: 0, round_numbers_are_rough: false, stray_percent: 0 }
@@ -232,7 +230,7 @@ test "two long legs are held, whichever was walked first" (
   ] {
     expect_held(
       "{north} km N and {east} km E of Home",
-      "name,lat,lon,size{row("Home", home, 1)}",
+      "name,lat,lon,size{landmark_row("Home", home, 1)}",
       exact,
       spot,
     )
@@ -249,8 +247,7 @@ test "the far edge of a large and distant landmark is held" (
   home = Position { latitude: F64(latitude), longitude: 0.0 }
   other = walked(home, F64(way.0), 300_000.0 + F64(way.1) * 5000.0)
   spot = walked(other, F64(edge), 100_000.0)
-  table =
-    "name,lat,lon,size{row("Home", home, 1)}{row("Other", other, 100_000)}{row("Hut", spot, 1)}"
+  table = "name,lat,lon,size{landmark_row("Home", home, 1)}{landmark_row("Other", other, 100_000)}{landmark_row("Hut", spot, 1)}"
   expect_held(
     if has_hut { "Hut, between Home and Other" } else { "between Home and Other" },
     table,
@@ -308,7 +305,9 @@ test "a shared name is settled just when the date and the other clause leave one
   var table = "name,other names,kind,lat,lon,size,from,to\nHome,,,40.000000,0.000000,200,,"
     + "\nLost Mill,,,41.000000,0.000000,100,1600,1600"
   for mill in mills {
-    table.add("{row(mill.naming.cells, mill.position(), 100)},{mill.years().0},{mill.years().1}")
+    table.add(
+      "{landmark_row(mill.naming.cells, mill.position(), 100)},{mill.years().0},{mill.years().1}"
+    )
   }
 
   collected = year.map(((decade, off)) => decade * 10 + off)
@@ -336,7 +335,7 @@ test "a place is only the mill in the years when it isn't a guess" {
   (early, late) = (each(Naming.all), each(Naming.all))
   spot = Position { latitude: 40.0, longitude: 0.0 }
   table = "name,other names,kind,lat,lon,size,from,to\nLost Mill,,,41,0,100,1600,1600"
-    + "{row(early.cells, spot, 100)},1800,1850{row(late.cells, spot, 100)},1851,1900"
+    + "{landmark_row(early.cells, spot, 100)},1800,1850{landmark_row(late.cells, spot, 100)},1851,1900"
   for (date, namings) in [
     ("1820", [early, early]),
     ("1880", [late, late]),
@@ -367,13 +366,14 @@ test "a county that only reaches the collector's spot leaves the label its own c
 ) {
   (home, gap) = (Position { latitude: F64(latitude), longitude: 179.9 }, F64(way.1) * 10.0)
   other = walked(home, F64(way.0), gap)
-  table = "name,kind,lat,lon,size{row("Home,", home, sizes.0)}{row("Other,", other, sizes.1)}"
+  table = "name,kind,lat,lon,size{landmark_row("Home,", home, sizes.0)}{landmark_row("Other,", other, sizes.1)}"
   start = walked(home, F64(took.edges.0), F64(sizes.0))
   end = walked(other, F64(took.edges.1), F64(sizes.1))
   radius = 1 << county.1
 
   for (wording, spot) in limit_cases(start, end, gap, miles, took, assumed) {
-    with_county = table + row("Marl,county", walked(spot, F64(county.0), F64(radius)), radius)
+    with_county =
+      table + landmark_row("Marl,county", walked(spot, F64(county.0), F64(radius)), radius)
     found = finding_in([("county", "Marl")], wording, with_county, assumed).georeference()
     expect (wording, found) == (wording, finding_for(wording, table, assumed).georeference())
   }
@@ -389,8 +389,8 @@ test "a vast country that reaches the end of two long legs rules nothing out" (
   home = Position { latitude: F64(latitude) / 2.0, longitude: 0.0 }
   spot = walked(walked(home, 0.0, F64(legs.0) * 3000.0), 90.0, F64(legs.1) * 3000.0)
   radius = country.1 * 60_000
-  table = "name,kind,lat,lon,size{row("Home,", home, 1)}"
-    + row("Vast,country", walked(spot, F64(country.0), F64(radius)), radius)
+  table = "name,kind,lat,lon,size{landmark_row("Home,", home, 1)}"
+    + landmark_row("Vast,country", walked(spot, F64(country.0), F64(radius)), radius)
   wording = "{legs.0 * 3} km N and {legs.1 * 3} km E of Home"
   expect finding_in([("country", "Vast")], wording, table, exact).status() == :placed
 }
@@ -403,7 +403,7 @@ fn Round.metres(self) -> Int { (@radius + 1) * 1000 + 200 }
 
 fn Round.row(self, name_and_kind: Str) -> Text {
   position = walked(Position { latitude: 0.0, longitude: 0.0 }, 90.0, F64(@east) * 1000.0)
-  row(name_and_kind, position, @metres())
+  landmark_row(name_and_kind, position, @metres())
 }
 
 fn Round.gap_to(self, other: Round) -> Int { (@east - other.east).abs() * 1000 }

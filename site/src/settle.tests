@@ -1,7 +1,5 @@
-import ./helpers { equator_table, gazetteer_of }
+import ./helpers { equator, gazetteer_of }
 import ./reading/parse { parse }
-
-const equator = gazetteer_of(equator_table)
 
 fn verdict(wording: Str, assumed: Assumptions = Assumptions {}) -> Text {
   parsed = parse(wording, [], equator)

@@ -1,3 +1,4 @@
+import ./helpers { one_of }
 import ./separators { has_comma_columns }
 
 fn cells_in(draft: Draft) -> List<List<Text>> {
@@ -120,7 +121,7 @@ test "rows that are copied with their own quotes come back exactly, or are refus
   has_dates: Bool,
 ) {
   rows = List.filled_by(picks.size, i => {
-    row: List<Text> = ["{i}", bare_cells[Int(picks[i]) % bare_cells.size], "1887"]
+    row: List<Text> = ["{i}", one_of(bare_cells, picks[i]), "1887"]
     row[..if has_dates { 3 } else { 2 }].list()
   })
 
@@ -157,8 +158,6 @@ fn headings_for(separator: Str) -> List<Written> {
     + [if separator == "\t" { bare("\"Date\"") } else { wrapped("Date{separator} if any") }]
 }
 
-fn pick_from(choices: [Written], pick: u8) -> Written { choices[Int(pick) % choices.size] }
-
 type RowPicks = List<(u8, u8, u8)> where 1 <= it.size <= 4
 
 test "each pasted row comes back with its own cells, or the table is refused" (
@@ -168,10 +167,10 @@ test "each pasted row comes back with its own cells, or the table is refused" (
   for separator in ["\t", ",", ";"] {
     (headings, choices) = (headings_for(separator), cells_for(separator))
     var grid: List<List<Written>> = [
-      [pick_from(headings, above.0), pick_from(headings, above.1), bare("locality")],
+      [one_of(headings, above.0), one_of(headings, above.1), bare("locality")],
     ]
     for (a, b, c) in picks {
-      grid.push([a, b, c].map(pick => pick_from(choices, pick)).list())
+      grid.push([a, b, c].map(pick => one_of(choices, pick)).list())
     }
 
     text = grid.map(row => row.map(it => it.0).join(separator)).join("\n")

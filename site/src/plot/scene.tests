@@ -2,12 +2,10 @@ import ../assumptions { Assumptions }
 import ../atlas { PlaceCell }
 import ../drafts { Draft }
 import ../georeference { examine }
-import ../helpers { equator_table, gazetteer_of }
+import ../helpers { equator, equator_table, gazetteer_of, one_of }
 import ../landmark_sheet { read_landmarks }
 import ../reasoning { reasoning }
 import ../specimens { Label, Specimen }
-
-const equator = gazetteer_of(equator_table)
 
 fn scene_for(wording: Str, places: List<PlaceCell> = []) -> Scene {
   finding = examine(Specimen(1, Label { wording, places }), equator, Assumptions {})
@@ -99,7 +97,7 @@ test "any label can be explained and drawn, under any assumptions" (
 ) {
   phrases = clauses.filter_map(clause => {
     (relation, name) = try clause
-    "{relations[Int(relation) % relations.size]} {names[Int(name) % names.size]}"
+    "{one_of(relations, relation)} {one_of(names, name)}"
   })
 
   specimen = Specimen(1, Label { wording: phrases.join(", ") })
@@ -138,8 +136,8 @@ test "a label is explained and drawn wherever its landmarks are, and however lar
   }
 
   phrases = clauses.map(((form, name, length)) => {
-    clause_forms[Int(form) % clause_forms.size]
-      .replace("@", ["A", "B", "C", "the town"][Int(name) % 4])
+    one_of(clause_forms, form)
+      .replace("@", one_of(["A", "B", "C", "the town"], name))
       .replace("#", "{10.pow(length)} metres")
   })
 

@@ -1,11 +1,11 @@
-import ../helpers { equator_table, gazetteer_of }
+import ../helpers { equator }
 import ./tokens { tokens_of }
 
 // Sums up a clause, if it takes in all of the words.
 fn read(words: Str) -> Text {
   tokens = tokens_of(words)
   var cursor = Cursor { tokens }
-  clause = read_clause(edit cursor, gazetteer_of(equator_table)) else return "unread"
+  clause = read_clause(edit cursor, equator) else return "unread"
   if not cursor.rest().is_empty() { return "unread" }
 
   names = clause.names.map(name => words[name.start..name.end]).join(" + ")

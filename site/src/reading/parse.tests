@@ -1,9 +1,7 @@
-import ../helpers { equator_table, gazetteer_of }
+import ../helpers { equator, gazetteer_of, one_of }
 import ../years { Years }
 import ./clauses { Route }
 import ./phrases { Role }
-
-const equator = gazetteer_of(equator_table)
 
 // Shows each part of the wording with what it was read as.
 fn marked(wording: Str, corrections: [Correction] = []) -> List<Text> {
@@ -118,7 +116,7 @@ const vocabulary = [
 ]
 
 test "every word of any label is accounted for" (picks: List<u8>) {
-  wording = picks.map(pick => vocabulary[Int(pick) % vocabulary.size]).join(" ")
+  wording = picks.map(pick => one_of(vocabulary, pick)).join(" ")
   parsed = parse(wording, [Correction { phrase: "Ashbey", meaning: "Ashby, 2 mi N" }], equator)
   for token in tokens_of(wording) {
     is_in_a_part = parsed.parts.any(part => part.start <= token.start and token.end <= part.end)
@@ -138,7 +136,7 @@ type Picks = List<u8> where it.size <= 4
 const cased_words = ["Oak", "oak", "Wood", "wood", "in", "coll", "J.", "Smith", "smith", "Ashby"]
 
 test "a rewording is read just as it would be on the label" (picks: Picks) {
-  meaning = picks.map(pick => cased_words[Int(pick) % cased_words.size]).join(" ")
+  meaning = picks.map(pick => one_of(cased_words, pick)).join(" ")
   phrase = each("smudge", "Smudge", "SMUDGE")
   if picks.is_empty() { return }
 
@@ -200,7 +198,7 @@ test "an offset that follows names is only read if there's just one since the la
   has_heading: Bool,
 ) {
   forms = ["Ashby", "at Newton", "in Adams", "near Ashby", "the mill", "north end of Adams"]
-  names = picks.map(pick => Text(forms[Int(pick) % forms.size])) + ["Wessex"]
+  names = picks.map(pick => Text(one_of(forms, pick))) + ["Wessex"]
   wording = "{if has_heading { "in Adams: " } else { "" }}{names.join(", ")}, 1 mi N"
   expect (wording, has_unread(wording)) == (wording, names.size > 1)
 }
@@ -209,7 +207,7 @@ type NamePicks = List<u8> where 1 <= it.size <= 3
 
 fn capitalized_name(picks: NamePicks) -> Text {
   words = ["Yonder", "Fields", "Marsh", "Wood", "E.", "St.", "John's"]
-  picks.map(pick => words[Int(pick) % words.size]).join(" ")
+  picks.map(pick => one_of(words, pick)).join(" ")
 }
 
 test "a collector is passed over unless the whole name is one of a landmark's" (
@@ -245,7 +243,7 @@ const clause_forms = [
 test "a way that leads off is unread just if the last clause before it has no distance" (
   picks: Picks,
 ) {
-  before = picks.map(pick => clause_forms[Int(pick) % clause_forms.size])
+  before = picks.map(pick => one_of(clause_forms, pick))
   leads_off = before.last()?.1 == false
   for between in ["", "in damp woods, 1887, "] {
     opening = before.map(it => "{it.0}, ").join("") + between
@@ -292,8 +290,6 @@ const offset_forms = [
   "3 mi. N.", "3 mi N", "half a mile S.S.W.", "about 2-3 km east", "2 mi N, 1 mi E",
   "3 mi by road W", "3 mi W (by air)",
 ]
-
-fn one_of(choices: [Str], pick: u8) -> Text { choices[Int(pick) % choices.size] }
 
 test "an offset with no “of” never passes from the name before it to a county after it" (
   picks: (u8, u8, u8, u8),
@@ -402,7 +398,7 @@ const leg_pairs = [
 
 // Two legs and then `ending`, with each semicolon or bracket between them, and with a comma there.
 fn legs_of(pick: u8, ending: Str) -> List<(Text, Text)> {
-  (first, second) = leg_pairs[Int(pick) % leg_pairs.size]
+  (first, second) = one_of(leg_pairs, pick)
   [("", ";", ""), ("(", ";", ")"), ("", " (", ")"), ("", " [", "]"), ("(", ")", "")].map(
     ((open, mark, close)) => (
       "{open}{first}{mark} {second}{ending}{close}",
@@ -458,7 +454,7 @@ test "any other name still takes the first leg, whatever is before its colon" (
   pick: u8,
 ) {
   heading = opening_of(counties[..] + doubtful_names[..] + landmarks[..], picks) + "Holt: "
-  (name, (first, second)) = (each(landmarks), leg_pairs[Int(pick) % leg_pairs.size])
+  (name, (first, second)) = (each(landmarks), one_of(leg_pairs, pick))
   plain = clauses_in("{heading}{first} of {name}; {second} of Ashby", with_kinds)
   for (legs, _) in legs_of(pick, " of Ashby") {
     wording = "{heading}{name}, {legs}"
@@ -490,7 +486,7 @@ test "two legs are only measured from a county if the place after them could say
   table = gazetteer_of(
     "name,kind,lat,lon,size\nMercia,{kind},0,0,{first_size} km\n{after},,0,0,{last_size} km"
   )
-  (first, second) = leg_pairs[Int(picks.1) % leg_pairs.size]
+  (first, second) = one_of(leg_pairs, picks.1)
   plain = clauses_in("{first}, {second} of Mercia, {after}", table)
   expect plain is not none
   expected = if kind == "village" or first_size <= last_size { plain } else { none }
@@ -533,7 +529,7 @@ const double_words = [
 ]
 
 test "no word of a locality is lost to a date beside it" (picks: (u8, u8, u8), typing: Typing) {
-  locality = clause_forms[Int(picks.0) % clause_forms.size].0
+  locality = one_of(clause_forms, picks.0).0
   (word, date) = (one_of(double_words, picks.1), one_of(whole_dates, picks.2))
   for wording in ["{locality} {word} {date}", "{locality}, {date} {word}"] {
     // A month may be where a span ends, and "2 June 12" or "1921 X" is a date of its own.

@@ -1,5 +1,5 @@
 import test_tabs { BrowserTab, css, open_tab }
-import ../page_helpers { add_labels, result_shown }
+import ../page_helpers { add_labels, paste_landmarks, result_shown }
 
 with test_tabs
 
@@ -52,8 +52,7 @@ test "a new landmark is used at once, and can be removed" {
 test "a pasted table takes the place of the sample's, and pasting it twice adds nothing" {
   tab = open_landmarks()
   for _ in 0..2 {
-    tab.click("Paste landmarks")
-    tab.type("Paste them here", "name,lat,lon,radius,notes\nOld Mill,10.000000,20.000000,100,x")
+    paste_landmarks(tab, "name,lat,lon,radius,notes\nOld Mill,10.000000,20.000000,100,x")
     expect tab.is_visible("These columns won't be used: notes.")
     tab.click("Add 1 landmark")
     expect tab.texts(css(".landmarks .wording")) == ["Old Mill"]
@@ -64,8 +63,7 @@ test "a pasted table takes the place of the sample's, and pasting it twice adds 
 
 test "a table with a bad row can't be added" {
   tab = open_landmarks()
-  tab.click("Paste landmarks")
-  tab.type("Paste them here", "name,lat,lon,radius\nA,1,1,5\nB,100,1,5")
+  paste_landmarks(tab, "name,lat,lon,radius\nA,1,1,5\nB,100,1,5")
   expect tab.has_text(css("dialog [role=alert]"), "Line 3: Give its latitude")
   expect tab.is_disabled("Add 0 landmarks")
 }
@@ -96,8 +94,7 @@ fn add_by_form(tab: BrowserTab, name: Str) {
 }
 
 fn add_by_pasting(tab: BrowserTab, name: Str) {
-  tab.click("Paste landmarks")
-  tab.type("Paste them here", "name,lat,lon,radius\n{name},10.0,20.0,100")
+  paste_landmarks(tab, "name,lat,lon,radius\n{name},10.0,20.0,100")
   tab.click("Add 1 landmark")
 }
 

@@ -1,3 +1,4 @@
+import ../../helpers { one_of }
 import ./in_wording { has_stray_word }
 
 fn read(date: Str) -> Text { years_of(date)?.in_words() else "no year" }
@@ -57,7 +58,7 @@ const scraps = [
 ]
 
 test "any run of a date's words can be tried as one" (picks: List<u8>) {
-  date = picks.map(pick => scraps[Int(pick) % scraps.size]).join(each("", " "))
+  date = picks.map(pick => one_of(scraps, pick)).join(each("", " "))
   _ = years_of(date)
   _ = has_stray_word(tokens_of(date), true)
 }
