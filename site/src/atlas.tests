@@ -1,4 +1,4 @@
-import ./helpers { gazetteer_of }
+import ./helpers { cell, gazetteer_of }
 
 const shires = gazetteer_of("""
   name,other names,kind,lat,lon,size,from,to
@@ -12,8 +12,6 @@ const shires = gazetteer_of("""
   Mercia,,state,7,7,90000,,
   Mercia Province,,province,8,8,90000,,
   """).atlas
-
-fn cell(kind: Str, text: Str) -> PlaceCell { PlaceCell { heading: kind, kind, text } }
 
 fn found(kind: Str, text: Str) -> List<Text> {
   shires.look_up(cell(kind, text)).matches.map(place => place.name)

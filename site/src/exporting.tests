@@ -5,15 +5,15 @@ import ./helpers { equator }
 import ./label_sheet { read_labels }
 import ./specimens { Label }
 
-fn record_for(label: Label) -> Record {
+fn record_of_label(label: Label) -> Record {
   specimen = Specimen(1, label)
   record_of(specimen, examine(specimen, equator, Assumptions {}))
 }
 
 fn two_records() -> List<Record> {
   [
-    record_for(Label { number: "H-1", wording: "St Mary's", date: "1840" }),
-    record_for(Label { number: "H-2", wording: "near the mill" }),
+    record_of_label(Label { number: "H-1", wording: "St Mary's", date: "1840" }),
+    record_of_label(Label { number: "H-2", wording: "near the mill" }),
   ]
 }
 
@@ -33,7 +33,7 @@ test "the CSV file has a circle and its reasoning, or else blanks and the reason
 
 test "the reasoning in a record says that a clause's own landmark doesn't narrow the area" {
   wording = each("Ashby, 1 mi N of the village", "Newton, 1 mi N of Newton")
-  remarks = record_for(Label { wording }).georeference_remarks
+  remarks = record_of_label(Label { wording }).georeference_remarks
   expect remarks.contains("so it doesn't narrow the area")
     and not remarks.contains("anywhere in it")
 }
@@ -46,7 +46,7 @@ test "GeoJSON has the longitude first, and no geometry for what's unresolved" {
 }
 
 fn expect_kept(label: Label) {
-  records = [record_for(label)]
+  records = [record_of_label(label)]
   expect read_labels(Draft.of_file(as_csv(records), is_csv: true)).labels
       .map(it => (it.number, it.wording, it.date))
     == [(label.number, label.wording, label.date)]
@@ -62,8 +62,8 @@ test "an awkward label comes back exactly too" {
   expect_kept(Label { number: "007", wording })
 }
 
-expect record_for(Label { wording: "=1+1" }).looks_like_formula()
-expect not record_for(Label { wording: "Ashby" }).looks_like_formula()
+expect record_of_label(Label { wording: "=1+1" }).looks_like_formula()
+expect not record_of_label(Label { wording: "Ashby" }).looks_like_formula()
 
 type Millionths = Int where -90_000_000 <= it <= 90_000_000
 

@@ -1,25 +1,13 @@
 import ./assumptions { Preset }
 import ./geometry/vector { Vector }
-import ./helpers { equator, gazetteer_of, landmark_row, one_of }
+import ./helpers {
+  as_written, equator, finding_for, gazetteer_of, landmark_row, one_of, outcome_of, placed,
+  specimen_of,
+}
 import ./reading/parse { Correction }
-import ./specimens { Label }
-
-const exact = Assumptions {
-  misjudged_percent: 0,
-  round_numbers_are_rough: false,
-  counts_rounding: false,
-}
-
-fn finding_for(wording: Str, date: Str = "", table: Gazetteer = equator) -> Finding {
-  examine(Specimen(1, Label { wording, date }), table, exact)
-}
-
-fn circle_for(wording: Str, table: Gazetteer = equator) -> Georeference {
-  finding_for(wording, table: table).georeference() else panic("{wording} should be placed")
-}
 
 test "a landmark alone gives its own position and size" {
-  expect circle_for("Ashby Mill")
+  expect placed(finding_for("Ashby Mill", equator, as_written))
     == Georeference { center: Position { latitude: 0.002, longitude: 0.0 }, radius: 51 }
 }
 
@@ -33,7 +21,7 @@ test "the circle is hardly larger than it has to be" {
     // From the far side of Ashby to the far side of Adams, which is 11,057.4 m north.
     ("between Ashby and Adams", 0.0, 5478.7, 5978.7),
   )
-  found = circle_for(wording)
+  found = placed(finding_for(wording, equator, as_written))
   center = Position { latitude: 0.0, longitude: 0.0 }.offset_to(found.center)
   expect radius <= F64(found.radius) <= radius * 1.002 + 3.0
   expect center.distance_to(Vector { x: east, y: north }) < radius / 100.0
@@ -48,26 +36,27 @@ test "each way of failing has its status, and no coordinates" {
     ("", Status.too_vague),
     ("999,999,999 leagues N of Ashby", Status.too_vague),
   )
-  expect finding_for(wording).status() == status and finding_for(wording).georeference() is none
+  expect finding_for(wording, equator, as_written).status() == status
+    and finding_for(wording, equator, as_written).georeference() is none
 }
 
 test "the date may come from its column, and a disagreement rules out neither year" {
-  expect finding_for("the mill", date: "May 1850").status() == :placed
-  expect finding_for("the mill", date: "5/6/50").status() == :ambiguous
-  expect finding_for("the mill, 1900", date: "May 1850").status() == :ambiguous
+  expect finding_for("the mill", equator, as_written, date: "May 1850").status() == :placed
+  expect finding_for("the mill", equator, as_written, date: "5/6/50").status() == :ambiguous
+  expect finding_for("the mill, 1900", equator, as_written, date: "May 1850").status() == :ambiguous
 }
 
 test "a date that's only partly read lets one that agrees with it settle a name" {
   (wording, date) =
     each(("the mill, 1850", "1850?"), ("the mill, 1850", "5/6/50"), ("the mill, May 50", "1850"))
-  expect finding_for(wording, date: date).status() == :placed
+  expect finding_for(wording, equator, as_written, date: date).status() == :placed
 }
 
 test "a namesake on the far side of the Earth is ruled out" {
   table = gazetteer_of(
     "name,lat,lon,size\nPerth,56.4,-3.4,3000\nPerth,-56.4,176.6,1900 km\nScone,56.42,-3.4,500"
   )
-  expect circle_for("near Scone, Perth", table: table).center.latitude == 56.42
+  expect placed(finding_for("near Scone, Perth", table, as_written)).center.latitude == 56.42
 }
 
 type Latitude = Int where -89 <= it <= 89
@@ -102,7 +91,7 @@ test "wherever a collector could have stood is inside the circle" (
     wording.add(", {gap} km from Other")
   }
 
-  finding = finding_for(wording, table: gazetteer_of(table))
+  finding = finding_for(wording, gazetteer_of(table), as_written)
 
   // Only near a pole, where a compass means little, may the label be too vague.
   expect finding.status() == :placed or (finding.status() == :too_vague and latitude.abs() > 75)
@@ -127,14 +116,14 @@ test "a heading from a distant landmark still reaches the spot" (
   table = "name,lat,lon,size\nHome,{home.latitude},0,1" + landmark_row("Hut", hut, 10)
 
   // Far from the equator, the drift of a compass can take the clause over 2,000 km.
-  (clause, places) = ("{length * 2} km {compass[point]} of Home", gazetteer_of(table))
-  if finding_for(clause, table: places).status() == :too_vague {
+  (clause, gazetteer) = ("{length * 2} km {compass[point]} of Home", gazetteer_of(table))
+  if finding_for(clause, gazetteer, as_written).status() == :too_vague {
     expect home.latitude.abs() > 60.0 and length > 500
-    expect finding_for("near Hut, {clause}", table: places).status() == :too_vague
+    expect finding_for("near Hut, {clause}", gazetteer, as_written).status() == :too_vague
     return
   }
 
-  found = circle_for("near Hut, {clause}", table: places)
+  found = placed(finding_for("near Hut, {clause}", gazetteer, as_written))
   expect found.center.offset_to(spot).length() <= F64(found.radius)
 }
 
@@ -155,11 +144,6 @@ fn filled(pattern: Str, name: Str, rest: Str) -> Text {
   pattern.replace("@", name).replace("#", rest)
 }
 
-fn outcome(wording: Str, table: Gazetteer, preset: Preset) -> (Status, Georeference?) {
-  finding = examine(Specimen(1, Label { wording }), table, preset.assumptions())
-  (finding.status(), finding.georeference())
-}
-
 // The second village is there for the name to rule out.
 test "naming the landmark that a clause is reckoned from never changes the clause's circle" (
   picks: (u8, u8, u8),
@@ -167,6 +151,7 @@ test "naming the landmark that a clause is reckoned from never changes the claus
   miles: Miles,
   preset: Preset,
 ) {
+  assumed = preset.assumptions()
   table = gazetteer_of(
     "name,other names,kind,lat,lon,size\nHome,Eden,village,50.0000,0.0000,{size}"
       + "\nOther,,town,50.0000,0.6000,300\nYonder,,village,50.0000,5.0000,300"
@@ -175,8 +160,9 @@ test "naming the landmark that a clause is reckoned from never changes the claus
     clause = filled(reckoning, one_of(["Home", "Eden", "the village"], picks.0), "{miles} mi")
     naming = if reckoning.starts_with("@") { "@: #" } else { one_of(namings, picks.1) }
     named = filled(naming, one_of(["Home", "Eden"], picks.2), clause)
-    expected = outcome(filled(reckoning, "Home", "{miles} mi"), table, preset)
-    expect expected.0 == :placed and (named, outcome(named, table, preset)) == (named, expected)
+    expected = outcome_of(finding_for(filled(reckoning, "Home", "{miles} mi"), table, assumed))
+    expect expected.0 == :placed
+      and (named, outcome_of(finding_for(named, table, assumed))) == (named, expected)
   }
 }
 
@@ -186,6 +172,7 @@ test "saying a name twice never settles which landmark it means" (
   miles: Miles,
   preset: Preset,
 ) {
+  assumed = preset.assumptions()
   table = gazetteer_of(
     "name,lat,lon,size\nTwin,50.0000,0.0000,{sizes.0}\nTwin,51.0000,1.0000,{sizes.1}"
       + "\nOther,50.0000,0.6000,300"
@@ -193,7 +180,7 @@ test "saying a name twice never settles which landmark it means" (
   for reckoning in reckonings {
     naming = if reckoning.starts_with("@") { "@: #" } else { one_of(namings, pick) }
     named = filled(naming, "Twin", filled(reckoning, "Twin", "{miles} mi"))
-    expect (named, outcome(named, table, preset)) == (named, (:ambiguous, none))
+    expect (named, outcome_of(finding_for(named, table, assumed))) == (named, (:ambiguous, none))
   }
 }
 
@@ -209,7 +196,7 @@ fn written(pattern: Str, year: Int) -> Text { filled(pattern, "{year}", "{year %
 
 // A label that's left unread rules out nothing.
 fn expect_kept(year: Int, wording: Str, date: Str) {
-  finding = finding_for("the mill, {wording}", date: date)
+  finding = finding_for("the mill, {wording}", equator, as_written, date: date)
   is_kept = finding.status() == :unread or finding.question.collected.has(year)
   expect (wording, date, year, is_kept) == (wording, date, year, true)
 }
@@ -247,7 +234,9 @@ test "a run of months keeps both of its years, though only one is written" (
       expect_kept(year, "", date)
     }
 
-    if from <= to { expect finding_for("the mill, {date}").status() == :placed }
+    if from <= to {
+      expect finding_for("the mill, {date}", equator, as_written).status() == :placed
+    }
   }
 }
 
@@ -265,8 +254,8 @@ test "a village still gives way to its church when the church's coordinates are 
   table = gazetteer_of(
     "name,kind,lat,lon,size\nAshby,,52.3000,-2.9000,600\nSt Mary,church,52.30,-2.90,20"
   )
-  expect outcome("Ashby, 1 mile north of the church", table, :usual)
-    == outcome("1 mile north of the church", table, :usual)
+  expect outcome_of(finding_for("Ashby, 1 mile north of the church", table))
+    == outcome_of(finding_for("1 mile north of the church", table))
 }
 
 type ListedDecimals = Int where 1 <= it <= 5
@@ -278,6 +267,7 @@ test "a place round a clause's landmark never changes its circle, however rounde
   miles: Miles,
   preset: Preset,
 ) {
+  assumed = preset.assumptions()
   (home, shire) = ("0".repeat(decimals.0), "0".repeat(decimals.1))
   table = gazetteer_of(
     "name,lat,lon,size\nHome,50.{home},0.{home},{sizes.0}\nOther,50.0000,0.6000,300"
@@ -287,7 +277,8 @@ test "a place round a clause's landmark never changes its circle, however rounde
     clause = filled(reckoning, "Home", "{miles} mi")
     naming = if reckoning.starts_with("@") { "@: #" } else { one_of(namings, pick) }
     named = filled(naming, "Shire", clause)
-    expect (named, outcome(named, table, preset)) == (named, outcome(clause, table, preset))
+    expect (named, outcome_of(finding_for(named, table, assumed)))
+      == (named, outcome_of(finding_for(clause, table, assumed)))
   }
 }
 
@@ -303,6 +294,7 @@ test "a kind means the landmark that's named beside it, whatever others lie roun
   miles: Miles,
   preset: Preset,
 ) {
+  assumed = preset.assumptions()
   ring =
     List.filled_by(4, i => landmark_row("Yonder,village", from_home(90 * i, miles * 1609), sizes.1))
   table = gazetteer_of(
@@ -313,8 +305,9 @@ test "a kind means the landmark that's named beside it, whatever others lie roun
   for reckoning in reckonings {
     naming = if reckoning.starts_with("@") { "@: #" } else { one_of(namings, pick) }
     named = filled(naming, "Home", filled(reckoning, "the village", "{miles} mi"))
-    expected = outcome(filled(reckoning, "Home", "{miles} mi"), table, preset)
-    expect expected.0 == :placed and (named, outcome(named, table, preset)) == (named, expected)
+    expected = outcome_of(finding_for(filled(reckoning, "Home", "{miles} mi"), table, assumed))
+    expect expected.0 == :placed
+      and (named, outcome_of(finding_for(named, table, assumed))) == (named, expected)
   }
 }
 
@@ -324,6 +317,7 @@ test "any clause that's too wide makes a label too vague, whatever stands beside
   miles: Miles,
   preset: Preset,
 ) {
+  assumed = preset.assumptions()
   table = gazetteer_of(
     "name,lat,lon,size\nHome,50.0000,0.0000,300\nOther,50.0000,0.6000,300\nVast,50,10,4100 km"
       + "\nTwin,50.1000,0.0000,300\nTwin,50.2000,0.0000,300"
@@ -333,12 +327,14 @@ test "any clause that's too wide makes a label too vague, whatever stands beside
     from = if reckoning.contains("#") { one_of(["Vast", "Home", "Twin"], picks.1) } else { "Vast" }
     clause = filled(reckoning, from, "{1300 + miles} mi")
     for wording in ["{beside}: {clause}", "{clause}; {beside}"] {
-      expect (wording, outcome(wording, table, preset)) == (wording, (:too_vague, none))
+      expect (wording, outcome_of(finding_for(wording, table, assumed)))
+        == (wording, (:too_vague, none))
     }
   }
 
   for name in ["Vast", "at Vast", "in Vast"] {
-    expect outcome("{name}, {beside}", table, preset) == outcome(beside, table, preset)
+    expect outcome_of(finding_for("{name}, {beside}", table, assumed))
+      == outcome_of(finding_for(beside, table, assumed))
   }
 }
 
@@ -354,7 +350,8 @@ test "a larger place beside the mill never changes the clause's circle" (
   preset: Preset,
 ) {
   set_time_limit(120s)
-  limit = 2 * sizes.0 + sizes.1 + preset.assumptions().near_metres
+  assumed = preset.assumptions()
+  limit = 2 * sizes.0 + sizes.1 + assumed.near_metres
   table = gazetteer_of(
     "name,kind,lat,lon,size\nOther,town,50.0000,0.9000,300\nThe Mill,,50.0000,5.0000,1"
       + landmark_row("Home,village", from_home(0, 0), sizes.0 + sizes.1)
@@ -363,8 +360,9 @@ test "a larger place beside the mill never changes the clause's circle" (
   for reckoning in reckonings {
     naming = if reckoning.starts_with("@") { "@: #" } else { one_of(namings, pick) }
     named = filled(naming, "Home", filled(reckoning, "the mill", "{miles} mi"))
-    expected = outcome(filled(reckoning, "Tucks", "{miles} mi"), table, preset)
-    expect expected.0 == :placed and (named, outcome(named, table, preset)) == (named, expected)
+    expected = outcome_of(finding_for(filled(reckoning, "Tucks", "{miles} mi"), table, assumed))
+    expect expected.0 == :placed
+      and (named, outcome_of(finding_for(named, table, assumed))) == (named, expected)
   }
 }
 
@@ -386,7 +384,7 @@ test "a larger place leaves just the mills that are near it, or whose clause mee
   )
   left = gaps.count(gap => gap <= 8 or 16 <= gap <= 24)
 
-  finding = finding_for("Home, 5 km from the mill", table: table)
+  finding = finding_for("Home, 5 km from the mill", table, as_written)
   expect finding.status() == [Status.no_fit, :placed, :ambiguous][min(left, 2)]
   if finding.georeference() is some(found) { expect 5520 <= found.radius <= 5522 }
 }
@@ -404,7 +402,7 @@ test "a place only gives way to a mill outside it if it's larger, and the mill i
       + landmark_row("Home,village", from_home(0, 0), 600)
       + landmark_row("Tucks,mill", from_home(0, 5000), radius)
   )
-  expect (circle_for(wording, table: table).radius == 601) == is_held
+  expect (placed(finding_for(wording, table, as_written)).radius == 601) == is_held
 }
 
 // Whole phrases, and pieces that would be read another way beside the right neighbor.
@@ -419,10 +417,9 @@ type Scraps = List<u8> where it.size <= 3
 fn made_of(picks: Scraps) -> Text { picks.map(pick => one_of(scraps, pick)).join(", ") }
 
 fn reading_of(wording: Str, evidence: Str) -> Parsed {
-  var specimen = Specimen(1, Label { wording })
-  specimen.added = evidence
+  var specimen = specimen_of(wording, evidence: evidence)
   specimen.corrections = [Correction { phrase: "Ashbey", meaning: "Ashby" }]
-  examine(specimen, equator, exact).question.parsed
+  examine(specimen, equator, as_written).question.parsed
 }
 
 test "no evidence changes how a label's own words are read" (picks: (Scraps, Scraps)) {
@@ -542,8 +539,10 @@ test "a dash that's within one year, or only parts a place from its date, makes 
     "-.vi.@", "--.6.@", "@.",
   ] {
     text = written(date, 1854)
-    expect (text, finding_for("the mill", date: text).question.collected.in_words())
-      == (text, "1854")
+    expect (
+      text,
+      finding_for("the mill", equator, as_written, date: text).question.collected.in_words(),
+    ) == (text, "1854")
   }
 
   for date in full_dates {
@@ -559,7 +558,8 @@ test "a dash that's within one year, or only parts a place from its date, makes 
       "@ - # - coll. Smith",
     ] {
       wording = filled(pattern, "the mill", written(date, 1854))
-      expect (wording, finding_for(wording).question.collected.in_words()) == (wording, "1854")
+      expect (wording, finding_for(wording, equator, as_written).question.collected.in_words())
+        == (wording, "1854")
     }
   }
 }
@@ -568,7 +568,8 @@ test "a span with both ends in full is read whole in the wording" {
   for date in full_dates {
     for link in ["-", " - ", "—"] {
       wording = "the mill, {written(date, 1854)}{link}{written(date, 1856)}"
-      expect (wording, finding_for(wording).question.collected.in_words()) == (wording, "1854–1856")
+      expect (wording, finding_for(wording, equator, as_written).question.collected.in_words())
+        == (wording, "1854–1856")
     }
   }
 }

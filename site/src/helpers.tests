@@ -1,8 +1,15 @@
 // What the tests of the rules share. Those of the page share page_helpers.tests.
+import ./assumptions { Assumptions }
+import ./atlas { PlaceCell }
+import ./collection { landmarks_in }
 import ./drafts { Draft }
+import ./exporting { Record, record_of }
 import ./gazetteer { Gazetteer }
-import ./geometry/globe { Position }
+import ./geometry/globe { Decimals, Position, most_decimals }
+import ./georeference { Finding, Georeference, Status, examine }
 import ./landmark_sheet { read_landmarks }
+import ./sample { sample }
+import ./specimens { Label, Specimen }
 
 // On the equator a hundredth of a degree is 1,113.2 m east, or 1,105.7 m north.
 pub const equator_table = """
@@ -26,6 +33,14 @@ pub fn gazetteer_of(table: Str) -> Gazetteer {
 
 pub const equator = gazetteer_of(equator_table)
 
+// The sample's landmarks. Tucker's Mill had its name from 1790 to 1902, and Harrow Mill from 1868.
+pub const valley = valley_with([])
+
+pub fn valley_with(rows: [Str]) -> Gazetteer {
+  table = "name,other names,kind,latitude,longitude,radius,from,to\n{rows.join("\n")}"
+  Gazetteer(landmarks_in(sample.landmarks + read_landmarks(Draft.pasted(table)).entries))
+}
+
 // A line of a table of landmarks. `cells` are those that come before its position.
 pub fn landmark_row(cells: Str, position: Position, radius: Int, decimals: Int = 9) -> Text {
   "\n{cells},{position.latitude.to_fixed(decimals)},{position.longitude.to_fixed(decimals)},{radius}"
@@ -33,3 +48,55 @@ pub fn landmark_row(cells: Str, position: Position, radius: Int, decimals: Int =
 
 // Lets a generated byte choose.
 pub fn one_of<T: Copy>(choices: [T], pick: u8) -> T { choices[Int(pick) % choices.size] }
+
+// No allowance is made for a distance or a position but the last digit of the distance.
+pub const as_written = Assumptions {
+  misjudged_percent: 0,
+  round_numbers_are_rough: false,
+  counts_rounding: false,
+}
+
+pub fn cell(kind: Str, text: Str) -> PlaceCell { PlaceCell { heading: kind, kind, text } }
+
+pub fn specimen_of(
+  wording: Str,
+  date: Str = "",
+  evidence: Str = "",
+  places: List<PlaceCell> = [],
+) -> Specimen {
+  var specimen = Specimen(1, Label { wording, date, places })
+  specimen.added = evidence
+  specimen
+}
+
+// Unless a test says otherwise, a label is in the sample valley, with the Usual assumptions.
+pub fn finding_for(
+  wording: Str,
+  table: Gazetteer = valley,
+  assumed: Assumptions = Assumptions {},
+  date: Str = "",
+  evidence: Str = "",
+  places: List<PlaceCell> = [],
+  decimals: Decimals = most_decimals,
+) -> Finding {
+  specimen = specimen_of(wording, date: date, evidence: evidence, places: places)
+  examine(specimen, table, assumed, decimals: decimals)
+}
+
+pub fn outcome_of(finding: Finding) -> (Status, Georeference?) {
+  (finding.status(), finding.georeference())
+}
+
+pub fn placed(finding: Finding) -> Georeference {
+  finding.georeference() else panic("it should be placed, but is {finding.status().label}")
+}
+
+// What's exported for a label.
+pub fn record_for(wording: Str, table: Gazetteer = valley, evidence: Str = "") -> Record {
+  finding = finding_for(wording, table, evidence: evidence)
+  record_of(specimen_of(wording, evidence: evidence), finding)
+}
+
+pub fn circle_of(record: Record) -> (F64?, F64?, Int?) {
+  (record.decimal_latitude, record.decimal_longitude, record.coordinate_uncertainty_in_meters)
+}

@@ -2,13 +2,14 @@ import ./geometry/steps { point_at }
 import ./helpers { equator, gazetteer_of, landmark_row }
 import ./reading/parse { parse }
 
-const exact = Assumptions { misjudged_percent: 0, counts_rounding: false }
+// Nobody misjudges a distance, and a landmark is just where it's listed.
+const well_surveyed = Assumptions { misjudged_percent: 0, counts_rounding: false }
 
 // Lays a label out with the first landmark of each name.
 fn layout_of(wording: Str) -> Layout {
   parsed = parse(wording, [], equator)
   sites = parsed.clauses.map(clause => clause.names.map(name => name.candidates[0].site))
-  lay_out(parsed, sites, exact)
+  lay_out(parsed, sites, well_surveyed)
 }
 
 // Whether a label allows the point that's so many metres east and north of Ashby, of radius 500 m.
@@ -42,7 +43,7 @@ test "each kind of clause reaches as far as it should, and no farther" {
 test "a margin widens both ends of the way between two landmarks" {
   clause = parse("between Ashby and Newton", [], equator).clauses[0]
   sites = clause.names.map(name => name.candidates[0].site)
-  zone = zone_of(shape_of(clause, sites, exact, margin: 100.0))
+  zone = zone_of(shape_of(clause, sites, well_surveyed, margin: 100.0))
   (inside, outside) = each((-599.0, -602.0), (11_531.0, 11_534.0))
   expect zone.allows(point_at(Vector { x: inside }))
     and not zone.allows(point_at(Vector { x: outside }))
@@ -69,7 +70,7 @@ test "a county gives way even if it holds only a part of the landmark" {
   table = gazetteer_of("name,lat,lon,size\nWessex,0,0,4000\nAshby,0,0.046,{radius}")
   parsed = parse("Wessex: 4 km W of Ashby", [], table)
   sites = parsed.clauses.map(clause => clause.names.map(name => name.candidates[0].site))
-  expect lay_out(parsed, sites, exact).regions[0].effect == effect
+  expect lay_out(parsed, sites, well_surveyed).regions[0].effect == effect
 }
 
 test "a later clause may say where an earlier one's landmark is" {
@@ -148,7 +149,10 @@ test "a spot at the very edge of two wide rings is kept, though the sheet warps 
       10,
     )
   wording = "{first.1} km from Here, {second.1} km from There"
-  expect allows_spot(wording, rows, spot, Assumptions { ..exact, round_numbers_are_rough: false })
+  expect allows_spot(wording, rows, spot, Assumptions {
+    ..well_surveyed,
+    round_numbers_are_rough: false,
+  })
 }
 
 test "a long, thin way between two landmarks is turned to fit another's sheet" (
@@ -162,7 +166,7 @@ test "a long, thin way between two landmarks is turned to fit another's sheet" (
     + landmark_row("There", spot.moved_by(way.times(-1.0)), 10)
     + landmark_row("Hut", spot, 10)
   expect allows_spot("Hut, between Here and There", rows, spot, Assumptions {
-    ..exact,
+    ..well_surveyed,
     stray_percent: 0,
   })
 }
@@ -183,5 +187,5 @@ test "the widest clause fits on the sheet of the far side of the Earth" {
     + landmark_row("Here", home, 10)
     + landmark_row("There", home.moved_by(Vector { x: -1_990_000.0 }), 10)
   wording = each("Hut, between Here and There", "Hut, 1501 km W of Here")
-  expect not allows_spot(wording, rows, hut, exact)
+  expect not allows_spot(wording, rows, hut, well_surveyed)
 }

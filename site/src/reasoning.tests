@@ -2,18 +2,15 @@ import ./assumptions { Assumptions }
 import ./atlas { PlaceCell }
 import ./geometry/globe { Decimals }
 import ./georeference { examine }
-import ./helpers { equator }
+import ./helpers { equator, finding_for, specimen_of }
 import ./reading/parse { Correction }
-import ./specimens { Label }
 
 fn told_of(specimen: Specimen) -> List<Text> {
   steps = reasoning(specimen, examine(specimen, equator, Assumptions {}))
   steps.map(step => "{step.title}: {step.sentences.join(" ")}")
 }
 
-fn told(wording: Str, date: Str = "") -> List<Text> {
-  told_of(Specimen(1, Label { wording, date }))
-}
+fn told(wording: Str, date: Str = "") -> List<Text> { told_of(specimen_of(wording, date: date)) }
 
 test "an offset is explained from its name to its numbers" {
   steps = told("three miles north of the mill, in damp woods", date: "1850")
@@ -100,12 +97,11 @@ test "an unresolved label says as much as is known about whether its name narrow
 }
 
 test "what the curator changed is on record" {
-  var specimen = Specimen(1, Label { wording: "Ashbey, England" })
+  var specimen = specimen_of("Ashbey, England", evidence: "near Mill Pond")
   specimen.corrections = [
     Correction { phrase: "Ashbey", meaning: "Ashby" },
     Correction { phrase: "England", meaning: "" },
   ]
-  specimen.added = "near Mill Pond"
   expect told_of(specimen)[0]
     == "From the curator: “Ashbey” is read as “Ashby”. “England” is set aside. "
       + "“near Mill Pond” is added, and isn't on the label."
@@ -128,7 +124,7 @@ test "it says that a name may only say whose landmark is meant, whether or not t
 
 fn told_in(county: Str, wording: Str) -> List<Text> {
   places: List<PlaceCell> = [PlaceCell { heading: "County", kind: "County", text: county }]
-  told_of(Specimen(1, Label { wording, places }))
+  told_of(specimen_of(wording, places: places))
 }
 
 test "it says what a place cell did" {
@@ -178,8 +174,7 @@ test "it says when only a place is known" {
 }
 
 fn result_with(decimals: Decimals, wording: Str) -> List<Text> {
-  specimen = Specimen(1, Label { wording })
-  steps = reasoning(specimen, examine(specimen, equator, Assumptions {}, decimals: decimals))
+  steps = reasoning(specimen_of(wording), finding_for(wording, equator, decimals: decimals))
   steps[steps.size - 1].sentences
 }
 

@@ -5,9 +5,8 @@ import ./atlas { PlaceCell }
 import ./geometry/globe { Decimals, Position }
 import ./geometry/steps { point_at }
 import ./geometry/vector { Vector }
-import ./georeference { Finding, Georeference, Status, examine }
-import ./helpers { gazetteer_of, landmark_row }
-import ./specimens { Label, Specimen }
+import ./georeference { Status }
+import ./helpers { cell, finding_for, gazetteer_of, landmark_row, placed }
 
 type Latitude = Int where -70 <= it <= 70
 type Degrees = Int where 0 <= it < 360
@@ -17,10 +16,6 @@ type Millionths = Int where 0 <= it < 1_000_000
 
 // None of these is a round number, so each stands for half a mile less or more.
 type Miles = Int where 1 <= it <= 9
-
-fn finding_for(wording: Str, table: Str, assumed: Assumptions, date: Str = "") -> Finding {
-  examine(Specimen(1, Label { wording, date }), gazetteer_of(table), assumed)
-}
 
 fn walked(from: Position, heading: F64, metres: F64) -> Position {
   from.moved_by(Vector.toward(heading, metres))
@@ -32,7 +27,7 @@ fn along(from: Position, to: Position, part: F64) -> Position {
 
 // The area has to hold the spot as well as the circle, or a second clause could cut it off.
 fn expect_held(wording: Str, table: Str, assumed: Assumptions, spot: Position) {
-  finding = finding_for(wording, table, assumed)
+  finding = finding_for(wording, gazetteer_of(table), assumed)
   found = finding.georeference() else panic("{wording} should be placed")
   layout = finding.question.layout_for(finding.chosen() else panic("it's placed"))
   is_in_area = layout.area?.allows(point_at(layout.origin.offset_to(spot))) == true
@@ -101,6 +96,23 @@ fn limit_cases(
   ]
 }
 
+// A table of Home and Other, which is some way from it, and the limit cases between them.
+fn outing(
+  home: Position,
+  sizes: (Metres, Metres),
+  way: (Degrees, Metres),
+  miles: Miles,
+  took: Liberties,
+  assumed: Assumptions,
+) -> (Text, List<(Text, Position)>) {
+  gap = F64(way.1) * 10.0
+  other = walked(home, F64(way.0), gap)
+  rows = landmark_row("Home,", home, sizes.0) + landmark_row("Other,", other, sizes.1)
+  start = walked(home, F64(took.edges.0), F64(sizes.0))
+  end = walked(other, F64(took.edges.1), F64(sizes.1))
+  ("name,kind,lat,lon,size{rows}", limit_cases(start, end, gap, miles, took, assumed))
+}
+
 test "each kind of clause holds a collector who took every liberty that the assumptions allow" (
   latitude: Latitude,
   sizes: (Metres, Metres),
@@ -109,16 +121,9 @@ test "each kind of clause holds a collector who took every liberty that the assu
   took: Liberties,
   assumed: Assumptions,
 ) {
-  (home, gap) = (Position { latitude: F64(latitude), longitude: 179.9 }, F64(way.1) * 10.0)
-  other = walked(home, F64(way.0), gap)
-  table =
-    "name,lat,lon,size{landmark_row("Home", home, sizes.0)}{landmark_row("Other", other, sizes.1)}"
-  start = walked(home, F64(took.edges.0), F64(sizes.0))
-  end = walked(other, F64(took.edges.1), F64(sizes.1))
-
-  for (wording, spot) in limit_cases(start, end, gap, miles, took, assumed) {
-    expect_held(wording, table, assumed, spot)
-  }
+  home = Position { latitude: F64(latitude), longitude: 179.9 }
+  (table, cases) = outing(home, sizes, way, miles, took, assumed)
+  for (wording, spot) in cases { expect_held(wording, table, assumed, spot) }
 }
 
 // Home is anywhere in its degree, so that its center moves in any direction when it's rounded.
@@ -137,23 +142,11 @@ test "a rounded center's circle still holds that collector" (
     longitude: 179.0 + F64(within.1) / 1e6,
   }
 
-  gap = F64(way.1) * 10.0
-  other = walked(home, F64(way.0), gap)
-  table =
-    "name,lat,lon,size{landmark_row("Home", home, sizes.0)}{landmark_row("Other", other, sizes.1)}"
-  start = walked(home, F64(took.edges.0), F64(sizes.0))
-  end = walked(other, F64(took.edges.1), F64(sizes.1))
-
-  for (wording, spot) in limit_cases(start, end, gap, miles, took, assumed) {
-    found = rounded_for(wording, table, assumed, decimals)
+  (table, cases) = outing(home, sizes, way, miles, took, assumed)
+  for (wording, spot) in cases {
+    found = placed(finding_for(wording, gazetteer_of(table), assumed, decimals: decimals))
     expect (wording, found.center.offset_to(spot).length() <= F64(found.radius)) == (wording, true)
   }
-}
-
-fn rounded_for(wording: Str, table: Str, assumed: Assumptions, decimals: Decimals) -> Georeference {
-  finding =
-    examine(Specimen(1, Label { wording }), gazetteer_of(table), assumed, decimals: decimals)
-  finding.georeference() else panic("{wording} should be placed")
 }
 
 // Whether a file would have the nearest number with that many decimals, and no minus before a zero.
@@ -167,7 +160,8 @@ fn is_written_nearest(degrees: F64, true_degrees: F64, decimals: Decimals) -> Bo
 
 fn expect_rounded(home: Position, size: Metres, decimals: Decimals) {
   table = "name,lat,lon,size{landmark_row("Home", home, size)}"
-  found = rounded_for("Home", table, Assumptions { counts_rounding: false }, decimals)
+  assumed = Assumptions { counts_rounding: false }
+  found = placed(finding_for("Home", gazetteer_of(table), assumed, decimals: decimals))
   expect is_written_nearest(found.center.latitude, home.latitude, decimals)
   expect is_written_nearest(found.center.longitude, home.longitude, decimals)
 
@@ -212,7 +206,12 @@ test "a bare m is held both as metres and as miles" {
   expect_held(wording, "name,lat,lon,size{landmark_row("Home", home, 1)}", Assumptions {}, spot)
 }
 
-const exact = Assumptions { misjudged_percent: 0, round_numbers_are_rough: false, stray_percent: 0 }
+// Nobody misjudges a distance, rounds it to a ten or strays from the way between two landmarks.
+const without_slack = Assumptions {
+  misjudged_percent: 0,
+  round_numbers_are_rough: false,
+  stray_percent: 0,
+}
 
 type Leg = Int where 1 <= it <= 300
 
@@ -231,7 +230,7 @@ test "two long legs are held, whichever was walked first" (
     expect_held(
       "{north} km N and {east} km E of Home",
       "name,lat,lon,size{landmark_row("Home", home, 1)}",
-      exact,
+      without_slack,
       spot,
     )
   }
@@ -251,7 +250,7 @@ test "the far edge of a large and distant landmark is held" (
   expect_held(
     if has_hut { "Hut, between Home and Other" } else { "between Home and Other" },
     table,
-    exact,
+    without_slack,
     spot,
   )
 }
@@ -319,7 +318,7 @@ test "a shared name is settled just when the date and the other clause leave one
 
   finding = finding_for(
     if has_clause { "near the mill, 6 km from Home" } else { "near the mill" },
-    table,
+    gazetteer_of(table),
     Assumptions { near_metres: 1000, misjudged_percent: 0, lingering_years: lingering },
     date: collected.map(it => "{it}") else "after 1700",
   )
@@ -341,14 +340,10 @@ test "a place is only the mill in the years when it isn't a guess" {
     ("1880", [late, late]),
     ("1820-1880", [early, late]),
   ] {
-    is_placed = finding_for("near the mill", table, exact, date: date).status() == :placed
+    finding = finding_for("near the mill", gazetteer_of(table), without_slack, date: date)
+    is_placed = finding.status() == :placed
     expect (date, is_placed) == (date, namings.any(it => it != :not_at_all and not it.is_guess))
   }
-}
-
-fn finding_in(cells: [(Text, Text)], wording: Str, table: Str, assumed: Assumptions) -> Finding {
-  places = cells.map(((kind, text)) => PlaceCell { heading: kind, kind, text })
-  examine(Specimen(1, Label { wording, places }), gazetteer_of(table), assumed)
 }
 
 // From 1 m to 16,000 km.
@@ -364,18 +359,17 @@ test "a county that only reaches the collector's spot leaves the label its own c
   assumed: Assumptions,
   county: (Degrees, Scale),
 ) {
-  (home, gap) = (Position { latitude: F64(latitude), longitude: 179.9 }, F64(way.1) * 10.0)
-  other = walked(home, F64(way.0), gap)
-  table = "name,kind,lat,lon,size{landmark_row("Home,", home, sizes.0)}{landmark_row("Other,", other, sizes.1)}"
-  start = walked(home, F64(took.edges.0), F64(sizes.0))
-  end = walked(other, F64(took.edges.1), F64(sizes.1))
+  home = Position { latitude: F64(latitude), longitude: 179.9 }
+  (table, cases) = outing(home, sizes, way, miles, took, assumed)
   radius = 1 << county.1
+  marl: List<PlaceCell> = [cell("county", "Marl")]
 
-  for (wording, spot) in limit_cases(start, end, gap, miles, took, assumed) {
+  for (wording, spot) in cases {
     with_county =
       table + landmark_row("Marl,county", walked(spot, F64(county.0), F64(radius)), radius)
-    found = finding_in([("county", "Marl")], wording, with_county, assumed).georeference()
-    expect (wording, found) == (wording, finding_for(wording, table, assumed).georeference())
+    found = finding_for(wording, gazetteer_of(with_county), assumed, places: marl).georeference()
+    alone = finding_for(wording, gazetteer_of(table), assumed).georeference()
+    expect (wording, found) == (wording, alone)
   }
 }
 
@@ -392,7 +386,9 @@ test "a vast country that reaches the end of two long legs rules nothing out" (
   table = "name,kind,lat,lon,size{landmark_row("Home,", home, 1)}"
     + landmark_row("Vast,country", walked(spot, F64(country.0), F64(radius)), radius)
   wording = "{legs.0 * 3} km N and {legs.1 * 3} km E of Home"
-  expect finding_in([("country", "Vast")], wording, table, exact).status() == :placed
+  finding =
+    finding_for(wording, gazetteer_of(table), without_slack, places: [cell("country", "Vast")])
+  expect finding.status() == :placed
 }
 
 // A row of the table, on the equator. All lengths are in kilometres, and each radius has 200 m
@@ -420,7 +416,7 @@ fn Shires.table(self) -> Text {
   "name,kind,lat,lon,size{rows.join("")}\nMarl,village,0,0,1\nWyke,,0,0,1"
 }
 
-const both_cells: List<(Text, Text)> = [("County", "Marl"), ("Parish", "Wyke")]
+const both_cells: List<PlaceCell> = [cell("County", "Marl"), cell("Parish", "Wyke")]
 
 // "6 km from Newton" is a ring, which reaches from 5.5 km to 6.5 km beyond each part of Newton.
 test "a shared name is settled just when the place columns leave one landmark" (
@@ -438,11 +434,12 @@ test "a shared name is settled just when the place columns leave one landmark" (
   })
 
   table = shires.table() + newtons.map(it => it.row("Newton,village")).join("")
-  finding = finding_in(both_cells, "6 km from Newton", table, exact)
+  finding = finding_for("6 km from Newton", gazetteer_of(table), without_slack, places: both_cells)
   expect finding.status() == [Status.no_fit, :placed, :ambiguous][min(left.size, 2)]
   if left is [only] {
     alone = "name,kind,lat,lon,size{only.row("Newton,village")}"
-    expect finding.georeference() == finding_for("6 km from Newton", alone, exact).georeference()
+    expect finding.georeference()
+      == finding_for("6 km from Newton", gazetteer_of(alone), without_slack).georeference()
   }
 }
 
@@ -460,16 +457,18 @@ test "a row with no locality has the matches of its smallest place, less those t
 
   left = own.filter(place => others.is_empty() or others.any(it => it.meets(place)))
 
-  finding = finding_in(both_cells, "", shires.table(), exact)
+  finding = finding_for("", gazetteer_of(shires.table()), without_slack, places: both_cells)
   if_none: Status = if own.is_empty() { :too_vague } else { :no_fit }
   expect finding.status() == [if_none, :placed, :ambiguous][min(left.size, 2)]
   if left is [only] {
     alone = "name,kind,lat,lon,size{only.row("Home,")}"
-    expect finding.georeference() == finding_for("Home", alone, exact).georeference()
+    expect finding.georeference()
+      == finding_for("Home", gazetteer_of(alone), without_slack).georeference()
   }
 }
 
 test "a row with only a place that's too wide is too vague, as its name would be" {
   table = "name,kind,lat,lon,size\nCanada,country,60,-96,2700 km"
-  expect finding_in([("country", "Canada")], "", table, exact).status() == :too_vague
+  finding = finding_for("", gazetteer_of(table), without_slack, places: [cell("country", "Canada")])
+  expect finding.status() == :too_vague
 }

@@ -1,22 +1,12 @@
 import ./assumptions { Assumptions }
-import ./collection { landmarks_in }
-import ./exporting { Record, record_of }
-import ./gazetteer { Gazetteer }
-import ./georeference { Finding, Status, examine }
-import ./helpers { gazetteer_of }
-import ./specimens { Label, Specimen }
-
-const valley = Gazetteer(landmarks_in(sample.landmarks))
+import ./georeference { Status, examine }
+import ./helpers { circle_of, finding_for, placed, record_for, valley, valley_with }
 
 test "the sample shows each way that a label can turn out" {
   expect sample.specimens.map(it => examine(it, valley, sample.assumed).status()) == [
     :placed, :placed, :ambiguous, :placed, :placed, :unread, :placed, :placed, :placed, :ambiguous,
     :no_fit, :placed, :unread,
   ]
-}
-
-fn finding_for(wording: Str) -> Finding {
-  examine(Specimen(1, Label { wording }), valley, sample.assumed)
 }
 
 test "naming the landmark that a clause is reckoned from leaves the clause's circle" {
@@ -78,7 +68,7 @@ test "a name that nothing settles is exported with no circle" {
     "the village, within 4 miles of Ashcombe",
     "Fernley, between the village and Fernley",
   )
-  record = record_of(Specimen(1, Label { wording }), finding_for(wording))
+  record = record_for(wording)
   expect record.status == "Ambiguous" and record.coordinate_uncertainty_in_meters is none
   expect record.decimal_latitude is none and record.decimal_longitude is none
 }
@@ -110,9 +100,7 @@ test "a clause that's too wide to use can't rule out the other Newton" {
 }
 
 test "a distance that starts with a point isn't read as ten times as far" {
-  var specimen = Specimen(1, Label { wording: "Ashcombe" })
-  specimen.added = ".5 mi N"
-  expect examine(specimen, valley, sample.assumed).georeference()?.radius == 1548
+  expect finding_for("Ashcombe", evidence: ".5 mi N").georeference()?.radius == 1548
   wording = each("Ashcombe, .5 mi N", "Ashcombe,.5 mi N", "[.5 mi N of Ashcombe]")
   expect finding_for(wording).georeference()?.radius == 1548
 }
@@ -138,7 +126,7 @@ test "a date whose years take in both mills doesn't choose between them" {
     ("the mill, 1854", "1890?"),
     ("the mill", "28 Dec - 3 Jan 1903"),
   )
-  finding = examine(Specimen(1, Label { wording, date }), valley, sample.assumed)
+  finding = finding_for(wording, date: date)
   expect (wording, date, finding.status()) == (wording, date, :ambiguous)
 }
 
@@ -148,8 +136,7 @@ test "a distance and a direction aren't swallowed by the date after them" {
 
 // Newton is in Wyke, and with these assumptions "near" reaches a little farther than Wyke does.
 test "a parish doesn't take the place of “near” a hamlet in it" {
-  specimen = Specimen(1, Label { wording: "Wyke: near Newton" })
-  found = examine(specimen, valley, Assumptions { near_metres: 3000 }).georeference()
+  found = finding_for("Wyke: near Newton", valley, Assumptions { near_metres: 3000 }).georeference()
   expect found?.radius == 3257 and found?.center.latitude == 52.3575
 }
 
@@ -173,13 +160,6 @@ test "a way that leads off isn't taken for the way that another distance was mea
   }
 }
 
-fn valley_with(rows: [Str]) -> Gazetteer { gazetteer_of("{landmark_table}\n{rows.join("\n")}") }
-
-fn record_with(rows: [Str], wording: Str) -> Record {
-  specimen = Specimen(1, Label { wording })
-  record_of(specimen, examine(specimen, valley_with(rows), sample.assumed))
-}
-
 const misleading_rows = [
   "Castle Combe,,village,51.4930,-2.2290,400 m,,",
   "Church Stretton,,town,52.5380,-2.8080,900 m,,",
@@ -187,20 +167,27 @@ const misleading_rows = [
 ]
 
 test "a landmark of another kind is never the answer for a word in its name" {
-  record = record_with(misleading_rows, each("Near the castle", "the church, near Church Stretton"))
+  record = record_for(
+    each("Near the castle", "the church, near Church Stretton"),
+    valley_with(misleading_rows),
+  )
   expect record.status == "Nothing fits" and record.coordinate_uncertainty_in_meters is none
   expect record.decimal_latitude is none and record.decimal_longitude is none
 }
 
 test "a landmark of another kind is still a rival, and one with no kind may be the answer" {
-  expect record_with(misleading_rows, "Near the church").status == "Ambiguous"
-  expect record_with(misleading_rows, "near the bridge").coordinate_uncertainty_in_meters == 1537
+  expect record_for("Near the church", valley_with(misleading_rows)).status == "Ambiguous"
+  expect record_for(
+    "near the bridge",
+    valley_with(misleading_rows),
+  ).coordinate_uncertainty_in_meters == 1537
 }
 
 test "a landmark whose name is a kind is still placed by its name" {
   rows = ["Castle,,village,51.4930,-2.2290,400 m,,"]
-  expect record_with(rows, each("Castle", "near Castle", "1 mi N of Castle")).status == "Placed"
-  expect record_with(rows, "1 mi N of the castle").status == "Nothing fits"
+  expect record_for(each("Castle", "near Castle", "1 mi N of Castle"), valley_with(rows)).status
+    == "Placed"
+  expect record_for("1 mi N of the castle", valley_with(rows)).status == "Nothing fits"
 }
 
 // Ashcombe is itself 4 miles west of the village of Newton, and Fernley 5 miles NE of Ashcombe.
@@ -225,7 +212,8 @@ test "each kind in a clause means the named landmark of that kind" {
 
 test "a name doesn't say which landmark a kind means if it's of another kind, or is shared" {
   rows = misleading_rows[..] + ["St Laurence's,,church,52.5385,-2.8085,30 m,,"]
-  expect record_with(rows, "Church Stretton, 1 mile north of the church").status == "Ambiguous"
+  expect record_for("Church Stretton, 1 mile north of the church", valley_with(rows)).status
+    == "Ambiguous"
 
   // This may be the village of Newton, or the hamlet that's 8 miles west of Fernley.
   expect finding_for("Newton, 8 miles west of the village").status() == :ambiguous
@@ -236,8 +224,8 @@ test "a clause that reaches over 2,000 km makes a label too vague, unless it's o
   expect finding_for("Ashcombe, 1000 miles east of Fernley").status() == :too_vague
 
   rows = ["Canada,,country,60.0000,-96.0000,2800 km,,", "Banff,,town,51.1784,-115.5708,1500 m,,"]
-  expect record_with(rows, "Canada, Banff").coordinate_uncertainty_in_meters == 1507
-  expect record_with(rows, "Canada").status == "Too vague"
+  expect record_for("Canada, Banff", valley_with(rows)).coordinate_uncertainty_in_meters == 1507
+  expect record_for("Canada", valley_with(rows)).status == "Too vague"
 }
 
 test "a name that may only say whose mill it is leaves the clause's circle" {
@@ -252,12 +240,12 @@ test "a name that may only say whose mill it is leaves the clause's circle" {
 
 test "such a name only rules out a mill that isn't near it, if the clause misses it too" {
   rows = ["Upper Mill,,mill,52.3090,-2.9000,50 m,,"]
-  north = record_with(rows, "Ashcombe, 3 miles north of the mill")
+  north = record_for("Ashcombe, 3 miles north of the mill", valley_with(rows))
   expect north.status == "Ambiguous"
   expect north.georeference_remarks.contains("It could be Tucker's Mill or Upper Mill.")
 
-  east = record_with(rows, "Ashcombe, 1 mile east of the mill")
-  plain = record_with(rows, "1 mile east of Upper Mill")
+  east = record_for("Ashcombe, 1 mile east of the mill", valley_with(rows))
+  plain = record_for("1 mile east of Upper Mill", valley_with(rows))
   expect east.coordinate_uncertainty_in_meters == 1937
   expect east.decimal_latitude == plain.decimal_latitude
   expect east.decimal_longitude == plain.decimal_longitude
@@ -267,29 +255,20 @@ test "such a name only rules out a mill that isn't near it, if the clause misses
 
 const marl_county = ["Marl County,,county,52.3000,-2.9000,20 km,,"]
 
-fn circle_of(record: Record) -> (F64?, F64?, Int?) {
-  (record.decimal_latitude, record.decimal_longitude, record.coordinate_uncertainty_in_meters)
-}
-
 test "an offset between a landmark and its county is measured from the landmark" {
   wording = each(
     "Cold Ford, 3 mi. N. Marl Co.",
     "Cold Ford, 3 mi N Marl Co.",
     "Marl Co., 3 mi. N. Cold Ford",
   )
-  expect circle_of(record_with(marl_county, wording)) == (52.319582, -2.982097, 4428)
-  expect circle_of(record_with([], "Newton, 1 mi. S. Wyke Parish.")) == (52.340623, -3.026099, 2138)
+  expect circle_of(record_for(wording, valley_with(marl_county))) == (52.319582, -2.982097, 4428)
+  expect circle_of(record_for("Newton, 1 mi. S. Wyke Parish.")) == (52.340623, -3.026099, 2138)
 }
 
 test "an offset between two such places is unread, and one between two landmarks is the second's" {
-  expect record_with(marl_county, "Wyke Parish, 3 mi N Marl Co.").status == "Unread words"
+  expect record_for("Wyke Parish, 3 mi N Marl Co.", valley_with(marl_county)).status
+    == "Unread words"
   expect finding_for("Gallows Wood, 4 mi N Ashcombe").georeference()?.radius == 507
-}
-
-fn with_evidence(wording: Str, evidence: Str) -> Record {
-  var specimen = Specimen(1, Label { wording })
-  specimen.added = evidence
-  record_of(specimen, examine(specimen, valley, sample.assumed))
 }
 
 test "a label's own offset isn't joined to evidence, or to one after a semicolon or a bracket" {
@@ -298,7 +277,7 @@ test "a label's own offset isn't joined to evidence, or to one after a semicolon
     ("Newton, 1 mi S; 4 miles E of Ashcombe", ""),
     ("Newton, 1 mi. S. (4 miles E. of Ashcombe)", ""),
   )
-  expect circle_of(with_evidence(wording, evidence)) == (52.272276, -2.808395, 1991)
+  expect circle_of(record_for(wording, evidence: evidence)) == (52.272276, -2.808395, 1991)
 }
 
 test "two legs are still joined across a comma, or with no name before them" {
@@ -314,8 +293,8 @@ test "evidence still chooses a landmark, narrows the area and gives a date" {
     ("3 mi from Ashcombe", "north of Ashcombe", "3 mi from Ashcombe; north of Ashcombe"),
     ("near Wyke", "Newton, 1 mi S", "near Wyke; 1 mi S of Newton"),
   )
-  found = circle_of(with_evidence(wording, evidence))
-  expect found.2 is not none and found == circle_of(with_evidence(plain, ""))
+  found = circle_of(record_for(wording, evidence: evidence))
+  expect found.2 is not none and found == circle_of(record_for(plain))
 }
 
 test "evidence that only makes sense as more of the label's words is unread" {
@@ -326,7 +305,7 @@ test "evidence that only makes sense as more of the label's words is unread" {
     ("Ashcombe, 3 mi N", "2 mi E"),
     ("Cold Ford", "up the river, within 10 miles of Fernley"),
   )
-  expect with_evidence(wording, evidence).status == "Unread words"
+  expect record_for(wording, evidence: evidence).status == "Unread words"
 }
 
 test "a road before a date isn't taken for the place that it's named after" {
@@ -344,13 +323,9 @@ test "the ending of a day is still part of its date" {
   expect finding_for(wording).georeference()?.radius == 37
 }
 
-fn mill_dated(date: Str) -> Finding {
-  examine(Specimen(1, Label { wording: "Near the mill", date }), valley, sample.assumed)
-}
-
 test "a span isn't read as one of its years, to choose between the mills" {
   date = each("1860-", "1860 on", "1860-19--", "1865-14", "to 1905", "-1905", "28.12.-3.1.1903")
-  expect mill_dated(date).status() == :ambiguous
+  expect finding_for("Near the mill", date: date).status() == :ambiguous
 }
 
 test "a date that allows just one mill still chooses it" {
@@ -358,20 +333,20 @@ test "a date that allows just one mill still chooses it" {
   harrow = finding_for("Near Harrow Mill").georeference()
   expect tuckers?.radius == 1567 and harrow?.radius == 1557
   for date in ["1854-56", "1854-06", "1854-06-12", "1850s"] {
-    expect (date, mill_dated(date).georeference()) == (date, tuckers)
+    expect (date, finding_for("Near the mill", date: date).georeference()) == (date, tuckers)
   }
 
-  expect mill_dated("12-14.vi.1921").georeference() == harrow
+  expect finding_for("Near the mill", date: "12-14.vi.1921").georeference() == harrow
   expect finding_for("Near the mill - 1905").georeference() == harrow
 }
 
-const county_rows = marl_county[..] + [
-  "Mercia,,state,52.4000,-2.7000,150 km,,",
-  "Hope,,parish,52.3100,-2.8500,6 km,,",
-  "Hope,,village,52.3100,-2.8500,300 m,,",
-]
-
-fn among_counties(wording: Str) -> Record { record_with(county_rows, wording) }
+const among_counties = valley_with(
+  marl_county[..] + [
+    "Mercia,,state,52.4000,-2.7000,150 km,,",
+    "Hope,,parish,52.3100,-2.8500,6 km,,",
+    "Hope,,village,52.3100,-2.8500,300 m,,",
+  ]
+)
 
 test "a county before two legs doesn't take the first of them" {
   wording = each(
@@ -381,7 +356,7 @@ test "a county before two legs doesn't take the first of them" {
     "Marl Co. (3 mi N; 2 mi E of Ashcombe)",
     "Marl Co.: 3 mi N (2 mi E of Ashcombe)",
   )
-  expect circle_of(among_counties(wording)) == (52.344101, -2.851592, 2336)
+  expect circle_of(record_for(wording, among_counties)) == (52.344101, -2.851592, 2336)
 }
 
 test "nor does a state or a parish, whether the label or the table calls it one" {
@@ -393,46 +368,46 @@ test "nor does a state or a parish, whether the label or the table calls it one"
     ("Wyke Parish: 1 mi S; 1 mi E of Newton", 52.342311, -3.001304, 1627),
     ("Wyke, 1 mi S; 1 mi E of Newton", 52.342311, -3.001304, 1627),
   )
-  expect circle_of(among_counties(wording)) == (latitude, longitude, radius)
+  expect circle_of(record_for(wording, among_counties)) == (latitude, longitude, radius)
 }
 
 test "two legs after a name that's both a parish and a village are unread, but not with a comma" {
-  expect among_counties("Hope, 1 mi S; 2 mi E of Ashcombe").status == "Unread words"
-  expect circle_of(among_counties("Hope, 1 mi S, 2 mi E of Ashcombe"))
+  expect record_for("Hope, 1 mi S; 2 mi E of Ashcombe", among_counties).status == "Unread words"
+  expect circle_of(record_for("Hope, 1 mi S, 2 mi E of Ashcombe", among_counties))
     == (52.284803, -2.851652, 2101)
 }
 
 test "after any other name, a semicolon still parts two offsets" {
   for heading in ["", "Marl Co.: "] {
-    expect circle_of(among_counties("{heading}Newton, 1 mi S; 4 miles E of Ashcombe"))
+    expect circle_of(record_for("{heading}Newton, 1 mi S; 4 miles E of Ashcombe", among_counties))
       == (52.272276, -2.808395, 1991)
   }
 
   for wording in ["Newton, Marl Co., 1 mi S; 4 miles E of Ashcombe", "Ashcombe, 3 mi N; 2 mi E"] {
-    expect among_counties(wording).status == "Unread words"
+    expect record_for(wording, among_counties).status == "Unread words"
   }
 }
 
 test "a county doesn't take the first leg after another name either" {
   opening = each("Newton: Marl Co.,", "Ashcombe: Mercia:", "west of Fernley, Marl Co.,")
-  expect among_counties("{opening} 3 mi N; 2 mi E of Ashcombe").status == "Unread words"
+  expect record_for("{opening} 3 mi N; 2 mi E of Ashcombe", among_counties).status == "Unread words"
 }
 
 test "a state doesn't take two legs from a parish that they name with no “of”" {
   mark = each(",", ";")
-  expect among_counties("Mercia: 6 mi N{mark} 1 mi W Wyke Parish").status == "Unread words"
+  expect record_for("Mercia: 6 mi N{mark} 1 mi W Wyke Parish", among_counties).status
+    == "Unread words"
 
   // Here the county only says where the parish is.
-  expect circle_of(among_counties("Wyke, 1 mi S{mark} 2 mi E Marl Co."))
+  expect circle_of(record_for("Wyke, 1 mi S{mark} 2 mi E Marl Co.", among_counties))
     == (52.331508, -2.986499, 4521)
 }
 
 test "evidence is never the second leg of an offset from a county" {
-  var specimen = Specimen(1, Label { wording: "Marl Co.: 3 mi N" })
-  specimen.added = "2 mi E of Ashcombe"
-  finding = examine(specimen, valley_with(county_rows), sample.assumed)
-  expect finding.question.parsed.clauses.size == 2
-  expect circle_of(record_of(specimen, finding)) == (52.299992, -2.854131, 3743)
+  (wording, evidence) = ("Marl Co.: 3 mi N", "2 mi E of Ashcombe")
+  expect finding_for(wording, among_counties, evidence: evidence).question.parsed.clauses.size == 2
+  expect circle_of(record_for(wording, among_counties, evidence: evidence))
+    == (52.299992, -2.854131, 3743)
 }
 
 test "a word like “vicinity” is reckoned from the one name before it" {
@@ -442,7 +417,7 @@ test "a word like “vicinity” is reckoned from the one name before it" {
     ("Ashcombe district", ""),
     ("Ashcombe", "vicinity"),
   )
-  expect circle_of(with_evidence(wording, evidence)) == (52.3, -2.9, 2107)
+  expect circle_of(record_for(wording, evidence: evidence)) == (52.3, -2.9, 2107)
   expect finding_for("Ashcombe, Fernley, vicinity").status() == :unread
 }
 
@@ -451,26 +426,26 @@ test "a rough year, a winter and an open end are as wide as they say, and no wid
   harrow = finding_for("Near Harrow Mill").georeference()
   expect tuckers?.radius == 1567 and harrow?.radius == 1557
   for date in ["c. 1857", "summer 1867", "—1867"] {
-    expect (date, mill_dated(date).georeference()) == (date, tuckers)
+    expect (date, finding_for("Near the mill", date: date).georeference()) == (date, tuckers)
   }
 
-  expect mill_dated("1903–").georeference() == harrow
+  expect finding_for("Near the mill", date: "1903–").georeference() == harrow
   for date in ["c. 1858", "winter 1867", "1850s-60s"] {
-    expect (date, mill_dated(date).status()) == (date, :ambiguous)
+    expect (date, finding_for("Near the mill", date: date).status()) == (date, :ambiguous)
   }
 }
 
 test "a date in evidence is joined to the label's, and unsettles it if they disagree" {
-  tuckers = circle_of(with_evidence("Near Tucker's Mill", ""))
+  tuckers = circle_of(record_for("Near Tucker's Mill"))
   expect tuckers.2 == 1567
-  expect circle_of(with_evidence("Near the mill, 1854", each("1860", "May 54"))) == tuckers
-  expect with_evidence("Near the mill, 1854", each("1905", "May 87")).status == "Ambiguous"
+  expect circle_of(record_for("Near the mill, 1854", evidence: each("1860", "May 54"))) == tuckers
+  expect record_for("Near the mill, 1854", evidence: each("1905", "May 87")).status == "Ambiguous"
 }
 
 test "a road on the label lets the evidence's distances wind, unless they're by air" {
   (label, legs) = ("Within 20 miles of Fernley", "3 mi N, 2 mi E of Ashcombe")
-  expect circle_of(with_evidence("{label} by road", legs)) == (52.337596, -2.857974, 3170)
-  expect circle_of(with_evidence(label, legs)) == (52.344101, -2.851592, 2336)
-  expect circle_of(with_evidence("{label} by road", "{legs} by air"))
+  expect circle_of(record_for("{label} by road", evidence: legs)) == (52.337596, -2.857974, 3170)
+  expect circle_of(record_for(label, evidence: legs)) == (52.344101, -2.851592, 2336)
+  expect circle_of(record_for("{label} by road", evidence: "{legs} by air"))
     == (52.344101, -2.851592, 2336)
 }

@@ -2,13 +2,12 @@ import ../assumptions { Assumptions }
 import ../atlas { PlaceCell }
 import ../drafts { Draft }
 import ../georeference { examine }
-import ../helpers { equator, equator_table, gazetteer_of, one_of }
+import ../helpers { equator, equator_table, finding_for, gazetteer_of, one_of, placed, specimen_of }
 import ../landmark_sheet { read_landmarks }
 import ../reasoning { reasoning }
-import ../specimens { Label, Specimen }
 
 fn scene_for(wording: Str, places: List<PlaceCell> = []) -> Scene {
-  finding = examine(Specimen(1, Label { wording, places }), equator, Assumptions {})
+  finding = finding_for(wording, equator, places: places)
   table = read_landmarks(Draft.pasted(equator_table)).entries.map(entry => entry.landmark())
   scene_of(finding, table) else panic("there are landmarks to draw")
 }
@@ -100,7 +99,7 @@ test "any label can be explained and drawn, under any assumptions" (
     "{one_of(relations, relation)} {one_of(names, name)}"
   })
 
-  specimen = Specimen(1, Label { wording: phrases.join(", ") })
+  specimen = specimen_of(phrases.join(", "))
   finding = examine(specimen, world, assumed)
   table =
     read_landmarks(Draft.pasted(equator_table + far_rows)).entries.map(entry => entry.landmark())
@@ -141,7 +140,7 @@ test "a label is explained and drawn wherever its landmarks are, and however lar
       .replace("#", "{10.pow(length)} metres")
   })
 
-  specimen = Specimen(1, Label { wording: phrases.join(", ") })
+  specimen = specimen_of(phrases.join(", "))
   finding = examine(specimen, gazetteer_of(table), assumed)
   scene =
     scene_of(finding, read_landmarks(Draft.pasted(table)).entries.map(entry => entry.landmark()))
@@ -163,8 +162,7 @@ test "a place cell is only drawn if it leaves nothing, and then the area misses 
 
 // The sheet is Ashby Mill's, which reaches 50 m and is 221 m north of the equator.
 test "the circle is drawn round the rounded center, and is in focus" {
-  finding =
-    examine(Specimen(1, Label { wording: "Ashby Mill" }), equator, Assumptions {}, decimals: 2)
+  finding = finding_for("Ashby Mill", equator, decimals: 2)
   scene = scene_of(finding, []) else panic("it has an area to draw")
   circle = scene.circle else panic("it's placed")
   expect circle.center.distance_to(Vector { y: -221.1 }) < 0.1 and circle.radius.is_near(271.5, 0.2)
