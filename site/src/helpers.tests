@@ -100,3 +100,8 @@ pub fn record_for(wording: Str, table: Gazetteer = valley, evidence: Str = "") -
 pub fn circle_of(record: Record) -> (F64?, F64?, Int?) {
   (record.decimal_latitude, record.decimal_longitude, record.coordinate_uncertainty_in_meters)
 }
+
+// Puts words in place of a pattern's @ and #.
+pub fn filled(pattern: Str, name: Str, rest: Str) -> Text {
+  pattern.replace("@", name).replace("#", rest)
+}

@@ -1,6 +1,7 @@
 import ./assumptions { Assumptions }
 import ./georeference { Status, examine }
-import ./helpers { circle_of, finding_for, placed, record_for, valley, valley_with }
+import ./helpers { circle_of, finding_for, record_for, valley, valley_with }
+import ./reading/parse_helpers { unread_in }
 
 test "the sample shows each way that a label can turn out" {
   expect sample.specimens.map(it => examine(it, valley, sample.assumed).status()) == [
@@ -115,25 +116,6 @@ test "a place that's written in capitals isn't taken for a collector's name" {
   expect finding_for(wording).status() == :unread
 }
 
-// Tucker's Mill had its name until 1902, and Harrow Mill from 1868.
-test "a date whose years take in both mills doesn't choose between them" {
-  (wording, date) = each(
-    ("the mill, before June 12, 1910", ""),
-    ("the mill, after May, 1860", ""),
-    ("the mill", "June 1865 - May 70"),
-    ("the mill", "1866-67-68"),
-    ("the mill", "1866-69 (June)"),
-    ("the mill, 1854", "1890?"),
-    ("the mill", "28 Dec - 3 Jan 1903"),
-  )
-  finding = finding_for(wording, date: date)
-  expect (wording, date, finding.status()) == (wording, date, :ambiguous)
-}
-
-test "a distance and a direction aren't swallowed by the date after them" {
-  expect finding_for("Ashcombe 2 S 1850").status() == :unread
-}
-
 // Newton is in Wyke, and with these assumptions "near" reaches a little farther than Wyke does.
 test "a parish doesn't take the place of “near” a hamlet in it" {
   found = finding_for("Wyke: near Newton", valley, Assumptions { near_metres: 3000 }).georeference()
@@ -146,10 +128,6 @@ test "a landmark isn't taken for a collector, though a collector may share a wor
   for collector in ["coll. E. Newton", "Coll. E. Marsh", "coll. Wood"] {
     expect finding_for("Ashcombe, {collector}").georeference()?.radius == 607
   }
-}
-
-fn unread_in(wording: Str) -> List<Text> {
-  finding_for(wording).question.parsed.unread_phrases(wording)
 }
 
 test "a way that leads off isn't taken for the way that another distance was measured" {
@@ -308,38 +286,6 @@ test "evidence that only makes sense as more of the label's words is unread" {
   expect record_for(wording, evidence: evidence).status == "Unread words"
 }
 
-test "a road before a date isn't taken for the place that it's named after" {
-  (wording, phrase) = each(
-    ("Cold Ford Rd. 12.vi.1921", "Cold Ford Rd. 12.vi.1921"),
-    ("Near Cold Ford Rd. June 12, 1921", "Near Cold Ford Rd. June 12"),
-    ("1 mi N of Ashcombe Rd. 1887", "1 mi N of Ashcombe Rd. 1887"),
-    ("Fernley St. 12 June 1887", "Fernley St. 12 June 1887"),
-  )
-  expect finding_for(wording).status() == :unread and unread_in(wording) == [phrase]
-}
-
-test "the ending of a day is still part of its date" {
-  wording = each("Cold Ford, 3rd June 1887", "Cold Ford, 21st June 1887")
-  expect finding_for(wording).georeference()?.radius == 37
-}
-
-test "a span isn't read as one of its years, to choose between the mills" {
-  date = each("1860-", "1860 on", "1860-19--", "1865-14", "to 1905", "-1905", "28.12.-3.1.1903")
-  expect finding_for("Near the mill", date: date).status() == :ambiguous
-}
-
-test "a date that allows just one mill still chooses it" {
-  tuckers = finding_for("Near Tucker's Mill").georeference()
-  harrow = finding_for("Near Harrow Mill").georeference()
-  expect tuckers?.radius == 1567 and harrow?.radius == 1557
-  for date in ["1854-56", "1854-06", "1854-06-12", "1850s"] {
-    expect (date, finding_for("Near the mill", date: date).georeference()) == (date, tuckers)
-  }
-
-  expect finding_for("Near the mill", date: "12-14.vi.1921").georeference() == harrow
-  expect finding_for("Near the mill - 1905").georeference() == harrow
-}
-
 const among_counties = valley_with(
   marl_county[..] + [
     "Mercia,,state,52.4000,-2.7000,150 km,,",
@@ -419,20 +365,6 @@ test "a word like “vicinity” is reckoned from the one name before it" {
   )
   expect circle_of(record_for(wording, evidence: evidence)) == (52.3, -2.9, 2107)
   expect finding_for("Ashcombe, Fernley, vicinity").status() == :unread
-}
-
-test "a rough year, a winter and an open end are as wide as they say, and no wider" {
-  tuckers = finding_for("Near Tucker's Mill").georeference()
-  harrow = finding_for("Near Harrow Mill").georeference()
-  expect tuckers?.radius == 1567 and harrow?.radius == 1557
-  for date in ["c. 1857", "summer 1867", "—1867"] {
-    expect (date, finding_for("Near the mill", date: date).georeference()) == (date, tuckers)
-  }
-
-  expect finding_for("Near the mill", date: "1903–").georeference() == harrow
-  for date in ["c. 1858", "winter 1867", "1850s-60s"] {
-    expect (date, finding_for("Near the mill", date: date).status()) == (date, :ambiguous)
-  }
 }
 
 test "a date in evidence is joined to the label's, and unsettles it if they disagree" {

@@ -1,24 +1,7 @@
 import ../helpers { equator, gazetteer_of, one_of }
-import ../years { Years }
 import ./clauses { Route }
+import ./parse_helpers { Picks, Typing, clause_forms, has_unread, marked, typed }
 import ./phrases { Role }
-
-// Shows each part of the wording with what it was read as.
-fn marked(wording: Str, corrections: [Correction] = []) -> List<Text> {
-  parse(wording, corrections, equator).parts.map(part => {
-    role = match part.role {
-      :clause(index) => "clause {index}"
-      :date => "date"
-      :route => "route"
-      :aside => "aside"
-      :unread => "unread"
-    }
-
-    "{role}: {wording[part.start..part.end]}"
-  })
-}
-
-fn has_unread(wording: Str) -> Bool { marked(wording).any(part => part.starts_with("unread")) }
 
 test "a full label is sorted into its parts" {
   wording = "Wessex: damp woods 3 mi. N of the mill, alt. 300 ft. June 12, 1887. Coll. J. Smith"
@@ -58,11 +41,6 @@ test "a route applies to the distance, wherever it's written" {
     ("on the road to Newton, 3 mi from Ashby", Route.winding),
   )
   expect parse(wording, [], equator).clauses.map(clause => clause.route) == [route]
-}
-
-test "two dates on a label give all the years between them" {
-  wording = each("Ashby, 1887; May 1892", "Ashby, 1892; May 3, 1887")
-  expect parse(wording, [], equator).dated.years == Years { first: 1887, last: 1892 }
 }
 
 test "words that might move the place are never passed over" {
@@ -131,8 +109,6 @@ test "the capitals of a rewording count, and not those of the phrase that it rep
     == ["clause 0: Ashby", "aside: Damp wods"]
 }
 
-type Picks = List<u8> where it.size <= 4
-
 const cased_words = ["Oak", "oak", "Wood", "wood", "in", "coll", "J.", "Smith", "smith", "Ashby"]
 
 test "a rewording is read just as it would be on the label" (picks: Picks) {
@@ -143,17 +119,6 @@ test "a rewording is read just as it would be on the label" (picks: Picks) {
   reworded_roles = parse(phrase, [Correction { phrase, meaning }], equator).parts.map(it => it.role)
   expect (meaning, reworded_roles)
     == (meaning, parse(meaning, [], equator).parts.map(it => it.role))
-}
-
-// The ways that a label may be typed.
-type Typing = as_given | title | capitals
-
-fn typed(words: Str, typing: Typing) -> Text {
-  match typing {
-    :as_given => words
-    :title => words.words().map(word => word[..1].upper_ascii() + word[1..]).join(" ")
-    :capitals => words.upper_ascii()
-  }
 }
 
 test "words that move the place aren't passed over as a collector, however they're typed" (
@@ -223,22 +188,6 @@ test "a collector is passed over unless the whole name is one of a landmark's" (
     }
   }
 }
-
-// Each kind of clause, and whether it has a distance.
-const clause_forms = [
-  ("Ashby", false),
-  ("north end of Ashby", false),
-  ("near Ashby", false),
-  ("north of Ashby", false),
-  ("just E of Ashby", false),
-  ("between Ashby and Adams", false),
-  ("midway between Ashby and Adams", false),
-  ("within 2 mi of Adams", true),
-  ("2 mi from Adams", true),
-  ("2 mi N of Adams", true),
-  ("2 mi N and 1 mi E of Adams", true),
-  ("2 mi from Adams toward Ashby", true),
-]
 
 test "a way that leads off is unread just if the last clause before it has no distance" (
   picks: Picks,
@@ -515,50 +464,4 @@ test "two legs in evidence go with the label's name as they would on the label" 
     expect (legs, is_joined) == (legs, counties.has(name))
     expect read.parts.any(part => part.role == :unread) != is_joined
   }
-}
-
-// Each has its day and its month, so no more words could belong to it.
-const whole_dates = [
-  "12.vi.1920", "12 June 1880", "June 12, 1921", "3rd June 1887", "June 21st, 1887", "12/6/1850",
-  "12-vi-1921", "1887-06-12", "21 st June 1887", "the 2nd of May 1890",
-]
-
-// These are said of places, and are in dates too.
-const double_words = [
-  "Rd.", "St.", "rd", "ST", "ND", "S", "Spring", "Fall", "X", "March", "to March", "2",
-]
-
-test "no word of a locality is lost to a date beside it" (picks: (u8, u8, u8), typing: Typing) {
-  locality = one_of(clause_forms, picks.0).0
-  (word, date) = (one_of(double_words, picks.1), one_of(whole_dates, picks.2))
-  for wording in ["{locality} {word} {date}", "{locality}, {date} {word}"] {
-    // A month may be where a span ends, and "2 June 12" or "1921 X" is a date of its own.
-    is_date = wording.ends_with("to March")
-      or (date.has(',')
-        and (word == "2"
-          or (wording.ends_with(word) and word is "Spring" | "Fall" | "X" | "March")))
-    if is_date { continue }
-    expect (wording, has_unread(typed(wording, typing))) == (wording, true)
-  }
-
-  for pause in [" ", ", ", " - "] {
-    wording = typed("{locality}{pause}{date}", typing)
-    expect (wording, has_unread(wording)) == (wording, false)
-  }
-}
-
-test "a word that could end a name isn't lost to a year, unless a pause gives it to the date" {
-  for word in ["Rd.", "St.", "Spring", "spring", "Fall", "to March"] {
-    for date in ["1887", "c. 1887", "June 12"] { expect has_unread("Ashby {word} {date}") }
-  }
-
-  for date in [", Spring 1887", " in the fall of 1887", " March 1887", ", 1880's", " 1880S"] {
-    expect not has_unread("Ashby{date}")
-  }
-}
-
-test "a dash beside a reworded date still leaves it open" {
-  corrections = [Correction { phrase: "l860", meaning: "1860" }]
-  expect parse("Ashby, l860-", corrections, equator).dated.years == Years { first: 1860 }
-  expect parse("Ashby, -l860", corrections, equator).dated.years == Years { last: 1860 }
 }
