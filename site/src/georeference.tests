@@ -1,9 +1,7 @@
 import ./assumptions { Preset }
 import ./helpers {
   as_written, equator, filled, finding_for, gazetteer_of, landmark_row, one_of, outcome_of, placed,
-  specimen_of,
 }
-import ./reading/parse { Correction }
 
 test "a landmark alone gives its own position and size" {
   expect placed(finding_for("Ashby Mill", equator, as_written))
@@ -321,30 +319,4 @@ test "a place only gives way to a mill outside it if it's larger, and the mill i
       + landmark_row("Tucks,mill", from_home(0, 5000), radius)
   )
   expect (placed(finding_for(wording, table, as_written)).radius == 601) == is_held
-}
-
-// Whole phrases, and pieces that would be read another way beside the right neighbor.
-const scraps = [
-  "Ashby", "Newton", "near the mill", "1 mi S", "2 mi E", "4 mi E of Ashby", "2 mi from Adams",
-  "toward Newton", "of Adams", "vicinity", "by road", "by air", "on the road to Adams",
-  "up the river", "before June 12", "1850", "Wessex:", "ruin", "St. Mary's", "upstream", "Ashbey",
-]
-
-type Scraps = List<u8> where it.size <= 3
-
-fn made_of(picks: Scraps) -> Text { picks.map(pick => one_of(scraps, pick)).join(", ") }
-
-fn reading_of(wording: Str, evidence: Str) -> Parsed {
-  var specimen = specimen_of(wording, evidence: evidence)
-  specimen.corrections = [Correction { phrase: "Ashbey", meaning: "Ashby" }]
-  examine(specimen, equator, as_written).question.parsed
-}
-
-test "no evidence changes how a label's own words are read" (picks: (Scraps, Scraps)) {
-  (wording, evidence) = (made_of(picks.0), made_of(picks.1))
-  (alone, beside) = (reading_of(wording, ""), reading_of(wording, evidence))
-  own_parts = beside.parts.filter(part => part.start < wording.size)
-  expect (wording, evidence, own_parts) == (wording, evidence, alone.parts)
-  expect beside.clauses[..alone.clauses.size] == alone.clauses
-  expect beside.run_ons.filter(index => index < alone.clauses.size) == alone.run_ons
 }

@@ -1,3 +1,4 @@
+import ../helpers { finding_for }
 import ./tokens { tokens_of }
 
 // Gives the least, the most, the step of the most, and the unit, if all the words are read.
@@ -60,4 +61,10 @@ test "a distance is rough only if it says so" {
   tokens = tokens_of(words)
   var cursor = Cursor { tokens }
   expect read_distance(edit cursor)?.is_rough == is_rough
+}
+
+test "a distance that starts with a point isn't read as ten times as far" {
+  expect finding_for("Ashcombe", evidence: ".5 mi N").georeference()?.radius == 1548
+  wording = each("Ashcombe, .5 mi N", "Ashcombe,.5 mi N", "[.5 mi N of Ashcombe]")
+  expect finding_for(wording).georeference()?.radius == 1548
 }
