@@ -105,3 +105,10 @@ pub fn circle_of(record: Record) -> (F64?, F64?, Int?) {
 pub fn filled(pattern: Str, name: Str, rest: Str) -> Text {
   pattern.replace("@", name).replace("#", rest)
 }
+
+// Each kind of clause, with @ for its landmark and # for a distance.
+pub const reckonings = [
+  "# N of @", "# from @", "within # of @", "# S and 2 mi W of @", "# from @ toward Other",
+  "# from Other toward @", "west of @", "just SE of @", "near @", "north end of @",
+  "between @ and Other", "between Other and @", "midway between @ and Other", "@, # NE",
+]
