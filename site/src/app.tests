@@ -252,6 +252,20 @@ test "work that an earlier version saved still opens, and its sample can be clea
   expect tab.texts(css(".labels .result")) == ["31 m"]
 }
 
+test "evidence and rewordings are read and saved under the names that they always had" {
+  tab = open_tab("/")
+  tab.store(:local, "collection", earlier_save.replace(`"added":""`, `"added":"1887"`))
+  tab.reload()
+  tab.click("Show 7")
+  expect tab.value("A clause, or a missing date") == "1887" and result_shown(tab) == "31 m"
+
+  add_labels(tab, "Gap End")
+  saved = tab.stored(:local, "collection") else panic("it was saved")
+  expect saved.contains(
+    `"added":"1887","corrections":[{"phrase":"near the Gap","meaning":"Gap End"}]`
+  )
+}
+
 test "work that an earlier version saved has six decimals" {
   tab = open_tab("/")
   tab.store(:local, "collection", earlier_save)

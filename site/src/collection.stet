@@ -4,7 +4,7 @@ import ./assumptions { Assumptions }
 import ./columns { Cell, Column }
 import ./geometry/globe { Decimals, most_decimals }
 import ./landmarks { Entry, Landmark }
-import ./reading/parse { Correction }
+import ./reading/parse { Rewording }
 import ./specimens { Label, Specimen }
 
 // A table's columns are kept once, and not with each row, since a browser has little room.
@@ -73,23 +73,23 @@ pub fn Collection.clear_labels(edit self) {
 }
 
 // Says what a phrase means on each of these specimens. A meaning of none takes that back.
-pub fn Collection.correct(edit self, ids: [Int], phrase: Str, meaning: Str?) {
+pub fn Collection.reword(edit self, ids: [Int], phrase: Str, meaning: Str?) {
   claim labels_of(@specimens) == labels_of(old @specimens) and @tables == old @tables
 
   for edit specimen in @specimens {
     if not ids.has(specimen.id) { continue }
-    specimen.corrections.retain(it => it.phrase != phrase)
+    specimen.rewordings.retain(it => it.phrase != phrase)
     if meaning is some(words) {
-      specimen.corrections.push(Correction { phrase, meaning: words })
+      specimen.rewordings.push(Rewording { phrase, meaning: words })
     }
   }
 }
 
-pub fn Collection.add_clause(edit self, id: Int, clause: Str) {
+pub fn Collection.set_evidence(edit self, id: Int, evidence: Str) {
   claim labels_of(@specimens) == labels_of(old @specimens) and @tables == old @tables
 
   for edit specimen in @specimens {
-    if specimen.id == id { specimen.added = clause }
+    if specimen.id == id { specimen.evidence = evidence }
   }
 }
 

@@ -1,8 +1,8 @@
-test "a label comes back exactly from being saved" (label: Label, clause: Text) {
+test "a label comes back exactly from being saved" (label: Label, words: Text) {
   var collection = Collection()
   collection.add_labels([label])
-  collection.add_clause(1, clause)
-  collection.correct([1], label.wording, clause)
+  collection.set_evidence(1, words)
+  collection.reword([1], label.wording, words)
   saved = json.decode<Collection>(json.encode(collection))
   expect saved == collection and saved.specimens[0].label() == label
 }
@@ -15,15 +15,15 @@ test "a removed label's id isn't used again" {
   expect collection.specimens.map(it => (it.id, it.wording)) == [(1, "a"), (3, "c")]
 }
 
-test "a correction goes only on the chosen specimens, and replaces an earlier one" {
+test "a rewording goes only on the chosen specimens, and replaces an earlier one" {
   var collection = Collection()
   collection.add_labels([Label { wording: "a" }, Label { wording: "a" }, Label { wording: "a" }])
-  collection.correct([1, 2], "a", "first")
-  collection.correct([1], "a", "second")
-  expect collection.specimens.map(it => it.corrections.map(c => c.meaning).join("+"))
+  collection.reword([1, 2], "a", "first")
+  collection.reword([1], "a", "second")
+  expect collection.specimens.map(it => it.rewordings.map(c => c.meaning).join("+"))
     == ["second", "first", ""]
-  collection.correct([1], "a", none)
-  expect collection.specimens[0].corrections == []
+  collection.reword([1], "a", none)
+  expect collection.specimens[0].rewordings == []
 }
 
 test "a landmark is added, changed in its place and removed" {

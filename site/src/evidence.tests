@@ -1,7 +1,7 @@
 // Tries evidence beside a label. How it goes with an offset is tried in reading/offsets.tests.
 import ./georeference { examine }
 import ./helpers { as_written, circle_of, equator, one_of, record_for, specimen_of }
-import ./reading/parse { Correction, Parsed }
+import ./reading/parse { Rewording, Parsed }
 
 // Whole phrases, and pieces that would be read another way beside the right neighbor.
 const scraps = [
@@ -16,7 +16,7 @@ fn made_of(picks: Scraps) -> Text { picks.map(pick => one_of(scraps, pick)).join
 
 fn reading_of(wording: Str, evidence: Str) -> Parsed {
   var specimen = specimen_of(wording, evidence: evidence)
-  specimen.corrections = [Correction { phrase: "Ashbey", meaning: "Ashby" }]
+  specimen.rewordings = [Rewording { phrase: "Ashbey", meaning: "Ashby" }]
   examine(specimen, equator, as_written).question.parsed
 }
 

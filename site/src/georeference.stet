@@ -55,7 +55,7 @@ pub fn examine(
   claim identical(looked_up, specimen.places.map(cell => gazetteer.atlas.look_up(cell)))
 
   // The label's own words are read just as they are with no evidence, which only comes after them.
-  spec alone = parse(specimen.wording, specimen.corrections, gazetteer)
+  spec alone = parse(specimen.wording, specimen.rewordings, gazetteer)
   claim alone.clauses.size <= reading.clauses.size
     and identical(reading.clauses[..alone.clauses.size], alone.clauses[..])
   claim alone.parts.size <= reading.parts.size and reading.parts[..alone.parts.size] == alone.parts

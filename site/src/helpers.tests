@@ -65,7 +65,7 @@ pub fn specimen_of(
   places: List<PlaceCell> = [],
 ) -> Specimen {
   var specimen = Specimen(1, Label { wording, date, places })
-  specimen.added = evidence
+  specimen.evidence = evidence
   specimen
 }
 

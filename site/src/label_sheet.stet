@@ -14,12 +14,12 @@ import ./specimens { Label }
 const no_heading = "\"(no heading)\""
 
 // Plain lines have no columns. A table has no labels until one of its columns is the wording.
-pub data Pasted { labels: List<Label> = [], columns: Columns? = none }
+pub data FoundLabels { labels: List<Label> = [], columns: Columns? = none }
 
 // Whether the text is a table without being declared one. It may still be a broken one.
 pub fn has_known_heading(text: Str) -> Bool { has_heading(text, wording_headings) }
 
-pub fn read_labels(draft: Draft, is_declared: Bool = false) -> Pasted {
+pub fn read_labels(draft: Draft, is_declared: Bool = false) -> FoundLabels {
   read_source(draft, is_declared).with_roles(none)
 }
 
@@ -40,22 +40,22 @@ pub fn read_source(draft: Draft, is_declared: Bool) -> Source {
 }
 
 // The roles are guessed, unless the curator has chosen some for these very headings.
-pub fn Source.with_roles(self, chosen: Columns?) -> Pasted {
+pub fn Source.with_roles(self, chosen: Columns?) -> FoundLabels {
   match self {
-    :lines(labels) => Pasted { labels }
+    :lines(labels) => FoundLabels { labels }
     :table(sheet) => read_table(sheet, chosen)
   }
 }
 
-fn read_table(sheet: Sheet, chosen: Columns?) -> Pasted {
+fn read_table(sheet: Sheet, chosen: Columns?) -> FoundLabels {
   columns = if chosen is some(kept) and kept.headings() == sheet.headings {
     kept
   } else {
     Columns.guessed(sheet)
   }
 
-  if columns.find(:wording) is none { return Pasted { columns } }
-  Pasted { labels: sheet.rows.map(row => label_in(row, columns)), columns }
+  if columns.find(:wording) is none { return FoundLabels { columns } }
+  FoundLabels { labels: sheet.rows.map(row => label_in(row, columns)), columns }
 }
 
 // A row may leave off its last cells.

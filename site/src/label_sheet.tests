@@ -19,7 +19,7 @@ test "a table gives numbers and dates too" {
   expect pasted.columns?.headings() == ["Year", "catalogNumber", "verbatimLocality"]
 }
 
-fn read_csv_file(content: Str) -> Pasted { read_labels(from_csv_file(content)) }
+fn read_csv_file(content: Str) -> FoundLabels { read_labels(from_csv_file(content)) }
 
 test "any wording comes back exactly from a CSV file of one column" (wording: Text) {
   var writer = csv.Writer.for_programs(',')
@@ -69,13 +69,13 @@ test "a CSV file of one column keeps its own heading, or has none" {
   (known, unknown) = (from_csv_file(" Label\n\"a, b\""), from_csv_file("Where\n\"a, b\""))
   expect read_labels(known).columns?.headings() == [" Label"]
   expect read_labels(unknown)
-    == Pasted { labels: [Label { wording: "Where" }, Label { wording: "a, b" }] }
+    == FoundLabels { labels: [Label { wording: "Where" }, Label { wording: "a, b" }] }
   expect headings_of(unknown.text) == ["Where"] and not has_known_heading(unknown.text)
 }
 
 test "no text that's declared a table makes the reader panic" (text: Text) {
   _ = read_labels(Draft.pasted("{each("", no_heading)}{text}"), is_declared: true) catch _ {
-    Pasted {}
+    FoundLabels {}
   }
 }
 

@@ -22,11 +22,11 @@ const other_name_headings = "othernames|aliases|alias|alsoknownas|alsocalled|var
 const kind_headings = "kind|type|featuretype"
 
 // `unused` has the headings of any columns that weren't read.
-pub data Pasted { entries: List<Entry>, unused: List<Text> }
+pub data FoundLandmarks { entries: List<Entry>, unused: List<Text> }
 
 // One bad row refuses the whole table, since a missing landmark could make a shared name look
 // unique.
-pub fn read_landmarks(draft: Draft) -> Pasted {
+pub fn read_landmarks(draft: Draft) -> FoundLandmarks {
   sheet = read_sheet(draft, name_headings) else fail Problem {
     message: "Start with a row of headings: name, latitude, longitude, radius, from, to.",
   }
@@ -46,7 +46,7 @@ pub fn read_landmarks(draft: Draft) -> Pasted {
     name_headings, other_name_headings, kind_headings, latitude_headings, longitude_headings,
     radius, first_year_headings, last_year_headings,
   ]
-  Pasted { entries, unused: sheet.unused(fields) }
+  FoundLandmarks { entries, unused: sheet.unused(fields) }
 }
 
 fn entry_in(sheet: Sheet, row: Row) -> Entry {

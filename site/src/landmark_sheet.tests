@@ -37,7 +37,8 @@ test "a table that's written reads back the same" {
       last_year: "1890",
     },
   ]
-  expect read_landmarks(Draft.pasted(write_landmarks(entries))) == Pasted { entries, unused: [] }
+  expect read_landmarks(Draft.pasted(write_landmarks(entries)))
+    == FoundLandmarks { entries, unused: [] }
 }
 
 test "a second column of other names isn't dropped without a word" {

@@ -6,7 +6,7 @@ import ./georeference { Finding }
 import ./landmarks { Site }
 import ./layout { Layout, Region, may_own, reckoned_from, widest_reach }
 import ./reading/clauses { Clause }
-import ./reading/phrases { Role }
+import ./reading/phrases { PartRole }
 import ./reading/dates/span { years_of }
 import ./settle { Question }
 import ./specimens { Specimen }
@@ -31,7 +31,7 @@ pub fn reasoning(specimen: Specimen, finding: Finding) -> List<Step> {
 }
 
 fn curator_step(specimen: Specimen, finding: Finding) -> Step {
-  var sentences = finding.question.parsed.corrected.map(it => {
+  var sentences = finding.question.parsed.rewordings.map(it => {
     if it.meaning.is_blank() {
       "“{it.phrase}” is set aside."
     } else {
@@ -39,8 +39,8 @@ fn curator_step(specimen: Specimen, finding: Finding) -> Step {
     }
   })
 
-  if not specimen.added.is_blank() {
-    sentences.push("“{specimen.added}” is added, and isn't on the label.")
+  if not specimen.evidence.is_blank() {
+    sentences.push("“{specimen.evidence}” is added, and isn't on the label.")
   }
 
   Step { title: "From the curator", sentences }
@@ -353,7 +353,7 @@ fn excluders_in_words(finding: Finding) -> Text {
 }
 
 // The words that have this role, in quotes.
-fn quote(text: Str, finding: Finding, role: Role) -> Text {
+fn quote(text: Str, finding: Finding, role: PartRole) -> Text {
   parts = finding.question.parsed.parts.filter(part => part.role == role)
   if role is :clause(_) { return "“{text[parts[0].start..parts[parts.size - 1].end]}”" }
   list_in_words(parts.map(part => "“{text[part.start..part.end]}”"))

@@ -3,7 +3,7 @@ import ./atlas { PlaceCell }
 import ./geometry/globe { Decimals }
 import ./georeference { examine }
 import ./helpers { equator, finding_for, specimen_of }
-import ./reading/parse { Correction }
+import ./reading/parse { Rewording }
 
 fn told_of(specimen: Specimen) -> List<Text> {
   steps = reasoning(specimen, examine(specimen, equator, Assumptions {}))
@@ -98,9 +98,9 @@ test "an unresolved label says as much as is known about whether its name narrow
 
 test "what the curator changed is on record" {
   var specimen = specimen_of("Ashbey, England", evidence: "near Mill Pond")
-  specimen.corrections = [
-    Correction { phrase: "Ashbey", meaning: "Ashby" },
-    Correction { phrase: "England", meaning: "" },
+  specimen.rewordings = [
+    Rewording { phrase: "Ashbey", meaning: "Ashby" },
+    Rewording { phrase: "England", meaning: "" },
   ]
   expect told_of(specimen)[0]
     == "From the curator: “Ashbey” is read as “Ashby”. “England” is set aside. "

@@ -1,4 +1,5 @@
-// Tries the first two rules from a pasted table to a circle on the globe, against plain models. The
+// Tries, against plain models, that a circle encloses the whole area and that a shared name is only
+// settled when it should be. Each test goes from a pasted table to a circle on the globe. The
 // models work from the assumptions' own words, and share only the globe's formulas with the code.
 import ./assumptions { Assumptions }
 import ./atlas { PlaceCell }

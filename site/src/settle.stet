@@ -1,6 +1,5 @@
-// Decides which landmark each name means. This is the page's second rule: a name that matches
-// several stays unresolved, unless the date, another clause or a place column rules out all but
-// one.
+// Decides which landmark each name means. A name that matches several stays unresolved, unless the
+// date, another clause or a place column rules out all but one.
 import ./assumptions { Assumptions }
 import ./atlas { Lookup }
 import ./choices { all_choices, choice_count, is_drawn_from }

@@ -1,12 +1,12 @@
-// A specimen and its label. This is the page's third rule: the wording is kept exactly. No other
-// file can write it, and whatever a curator adds is kept beside it.
+// A specimen and its label, whose wording is kept exactly. No other file can write it, and whatever
+// a curator adds is kept beside it.
 import json { Json }
 import ./atlas { PlaceCell }
 import ./gazetteer { Gazetteer }
-import ./reading/parse { Correction, Parsed, full_text_of, parse_with_evidence }
+import ./reading/parse { Rewording, Parsed, full_text_of, parse_with_evidence }
 
-// `added` is a further clause from the curator, such as one from the collector's notebook. `table`
-// is which of the collection's tables has the headings for its cells.
+// `evidence` has clauses or dates from other records, such as the collector's notebook. `table` is
+// which of the collection's tables has the headings for its cells.
 pub type Specimen {
   pub readonly id: Int,
   pub readonly number: Text,
@@ -15,11 +15,15 @@ pub type Specimen {
   pub readonly places: List<PlaceCell> = [],
   pub readonly cells: List<Text> = [],
   pub readonly table: Size? = none,
-  pub added: Text = "",
-  pub corrections: List<Correction> = [],
+  pub evidence: Text = "",
+  pub rewordings: List<Rewording> = [],
 }
 
-pub Specimen is Json
+// These are their names in saved work.
+pub Specimen is Json {
+  evidence as "added"
+  rewordings as "corrections"
+}
 
 // A label as it was pasted. Its catalogue number and its date may be blank. If it came in a table,
 // `cells` has the whole of its row, and `places` those that are to be looked up.
@@ -53,8 +57,8 @@ pub fn Specimen.title(self) -> Text {
   if @number.is_blank() { "Label {@id}" } else { @number }
 }
 
-pub fn Specimen.full_text(self) -> Text { full_text_of(@wording, @added) }
+pub fn Specimen.full_text(self) -> Text { full_text_of(@wording, @evidence) }
 
 pub fn Specimen.reading(self, gazetteer: Gazetteer) -> Parsed {
-  parse_with_evidence(@wording, @added, @corrections, gazetteer)
+  parse_with_evidence(@wording, @evidence, @rewordings, gazetteer)
 }

@@ -85,11 +85,11 @@ pub fn assume(take chosen: Assumptions) { change(it => it.assumed = chosen) }
 
 pub fn choose_decimals(chosen: Decimals) { change(it => it.decimals = chosen) }
 
-pub fn correct(take ids: List<Int>, take phrase: Text, take meaning: Text?) {
-  change(it => it.correct(ids, phrase, meaning))
+pub fn reword(take ids: List<Int>, take phrase: Text, take meaning: Text?) {
+  change(it => it.reword(ids, phrase, meaning))
 }
 
-pub fn add_clause(id: Int, take clause: Text) { change(it => it.add_clause(id, clause)) }
+pub fn set_evidence(id: Int, take evidence: Text) { change(it => it.set_evidence(id, evidence)) }
 
 pub fn clear_sample() { change(it => it.remove_all_of(sample)) }
 

@@ -1,4 +1,4 @@
-// Draws a circle round an area. This is the page's first rule: the circle encloses all of it.
+// Draws a circle that encloses all of an area.
 import ./area { Area, Circle, Point, root_above, squared_distance }
 import ./cell { Cell }
 import ./middle { middle_of }

@@ -1,7 +1,7 @@
 import ../helpers { finding_for, gazetteer_of, one_of }
 import ./parse { parse }
 import ./parse_helpers { Typing, has_unread, marked, typed }
-import ./phrases { Role }
+import ./phrases { PartRole }
 
 test "words that move the place aren't passed over as a collector, however they're typed" (
   typing: Typing,
@@ -51,7 +51,7 @@ test "a collector is passed over unless the whole name is one of a landmark's" (
   for opening in ["coll.", "leg.", "legit", "collector", "collected by"] {
     for words in [name, other_name, capitalized_name(names.2), "J. {name}", "{name} Smith"] {
       wording = "Ashby, {opening} {words}, 1887"
-      role: Role = if words == name or words == other_name { :unread } else { :aside }
+      role: PartRole = if words == name or words == other_name { :unread } else { :aside }
       expect (wording, parse(wording, [], table).parts[1].role) == (wording, role)
     }
   }

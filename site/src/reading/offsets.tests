@@ -1,6 +1,6 @@
 import ../helpers { circle_of, equator, finding_for, gazetteer_of, one_of, record_for, valley_with }
 import ./clauses { Relation, Route }
-import ./parse { Correction, parse, parse_with_evidence }
+import ./parse { Rewording, parse, parse_with_evidence }
 import ./parse_helpers { Picks, has_unread, marked }
 
 test "an offset may come after its name" {
@@ -308,8 +308,8 @@ test "a county doesn't take one of two legs along with an offset before them" {
 }
 
 test "two legs after a county are joined once their landmark is reworded" {
-  corrections = [Correction { phrase: "2 mi E of Ashbey", meaning: "2 mi E of Ashby" }]
-  expect marked("Wessex: 3 mi N; 2 mi E of Ashbey", corrections)
+  rewordings = [Rewording { phrase: "2 mi E of Ashbey", meaning: "2 mi E of Ashby" }]
+  expect marked("Wessex: 3 mi N; 2 mi E of Ashbey", rewordings)
     == ["clause 0: Wessex", "clause 1: 3 mi N; 2 mi E of Ashbey"]
 }
 

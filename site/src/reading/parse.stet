@@ -9,16 +9,16 @@ import ./tokens { Token, tokens_of }
 import ./ways { by_winding_ways, with_ways_off_unread }
 
 // What a curator has said that an unread phrase means. A blank meaning sets the phrase aside.
-pub data Correction is Json { phrase: Text, meaning: Text }
+pub data Rewording is Json { phrase: Text, meaning: Text }
 
-// `run_ons` has the clauses that follow another with no pause, as the second does in "1 mi E of the
-// mill 2 mi N of Ashby".
+// `rewordings` has those that were used. `run_ons` has the clauses that follow another with no
+// pause, as the second does in "1 mi E of the mill 2 mi N of Ashby".
 pub data Parsed {
   clauses: List<Clause> = [],
   run_ons: List<Size> = [],
   dated: Dated = Dated {},
   parts: List<Part> = [],
-  corrected: List<Correction> = [],
+  rewordings: List<Rewording> = [],
 }
 
 // All that evidence knows of the wording before it: a name that an offset could still trail,
@@ -29,8 +29,8 @@ data Ending {
   relation: Relation? = none,
 }
 
-pub fn parse(wording: Str, corrections: [Correction], gazetteer: Gazetteer) -> Parsed {
-  parse_from(0, wording, corrections, gazetteer, Ending {}).0
+pub fn parse(wording: Str, rewordings: [Rewording], gazetteer: Gazetteer) -> Parsed {
+  parse_from(0, wording, rewordings, gazetteer, Ending {}).0
 }
 
 // The positions in a reading are in this text.
@@ -39,18 +39,18 @@ pub fn full_text_of(wording: Str, evidence: Str) -> Text { "{wording}\n{evidence
 pub fn parse_with_evidence(
   wording: Str,
   evidence: Str,
-  corrections: [Correction],
+  rewordings: [Rewording],
   gazetteer: Gazetteer,
 ) -> Parsed {
   // Evidence can only add to what the label's own words are read as.
-  spec alone = parse(wording, corrections, gazetteer)
+  spec alone = parse(wording, rewordings, gazetteer)
   claim alone.clauses.size <= result.clauses.size
     and identical(result.clauses[..alone.clauses.size], alone.clauses[..])
   claim alone.parts.size <= result.parts.size and result.parts[..alone.parts.size] == alone.parts
 
-  (own, ending) = parse_from(0, wording, corrections, gazetteer, Ending {})
+  (own, ending) = parse_from(0, wording, rewordings, gazetteer, Ending {})
   text = full_text_of(wording, evidence)
-  own.followed_by(parse_from(wording.size + 1, text, corrections, gazetteer, ending).0)
+  own.followed_by(parse_from(wording.size + 1, text, rewordings, gazetteer, ending).0)
 }
 
 fn Parsed.followed_by(self, added: Parsed) -> Parsed {
@@ -64,7 +64,7 @@ fn Parsed.followed_by(self, added: Parsed) -> Parsed {
       :clause(index) => Part { ..part, role: :clause(index + @clauses.size) }
       else => part
     }),
-    corrected: @corrected + added.corrected,
+    rewordings: @rewordings + added.rewordings,
   }
 }
 
@@ -72,24 +72,24 @@ fn Parsed.followed_by(self, added: Parsed) -> Parsed {
 fn parse_from(
   start: Size,
   text: Str,
-  corrections: [Correction],
+  rewordings: [Rewording],
   gazetteer: Gazetteer,
   earlier: Ending,
 ) -> (Parsed, Ending) {
   var tokens =
     tokens_of(text[start..]).map(it => Token { ..it, start: it.start + start, end: it.end + start })
-  var done = List<(Part, Correction)>()
+  var done = List<(Part, Rewording)>()
   loop {
     (parsed, ending) = parse_tokens(tokens, gazetteer, earlier)
     waiting = parsed.parts.filter_map(part => {
       if part.role != :unread or done.any(it => it.0.start == part.start) { return none }
-      (part, try corrections.first_where(it => it.phrase == text[part.start..part.end]))
+      (part, try rewordings.first_where(it => it.phrase == text[part.start..part.end]))
     })
 
-    (part, correction) = waiting.first() else return (parsed.with_record_of(done), ending)
+    (part, rewording) = waiting.first() else return (parsed.with_record_of(done), ending)
 
-    tokens = reworded(tokens, part, correction.meaning)
-    done.push((part, correction))
+    tokens = reworded(tokens, part, rewording.meaning)
+    done.push((part, rewording))
   }
 }
 
@@ -115,9 +115,9 @@ fn reworded(tokens: [Token], part: Part, meaning: Str) -> List<Token> {
 }
 
 // A phrase that was set aside has no tokens left, so it gets its part back here.
-fn Parsed.with_record_of(take self, done: [(Part, Correction)]) -> Parsed {
-  for (part, correction) in done {
-    @corrected.push(correction)
+fn Parsed.with_record_of(take self, done: [(Part, Rewording)]) -> Parsed {
+  for (part, rewording) in done {
+    @rewordings.push(rewording)
     if not @parts.any(other => other.start <= part.start < other.end) {
       @parts.push(Part { ..part, role: :aside })
     }

@@ -43,26 +43,25 @@ test "words that might move the place are never passed over" {
   )
 }
 
-test "a correction rewords an unread phrase, or sets it aside" {
-  corrections = [
-    Correction { phrase: "Ashbey", meaning: "Ashby" },
-    Correction { phrase: "England", meaning: "" },
+test "a rewording rewords an unread phrase, or sets it aside" {
+  rewordings = [
+    Rewording { phrase: "Ashbey", meaning: "Ashby" },
+    Rewording { phrase: "England", meaning: "" },
   ]
   expect marked("Ashbey, 3 mi N, England")
     == ["unread: Ashbey", "unread: 3 mi N", "unread: England"]
-  expect marked("Ashbey, 3 mi N, England", corrections)
+  expect marked("Ashbey, 3 mi N, England", rewordings)
     == ["clause 0: Ashbey", "clause 0: 3 mi N", "aside: England"]
 }
 
-test "a correction that can't be read leaves its phrase unread" {
-  expect marked("Ashbey", [Correction { phrase: "Ashbey", meaning: "Ashbey" }])
-    == ["unread: Ashbey"]
+test "a rewording that can't be read leaves its phrase unread" {
+  expect marked("Ashbey", [Rewording { phrase: "Ashbey", meaning: "Ashbey" }]) == ["unread: Ashbey"]
 }
 
-test "a correction can't choose among the landmarks of a name that was read" {
+test "a rewording can't choose among the landmarks of a name that was read" {
   parsed =
-    parse("near the mill", [Correction { phrase: "near the mill", meaning: "Far Mill" }], equator)
-  expect parsed.corrected.is_empty() and parsed.clauses[0].names[0].candidates.size == 2
+    parse("near the mill", [Rewording { phrase: "near the mill", meaning: "Far Mill" }], equator)
+  expect parsed.rewordings.is_empty() and parsed.clauses[0].names[0].candidates.size == 2
 }
 
 const vocabulary = [
@@ -73,7 +72,7 @@ const vocabulary = [
 
 test "every word of any label is accounted for" (picks: List<u8>) {
   wording = picks.map(pick => one_of(vocabulary, pick)).join(" ")
-  parsed = parse(wording, [Correction { phrase: "Ashbey", meaning: "Ashby, 2 mi N" }], equator)
+  parsed = parse(wording, [Rewording { phrase: "Ashbey", meaning: "Ashby, 2 mi N" }], equator)
   for token in tokens_of(wording) {
     is_in_a_part = parsed.parts.any(part => part.start <= token.start and token.end <= part.end)
     expect token.kind == :pause or is_in_a_part
@@ -81,9 +80,9 @@ test "every word of any label is accounted for" (picks: List<u8>) {
 }
 
 test "the capitals of a rewording count, and not those of the phrase that it replaces" {
-  expect marked("Ashby, oke wood", [Correction { phrase: "oke wood", meaning: "Oak Wood" }])
+  expect marked("Ashby, oke wood", [Rewording { phrase: "oke wood", meaning: "Oak Wood" }])
     == ["clause 0: Ashby", "unread: oke wood"]
-  expect marked("Ashby, Damp wods", [Correction { phrase: "Damp wods", meaning: "damp woods" }])
+  expect marked("Ashby, Damp wods", [Rewording { phrase: "Damp wods", meaning: "damp woods" }])
     == ["clause 0: Ashby", "aside: Damp wods"]
 }
 
@@ -94,7 +93,7 @@ test "a rewording is read just as it would be on the label" (picks: Picks) {
   phrase = each("smudge", "Smudge", "SMUDGE")
   if picks.is_empty() { return }
 
-  reworded_roles = parse(phrase, [Correction { phrase, meaning }], equator).parts.map(it => it.role)
+  reworded_roles = parse(phrase, [Rewording { phrase, meaning }], equator).parts.map(it => it.role)
   expect (meaning, reworded_roles)
     == (meaning, parse(meaning, [], equator).parts.map(it => it.role))
 }

@@ -1,10 +1,10 @@
 // What the tests of reading a label share.
 import ../helpers { equator, finding_for }
-import ./parse { Correction, parse }
+import ./parse { Rewording, parse }
 
 // Shows each part of the wording with what it was read as.
-pub fn marked(wording: Str, corrections: [Correction] = []) -> List<Text> {
-  parse(wording, corrections, equator).parts.map(part => {
+pub fn marked(wording: Str, rewordings: [Rewording] = []) -> List<Text> {
+  parse(wording, rewordings, equator).parts.map(part => {
     role = match part.role {
       :clause(index) => "clause {index}"
       :date => "date"

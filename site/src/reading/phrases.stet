@@ -7,10 +7,10 @@ import ./dates/in_wording { DatePhrases }
 import ./offsets { NamesBefore, Offset }
 import ./tokens { Token }
 
-pub type Role = clause(Size) | date | route | aside | unread
+pub type PartRole = clause(Size) | date | route | aside | unread
 
 // A stretch of the wording, in bytes, and what it was read as.
-pub data Part { start: Size, end: Size, role: Role }
+pub data Part { start: Size, end: Size, role: PartRole }
 
 // The words between two pauses, as they were read, and how many clauses came before them.
 pub data Phrase { first_word: Text, parts: List<Part>, clauses_before: Size }
@@ -73,9 +73,9 @@ fn Parser.read_phrase(edit self, edit cursor: Cursor, gazetteer: Gazetteer) -> L
 fn Parser.read_item(
   edit self,
   edit cursor: Cursor,
-  previous: Role?,
+  previous: PartRole?,
   gazetteer: Gazetteer,
-) -> Role? {
+) -> PartRole? {
   follows_clause = previous is some(:clause(_))
   if @read_closing_route(edit cursor) { return :route }
   if read_unmeasured(edit cursor, gazetteer) is some(clause) {
@@ -108,7 +108,7 @@ fn Parser.add(
   take clause: Clause,
   is_run_on: Bool = false,
   is_bare_name: Bool = false,
-) -> Role {
+) -> PartRole {
   index = @clauses.size
   if is_run_on { @run_ons.push(index) }
   @names.pass_clause(clause, is_bare_name)
@@ -116,7 +116,7 @@ fn Parser.add(
   :clause(index)
 }
 
-fn Parser.add_name(edit self, take name: Name) -> Role {
+fn Parser.add_name(edit self, take name: Name) -> PartRole {
   @add(Clause { relation: :at, names: [name] }, is_bare_name: true)
 }
 
@@ -142,7 +142,7 @@ fn Parser.add_offset(
 }
 
 // Reckons from the lone name. Evidence does that in a clause of its own, and leaves the label's be.
-fn Parser.trail(edit self, measure: Measure) -> Role {
+fn Parser.trail(edit self, measure: Measure) -> PartRole {
   (relation, route) = (measure.relation, measure.route)
   if @clauses.is_empty() {
     name = @names.lone else panic("an offset only trails a lone name")
@@ -156,7 +156,7 @@ fn Parser.trail(edit self, measure: Measure) -> Role {
   :clause(index)
 }
 
-fn part_of(tokens: [Token], role: Role) -> Part {
+fn part_of(tokens: [Token], role: PartRole) -> Part {
   Part { start: tokens[0].start, end: tokens[tokens.size - 1].end, role }
 }
 

@@ -1,4 +1,4 @@
-// What a curator can add beside a label: a meaning for unread words, and a further clause. There's
+// What a curator can add beside a label: a rewording of unread words, and evidence. There's
 // no way to just pick one of a name's landmarks, since that takes evidence.
 import ../georeference { Finding }
 import ../specimens { Specimen }
@@ -9,29 +9,29 @@ pub view Amendments(specimen: Specimen, finding: Finding) {
     <UnreadPhrase specimen={specimen} phrase={phrase}/>
   }
 
-  for i, correction in finding.question.parsed.corrected key i {
-    <p class="corrected">
+  for i, rewording in finding.question.parsed.rewordings key i {
+    <p class="reworded">
       <span>
-        if correction.meaning.is_blank() {
-          "“{correction.phrase}” is set aside."
+        if rewording.meaning.is_blank() {
+          "“{rewording.phrase}” is set aside."
         } else {
-          "“{correction.phrase}” is read as “{correction.meaning}”."
+          "“{rewording.phrase}” is read as “{rewording.meaning}”."
         }
       </span>
       <button
         class="link"
-        aria-label="Take back {correction.phrase}"
-        on.click={state.correct([specimen.id], correction.phrase, none)}
+        aria-label="Take back {rewording.phrase}"
+        on.click={state.reword([specimen.id], rewording.phrase, none)}
       >
         "Take back"
       </button>
     </p>
   }
 
-  <AddedClause
+  <Evidence
     specimen={specimen}
     is_needed={finding.status() is :ambiguous | :too_vague}
-    key={specimen.added}
+    key={specimen.evidence}
   />
 }
 
@@ -42,7 +42,7 @@ view UnreadPhrase(specimen: Specimen, phrase: Text) {
     state.specimens.filter(it => it.id != specimen.id and has_unread(it, phrase)).map(it => it.id)
 
   fn save(words: Str) {
-    state.correct(
+    state.reword(
       if @is_for_all { @others + [specimen.id] } else { [specimen.id] },
       phrase,
       words.trim(),
@@ -76,18 +76,18 @@ fn has_unread(specimen: Specimen, phrase: Str) -> Bool {
   text.contains(phrase) and specimen.reading(state.places).unread_phrases(text).has(phrase)
 }
 
-view AddedClause(specimen: Specimen, is_needed: Bool) {
-  var clause = specimen.added
+view Evidence(specimen: Specimen, is_needed: Bool) {
+  var typed = specimen.evidence
 
-  <details class="added" open={is_needed or not specimen.added.is_empty()}>
+  <details class="added" open={is_needed or not specimen.evidence.is_empty()}>
     <summary>"Add evidence from other records"</summary>
-    <form class="amendment" on.submit={state.add_clause(specimen.id, @clause.trim())}>
+    <form class="amendment" on.submit={state.set_evidence(specimen.id, @typed.trim())}>
       <label>
         "A clause, or a missing date"
-        <input placeholder="such as “within 3 miles of …”" value={edit @clause}/>
+        <input placeholder="such as “within 3 miles of …”" value={edit @typed}/>
       </label>
       <div class="row">
-        <button class="small" disabled={@clause.trim() == specimen.added}>"Save evidence"</button>
+        <button class="small" disabled={@typed.trim() == specimen.evidence}>"Save evidence"</button>
         <small class="muted">"The label stays as it is."</small>
       </div>
     </form>

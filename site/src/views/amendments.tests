@@ -26,7 +26,7 @@ test "a rewording that can't be read either leaves the label unresolved" {
   expect result_shown(tab) == "Unread words"
   tab.type("Read “Ashcome” as", "Ashcombe")
   tab.click("Reword Ashcome")
-  expect tab.texts(css(".corrected span")) == ["“Ashcome” is read as “Ashcombe”."]
+  expect tab.texts(css(".reworded span")) == ["“Ashcome” is read as “Ashcombe”."]
 }
 
 test "a phrase is set aside on other labels only if that's asked for" {

@@ -1,7 +1,7 @@
 // The dialog that adds labels.
 import ../columns { Columns }
 import ../drafts { Draft }
-import ../label_sheet { Pasted, Source, from_csv_file, has_known_heading, read_source }
+import ../label_sheet { FoundLabels, Source, from_csv_file, has_known_heading, read_source }
 import ../state
 import ./column_roles { ColumnRoles }
 import ./paste_dialog { PasteDialog }
@@ -67,7 +67,7 @@ pub view LabelsDialog() {
   }
 }
 
-view Preview(pasted: Pasted) {
+view Preview(pasted: FoundLabels) {
   if pasted.labels.is_empty() {
     if pasted.columns is not none { return }
     <p class="muted">

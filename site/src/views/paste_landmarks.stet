@@ -1,7 +1,7 @@
 // The button that adds a table of landmarks, and its dialog.
 import icons { Icon }
 import ../drafts { Draft }
-import ../landmark_sheet { Pasted, read_landmarks }
+import ../landmark_sheet { FoundLandmarks, read_landmarks }
 import ../state
 import ./paste_dialog { PasteDialog }
 
@@ -16,8 +16,8 @@ var is_open = false
 
 live attempt = try_reading(@draft)
 
-fn try_reading(given: Draft) -> (Pasted, Text?) {
-  nothing = Pasted { entries: [], unused: [] }
+fn try_reading(given: Draft) -> (FoundLandmarks, Text?) {
+  nothing = FoundLandmarks { entries: [], unused: [] }
   if given.text.is_blank() { return (nothing, none) }
   found = read_landmarks(given) catch problem { return (nothing, problem.message) }
 

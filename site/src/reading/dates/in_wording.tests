@@ -1,5 +1,5 @@
 import ../../helpers { equator, finding_for, one_of }
-import ../parse { Correction, parse }
+import ../parse { Rewording, parse }
 import ../parse_helpers { Typing, clause_forms, has_unread, typed, unread_in }
 
 test "two dates on a label give all the years between them" {
@@ -8,9 +8,9 @@ test "two dates on a label give all the years between them" {
 }
 
 test "a dash beside a reworded date still leaves it open" {
-  corrections = [Correction { phrase: "l860", meaning: "1860" }]
-  expect parse("Ashby, l860-", corrections, equator).dated.years == Years { first: 1860 }
-  expect parse("Ashby, -l860", corrections, equator).dated.years == Years { last: 1860 }
+  rewordings = [Rewording { phrase: "l860", meaning: "1860" }]
+  expect parse("Ashby, l860-", rewordings, equator).dated.years == Years { first: 1860 }
+  expect parse("Ashby, -l860", rewordings, equator).dated.years == Years { last: 1860 }
 }
 
 test "a distance and a direction aren't swallowed by the date after them" {
