@@ -47,8 +47,8 @@ pub fn NamesBefore.pass_clause(edit self, clause: Clause, is_bare_name: Bool) {
 
 pub fn NamesBefore.start_over(edit self) { (@lone, @places) = (none, 0) }
 
-// A colon makes a heading of the names before it, unless an offset trails it, as in "Ashby: 3 mi
-// N".
+// A colon makes a heading of the names before it, unless it parts a name from its offset, as in
+// "Ashby: 3 mi N".
 pub fn NamesBefore.pass_colon(edit self, after: Cursor, gazetteer: Gazetteer) {
   if not @has_clause { return }
   is_trailed = match measures_at(after) {

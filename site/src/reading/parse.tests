@@ -43,7 +43,7 @@ test "words that might move the place are never passed over" {
   )
 }
 
-test "a rewording rewords an unread phrase, or sets it aside" {
+test "a rewording stands in for an unread phrase, or sets it aside" {
   rewordings = [
     Rewording { phrase: "Ashbey", meaning: "Ashby" },
     Rewording { phrase: "England", meaning: "" },

@@ -59,7 +59,16 @@ fn Parser.read_phrase(edit self, edit cursor: Cursor, gazetteer: Gazetteer) -> L
   while not cursor.is_at_phrase_end() {
     (start, previous) = (cursor.at, parts.last()?.role)
     offset = @names.offset_at(cursor, gazetteer)
-    if offset?.is_sure != true and @read_item(edit cursor, previous, gazetteer) is some(role) {
+    item = match offset {
+      none => @read_item(edit cursor, previous, gazetteer)
+      some(found) => if found.is_sure {
+        none
+      } else {
+        @read_place(edit cursor, previous, gazetteer)
+      }
+    }
+
+    if item is some(role) {
       parts.push(part_of(cursor.tokens[start..cursor.at], role))
     } else {
       parts += try @add_offset(try offset, edit cursor, is_run_on: previous is some(:clause(_)))
@@ -78,6 +87,20 @@ fn Parser.read_item(
 ) -> PartRole? {
   follows_clause = previous is some(:clause(_))
   if @read_closing_route(edit cursor) { return :route }
+  if @read_place(edit cursor, previous, gazetteer) is some(role) { return role }
+  if @dates.read(edit cursor, follows_clause) { return :date }
+  if @read_any_route(edit cursor, gazetteer) { return :route }
+  if read_aside(edit cursor, follows_clause, gazetteer) { :aside } else { none }
+}
+
+// Reads a clause that doesn't begin with a distance, or a name that begins its phrase.
+fn Parser.read_place(
+  edit self,
+  edit cursor: Cursor,
+  previous: PartRole?,
+  gazetteer: Gazetteer,
+) -> PartRole? {
+  follows_clause = previous is some(:clause(_))
   if read_unmeasured(edit cursor, gazetteer) is some(clause) {
     return @add(clause, is_run_on: follows_clause)
   }
@@ -86,10 +109,7 @@ fn Parser.read_item(
     return @add(clause)
   }
 
-  if previous is none and read_name(edit cursor, gazetteer) is some(name) { return @add_name(name) }
-  if @dates.read(edit cursor, follows_clause) { return :date }
-  if @read_any_route(edit cursor, gazetteer) { return :route }
-  if read_aside(edit cursor, follows_clause, gazetteer) { :aside } else { none }
+  if previous is none { @add_name(try read_name(edit cursor, gazetteer)) } else { none }
 }
 
 // "N of Ashby and E of Newton" is one place, but "near Ashby and near Newton" may be two.

@@ -1,7 +1,7 @@
 // Finds whether a date has no start or no end, by its words or by the dashes round it.
 import ../../years { Years, dawn, doomsday }
 import ../tokens { Token }
-import ./vocabulary { with_plain_dashes, years_written_in }
+import ./vocabulary { has_dash, with_plain_dashes, years_written_in }
 
 pub data OpenEnds { lacks_start: Bool = false, lacks_end: Bool = false }
 
@@ -60,7 +60,7 @@ fn has_dash_before(tokens: [Token]) -> Bool {
   (earlier, word) = (tokens[..tokens.size - 1], tokens[tokens.size - 1])
   neighbor = earlier.find_last_where(token => not is_mark(token))
   marks = earlier[(neighbor else -1) + 1..].map(it => it.before + it.written).join("") + word.before
-  if marks.ends_with("-.") or word.text.starts_with(".") { return false }
+  if not has_dash(marks) or marks.ends_with("-.") or word.text.starts_with(".") { return false }
   is_left_open(
     marks.char_list().reversed().map(mark => "{mark}").join(""),
     neighbor is not none,

@@ -21,20 +21,27 @@ pub fn years_of(date: Str) -> Years? {
 
 // Reads the date from `start` to `end` among these tokens, with the dashes round it.
 pub fn span_in(tokens: [Token], start: Size, end: Size) -> Years? {
-  years_in(tokens[start..end], by_dashes: try open_by_dashes(tokens, start, end))
+  (years, by_words) = try read_words(tokens[start..end])
+  by_words.joined_with(try open_by_dashes(tokens, start, end)).applied_to(years)
+}
+
+// Reads a date by its words alone.
+pub fn years_in(tokens: [Token]) -> Years? {
+  (years, by_words) = try read_words(tokens)
+  by_words.applied_to(years)
 }
 
 // This is none unless the tokens are a date and nothing else, and give a year with its century.
 // It's also none if they have a number that may be some other year.
-pub fn years_in(tokens: [Token], by_dashes: OpenEnds = OpenEnds {}) -> Years? {
+fn read_words(tokens: [Token]) -> (Years, OpenEnds)? {
   if not tokens.all(is_part_of_date) { return none }
   words = words_of(tokens)
   written = words.flat_map(word => years_written_in(word))
   if written.is_empty() or says_more(tokens, words, written) { return none }
 
-  span = widened(tokens, words, written)
-  if not clues_in(tokens).all(digits => span.has_one_ending(digits)) { return none }
-  (try open_by_words(words)).joined_with(by_dashes).applied_to(span)
+  years = widened(tokens, words, written)
+  if not clues_in(tokens).all(digits => years.has_one_ending(digits)) { return none }
+  (years, try open_by_words(words))
 }
 
 // Whether the date says something that its written years can't be made to cover.

@@ -23,15 +23,17 @@ const other_words = Set.of(
     .map(word => Text(word))
 )
 
-// A row of dots does for a dash.
-const dashes = ["-", "–", "—", ".."]
+// A row of dots does for a dash too.
+const dots = ".."
 
-pub fn has_dash(marks: Str) -> Bool { dashes.any(dash => marks.contains(dash)) }
+fn is_dash(mark: Char) -> Bool { mark is '-' | '–' | '—' }
+
+pub fn has_dash(marks: Str) -> Bool { marks.contains(dots) or marks.char_list().any(is_dash) }
 
 pub fn with_plain_dashes(marks: Str) -> Text {
-  var plain = Text(marks)
-  for dash in dashes {
-    if plain.contains(dash) { plain = plain.replace(dash, "-") }
+  var plain = ""
+  for mark in marks.replace(dots, "-").chars {
+    plain.push_char(if is_dash(mark) { '-' } else { mark })
   }
 
   plain
